@@ -1,0 +1,14 @@
+// The public outage board, which anyone may read.
+import server/backend { User }
+import ./state { State }
+
+pub data Street { key id: Int, name: Text, suburb: Text }
+
+// Every street, in alphabetical order.
+export query streets(_user: User?, db: State) -> List<Street> by anyone {
+  db.places.all()
+    .to_list()
+    .filter(((_, place)) => place.kind is :street)
+    .map(((id, place)) => Street { id, name: place.name, suburb: place.suburb })
+    .sorted_by(street => (street.name[..], street.suburb[..]))
+}
