@@ -55,3 +55,25 @@ proof fn routes_stay_within(network: Network, closed: [Text], reached: Set<Int>,
 
   if length > 0 { routes_stay_within(network, closed, reached, length - 1) }
 }
+
+// Opening valves never takes water away from a place.
+pub proof fn opening_keeps_supply(network: Network, closed: [Text], fewer: [Text]) {
+  require every valve: Text { if fewer.has(valve) { closed.has(valve) } }
+  claim every place: Int { if network.has_supply(closed, place) { network.has_supply(fewer, place) } }
+
+  prove every route: Route, place: Int {
+    if network.has_route(closed, place, route.length) { network.has_supply(fewer, place) }
+  } by {
+    opening_keeps_routes(network, closed, fewer, route.length)
+    route_gives_supply(network, fewer, place, route)
+  }
+}
+
+proof fn opening_keeps_routes(network: Network, closed: [Text], fewer: [Text], length: Int) {
+  require every valve: Text { if fewer.has(valve) { closed.has(valve) } }
+  claim every place: Int {
+    if network.has_route(closed, place, length) { network.has_route(fewer, place, length) }
+  }
+
+  if length > 0 { opening_keeps_routes(network, closed, fewer, length - 1) }
+}

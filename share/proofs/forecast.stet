@@ -1,0 +1,43 @@
+// Lemmas about closures.
+part of forecast
+
+proof fn shut_by_some_closure(closures: [Closure], moment: Moment) {
+  claim every valve: Text {
+    shut_at(closures, moment).has(valve) == any closure in closures {
+      closure.period.contains(moment) and closure.valves.has(valve)
+    }
+  }
+}
+
+// While no valve is turned, the same places stay cut off.
+proof fn same_throughout(network: Network, closures: [Closure], period: Period) {
+  require every closure in closures {
+    not (period.start < closure.period.start < period.end)
+      and not (period.start < closure.period.end < period.end)
+  }
+
+  claim every place: Int, moment: Moment {
+    if period.contains(moment) {
+      is_cut_off(network, closures, place, moment)
+        == is_cut_off(network, closures, place, period.start)
+    }
+  } by {
+    shut_by_some_closure(closures, moment)
+    shut_by_some_closure(closures, period.start)
+    supply.opening_keeps_supply(network, shut_at(closures, moment), shut_at(closures, period.start))
+    supply.opening_keeps_supply(network, shut_at(closures, period.start), shut_at(closures, moment))
+  }
+}
+
+proof fn only_during_a_closure(network: Network, closures: [Closure]) {
+  claim every place: Int, moment: Moment {
+    if is_cut_off(network, closures, place, moment) {
+      any closure in closures { closure.period.contains(moment) }
+    }
+  } by {
+    shut_by_some_closure(closures, moment)
+    if not closures.any(closure => closure.period.contains(moment)) {
+      supply.opening_keeps_supply(network, [], shut_at(closures, moment))
+    }
+  }
+}
