@@ -1,8 +1,12 @@
 // Who may see and do what. Queries and mutations ask these functions, and don't test the user
 // themselves.
+import calls
 import server/backend { User }
+import ../share/mains { Mains }
+import ../share/place { Place }
 import ./roles
 import ./roles { Role }
+import ./state { State }
 
 // To `see_works` is to see the pipes, the valves and the drafts. To `plan` is to change those, and
 // to `decide` is to preview, publish or cancel a job.
@@ -16,3 +20,30 @@ table role_may(role: Role, action: Action) -> Bool {
 }
 
 pub fn may(user: User, action: Action) -> Bool { role_may(roles.with_rank(user.role), action) }
+
+table refusal(action: Action) -> Str {
+  :see_works     => "Only the utility's planners and supervisors can see this."
+  :plan          => "Only a planner can change the network or a draft."
+  :decide        => "Only a supervisor can preview, publish or cancel a job."
+  :manage_people => "Only an admin can manage accounts."
+}
+
+pub fn permit(user: User, action: Action) {
+  if not may(user, action) { fail calls.forbidden(refusal(action)) }
+}
+
+// ## The network
+
+pub fn mains(db: State, user: User) -> Mains {
+  permit(user, :see_works)
+  places = db.places.all()
+    .to_list()
+    .map(((id, saved)) => Place { id, details: saved.details, spot: saved.spot })
+  Mains { places, network: db.network() }
+}
+
+pub fn place_to_change(db: State, user: User, id: Int) -> Place {
+  permit(user, :plan)
+  saved = db.places.get(id) else fail calls.not_found("That place has been removed.")
+  Place { id, details: saved.details, spot: saved.spot }
+}

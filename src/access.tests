@@ -31,6 +31,12 @@ test "only an admin can tell what a resident's email address is" with scenarios 
   })
 }
 
+// What a role may use is listed after `except`, so that a route that's added later is refused too.
+const not_for_supervisors = """
+  /_calls/* except /_calls/account/* /_calls/reset/* /_calls/session /_calls/sign_out
+  /_calls/board/* /_calls/network/mains
+  """
+
 // This is called for each of two users, on one server. If the test can't make an export work, it
 // prints a line to add here, and a release waits for that.
 fn set_up_users(name: Str) -> Customer {
@@ -38,11 +44,16 @@ fn set_up_users(name: Str) -> Customer {
   expect signed_out.post("/_calls/sign_out", "").status() == 204
   ((planner, _), (leaver, leaver_id)) =
     (invited("planner-{name}", :planner), invited("left-{name}", :planner))
+  (supervisor, _) = invited("supervisor-{name}", :supervisor)
   Customer {
     people: [user],
-    staff: [copy admin, copy planner],  // They may see every user's data.
-    staff_only: ["/_calls/people/*"],
-    refused: [(signed_out, "/_calls/account/my_name"), (planner, "/_calls/people/*")],
+    staff: [copy admin, copy planner, copy supervisor],  // They may see every user's data.
+    staff_only: ["/_calls/people/*", "/_calls/network/*"],
+    refused: [
+      (signed_out, "/_calls/account/my_name"),
+      (planner, "/_calls/people/*"),
+      (supervisor, not_for_supervisors),
+    ],
     leavers: [(leaver, admin.new_call(Server.people.set_disabled(leaver_id, true)))],
   }
 }

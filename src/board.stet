@@ -8,7 +8,7 @@ pub data Street { key id: Int, name: Text, suburb: Text }
 export query streets(_user: User?, db: State) -> List<Street> by anyone {
   db.places.all()
     .to_list()
-    .filter(((_, place)) => place.kind is :street)
-    .map(((id, place)) => Street { id, name: place.name, suburb: place.suburb })
+    .filter(((_, place)) => place.details.kind is :street)
+    .map(((id, place)) => Street { id, name: place.details.name, suburb: place.details.suburb })
     .sorted_by(street => (street.name[..], street.suburb[..]))
 }

@@ -3,20 +3,45 @@
 import server/members
 import server/saved_state
 import server/store
-import ./place { Place }
+import ../share/place { PlaceDetails, Spot }
+import ../share/supply { Network, Pipe }
 import ./roles { Role }
 
 // A form shows the message that follows each `where`.
 pub type UserName = Text
   where not it.is_blank() and it.char_count() <= 100, "Enter a name of up to 100 characters."
 
+pub data SavedPlace { details: PlaceDetails, spot: Spot }
+
+pub data PipeEnds { from: Int, to: Int } where from != to
+
 pub type State {
   // By user id. Show these to others, and not email addresses.
   pub names: store.Table<Text, UserName> = store.Table(),
-  pub places: store.Table<Int, Place> = store.Table(),  // by id
+  pub places: store.Table<Int, SavedPlace> = store.Table(),  // by id
+  pub pipes: store.Table<Text, PipeEnds> = store.Table(),    // by the valve's tag
+
+  // Residents see a street's id, and gaps in those from `tx.new_id` would let them count drafts.
+  pub last_place_id: Int = 0,
 }
 
 pub State is store.Tables
+
+pub fn State.network(self) -> Network {
+  reservoirs = @places.all().to_list().filter(((_, place)) => place.details.kind is :reservoir)
+  Network {
+    reservoirs: reservoirs.map(((id, _)) => id),
+    pipes: @pipes.all()
+      .to_list()
+      .map(((valve, ends)) => Pipe { valve, from: ends.from, to: ends.to }),
+  }
+}
+
+// Finds a place that has no route to a reservoir even with every valve open.
+pub fn State.stranded_place(self) -> SavedPlace? {
+  supplied = @network().supplied([])
+  @places.get(try @places.all().keys().first_where(id => not supplied.has(id)))
+}
 
 pub const database = saved_state.Database<State>.new()
 
@@ -39,12 +64,36 @@ pub State is saved_state.Stored {
   // nothing is saved.
   fn rules(before: State, after: State, edit tx: saved_state.Tx) {
     // A new table won't compile until it's listed here.
-    State { names, places: _ } = after
+    State { names, places, pipes, last_place_id: _ } = after
+    may_plan = tx.role == Role.planner.rank or tx.role == Role.admin.rank
 
     only_own_name = names.all_changes(before.names, (member_id, _, _) => member_id == tx.user_id)
     tx.guard_rule(
       "only an admin can set someone else's name",
       only_own_name or tx.role == Role.admin.rank,
+    )
+
+    only_planners_lay_pipes = places.all_changes(before.places, (_, _, _) => may_plan)
+      and pipes.all_changes(before.pipes, (_, _, _) => may_plan)
+    kept_only_planners_lay_pipes =
+      tx.keeps_rule("only a planner changes the network", only_planners_lay_pipes)
+    proved require kept_only_planners_lay_pipes
+  }
+
+  // These are tested after every change too, and on the rows that a new release starts with.
+  fn invariants(before: State, after: State, edit checks: saved_state.Checks) {
+    State { places, pipes, .. } = after
+    is_unchanged = places.all_changes(before.places, (_, _, _) => false)
+      and pipes.all_changes(before.pipes, (_, _, _) => false)
+
+    checks.guard_rule(
+      "a pipe joins places that exist",
+      is_unchanged
+        or pipes.all().values().all(ends => places.has(ends.from) and places.has(ends.to)),
+    )
+    checks.guard_rule(
+      "every place has a route to a reservoir",
+      is_unchanged or after.stranded_place() is none,
     )
   }
 }

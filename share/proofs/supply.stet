@@ -58,8 +58,13 @@ proof fn routes_stay_within(network: Network, closed: [Text], reached: Set<Int>,
 
 // Opening valves never takes water away from a place.
 pub proof fn opening_keeps_supply(network: Network, closed: [Text], fewer: [Text]) {
-  require every valve: Text { if fewer.has(valve) { closed.has(valve) } }
-  claim every place: Int { if network.has_supply(closed, place) { network.has_supply(fewer, place) } }
+  require every valve: Text {
+    if fewer.has(valve) { closed.has(valve) }
+  }
+
+  claim every place: Int {
+    if network.has_supply(closed, place) { network.has_supply(fewer, place) }
+  }
 
   prove every route: Route, place: Int {
     if network.has_route(closed, place, route.length) { network.has_supply(fewer, place) }
@@ -70,7 +75,10 @@ pub proof fn opening_keeps_supply(network: Network, closed: [Text], fewer: [Text
 }
 
 proof fn opening_keeps_routes(network: Network, closed: [Text], fewer: [Text], length: Int) {
-  require every valve: Text { if fewer.has(valve) { closed.has(valve) } }
+  require every valve: Text {
+    if fewer.has(valve) { closed.has(valve) }
+  }
+
   claim every place: Int {
     if network.has_route(closed, place, length) { network.has_route(fewer, place, length) }
   }

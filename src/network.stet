@@ -1,0 +1,122 @@
+// How planners enter the places, and the pipes that join them.
+import calls { Edit, Seen }
+import unicode
+import server/backend { User }
+import ../share/mains { Mains, ValveTag }
+import ../share/place { PlaceDetails, PlaceName, Spot }
+import ../share/supply { Pipe }
+import ./access
+import ./state { PipeEnds, SavedPlace, State }
+
+export query mains(user: User, db: State) -> Mains { access.mains(db, user) }
+
+// ## Places
+
+// The pipe that brings water to a new place.
+pub data Feed { from: Int, valve: ValveTag }
+
+// Only a reservoir can do without a feed. Returns the new place's id.
+export mutation add_place(user: User, edit db: State, details: PlaceDetails, feed: Feed?) -> Int {
+  access.permit(user, :plan)
+  id = db.last_place_id + 1
+  beside = match feed {
+    some(pipe) => access.place_to_change(db, user, pipe.from).spot
+    none => Spot { column: 0, row: 0 }
+  }
+
+  spot = beside.nearest_free(taken_spots(db)) else fail calls.invalid("The diagram is full.")
+  db.places.insert(id, SavedPlace { details: checked_details(db, id, details), spot })
+  db.last_place_id = id
+  if feed is some(pipe) { lay_pipe(edit db, pipe.from, id, pipe.valve) }
+  check_all_supplied(db)
+  id
+}
+
+export mutation edit_place(
+  user: User,
+  edit db: State,
+  id: Int,
+  change: Edit<PlaceDetails>,
+) -> PlaceDetails {
+  place = access.place_to_change(db, user, id)
+  details = checked_details(db, id, change.over(place.details))
+  db.places.put(id, SavedPlace { details, spot: place.spot })
+  check_all_supplied(db)
+  details
+}
+
+export mutation move_place(user: User, edit db: State, id: Int, spot: Spot) {
+  place = access.place_to_change(db, user, id)
+  if spot != place.spot and taken_spots(db).has(spot) {
+    fail calls.invalid("There's another place at that spot.")
+  }
+
+  db.places.put(id, SavedPlace { details: place.details, spot })
+}
+
+// A place, and the pipes that go when it does.
+pub data Removal { id: Int, details: PlaceDetails, pipes: List<Pipe> }
+
+export mutation remove_place(user: User, edit db: State, seen: Seen<Removal>) {
+  place = access.place_to_change(db, user, seen.value.id)
+  pipes = access.mains(db, user).pipes_at(place.id)
+  seen.check_unchanged(Removal { id: place.id, details: place.details, pipes })
+  for pipe in pipes { db.pipes.remove(pipe.valve) }
+  db.places.remove(place.id)
+  check_all_supplied(db)
+}
+
+fn taken_spots(db: State) -> Set<Spot> { Set.of(db.places.all().values().map(place => place.spot)) }
+
+// Trims what was typed, and refuses a name that a resident couldn't tell from another place's.
+fn checked_details(db: State, id: Int, typed: PlaceDetails) -> PlaceDetails {
+  name =
+    PlaceName.of(unicode.trim(typed.name)) else fail calls.invalid("Enter a name.", field: "name")
+  details = PlaceDetails { name, suburb: unicode.trim(typed.suburb), kind: typed.kind }
+  name_key = unicode.name_key(details.full_name())
+  for row in db.places.all() {
+    other = row.value().details.full_name()
+    if row.key() != id and unicode.name_key(other) == name_key {
+      fail calls.invalid("{other} is already on the diagram.", field: "name")
+    }
+  }
+
+  details
+}
+
+// ## Pipes
+
+export mutation add_pipe(user: User, edit db: State, from: Int, to: Int, valve: ValveTag) {
+  _ = access.place_to_change(db, user, from)
+  _ = access.place_to_change(db, user, to)
+  lay_pipe(edit db, from, to, valve)
+}
+
+export mutation remove_pipe(user: User, edit db: State, seen: Seen<Pipe>) {
+  access.permit(user, :plan)
+  valve = seen.value.valve
+  ends = db.pipes.get(valve) else fail calls.not_found("That pipe has already been removed.")
+  seen.check_unchanged(Pipe { valve, from: ends.from, to: ends.to })
+  db.pipes.remove(valve)
+  check_all_supplied(db)
+}
+
+fn lay_pipe(edit db: State, from: Int, to: Int, typed: ValveTag) {
+  valve = typed.trim().upper_ascii()
+  if from == to {
+    fail calls.invalid("A pipe has to join two different places.")
+  }
+
+  if db.pipes.has(valve) {
+    fail calls.invalid("Another valve is already tagged {valve}.")
+  }
+
+  db.pipes.insert(valve, PipeEnds { from, to })
+}
+
+// A mutation that fails saves nothing, so this can be asked once the change has been made.
+fn check_all_supplied(db: State) {
+  if db.stranded_place() is some(place) {
+    fail calls.invalid("That would leave {place.details.name} with no route to a reservoir.")
+  }
+}
