@@ -2,6 +2,19 @@
 
 @palette { color: #0b6bb0 }
 
+/* Blue is water, orange is a dry street, and purple is one that only an overlap cuts off. */
+:root {
+  --water: light-dark(#4ba3dd, #3f8fc7);
+  --dry: light-dark(#c2410c, #fb923c);
+  --dry-soft: light-dark(#ffedd5, #4a2410);
+  --overlap: light-dark(#7e22ce, #d8b4fe);
+  --overlap-soft: light-dark(#f3e8ff, #3b1d5c);
+}
+
+/* The diagram needs more width than the look gives a page. */
+main.flow { max-width: 86rem }
+@media (min-width: 64rem) { .shell > header { padding-inline: max(2.5rem, (100% - 81rem) / 2) } }
+
 .account-link { margin-inline-start: auto; color: inherit; text-decoration: none; line-height: 1.2 }
 .account-link small { display: block; color: var(--muted-foreground) }
 

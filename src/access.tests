@@ -48,10 +48,10 @@ fn set_up_users(name: Str) -> Customer {
   Customer {
     people: [user],
     staff: [copy admin, copy planner, copy supervisor],  // They may see every user's data.
-    staff_only: ["/_calls/people/*", "/_calls/network/*"],
+    staff_only: ["/_calls/people/*", "/_calls/network/*", "/_calls/sample/*"],
     refused: [
       (signed_out, "/_calls/account/my_name"),
-      (planner, "/_calls/people/*"),
+      (planner, "/_calls/people/* /_calls/sample/*"),
       (supervisor, not_for_supervisors),
     ],
     leavers: [(leaver, admin.new_call(Server.people.set_disabled(leaver_id, true)))],

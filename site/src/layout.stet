@@ -46,6 +46,9 @@ view StaffMenu(me: Me) {
     <a href="/" aria-current={if @section == "" { "page" }}>
       <Icon name={icons.megaphone}/>"Board"
     </a>
+    <a href="/network" aria-current={if @section == "network" { "page" }}>
+      <Icon name={icons.waypoints}/>"Network"
+    </a>
     if me.allowed.has(:manage_people) {
       <a href="/people" aria-current={if @section == "people" { "page" }}>
         <Icon name={icons.users}/>"People"

@@ -1,0 +1,30 @@
+.diagram { border: 1px solid var(--border); border-radius: var(--radius); overflow: hidden }
+svg { display: block; width: 100%; max-height: 70vh; background: var(--muted); user-select: none }
+text { fill: var(--foreground); font-size: 13px }
+
+.pipe { fill: none; stroke: var(--water); stroke-width: 5; stroke-linejoin: round }
+.pipe.still { stroke: var(--muted-foreground); stroke-width: 3; stroke-dasharray: 4 4 }
+
+.place { --edge: var(--water); --inside: var(--card) }
+.place rect { fill: var(--inside); stroke: var(--edge); stroke-width: 1.5; transition: fill 0.2s }
+.place text { text-anchor: middle }
+.place .name { font-weight: 600 }
+.place .caption { font-size: 11px; opacity: 0.75 }
+.reservoir { --edge: var(--primary); --inside: var(--primary) }
+.reservoir text { fill: var(--primary-foreground) }
+.junction .name { font-weight: 400 }
+.cut-off { --edge: var(--dry); --inside: var(--dry-soft) }
+.overlap { --edge: var(--overlap); --inside: var(--overlap-soft) }
+.dry-anyway { --edge: var(--muted-foreground); --inside: var(--border) }
+.cut-off rect, .overlap rect { stroke-width: 3 }
+.overlap rect, .dry-anyway rect { stroke-dasharray: 7 3 }
+
+.valve { --edge: var(--water); --inside: var(--card); --symbol: var(--primary-text) }
+.valve circle { fill: var(--inside); stroke: var(--edge); stroke-width: 1.5 }
+.valve path { fill: var(--symbol) }
+.valve text { font-size: 12px; font-weight: 500 }
+.shut { --edge: var(--dry); --inside: var(--dry); --symbol: var(--background) }
+.shut-elsewhere { --edge: var(--foreground); --inside: var(--foreground); --symbol: var(--background) }
+
+g[role] { cursor: pointer; outline: none }
+g[role]:is(:hover, :focus-visible, [aria-pressed=true]) > :is(rect, circle) { stroke: var(--foreground); stroke-width: 3 }

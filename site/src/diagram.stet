@@ -1,0 +1,90 @@
+// The parts of the network's diagram. Each screen says how its pipes, valves and places look, and
+// what they do when they're pressed.
+import extra/zoomable { Zoomable }
+import ../../share/mains { Mains }
+import ../../share/place { Place }
+import ./geometry
+import ./geometry { Course, place_height, place_width }
+
+// A pipe is drawn empty if its valve is in `closed`, or if it leads to a place that's in `dry`.
+pub view Diagram(
+  mains: Mains,
+  closed: [Text] = [],
+  dry: Set<Int> = Set(),
+  valve: view(Course),
+  place: view(Place),
+) {
+  live frame = geometry.frame_round(mains.places.map(it => it.spot))
+  live courses = geometry.courses(mains)
+
+  <Zoomable label="Network diagram" class="diagram" most={max(4.0, @frame.width / 250.0)}>
+    <svg viewBox="{@frame.left} {@frame.top} {@frame.width} {@frame.height}">
+      for course in @courses key course.pipe.valve {
+        (start, middle, end) = (course.start, course.valve, course.end)
+        <polyline
+          class="pipe"
+          class.still={closed.has(course.pipe.valve) or dry.has(course.pipe.from)}
+          points="{start.x},{start.y} {middle.x},{middle.y} {end.x},{end.y}"
+        />
+      }
+      for shown in mains.places { place(shown) }
+      for course in @courses key course.pipe.valve { valve(course) }
+    </svg>
+  </Zoomable>
+}
+
+pub table ValveState | label: Str              | class: Literal {
+  open               | "Open valve"            | "open"
+  shut               | "Closed by this job"    | "shut"
+  shut_elsewhere     | "Closed by another job" | "shut-elsewhere"
+}
+
+pub view ValveMark(course: Course, state: ValveState = :open, ...g) {
+  <g class="valve {state.class}" transform="translate({course.valve.x} {course.valve.y})" ...>
+    <circle r="14"/>
+    if course.is_upright() {
+      <path d="M-6,-8 L6,8 H-6 L6,-8 Z"/>
+      <text x="19" y="4">{course.pipe.valve}</text>
+    } else {
+      <path d="M-8,-6 L8,6 V-6 L-8,6 Z"/>
+      <text y={if course.pipe.valve.size > 5 { -28 } else { -19 }} text-anchor="middle">
+        {course.pipe.valve}
+      </text>
+    }
+  </g>
+}
+
+pub table Water | label: Str                   | class: Literal {
+  flowing       | "Has water"                  | "flowing"
+  cut_off       | "Cut off by this job"        | "cut-off"
+  overlap       | "Cut off by an overlap"      | "overlap"
+  dry_anyway    | "Dry because of another job" | "dry-anyway"
+}
+
+pub view PlaceBox(place: Place, water: Water = :flowing, ...g) {
+  live centre = geometry.centre_of(place.spot)
+  live details = place.details
+  live caption = if @details.kind is :street { @details.suburb } else { Text(@details.kind.label) }
+
+  <g
+    class="place {@details.kind.name} {water.class}"
+    transform="translate({@centre.x} {@centre.y})"
+    ...
+  >
+    <rect
+      x={-place_width / 2.0}
+      y={-place_height / 2.0}
+      width={place_width}
+      height={place_height}
+      rx={if @details.kind is :junction { 23 } else { 8 }}
+    />
+    <text class="name" y={if @caption.is_empty() { 5 } else { -2 }}>
+      {shortened(@details.name, 17)}
+    </text>
+    <text class="caption" y="14">{shortened(@caption, 20)}</text>
+  </g>
+}
+
+fn shortened(text: Str, length: Size) -> Text {
+  if text.char_count() <= length { text } else { "{text.first_bytes(length)}…" }
+}

@@ -1,0 +1,55 @@
+// An imaginary town, which an admin can load into an empty app to try it out.
+import calls
+import server/backend { Staff }
+import ../share/place { GridLine, Kind, PlaceDetails, PlaceName, Spot, Suburb }
+import ./state { PipeEnds, SavedPlace, State }
+
+export mutation load(_: Staff, edit db: State) {
+  if db.places.size() > 0 {
+    fail calls.invalid("The sample town can only be loaded while the network is empty.")
+  }
+
+  first_id = db.last_place_id + 1
+  for place in SamplePlace.all {
+    details = PlaceDetails { name: place.label, suburb: place.suburb, kind: place.kind }
+    db.places.put(first_id + Int(place), SavedPlace {
+      details,
+      spot: Spot { column: place.x, row: place.y },
+    })
+  }
+
+  db.last_place_id += SamplePlace.all.size
+  for i, (from, to) in sample_pipes {
+    db.pipes.put("V{i + 1}", PipeEnds { from: first_id + Int(from), to: first_id + Int(to) })
+  }
+}
+
+table SamplePlace | label: Str         | suburb: Str      | kind: Kind | x: GridLine | y: GridLine {
+  koppie          | "Koppie Reservoir" | ""               | :reservoir | 0           | 1
+  vlei            | "Vlei Reservoir"   | ""               | :reservoir | 5           | 0
+  quarry          | "Quarry Chamber"   | ""               | :junction  | 1           | 1
+  station         | "Station Chamber"  | ""               | :junction  | 5           | 1
+  disa            | "Disa Crescent"    | "Protea Heights" | :street    | 1           | 0
+  protea          | "Protea Avenue"    | "Protea Heights" | :street    | 2           | 0
+  aloe            | "Aloe Street"      | "Protea Heights" | :street    | 3           | 0
+  fynbos          | "Fynbos Close"     | "Protea Heights" | :street    | 4           | 0
+  church          | "Church Street"    | "Central"        | :street    | 2           | 1
+  market          | "Market Street"    | "Central"        | :street    | 3           | 1
+  mandela         | "Mandela Drive"    | "Central"        | :street    | 4           | 1
+  meul            | "Meul Street"      | "Central"        | :street    | 1           | 2
+  hospital        | "Hospital Road"    | "Central"        | :street    | 2           | 2
+  biko            | "Biko Street"      | "Masakhane"      | :street    | 3           | 2
+  tambo           | "Tambo Avenue"     | "Masakhane"      | :street    | 4           | 2
+  sisulu          | "Sisulu Street"    | "Masakhane"      | :street    | 5           | 2
+  plaatje         | "Plaatje Road"     | "Masakhane"      | :street    | 3           | 3
+  makeba          | "Makeba Crescent"  | "Masakhane"      | :street    | 4           | 3
+}
+
+// The valves are tagged V1, V2 and so on, in this order.
+const sample_pipes: List<(SamplePlace, SamplePlace)> = [
+  (:koppie, :quarry), (:quarry, :disa), (:disa, :protea), (:protea, :aloe), (:aloe, :fynbos),
+  (:quarry, :church), (:church, :market), (:market, :aloe), (:market, :mandela),
+  (:mandela, :station), (:vlei, :station), (:church, :hospital), (:hospital, :meul),
+  (:station, :sisulu), (:sisulu, :tambo), (:tambo, :biko), (:biko, :hospital), (:tambo, :makeba),
+  (:makeba, :plaatje), (:plaatje, :biko),
+]

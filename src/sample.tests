@@ -1,0 +1,16 @@
+import test_tabs { css }
+import server/scenarios
+import ./account { signed_in }
+import ./main { play }
+
+test "an admin loads the sample town, but never over a network" with scenarios, test_tabs {
+  play(() => {
+    admin = signed_in("admin")
+    tab = admin.open_tab("/network")
+    tab.click("Load a sample town")
+    expect tab.is_visible("2 reservoirs, 14 streets and 20 pipes")
+    expect tab.count(css(".place")) == 18 and tab.count(css(".valve")) == 20
+    expect tab.texts(css(".reservoir .name")) == ["Koppie Reservoir", "Vlei Reservoir"]
+    expect admin.send(Server.sample.load()) fails e and e.message.contains("network is empty")
+  })
+}
