@@ -14,3 +14,27 @@ pub data Mains { places: List<Place>, network: Network }
 pub fn Mains.pipes_at(self, id: Int) -> List<Pipe> {
   @network.pipes.filter(pipe => pipe.from == id or pipe.to == id)
 }
+
+pub fn Mains.name_of(self, id: Int) -> Text {
+  @places.first_where(place => place.id == id)?.details.name else panic("a pipe's ends exist")
+}
+
+pub fn Mains.describe(self, pipe: Pipe) -> Text { "{@name_of(pipe.from)} to {@name_of(pipe.to)}" }
+
+// In alphabetical order.
+pub fn Mains.streets(self) -> List<Place> {
+  @places
+    .filter(place => place.details.kind is :street)
+    .sorted_by(place => place.details.full_name().lower_ascii())
+}
+
+pub fn Mains.dry_places(self, closed: [Text]) -> Set<Int> {
+  supplied = @network.supplied(closed)
+  Set.of(@places.map(place => place.id).filter(id => not supplied.has(id)))
+}
+
+// A tag to suggest for a new valve.
+pub fn Mains.unused_tag(self) -> Text {
+  numbers = @network.pipes.filter_map(pipe => (try pipe.valve.strip_prefix("V")).parse_digits(10))
+  "V{(numbers.max() else 0) + 1}"
+}

@@ -27,4 +27,4 @@ text { fill: var(--foreground); font-size: 13px }
 .shut-elsewhere { --edge: var(--foreground); --inside: var(--foreground); --symbol: var(--background) }
 
 g[role] { cursor: pointer; outline: none }
-g[role]:is(:hover, :focus-visible, [aria-pressed=true]) > :is(rect, circle) { stroke: var(--foreground); stroke-width: 3 }
+g[role]:is(:hover, :focus-visible, [aria-pressed=true]) :is(rect, circle) { stroke: var(--foreground); stroke-width: 3 }

@@ -33,6 +33,22 @@ pub view Diagram(
   </Zoomable>
 }
 
+// SVG has no buttons, so this makes a part of the diagram act as one.
+pub view Pressable(label: Str, is_on: Bool, children: view(), on.press, ...g) {
+  <g
+    role="button"
+    tabindex="0"
+    aria-label={label}
+    aria-pressed={is_on}
+    on.click={on.press()}
+    on.keydown.enter={on.press()}
+    on.keydown.space.prevent={on.press()}
+    ...
+  >
+    children()
+  </g>
+}
+
 pub table ValveState | label: Str              | class: Literal {
   open               | "Open valve"            | "open"
   shut               | "Closed by this job"    | "shut"

@@ -1,33 +1,104 @@
-// The diagram of the whole network.
+// The diagram of the whole network, where staff look into it and planners change it.
 import icons { Icon }
 import ../../share/mains { Mains }
 import ../../src/account
 import ../../src/network
 import ../../src/sample
-import ./diagram { Diagram, PlaceBox, ValveMark }
+import ./diagram { Diagram, PlaceBox, Pressable, ValveMark }
 import ./layout { Layout }
+import ./network_forms { NewPipeForm, NewPlaceForm }
+import ./network_panels { PlacePanel, ValvePanel }
+
+type Picked = nothing | place(id: Int) | valve(tag: Text)
+type Adding = nothing | place | pipe
 
 view NetworkScreen() at "/network" in Layout {
   live mains = await Server.network.mains()
   live me = await Server.account.me()
+  live may_plan = @me?.allowed.has(:plan) else false
+  var picked = Picked.nothing
+  var adding = Adding.nothing
+  live picked_place = @mains.places.first_where(it => @picked == :place(it.id))
+  live picked_pipe = @mains.network.pipes.first_where(it => @picked == :valve(it.valve))
+
+  // Picking a valve shows what would happen if it were closed.
+  live closed: List<Text> = if @picked_pipe is some(pipe) { [pipe.valve] } else { [] }
+  live dry = @mains.dry_places(@closed)
+
+  fn pick(chosen: Picked) {
+    @picked = chosen
+    @adding = :nothing
+  }
 
   <title>"Network"</title>
-  <header><hgroup><h1>"Network"</h1><p>{census(@mains)}</p></hgroup></header>
-  if @mains.places.is_empty() {
-    <NoNetwork is_admin={@me?.role == :admin}/>
-  } else {
-    <Diagram mains={@mains}>
-      view valve(course) { <ValveMark course={course}/> }
-      view place(shown) { <PlaceBox place={shown}/> }
-    </Diagram>
-  }
+  <header>
+    <hgroup><h1>"Network"</h1><p>{census(@mains)}</p></hgroup>
+    if @may_plan {
+      <button disabled={@mains.places.size < 2} on.click={@adding = :pipe}>"Add a pipe"</button>
+      <button class="primary" on.click={@adding = :place}>
+        <Icon name={icons.plus}/>"Add a place"
+      </button>
+    }
+  </header>
+  <div class="with-aside">
+    if @mains.places.is_empty() {
+      <NoNetwork is_admin={@me?.role == :admin}/>
+    } else {
+      <Diagram mains={@mains} closed={@closed} dry={@dry}>
+        view valve(course) {
+          tag = course.pipe.valve
+          <Pressable label="Valve {tag}" is_on={@closed.has(tag)} on.press={pick(:valve(tag))}>
+            <ValveMark course={course} state={if @closed.has(tag) { :shut } else { :open }}/>
+          </Pressable>
+        }
+        view place(shown) {
+          <Pressable
+            label={shown.details.full_name()}
+            is_on={@picked == :place(shown.id)}
+            on.press={pick(:place(shown.id))}
+          >
+            <PlaceBox place={shown} water={if @dry.has(shown.id) { :cut_off } else { :flowing }}/>
+          </Pressable>
+        }
+      </Diagram>
+    }
+    <aside>
+      if @adding is :place {
+        <NewPlaceForm
+          mains={@mains}
+          beside={@picked_place}
+          on.add={pick(:place(value))}
+          on.close={@adding = :nothing}
+        />
+      } else if @adding is :pipe {
+        <NewPipeForm mains={@mains} from={@picked_place} on.close={@adding = :nothing}/>
+      } else if @picked_place is some(place) {
+        <PlacePanel key={place.id} mains={@mains} place={place} may_plan={@may_plan}/>
+      } else if @picked_pipe is some(pipe) {
+        <ValvePanel key={pipe.valve} mains={@mains} pipe={pipe} dry={@dry} may_plan={@may_plan}/>
+      } else if not @mains.places.is_empty() {
+        <Hints may_plan={@may_plan}/>
+      }
+    </aside>
+  </div>
 }
 
 fn census(mains: Mains) -> Text {
   reservoirs = mains.network.reservoirs.size.with_noun("reservoir", "reservoirs")
-  streets =
-    mains.places.count(place => place.details.kind is :street).with_noun("street", "streets")
+  streets = mains.streets().size.with_noun("street", "streets")
   "{reservoirs}, {streets} and {mains.network.pipes.size.with_noun("pipe", "pipes")}"
+}
+
+view Hints(may_plan: Bool) {
+  <div class="card stack">
+    <h2>"Using the diagram"</h2>
+    <p class="muted">
+      "Press a valve to see which streets depend on it, or a place to see its pipes."
+    </p>
+    if may_plan {
+      <p class="muted">"To extend a main, press the place where it ends, and then add a place."</p>
+    }
+  </div>
 }
 
 view NoNetwork(is_admin: Bool) {

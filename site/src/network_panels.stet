@@ -1,0 +1,82 @@
+// What's shown beside the diagram when a place or a valve has been picked.
+import calls
+import widgets/dialog
+import ../../share/mains { Mains }
+import ../../share/place { Place }
+import ../../share/supply { Pipe }
+import ../../src/network { Removal }
+import ./network_forms { PlaceEditor }
+
+const board_warning = "The outage board is worked out again at once."
+
+pub view PlacePanel(mains: Mains, place: Place, may_plan: Bool) {
+  live pipes = mains.pipes_at(place.id)
+  live decision = calls.deciding_on(Removal { id: place.id, details: place.details, pipes: @pipes })
+  var is_editing = false
+
+  fn remove() {
+    question = "Remove {place.details.name} and its pipes?"
+    if await dialog.confirm(
+      question,
+      detail: board_warning,
+      accept: "Remove",
+      is_destructive: true,
+    ) {
+      await Server.network.remove_place(@decision.seen)
+    }
+  }
+
+  if @is_editing {
+    <PlaceEditor key={place.id} place={place} on.close={@is_editing = false}/>
+  } else {
+    <div class="card stack">
+      <hgroup><h2>{place.details.full_name()}</h2><p>{place.details.kind.label}</p></hgroup>
+      <ul class="list">
+        for pipe in @pipes {
+          <li>
+            <div>"To {mains.name_of(if pipe.from == place.id { pipe.to } else { pipe.from })}"</div>
+            <span class="badge">{pipe.valve}</span>
+          </li>
+        }
+      </ul>
+      if may_plan {
+        <div class="row">
+          <button on.click={@is_editing = true}>"Edit"</button>
+          <button class="ghost danger" on.click={await remove()}>"Remove place"</button>
+        </div>
+      }
+    </div>
+  }
+}
+
+// `dry` has the places that this valve would cut off by itself.
+pub view ValvePanel(mains: Mains, pipe: Pipe, dry: Set<Int>, may_plan: Bool) {
+  live streets = mains.streets().filter(street => dry.has(street.id))
+  live decision = calls.deciding_on(pipe)
+
+  fn remove() {
+    question = "Remove {pipe.valve} and its pipe?"
+    if await dialog.confirm(
+      question,
+      detail: board_warning,
+      accept: "Remove",
+      is_destructive: true,
+    ) {
+      await Server.network.remove_pipe(@decision.seen)
+    }
+  }
+
+  <div class="card stack">
+    <hgroup><h2>"Valve {pipe.valve}"</h2><p>{mains.describe(pipe)}</p></hgroup>
+    if @streets.is_empty() {
+      <p>"Closing it alone leaves every street with water."</p>
+    } else {
+      <p>"Closing it alone cuts off {@streets.map(street => street.details.name).join(", ")}."</p>
+    }
+    if may_plan {
+      <div class="row">
+        <button class="ghost danger" on.click={await remove()}>"Remove pipe"</button>
+      </div>
+    }
+  </div>
+}

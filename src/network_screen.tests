@@ -1,0 +1,58 @@
+import test_tabs { css }
+import server/scenarios
+import ./main { play }
+import ./people { invited }
+import ./village { planner_with_village }
+
+with scenarios, test_tabs
+
+test "a planner enters a network from nothing, and corrects it" {
+  play(() => {
+    tab = invited("pam", :planner).0.open_tab("/network")
+    for name in ["Dam", "Aloe Street", "Boabab Road"] {
+      tab.click("Add a place")
+      tab.type("Name", name)
+      tab.click("Add place")
+    }
+
+    tab.click("Edit")
+    tab.type("Name", "Baobab Road")
+    tab.click("Save")
+    tab.click("Add a pipe")
+    tab.type("To", "Dam")
+    tab.click("Add pipe")
+    expect tab.is_visible("1 reservoir, 2 streets and 3 pipes")
+    expect tab.texts(css(".place .name")) == ["Dam", "Aloe Street", "Baobab Road"]
+    expect tab.texts(css("aside li div")) == ["To Aloe Street", "To Dam"]
+    expect tab.texts(css("aside li .badge")) == ["V2", "V3"]
+
+    tab.click("Aloe Street")
+    tab.click("Remove place")
+    tab.click("Remove")
+    expect tab.is_visible("1 reservoir, 1 street and 1 pipe")
+  })
+}
+
+test "picking a valve shows the streets that depend on it, and its pipe can't then be removed" {
+  play(() => {
+    tab = planner_with_village().open_tab("/network")
+    tab.click("Valve V3")
+    expect tab.is_visible("Closing it alone leaves every street with water.")
+    tab.click("Valve V5")
+    expect tab.is_visible("Closing it alone cuts off Daisy Close.")
+    expect tab.texts(css(".cut-off .name")) == ["Daisy Close"]
+    tab.click("Remove pipe")
+    tab.click("Remove")
+    expect tab.has_text(css("body"), "That would leave Daisy Close with no route to a reservoir.")
+  })
+}
+
+test "a supervisor can look at the network, but isn't offered changes" {
+  play(() => {
+    _ = planner_with_village()
+    tab = invited("sam", :supervisor).0.open_tab("/network")
+    tab.click("Valve V5")
+    expect tab.is_visible("Church Street to Daisy Close")
+    expect not tab.is_visible("Remove pipe") and not tab.is_visible("Add a place")
+  })
+}
