@@ -25,6 +25,7 @@ main.flow { max-width: 86rem }
 .person { flex-wrap: wrap }
 .person > .row { --gap: 0.25rem }
 .short-form { max-width: 28rem }
+label input[role=combobox] { width: 100% }
 .sign-in { width: 100%; max-width: 24rem; margin-inline: auto }
 .signed-out { visibility: hidden }
 .sign-in-again { width: 26rem; border: 0; background: none; box-shadow: none }

@@ -1,6 +1,8 @@
 import test_tabs { css }
 import server/scenarios
+import ../share/place { Spot }
 import ./main { play }
+import ./network
 import ./people { invited }
 import ./village { planner_with_village }
 
@@ -54,5 +56,31 @@ test "a supervisor can look at the network, but isn't offered changes" {
     tab.click("Valve V5")
     expect tab.is_visible("Church Street to Daisy Close")
     expect not tab.is_visible("Remove pipe") and not tab.is_visible("Add a place")
+  })
+}
+
+test "the table lists each pipe, and picks its valve" {
+  play(() => {
+    tab = planner_with_village().open_tab("/network")
+    expect tab.count(css("tbody tr")) == 5
+    expect tab.texts(css("tbody td"))[6..9] == ["V3", "Aloe Street", "Church Street"]
+    tab.click(css("td button", text: "V4"))
+    expect tab.is_visible("Baobab Road to Church Street")
+  })
+}
+
+test "a planner moves a place with the arrow keys, and by dragging it" {
+  play(() => {
+    pam = planner_with_village()
+    tab = pam.open_tab("/network")
+    tab.press_in("Daisy Close", "down")
+    expect pam.send(Server.network.mains()).places[4].spot == Spot { column: 3, row: 1 }
+
+    width = tab.bounding_box("Daisy Close").width
+    tab.point_at("Daisy Close", width / 2.0, 10.0)
+    tab.pointer_down()
+    tab.point_at("Daisy Close", -width, 10.0)
+    tab.pointer_up()
+    expect pam.send(Server.network.mains()).places[4].spot == Spot { column: 2, row: 1 }
   })
 }

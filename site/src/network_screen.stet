@@ -1,19 +1,30 @@
 // The diagram of the whole network, where staff look into it and planners change it.
 import icons { Icon }
 import ../../share/mains { Mains }
+import ../../share/place { Place }
 import ../../src/account
 import ../../src/network
 import ../../src/sample
 import ./diagram { Diagram, PlaceBox, Pressable, ValveMark }
 import ./layout { Layout }
+import ./movable { Movable }
 import ./network_forms { NewPipeForm, NewPlaceForm }
 import ./network_panels { PlacePanel, ValvePanel }
+import ./pipe_table { PipeTable }
 
 type Picked = nothing | place(id: Int) | valve(tag: Text)
 type Adding = nothing | place | pipe
 
 view NetworkScreen() at "/network" in Layout {
-  live mains = await Server.network.mains()
+  live saved = await Server.network.mains()
+
+  // A place that has been moved stays where it was put while that's being saved.
+  live places = @saved.places.map(place => Place {
+    ..place,
+    spot: Server.network.move_place.pending_for(place.id)?.spot else place.spot,
+  })
+
+  live mains = Mains { places: @places, network: @saved.network }
   live me = await Server.account.me()
   live may_plan = @me?.allowed.has(:plan) else false
   var picked = Picked.nothing
@@ -52,17 +63,23 @@ view NetworkScreen() at "/network" in Layout {
           </Pressable>
         }
         view place(shown) {
-          <Pressable
-            label={shown.details.full_name()}
-            is_on={@picked == :place(shown.id)}
-            on.press={pick(:place(shown.id))}
+          <Movable
+            spot={shown.spot}
+            is_enabled={@may_plan}
+            on.move={Server.network.move_place(shown.id, value)}
           >
-            <PlaceBox place={shown} water={if @dry.has(shown.id) { :cut_off } else { :flowing }}/>
-          </Pressable>
+            <Pressable
+              label={shown.details.full_name()}
+              is_on={@picked == :place(shown.id)}
+              on.press={pick(:place(shown.id))}
+            >
+              <PlaceBox place={shown} water={if @dry.has(shown.id) { :cut_off } else { :flowing }}/>
+            </Pressable>
+          </Movable>
         }
       </Diagram>
     }
-    <aside>
+    <aside id="details" tabindex="-1">
       if @adding is :place {
         <NewPlaceForm
           mains={@mains}
@@ -81,6 +98,16 @@ view NetworkScreen() at "/network" in Layout {
       }
     </aside>
   </div>
+  <section>
+    <h2>"Pipes"</h2>
+    <PipeTable
+      mains={@saved}
+      on.pick={
+        pick(:valve(value))
+        Window.focus("details")
+      }
+    />
+  </section>
 }
 
 fn census(mains: Mains) -> Text {
@@ -97,6 +124,7 @@ view Hints(may_plan: Bool) {
     </p>
     if may_plan {
       <p class="muted">"To extend a main, press the place where it ends, and then add a place."</p>
+      <p class="muted">"To tidy up, drag a place, or move it with the arrow keys."</p>
     }
   </div>
 }
