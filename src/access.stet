@@ -2,8 +2,10 @@
 // themselves.
 import calls
 import server/backend { User }
+import server/private_rows { Private }
 import ../share/mains { Mains }
 import ../share/place { Place }
+import ./job { Job }
 import ./roles
 import ./roles { Role }
 import ./state { State }
@@ -46,4 +48,26 @@ pub fn place_to_change(db: State, user: User, id: Int) -> Place {
   permit(user, :plan)
   saved = db.places.get(id) else fail calls.not_found("That place has been removed.")
   Place { id, details: saved.details, spot: saved.spot }
+}
+
+// ## Jobs
+
+// This is the only way for an export to look inside a draft, as main.stet claims.
+pub fn read_draft(user: User, stored: Private<Job>) -> Job? {
+  claim if result is not none { user.role >= Role.planner.rank }
+
+  if may(user, :see_works) { stored.read(private_rows.read_as(state.drafts_owner)) } else { none }
+}
+
+// Every job, with its id.
+pub fn jobs(db: State, user: User) -> List<(Text, Job)> {
+  permit(user, :see_works)
+  db.drafts.all().to_list().filter_map(((id, stored)) => (id, try read_draft(user, stored)))
+}
+
+// A draft that the user is about to change or decide on.
+pub fn open_draft(db: State, user: User, id: Str, action: Action) -> Job {
+  permit(user, action)
+  if db.drafts.get(id) is some(stored) and read_draft(user, stored) is some(draft) { return draft }
+  fail calls.not_found("That job has been deleted.")
 }

@@ -1,9 +1,14 @@
+import calls { Edit }
 import server/access_test { Customer }
-import server/scenarios { anonymous }
+import server/scenarios { TestClient, anonymous }
 import server/two_worlds
+import ../share/place { PlaceDetails }
 import ./account { joined, signed_in }
+import ./drafting
 import ./main { play }
+import ./network { Feed }
 import ./people { invited }
+import ./village { add_street, tuesday_job }
 
 // This fails if a resident can see or change what's another's, or use what's only for staff. It
 // finds each export by itself.
@@ -28,13 +33,24 @@ test "only an admin can tell what a resident's email address is" with scenarios 
       () => admin.post_call(Server.people.invite("Ann", "ann@example.com", :resident)),
       () => admin.post_call(Server.people.invite("Ann", "amy@example.com", :resident)),
     )
+
+    try_staff_calls(bo, "any-job")
   })
+}
+
+// `two_worlds` can't make up these calls' arguments by itself.
+fn try_staff_calls(resident: TestClient, id: Str) {
+  typed = tuesday_job("Guess", ["V5"], 8, 12)
+  for outsider in [copy resident, anonymous()] {
+    _ = outsider.post_call(Server.drafting.add(typed))
+    _ = outsider.post_call(Server.drafting.change(id, Edit.of(typed, typed)))
+  }
 }
 
 // What a role may use is listed after `except`, so that a route that's added later is refused too.
 const not_for_supervisors = """
   /_calls/* except /_calls/account/* /_calls/reset/* /_calls/session /_calls/sign_out
-  /_calls/board/* /_calls/network/mains
+  /_calls/board/* /_calls/network/mains /_calls/jobs/*
   """
 
 // This is called for each of two users, on one server. If the test can't make an export work, it
@@ -45,10 +61,14 @@ fn set_up_users(name: Str) -> Customer {
   ((planner, _), (leaver, leaver_id)) =
     (invited("planner-{name}", :planner), invited("left-{name}", :planner))
   (supervisor, _) = invited("supervisor-{name}", :supervisor)
+  plan_some_work(admin, name)
   Customer {
     people: [user],
     staff: [copy admin, copy planner, copy supervisor],  // They may see every user's data.
-    staff_only: ["/_calls/people/*", "/_calls/network/*", "/_calls/sample/*"],
+    staff_only: [
+      "/_calls/people/*", "/_calls/network/*", "/_calls/sample/*", "/_calls/drafting/*",
+      "/_calls/jobs/*",
+    ],
     refused: [
       (signed_out, "/_calls/account/my_name"),
       (planner, "/_calls/people/* /_calls/sample/*"),
@@ -56,4 +76,14 @@ fn set_up_users(name: Str) -> Customer {
     ],
     leavers: [(leaver, admin.new_call(Server.people.set_disabled(leaver_id, true)))],
   }
+}
+
+// The test can't make up a job by itself, so it copies these calls.
+fn plan_some_work(admin: TestClient, name: Str) {
+  dam = admin.send(
+    Server.network.add_place(PlaceDetails { name: "{name} dam", kind: :reservoir }, none)
+  )
+  add_street(admin, "{name} street", Feed { from: dam, valve: "V{dam}" })
+  id = admin.send(Server.drafting.add(tuesday_job("{name} leak", ["V{dam}"], 8, 12)))
+  drafting.rewrite(admin, id, tuesday_job("{name} leak", ["V{dam}"], 8, 14))
 }

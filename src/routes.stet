@@ -4,6 +4,8 @@ import server/http
 import ./account
 import ./account_mail
 import ./board
+import ./drafting
+import ./jobs
 import ./network
 import ./people
 import ./reset
@@ -21,6 +23,8 @@ pub fn config() -> http.Config {
 pub fn add(edit router: backend.Router) {
   account.add_routes(edit router)
   board.add_routes(edit router)
+  drafting.add_routes(edit router)
+  jobs.add_routes(edit router)
   network.add_routes(edit router)
   people.add_routes(edit router)
   reset.add_routes(edit router)

@@ -1,10 +1,12 @@
 // What the server saves, and the rules that it follows. Rows are held in memory, and each change is
 // synced to a log on disk before the reply is sent.
 import server/members
+import server/private_rows { Private }
 import server/saved_state
 import server/store
 import ../share/place { PlaceDetails, Spot }
 import ../share/supply { Network, Pipe }
+import ./job { Job }
 import ./roles { Role }
 
 // A form shows the message that follows each `where`.
@@ -18,14 +20,26 @@ pub data PipeEnds { from: Int, to: Int } where from != to
 pub type State {
   // By user id. Show these to others, and not email addresses.
   pub names: store.Table<Text, UserName> = store.Table(),
-  pub places: store.Table<Int, SavedPlace> = store.Table(),  // by id
-  pub pipes: store.Table<Text, PipeEnds> = store.Table(),    // by the valve's tag
+  pub places: store.Table<Int, SavedPlace> = store.Table(),     // by id
+  pub pipes: store.Table<Text, PipeEnds> = store.Table(),       // by the valve's tag
+  pub drafts: store.Table<Text, Private<Job>> = store.Table(),  // by id
 
   // Residents see a street's id, and gaps in those from `tx.new_id` would let them count drafts.
   pub last_place_id: Int = 0,
 }
 
 pub State is store.Tables
+
+// Drafts belong to the staff as a whole, and not to whoever wrote them.
+pub const drafts_owner = "staff"
+
+pub fn State.add_draft(edit self, id: Str, take job: Job) {
+  @drafts.insert(id, Private(drafts_owner, job))
+}
+
+pub fn State.put_draft(edit self, id: Str, take job: Job) {
+  @drafts.put(id, Private(drafts_owner, job))
+}
 
 pub fn State.network(self) -> Network {
   reservoirs = @places.all().to_list().filter(((_, place)) => place.details.kind is :reservoir)
@@ -64,13 +78,13 @@ pub State is saved_state.Stored {
   // nothing is saved.
   fn rules(before: State, after: State, edit tx: saved_state.Tx) {
     // A new table won't compile until it's listed here.
-    State { names, places, pipes, last_place_id: _ } = after
-    may_plan = tx.role == Role.planner.rank or tx.role == Role.admin.rank
+    State { names, places, pipes, drafts, last_place_id: _ } = after
+    may_plan = tx.role == Role.planner.rank or tx.role >= Role.admin.rank
 
     only_own_name = names.all_changes(before.names, (member_id, _, _) => member_id == tx.user_id)
     tx.guard_rule(
       "only an admin can set someone else's name",
-      only_own_name or tx.role == Role.admin.rank,
+      only_own_name or tx.role >= Role.admin.rank,
     )
 
     only_planners_lay_pipes = places.all_changes(before.places, (_, _, _) => may_plan)
@@ -78,6 +92,11 @@ pub State is saved_state.Stored {
     kept_only_planners_lay_pipes =
       tx.keeps_rule("only a planner changes the network", only_planners_lay_pipes)
     proved require kept_only_planners_lay_pipes
+
+    only_planners_draft = drafts.all_changes(before.drafts, (_, _, _) => may_plan)
+    kept_only_planners_draft =
+      tx.keeps_rule("only a planner writes, edits or deletes a draft", only_planners_draft)
+    proved require kept_only_planners_draft
   }
 
   // These are tested after every change too, and on the rows that a new release starts with.

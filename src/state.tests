@@ -1,18 +1,29 @@
 // These tests break each rule in `State.rules` on purpose. The mutations never do, so nothing else
 // would notice if a rule were weakened or removed.
 
+import ../share/forecast { shut }
 import ../share/place { Kind }
+import ../share/plan { Plan }
+import ./job { Stamp }
+
+const by_pam = Stamp { by: "pam", at: Moment.epoch() }
+
+// The rules are run at hour 0.
+fn job_until(hour: Int) -> Job {
+  Job { plan: Plan { title: "Leak", advice: "", closure: shut(["V1"], -8, hour) }, drafted: by_pam }
+}
 
 fn place_of(kind: Kind) -> SavedPlace {
   SavedPlace { details: PlaceDetails { name: "Somewhere", kind }, spot: Spot { column: 0, row: 0 } }
 }
 
-// A reservoir feeds one street.
+// A reservoir feeds one street, and there's one draft.
 fn sample_state() -> State {
   var sample = State {}
   sample.places.insert(1, place_of(:reservoir))
   sample.places.insert(2, place_of(:street))
   sample.pipes.insert("V1", PipeEnds { from: 1, to: 2 })
+  sample.add_draft("draft", job_until(12))
   sample
 }
 
@@ -48,4 +59,11 @@ test "every place has a route to a reservoir" {
   expect not is_allowed("pam", :planner, db => db.places.put(3, place_of(:street)))
   expect not is_allowed("pam", :planner, db => db.places.put(1, place_of(:junction)))
   expect not is_allowed("pam", :planner, db => db.pipes.remove("V1"))
+}
+
+test "only a planner writes, edits or deletes a draft" {
+  role = each(Role.resident, Role.planner, Role.supervisor)
+  expect is_allowed("pam", role, db => db.put_draft(each("new", "draft"), job_until(18)))
+    == (role is :planner)
+  expect is_allowed("pam", role, db => db.drafts.remove("draft")) == (role is :planner)
 }

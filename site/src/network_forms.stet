@@ -23,6 +23,7 @@ pub view NewPlaceForm(mains: Mains, beside: Place?, on.add: Int, on.close) {
     await on.add(added)
   }
 
+  // allow(unchecked-edit): The suburb, the feed and the tag are only suggestions.
   <form class="card" on.submit={await add(form)}>
     <h2>"New place"</h2>
     <label>
@@ -47,6 +48,7 @@ pub view NewPlaceForm(mains: Mains, beside: Place?, on.add: Int, on.close) {
 }
 
 pub view NewPipeForm(mains: Mains, from: Place?, on.close) {
+  // allow(unchecked-edit): The first end and the tag are only suggestions.
   <form
     class="card"
     on.submit={

@@ -1,0 +1,67 @@
+// How planners write, edit and delete drafts.
+import calls { Edit, Seen }
+import server/backend { Tx, User }
+import ../share/forecast { Closure }
+import ../share/period { Period }
+import ../share/plan { Plan, PlanForm }
+import ../share/sast
+import ./access
+import ./job { Job, Stamp }
+import ./state { State }
+
+// Returns the new job's id.
+export mutation add(user: User, edit db: State, edit tx: Tx, typed: PlanForm) -> Text {
+  access.permit(user, :plan)
+  id = tx.new_id()
+  db.add_draft(id, Job {
+    plan: checked_plan(db, typed, tx.now),
+    drafted: Stamp { by: tx.user_id, at: tx.now },
+  })
+
+  id
+}
+
+export mutation change(
+  user: User,
+  edit db: State,
+  edit tx: Tx,
+  id: Text,
+  typed: Edit<PlanForm>,
+) -> PlanForm {
+  draft = access.open_draft(db, user, id, :plan)
+  plan = checked_plan(db, typed.over(draft.plan.as_form()), tx.now)
+  if plan != draft.plan {
+    db.put_draft(id, Job {
+      plan,
+      drafted: draft.drafted,
+      edited: Stamp { by: tx.user_id, at: tx.now },
+    })
+  }
+
+  plan.as_form()
+}
+
+export mutation delete(user: User, edit db: State, id: Text, seen: Seen<Plan>) {
+  seen.check_unchanged(access.open_draft(db, user, id, :plan).plan)
+  db.drafts.remove(id)
+}
+
+fn checked_plan(db: State, typed: PlanForm, now: Moment) -> Plan {
+  start = sast.moment(typed.start_date, typed.start_time)
+  end = sast.moment(typed.end_date, typed.end_time)
+  if end <= start { fail calls.invalid("A job has to end after it starts.") }
+  if end <= now { fail calls.invalid("That period has already passed.") }
+
+  var valves = List<Text>()
+  for valve in typed.valves {
+    if not db.pipes.has(valve) { fail calls.invalid("{valve} isn't in the network any more.") }
+    if not valves.has(valve) { valves.push(valve) }
+  }
+
+  if valves.is_empty() { fail calls.invalid("Choose at least one valve to close.") }
+  Plan {
+    title: typed.title,
+    advice: typed.advice,
+    closure: Closure { valves, period: Period { start, end } },
+  }
+}
