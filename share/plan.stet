@@ -34,3 +34,5 @@ pub fn Plan.as_form(self) -> PlanForm {
     valves: @closure.valves,
   }
 }
+
+pub fn Plan.overlaps(self, other: Plan) -> Bool { @closure.period.overlaps(other.closure.period) }

@@ -59,15 +59,25 @@ pub fn read_draft(user: User, stored: Private<Job>) -> Job? {
   if may(user, :see_works) { stored.read(private_rows.read_as(state.drafts_owner)) } else { none }
 }
 
-// Every job, with its id.
+// Every job, published or not, with its id.
 pub fn jobs(db: State, user: User) -> List<(Text, Job)> {
   permit(user, :see_works)
-  db.drafts.all().to_list().filter_map(((id, stored)) => (id, try read_draft(user, stored)))
+  drafts =
+    db.drafts.all().to_list().filter_map(((id, stored)) => (id, try read_draft(user, stored)))
+  drafts + db.notices.all().to_list()
 }
 
-// A draft that the user is about to change or decide on.
-pub fn open_draft(db: State, user: User, id: Str, action: Action) -> Job {
+pub fn job(db: State, user: User, id: Str, action: Action) -> Job {
   permit(user, action)
+  if db.notices.get(id) is some(notice) { return notice }
   if db.drafts.get(id) is some(stored) and read_draft(user, stored) is some(draft) { return draft }
   fail calls.not_found("That job has been deleted.")
+}
+
+// A draft that can still be changed or published.
+pub fn open_draft(db: State, user: User, id: Str, action: Action) -> Job {
+  found = job(db, user, id, action)
+  if found.cancelled is not none { fail calls.invalid("That job has already been cancelled.") }
+  if db.notices.has(id) { fail calls.invalid("That job has already been published.") }
+  found
 }

@@ -50,7 +50,7 @@ fn try_staff_calls(resident: TestClient, id: Str) {
 // What a role may use is listed after `except`, so that a route that's added later is refused too.
 const not_for_supervisors = """
   /_calls/* except /_calls/account/* /_calls/reset/* /_calls/session /_calls/sign_out
-  /_calls/board/* /_calls/network/mains /_calls/jobs/*
+  /_calls/board/* /_calls/network/mains /_calls/jobs/* /_calls/publishing/*
   """
 
 // This is called for each of two users, on one server. If the test can't make an export work, it
@@ -67,11 +67,11 @@ fn set_up_users(name: Str) -> Customer {
     staff: [copy admin, copy planner, copy supervisor],  // They may see every user's data.
     staff_only: [
       "/_calls/people/*", "/_calls/network/*", "/_calls/sample/*", "/_calls/drafting/*",
-      "/_calls/jobs/*",
+      "/_calls/jobs/*", "/_calls/publishing/*",
     ],
     refused: [
       (signed_out, "/_calls/account/my_name"),
-      (planner, "/_calls/people/* /_calls/sample/*"),
+      (planner, "/_calls/people/* /_calls/sample/* /_calls/publishing/*"),
       (supervisor, not_for_supervisors),
     ],
     leavers: [(leaver, admin.new_call(Server.people.set_disabled(leaver_id, true)))],

@@ -31,6 +31,7 @@ export mutation change(
   draft = access.open_draft(db, user, id, :plan)
   plan = checked_plan(db, typed.over(draft.plan.as_form()), tx.now)
   if plan != draft.plan {
+    // Nobody has previewed the new plan, so `previewed_by` starts again from empty.
     db.put_draft(id, Job {
       plan,
       drafted: draft.drafted,

@@ -1,10 +1,24 @@
 // A job as it's saved.
 import ../share/plan { Plan }
 
+pub type Reason = Text
+  where not it.is_blank() and it.char_count() <= 200, "Give a reason of up to 200 characters."
+
 // Who did something, by their account's id, and when.
 pub data Stamp { by: Text, at: Moment }
 
-pub data Job { plan: Plan, drafted: Stamp, edited: Stamp? = none }
+pub data Cancellation { stamp: Stamp, reason: Reason }
+
+pub data Job {
+  plan: Plan,
+  drafted: Stamp,
+  edited: Stamp? = none,
+  previewed_by: List<Text> = [],  // the supervisors who have seen the plan as it is now
+  published: Stamp? = none,
+  cancelled: Cancellation? = none,
+}
 
 // Whether its valves are still to be closed, or are closed now.
-pub fn Job.is_current(self, now: Moment) -> Bool { not @plan.closure.period.is_over(now) }
+pub fn Job.is_current(self, now: Moment) -> Bool {
+  @cancelled is none and not @plan.closure.period.is_over(now)
+}

@@ -18,7 +18,7 @@ import ./routes
 import ./state { database }
 
 // Only staff, and the rules that every change has to pass, can look inside a draft.
-claim never uses private_rows.read_as except [access.read_draft]
+claim never uses private_rows.read_as except [access.read_draft, state.State.rules]
 
 fn main() {
   system.private_file_modes()  // so that this machine's other users can't read what it saves

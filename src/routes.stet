@@ -8,6 +8,7 @@ import ./drafting
 import ./jobs
 import ./network
 import ./people
+import ./publishing
 import ./reset
 import ./sample
 import ./state { database }
@@ -27,6 +28,7 @@ pub fn add(edit router: backend.Router) {
   jobs.add_routes(edit router)
   network.add_routes(edit router)
   people.add_routes(edit router)
+  publishing.add_routes(edit router)
   reset.add_routes(edit router)
   sample.add_routes(edit router)
   backend.add_sign_out(edit router, database)

@@ -7,6 +7,7 @@ import server/store
 import ../share/place { PlaceDetails, Spot }
 import ../share/supply { Network, Pipe }
 import ./job { Job }
+import ./job_rules { Actor, has_true_previews, is_as_previewed, is_cancelled_fairly }
 import ./roles { Role }
 
 // A form shows the message that follows each `where`.
@@ -20,9 +21,12 @@ pub data PipeEnds { from: Int, to: Int } where from != to
 pub type State {
   // By user id. Show these to others, and not email addresses.
   pub names: store.Table<Text, UserName> = store.Table(),
-  pub places: store.Table<Int, SavedPlace> = store.Table(),     // by id
-  pub pipes: store.Table<Text, PipeEnds> = store.Table(),       // by the valve's tag
-  pub drafts: store.Table<Text, Private<Job>> = store.Table(),  // by id
+  pub places: store.Table<Int, SavedPlace> = store.Table(),  // by id
+  pub pipes: store.Table<Text, PipeEnds> = store.Table(),    // by the valve's tag
+
+  // A job moves from the first of these to the second when it's published, and keeps its id.
+  pub drafts: store.Table<Text, Private<Job>> = store.Table(),
+  pub notices: store.Table<Text, Job> = store.Table(),
 
   // Residents see a street's id, and gaps in those from `tx.new_id` would let them count drafts.
   pub last_place_id: Int = 0,
@@ -78,25 +82,71 @@ pub State is saved_state.Stored {
   // nothing is saved.
   fn rules(before: State, after: State, edit tx: saved_state.Tx) {
     // A new table won't compile until it's listed here.
-    State { names, places, pipes, drafts, last_place_id: _ } = after
-    may_plan = tx.role == Role.planner.rank or tx.role >= Role.admin.rank
+    State { names, places, pipes, drafts, notices, last_place_id: _ } = after
+    actor = Actor { id: tx.user_id, rank: tx.role }
+    reader = private_rows.read_as(drafts_owner)
 
-    only_own_name = names.all_changes(before.names, (member_id, _, _) => member_id == tx.user_id)
-    tx.guard_rule(
-      "only an admin can set someone else's name",
-      only_own_name or tx.role >= Role.admin.rank,
+    own_name = names.all_changes(before.names, (id, _, _) => id == actor.id or actor.is_admin())
+    tx.guard_rule("only an admin can set someone else's name", own_name)
+
+    network = places.all_changes(before.places, (_, _, _) => actor.may_plan())
+      and pipes.all_changes(before.pipes, (_, _, _) => actor.may_plan())
+    kept_network = tx.keeps_rule("only a planner changes the network", network)
+    proved require kept_network
+
+    drafting = drafts.all_changes(before.drafts, (id, old_row, new_row) => {
+      is_published = new_row is none and notices.has(id)
+      actor.may_plan()
+        or is_published
+        or opened(old_row, reader)?.plan == opened(new_row, reader)?.plan
+    })
+
+    kept_drafting = tx.keeps_rule("only a planner writes, edits or deletes a draft", drafting)
+    proved require kept_drafting
+
+    previews = drafts.all_changes(before.drafts, (_, old_row, new_row) => {
+      has_true_previews(actor, opened(old_row, reader), opened(new_row, reader))
+    })
+
+    kept_previews =
+      tx.keeps_rule("a preview is a supervisor's own, and an edit undoes it", previews)
+    proved require kept_previews
+
+    publishing = notices.all_changes(before.notices, (id, old_job, new_job) => {
+      old_job is not none
+        or (is_as_previewed(actor, opened(before.drafts.get(id), reader), new_job)
+          and not drafts.has(id))
+    })
+
+    kept_publishing = tx.keeps_rule("a supervisor publishes just what they previewed", publishing)
+    proved require kept_publishing
+
+    in_time = notices.all_new_values(
+      before.notices,
+      job => job.plan.closure.period.end,
+      end => tx.now < end,
     )
+    kept_in_time = tx.keeps_rule("a job whose end has passed isn't published", in_time)
+    proved require kept_in_time
 
-    only_planners_lay_pipes = places.all_changes(before.places, (_, _, _) => may_plan)
-      and pipes.all_changes(before.pipes, (_, _, _) => may_plan)
-    kept_only_planners_lay_pipes =
-      tx.keeps_rule("only a planner changes the network", only_planners_lay_pipes)
-    proved require kept_only_planners_lay_pipes
+    fixed = notices.all_changes(
+      before.notices,
+      (_, old_job, new_job) => old_job is none or new_job?.plan == old_job?.plan,
+    )
+    kept_fixed = tx.keeps_rule("a published job is never edited or deleted", fixed)
+    proved require kept_fixed
 
-    only_planners_draft = drafts.all_changes(before.drafts, (_, _, _) => may_plan)
-    kept_only_planners_draft =
-      tx.keeps_rule("only a planner writes, edits or deletes a draft", only_planners_draft)
-    proved require kept_only_planners_draft
+    cancelling = notices.all_changes(
+      before.notices,
+      (_, old_job, new_job) => is_cancelled_fairly(actor, old_job, new_job),
+    )
+      and drafts.all_changes(before.drafts, (_, old_row, new_row) => {
+        is_cancelled_fairly(actor, opened(old_row, reader), opened(new_row, reader))
+      })
+
+    kept_cancelling =
+      tx.keeps_rule("only a supervisor cancels a job, and it stays cancelled", cancelling)
+    proved require kept_cancelling
   }
 
   // These are tested after every change too, and on the rows that a new release starts with.
@@ -116,3 +166,5 @@ pub State is saved_state.Stored {
     )
   }
 }
+
+fn opened(row: Private<Job>?, reader: private_rows.Reader) -> Job? { (try row).read(reader) }

@@ -4,7 +4,7 @@
 import ../share/forecast { shut }
 import ../share/place { Kind }
 import ../share/plan { Plan }
-import ./job { Stamp }
+import ./job { Cancellation, Stamp }
 
 const by_pam = Stamp { by: "pam", at: Moment.epoch() }
 
@@ -17,13 +17,24 @@ fn place_of(kind: Kind) -> SavedPlace {
   SavedPlace { details: PlaceDetails { name: "Somewhere", kind }, spot: Spot { column: 0, row: 0 } }
 }
 
-// A reservoir feeds one street, and there's one draft.
+fn previewed(job: Job) -> Job { Job { ..job, previewed_by: ["sam"] } }
+
+fn cancelled(job: Job) -> Job {
+  Job { ..job, cancelled: Cancellation { stamp: by_pam, reason: "Rain" } }
+}
+
+// A reservoir feeds one street, and there's a job at each stage.
 fn sample_state() -> State {
   var sample = State {}
   sample.places.insert(1, place_of(:reservoir))
   sample.places.insert(2, place_of(:street))
   sample.pipes.insert("V1", PipeEnds { from: 1, to: 2 })
   sample.add_draft("draft", job_until(12))
+  sample.add_draft("previewed", previewed(job_until(12)))
+  sample.add_draft("expired", previewed(job_until(0)))
+  sample.add_draft("dropped", cancelled(previewed(job_until(12))))
+  sample.notices.insert("published", job_until(12))
+  sample.notices.insert("called off", cancelled(job_until(12)))
   sample
 }
 
@@ -66,4 +77,54 @@ test "only a planner writes, edits or deletes a draft" {
   expect is_allowed("pam", role, db => db.put_draft(each("new", "draft"), job_until(18)))
     == (role is :planner)
   expect is_allowed("pam", role, db => db.drafts.remove("draft")) == (role is :planner)
+}
+
+test "a preview is a supervisor's own, and an edit undoes it" {
+  expect is_allowed("sam", :supervisor, db => db.put_draft("draft", previewed(job_until(12))))
+  expect not is_allowed("sue", :supervisor, db => db.put_draft("draft", previewed(job_until(12))))
+  expect not is_allowed("sam", :planner, db => db.put_draft("draft", previewed(job_until(12))))
+  expect not is_allowed(
+    "sam",
+    :admin,
+    db => db.put_draft(each("new", "previewed"), previewed(job_until(18))),
+  )
+}
+
+fn force_publish(edit db: State, id: Str, take job: Job) {
+  db.drafts.remove(id)
+  db.notices.put(id, job)
+}
+
+test "a supervisor publishes just what they previewed, unless it's over or cancelled" {
+  expect is_allowed("sam", :supervisor, db => force_publish(edit db, "previewed", job_until(12)))
+  expect not is_allowed("sam", :planner, db => force_publish(edit db, "previewed", job_until(12)))
+  expect not is_allowed(
+    "sue",
+    :supervisor,
+    db => force_publish(edit db, "previewed", job_until(12)),
+  )
+  expect not is_allowed(
+    "sam",
+    :supervisor,
+    db => force_publish(edit db, "previewed", job_until(18)),
+  )
+  expect not is_allowed("sam", :supervisor, db => force_publish(edit db, "expired", job_until(0)))
+  id = each("new", "draft", "dropped")
+  expect not is_allowed("sam", :supervisor, db => force_publish(edit db, id, job_until(12)))
+  expect not is_allowed("sam", :supervisor, db => db.notices.put(id, job_until(12)))
+}
+
+test "a published job is never edited or deleted" {
+  expect not is_allowed("ann", :admin, db => db.notices.put("published", job_until(18)))
+  expect not is_allowed("ann", :admin, db => db.notices.remove("published"))
+}
+
+test "only a supervisor cancels a job, and it stays cancelled" {
+  role = each(Role.planner, Role.supervisor)
+  expect is_allowed("sam", role, db => db.notices.put("published", cancelled(job_until(12))))
+    == (role is :supervisor)
+  expect is_allowed("sam", role, db => db.put_draft("draft", cancelled(job_until(12))))
+    == (role is :supervisor)
+  expect not is_allowed("ann", :admin, db => db.notices.put("called off", job_until(12)))
+  expect not is_allowed("ann", :admin, db => db.put_draft("dropped", job_until(12)))
 }

@@ -1,0 +1,37 @@
+// How a job may change. `State.rules` asks these about every row that a change touches. `before` is
+// none for a row that's being added, and `after` for one that's being removed.
+import ./job { Job }
+import ./roles { Role }
+
+// Whoever is making the change. The roles are spelled out again here, and not taken from
+// access.stet, so that a slip in one is caught by the other.
+pub data Actor { id: Text, rank: Int }
+
+pub fn Actor.is_admin(self) -> Bool { @rank >= Role.admin.rank }
+pub fn Actor.may_plan(self) -> Bool { @rank == Role.planner.rank or @is_admin() }
+pub fn Actor.may_decide(self) -> Bool { @rank == Role.supervisor.rank or @is_admin() }
+
+// A supervisor is only listed as having previewed a draft if they added themselves, and its plan
+// hasn't changed since.
+pub fn has_true_previews(actor: Actor, before: Job?, after: Job?) -> Bool {
+  draft = after else return true
+  earlier = before else return draft.previewed_by.is_empty()
+  if draft.plan != earlier.plan { return draft.previewed_by.is_empty() }
+  draft.previewed_by.all(
+    id => earlier.previewed_by.has(id) or (id == actor.id and actor.may_decide())
+  )
+}
+
+// A new notice has the plan of a draft that this supervisor has previewed.
+pub fn is_as_previewed(actor: Actor, draft: Job?, notice: Job?) -> Bool {
+  actor.may_decide()
+    and draft is some(previewed)
+    and previewed.previewed_by.has(actor.id)
+    and notice?.plan == previewed.plan
+}
+
+// Only a supervisor cancels a job, and nothing changes it afterwards.
+pub fn is_cancelled_fairly(actor: Actor, before: Job?, after: Job?) -> Bool {
+  if before is some(earlier) and earlier.cancelled is not none { return after == before }
+  actor.may_decide() or not (after is some(job) and job.cancelled is not none)
+}

@@ -1,0 +1,180 @@
+import tasks
+import server/scenarios { TestClient }
+import ../share/plan { PlanForm }
+import ./account { joined }
+import ./drafting { plan_of, rewrite }
+import ./main { play }
+import ./network { remove_pipe_tagged }
+import ./people { invited }
+import ./village { planner_with_village, tuesday_job, wait_until_tuesday }
+
+with scenarios
+
+// Pam is the village's planner, and Sam is its supervisor.
+pub data Utility { pam: TestClient, sam: TestClient }
+
+pub fn Utility.new() -> Utility {
+  Utility { pam: planner_with_village(), sam: invited("sam", :supervisor).0 }
+}
+
+pub fn Utility.drafted(self, typed: PlanForm) -> Text { @pam.send(Server.drafting.add(typed)) }
+
+pub fn Utility.published(self, typed: PlanForm) -> Text {
+  id = @drafted(typed)
+  confirm(@sam, id, look(@sam, id))
+  id
+}
+
+pub fn Utility.call_off(self, id: Str, is_published: Bool = true) {
+  seen = Seen.of(Standing { plan: plan_of(@sam, id), is_published })
+  @sam.send(Server.publishing.cancel(id, seen, "The parts are late."))
+}
+
+pub fn look(client: TestClient, id: Str) -> Preview { client.send(Server.publishing.preview(id)) }
+
+pub fn confirm(client: TestClient, id: Str, seen: Preview) {
+  client.send(Server.publishing.publish(id, Seen.of(seen)))
+}
+
+const look_again = "You haven't previewed this job since it was last edited. Take another look."
+
+test "a job that's edited after its preview needs another look, even if it's changed back" {
+  play(() => {
+    utility = Utility()
+    id = utility.drafted(tuesday_job("Leak", ["V5"], 8, 12))
+    seen = look(utility.sam, id)
+    rewrite(utility.pam, id, tuesday_job("Leak", ["V5"], 8, 18))
+    expect confirm(utility.sam, id, seen) fails e and e.message == look_again
+    rewrite(utility.pam, id, tuesday_job("Leak", ["V5"], 8, 12))
+    expect confirm(utility.sam, id, seen) fails e and e.message == look_again
+    confirm(utility.sam, id, look(utility.sam, id))
+  })
+}
+
+test "saving a draft unchanged doesn't spoil its preview" {
+  play(() => {
+    utility = Utility()
+    id = utility.drafted(tuesday_job("Leak", ["V5"], 8, 12))
+    seen = look(utility.sam, id)
+    rewrite(utility.pam, id, tuesday_job("Leak", ["V5"], 8, 12))
+    confirm(utility.sam, id, seen)
+  })
+}
+
+test "a fresh look doesn't count for another supervisor, or for an older tab" {
+  play(() => {
+    utility = Utility()
+    id = utility.drafted(tuesday_job("Leak", ["V5"], 8, 12))
+    older = look(utility.sam, id)
+    rewrite(utility.pam, id, tuesday_job("Burst", ["V5"], 8, 12))
+    fresh = look(utility.sam, id)
+    expect confirm(utility.sam, id, older) fails e and e.message == look_again
+    expect confirm(invited("sue", :supervisor).0, id, fresh) fails e and e.message == look_again
+  })
+}
+
+test "a preview is out of date once another job or a removed pipe changes what it cuts off" {
+  play(() => {
+    utility = Utility()
+    id = utility.drafted(tuesday_job("Leak", ["V3"], 8, 12))
+    seen = look(utility.sam, id)
+    expect seen.impacts.is_empty()
+    if each(true, false) {
+      _ = utility.published(tuesday_job("Hydrant", ["V4"], 10, 14))
+    } else {
+      remove_pipe_tagged(utility.pam, "V4")
+    }
+
+    expect confirm(utility.sam, id, seen) fails e and e.message.contains("cuts off has changed")
+    expect look(utility.sam, id).impacts[0].streets == ["Church Street", "Daisy Close"]
+  })
+}
+
+test "a preview doesn't count other drafts, or jobs that were cancelled" {
+  play(() => {
+    utility = Utility()
+    utility.call_off(utility.published(tuesday_job("Hydrant", ["V4"], 10, 14)))
+    _ = utility.drafted(tuesday_job("Meter", ["V4"], 10, 14))
+    expect look(utility.sam, utility.drafted(tuesday_job("Leak", ["V3"], 8, 12))).impacts.is_empty()
+  })
+}
+
+test "when an edit races a publish, just one of them wins" {
+  play(() => {
+    simulate(only: [], () => {
+      (utility, typed) = (Utility(), tuesday_job("Leak", ["V5"], 8, 12))
+      id = utility.drafted(typed)
+      publishing = Server.publishing.publish(id, Seen.of(look(utility.sam, id)))
+      editing =
+        Server.drafting.change(id, calls.Edit.of(typed, PlanForm { ..typed, title: "Burst" }))
+      replies = tasks.map_index(2, i => if i == 0 {
+        utility.sam.post_call(publishing)
+      } else {
+        utility.pam.post_call(editing)
+      })
+
+      expect replies.count(reply => reply.status() == 200) == 1
+      expect (plan_of(utility.pam, id).title == "Leak") == (replies[0].status() == 200)
+    })
+  })
+}
+
+test "a job that's published or cancelled can't be edited, deleted or published" {
+  play(() => {
+    (utility, typed) = (Utility(), tuesday_job("Leak", ["V5"], 8, 12))
+    id = utility.drafted(typed)
+    (seen, fate) = (look(utility.sam, id), each("published", "cancelled"))
+    if fate == "published" {
+      confirm(utility.sam, id, seen)
+    } else {
+      utility.call_off(id, is_published: false)
+    }
+
+    refusal = "That job has already been {fate}."
+    expect rewrite(utility.pam, id, typed) fails e and e.message == refusal
+    expect utility.pam.send(Server.drafting.delete(id, Seen.of(seen.plan))) fails e
+      and e.message == refusal
+    expect confirm(utility.sam, id, seen) fails e and e.message == refusal
+  })
+}
+
+test "a job is cancelled once, and not by someone who thinks it's still a draft" {
+  play(() => {
+    utility = Utility()
+    id = utility.published(tuesday_job("Leak", ["V5"], 8, 12))
+    expect utility.call_off(id, is_published: false) fails e and e.code == "changed_elsewhere"
+    utility.call_off(id)
+    expect utility.call_off(id) fails e and e.message == "That job has already been cancelled."
+  })
+}
+
+test "a job can be published once it has begun, but not published or cancelled once it's over" {
+  play(() => {
+    utility = Utility()
+    late = utility.drafted(tuesday_job("Leak", ["V5"], 8, 12))
+    seen = look(utility.sam, late)
+    wait_until_tuesday(9)
+    burst = utility.published(tuesday_job("Burst", ["V5"], 8, 12))
+    wait_until_tuesday(12)
+    expect confirm(utility.sam, late, seen) fails e and e.message.contains("has already passed")
+    expect utility.call_off(burst) fails e and e.message.contains("has already passed")
+  })
+}
+
+test "only a supervisor previews, publishes or cancels" {
+  play(() => {
+    utility = Utility()
+    id = utility.drafted(tuesday_job("Leak", ["V5"], 8, 12))
+    seen = look(utility.sam, id)
+    cancelling = Server.publishing.cancel(
+      id,
+      Seen.of(Standing { plan: seen.plan, is_published: false }),
+      "No.",
+    )
+    for other in [copy utility.pam, joined("rita")] {
+      expect look(other, id) fails e and e.kind is :forbidden
+      expect confirm(other, id, seen) fails e and e.kind is :forbidden
+      expect other.send(cancelling) fails e and e.kind is :forbidden
+    }
+  })
+}
