@@ -7,3 +7,5 @@ pub fn Period.contains(self, moment: Moment) -> Bool { @start <= moment < @end }
 pub fn Period.overlaps(self, other: Period) -> Bool { @start < other.end and other.start < @end }
 
 pub fn Period.is_over(self, now: Moment) -> Bool { @end <= now }
+
+pub fn Period.length(self) -> Duration { @end - @start }

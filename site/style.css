@@ -22,6 +22,7 @@ main.flow { max-width: 86rem }
 .with-aside { display: grid; gap: 1.5rem; grid-template-columns: minmax(0, 1fr); align-items: start }
 @media (min-width: 64rem) { .with-aside { grid-template-columns: minmax(0, 1fr) 22rem } }
 
+.advice { white-space: pre-line; overflow-wrap: anywhere }
 .person { flex-wrap: wrap }
 .person > .row { --gap: 0.25rem }
 .short-form { max-width: 28rem }

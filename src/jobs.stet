@@ -1,29 +1,67 @@
 // Jobs as staff read them.
 import server/backend { Now, User }
 import ../share/plan { Plan }
+import ../share/status { Status }
 import ./access
 import ./account
 import ./job { Job, Stamp }
 import ./state { State }
 
-// One line of a job's history, such as "Edited", by whom and when.
+// One line of a job's history, such as "Published", by whom and when.
 pub data Step { key what: Text, who: Text, at: Moment }
 
-pub data ShownJob { key id: Text, plan: Plan, history: List<Step> }
-
-// The latest to start comes first.
-export query list(user: User, db: State) -> List<ShownJob> {
-  all = access.jobs(db, user).map(((id, job)) => shown(db, id, job))
-  all.sorted_by(job => job.plan.closure.period.start).reversed()
+pub data ShownJob {
+  key id: Text,
+  plan: Plan,
+  status: Status,
+  cancelled_because: Text?,
+  history: List<Step>,
 }
 
-fn shown(db: State, id: Str, job: Job) -> ShownJob {
-  steps: List<(Text, Stamp?)> = [("Drafted", job.drafted), ("Last edited", job.edited)]
-  history = steps.filter_map(((what, stamp)) => stamp.map(it => Step {
-    what,
-    who: account.name_of(db, it.by),
-    at: it.at,
-  }))
+export query list(user: User, db: State, now: Now) -> List<ShownJob> {
+  access.jobs(db, user).map(((id, job)) => shown(db, id, job, now))
+}
 
-  ShownJob { id, plan: job.plan, history }
+export query one(user: User, db: State, now: Now, id: Text) -> ShownJob {
+  shown(db, id, access.job(db, user, id, :see_works), now)
+}
+
+fn shown(db: State, id: Str, job: Job, now: Moment) -> ShownJob {
+  ShownJob {
+    id,
+    plan: job.plan,
+    status: status_of(job, now),
+    cancelled_because: job.cancelled?.reason,
+    history: history_of(db, job),
+  }
+}
+
+fn status_of(job: Job, now: Moment) -> Status {
+  period = job.plan.closure.period
+  if job.cancelled is not none { return :cancelled }
+  if job.published is none {
+    return if period.is_over(now) { :expired } else { :draft }
+  }
+
+  if period.is_over(now) {
+    :finished
+  } else if period.contains(now) {
+    :under_way
+  } else {
+    :published
+  }
+}
+
+fn history_of(db: State, job: Job) -> List<Step> {
+  stamps: List<(Text, Stamp?)> = [
+    ("Drafted", job.drafted),
+    ("Last edited", job.edited),
+    ("Published", job.published),
+    ("Cancelled", job.cancelled?.stamp),
+  ]
+
+  stamps.filter_map(((what, stamp)) => {
+    Stamp { by, at } = try stamp
+    Step { what, who: account.name_of(db, by), at }
+  })
 }

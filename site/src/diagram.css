@@ -28,3 +28,16 @@ text { fill: var(--foreground); font-size: 13px }
 
 g[role] { cursor: pointer; outline: none }
 g[role]:is(:hover, :focus-visible, [aria-pressed=true]) :is(rect, circle) { stroke: var(--foreground); stroke-width: 3 }
+
+.legend { display: flex; flex-wrap: wrap; gap: 0.25rem 1rem; margin: 0; padding: 0; list-style: none }
+.legend li { display: flex; align-items: center; gap: 0.375rem; margin: 0; font-size: 0.8rem }
+.legend li::before {
+  content: "";
+  width: 0.875rem;
+  height: 0.875rem;
+  border: 2px solid var(--edge);
+  border-radius: 3px;
+  background: var(--inside);
+}
+.legend .round::before { border-radius: 50% }
+.legend :is(.overlap, .dry-anyway)::before { border-style: dashed }

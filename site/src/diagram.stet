@@ -101,6 +101,15 @@ pub view PlaceBox(place: Place, water: Water = :flowing, ...g) {
   </g>
 }
 
+pub view Legend() {
+  <ul class="legend">
+    for state in ValveState.all[1..] key state {
+      <li class="round {state.class}">{state.label}</li>
+    }
+    for water in Water.all[1..] key water { <li class={water.class}>{water.label}</li> }
+  </ul>
+}
+
 fn shortened(text: Str, length: Size) -> Text {
   if text.char_count() <= length { text } else { "{text.first_bytes(length)}…" }
 }

@@ -1,0 +1,74 @@
+// One job: what it closes, who goes dry, and what has happened to it.
+import ../../share/mains { Mains }
+import ../../share/sast
+import ../../src/board
+import ../../src/jobs { ShownJob }
+import ../../src/network
+import ./job_diagram { JobDiagram }
+import ./job_effects { JobEffects }
+import ./layout { Layout }
+import ./other_jobs { OtherJobs }
+
+view JobScreen(id: Text) at "/jobs/{id}" in Layout {
+  live job = await Server.jobs.one(id)
+  live all = await Server.jobs.list()
+  live mains = await Server.network.mains()
+  live now = await Server.board.minute()
+  live closure = @job.plan.closure
+  live others = OtherJobs(@all, id)
+
+  <title>{@job.plan.title}</title>
+  <header>
+    <hgroup>
+      <h1>{@job.plan.title}</h1>
+      <p class="row">
+        <span class="badge {@job.status.tone}">{@job.status.label}</span>
+        <span>
+          "{sast.period_text(@closure.period, @now)} ({sast.length_text(@closure.period.length())})"
+        </span>
+      </p>
+    </hgroup>
+  </header>
+  <div class="with-aside">
+    <div class="stack">
+      if not @job.status.is_current() {
+        <p class="alert">
+          "This job isn't on the board. Below is what it would do to the network as it is today."
+        </p>
+      }
+      <JobDiagram mains={@mains} own={@closure} published={@others.published}/>
+      <JobEffects mains={@mains} own={@closure} others={@others} now={@now}/>
+    </div>
+    <JobFacts job={@job} mains={@mains} now={@now}/>
+  </div>
+}
+
+view JobFacts(job: ShownJob, mains: Mains, now: Moment) {
+  <aside class="card stack">
+    <h2>"Valves to close"</h2>
+    <ul class="list valves">
+      for valve in job.plan.closure.valves {
+        pipe = mains.network.pipes.first_where(it => it.valve == valve)
+        <li>
+          <span class="badge">{valve}</span>
+          <div>{pipe.map(it => mains.describe(it)) else "Since removed"}</div>
+        </li>
+      }
+    </ul>
+    if not job.plan.advice.is_blank() {
+      <h2>"Advice for residents"</h2>
+      <p class="advice">{job.plan.advice}</p>
+    }
+    <h2>"History"</h2>
+    <ul class="list history">
+      for step in job.history {
+        <li>
+          <div>
+            <span>"{step.what} by {step.who}"</span><small>{sast.moment_text(step.at, now)}</small>
+          </div>
+        </li>
+      }
+    </ul>
+    if job.cancelled_because is some(reason) { <p class="advice">"“{reason}”"</p> }
+  </aside>
+}
