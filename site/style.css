@@ -20,7 +20,12 @@ main.flow { max-width: 86rem }
 
 /* A main column, with a panel beside it if there's room. */
 .with-aside { display: grid; gap: 1.5rem; grid-template-columns: minmax(0, 1fr); align-items: start }
-@media (min-width: 64rem) { .with-aside { grid-template-columns: minmax(0, 1fr) 22rem } }
+@media (min-width: 64rem) {
+  .with-aside { grid-template-columns: minmax(0, 1fr) 22rem }
+  .with-aside.aside-first { grid-template-columns: 22rem minmax(0, 1fr) }
+}
+
+.date-and-time { display: grid; gap: 0.75rem; grid-template-columns: 5fr 4fr }
 
 .advice { white-space: pre-line; overflow-wrap: anywhere }
 .person { flex-wrap: wrap }

@@ -9,6 +9,17 @@ import ./access
 import ./job { Job, Stamp }
 import ./state { State }
 
+// What a new job's form starts with, if it's to be like the job that has this id.
+export query suggestion(user: User, db: State, like: Text?) -> PlanForm? {
+  access.permit(user, :plan)
+  access.job(db, user, try like, :plan).plan.as_form()
+}
+
+// This still answers once the job is published, so that an open form isn't snatched away.
+export query to_edit(user: User, db: State, id: Text) -> PlanForm {
+  access.job(db, user, id, :plan).plan.as_form()
+}
+
 // Returns the new job's id.
 export mutation add(user: User, edit db: State, edit tx: Tx, typed: PlanForm) -> Text {
   access.permit(user, :plan)

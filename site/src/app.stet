@@ -5,6 +5,7 @@ import site
 import ./layout { Layout }
 import ./account_screen
 import ./board_screen
+import ./job_editor
 import ./job_screen
 import ./network_screen
 import ./people_screen

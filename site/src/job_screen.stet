@@ -1,9 +1,11 @@
 // One job: what it closes, who goes dry, and what has happened to it.
 import ../../share/mains { Mains }
 import ../../share/sast
+import ../../src/account
 import ../../src/board
 import ../../src/jobs { ShownJob }
 import ../../src/network
+import ./job_actions { PlannerActions }
 import ./job_diagram { JobDiagram }
 import ./job_effects { JobEffects }
 import ./layout { Layout }
@@ -14,6 +16,8 @@ view JobScreen(id: Text) at "/jobs/{id}" in Layout {
   live all = await Server.jobs.list()
   live mains = await Server.network.mains()
   live now = await Server.board.minute()
+  live me = await Server.account.me()
+  live allowed = @me?.allowed else []
   live closure = @job.plan.closure
   live others = OtherJobs(@all, id)
 
@@ -28,6 +32,7 @@ view JobScreen(id: Text) at "/jobs/{id}" in Layout {
         </span>
       </p>
     </hgroup>
+    if @allowed.has(:plan) { <PlannerActions job={@job}/> }
   </header>
   <div class="with-aside">
     <div class="stack">

@@ -1,0 +1,76 @@
+import test_tabs { css, open_blank_tab }
+import server/scenarios { wait }
+import ./account { sign_in_by_form }
+import ./drafting { plan_of }
+import ./jobs
+import ./main { play }
+import ./publishing { Utility }
+import ./village { tuesday_job }
+
+with scenarios, test_tabs
+
+test "a planner sees what a job cuts off as they pick its valves, and it's saved once" {
+  play(() => {
+    utility = Utility()
+
+    // The device's own zone mustn't shift the times.
+    tab = open_blank_tab()
+    tab.set_time_zone("Asia/Tokyo")
+    tab.visit("/new-job")
+    sign_in_by_form(tab, "pam", "a-password")
+
+    tab.type("The work, as residents will read it", "New hydrant")
+    tab.click("Save draft")
+    expect tab.is_visible("Choose at least one valve to close.")
+
+    tab.press_in("Valve V1", "enter")
+    expect tab.is_visible("No street goes dry because of this job.")
+    tab.type("Valves to close", "baobab road to")
+    tab.click("V4: Baobab Road to Church Street")
+    expect tab.texts(css(".effects li")) == ["Aloe Street", "Church Street", "Daisy Close"]
+    for valve in ["Valve V1", "Valve V3"] { tab.press_in(valve, "enter") }
+    expect tab.texts(css(".cut-off .name")) == ["Church Street", "Daisy Close"]
+
+    tab.set_network(each(:ok, :lost_reply(1)))
+    tab.click("Save draft")
+    wait(45s)
+    expect tab.is_visible("Wed 3 Mar, 08:00 to 16:00 (8 h)")
+    [saved] = utility.pam.send(Server.jobs.list()) else panic("there should be one job")
+    expect saved.plan.closure.valves == ["V4", "V3"]
+  })
+}
+
+test "a planner edits a draft, is told of a backward period, and then deletes it" {
+  play(() => {
+    utility = Utility()
+    tab = utility.pam.open_tab("/jobs/{utility.drafted(tuesday_job("Leak", ["V5"], 8, 14))}")
+    tab.click("Edit")
+    tab.type("End time", "07:00")
+    tab.click("Save draft")
+    expect tab.is_visible("A job has to end after it starts.")
+    tab.type("End date", "2027-03-03")
+    tab.click("Save draft")
+    expect tab.is_visible("Tue 2 Mar, 08:00 to Wed 3 Mar, 07:00 (23 h)")
+    expect tab.texts(css(".history span")) == ["Drafted by pam", "Last edited by pam"]
+
+    tab.click("Delete")
+    tab.click("Delete it")
+    expect tab.address() == "/jobs" and utility.pam.send(Server.jobs.list()).is_empty()
+  })
+}
+
+test "a published job can be copied but not edited, and a supervisor can do neither" {
+  play(() => {
+    utility = Utility()
+    id = utility.published(tuesday_job("Leak", ["V5"], 8, 14))
+    tab = utility.pam.open_tab("/jobs/{id}")
+    expect not tab.is_visible("Edit")
+    tab.click("Copy to a new draft")
+    tab.click("Save draft")
+    expect tab.is_visible("Draft")
+    expect utility.pam.send(Server.jobs.list()).map(job => job.plan)
+      == List.filled(2, plan_of(utility.pam, id))
+    expect utility.sam.open_tab("/new-job")
+      .is_visible("Only a planner can change the network or a draft.")
+  })
+}
