@@ -28,6 +28,7 @@ main.flow { max-width: 86rem }
 .date-and-time { display: grid; gap: 0.75rem; grid-template-columns: 5fr 4fr }
 
 .advice { white-space: pre-line; overflow-wrap: anywhere }
+.overlap-text { color: var(--overlap) }
 .person { flex-wrap: wrap }
 .person > .row { --gap: 0.25rem }
 .short-form { max-width: 28rem }

@@ -1,14 +1,29 @@
 // An imaginary town, which an admin can load into an empty app to try it out.
 import calls
-import server/backend { Staff }
+import server/backend { Staff, Tx }
+import ../share/forecast { Closure }
+import ../share/period { Period }
 import ../share/place { GridLine, Kind, PlaceDetails, PlaceName, Spot, Suburb }
+import ../share/plan { Plan }
+import ../share/sast
+import ./job { Job, Stamp }
 import ./state { PipeEnds, SavedPlace, State }
 
-export mutation load(_: Staff, edit db: State) {
+export mutation load(_: Staff, edit db: State, edit tx: Tx) {
   if db.places.size() > 0 {
     fail calls.invalid("The sample town can only be loaded while the network is empty.")
   }
 
+  add_network(edit db)
+  for job in SampleJob.all {
+    db.add_draft(tx.new_id(), Job {
+      plan: job.plan(tx.now),
+      drafted: Stamp { by: tx.user_id, at: tx.now },
+    })
+  }
+}
+
+fn add_network(edit db: State) {
   first_id = db.last_place_id + 1
   for place in SamplePlace.all {
     details = PlaceDetails { name: place.label, suburb: place.suburb, kind: place.kind }
@@ -53,3 +68,22 @@ const sample_pipes: List<(SamplePlace, SamplePlace)> = [
   (:station, :sisulu), (:sisulu, :tambo), (:tambo, :biko), (:biko, :hospital), (:tambo, :makeba),
   (:makeba, :plaatje), (:plaatje, :biko),
 ]
+
+// The hours count from the start of today. The second job cuts nobody off by itself, but leaves the
+// south of the town dry while the third is under way too.
+table SampleJob | title: Str                       | valves: Str | start: Int | end: Int | advice: Str {
+  hydrant       | "Fit a hydrant in Fynbos Close"  | "V5"        | 33         | 37       | ""
+  bridge        | "Replace the main at the river"  | "V12"       | 56         | 64       | ""
+  leak          | "Repair a leak in Sisulu Street" | "V14 V15"   | 60         | 66       | "A tanker will be at the clinic."
+  lining        | "Reline Protea Avenue"           | "V2 V4"     | 116        | 126      | "Run your tap until it's clear."
+}
+
+fn SampleJob.plan(self, now: Moment) -> Plan {
+  today = sast.start_of_day(now)
+  period = Period { start: today + 1h * @start, end: today + 1h * @end }
+  Plan {
+    title: @title,
+    advice: @advice,
+    closure: Closure { valves: @valves.words().map(tag => Text(tag)), period },
+  }
+}

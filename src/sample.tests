@@ -11,6 +11,8 @@ test "an admin loads the sample town, but never over a network" with scenarios, 
     expect tab.is_visible("2 reservoirs, 14 streets and 20 pipes")
     expect tab.count(css(".place")) == 18 and tab.count(css(".valve")) == 20
     expect tab.texts(css(".reservoir .name")) == ["Koppie Reservoir", "Vlei Reservoir"]
+    tab.click("Jobs")
+    expect tab.texts(css("tbody td:nth-child(5)")) == ["1", "0", "1", "2"]
     expect admin.send(Server.sample.load()) fails e and e.message.contains("network is empty")
   })
 }

@@ -7,6 +7,7 @@ import ./account_screen
 import ./board_screen
 import ./job_editor
 import ./job_screen
+import ./jobs_screen
 import ./network_screen
 import ./people_screen
 import ./reset_screens

@@ -46,6 +46,9 @@ view StaffMenu(me: Me) {
     <a href="/" aria-current={if @section == "" { "page" }}>
       <Icon name={icons.megaphone}/>"Board"
     </a>
+    <a href="/jobs" aria-current={if @section is "jobs" | "new-job" { "page" }}>
+      <Icon name={icons.wrench}/>"Jobs"
+    </a>
     <a href="/network" aria-current={if @section == "network" { "page" }}>
       <Icon name={icons.waypoints}/>"Network"
     </a>

@@ -1,0 +1,103 @@
+// Every job, with those that need attention first.
+import fields
+import icons { Icon }
+import extra/data_table { DataTable, FilterOption }
+import ../../share/impact
+import ../../share/mains { Mains }
+import ../../share/period { Period }
+import ../../share/sast
+import ../../share/status { Status }
+import ../../src/account
+import ../../src/board
+import ../../src/jobs { ShownJob }
+import ../../src/network
+import ./layout { Layout }
+import ./other_jobs { OtherJobs }
+
+// What a job cuts off is only worked out while it's current, and `streets` is none after that.
+data JobRow {
+  id: Text,
+  title: Text,
+  status: Status,
+  period: Period,
+  valves: Text,
+  streets: Int? = none,
+  warning: Text = "",
+}
+
+JobRow is fields.Fields
+
+view JobsScreen() at "/jobs" in Layout {
+  live all = await Server.jobs.list()
+  live mains = await Server.network.mains()
+  live now = await Server.board.minute()
+  live me = await Server.account.me()
+  live rows = @all.map(job => row_for(job, @all, @mains))
+
+  <title>"Jobs"</title>
+  <header>
+    <hgroup>
+      <h1>"Jobs"</h1><p>"Residents hear of a job only once a supervisor has published it."</p>
+    </hgroup>
+    if @me is some(me) and me.allowed.has(:plan) {
+      <a class="button primary" href="/new-job"><Icon name={icons.plus}/>"New job"</a>
+    }
+  </header>
+  <dl class="stats">
+    <div><dt>"Drafts to review"</dt><dd>"{@all.count(job => job.status is :draft)}"</dd></div>
+    <div><dt>"Under way"</dt><dd>"{@all.count(job => job.status is :under_way)}"</dd></div>
+    <div>
+      <dt>"Published, still to start"</dt><dd>"{@all.count(job => job.status is :published)}"</dd>
+    </div>
+  </dl>
+  <JobTable rows={@rows} now={@now}/>
+}
+
+view JobTable(rows: List<JobRow>, now: Moment) {
+  live statuses = Status.all.map(status => FilterOption { value: status.name, label: status.label })
+  live columns = [
+    data_table.column("title", "Job", cell_class: "wrap"),
+    data_table.column("status", "Status", options: @statuses),
+    data_table.column("period.start", "When"),
+    data_table.column("valves", "Valves", cell_class: "wrap"),
+    data_table.column("streets", "Dry streets"),
+    data_table.column("warning", "Watch for"),
+  ]
+  live table = data_table.table(rows, row => row.id, @columns, default_sort: "status,period.start")
+
+  <DataTable table={@table} label="Jobs" empty="No jobs have been drafted yet.">
+    view cell(row, field) {
+      match field {
+        "title" => <a class="row-link" href="/jobs/{row.id}">{row.title}</a>
+        "status" => <span class="badge {row.status.tone}">{row.status.label}</span>
+        "period.start" => "{sast.period_text(row.period, now)}"
+        "warning" => <span class="overlap-text">{row.warning}</span>
+        else => "{@table.cell_text(row, field)}"
+      }
+    }
+  </DataTable>
+}
+
+fn row_for(job: ShownJob, all: [ShownJob], mains: Mains) -> JobRow {
+  closure = job.plan.closure
+  var row = JobRow {
+    id: job.id,
+    title: job.plan.title,
+    status: job.status,
+    period: closure.period,
+    valves: closure.valves.join(", "),
+  }
+
+  if not job.status.is_current() { return row }
+
+  others = OtherJobs(all, job.id)
+  impacts = impact.impacts(mains, closure, others.published)
+  row.streets = impact.count_streets(impacts)
+  if not others.clashes(mains, closure).is_empty() {
+    row.warning = "Overlap with a draft"
+  } else if impacts.any(found => not found.overlaps.is_empty()) {
+    row.warning = "Overlap with a published job"
+  }
+
+  row
+}

@@ -1,0 +1,43 @@
+import test_tabs { css }
+import server/scenarios
+import ./main { play }
+import ./publishing { Utility }
+import ./village { tuesday_job, wait_until_tuesday }
+
+with scenarios, test_tabs
+
+test "the list shows where each job stands, and what the current ones cut off" {
+  play(() => {
+    utility = Utility()
+    utility.call_off(utility.published(tuesday_job("Meter", ["V1"], 8, 20)))
+    _ = utility.published(tuesday_job("Flush", ["V5"], 6, 8))
+    _ = utility.drafted(tuesday_job("Survey", ["V5"], 6, 9))
+    _ = utility.published(tuesday_job("Hydrant", ["V4"], 11, 16))
+    _ = utility.published(tuesday_job("Leak", ["V3"], 8, 14))
+    _ = utility.drafted(tuesday_job("Tap", ["V5"], 18, 19))
+    _ = utility.drafted(tuesday_job("Reline", ["V1"], 15, 17))
+    wait_until_tuesday(9)
+
+    tab = utility.sam.open_tab("/jobs")
+    expect tab.texts(css(".stats dd")) == ["2", "1", "1"]
+    expect tab.texts(css("tbody .row-link"))
+      == ["Reline", "Tap", "Leak", "Hydrant", "Flush", "Survey", "Meter"]
+    expect tab.texts(css("tbody .badge"))
+      == ["Draft", "Draft", "Under way", "Published", "Finished", "Expired", "Cancelled"]
+    expect tab.texts(css("tbody td:nth-child(5)"))[..4] == ["3", "1", "2", "2"]
+    expect tab.texts(css("tbody td:nth-child(6)"))[..4] == [
+      "Overlap with a published job",
+      "",
+      "Overlap with a published job",
+      "Overlap with a draft",
+    ]
+    expect not tab.is_visible("New job")
+  })
+}
+
+test "an empty list says so, and offers a planner a new job" {
+  play(() => {
+    tab = Utility().pam.open_tab("/jobs")
+    expect tab.is_visible("No jobs have been drafted yet.") and tab.is_visible("New job")
+  })
+}
