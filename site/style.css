@@ -31,6 +31,7 @@ main.flow { max-width: 86rem }
 .overlap-text { color: var(--overlap) }
 .person { flex-wrap: wrap }
 .person > .row { --gap: 0.25rem }
+dialog.preview { width: 40rem }
 .short-form { max-width: 28rem }
 label input[role=combobox] { width: 100% }
 .sign-in { width: 100%; max-width: 24rem; margin-inline: auto }

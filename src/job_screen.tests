@@ -1,5 +1,7 @@
 import test_tabs { css }
-import server/scenarios
+import server/scenarios { becomes_true, wait }
+import ./drafting { rewrite }
+import ./jobs
 import ./main { play }
 import ./publishing { Utility }
 import ./village { tuesday_job }
@@ -44,6 +46,56 @@ test "staff are warned of a clash with another draft, until that's cancelled" {
     expect tab.is_visible("No street goes dry because of this job.")
     expect tab.texts(css(".clashes li")) == ["Church Street", "Daisy Close"]
     utility.call_off(other, is_published: false)
-    expect scenarios.becomes_true(5s, () => tab.count(css(".clashes")) == 0)
+    expect becomes_true(5s, () => tab.count(css(".clashes")) == 0)
+  })
+}
+
+test "an edit made during a preview stops the supervisor until they look again" {
+  play(() => {
+    utility = Utility()
+    id = utility.drafted(tuesday_job("Leak", ["V5"], 8, 14))
+    expect not utility.pam.open_tab("/jobs/{id}").is_visible("Preview and publish")
+    tab = utility.sam.open_tab("/jobs/{id}")
+    tab.click("Preview and publish")
+    expect tab.is_visible("Closes V5 on Tue 2 Mar, 08:00 to 14:00. That's 21 h from now.")
+
+    rewrite(utility.pam, id, tuesday_job("Leak", ["V3", "V4"], 8, 14))
+    expect becomes_true(5s, () => tab.is_disabled("Publish"))
+    expect tab.texts(css("dialog li")) == ["Daisy Close"]
+    wait(1s)
+    tab.click("Look again")
+    expect tab.texts(css("dialog li")) == ["Church Street", "Daisy Close"]
+
+    tab.set_network(each(:ok, :lost_reply(1)))
+    tab.click("Publish")
+    expect becomes_true(45s, () => tab.is_visible("It's on the outage board."))
+    expect tab.is_visible("Published by sam")
+  })
+}
+
+test "a slow Publish that an edit overtakes is refused, and the supervisor is told why" {
+  play(() => {
+    utility = Utility()
+    id = utility.drafted(tuesday_job("Leak", ["V5"], 8, 14))
+    tab = utility.sam.open_tab("/jobs/{id}")
+    tab.click("Preview and publish")
+    tab.set_network(:late_request(2s))
+    tab.click("Publish")
+    rewrite(utility.pam, id, tuesday_job("Leak", ["V5"], 8, 20))
+    expect becomes_true(10s, () => tab.has_text(css("dialog"), "since it was last edited"))
+    expect utility.sam.send(Server.jobs.one(id)).status is :draft
+  })
+}
+
+test "a supervisor cancels a job, giving a reason" {
+  play(() => {
+    utility = Utility()
+    tab = utility.sam.open_tab("/jobs/{utility.published(tuesday_job("Leak", ["V5"], 8, 14))}")
+    tab.click("Cancel job")
+    tab.type("Reason", "Rain is forecast.")
+    tab.click("Cancel it")
+    expect tab.texts(css(".history span"))
+      == ["Drafted by pam", "Published by sam", "Cancelled by sam"]
+    expect tab.is_visible("“Rain is forecast.”") and not tab.is_visible("Cancel job")
   })
 }

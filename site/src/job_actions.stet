@@ -4,6 +4,8 @@ import router
 import widgets/dialog
 import ../../src/drafting
 import ../../src/jobs { ShownJob }
+import ../../src/publishing { Preview, Standing }
+import ./decision_dialogs { CancelDialog, PreviewDialog }
 
 pub view PlannerActions(job: ShownJob) {
   live decision = calls.deciding_on(job.plan)
@@ -23,5 +25,34 @@ pub view PlannerActions(job: ShownJob) {
   if job.status is :draft | :expired {
     <button class="ghost" on.click={await delete()}>"Delete"</button>
     <a class="button" href="/jobs/{job.id}/edit">"Edit"</a>
+  }
+}
+
+pub view SupervisorActions(job: ShownJob, now: Moment) {
+  live decision =
+    calls.deciding_on(Standing { plan: job.plan, is_published: job.status is not :draft })
+  var preview: Preview? = none
+  var is_cancelling = false
+
+  fn look() {
+    @preview = none
+    @preview = await Server.publishing.preview(job.id)
+  }
+
+  <button on.click={@is_cancelling = true}>"Cancel job"</button>
+  if job.status is :draft {
+    <button class="primary" on.click={await look()}>"Preview and publish"</button>
+  }
+  if @preview is some(preview) {
+    <PreviewDialog
+      job={job}
+      preview={preview}
+      now={now}
+      on.look_again={await look()}
+      on.close={@preview = none}
+    />
+  }
+  if @is_cancelling {
+    <CancelDialog id={job.id} seen={@decision.seen} on.close={@is_cancelling = false}/>
   }
 }

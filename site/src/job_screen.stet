@@ -5,7 +5,7 @@ import ../../src/account
 import ../../src/board
 import ../../src/jobs { ShownJob }
 import ../../src/network
-import ./job_actions { PlannerActions }
+import ./job_actions { PlannerActions, SupervisorActions }
 import ./job_diagram { JobDiagram }
 import ./job_effects { JobEffects }
 import ./layout { Layout }
@@ -33,6 +33,9 @@ view JobScreen(id: Text) at "/jobs/{id}" in Layout {
       </p>
     </hgroup>
     if @allowed.has(:plan) { <PlannerActions job={@job}/> }
+    if @allowed.has(:decide) and @job.status.is_current() {
+      <SupervisorActions job={@job} now={@now}/>
+    }
   </header>
   <div class="with-aside">
     <div class="stack">
