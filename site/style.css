@@ -25,6 +25,8 @@ main.flow { max-width: 86rem }
   .with-aside.aside-first { grid-template-columns: 22rem minmax(0, 1fr) }
 }
 
+.facts { --gap: 0.25rem }
+.facts h2:not(:first-child) { margin-top: 1rem }
 .date-and-time { display: grid; gap: 0.75rem; grid-template-columns: 5fr 4fr }
 
 .advice { white-space: pre-line; overflow-wrap: anywhere }
@@ -32,6 +34,7 @@ main.flow { max-width: 86rem }
 .person { flex-wrap: wrap }
 .person > .row { --gap: 0.25rem }
 dialog.preview { width: 40rem }
+.full-width { max-width: none }
 .short-form { max-width: 28rem }
 label input[role=combobox] { width: 100% }
 .sign-in { width: 100%; max-width: 24rem; margin-inline: auto }

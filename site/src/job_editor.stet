@@ -28,6 +28,7 @@ view NewJobScreen(like: Text? = none) at "/new-job" in Layout {
   <title>"New job"</title>
   <h1>"New job"</h1>
   <form
+    class="full-width"
     edits={edit @draft}
     key={like else ""}
     on.submit={
@@ -65,6 +66,7 @@ view EditJobScreen(id: Text) at "/jobs/{id}/edit" in Layout {
   <title>"Edit a draft"</title>
   <h1>"Edit a draft"</h1>
   <form
+    class="full-width"
     edits={edit @draft}
     key={id}
     on.submit={

@@ -52,7 +52,7 @@ view JobScreen(id: Text) at "/jobs/{id}" in Layout {
 }
 
 view JobFacts(job: ShownJob, mains: Mains, now: Moment) {
-  <aside class="card stack">
+  <aside class="card stack facts">
     <h2>"Valves to close"</h2>
     <ul class="list valves">
       for valve in job.plan.closure.valves {
