@@ -164,7 +164,10 @@ pub proof fn more_closures_never_bring_water(
   place: Int,
   moment: Moment,
 ) {
-  require every closure in some_of { all.has(closure) }
+  require every closure in some_of {
+    if closure.period.contains(moment) { all.has(closure) }
+  }
+
   claim if is_cut_off(network, some_of, place, moment) { is_cut_off(network, all, place, moment) }
 
   shut_by_some_closure(some_of, moment)

@@ -1,17 +1,148 @@
-// The public outage board, which anyone may read.
+// The public outage board, which anyone may read. It says nothing of pipes or valves.
+part proofs/board
+
+import calls
 import server/backend { Now, User }
-import ./state { State }
+import ../share/causes { Causes }
+import ../share/forecast
+import ../share/forecast { Closure, Forecast, covers, is_cut_off }
+import ../share/period { Period }
+import ../share/plan { Plan }
+import ../share/supply { Network }
+import ./state { SavedPlace, State }
 
-pub data Street { key id: Int, name: Text, suburb: Text }
+// `dry` has the periods that haven't ended. Jobs that are over are left out, so a period that has
+// begun may really have begun earlier than it says.
+pub data Street { key id: Int, name: Text, suburb: Text, dry: List<Period> }
 
-// Every street, in alphabetical order.
-export query streets(_user: User?, db: State) -> List<Street> by anyone {
+// The closures of all the jobs that have been published, and not cancelled.
+spec fn published_closures(db: State) -> [Closure] {
+  db.notices.entries()
+    .filter(((_, job)) => job.cancelled is none)
+    .map(((_, job)) => job.plan.closure)
+}
+
+// From now on, the street is listed as dry exactly when those closures cut it off.
+spec fn is_listed_exactly(db: State, now: Moment, street: Street) -> Bool {
+  every moment: Moment {
+    if moment >= now {
+      covers(street.dry, moment)
+        == is_cut_off(db.network(), published_closures(db), street.id, moment)
+    }
+  }
+}
+
+export query streets(_user: User?, db: State, now: Now) -> List<Street> by anyone {
+  claim succeeds and every street in result { is_listed_exactly(db, now, street) }
+  claim succeeds and every (id, place) in db.places.entries() {
+    if place.details.kind is :street {
+      any street in result { street.id == id and street.name == place.details.name }
+    }
+  }
+
+  ahead = forecast_from(db, now)
   db.places.all()
     .to_list()
     .filter(((_, place)) => place.details.kind is :street)
-    .map(((id, place)) => Street { id, name: place.details.name, suburb: place.details.suburb })
-    .sorted_by(street => (street.name[..], street.suburb[..]))
+    .map(((id, place)) => listing(id, place, ahead))
+}
+
+// A published job, as residents read it.
+pub data Notice { title: Text, advice: Text }
+
+// One of a street's dry periods, and the jobs that are the reason for it.
+pub data Outage { period: Period, notices: List<Notice> }
+
+pub data StreetReport { street: Street, outages: List<Outage> }
+
+export query street(_user: User?, db: State, now: Now, id: Int) -> StreetReport by anyone {
+  claim if succeeds {
+    result.street.id == id and is_listed_exactly(db, now, result.street)
+  }
+
+  claim if succeeds {
+    result.outages.map(outage => outage.period) == result.street.dry
+  }
+
+  claim succeeds == (db.places.row(id)?.details.kind == :street)
+
+  place = db.street(id) else fail calls.not_found("We don't have that street.")
+  ahead = forecast_from(db, now)
+  listed = listing(id, place, ahead)
+  (network, plans) = (db.network(), current_plans(db, now))
+  outages = listed.dry.map(period => {
+    moments = ahead.phases
+      .map(phase => phase.period)
+      .filter(it => it.overlaps(period) and not it.is_over(now))
+      .map(it => it.start)
+    Outage { period, notices: notices_behind(network, plans, id, moments) }
+  })
+
+  StreetReport { street: listed, outages }
+}
+
+pub data CalledOff { title: Text, period: Period, reason: Text }
+
+// The published jobs that have been cancelled, for as long as someone might still expect them.
+export query called_off(_user: User?, db: State, now: Now) -> List<CalledOff> by anyone {
+  db.notices.all()
+    .values()
+    .filter_map(job => CalledOff {
+      title: job.plan.title,
+      period: job.plan.closure.period,
+      reason: try job.cancelled?.reason,
+    })
+    .filter(job => not job.period.is_over(now))
+    .sorted_by(job => job.period.start)
 }
 
 // Pages go by this, since a device's own clock may be wrong.
 export query minute(_user: User?, now: Now) -> Moment by anyone { now.round_down(1m) }
+
+fn current_plans(db: State, now: Moment) -> List<Plan> {
+  claim every plan in result {
+    any (_, job) in db.notices.entries() { job.cancelled is none and job.plan == plan }
+  }
+
+  claim every (_, job) in db.notices.entries() {
+    if job.cancelled is none and now < job.plan.closure.period.end { result.has(job.plan) }
+  }
+
+  db.notices.all().values().filter(job => job.is_current(now)).map(job => job.plan)
+}
+
+fn forecast_from(db: State, now: Moment) -> Forecast {
+  claim every id: Int, moment: Moment {
+    if moment >= now {
+      forecast.is_dry_in(result.phases, id, moment)
+        == is_cut_off(db.network(), published_closures(db), id, moment)
+    }
+  }
+
+  plans = current_plans(db, now)
+  closures = plans.map(plan => plan.closure)
+  prove every plan in plans { closures.has(plan.closure) }
+  proof published_closures_are_the_notices(db)
+  proof ended_closures_change_nothing(db.network(), published_closures(db), closures, now)
+  Forecast(db.network(), closures)
+}
+
+fn listing(id: Int, place: SavedPlace, ahead: Forecast) -> Street {
+  Street { id, name: place.details.name, suburb: place.details.suburb, dry: ahead.dry_periods(id) }
+}
+
+// The jobs that keep a street dry at any of these moments.
+fn notices_behind(network: Network, plans: [Plan], id: Int, moments: [Moment]) -> List<Notice> {
+  closures = plans.map(plan => plan.closure)
+  var notices = List<Notice>(), seen = Set<Int>()
+  for moment in moments {
+    var causes = Causes(network, closures, moment)
+    for i in causes.for_place(id) {
+      if seen.add(i) {
+        notices.push(Notice { title: plans[i].title, advice: plans[i].advice })
+      }
+    }
+  }
+
+  notices
+}

@@ -45,7 +45,23 @@ pub fn State.put_draft(edit self, id: Str, take job: Job) {
   @drafts.put(id, Private(drafts_owner, job))
 }
 
+// This is none for a reservoir or a junction, too.
+pub fn State.street(self, id: Int) -> SavedPlace? {
+  place = try @places.get(id)
+  if place.details.kind is :street { place } else { none }
+}
+
 pub fn State.network(self) -> Network {
+  // The board and its claims both call this, so only these would notice a mistake in it.
+  claim every id: Int {
+    result.reservoirs.has(id) == (@places.row(id)?.details.kind == :reservoir)
+  }
+
+  claim every pipe: Pipe {
+    result.pipes.has(pipe)
+      == (@pipes.row(pipe.valve) is some(ends) and ends.from == pipe.from and ends.to == pipe.to)
+  }
+
   reservoirs = @places.all().to_list().filter(((_, place)) => place.details.kind is :reservoir)
   Network {
     reservoirs: reservoirs.map(((id, _)) => id),

@@ -14,6 +14,7 @@ pub view PreviewDialog(job: ShownJob, preview: Preview, now: Moment, on.look_aga
   live is_edited = job.plan != preview.plan
 
   fn publish() {
+    // allow(unchecked-edit): No refresh can change a preview.
     await Server.publishing.publish(job.id, Seen.of(preview))
     toasts.show("It's on the outage board.", kind: :success)
     await on.close()
