@@ -8,6 +8,7 @@ import ./drafting
 import ./main { play }
 import ./network { Feed }
 import ./people { invited }
+import ./publishing { Utility }
 import ./village { add_street, tuesday_job }
 
 // This fails if a resident can see or change what's another's, or use what's only for staff. It
@@ -35,6 +36,21 @@ test "only an admin can tell what a resident's email address is" with scenarios 
     )
 
     try_staff_calls(bo, "any-job")
+  })
+}
+
+// The draft would dry more streets, by overlapping the job that's published after it.
+test "a resident can't tell that there's a draft, or that one was cancelled" with scenarios {
+  set_time_limit(5m)
+  two_worlds.run(play, worlds => {
+    (utility, rita) = (Utility(), joined("rita"))
+    _ = worlds.secretly(owner: utility.pam, outsiders: [rita, anonymous()], () => {
+      utility.call_off(utility.drafted(tuesday_job("Dropped", ["V5"], 8, 12)), is_published: false)
+      utility.pam.post_call(Server.drafting.add(tuesday_job("Secret", ["V3"], 8, 12)))
+    })
+
+    add_street(utility.pam, "Erica Way", Feed { from: village.daisy, valve: "V6" })
+    try_staff_calls(rita, utility.published(tuesday_job("Hydrant", ["V2", "V4"], 10, 14)))
   })
 }
 

@@ -14,6 +14,7 @@ import server/private_rows
 import server/saved_state
 import ./access
 import ./people
+import ./proofs/drafts_stay_hidden  // so that a release has to prove it
 import ./routes
 import ./state { database }
 
