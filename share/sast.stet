@@ -53,3 +53,10 @@ pub fn length_text(length: Duration) -> Text {
   if minutes % 60 > 0 or parts.is_empty() { parts.push("{minutes % 60} min") }
   parts.join(" ")
 }
+
+// The same as `period_text`, but for one that has begun, it's only the end that matters.
+pub fn remaining_text(period: Period, now: Moment) -> Text {
+  if period.start > now { return period_text(period, now) }
+  ends_today = date(period.end) == date(now)
+  "Now, until {if ends_today { clock_text(period.end) } else { moment_text(period.end, now) }}"
+}

@@ -5,6 +5,7 @@
 /* Blue is water, orange is a dry street, and purple is one that only an overlap cuts off. */
 :root {
   --water: light-dark(#4ba3dd, #3f8fc7);
+  --water-soft: light-dark(#dceefb, #12304a);
   --dry: light-dark(#c2410c, #fb923c);
   --dry-soft: light-dark(#ffedd5, #4a2410);
   --overlap: light-dark(#7e22ce, #d8b4fe);

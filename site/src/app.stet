@@ -11,6 +11,7 @@ import ./jobs_screen
 import ./network_screen
 import ./people_screen
 import ./reset_screens
+import ./street_screen
 import ./sign_in { SignInForm }
 
 // The page's settings, which an ordinary app leaves as they are.

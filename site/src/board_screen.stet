@@ -1,13 +1,73 @@
-// The public outage board.
-import ../../src/board
+// The public outage board, where a resident finds their street.
+import icons { Icon }
+import router
+import text_search
+import widgets/combobox
+import ../../share/sast
+import ../../src/board { CalledOff, Street }
 import ./layout { Layout }
+import ./timeline { Timeline }
 
 view BoardScreen() at "/" in Layout {
-  live streets = await Server.board.streets()
+  live listed = await Server.board.streets()
+  live called_off = await Server.board.called_off()
+  live now = await Server.board.minute()
+  live streets = @listed.sorted_by(street => text_search.fold(street.name))
+  live affected = @streets.filter(street => not street.dry.is_empty()).sorted_by(street => street.dry[0].start)
 
-  <h1>"Will my water be off?"</h1>
-  if @streets.is_empty() { <p class="empty">"No streets have been entered yet."</p> }
-  <ul class="list">
-    for street in @streets { <li>{street.name}</li> }
-  </ul>
+  <div class="hero">
+    <h1>"Will my water be off?"</h1>
+    <p>{headline(@affected, @now)}</p>
+    <StreetSearch streets={@streets}/>
+  </div>
+  <section>
+    <hgroup><h2>"Planned shutoffs"</h2><p>"All times are South African."</p></hgroup>
+    if @affected.is_empty() {
+      <div class="empty"><Icon name={icons.droplet}/><p>"No shutoffs are planned."</p></div>
+    } else {
+      <Timeline streets={@affected} now={@now}/>
+    }
+  </section>
+  if not @called_off.is_empty() { <CalledOffList jobs={@called_off} now={@now}/> }
+}
+
+fn headline(affected: [Street], now: Moment) -> Text {
+  match affected.count(street => street.dry.any(period => period.contains(now))) {
+    0 => "No street is shut off right now."
+    1 => "1 street is shut off right now."
+    count => "{count} streets are shut off right now."
+  }
+}
+
+view StreetSearch(streets: [Street]) {
+  var typed = ""
+  live matches = streets.filter(street => is_match(street, @typed))
+
+  <combobox.Combobox
+    aria-label="Find your street"
+    placeholder="Type your street or suburb"
+    mode={:auto_highlight}
+    no_options="We don't have a street by that name."
+    text={@typed}
+    options={@matches[..min(@matches.size, 50)]}
+    on.input={@typed = value}
+    on.pick={router.push("/streets/{value.id}")}
+  >
+    view row(street) { <span>"{street.name} "<span class="muted">{street.suburb}</span></span> }
+  </combobox.Combobox>
+}
+
+fn is_match(street: Street, typed: Str) -> Bool {
+  typed.replace(",", " ").words().all(word => text_search.contains("{street.name} {street.suburb}", word))
+}
+
+view CalledOffList(jobs: [CalledOff], now: Moment) {
+  <section>
+    <h2>"Called off"</h2>
+    <ul class="list called-off">
+      for i, job in jobs key i {
+        <li><div><span>{job.title}</span><small>"Was {sast.period_text(job.period, now)}. {job.reason}"</small></div></li>
+      }
+    </ul>
+  </section>
 }

@@ -1,0 +1,51 @@
+// One street's dry periods, and the reasons for them.
+import icons { Icon }
+import ../../share/sast
+import ../../src/board { Outage, Street }
+import ./layout { Layout }
+
+view StreetScreen(id: Int) at "/streets/{id}" in Layout {
+  live report = await Server.board.street(id)
+  live now = await Server.board.minute()
+  live street = @report.street
+
+  <title>{@street.name}</title>
+  <div class="stack report">
+    <a href="/">"← All streets"</a>
+    <hgroup><h1>{@street.name}</h1><p>{@street.suburb}</p></hgroup>
+    <Verdict street={@street} now={@now}/>
+    for outage in @report.outages key outage.period.start { <OutageCard outage={outage} now={@now}/> }
+    <p class="muted">"This shows planned work only, in South African time."</p>
+  </div>
+}
+
+// The one thing that a resident most wants to know.
+pub view Verdict(street: Street, now: Moment) {
+  match street.dry.first() {
+    none => <p class="verdict"><Icon name={icons.droplet}/>"No shutoffs are planned."</p>
+    some(next) if next.contains(now) => {
+      <p class="verdict off"><Icon name={icons.droplet_off}/>"The water is off until {sast.moment_text(next.end, now)}."</p>
+    }
+    some(next) => {
+      <p class="verdict soon"><Icon name={icons.clock}/>"The water goes off on {sast.moment_text(next.start, now)}."</p>
+    }
+  }
+}
+
+view OutageCard(outage: Outage, now: Moment) {
+  live period = outage.period
+
+  <article class="card stack">
+    <div class="row">
+      <h2>{sast.remaining_text(@period, now)}</h2>
+      <span class="badge end">
+        if @period.contains(now) { "{sast.length_text(@period.end - now)} to go" } else { {sast.length_text(@period.length())} }
+      </span>
+    </div>
+    <ul class="list">
+      for i, notice in outage.notices key i {
+        <li><Icon name={icons.wrench}/><div><span>{notice.title}</span><small class="advice">{notice.advice}</small></div></li>
+      }
+    </ul>
+  </article>
+}
