@@ -81,3 +81,12 @@ pub fn open_draft(db: State, user: User, id: Str, action: Action) -> Job {
   if db.notices.has(id) { fail calls.invalid("That job has already been published.") }
   found
 }
+
+// ## Residents
+
+// A street that has since been removed is left out.
+pub fn followed_streets(db: State, user: User) -> List<Int> {
+  stored = db.following.get(user.id) else return []
+  own = stored.read(private_rows.read_as(user.id)) else panic("a row is saved under its owner's id")
+  own.streets.filter(id => db.street(id) is not none)
+}

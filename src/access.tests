@@ -5,6 +5,7 @@ import server/two_worlds
 import ../share/place { PlaceDetails }
 import ./account { joined, signed_in }
 import ./drafting
+import ./following
 import ./main { play }
 import ./network { Feed }
 import ./people { invited }
@@ -54,6 +55,19 @@ test "a resident can't tell that there's a draft, or that one was cancelled" wit
   })
 }
 
+test "nobody else can tell which street a resident follows" with scenarios {
+  set_time_limit(5m)
+  two_worlds.run(play, worlds => {
+    (_, rita, bo) = (village.planner_with_village(), joined("rita"), joined("bo"))
+    _ = worlds.secretly(
+      owner: rita,
+      outsiders: [bo, anonymous()],
+      () => rita.post_call(Server.following.set(village.daisy, true)),
+    )
+    try_staff_calls(bo, "any-job")
+  })
+}
+
 // `two_worlds` can't make up these calls' arguments by itself.
 fn try_staff_calls(resident: TestClient, id: Str) {
   typed = tuesday_job("Guess", ["V5"], 8, 12)
@@ -66,7 +80,7 @@ fn try_staff_calls(resident: TestClient, id: Str) {
 // What a role may use is listed after `except`, so that a route that's added later is refused too.
 const not_for_supervisors = """
   /_calls/* except /_calls/account/* /_calls/reset/* /_calls/session /_calls/sign_out
-  /_calls/board/* /_calls/network/mains /_calls/jobs/* /_calls/publishing/*
+  /_calls/board/* /_calls/following/* /_calls/network/mains /_calls/jobs/* /_calls/publishing/*
   """
 
 // This is called for each of two users, on one server. If the test can't make an export work, it

@@ -18,8 +18,13 @@ import ./proofs/drafts_stay_hidden  // so that a release has to prove it
 import ./routes
 import ./state { database }
 
-// Only staff, and the rules that every change has to pass, can look inside a draft.
-claim never uses private_rows.read_as except [access.read_draft, state.State.rules]
+// Only staff, and the rules that every change has to pass, can look inside a draft. Only a
+// resident can read the list of streets that they follow.
+claim never uses private_rows.read_as except [
+  access.read_draft,
+  access.followed_streets,
+  state.State.rules,
+]
 
 fn main() {
   system.private_file_modes()  // so that this machine's other users can't read what it saves

@@ -5,6 +5,7 @@ import ./account
 import ./account_mail
 import ./board
 import ./drafting
+import ./following
 import ./jobs
 import ./network
 import ./people
@@ -25,6 +26,7 @@ pub fn add(edit router: backend.Router) {
   account.add_routes(edit router)
   board.add_routes(edit router)
   drafting.add_routes(edit router)
+  following.add_routes(edit router)
   jobs.add_routes(edit router)
   network.add_routes(edit router)
   people.add_routes(edit router)

@@ -18,6 +18,16 @@ pub data SavedPlace { details: PlaceDetails, spot: Spot }
 
 pub data PipeEnds { from: Int, to: Int } where from != to
 
+pub data Following { streets: List<Int> }
+
+pub data FollowingIndexes { street: store.Index<Int> }
+
+pub FollowingIndexes is store.Indexes<Text, Private<Following>> {
+  fn add_keys(edit self, _user_id: Text, stored: Private<Following>) {
+    for id in stored.read_for_index(@street).streets { @street.add(id) }
+  }
+}
+
 pub type State {
   // By user id. Show these to others, and not email addresses.
   pub names: store.Table<Text, UserName> = store.Table(),
@@ -27,6 +37,10 @@ pub type State {
   // A job moves from the first of these to the second when it's published, and keeps its id.
   pub drafts: store.Table<Text, Private<Job>> = store.Table(),
   pub notices: store.Table<Text, Job> = store.Table(),
+
+  // By user id. These are private, since they say where someone lives.
+  pub following: store.Table<Text, Private<Following>, store.InMemory, FollowingIndexes> =
+    store.Table(),
 
   // Residents see a street's id, and gaps in those from `tx.new_id` would let them count drafts.
   pub last_place_id: Int = 0,
@@ -98,12 +112,15 @@ pub State is saved_state.Stored {
   // nothing is saved.
   fn rules(before: State, after: State, edit tx: saved_state.Tx) {
     // A new table won't compile until it's listed here.
-    State { names, places, pipes, drafts, notices, last_place_id: _ } = after
+    State { names, places, pipes, drafts, notices, following, last_place_id: _ } = after
     actor = Actor { id: tx.user_id, rank: tx.role }
     reader = private_rows.read_as(drafts_owner)
 
     own_name = names.all_changes(before.names, (id, _, _) => id == actor.id or actor.is_admin())
     tx.guard_rule("only an admin can set someone else's name", own_name)
+
+    own_streets = following.all_changes(before.following, (id, _, _) => id == actor.id)
+    tx.guard_rule("nobody changes which streets someone else follows", own_streets)
 
     network = places.all_changes(before.places, (_, _, _) => actor.may_plan())
       and pipes.all_changes(before.pipes, (_, _, _) => actor.may_plan())

@@ -53,6 +53,12 @@ test "only an admin can set someone else's name" {
   expect is_allowed("bo", :admin, db => db.names.put("ann", "Ann"))
 }
 
+test "nobody changes which streets someone else follows" {
+  anns = Private("ann", Following { streets: [2] })
+  expect is_allowed("ann", :resident, db => db.following.put("ann", anns))
+  expect not is_allowed("bo", :admin, db => db.following.put("ann", anns))
+}
+
 test "only a planner changes the network" {
   twin = PipeEnds { from: 1, to: 2 }
   expect is_allowed("pam", each(Role.planner, Role.admin), db => db.pipes.put("V2", twin))

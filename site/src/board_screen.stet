@@ -5,21 +5,28 @@ import text_search
 import widgets/combobox
 import ../../share/sast
 import ../../src/board { CalledOff, Street }
+import ../../src/following
 import ./layout { Layout }
+import ./street_screen { Verdict }
 import ./timeline { Timeline }
 
 view BoardScreen() at "/" in Layout {
   live listed = await Server.board.streets()
   live called_off = await Server.board.called_off()
   live now = await Server.board.minute()
+  live followed = await Server.following.mine()
   live streets = @listed.sorted_by(street => text_search.fold(street.name))
-  live affected = @streets.filter(street => not street.dry.is_empty()).sorted_by(street => street.dry[0].start)
+  live affected =
+    @streets.filter(street => not street.dry.is_empty()).sorted_by(street => street.dry[0].start)
 
   <div class="hero">
     <h1>"Will my water be off?"</h1>
     <p>{headline(@affected, @now)}</p>
     <StreetSearch streets={@streets}/>
   </div>
+  if not @followed.is_empty() {
+    <FollowedStreets streets={@streets.filter(street => @followed.has(street.id))} now={@now}/>
+  }
   <section>
     <hgroup><h2>"Planned shutoffs"</h2><p>"All times are South African."</p></hgroup>
     if @affected.is_empty() {
@@ -53,12 +60,30 @@ view StreetSearch(streets: [Street]) {
     on.input={@typed = value}
     on.pick={router.push("/streets/{value.id}")}
   >
-    view row(street) { <span>"{street.name} "<span class="muted">{street.suburb}</span></span> }
+    view row(street) {
+      <span>"{street.name} "<span class="muted">{street.suburb}</span></span>
+    }
   </combobox.Combobox>
 }
 
 fn is_match(street: Street, typed: Str) -> Bool {
-  typed.replace(",", " ").words().all(word => text_search.contains("{street.name} {street.suburb}", word))
+  typed.replace(",", " ")
+    .words()
+    .all(word => text_search.contains("{street.name} {street.suburb}", word))
+}
+
+view FollowedStreets(streets: [Street], now: Moment) {
+  <section>
+    <h2>"Your streets"</h2>
+    <div class="followed">
+      for street in streets {
+        <div>
+          <h3><a href="/streets/{street.id}">{street.name}</a></h3>
+          <Verdict street={street} now={now}/>
+        </div>
+      }
+    </div>
+  </section>
 }
 
 view CalledOffList(jobs: [CalledOff], now: Moment) {
@@ -66,7 +91,12 @@ view CalledOffList(jobs: [CalledOff], now: Moment) {
     <h2>"Called off"</h2>
     <ul class="list called-off">
       for i, job in jobs key i {
-        <li><div><span>{job.title}</span><small>"Was {sast.period_text(job.period, now)}. {job.reason}"</small></div></li>
+        <li>
+          <div>
+            <span>{job.title}</span>
+            <small>"Was {sast.period_text(job.period, now)}. {job.reason}"</small>
+          </div>
+        </li>
       }
     </ul>
   </section>

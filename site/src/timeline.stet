@@ -12,7 +12,9 @@ pub view Timeline(streets: [Street], now: Moment) {
   <div class="timeline">
     <div class="days" aria-hidden="true">
       for day in 0..day_count {
-        <span>if day == 0 { "Today" } else { {sast.short_day_text(@today + 24h * day)} }</span>
+        <span>
+          if day == 0 { "Today" } else { {sast.short_day_text(@today + 24h * day)} }
+        </span>
       }
     </div>
     for street in streets {
@@ -34,7 +36,11 @@ view Track(periods: [Period], week: Period, now: Moment) {
     <span class="past" style.width="{percent(week, now)}%"></span>
     for period in periods.filter(it => it.overlaps(week)) key period.start {
       start = percent(week, max(period.start, now))
-      <span class="bar" style.left="{start}%" style.width="{percent(week, period.end) - start}%"></span>
+      <span
+        class="bar"
+        style.left="{start}%"
+        style.width="{percent(week, period.end) - start}%"
+      ></span>
     }
   </span>
 }

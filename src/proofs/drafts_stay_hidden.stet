@@ -25,7 +25,11 @@ pub fn drafts_change_nothing(
   street_after = outcome(() => board.street(user, db, now, id))
   called_off_after = outcome(() => board.called_off(user, db, now))
 
-  proof_only(identical(streets, streets_after) and identical(street, street_after) and identical(called_off, called_off_after))
+  proof_only(
+    identical(streets, streets_after)
+      and identical(street, street_after)
+      and identical(called_off, called_off_after)
+  )
 }
 
 // A refusal could give a draft away too, so those are compared as well.

@@ -1,0 +1,29 @@
+// The streets that a resident follows.
+import calls
+import server/backend { User }
+import server/private_rows { Private }
+import ./access
+import ./state { Following, State }
+
+// This is enough for a home, a workplace and relatives, and limits the mail that one account
+// causes.
+const most_streets = 10
+
+// A visitor follows none.
+export query mine(user: User?, db: State) -> List<Int> by anyone {
+  access.followed_streets(db, user else return [])
+}
+
+export mutation set(user: User, edit db: State, street: Int, is_followed: Bool) {
+  var streets = access.followed_streets(db, user).filter(id => id != street)
+  if is_followed {
+    if db.street(street) is none { fail calls.not_found("We don't have that street.") }
+    if streets.size >= most_streets {
+      fail calls.invalid("You can follow up to {most_streets} streets.")
+    }
+
+    streets.push(street)
+  }
+
+  db.following.put(user.id, Private(user.id, Following { streets }))
+}
