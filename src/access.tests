@@ -20,6 +20,7 @@ test "each route keeps users apart" with scenarios {
     :shared("/_calls/account/join"),
     :shared("/_calls/reset/*"),
     :shared("/_calls/board/*"),
+    :shared_input("POST /_calls/following/set", "street"),  // Anyone may follow any street.
   ])
 }
 
@@ -91,7 +92,7 @@ fn set_up_users(name: Str) -> Customer {
   ((planner, _), (leaver, leaver_id)) =
     (invited("planner-{name}", :planner), invited("left-{name}", :planner))
   (supervisor, _) = invited("supervisor-{name}", :supervisor)
-  plan_some_work(admin, name)
+  user.send(Server.following.set(plan_some_work(admin, name), true))
   Customer {
     people: [user],
     staff: [copy admin, copy planner, copy supervisor],  // They may see every user's data.
@@ -108,12 +109,18 @@ fn set_up_users(name: Str) -> Customer {
   }
 }
 
-// The test can't make up a job by itself, so it copies these calls.
-fn plan_some_work(admin: TestClient, name: Str) {
+// The test can't make up a job by itself, so it copies these calls. Returns a street's id.
+fn plan_some_work(admin: TestClient, name: Str) -> Int {
   dam = admin.send(
     Server.network.add_place(PlaceDetails { name: "{name} dam", kind: :reservoir }, none)
   )
-  add_street(admin, "{name} street", Feed { from: dam, valve: "V{dam}" })
+  street = admin.send(
+    Server.network.add_place(
+      PlaceDetails { name: "{name} street" },
+      Feed { from: dam, valve: "V{dam}" },
+    )
+  )
   id = admin.send(Server.drafting.add(tuesday_job("{name} leak", ["V{dam}"], 8, 12)))
   drafting.rewrite(admin, id, tuesday_job("{name} leak", ["V{dam}"], 8, 14))
+  street
 }

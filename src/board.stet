@@ -66,7 +66,11 @@ export query street(_user: User?, db: State, now: Now, id: Int) -> StreetReport 
 
   claim succeeds == (db.places.row(id)?.details.kind == :street)
 
-  place = db.street(id) else fail calls.not_found("We don't have that street.")
+  report(db, now, id) else fail calls.not_found("We don't have that street.")
+}
+
+pub fn report(db: State, now: Moment, id: Int) -> StreetReport? {
+  place = try db.street(id)
   ahead = forecast_from(db, now)
   listed = listing(id, place, ahead)
   (network, plans) = (db.network(), current_plans(db, now))
@@ -111,7 +115,7 @@ fn current_plans(db: State, now: Moment) -> List<Plan> {
   db.notices.all().values().filter(job => job.is_current(now)).map(job => job.plan)
 }
 
-fn forecast_from(db: State, now: Moment) -> Forecast {
+pub fn forecast_from(db: State, now: Moment) -> Forecast {
   claim every id: Int, moment: Moment {
     if moment >= now {
       forecast.is_dry_in(result.phases, id, moment)

@@ -6,6 +6,7 @@ import server/saved_state
 import server/store
 import ../share/place { PlaceDetails, Spot }
 import ../share/supply { Network, Pipe }
+import ./alerts
 import ./job { Job }
 import ./job_rules { Actor, has_true_previews, is_as_previewed, is_cancelled_fairly }
 import ./roles { Role }
@@ -107,6 +108,10 @@ pub State is saved_state.Stored {
   keeps_members = true
   keeps_jobs = true
   staff_role = Role.admin.rank  // The lowest rank for an export that takes `Staff`.
+
+  fn add_to_change(before: State, edit after: State, edit tx: saved_state.Tx) {
+    alerts.queue_for_change(before, after, edit tx)
+  }
 
   // This runs after every change, whichever mutation, job or sign-up made it. If a rule is broken,
   // nothing is saved.

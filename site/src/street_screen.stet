@@ -88,6 +88,13 @@ view Follow(id: Int, is_followed: Bool, is_signed_in: Bool) {
         <Icon name={icons.bell}/>"Follow this street"
       </button>
     }
+    <span class="muted">
+      if is_followed {
+        "We'll email you if these times change."
+      } else {
+        "Get an email whenever its times change."
+      }
+    </span>
   </div>
   if @is_signing_in {
     <dialog.Dialog class="sign-in-dialog" aria-label="Sign in" on.close={@is_signing_in = false}>

@@ -1,0 +1,68 @@
+import server/scenarios { checkpoint, kill, last_as_reply, start, wait }
+import ../share/plan { PlanForm }
+import ./account { joined }
+import ./following
+import ./main { play }
+import ./network
+import ./publishing { Utility, look }
+import ./village { church, dam, tuesday_job }
+
+with scenarios
+
+// Rita follows Church Street.
+fn utility_with_follower() -> Utility {
+  utility = Utility()
+  joined("rita").send(Server.following.set(church, true))
+  utility
+}
+
+// The lines of the one mail that Rita gets for an action, or else none at all.
+fn mail_after(action: fn()) -> List<Text> {
+  since = checkpoint()
+  action()
+  wait(1m)
+  sent = since.outgoing_calls("MAIL rita@example.com")
+  expect sent.size <= 1
+  if sent.is_empty() { return [] }
+  last_as_reply(sent).body.lines().filter(line => not line.is_blank()).map(line => Text(line))
+}
+
+test "a follower is mailed when an overlap dries their street, and when that's called off" {
+  play(() => {
+    utility = utility_with_follower()
+    leak =
+      utility.published(PlanForm { ..tuesday_job("Leak", ["V3"], 8, 14), advice: "Fill a bucket." })
+    expect mail_after(() => _ = utility.published(tuesday_job("Hydrant", ["V4"], 11, 16))) == [
+      "Church Street will be without water at these times:",
+      "Tue 2 Mar, 11:00 to 14:00",
+      "- Leak: Fill a bucket.",
+      "- Hydrant",
+      "For the latest times, or to stop following it:",
+      "https://app.example/streets/4",
+    ]
+    expect mail_after(() => utility.call_off(leak))[0]
+      == "No shutoffs are planned for Church Street any more."
+  })
+}
+
+test "nobody is mailed about a draft, or a job that leaves their street's periods as they were" {
+  play(() => {
+    utility = utility_with_follower()
+    expect mail_after(() => {
+      draft = utility.drafted(tuesday_job("Leak", ["V3", "V4"], 8, 14))
+      _ = look(utility.sam, draft)
+      _ = utility.published(tuesday_job("Tap", ["V5"], 8, 14))
+      utility.call_off(draft, is_published: false)
+    }) == []
+  })
+}
+
+test "a new pipe that saves a street is news too, unless the resident has stopped following it" {
+  play(() => {
+    (utility, is_following) = (utility_with_follower(), each(true, false))
+    _ = mail_after(() => _ = utility.published(tuesday_job("Leak", ["V3", "V4"], 8, 14)))
+    account.signed_in("rita").send(Server.following.set(church, is_following))
+    lines = mail_after(() => utility.pam.send(Server.network.add_pipe(dam, church, "V6")))
+    expect lines.has("No shutoffs are planned for Church Street any more.") == is_following
+  })
+}
