@@ -1,5 +1,13 @@
 .diagram { border: 1px solid var(--border); border-radius: var(--radius); overflow: hidden }
-svg { display: block; width: 100%; max-height: 70vh; background: var(--muted); user-select: none }
+svg {
+  display: block;
+  width: 100%;
+  min-height: 18rem;
+  max-height: 70vh;
+  padding-bottom: 2.25rem;  /* This keeps the zoom buttons off the last row. */
+  background: var(--muted);
+  user-select: none;
+}
 text { fill: var(--foreground); font-size: 13px }
 
 .pipe { fill: none; stroke: var(--water); stroke-width: 5; stroke-linejoin: round }
