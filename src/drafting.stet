@@ -64,6 +64,11 @@ fn checked_plan(db: State, typed: PlanForm, now: Moment) -> Plan {
   if end <= start { fail calls.invalid("A job has to end after it starts.") }
   if end <= now { fail calls.invalid("That period has already passed.") }
 
+  // Emergency work is entered after it has begun, but a start that's long past is a typing mistake.
+  if start < now - 168h {
+    fail calls.invalid("A job can't start more than a week ago.")
+  }
+
   var valves = List<Text>()
   for valve in typed.valves {
     if not db.pipes.has(valve) { fail calls.invalid("{valve} isn't in the network any more.") }

@@ -1,3 +1,5 @@
+import test_tabs
+import time { Date }
 import server/scenarios { TestClient, kill, start }
 import ./account { joined }
 import ./jobs
@@ -43,6 +45,18 @@ test "a draft needs valves that exist, and a period that hasn't passed" {
     village.wait_until_tuesday(12)
     expect pam.send(Server.drafting.add(tuesday_job("Leak", ["V5"], 8, 12))) fails e
       and e.message == "That period has already passed."
+  })
+}
+
+test "a start that's long past is refused, and an end that's far off is shown" with test_tabs {
+  play(() => {
+    (pam, typed) = (planner_with_village(), tuesday_job("Leak", ["V5"], 8, 23))
+    mistyped = PlanForm { ..typed, start_date: Date { year: each(0, 2027), month: 2, day: 22 } }
+    expect pam.send(Server.drafting.add(mistyped)) fails e
+      and e.message == "A job can't start more than a week ago."
+    endless = PlanForm { ..typed, end_date: Date { year: 9999, month: 12, day: 31 } }
+    tab = pam.open_tab("/jobs/{pam.send(Server.drafting.add(endless))}")
+    expect tab.is_visible("Tue 2 Mar, 08:00 to Fri 31 Dec 9999, 23:00")
   })
 }
 
