@@ -1,4 +1,4 @@
-import test_tabs { open_tab }
+import test_tabs { css, open_tab }
 import server/scenarios { TestClient, anonymous, checkpoint }
 import ./account
 import ./account { mailed_code, signed_in }
@@ -33,6 +33,8 @@ test "an admin invites a planner, promotes them, and disables them" with scenari
     expect ann.send(Server.account.me())?.allowed == some([:see_works, :plan])
     office.click("Make ann@example.com supervisor")
     expect ann.send(Server.account.me())?.allowed == some([:see_works, :decide])
+    office.type("Find someone", "ANN@")
+    expect office.texts(css(".person small")) == ["Supervisor · ann@example.com"]
     office.click("Disable ann@example.com")
     expect ann.send(Server.people.list()) fails e and e.kind is :signed_out
   })

@@ -1,11 +1,14 @@
 // The admin's list of accounts. For anyone else the query is refused, and they get the error page.
 import avatar { Avatar }
+import text_search
 import ../../src/people { Person }
 import ../../src/roles { Role }
 import ./layout { Field, Layout }
 
 view PeopleScreen() at "/people" in Layout {
   live everyone = await Server.people.list()
+  var typed = ""
+  live found = @everyone.filter(person => text_search.contains("{person.name} {person.email}", @typed))
 
   <title>"People"</title>
   <header>
@@ -15,11 +18,13 @@ view PeopleScreen() at "/people" in Layout {
     </hgroup>
   </header>
   <div class="with-aside">
-    <ul class="list">
-      for person in @everyone.sorted_by(person => -person.role.rank) {
-        <PersonRow person={person}/>
-      }
-    </ul>
+    <div class="stack">
+      <input type="search" aria-label="Find someone" placeholder="Find by name or email" value={edit @typed}/>
+      if @found.is_empty() { <p class="empty">"Nobody matches that."</p> }
+      <ul class="list">
+        for person in @found.sorted_by(person => -person.role.rank) row_height 60 { <PersonRow person={person}/> }
+      </ul>
+    </div>
     <InviteForm/>
   </div>
 }
