@@ -16,3 +16,12 @@ test "an admin loads the sample town, but never over a network" with scenarios, 
     expect admin.send(Server.sample.load()) fails e and e.message.contains("network is empty")
   })
 }
+
+test "no screen breaks when it's used at random" with scenarios, test_tabs {
+  set_time_limit(5m)
+  play(() => {
+    admin = signed_in("admin")
+    admin.send(Server.sample.load())
+    admin.open_tab(each("/", "/jobs", "/new-job", "/network")).run_random_steps(40)
+  })
+}
