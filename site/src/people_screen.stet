@@ -8,7 +8,8 @@ import ./layout { Field, Layout }
 view PeopleScreen() at "/people" in Layout {
   live everyone = await Server.people.list()
   var typed = ""
-  live found = @everyone.filter(person => text_search.contains("{person.name} {person.email}", @typed))
+  live found =
+    @everyone.filter(person => text_search.contains("{person.name} {person.email}", @typed))
 
   <title>"People"</title>
   <header>
@@ -19,10 +20,17 @@ view PeopleScreen() at "/people" in Layout {
   </header>
   <div class="with-aside">
     <div class="stack">
-      <input type="search" aria-label="Find someone" placeholder="Find by name or email" value={edit @typed}/>
+      <input
+        type="search"
+        aria-label="Find someone"
+        placeholder="Find by name or email"
+        value={edit @typed}
+      />
       if @found.is_empty() { <p class="empty">"Nobody matches that."</p> }
       <ul class="list">
-        for person in @found.sorted_by(person => -person.role.rank) row_height 60 { <PersonRow person={person}/> }
+        for person in @found.sorted_by(person => -person.role.rank) row_height 60 {
+          <PersonRow person={person}/>
+        }
       </ul>
     </div>
     <InviteForm/>
