@@ -4,6 +4,7 @@ import ./account { joined }
 import ./following
 import ./main { play }
 import ./network
+import ./people
 import ./publishing { Utility, look }
 import ./village { church, dam, tuesday_job }
 
@@ -64,5 +65,23 @@ test "a new pipe that saves a street is news too, unless the resident has stoppe
     account.signed_in("rita").send(Server.following.set(church, is_following))
     lines = mail_after(() => utility.pam.send(Server.network.add_pipe(dam, church, "V6")))
     expect lines.has("No shutoffs are planned for Church Street any more.") == is_following
+  })
+}
+
+test "a job that only changes what's already past isn't news" {
+  play(() => {
+    utility = utility_with_follower()
+    _ = utility.published(tuesday_job("Leak", ["V3", "V4"], 8, 14))
+    village.wait_until_tuesday(10)
+    expect mail_after(() => _ = utility.published(tuesday_job("Burst", ["V1", "V2"], 6, 12))) == []
+  })
+}
+
+test "an account that has been disabled gets no mail" {
+  play(() => {
+    (utility, (rita, id)) = (Utility(), people.invited("rita"))
+    rita.send(Server.following.set(church, true))
+    account.signed_in("admin").send(Server.people.set_disabled(id, true))
+    expect mail_after(() => _ = utility.published(tuesday_job("Leak", ["V3", "V4"], 8, 14))) == []
   })
 }

@@ -1,6 +1,10 @@
 import test_tabs { css, open_tab }
+import time { Date }
 import server/scenarios { becomes_true }
+import ../share/place { PlaceDetails }
+import ../share/plan { PlanForm }
 import ./main { play }
+import ./network { Feed }
 import ./publishing { Utility }
 import ./village { aloe, daisy, tuesday_job, wait_until_tuesday }
 
@@ -79,5 +83,28 @@ test "an open board shows a job as it's published, and as it's called off" {
     expect becomes_true(5s, () => tab.is_visible("No shutoffs are planned."))
     expect tab.texts(css(".called-off small"))
       == ["Was Tue 2 Mar, 06:00 to 08:00. The parts are late."]
+  })
+}
+
+test "a shutoff that's beyond this week is listed, but has no bar" {
+  play(() => {
+    day = Date { year: 2027, month: 3, day: 8 }
+    _ = Utility()
+      .published(PlanForm { ..tuesday_job("Tap", ["V5"], 0, 8), start_date: day, end_date: day })
+    tab = open_tab("/")
+    expect tab.texts(css(".street li")) == ["Mon 8 Mar, 00:00 to 08:00"]
+      and tab.count(css(".bar")) == 0
+  })
+}
+
+test "a search tells two streets of one name apart by their suburb" {
+  play(() => {
+    namesake = PlaceDetails { name: "Church Street", suburb: "Hillside" }
+    _ = Utility().pam.send(Server.network.add_place(namesake, Feed { from: aloe, valve: "V6" }))
+    tab = open_tab("/")
+    tab.type("Find your street", "church")
+    expect tab.texts(css("[role=option]")) == ["Church Street", "Church Street Hillside"]
+    tab.type("Find your street", "church, hill")
+    expect tab.texts(css("[role=option]")) == ["Church Street Hillside"]
   })
 }
