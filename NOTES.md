@@ -29,3 +29,19 @@
 ### The network
 - Every pipe joins two different places that exist, and has a valve with a tag of its own.
 - With all valves open, every place has a route to a reservoir. So a street is only ever dry because of a job.
+
+## Other rules
+- Every time is typed and shown in South African Standard Time, to the minute, whatever a device is set to.
+- A period includes its start but not its end. A job that ends at noon doesn't overlap one that starts then.
+- Dry periods that touch are shown as one, and a period leaves the board when it ends.
+- A job closes at least one valve. When it's saved, its end is in the future, and its start is at most a week ago.
+- A job can be published after it has begun, as for a burst main. It can't be cancelled once it's over.
+- A supervisor also has to look again if another job or a change to the network has altered what their preview showed.
+- A supervisor can cancel a draft, which residents never hear of. A published job that's cancelled is listed as called off, with the reason, until its period ends.
+- Any planner can edit or delete any draft that hasn't been cancelled.
+- A place is a street, a reservoir or a junction. Only streets are on the board, and a street is dry or supplied as a whole.
+- No two places have the same name and suburb, ignoring case.
+- A valve's tag is up to 8 letters, digits or dashes, and is kept in capitals. To change one, add the pipe again and remove the old one.
+- A pipe can't be removed while a draft or a published job is still to close its valve.
+- A resident follows up to 10 streets. They're emailed whenever the coming dry periods of one of those change, whether by a job or by a change to the network.
+- An admin can load a sample town, with four drafts, while the network is empty.
