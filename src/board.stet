@@ -32,8 +32,16 @@ spec fn is_listed_exactly(db: State, now: Moment, street: Street) -> Bool {
   }
 }
 
+// The periods are in order, with a gap between any two.
+spec fn is_in_order(dry: [Period]) -> Bool {
+  every i in 0..dry.size {
+    every j in 0..i { dry[j].end < dry[i].start }
+  }
+}
+
 export query streets(_user: User?, db: State, now: Now) -> List<Street> by anyone {
   claim succeeds and every street in result { is_listed_exactly(db, now, street) }
+  claim succeeds and every street in result { is_in_order(street.dry) }
   claim succeeds and every (id, place) in db.places.entries() {
     if place.details.kind is :street {
       any street in result { street.id == id and street.name == place.details.name }
@@ -61,7 +69,8 @@ export query street(_user: User?, db: State, now: Now, id: Int) -> StreetReport 
   }
 
   claim if succeeds {
-    result.outages.map(outage => outage.period) == result.street.dry
+    is_in_order(result.street.dry)
+      and result.outages.map(outage => outage.period) == result.street.dry
   }
 
   claim succeeds == (db.places.row(id)?.details.kind == :street)
