@@ -39,9 +39,30 @@ spec fn is_in_order(dry: [Period]) -> Bool {
   }
 }
 
+// A page announces the first period as the next shutoff, so none may have ended.
+spec fn none_has_ended(dry: [Period], now: Moment) -> Bool {
+  every period in dry { now < period.end }
+}
+
+// It's a street that's on the diagram, under this name and suburb.
+spec fn is_saved_street(db: State, street: Street) -> Bool {
+  db.places.row(street.id) is some(place)
+    and place.details.kind is :street
+    and place.details.name == street.name
+    and place.details.suburb == street.suburb
+}
+
 export query streets(_user: User?, db: State, now: Now) -> List<Street> by anyone {
   claim succeeds and every street in result { is_listed_exactly(db, now, street) }
   claim succeeds and every street in result { is_in_order(street.dry) }
+  claim succeeds and every street in result { none_has_ended(street.dry, now) }
+
+  // Every street is there once, and nothing else is.
+  claim succeeds and every street in result { is_saved_street(db, street) }
+  claim succeeds and every i in 0..result.size {
+    every j in 0..i { result[j].id != result[i].id }
+  }
+
   claim succeeds and every (id, place) in db.places.entries() {
     if place.details.kind is :street {
       any street in result { street.id == id and street.name == place.details.name }
@@ -71,6 +92,10 @@ export query street(_user: User?, db: State, now: Now, id: Int) -> StreetReport 
   claim if succeeds {
     is_in_order(result.street.dry)
       and result.outages.map(outage => outage.period) == result.street.dry
+  }
+
+  claim if succeeds {
+    is_saved_street(db, result.street) and none_has_ended(result.street.dry, now)
   }
 
   claim succeeds == (db.places.row(id)?.details.kind == :street)
@@ -117,6 +142,7 @@ fn current_plans(db: State, now: Moment) -> List<Plan> {
     any (_, job) in db.notices.entries() { job.cancelled is none and job.plan == plan }
   }
 
+  claim every plan in result { now < plan.closure.period.end }
   claim every (_, job) in db.notices.entries() {
     if job.cancelled is none and now < job.plan.closure.period.end { result.has(job.plan) }
   }
@@ -132,16 +158,25 @@ pub fn forecast_from(db: State, now: Moment) -> Forecast {
     }
   }
 
+  claim stays_dry_until(result, now)
+
   plans = current_plans(db, now)
   closures = plans.map(plan => plan.closure)
   prove every plan in plans { closures.has(plan.closure) }
   proof published_closures_are_the_notices(db)
   proof ended_closures_change_nothing(db.network(), published_closures(db), closures, now)
+  proof no_valve_has_opened(db.network(), closures, now)
   Forecast(db.network(), closures)
 }
 
 fn listing(id: Int, place: SavedPlace, ahead: Forecast) -> Street {
-  Street { id, name: place.details.name, suburb: place.details.suburb, dry: ahead.dry_periods(id) }
+  claim every now: Moment {
+    if stays_dry_until(ahead, now) { none_has_ended(result.dry, now) }
+  }
+
+  dry = ahead.dry_periods(id)
+  proof no_period_has_ended(ahead, id, dry)
+  Street { id, name: place.details.name, suburb: place.details.suburb, dry }
 }
 
 // The jobs that keep a street dry at any of these moments.

@@ -41,3 +41,22 @@ proof fn only_during_a_closure(network: Network, closures: [Closure]) {
     }
   }
 }
+
+// Water only comes back when a closure ends.
+pub proof fn stays_cut_off(
+  network: Network,
+  closures: [Closure],
+  place: Int,
+  from: Moment,
+  to: Moment,
+) {
+  require every closure in closures {
+    if closure.period.contains(from) { closure.period.contains(to) }
+  }
+
+  claim if is_cut_off(network, closures, place, from) { is_cut_off(network, closures, place, to) }
+
+  shut_by_some_closure(closures, from)
+  shut_by_some_closure(closures, to)
+  supply.opening_keeps_supply(network, shut_at(closures, to), shut_at(closures, from))
+}

@@ -28,3 +28,37 @@ proof fn ended_closures_change_nothing(
     forecast.more_closures_never_bring_water(network, all, current, id, moment)
   }
 }
+
+// Whatever the forecast has as dry in the past, it has as dry from then until now.
+spec fn stays_dry_until(ahead: Forecast, now: Moment) -> Bool {
+  every id: Int, earlier: Moment, later: Moment {
+    if earlier <= later <= now and forecast.is_dry_in(ahead.phases, id, earlier) {
+      forecast.is_dry_in(ahead.phases, id, later)
+    }
+  }
+}
+
+proof fn no_valve_has_opened(network: Network, current: [Closure], now: Moment) {
+  require every closure in current { now < closure.period.end }
+  claim every id: Int, earlier: Moment, later: Moment {
+    if earlier <= later <= now and is_cut_off(network, current, id, earlier) {
+      is_cut_off(network, current, id, later)
+    }
+  } by {
+    forecast.stays_cut_off(network, current, id, earlier, later)
+  }
+}
+
+// Water would be back at the end of such a period, though no valve has been opened.
+proof fn no_period_has_ended(ahead: Forecast, id: Int, dry: [Period]) {
+  require every moment: Moment {
+    covers(dry, moment) == forecast.is_dry_in(ahead.phases, id, moment)
+  }
+
+  require is_in_order(dry)
+  claim every now: Moment {
+    if stays_dry_until(ahead, now) { none_has_ended(dry, now) }
+  }
+
+  prove every period in dry { covers(dry, period.start) and not covers(dry, period.end) }
+}
