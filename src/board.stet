@@ -9,6 +9,7 @@ import ../share/forecast { Closure, Forecast, covers, is_cut_off }
 import ../share/period { Period }
 import ../share/plan { Plan }
 import ../share/supply { Network }
+import ./job { Job }
 import ./state { SavedPlace, State }
 
 // `dry` has the periods that haven't ended. Jobs that are over are left out, so a period that has
@@ -121,17 +122,43 @@ pub fn report(db: State, now: Moment, id: Int) -> StreetReport? {
 
 pub data CalledOff { title: Text, period: Period, reason: Text }
 
+spec fn is_called_off(job: Job, now: Moment) -> Bool {
+  job.cancelled is not none and now < job.plan.closure.period.end
+}
+
+spec fn CalledOff.tells_of(self, job: Job) -> Bool {
+  @title == job.plan.title
+    and @period == job.plan.closure.period
+    and job.cancelled is some(cancellation)
+    and @reason == cancellation.reason
+}
+
 // The published jobs that have been cancelled, for as long as someone might still expect them.
 export query called_off(_user: User?, db: State, now: Now) -> List<CalledOff> by anyone {
-  db.notices.all()
-    .values()
-    .filter_map(job => CalledOff {
-      title: job.plan.title,
-      period: job.plan.closure.period,
-      reason: try job.cancelled?.reason,
-    })
-    .filter(job => not job.period.is_over(now))
-    .sorted_by(job => job.period.start)
+  claim succeeds and every listed in result {
+    any (_, job) in db.notices.entries() { is_called_off(job, now) and listed.tells_of(job) }
+  }
+
+  claim succeeds and every (_, job) in db.notices.entries() {
+    if is_called_off(job, now) {
+      any listed in result { listed.tells_of(job) }
+    }
+  }
+
+  claim succeeds
+    and result.size == db.notices.entries().count(((_, job)) => is_called_off(job, now))
+  claim succeeds
+    and every i in 1..result.size { result[i - 1].period.start <= result[i].period.start }
+
+  var found = List<CalledOff>()
+  for (_, job) in db.notices.all().to_list() {
+    period = job.plan.closure.period
+    if job.cancelled is some(cancellation) and not period.is_over(now) {
+      found.push(CalledOff { title: job.plan.title, period, reason: cancellation.reason })
+    }
+  }
+
+  found.sorted_by(job => job.period.start)
 }
 
 // Pages go by this, since a device's own clock may be wrong.

@@ -56,6 +56,19 @@ test "a dry period, or a job that was called off, is listed until its end" {
   })
 }
 
+test "jobs that were called off are listed soonest first, with the supervisor's reason" {
+  play(() => {
+    utility = Utility()
+    for start in [12, 8, 12] {
+      utility.call_off(utility.published(tuesday_job("Meter", ["V1"], start, 14)))
+    }
+
+    called_off = anonymous().send(Server.board.called_off())
+    expect called_off.map(job => sast.clock_text(job.period.start)) == ["08:00", "12:00", "12:00"]
+    expect called_off.all(job => job.reason == "The parts are late.")
+  })
+}
+
 test "a street's report names the jobs behind each dry period, and no others" {
   play(() => {
     utility = Utility()
