@@ -1,7 +1,7 @@
 // Lemmas about closures.
 part of forecast
 
-proof fn shut_by_some_closure(closures: [Closure], moment: Moment) {
+pub proof fn shut_by_some_closure(closures: [Closure], moment: Moment) {
   claim every valve: Text {
     shut_at(closures, moment).has(valve) == any closure in closures {
       closure.period.contains(moment) and closure.valves.has(valve)
