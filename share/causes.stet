@@ -2,6 +2,7 @@
 part proofs/causes
 
 import ./forecast { Closure, is_cut_off, shut_at }
+import ./period { Period }
 import ./supply
 import ./supply { Network }
 
@@ -42,7 +43,81 @@ pub spec fn shut_by(closures: [Closure], choice: [Int]) -> [Text] {
   choice.flat_map(i => if 0 <= i < closures.size { closures[i].valves } else { [] })
 }
 
+// Whatever has the closures at these positions cuts the place off at this moment, and they include
+// each one that does so by itself.
+pub spec fn explain(
+  network: Network,
+  closures: [Closure],
+  choice: [Int],
+  place: Int,
+  moment: Moment,
+) -> Bool {
+  opaque
+
+  (every group: Group {
+    if every i in choice { 0 <= i < closures.size and group.closures.has(closures[i]) } {
+      is_cut_off(network, group.closures, place, moment)
+    }
+  })
+    and every i in 0..closures.size {
+      if is_cut_off(network, [closures[i]], place, moment) { choice.has(i) }
+    }
+}
+
 // ## Working it out
+
+// The positions of the closures that keep a place dry at any of these moments, each just once.
+pub fn at_any(network: Network, closures: [Closure], place: Int, moments: [Moment]) -> List<Int> {
+  proved require every moment in moments { is_cut_off(network, closures, place, moment) }
+  claim every moment in moments { explain(network, closures, result, place, moment) }
+  claim every i in result {
+    0 <= i < closures.size
+      and any moment in moments { is_a_reason(network, closures, closures[i], place, moment) }
+  }
+
+  claim every a in 0..result.size {
+    every b in 0..a { result[b] != result[a] }
+  }
+
+  var found = List<Int>()
+  for done, moment in moments {
+    invariant every earlier in moments[..done] { explain(network, closures, found, place, earlier) }
+    invariant every i in found {
+      0 <= i < closures.size
+        and any at in moments { is_a_reason(network, closures, closures[i], place, at) }
+    }
+
+    invariant every a in 0..found.size {
+      every b in 0..a { found[b] != found[a] }
+    }
+
+    var causes = Causes(network, closures, moment)
+    latest = causes.for_place(place)
+    spec so_far = found
+    add_missing(edit found, latest)
+    proof explained_by(network, closures, latest, place, moment)
+    proof more_explain_too(network, closures, latest, found, place)
+    proof more_explain_too(network, closures, so_far, found, place)
+  }
+
+  found
+}
+
+fn add_missing(edit found: List<Int>, more: [Int]) {
+  proved require every a in 0..found.size {
+    every b in 0..a { found[b] != found[a] }
+  }
+
+  claim every a in 0..found.size {
+    every b in 0..a { found[b] != found[a] }
+  }
+
+  claim every i: Int { found.has(i) == ((old found).has(i) or more.has(i)) }
+
+  for i in more {
+    if not found.has(i) { found.push(i) }
+  }
+}
 
 // Answers for one moment. Neighbours ask about the same closures, so each search is remembered.
 pub type Causes {

@@ -39,6 +39,14 @@ pub spec fn covers(periods: [Period], moment: Moment) -> Bool {
   any period in periods { period.start <= moment < period.end }
 }
 
+// No closure starts or ends partway through the period.
+pub spec fn is_steady(closures: [Closure], period: Period) -> Bool {
+  every closure in closures {
+    not (period.start < closure.period.start < period.end)
+      and not (period.start < closure.period.end < period.end)
+  }
+}
+
 // ## Working it out
 
 // The valves that are shut at a moment. One that two closures share is listed twice.
@@ -53,11 +61,14 @@ pub fn Forecast.new(network: Network, closures: [Closure]) -> Forecast {
     is_dry_in(result.phases, place, moment) == is_cut_off(network, closures, place, moment)
   }
 
+  claim every phase in result.phases { is_steady(closures, phase.period) }
+
   turns = turning_times(closures)
   normally = network.supplied([])
   var phases = List<Phase>()
   for i in 1..turns.size {
     invariant every phase in phases { phase.period.end <= turns[i - 1] }
+    invariant every phase in phases { is_steady(closures, phase.period) }
     invariant every a in 0..phases.size {
       every b in 0..a { phases[b].period.end <= phases[a].period.start }
     }

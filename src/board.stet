@@ -1,9 +1,12 @@
 // The public outage board, which anyone may read. It says nothing of pipes or valves.
+part board_reasons
 part proofs/board
+part proofs/board_reasons
 
 import calls
 import server/backend { Now, User }
-import ../share/causes { Causes }
+import ../share/causes
+import ../share/causes { is_a_reason }
 import ../share/forecast
 import ../share/forecast { Closure, Forecast, covers, is_cut_off }
 import ../share/period { Period }
@@ -99,6 +102,14 @@ export query street(_user: User?, db: State, now: Now, id: Int) -> StreetReport 
     is_saved_street(db, result.street) and none_has_ended(result.street.dry, now)
   }
 
+  claim if succeeds {
+    every outage in result.outages {
+      outage.names_enough(db, now, id)
+        and outage.names_only_reasons(db, now, id)
+        and outage.names_each_sole_reason(db, now, id)
+    }
+  }
+
   claim succeeds == (db.places.row(id)?.details.kind == :street)
 
   report(db, now, id) else fail calls.not_found("We don't have that street.")
@@ -108,15 +119,7 @@ pub fn report(db: State, now: Moment, id: Int) -> StreetReport? {
   place = try db.street(id)
   ahead = forecast_from(db, now)
   listed = listing(id, place, ahead)
-  (network, plans) = (db.network(), current_plans(db, now))
-  outages = listed.dry.map(period => {
-    moments = ahead.phases
-      .map(phase => phase.period)
-      .filter(it => it.overlaps(period) and not it.is_over(now))
-      .map(it => it.start)
-    Outage { period, notices: notices_behind(network, plans, id, moments) }
-  })
-
+  outages = explained(db, now, id, ahead, listed.dry)
   StreetReport { street: listed, outages }
 }
 
@@ -165,35 +168,30 @@ export query called_off(_user: User?, db: State, now: Now) -> List<CalledOff> by
 export query minute(_user: User?, now: Now) -> Moment by anyone { now.round_down(1m) }
 
 fn current_plans(db: State, now: Moment) -> List<Plan> {
-  claim every plan in result {
-    any (_, job) in db.notices.entries() { job.cancelled is none and job.plan == plan }
-  }
-
-  claim every plan in result { now < plan.closure.period.end }
-  claim every (_, job) in db.notices.entries() {
-    if job.cancelled is none and now < job.plan.closure.period.end { result.has(job.plan) }
-  }
+  claim are_current(result, db, now)
 
   db.notices.all().values().filter(job => job.is_current(now)).map(job => job.plan)
 }
 
 pub fn forecast_from(db: State, now: Moment) -> Forecast {
-  claim every id: Int, moment: Moment {
-    if moment >= now {
-      forecast.is_dry_in(result.phases, id, moment)
-        == is_cut_off(db.network(), published_closures(db), id, moment)
-    }
-  }
-
+  claim is_exact_from(result, db, now)
   claim stays_dry_until(result, now)
+  claim has_steady_phases(result, db, now)
 
   plans = current_plans(db, now)
   closures = plans.map(plan => plan.closure)
-  prove every plan in plans { closures.has(plan.closure) }
-  proof published_closures_are_the_notices(db)
-  proof ended_closures_change_nothing(db.network(), published_closures(db), closures, now)
+  proof current_plans_are_enough(db, db.network(), now, plans, closures)
   proof no_valve_has_opened(db.network(), closures, now)
   Forecast(db.network(), closures)
+}
+
+spec fn is_exact_from(ahead: Forecast, db: State, now: Moment) -> Bool {
+  every id: Int, moment: Moment {
+    if moment >= now {
+      forecast.is_dry_in(ahead.phases, id, moment)
+        == is_cut_off(db.network(), published_closures(db), id, moment)
+    }
+  }
 }
 
 fn listing(id: Int, place: SavedPlace, ahead: Forecast) -> Street {
@@ -204,20 +202,4 @@ fn listing(id: Int, place: SavedPlace, ahead: Forecast) -> Street {
   dry = ahead.dry_periods(id)
   proof no_period_has_ended(ahead, id, dry)
   Street { id, name: place.details.name, suburb: place.details.suburb, dry }
-}
-
-// The jobs that keep a street dry at any of these moments.
-fn notices_behind(network: Network, plans: [Plan], id: Int, moments: [Moment]) -> List<Notice> {
-  closures = plans.map(plan => plan.closure)
-  var notices = List<Notice>(), seen = Set<Int>()
-  for moment in moments {
-    var causes = Causes(network, closures, moment)
-    for i in causes.for_place(id) {
-      if seen.add(i) {
-        notices.push(Notice { title: plans[i].title, advice: plans[i].advice })
-      }
-    }
-  }
-
-  notices
 }

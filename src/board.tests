@@ -83,6 +83,17 @@ test "a street's report names the jobs behind each dry period, and no others" {
   })
 }
 
+test "a job that has ended isn't named, though the street has been dry ever since it began" {
+  play(() => {
+    utility = Utility()
+    _ = utility.published(tuesday_job("Leak", ["V5"], 8, 12))
+    _ = utility.published(tuesday_job("Overrun", ["V5"], 12, 16))
+    wait_until_tuesday(12)
+    outages = anonymous().send(Server.board.street(daisy)).outages
+    expect outages.map(outage => outage.notices.map(it => it.title)) == [["Overrun"]]
+  })
+}
+
 test "a job is either a draft or on the board, even if the server crashes as it's published" {
   play(() => {
     utility = Utility()

@@ -184,3 +184,137 @@ proof fn each_is_a_reason(
     }
   }
 }
+
+proof fn explained_by(
+  network: Network,
+  closures: [Closure],
+  choice: [Int],
+  place: Int,
+  moment: Moment,
+) {
+  require every i in choice { is_under_way(closures, i, moment) }
+  require network.has_supply([], place) and are_enough(network, closures, choice, place)
+  require every i: Int {
+    if is_under_way(closures, i, moment) and are_enough(network, closures, [i], place) {
+      choice.has(i)
+    }
+  }
+
+  claim explain(network, closures, choice, place, moment)
+
+  prove every group: Group {
+    if every i in choice { 0 <= i < closures.size and group.closures.has(closures[i]) } {
+      is_cut_off(network, group.closures, place, moment)
+    }
+  } by {
+    enough_to_cut_off(network, closures, choice, group.closures, place, moment)
+  }
+
+  prove every i in 0..closures.size {
+    if is_cut_off(network, [closures[i]], place, moment) { choice.has(i) }
+  } by {
+    forecast.only_during_a_closure(network, [closures[i]])
+    cutting_off_is_enough(network, closures, [i], [closures[i]], place, moment)
+  }
+}
+
+proof fn more_explain_too(
+  network: Network,
+  closures: [Closure],
+  fewer: [Int],
+  more: [Int],
+  place: Int,
+) {
+  require every i in fewer { more.has(i) }
+  claim every moment: Moment {
+    if explain(network, closures, fewer, place, moment) {
+      explain(network, closures, more, place, moment)
+    }
+  }
+}
+
+pub proof fn is_a_reason_among_more(
+  network: Network,
+  some_of: [Closure],
+  all: [Closure],
+  place: Int,
+) {
+  require every closure in some_of { all.has(closure) }
+  claim every closure: Closure, moment: Moment {
+    if is_a_reason(network, some_of, closure, place, moment) {
+      is_a_reason(network, all, closure, place, moment)
+    }
+  }
+}
+
+pub proof fn what_is_explained(
+  network: Network,
+  closures: [Closure],
+  choice: [Int],
+  group: Group,
+  place: Int,
+) {
+  require every i in choice { 0 <= i < closures.size and group.closures.has(closures[i]) }
+  claim every moment: Moment {
+    if explain(network, closures, choice, place, moment) {
+      is_cut_off(network, group.closures, place, moment) and every i in 0..closures.size {
+        if is_cut_off(network, [closures[i]], place, moment) { choice.has(i) }
+      }
+    }
+  }
+}
+
+pub proof fn explain_throughout(
+  network: Network,
+  closures: [Closure],
+  choice: [Int],
+  place: Int,
+  period: Period,
+  sample: Moment,
+) {
+  require forecast.is_steady(closures, period)
+  claim every moment: Moment {
+    if period.contains(sample)
+        and period.contains(moment)
+        and explain(network, closures, choice, place, sample) {
+      explain(network, closures, choice, place, moment)
+    }
+  } by {
+    explain_alike(network, closures, choice, place, sample, moment)
+  }
+}
+
+proof fn explain_alike(
+  network: Network,
+  closures: [Closure],
+  choice: [Int],
+  place: Int,
+  sample: Moment,
+  moment: Moment,
+) {
+  require every closure in closures {
+    closure.period.contains(sample) == closure.period.contains(moment)
+  }
+
+  require explain(network, closures, choice, place, sample)
+  claim explain(network, closures, choice, place, moment)
+
+  prove every group: Group {
+    if every i in choice { 0 <= i < closures.size and group.closures.has(closures[i]) } {
+      is_cut_off(network, group.closures, place, moment)
+    }
+  } by {
+    spec chosen = Group { closures: group.closures.filter(it => closures.has(it)) }
+    what_is_explained(network, closures, choice, chosen, place)
+    forecast.stays_cut_off(network, chosen.closures, place, sample, moment)
+    forecast.more_closures_never_bring_water(
+      network, chosen.closures, group.closures, place, moment,
+    )
+  }
+
+  prove every i in 0..closures.size {
+    if is_cut_off(network, [closures[i]], place, moment) { choice.has(i) }
+  } by {
+    forecast.stays_cut_off(network, [closures[i]], place, moment, sample)
+  }
+}

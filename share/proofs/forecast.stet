@@ -10,12 +10,8 @@ pub proof fn shut_by_some_closure(closures: [Closure], moment: Moment) {
 }
 
 // While no valve is turned, the same places stay cut off.
-proof fn same_throughout(network: Network, closures: [Closure], period: Period) {
-  require every closure in closures {
-    not (period.start < closure.period.start < period.end)
-      and not (period.start < closure.period.end < period.end)
-  }
-
+pub proof fn same_throughout(network: Network, closures: [Closure], period: Period) {
+  require is_steady(closures, period)
   claim every place: Int, moment: Moment {
     if period.contains(moment) {
       is_cut_off(network, closures, place, moment)
@@ -29,7 +25,7 @@ proof fn same_throughout(network: Network, closures: [Closure], period: Period) 
   }
 }
 
-proof fn only_during_a_closure(network: Network, closures: [Closure]) {
+pub proof fn only_during_a_closure(network: Network, closures: [Closure]) {
   claim every place: Int, moment: Moment {
     if is_cut_off(network, closures, place, moment) {
       any closure in closures { closure.period.contains(moment) }

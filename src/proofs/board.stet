@@ -62,3 +62,42 @@ proof fn no_period_has_ended(ahead: Forecast, id: Int, dry: [Period]) {
 
   prove every period in dry { covers(dry, period.start) and not covers(dry, period.end) }
 }
+
+spec fn are_current(plans: [Plan], db: State, now: Moment) -> Bool {
+  (every plan in plans {
+    now < plan.closure.period.end
+      and any (_, job) in db.notices.entries() { job.cancelled is none and job.plan == plan }
+  })
+    and every (_, job) in db.notices.entries() {
+      if job.cancelled is none and now < job.plan.closure.period.end { plans.has(job.plan) }
+    }
+}
+
+proof fn current_plans_are_enough(
+  db: State,
+  network: Network,
+  now: Moment,
+  plans: [Plan],
+  closures: [Closure],
+) {
+  require are_current(plans, db, now) and closures == plans.map(plan => plan.closure)
+  claim every closure in closures {
+    published_closures(db).has(closure) and now < closure.period.end
+  }
+
+  claim every closure in published_closures(db) {
+    closure.period.end <= now or closures.has(closure)
+  }
+
+  claim every id: Int, moment: Moment {
+    if moment >= now {
+      is_cut_off(network, closures, id, moment)
+        == is_cut_off(network, published_closures(db), id, moment)
+    }
+  }
+
+  prove every plan in plans { closures.has(plan.closure) }
+
+  published_closures_are_the_notices(db)
+  ended_closures_change_nothing(network, published_closures(db), closures, now)
+}
