@@ -95,7 +95,6 @@ pub fn at_any(network: Network, closures: [Closure], place: Int, moments: [Momen
     latest = causes.for_place(place)
     spec so_far = found
     add_missing(edit found, latest)
-    proof explained_by(network, closures, latest, place, moment)
     proof more_explain_too(network, closures, latest, found, place)
     proof more_explain_too(network, closures, so_far, found, place)
   }
@@ -154,19 +153,10 @@ pub spec fn Causes.is_about(self, network: Network, closures: [Closure], moment:
 pub fn Causes.for_place(edit self, place: Int) -> List<Int> {
   spec is_dry = old is_cut_off(@network, @closures, place, @moment)
   claim every i in result { is_under_way(@closures, i, @moment) }
-  claim if is_dry {
-    are_enough(@network, @closures, result, place) and not result.is_empty()
-  }
-
+  claim if is_dry { explain(@network, @closures, result, place, @moment) }
   claim if is_dry {
     every i in result {
       is_a_reason(@network, @closures, @closures[i], place, @moment)
-    }
-  }
-
-  claim every i: Int {
-    if is_under_way(@closures, i, @moment) and are_enough(@network, @closures, [i], place) {
-      result.has(i)
     }
   }
 
@@ -174,9 +164,14 @@ pub fn Causes.for_place(edit self, place: Int) -> List<Int> {
 
   alone = @each_enough(place)
   proof each_is_a_reason(@network, @closures, alone, place, @moment)
-  if not alone.is_empty() { return alone }
+  if not alone.is_empty() {
+    proof explained_by(@network, @closures, alone, place, @moment)
+    return alone
+  }
+
   needed = @enough_together(place)
   proof all_are_reasons(@network, @closures, needed, place, @moment)
+  proof explained_by(@network, @closures, needed, place, @moment)
   needed
 }
 

@@ -1,5 +1,8 @@
-import ./forecast { hours, shut, two_feeds }
-import ./place { Place, PlaceDetails, Spot }
+import random
+import ./forecast { Forecast, hours, shut, two_feeds }
+import ./place { Kind, Place, PlaceDetails, Spot }
+import ./plain_model
+import ./plain_model { Blame }
 import ./supply { Network, Pipe }
 
 // Each street is named for its id.
@@ -75,6 +78,61 @@ test "a job's impact is just what publishing it would add to the board" (
       is_listed = found.any(it => it.period.contains(moment) and it.streets.has("{street}"))
       was_dry = before.dry_periods(street).any(it => it.contains(moment))
       expect after.dry_periods(street).any(it => it.contains(moment)) == (was_dry or is_listed)
+    }
+  }
+}
+
+// What the list says of one street at one moment.
+pub fn listed_blame(found: [Impact], name: Str, moment: Moment) -> Blame? {
+  at_moment = found.filter(it => it.period.start <= moment < it.period.end)
+  expect at_moment.sum(it => it.streets.count(street => street == name)) <= 1
+  listed = try at_moment.first_where(it => it.streets.has(name))
+  if listed.overlaps.is_empty() { :alone } else { :by_overlap }
+}
+
+// Each of eight places hangs off an earlier one, and a few more pipes make loops.
+fn random_town(edit rng: random.Rng) -> Mains {
+  var town = Mains { places: [], network: Network { reservoirs: [], pipes: [] } }
+  for id in 0..8 {
+    kind: Kind = match if id == 0 { 0 } else { rng.below(8) } {
+      0 => :reservoir
+      1 => :junction
+      else => :street
+    }
+
+    details = PlaceDetails { name: "Main Road", suburb: "Ward {id}", kind }
+    town.places.push(Place { id, details, spot: Spot { column: id, row: 0 } })
+    if kind is :reservoir { town.network.reservoirs.push(id) }
+    if id == 0 { continue }
+    for feed in 0..=rng.below(3) {
+      town.network.pipes.push(Pipe { valve: "V{id}-{feed}", from: rng.below(id), to: id })
+    }
+  }
+
+  town
+}
+
+fn random_closure(edit rng: random.Rng, pipes: [Pipe]) -> Closure {
+  var valves = List<Text>()
+  for _ in 0..=rng.below(3) { valves.push(pipes[rng.below(pipes.size)].valve) }
+  start = rng.below(4)
+  shut(valves, start, start + 1 + rng.below(4))
+}
+
+test "in any town, a street is listed just when a plain model blames the job" (seed: u32) {
+  var rng = random.new(seed)
+  town = random_town(edit rng)
+  own = random_closure(edit rng, town.network.pipes)
+  var theirs = List<Closure>()
+  for _ in 0..rng.below(7) { theirs.push(random_closure(edit rng, town.network.pipes)) }
+
+  found = impacts(town, own, plans(theirs))
+  for place in town.places {
+    for hour in 0..8 {
+      moment = Moment.epoch() + 1h * hour
+      blame = plain_model.blame(town.network, own, theirs, place.id, moment)
+      expect listed_blame(found, "Main Road, Ward {place.id}", moment)
+        == if place.details.kind is :street { blame } else { none }
     }
   }
 }

@@ -193,15 +193,17 @@ proof fn explained_by(
   moment: Moment,
 ) {
   require every i in choice { is_under_way(closures, i, moment) }
-  require network.has_supply([], place) and are_enough(network, closures, choice, place)
   require every i: Int {
     if is_under_way(closures, i, moment) and are_enough(network, closures, [i], place) {
       choice.has(i)
     }
   }
 
-  claim explain(network, closures, choice, place, moment)
+  claim if network.has_supply([], place) and are_enough(network, closures, choice, place) {
+    explain(network, closures, choice, place, moment)
+  }
 
+  if not (network.has_supply([], place) and are_enough(network, closures, choice, place)) { return }
   prove every group: Group {
     if every i in choice { 0 <= i < closures.size and group.closures.has(closures[i]) } {
       is_cut_off(network, group.closures, place, moment)
@@ -218,7 +220,7 @@ proof fn explained_by(
   }
 }
 
-proof fn more_explain_too(
+pub proof fn more_explain_too(
   network: Network,
   closures: [Closure],
   fewer: [Int],

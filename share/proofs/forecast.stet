@@ -56,3 +56,13 @@ pub proof fn stays_cut_off(
   shut_by_some_closure(closures, to)
   supply.opening_keeps_supply(network, shut_at(closures, to), shut_at(closures, from))
 }
+
+pub proof fn cut_off_alone(network: Network, closure: Closure, place: Int, moment: Moment) {
+  require closure.period.contains(moment)
+  claim is_cut_off(network, [closure], place, moment)
+    == (network.has_supply([], place) and not network.has_supply(closure.valves, place))
+
+  shut_by_some_closure([closure], moment)
+  supply.opening_keeps_supply(network, closure.valves, shut_at([closure], moment))
+  supply.opening_keeps_supply(network, shut_at([closure], moment), closure.valves)
+}

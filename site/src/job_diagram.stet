@@ -3,11 +3,11 @@
 import widgets/tabs
 import ../../share/forecast
 import ../../share/forecast { Closure, Phase }
-import ../../share/impact
 import ../../share/mains { Mains }
 import ../../share/period { Period }
 import ../../share/plan { Plan }
 import ../../share/sast
+import ../../share/spells
 import ./diagram { Diagram, Legend, PlaceBox, Pressable, ValveMark, ValveState, Water }
 
 // If it `is_editable`, `on.toggle` is given the tag of a valve that's pressed.
@@ -19,7 +19,7 @@ pub view JobDiagram(
   on.toggle: Text,
 ) {
   live theirs = published.map(plan => plan.closure)
-  live phases = impact.phases_of(mains, own, @theirs)
+  live phases = spells.phases_of(mains.network, own, @theirs)
   var chosen: Period? = none
   live shown = period_to_show(@phases, @chosen) else own.period
 
