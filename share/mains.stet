@@ -23,6 +23,10 @@ pub fn Mains.describe(self, pipe: Pipe) -> Text { "{@name_of(pipe.from)} to {@na
 
 // In alphabetical order.
 pub fn Mains.streets(self) -> List<Place> {
+  claim every place: Place {
+    result.has(place) == (@places.has(place) and place.details.kind is :street)
+  }
+
   @places
     .filter(place => place.details.kind is :street)
     .sorted_by(place => place.details.full_name().lower_ascii())

@@ -16,7 +16,16 @@ pub data PlaceDetails { name: PlaceName, suburb: Suburb = "", kind: Kind = :stre
 
 // Two suburbs can each have a Church Street, so this is the name that tells places apart.
 pub fn PlaceDetails.full_name(self) -> Text {
+  claim @is_street_named(result) == (@kind is :street)
+
   if @suburb.is_empty() { @name } else { "{@name}, {@suburb}" }
+}
+
+pub spec fn PlaceDetails.is_street_named(self, full_name: Text) -> Bool {
+  opaque
+
+  @kind is :street
+    and if @suburb.is_empty() { full_name == @name } else { full_name == "{@name}, {@suburb}" }
 }
 
 pub type GridLine = Int where -1_000 <= it <= 1_000, "That's off the edge of the diagram."

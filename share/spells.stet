@@ -114,6 +114,7 @@ fn overlap_spells(network: Network, own: Closure, theirs: [Closure]) -> Map<Int,
     }
   }
 
+  all = theirs + [own]
   supplied_alone = network.supplied(own.valves)
   phases = phases_of(network, own, theirs)
   var spells = Map<Int, List<Spell>>()
@@ -128,7 +129,8 @@ fn overlap_spells(network: Network, own: Closure, theirs: [Closure]) -> Map<Int,
       }
     }
 
-    add_phase(edit spells, network, own, theirs, supplied_alone, phase)
+    var reasons = Causes(network, all, phase.period.start)
+    add_phase(edit spells, edit reasons, network, own, theirs, supplied_alone, phase)
   }
 
   spells
@@ -136,6 +138,7 @@ fn overlap_spells(network: Network, own: Closure, theirs: [Closure]) -> Map<Int,
 
 fn add_phase(
   edit spells: Map<Int, List<Spell>>,
+  edit reasons: Causes,
   network: Network,
   own: Closure,
   theirs: [Closure],
@@ -146,6 +149,7 @@ fn add_phase(
     supplied_alone.has(place) == network.has_supply(own.valves, place)
   }
 
+  proved require reasons.is_about(network, theirs + [own], phase.period.start)
   proved require is_phase_of(phase, network, own, theirs)
     and are_all_true(spells, network, own, theirs)
   claim are_all_true(spells, network, own, theirs)
@@ -157,12 +161,10 @@ fn add_phase(
     }
   }
 
-  all = theirs + [own]
   supplied_otherwise = network.supplied(forecast.closed_at(theirs, phase.period.start))
-  var reasons = Causes(network, all, phase.period.start)
   proof dried_throughout(phase, network, own, theirs)
   for place in phase.dry {
-    invariant reasons.is_about(network, all, phase.period.start)
+    invariant reasons.is_about(network, theirs + [own], phase.period.start)
     invariant are_all_true(spells, network, own, theirs)
     invariant every id: Int, moment: Moment {
       if has_spell_at(old spells, id, moment)
