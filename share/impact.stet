@@ -4,6 +4,7 @@ part proofs/impact
 
 import ./causes
 import ./causes { is_a_reason }
+import ./forecast
 import ./forecast { Closure, is_cut_off }
 import ./mains { Mains }
 import ./period { Period }

@@ -36,7 +36,17 @@ pub fn permit(user: User, action: Action) {
 
 // ## The network
 
+pub spec fn is_diagram_of(shown: Mains, db: State) -> Bool {
+  identical(shown.network, db.network())
+    and (every place in shown.places { db.places.row(place.id)?.details == place.details })
+    and every (id, saved) in db.places.entries() {
+      any place in shown.places { place.id == id and place.details == saved.details }
+    }
+}
+
 pub fn mains(db: State, user: User) -> Mains {
+  claim if succeeds { user.role >= Role.planner.rank and is_diagram_of(result, db) }
+
   permit(user, :see_works)
   places = db.places.all()
     .to_list()

@@ -20,7 +20,7 @@ import ./state { SavedPlace, State }
 pub data Street { key id: Int, name: Text, suburb: Text, dry: List<Period> }
 
 // The closures of all the jobs that have been published, and not cancelled.
-spec fn published_closures(db: State) -> [Closure] {
+pub spec fn published_closures(db: State) -> [Closure] {
   db.notices.entries()
     .filter(((_, job)) => job.cancelled is none)
     .map(((_, job)) => job.plan.closure)

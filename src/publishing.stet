@@ -1,10 +1,18 @@
 // How supervisors preview, publish and cancel jobs.
+part proofs/publishing
+
 import calls { Seen }
 import server/backend { Tx, User }
+import ../share/forecast
+import ../share/forecast { Closure, is_cut_off }
 import ../share/impact
 import ../share/impact { Impact }
 import ../share/plan { Plan }
+import ../share/spells { is_dried_by }
+import ../share/supply { Network }
 import ./access
+import ./board
+import ./board { published_closures }
 import ./job { Cancellation, Job, Stamp }
 import ./state { State }
 
@@ -13,15 +21,67 @@ pub type Reason = job.Reason
 // What residents would be told if a draft were published now.
 pub data Preview { plan: Plan, impacts: List<Impact> }
 
+spec fn published_plans(db: State) -> [Plan] {
+  db.notices.entries().filter(((_, job)) => job.cancelled is none).map(((_, job)) => job.plan)
+}
+
+// Each name is that of a street which the job dries for all of that period, for the reason given.
+spec fn Preview.is_true(self, db: State) -> Bool {
+  every found in @impacts {
+    not found.streets.is_empty() and every name in found.streets {
+      any (id, place) in db.places.entries() {
+        place.details.is_street_named(name)
+          and found.is_true_of(id, db.network(), @plan.closure, published_plans(db))
+      }
+    }
+  }
+}
+
+spec fn Preview.is_complete(self, db: State) -> Bool {
+  every (id, place) in db.places.entries() {
+    every moment: Moment {
+      if place.details.kind is :street
+          and is_dried_by(db.network(), @plan.closure, published_closures(db), id, moment) {
+        impact.is_listed(@impacts, place.details, moment)
+      }
+    }
+  }
+}
+
 // This is a mutation because it records that the supervisor has looked.
 export mutation preview(user: User, edit db: State, edit tx: Tx, id: Text) -> Preview {
+  claim if succeeds { result.is_true(old db) and result.is_complete(old db) }
+
   var draft = publishable(db, user, id, tx.now)
+  shown = preview_of(db, user, draft.plan)
   if not draft.previewed_by.has(tx.user_id) { draft.previewed_by.push(tx.user_id) }
   db.put_draft(id, draft)
-  preview_of(db, user, draft.plan)
+  shown
 }
 
 export mutation publish(user: User, edit db: State, edit tx: Tx, id: Text, seen: Seen<Preview>) {
+  // However old the preview is, it's right at the moment when the job is published.
+  claim if succeeds {
+    seen.value.is_true(old db) and seen.value.is_complete(old db)
+  }
+
+  claim if succeeds {
+    db.notices.row(id) is some(job) and job.plan == seen.value.plan and job.cancelled is none
+  }
+
+  // No street loses its water at a time that the supervisor wasn't shown.
+  claim if succeeds {
+    every (street, place) in db.places.entries() {
+      every moment: Moment {
+        if place.details.kind is :street
+            and is_cut_off((old db).network(), published_closures(db), street, moment) {
+          is_cut_off((old db).network(), published_closures(old db), street, moment)
+            or impact.is_listed(seen.value.impacts, place.details, moment)
+        }
+      }
+    }
+  }
+
   draft = publishable(db, user, id, tx.now)
   if not draft.previewed_by.has(tx.user_id) or seen.value.plan != draft.plan {
     fail calls.invalid(
@@ -37,6 +97,14 @@ export mutation publish(user: User, edit db: State, edit tx: Tx, id: Text, seen:
 
   db.drafts.remove(id)
   db.notices.insert(id, Job { ..draft, published: Stamp { by: tx.user_id, at: tx.now } })
+  proof board.published_closures_are_the_notices(old db)
+  proof board.published_closures_are_the_notices(db)
+  proof new_cut_offs_are_its_doing(
+    (old db).network(),
+    seen.value.plan.closure,
+    published_closures(old db),
+    published_closures(db),
+  )
 }
 
 // What a supervisor knows of a job when they decide to cancel it.
@@ -71,10 +139,31 @@ fn publishable(db: State, user: User, id: Str, now: Moment) -> Job {
 }
 
 fn preview_of(db: State, user: User, plan: Plan) -> Preview {
-  others =
-    db.notices.all().values().filter(other => other.cancelled is none and other.plan.overlaps(plan))
-  Preview {
-    plan,
-    impacts: impact.impacts(access.mains(db, user), plan.closure, others.map(other => other.plan)),
+  claim if succeeds {
+    result.plan == plan and result.is_true(db) and result.is_complete(db)
   }
+
+  mains = access.mains(db, user)
+  others = overlapping_plans(db, plan)
+  proof same_closures(db)
+  proof impact.only_overlapping_plans_count(
+    mains.network,
+    plan.closure,
+    others,
+    published_plans(db),
+  )
+  Preview { plan, impacts: impact.impacts(mains, plan.closure, others) }
+}
+
+fn overlapping_plans(db: State, plan: Plan) -> List<Plan> {
+  claim every other in result { published_plans(db).has(other) }
+  claim every other in published_plans(db) {
+    if other.overlaps(plan) { result.has(other) }
+  }
+
+  proof published_plans_are_the_notices(db)
+  db.notices.all()
+    .values()
+    .filter(other => other.cancelled is none and other.plan.overlaps(plan))
+    .map(other => other.plan)
 }

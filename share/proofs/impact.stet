@@ -95,3 +95,59 @@ proof fn every_spell_is_listed(
     }
   }
 }
+
+// A caller may leave out the jobs that don't overlap this one.
+pub proof fn only_overlapping_plans_count(
+  network: Network,
+  own: Closure,
+  some_of: [Plan],
+  all: [Plan],
+) {
+  require every plan in some_of { all.has(plan) }
+  require every plan in all {
+    if plan.closure.period.overlaps(own.period) { some_of.has(plan) }
+  }
+
+  claim every place: Int, moment: Moment {
+    is_dried_by(network, own, closures_of(some_of), place, moment)
+      == is_dried_by(network, own, closures_of(all), place, moment)
+  }
+
+  claim every impact: Impact, place: Int {
+    if impact.is_true_of(place, network, own, some_of) {
+      impact.is_true_of(place, network, own, all)
+    }
+  } by {
+    causes.is_a_reason_among_more(
+      network,
+      closures_of(some_of) + [own],
+      closures_of(all) + [own],
+      place,
+    )
+    spec named = closures_of(some_of.filter(plan => impact.overlaps.has(plan.title)))
+    spec all_named = closures_of(all.filter(plan => impact.overlaps.has(plan.title)))
+    prove every plan in all {
+      if impact.overlaps.has(plan.title) { all_named.has(plan.closure) }
+    }
+
+    prove every closure in named { all_named.has(closure) }
+    prove every moment: Moment {
+      if is_cut_off(network, named + [own], place, moment) {
+        is_cut_off(network, all_named + [own], place, moment)
+      }
+    } by {
+      forecast.more_closures_never_bring_water(
+        network,
+        named + [own],
+        all_named + [own],
+        place,
+        moment,
+      )
+    }
+  }
+
+  prove every plan in all { closures_of(all).has(plan.closure) }
+  prove every plan in some_of { closures_of(some_of).has(plan.closure) }
+
+  spells.dried_alike(network, own, closures_of(some_of), closures_of(all))
+}

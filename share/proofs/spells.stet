@@ -151,3 +151,22 @@ proof fn joined_spell_is_true(last: Spell, later: Spell, joined: Spell) {
     causes.more_explain_too(network, all, later.overlaps + [at], joined.overlaps + [at], place)
   }
 }
+
+pub proof fn dried_alike(network: Network, own: Closure, some_of: [Closure], all: [Closure]) {
+  require every closure in some_of { all.has(closure) }
+  require every closure in all {
+    if closure.period.overlaps(own.period) { some_of.has(closure) }
+  }
+
+  claim every place: Int, moment: Moment {
+    is_dried_by(network, own, some_of, place, moment)
+      == is_dried_by(network, own, all, place, moment)
+  } by {
+    if own.period.contains(moment) {
+      forecast.more_closures_never_bring_water(network, some_of, all, place, moment)
+      forecast.more_closures_never_bring_water(network, all, some_of, place, moment)
+      forecast.more_closures_never_bring_water(network, some_of + [own], all + [own], place, moment)
+      forecast.more_closures_never_bring_water(network, all + [own], some_of + [own], place, moment)
+    }
+  }
+}

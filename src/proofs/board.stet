@@ -1,7 +1,7 @@
 // The lemmas that let the board leave out the jobs that are over.
 part of board
 
-proof fn published_closures_are_the_notices(db: State) {
+pub proof fn published_closures_are_the_notices(db: State) {
   claim every (_, job) in db.notices.entries() {
     if job.cancelled is none { published_closures(db).has(job.plan.closure) }
   }
