@@ -29,6 +29,7 @@
 ### The network
 - Every pipe joins two different places that exist, and has a valve with a tag of its own.
 - With all valves open, every place has a route to a reservoir. So a street is only ever dry because of a job.
+- Every valve that a draft or a published job is still to close exists. So such a pipe can't be removed, and a job with a missing valve can't be saved, previewed or published.
 
 ## Other rules
 - Every time is typed and shown in South African Standard Time, to the minute, whatever a device is set to.
@@ -42,6 +43,5 @@
 - A place is a street, a reservoir or a junction. Only streets are on the board, and a street is dry or supplied as a whole.
 - No two places have the same name and suburb, ignoring case.
 - A valve's tag is up to 8 letters, digits or dashes, and is kept in capitals. To change one, add the pipe again and remove the old one.
-- A pipe can't be removed while a draft or a published job is still to close its valve.
 - A resident follows up to 10 streets. They're emailed whenever the coming dry periods of one of those change, whether by a job or by a change to the network.
 - An admin can load a sample town, with four drafts, while the network is empty.

@@ -71,6 +71,12 @@ pub fn read_draft(user: User, stored: Private<Job>) -> Job? {
 
 // Every job, published or not, with its id.
 pub fn jobs(db: State, user: User) -> List<(Text, Job)> {
+  claim if succeeds {
+    every id: Text {
+      (if db.draft(id) is some(draft) { result.has((id, draft)) }) and (if db.notices.row(id) is some(notice) { result.has((id, notice)) })
+    }
+  }
+
   permit(user, :see_works)
   drafts =
     db.drafts.all().to_list().filter_map(((id, stored)) => (id, try read_draft(user, stored)))

@@ -1,7 +1,7 @@
 // How planners enter the places, and the pipes that join them.
 import calls { Edit, Seen }
 import unicode
-import server/backend { Now, User }
+import server/backend { Tx, User }
 import ../share/mains { Mains, ValveTag }
 import ../share/place { PlaceDetails, PlaceName, Spot }
 import ../share/supply { Pipe }
@@ -57,11 +57,11 @@ export mutation move_place(user: User, edit db: State, id: Int, spot: Spot) {
 // A place, and the pipes that go when it does.
 pub data Removal { id: Int, details: PlaceDetails, pipes: List<Pipe> }
 
-export mutation remove_place(user: User, edit db: State, now: Now, seen: Seen<Removal>) {
+export mutation remove_place(user: User, edit db: State, edit tx: Tx, seen: Seen<Removal>) {
   place = access.place_to_change(db, user, seen.value.id)
   pipes = access.mains(db, user).pipes_at(place.id)
   seen.check_unchanged(Removal { id: place.id, details: place.details, pipes })
-  for pipe in pipes { lift_pipe(edit db, user, now, pipe.valve) }
+  lift_pipes(edit db, user, tx.now, pipes)
   db.places.remove(place.id)
   check_all_supplied(db)
 }
@@ -92,12 +92,12 @@ export mutation add_pipe(user: User, edit db: State, from: Int, to: Int, valve: 
   lay_pipe(edit db, from, to, valve)
 }
 
-export mutation remove_pipe(user: User, edit db: State, now: Now, seen: Seen<Pipe>) {
+export mutation remove_pipe(user: User, edit db: State, edit tx: Tx, seen: Seen<Pipe>) {
   access.permit(user, :plan)
   valve = seen.value.valve
   ends = db.pipes.get(valve) else fail calls.not_found("That pipe has already been removed.")
   seen.check_unchanged(Pipe { valve, from: ends.from, to: ends.to })
-  lift_pipe(edit db, user, now, valve)
+  lift_pipes(edit db, user, tx.now, [seen.value])
   check_all_supplied(db)
 }
 
@@ -114,14 +114,36 @@ fn lay_pipe(edit db: State, from: Int, to: Int, typed: ValveTag) {
   db.pipes.insert(valve, PipeEnds { from, to })
 }
 
-fn lift_pipe(edit db: State, user: User, now: Moment, valve: Str) {
+fn lift_pipes(edit db: State, user: User, now: Moment, pipes: [Pipe]) {
+  claim if succeeds {
+    identical(db.drafts, (old db).drafts) and identical(db.notices, (old db).notices)
+  }
+
+  claim if succeeds {
+    every valve: Text {
+      db.pipes.row(valve) == (old db).pipes.row(valve) or not (old db).needs_valve(now, valve)
+    }
+  }
+
+  for pipe in pipes {
+    invariant identical(db.drafts, (old db).drafts) and identical(db.notices, (old db).notices)
+    invariant every valve: Text {
+      db.pipes.row(valve) == (old db).pipes.row(valve) or not (old db).needs_valve(now, valve)
+    }
+
+    check_not_needed(db, user, now, pipe.valve)
+    db.pipes.remove(pipe.valve)
+  }
+}
+
+fn check_not_needed(db: State, user: User, now: Moment, valve: Str) {
+  claim if succeeds { not db.needs_valve(now, valve) }
+
   for (_, job) in access.jobs(db, user) {
     if job.is_current(now) and job.plan.closure.valves.has(valve) {
       fail calls.invalid("{valve} is needed for the job “{job.plan.title}”.")
     }
   }
-
-  db.pipes.remove(valve)
 }
 
 // A mutation that fails saves nothing, so this can be asked once the change has been made.

@@ -135,6 +135,11 @@ fn publishable(db: State, user: User, id: Str, now: Moment) -> Job {
     fail calls.invalid("That job's period has already passed. Ask a planner for new dates.")
   }
 
+  // A pipe can be removed once a draft has expired, and the clock can be set back after that.
+  if db.missing_valve(draft.plan) is some(valve) {
+    fail calls.invalid("{valve} isn't in the network any more. Ask a planner to edit the job.")
+  }
+
   draft
 }
 

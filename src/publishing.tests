@@ -1,5 +1,5 @@
 import tasks
-import server/scenarios { TestClient }
+import server/scenarios { TestClient, move_clock }
 import ../share/plan { PlanForm }
 import ./account { joined }
 import ./drafting { plan_of, rewrite }
@@ -158,6 +158,31 @@ test "a job can be published once it has begun, but not published or cancelled o
     wait_until_tuesday(12)
     expect confirm(utility.sam, late, seen) fails e and e.message.contains("has already passed")
     expect utility.call_off(burst) fails e and e.message.contains("has already passed")
+  })
+}
+
+test "a published job's pipe can't be removed until the job is cancelled or over" {
+  play(() => {
+    utility = Utility()
+    id = utility.published(tuesday_job("Leak", ["V4"], 8, 12))
+    wait_until_tuesday(11)
+    expect remove_pipe_tagged(utility.pam, "V4") fails e
+      and e.message == "V4 is needed for the job “Leak”."
+    if each(true, false) { utility.call_off(id) } else { wait_until_tuesday(12) }
+    remove_pipe_tagged(utility.pam, "V4")
+  })
+}
+
+test "an expired draft that has lost its valve can't be published when the clock is set back" {
+  play(() => {
+    utility = Utility()
+    id = utility.drafted(tuesday_job("Leak", ["V4"], 8, 12))
+    seen = look(utility.sam, id)
+    wait_until_tuesday(12)
+    remove_pipe_tagged(utility.pam, "V4")
+    move_clock(-2h)
+    expect confirm(utility.sam, id, seen) fails e
+      and e.message == "V4 isn't in the network any more. Ask a planner to edit the job."
   })
 }
 

@@ -15,11 +15,14 @@ export mutation load(_: Staff, edit db: State, edit tx: Tx) {
   }
 
   add_network(edit db)
-  for job in SampleJob.all {
-    db.add_draft(tx.new_id(), Job {
-      plan: job.plan(tx.now),
-      drafted: Stamp { by: tx.user_id, at: tx.now },
-    })
+  plans = SampleJob.all.map(job => job.plan(tx.now))
+  if plans.any(plan => db.missing_valve(plan) is not none) { panic("a sample job closes only the sample's valves") }
+  for plan in plans {
+    invariant every id: Text {
+      identical(db.drafts.row(id), (old db).drafts.row(id)) or (db.draft(id) is some(draft) and plans.has(draft.plan) and draft.previewed_by.is_empty() and draft.cancelled is none and (old db).drafts.row(id) is none)
+    }
+
+    db.add_draft(tx.new_id(), Job { plan, drafted: Stamp { by: tx.user_id, at: tx.now } })
   }
 }
 
@@ -35,6 +38,8 @@ fn add_network(edit db: State) {
 
   db.last_place_id += SamplePlace.all.size
   for i, (from, to) in sample_pipes {
+    invariant every valve: Text { (old db).pipes.row(valve) is none or db.pipes.row(valve) is not none }
+
     db.pipes.put("V{i + 1}", PipeEnds { from: first_id + Int(from), to: first_id + Int(to) })
   }
 }

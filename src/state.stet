@@ -1,10 +1,13 @@
 // What the server saves, and the rules that it follows. Rows are held in memory, and each change is
 // synced to a log on disk before the reply is sent.
+part valve_rules
+
 import server/members
 import server/private_rows { Private }
 import server/saved_state
 import server/store
 import ../share/place { PlaceDetails, Spot }
+import ../share/plan { Plan }
 import ../share/supply { Network, Pipe }
 import ./alerts
 import ./job { Job }
@@ -84,6 +87,13 @@ pub fn State.network(self) -> Network {
       .to_list()
       .map(((valve, ends)) => Pipe { valve, from: ends.from, to: ends.to }),
   }
+}
+
+// Finds a valve that a plan closes, but that isn't in the network.
+pub fn State.missing_valve(self, plan: Plan) -> Text? {
+  claim (result is none) == every valve in plan.closure.valves { @pipes.row(valve) is not none }
+
+  plan.closure.valves.first_where(valve => not @pipes.has(valve))
 }
 
 // Finds a place that has no route to a reservoir even with every valve open.
@@ -185,6 +195,34 @@ pub State is saved_state.Stored {
     kept_cancelling =
       tx.keeps_rule("only a supervisor cancels a job, and it stays cancelled", cancelling)
     proved require kept_cancelling
+
+    // A job whose valve was missing would close nothing, so the board would say that all is well.
+    // That takes two rules, since it can come of saving a job or of removing a pipe.
+    real_valves = drafts.all_changes(before.drafts, (_, old_row, new_row) => {
+      gains_only_real_valves(after, tx.now, opened(old_row, reader), opened(new_row, reader))
+    })
+      and notices.all_changes(
+        before.notices,
+        (_, old_job, new_job) => gains_only_real_valves(after, tx.now, old_job, new_job),
+      )
+
+    kept_real_valves =
+      tx.keeps_rule("a job is only saved or published with valves that exist", real_valves)
+    proved require kept_real_valves
+
+    spared = pipes.all_changes(
+      before.pipes,
+      (valve, _, ends) => ends is not none or not is_needed(after, reader, tx.now, valve),
+    )
+    kept_spared = tx.keeps_rule("a valve stays while a job is still to close it", spared)
+    proved require kept_spared
+
+    // Between them, the two leave no way for a current job to lose a valve.
+    if not tx.skips_proof {
+      proved require if before.has_every_needed_valve(tx.now) {
+        after.has_every_needed_valve(tx.now)
+      }
+    }
   }
 
   // These are tested after every change too, and on the rows that a new release starts with.

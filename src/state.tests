@@ -40,7 +40,10 @@ fn sample_state() -> State {
 
 // Returns whether the rules let this user make this edit to the sample.
 fn is_allowed(user_id: Str, role: Role, make_edit: fn(edit State)) -> Bool {
-  before = sample_state()
+  is_allowed_from(sample_state(), user_id, role, make_edit)
+}
+
+fn is_allowed_from(before: State, user_id: Str, role: Role, make_edit: fn(edit State)) -> Bool {
   var after = copy before, tx = saved_state.fake_tx(user_id, Moment.epoch(), role.rank)
   make_edit(edit after)
   saved_state.run_rules(before, after, edit tx)
@@ -76,6 +79,12 @@ test "every place has a route to a reservoir" {
   expect not is_allowed("pam", :planner, db => db.places.put(3, place_of(:street)))
   expect not is_allowed("pam", :planner, db => db.places.put(1, place_of(:junction)))
   expect not is_allowed("pam", :planner, db => db.pipes.remove("V1"))
+
+  // No job closes this pipe, so only this rule stands in the way.
+  var longer = sample_state()
+  longer.places.insert(3, place_of(:street))
+  longer.pipes.insert("V2", PipeEnds { from: 2, to: 3 })
+  expect not is_allowed_from(longer, "pam", :planner, db => db.pipes.remove("V2"))
 }
 
 test "only a planner writes, edits or deletes a draft" {
@@ -133,4 +142,37 @@ test "only a supervisor cancels a job, and it stays cancelled" {
     == (role is :supervisor)
   expect not is_allowed("ann", :admin, db => db.notices.put("called off", job_until(12)))
   expect not is_allowed("ann", :admin, db => db.put_draft("dropped", job_until(12)))
+}
+
+fn closing(valve: Str, job: Job) -> Job {
+  var changed = copy job
+  changed.plan.closure.valves.push(valve)
+  changed
+}
+
+test "a job is only saved or published with valves that exist" {
+  id = each("new", "draft")
+  expect is_allowed("pam", :planner, db => db.put_draft(id, closing("V1", job_until(12))))
+  expect not is_allowed("pam", :planner, db => db.put_draft(id, closing("V9", job_until(12))))
+
+  valve = each("V1", "V9")
+  job = previewed(closing(valve, job_until(12)))
+  var before = sample_state()
+  before.add_draft("stale", job)
+  expect is_allowed_from(before, "sam", :supervisor, db => force_publish(edit db, "stale", job))
+    == (valve == "V1")
+}
+
+test "a valve isn't removed or retagged while a job is still to close it" {
+  (end, is_cancelled) = (each(0, 1), each(false, true))
+  job = closing("V2", if is_cancelled { cancelled(job_until(end)) } else { job_until(end) })
+  var before = sample_state()
+  before.pipes.insert("V2", PipeEnds { from: 1, to: 2 })
+  if each(false, true) { before.add_draft("job", job) } else { before.notices.insert("job", job) }
+
+  is_retagged = each(false, true)
+  expect is_allowed_from(before, "pam", :planner, db => {
+    db.pipes.remove("V2")
+    if is_retagged { db.pipes.put("V3", PipeEnds { from: 1, to: 2 }) }
+  }) == (is_cancelled or end == 0)
 }
