@@ -29,9 +29,16 @@ pub fn queue_for_change(before: State, after: State, edit tx: Tx) {
   if not could_change_board(before, after) { return }
   (old_board, new_board) = (board.forecast_from(before, tx.now), board.forecast_from(after, tx.now))
   for street in after.places.all().keys() {
-    if still_to_come(old_board, street, tx.now) == still_to_come(new_board, street, tx.now) {
-      continue
+    if after.street(street) is none { continue }
+
+    // A place that wasn't a street had no periods on the board, however dry it was.
+    told: List<Period> = if before.street(street) is none {
+      []
+    } else {
+      still_to_come(old_board, street, tx.now)
     }
+
+    if told == still_to_come(new_board, street, tx.now) { continue }
 
     for user_id in followers(after, street) {
       Alerts {}.add(edit tx, "residents", Alert { user_id, street })

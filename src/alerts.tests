@@ -1,4 +1,6 @@
+import calls { Edit }
 import server/scenarios { checkpoint, kill, last_as_reply, start, wait }
+import ../share/place { PlaceDetails }
 import ../share/plan { PlanForm }
 import ./account { joined }
 import ./following
@@ -83,5 +85,23 @@ test "an account that has been disabled gets no mail" {
     rita.send(Server.following.set(church, true))
     account.signed_in("admin").send(Server.people.set_disabled(id, true))
     expect mail_after(() => _ = utility.published(tuesday_job("Leak", ["V3", "V4"], 8, 14))) == []
+  })
+}
+
+test "a follower is told when their street comes back on the board with a shutoff" {
+  play(() => {
+    utility = utility_with_follower()
+    street = PlaceDetails { name: "Church Street" }
+    junction = PlaceDetails { ..street, kind: :junction }
+    expect mail_after(() => {
+      _ = utility.pam.send(Server.network.edit_place(church, Edit.of(street, junction)))
+      _ = utility.published(tuesday_job("Leak", ["V3", "V4"], 8, 14))
+    }) == []
+
+    lines = mail_after(
+      () => _ = utility.pam.send(Server.network.edit_place(church, Edit.of(junction, street)))
+    )
+    expect account.signed_in("rita").send(Server.following.mine()) == [church]
+    expect lines.has("Tue 2 Mar, 08:00 to 14:00")
   })
 }
