@@ -1,15 +1,19 @@
 // The mail that tells a street's followers that its dry periods have changed.
+part proofs/alerts
+
 import error
 import json { Json }
 import smtp
 import server/jobs
 import server/mail
 import server/saved_state { Tx }
-import ../share/forecast { Forecast }
+import ../share/forecast
+import ../share/forecast { Forecast, covers, is_cut_off }
 import ../share/period { Period }
 import ../share/sast
+import ../share/supply
 import ./board
-import ./board { StreetReport }
+import ./board { StreetReport, published_closures }
 import ./mail_settings { Mailer }
 import ./state { State, database }
 
@@ -24,42 +28,127 @@ Alerts is jobs.Queue {
   Value = Alert
 }
 
-// This runs as part of every change, so no mutation can alter the board without telling anyone.
-pub fn queue_for_change(before: State, after: State, edit tx: Tx) {
-  if not could_change_board(before, after) { return }
-  (old_board, new_board) = (board.forecast_from(before, tx.now), board.forecast_from(after, tx.now))
-  for street in after.places.all().keys() {
-    if after.street(street) is none { continue }
+// ## Who is to be told
+// These definitions never run.
 
-    // A place that wasn't a street had no periods on the board, however dry it was.
-    told: List<Period> = if before.street(street) is none {
-      []
-    } else {
-      still_to_come(old_board, street, tx.now)
-    }
+pub spec fn is_listed_as_dry(db: State, id: Int, moment: Moment) -> Bool {
+  db.places.row(id)?.details.kind == :street
+    and is_cut_off(db.network(), published_closures(db), id, moment)
+}
 
-    if told == still_to_come(new_board, street, tx.now) { continue }
-
-    for user_id in followers(after, street) {
-      Alerts {}.add(edit tx, "residents", Alert { user_id, street })
-    }
+// The street is on the board, which says something else than it did about some moment to come.
+spec fn has_news(before: State, after: State, now: Moment, id: Int) -> Bool {
+  after.places.row(id)?.details.kind == :street and any moment: Moment {
+    moment >= now and is_listed_as_dry(before, id, moment) != is_listed_as_dry(after, id, moment)
   }
 }
 
-fn could_change_board(before: State, after: State) -> Bool {
-  not (after.notices.all_changes(before.notices, (_, _, _) => false)
-    and after.pipes.all_changes(before.pipes, (_, _, _) => false)
-    and after.places.all_new_values(before.places, place => place.details.kind, _ => false))
+spec fn Alert.is_due(self, before: State, after: State, now: Moment) -> Bool {
+  after.follows(@user_id, @street) and has_news(before, after, now, @street)
 }
 
-fn still_to_come(forecast: Forecast, street: Int, now: Moment) -> List<Period> {
-  periods = forecast.dry_periods(street).filter(period => not period.is_over(now))
+// ## Queueing
+
+pub fn queue_for_change(before: State, after: State, edit tx: Tx) {
+  claim before queue(_, alert) { alert.is_due(before, after, old tx.now) }
+  claim every owed: Alert {
+    if owed.is_due(before, after, old tx.now) { queue(alert: owed) called }
+  }
+
+  due = due_for_change(before, after, tx.now)
+  for done, alert in due {
+    invariant every owed: Alert {
+      if due[..done].has(owed) { queue(alert: owed) called }
+    }
+
+    queue(edit tx, alert)
+  }
+}
+
+inline fn queue(edit tx: Tx, alert: Alert) { Alerts {}.add(edit tx, "residents", alert) }
+
+fn due_for_change(before: State, after: State, now: Moment) -> List<Alert> {
+  claim every alert: Alert { result.has(alert) == alert.is_due(before, after, now) }
+  claim every i in 0..result.size {
+    every j in 0..i { result[j] != result[i] }
+  }
+
+  streets = streets_with_news(before, after, now)
+  var due = List<Alert>()
+  for done, street in streets {
+    invariant every alert: Alert {
+      due.has(alert)
+        == (streets[..done].has(alert.street) and after.follows(alert.user_id, alert.street))
+    }
+
+    invariant every i in 0..due.size {
+      every j in 0..i { due[j] != due[i] }
+    }
+
+    due.append(followers(after, street).map(user_id => Alert { user_id, street }))
+  }
+
+  due
+}
+
+fn streets_with_news(before: State, after: State, now: Moment) -> List<Int> {
+  claim every id: Int { result.has(id) == has_news(before, after, now, id) }
+  claim every i in 0..result.size {
+    every j in 0..i { result[j] != result[i] }
+  }
+
+  (old_board, new_board) = (board.forecast_from(before, now), board.forecast_from(after, now))
+  after.places.all().keys().filter(id => is_news(before, old_board, after, new_board, now, id))
+}
+
+fn is_news(
+  before: State,
+  old_board: Forecast,
+  after: State,
+  new_board: Forecast,
+  now: Moment,
+  id: Int,
+) -> Bool {
+  claim if board.is_exact_from(old_board, before, now)
+      and board.is_exact_from(new_board, after, now) {
+    result == has_news(before, after, now, id)
+  }
+
+  if after.street(id) is none { return false }
+
+  // A place that wasn't a street had no periods on the board, however dry it was.
+  told: List<Period> = if before.street(id) is none {
+    []
+  } else {
+    still_to_come(old_board, id, now)
+  }
+
+  coming = still_to_come(new_board, id, now)
+  proof periods_are_settled_by_their_moments(told, coming)
+  told != coming
+}
+
+fn still_to_come(ahead: Forecast, street: Int, now: Moment) -> List<Period> {
+  claim every moment: Moment {
+    covers(result, moment) == (moment >= now and forecast.is_dry_in(ahead.phases, street, moment))
+  }
+
+  claim board.is_in_order(result)
+
+  periods = ahead.dry_periods(street).filter(period => not period.is_over(now))
   periods.map(period => Period { start: max(period.start, now), end: period.end })
 }
 
 fn followers(db: State, street: Int) -> List<Text> {
+  claim every user_id: Text { result.has(user_id) == db.follows(user_id, street) }
+  claim every i in 0..result.size {
+    every j in 0..i { result[j] != result[i] }
+  }
+
   db.following.all_with_key(it => it.street, street).keys()
 }
+
+// ## Sending
 
 // Sends the alerts until the server stops. account_mail.stet logs what's wrong with the settings.
 pub fn send_queued() {

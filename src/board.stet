@@ -37,7 +37,7 @@ spec fn is_listed_exactly(db: State, now: Moment, street: Street) -> Bool {
 }
 
 // The periods are in order, with a gap between any two.
-spec fn is_in_order(dry: [Period]) -> Bool {
+pub spec fn is_in_order(dry: [Period]) -> Bool {
   every i in 0..dry.size {
     every j in 0..i { dry[j].end < dry[i].start }
   }
@@ -185,7 +185,7 @@ pub fn forecast_from(db: State, now: Moment) -> Forecast {
   Forecast(db.network(), closures)
 }
 
-spec fn is_exact_from(ahead: Forecast, db: State, now: Moment) -> Bool {
+pub spec fn is_exact_from(ahead: Forecast, db: State, now: Moment) -> Bool {
   every id: Int, moment: Moment {
     if moment >= now {
       forecast.is_dry_in(ahead.phases, id, moment)

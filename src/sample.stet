@@ -17,13 +17,33 @@ export mutation load(_: Staff, edit db: State, edit tx: Tx) {
   add_network(edit db)
   plans = SampleJob.all.map(job => job.plan(tx.now))
   if plans.any(plan => db.missing_valve(plan) is not none) { panic("a sample job closes only the sample's valves") }
+  add_drafts(edit db, edit tx, plans)
+}
+
+fn add_drafts(edit db: State, edit tx: Tx, plans: [Plan]) {
+  proved require every plan in plans { has_valves(db, plan) }
+  claim has_gained_sound_drafts(old db, db)
+  claim every now: Moment, valve: Text {
+    if db.needs_valve(now, valve) { (old db).needs_valve(now, valve) or db.pipes.row(valve) is not none }
+  }
+
   for plan in plans {
-    invariant every id: Text {
-      identical(db.drafts.row(id), (old db).drafts.row(id)) or (db.draft(id) is some(draft) and plans.has(draft.plan) and draft.previewed_by.is_empty() and draft.cancelled is none and (old db).drafts.row(id) is none)
-    }
+    invariant has_gained_sound_drafts(old db, db)
 
     db.add_draft(tx.new_id(), Job { plan, drafted: Stamp { by: tx.user_id, at: tx.now } })
   }
+}
+
+// This is what the proofs of `State.rules` need to know of the sample's drafts.
+spec fn has_gained_sound_drafts(before: State, after: State) -> Bool {
+  every id: Text {
+    identical(after.drafts.row(id), before.drafts.row(id))
+      or (before.drafts.row(id) is none and after.draft(id) is some(draft) and has_valves(after, draft.plan) and draft.previewed_by.is_empty() and draft.cancelled is none)
+  }
+}
+
+spec fn has_valves(db: State, plan: Plan) -> Bool {
+  every valve in plan.closure.valves { db.pipes.row(valve) is not none }
 }
 
 fn add_network(edit db: State) {
@@ -38,7 +58,9 @@ fn add_network(edit db: State) {
 
   db.last_place_id += SamplePlace.all.size
   for i, (from, to) in sample_pipes {
-    invariant every valve: Text { (old db).pipes.row(valve) is none or db.pipes.row(valve) is not none }
+    invariant every valve: Text {
+      (old db).pipes.row(valve) is none or db.pipes.row(valve) is not none
+    }
 
     db.pipes.put("V{i + 1}", PipeEnds { from: first_id + Int(from), to: first_id + Int(to) })
   }

@@ -28,8 +28,14 @@ pub data FollowingIndexes { street: store.Index<Int> }
 
 pub FollowingIndexes is store.Indexes<Text, Private<Following>> {
   fn add_keys(edit self, _user_id: Text, stored: Private<Following>) {
+    claim every id: Int { @street.has(id) == ((old @street).has(id) or lists_street(stored, id)) }
+
     for id in stored.read_for_index(@street).streets { @street.add(id) }
   }
+}
+
+spec fn lists_street(stored: Private<Following>, id: Int) -> Bool {
+  stored.read(private_rows.read_as(stored.owner)) is some(own) and own.streets.has(id)
 }
 
 pub type State {
@@ -61,6 +67,10 @@ pub fn State.add_draft(edit self, id: Str, take job: Job) {
 
 pub fn State.put_draft(edit self, id: Str, take job: Job) {
   @drafts.put(id, Private(drafts_owner, job))
+}
+
+pub spec fn State.follows(self, user_id: Str, street: Int) -> Bool {
+  @following.row(user_id) is some(stored) and lists_street(stored, street)
 }
 
 // This is none for a reservoir or a junction, too.
@@ -119,8 +129,19 @@ pub State is saved_state.Stored {
   keeps_jobs = true
   staff_role = Role.admin.rank  // The lowest rank for an export that takes `Staff`.
 
+  // This is part of every change, so no mutation can alter the board without telling anyone.
   fn add_to_change(before: State, edit after: State, edit tx: saved_state.Tx) {
-    alerts.queue_for_change(before, after, edit tx)
+    // This spares most changes the work of two forecasts.
+    is_board_spared = after.notices.all_changes(before.notices, (_, _, _) => false)
+      and after.pipes.all_changes(before.pipes, (_, _, _) => false)
+      and after.places.all_changes(before.places, (_, was, place) => was?.details.kind == place?.details.kind)
+
+    if not tx.skips_proof {
+      // Every mutation has to prove that this shortcut misses none of its edits.
+      proved require if is_board_spared { alerts.have_same_board_rows(before, after) }
+    }
+
+    if not is_board_spared { alerts.queue_for_change(before, after, edit tx) }
   }
 
   // This runs after every change, whichever mutation, job or sign-up made it. If a rule is broken,

@@ -36,7 +36,7 @@ pub spec fn State.needs_valve(self, now: Moment, valve: Str) -> Bool {
   }
 }
 
-spec fn State.has_every_needed_valve(self, now: Moment) -> Bool {
+pub spec fn State.has_every_needed_valve(self, now: Moment) -> Bool {
   every valve: Text {
     if @needs_valve(now, valve) { @pipes.row(valve) is not none }
   }

@@ -85,3 +85,32 @@ proof fn opening_keeps_routes(network: Network, closed: [Text], fewer: [Text], l
 
   if length > 0 { opening_keeps_routes(network, closed, fewer, length - 1) }
 }
+
+pub spec fn have_same_parts(one: Network, other: Network) -> Bool {
+  (every id: Int { one.reservoirs.has(id) == other.reservoirs.has(id) })
+    and every pipe: Pipe { one.pipes.has(pipe) == other.pipes.has(pipe) }
+}
+
+pub proof fn same_parts_same_supply(one: Network, other: Network, closed: [Text]) {
+  require have_same_parts(one, other)
+  claim every place: Int {
+    one.has_supply(closed, place) == other.has_supply(closed, place)
+  }
+
+  prove every route: Route, place: Int {
+    one.has_route(closed, place, route.length) == other.has_route(closed, place, route.length)
+  } by {
+    same_parts_same_routes(one, other, closed, route.length)
+  }
+}
+
+proof fn same_parts_same_routes(one: Network, other: Network, closed: [Text], length: Int) {
+  require have_same_parts(one, other)
+  claim every place: Int {
+    one.has_route(closed, place, length) == other.has_route(closed, place, length)
+  }
+
+  prove every a: Int, b: Int { one.joins(closed, a, b) == other.joins(closed, a, b) }
+
+  if length > 0 { same_parts_same_routes(one, other, closed, length - 1) }
+}
