@@ -44,5 +44,5 @@
 - No two places have the same name and suburb, ignoring case.
 - A valve's tag is up to 8 letters, digits or dashes, and is kept in capitals. To change one, add the pipe again and remove the old one.
 - A resident follows up to 10 streets. They're emailed whenever the coming dry periods of one of those change, whether by a job or by a change to the network.
-- Nobody is mailed when a street leaves the board, by being removed or made a junction or a reservoir. If it's made a street again, its followers still follow it, and are mailed if it has dry periods.
+- Nobody is mailed when a street leaves the board, by being removed or made a junction or a reservoir. If it's made a street again, its followers still follow it, unless they've changed their list meanwhile, and are mailed if it has dry periods.
 - An admin can load a sample town, with four drafts, while the network is empty.

@@ -24,7 +24,13 @@ pub fn is_dry(network: Network, closures: [Closure], place: Int, moment: Moment)
 // Why a job's preview lists a place.
 pub type Blame = alone | by_overlap
 
-pub fn blame(network: Network, own: Closure, theirs: [Closure], place: Int, moment: Moment) -> Blame? {
+pub fn blame(
+  network: Network,
+  own: Closure,
+  theirs: [Closure],
+  place: Int,
+  moment: Moment,
+) -> Blame? {
   if is_dry(network, [own], place, moment) { return :alone }
   if is_dry(network, theirs, place, moment) { return none }
   if is_dry(network, theirs + [own], place, moment) { :by_overlap } else { none }

@@ -73,7 +73,8 @@ pub fn read_draft(user: User, stored: Private<Job>) -> Job? {
 pub fn jobs(db: State, user: User) -> List<(Text, Job)> {
   claim if succeeds {
     every id: Text {
-      (if db.draft(id) is some(draft) { result.has((id, draft)) }) and (if db.notices.row(id) is some(notice) { result.has((id, notice)) })
+      (if db.draft(id) is some(draft) { result.has((id, draft)) })
+        and (if db.notices.row(id) is some(notice) { result.has((id, notice)) })
     }
   }
 

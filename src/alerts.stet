@@ -158,8 +158,7 @@ pub fn send_queued() {
 
 fn send(mailer: Mailer, site_url: Href, alert: Alert) {
   member = database.members().get(alert.user_id) else return
-  now = Clock.now()
-  report = report_for(database.state(), alert, now) else return
+  text = letter_for(database.state(), alert.user_id, alert.street, Clock.now()) else return
   if member.disabled { return }
   address =
     smtp.Address.parse_international(member.name) else fail jobs.give_up(error.other("bad address"))
@@ -168,19 +167,19 @@ fn send(mailer: Mailer, site_url: Href, alert: Alert) {
     sender: smtp.Mailbox { name: "Water Shutoff Notices", address: mailer.sender },
     to: [smtp.Mailbox { name: "", address }],
     subject: "Your street's water shutoffs have changed",
-    text: "{letter(report, now)}\n\nFor the latest times, or to stop following it:\n{link}\n",
+    text: "{text}\n\nFor the latest times, or to stop following it:\n{link}\n",
   }
 
   with mail.Transport = mailer.relay { jobs.require_sent(mail.try_send("", message)) }
 }
 
 // This is none if the street has been removed since, or they no longer follow it.
-fn report_for(db: State, alert: Alert, now: Moment) -> StreetReport? {
-  if followers(db, alert.street).has(alert.user_id) {
-    board.report(db, now, alert.street)
-  } else {
-    none
-  }
+pub fn letter_for(db: State, user_id: Str, street: Int, now: Moment) -> Text? {
+  claim (result is not none)
+    == (db.follows(user_id, street) and db.places.row(street)?.details.kind == :street)
+
+  if not followers(db, street).has(user_id) { return none }
+  letter(try board.report(db, now, street), now)
 }
 
 fn letter(report: StreetReport, now: Moment) -> Text {

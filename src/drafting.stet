@@ -60,11 +60,14 @@ export mutation delete(user: User, edit db: State, id: Text, seen: Seen<Plan>) {
 
 fn checked_plan(db: State, typed: PlanForm, now: Moment) -> Plan {
   claim if succeeds {
-    not result.closure.valves.is_empty() and every valve in result.closure.valves { db.pipes.row(valve) is not none }
+    not result.closure.valves.is_empty()
+      and every valve in result.closure.valves { db.pipes.row(valve) is not none }
   }
 
   // A valve that was dropped here would leave its streets unwarned.
-  claim if succeeds { every valve: Text { result.closure.valves.has(valve) == typed.valves.has(valve) } }
+  claim if succeeds {
+    every valve: Text { result.closure.valves.has(valve) == typed.valves.has(valve) }
+  }
 
   start = sast.moment(typed.start_date, typed.start_time)
   end = sast.moment(typed.end_date, typed.end_time)

@@ -11,10 +11,27 @@ const most_streets = 10
 
 // A visitor follows none.
 export query mine(user: User?, db: State) -> List<Int> by anyone {
+  claim succeeds and every id: Int {
+    result.has(id)
+      == (user is some(known)
+        and db.follows(known.id, id)
+        and db.places.row(id)?.details.kind == :street)
+  }
+
   access.followed_streets(db, user else return [])
 }
 
 export mutation set(user: User, edit db: State, street: Int, is_followed: Bool) {
+  claim if succeeds { db.follows(user.id, street) == is_followed }
+  claim is_followed or succeeds  // They can always stop the mail.
+  claim if succeeds {
+    every other: Int {
+      if other != street and db.places.row(other)?.details.kind == :street {
+        db.follows(user.id, other) == (old db).follows(user.id, other)
+      }
+    }
+  }
+
   var streets = access.followed_streets(db, user).filter(id => id != street)
   if is_followed {
     if db.street(street) is none { fail calls.not_found("We don't have that street.") }

@@ -16,7 +16,10 @@ export mutation load(_: Staff, edit db: State, edit tx: Tx) {
 
   add_network(edit db)
   plans = SampleJob.all.map(job => job.plan(tx.now))
-  if plans.any(plan => db.missing_valve(plan) is not none) { panic("a sample job closes only the sample's valves") }
+  if plans.any(plan => db.missing_valve(plan) is not none) {
+    panic("a sample job closes only the sample's valves")
+  }
+
   add_drafts(edit db, edit tx, plans)
 }
 
@@ -24,7 +27,9 @@ fn add_drafts(edit db: State, edit tx: Tx, plans: [Plan]) {
   proved require every plan in plans { has_valves(db, plan) }
   claim has_gained_sound_drafts(old db, db)
   claim every now: Moment, valve: Text {
-    if db.needs_valve(now, valve) { (old db).needs_valve(now, valve) or db.pipes.row(valve) is not none }
+    if db.needs_valve(now, valve) {
+      (old db).needs_valve(now, valve) or db.pipes.row(valve) is not none
+    }
   }
 
   for plan in plans {
@@ -38,7 +43,11 @@ fn add_drafts(edit db: State, edit tx: Tx, plans: [Plan]) {
 spec fn has_gained_sound_drafts(before: State, after: State) -> Bool {
   every id: Text {
     identical(after.drafts.row(id), before.drafts.row(id))
-      or (before.drafts.row(id) is none and after.draft(id) is some(draft) and has_valves(after, draft.plan) and draft.previewed_by.is_empty() and draft.cancelled is none)
+      or (before.drafts.row(id) is none
+        and after.draft(id) is some(draft)
+        and has_valves(after, draft.plan)
+        and draft.previewed_by.is_empty()
+        and draft.cancelled is none)
   }
 }
 

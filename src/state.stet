@@ -28,7 +28,9 @@ pub data FollowingIndexes { street: store.Index<Int> }
 
 pub FollowingIndexes is store.Indexes<Text, Private<Following>> {
   fn add_keys(edit self, _user_id: Text, stored: Private<Following>) {
-    claim every id: Int { @street.has(id) == ((old @street).has(id) or lists_street(stored, id)) }
+    claim every id: Int {
+      @street.has(id) == ((old @street).has(id) or lists_street(stored, id))
+    }
 
     for id in stored.read_for_index(@street).streets { @street.add(id) }
   }
@@ -134,7 +136,10 @@ pub State is saved_state.Stored {
     // This spares most changes the work of two forecasts.
     is_board_spared = after.notices.all_changes(before.notices, (_, _, _) => false)
       and after.pipes.all_changes(before.pipes, (_, _, _) => false)
-      and after.places.all_changes(before.places, (_, was, place) => was?.details.kind == place?.details.kind)
+      and after.places.all_changes(
+        before.places,
+        (_, was, place) => was?.details.kind == place?.details.kind,
+      )
 
     if not tx.skips_proof {
       // Every mutation has to prove that this shortcut misses none of its edits.

@@ -1,6 +1,10 @@
 // The lemmas about when the board has changed.
 part of alerts
 
+import server/private_rows { Private }
+import server/store
+import ../job { Job }
+
 // There's only one way to list some moments as periods that are in order and apart.
 proof fn periods_are_settled_by_their_moments(a: [Period], b: [Period]) {
   require board.is_in_order(a) and board.is_in_order(b)
@@ -58,4 +62,36 @@ pub proof fn same_rows_give_same_board(before: State, after: State) {
     supply.same_parts_same_supply(before.network(), after.network(), [])
     supply.same_parts_same_supply(before.network(), after.network(), forecast.shut_at(was, moment))
   }
+}
+
+// The same alerts are queued for a change, whatever the drafts were before it and after it.
+pub fn drafts_change_no_alert(
+  edit before: State,
+  edit after: State,
+  take drafts_before: store.Table<Text, Private<Job>>,
+  take drafts_after: store.Table<Text, Private<Job>>,
+  now: Moment,
+) -> ProofOnly<Bool> fails nothing {
+  claim result
+
+  due = due_for_change(before, after, now)
+  (before.drafts, after.drafts) = (drafts_before, drafts_after)
+  due_otherwise = due_for_change(before, after, now)
+  proof_only(every alert: Alert { due.has(alert) == due_otherwise.has(alert) })
+}
+
+pub fn editing_drafts_alerts_nobody(
+  before: State,
+  take drafts: store.Table<Text, Private<Job>>,
+  now: Moment,
+) -> Bool fails nothing {
+  claim result
+
+  var after = copy before
+
+  // allow(lost-edit): This copy is only made to compare with.
+  after.drafts = drafts
+  due = due_for_change(before, after, now)
+  prove every alert: Alert { not due.has(alert) }
+  due.is_empty()
 }

@@ -2,7 +2,10 @@
 import server/backend { Now, User }
 import server/private_rows { Private }
 import server/store
+import ../account
+import ../alerts
 import ../board
+import ../following
 import ../job { Job }
 import ../state { State }
 
@@ -30,6 +33,67 @@ pub fn drafts_change_nothing(
       and identical(street, street_after)
       and identical(called_off, called_off_after)
   )
+}
+
+// Nor to what a resident is told about their own account and streets.
+pub fn drafts_change_no_account(
+  edit db: State,
+  take other_drafts: store.Table<Text, Private<Job>>,
+  visitor: User?,
+  user: User,
+) -> ProofOnly<Bool> fails nothing {
+  claim result
+
+  mine = outcome(() => following.mine(visitor, db))
+  me = outcome(() => account.me(visitor, db))
+  name = outcome(() => account.my_name(user, db))
+
+  db.drafts = other_drafts
+  mine_after = outcome(() => following.mine(visitor, db))
+  me_after = outcome(() => account.me(visitor, db))
+  name_after = outcome(() => account.my_name(user, db))
+
+  proof_only(
+    identical(mine, mine_after) and identical(me, me_after) and identical(name, name_after)
+  )
+}
+
+// Nor to whether they may follow a street, or to what's saved when they do.
+pub fn drafts_change_no_following(
+  edit db: State,
+  take other_drafts: store.Table<Text, Private<Job>>,
+  user: User,
+  street: Int,
+  is_followed: Bool,
+) -> ProofOnly<Bool> fails nothing {
+  claim result
+
+  var other = copy db
+
+  // allow(lost-edit): This copy is only made to compare with.
+  other.drafts = other_drafts
+  reply = outcome(() => following.set(user, edit db, street, is_followed))
+  other_reply = outcome(() => following.set(user, edit other, street, is_followed))
+
+  proof_only(
+    identical(reply, other_reply)
+      and every id: Text { identical(db.following.row(id), other.following.row(id)) }
+  )
+}
+
+// Nor to what a mail says. proofs/alerts.stet shows the same of who is mailed.
+pub fn drafts_change_no_letter(
+  edit db: State,
+  take other_drafts: store.Table<Text, Private<Job>>,
+  user_id: Str,
+  street: Int,
+  now: Moment,
+) -> Bool fails nothing {
+  claim result
+
+  letter = alerts.letter_for(db, user_id, street, now)
+  db.drafts = other_drafts
+  letter == alerts.letter_for(db, user_id, street, now)
 }
 
 // A refusal could give a draft away too, so those are compared as well.
