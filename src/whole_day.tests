@@ -1,0 +1,236 @@
+// Plays a random day in the village, and after each step compares all that the server tells people
+// with a plain model.
+import calls { Edit }
+import random
+import server/scenarios { TestClient, anonymous, checkpoint, kill, start, wait }
+import ../share/forecast { Closure }
+import ../share/impact { listed_blame }
+import ../share/mains { Mains }
+import ../share/period { Period }
+import ../share/place { Kind, PlaceDetails }
+import ../share/plain_model
+import ../share/supply { Pipe }
+import ./account { joined }
+import ./board
+import ./following
+import ./main { play }
+import ./network { remove_pipe_tagged }
+import ./publishing { Utility, confirm, look }
+import ./village { aloe, church, daisy, tuesday_job, wait_until_tuesday }
+
+const last_hour = 8
+
+data PlainJob { id: Text, closure: Closure, is_published: Bool = false, is_cancelled: Bool = false }
+
+data Day {
+  utility: Utility,
+  rita: TestClient,
+  rng: random.Rng,
+  town: Mains,
+  midnight: Moment,
+  hour: Int = 0,
+  jobs: List<PlainJob> = [],
+  followed: List<Int> = [],
+}
+
+test "the board, the previews and the mail agree with a plain model all day" (seed: u32)
+    with scenarios {
+  set_time_limit(5m)
+  play(() => {
+    (utility, rita) = (Utility(), joined("rita"))
+    wait_until_tuesday(0)
+    town = utility.pam.send(Server.network.mains())
+    var day = Day {
+      utility,
+      rita,
+      rng: random.new(seed),
+      town,
+      midnight: Clock.now().round_down(1h),
+    }
+
+    for street in [aloe, church, daisy] { day.follow(street, true) }
+
+    for _ in 0..30 {
+      (since, told) = (checkpoint(), day.town.places.map(place => day.dry_hours(place.id)))
+      day.take_step()
+      wait(20s)
+      day.check_board()
+
+      news = day.followed.filter(
+        id => day.is_street(id)
+          and told[id - 1].filter(hour => hour >= day.hour) != day.dry_hours(id)
+      )
+      mails = since.outgoing_calls("MAIL rita@example.com")
+      expect mails.size == news.size
+      for id in news {
+        expect mails.any(
+          mail => mail.contains("/streets/{id}")
+            and mail.contains("No shutoffs") == day.dry_hours(id).is_empty()
+        )
+      }
+    }
+  })
+}
+
+// ## The model
+
+fn Day.half_past(self, hour: Int) -> Moment { @midnight + 1h * hour + 30m }
+
+fn Day.is_street(self, id: Int) -> Bool { @town.places[id - 1].details.kind is :street }
+
+fn Day.is_over(self, job: PlainJob) -> Bool { job.closure.period.end < @half_past(@hour) }
+
+fn Day.in_force(self) -> List<Closure> {
+  @jobs.filter(job => job.is_published and not job.is_cancelled).map(job => job.closure)
+}
+
+fn Day.hours_left(self) -> List<Int> { List.filled_by(last_hour + 1 - @hour, i => @hour + i) }
+
+fn Day.dry_hours(self, id: Int) -> List<Int> {
+  @hours_left().filter(
+    hour => @is_street(id) and plain_model.is_dry(@town.network, @in_force(), id, @half_past(hour))
+  )
+}
+
+fn Day.check_board(self) {
+  streets = anonymous().send(Server.board.streets())
+  expect streets.map(it => it.id) == @town.places.map(it => it.id).filter(id => @is_street(id))
+  for street in streets {
+    listed =
+      @hours_left().filter(hour => street.dry.any(it => it.start <= @half_past(hour) < it.end))
+    expect listed == @dry_hours(street.id)
+    expect street.dry.all(period => period.end > Clock.now())
+  }
+
+  called_off = @jobs.filter(job => job.is_published and job.is_cancelled and not @is_over(job))
+  expect anonymous()
+      .send(Server.board.called_off())
+      .map(it => (it.period.start, it.period.end))
+      .sorted()
+    == called_off.map(it => (it.closure.period.start, it.closure.period.end)).sorted()
+}
+
+// ## The steps
+
+fn Day.take_step(edit self) {
+  place = 2 + @rng.below(4)  // The dam is left alone.
+  match @rng.below(12) {
+    0..=3 => {
+      @draft()
+      @publish_newest()
+    }
+    4 => @draft()
+    5 => @cancel()
+    6 => @add_pipe(place)
+    7 => @remove_pipe()
+    8 => @change_kind(place)
+    9 => if @is_street(place) {
+      @follow(place, not @followed.has(place))
+    } else {
+      @change_kind(place)
+    }
+    10 => if @hour < last_hour - 1 {
+      @hour += 1
+      wait_until_tuesday(@hour)
+    }
+    else => {
+      kill()
+      start([])
+    }
+  }
+}
+
+fn Day.some_valve(edit self) -> Text {
+  at = @rng.below(@town.network.pipes.size)
+  @town.network.pipes[at].valve
+}
+
+// It may have begun already.
+fn Day.draft(edit self) {
+  var valves: List<Text> = [@some_valve()]
+  if @rng.below(3) == 0 { valves.push(@some_valve()) }
+  to = @hour + 1 + @rng.below(last_hour - @hour)
+  from = @rng.below(to)
+  id = @utility.drafted(tuesday_job("Repair", valves, from, to))
+  period = Period { start: @midnight + 1h * from, end: @midnight + 1h * to }
+  @jobs.push(PlainJob { id, closure: Closure { valves, period } })
+}
+
+fn Day.publish_newest(edit self) {
+  job = @jobs.pop() else panic("there's a draft")
+  seen = look(@utility.sam, job.id)
+  for place in @town.places {
+    for hour in 0..=last_hour {
+      moment = @half_past(hour)
+      blame = plain_model.blame(@town.network, job.closure, @in_force(), place.id, moment)
+      expect listed_blame(seen.impacts, place.details.name, moment)
+        == if @is_street(place.id) { blame } else { none }
+    }
+  }
+
+  confirm(@utility.sam, job.id, seen)
+  @jobs.push(PlainJob { ..job, is_published: true })
+}
+
+fn Day.cancel(edit self) {
+  if @jobs.is_empty() { return }
+  at = @rng.below(@jobs.size)
+  if @jobs[at].is_cancelled or @is_over(@jobs[at]) { return }
+  @utility.call_off(@jobs[at].id, is_published: @jobs[at].is_published)
+  @jobs[at].is_cancelled = true
+}
+
+fn Day.add_pipe(edit self, to: Int) {
+  pipe = Pipe { valve: @town.unused_tag(), from: 1 + @rng.below(to - 1), to }
+  @utility.pam.send(Server.network.add_pipe(pipe.from, to, pipe.valve))
+  @town.network.pipes.push(pipe)
+}
+
+fn Day.remove_pipe(edit self) {
+  valve = @some_valve()
+  var changed = copy @town
+  changed.network.pipes.retain(pipe => pipe.valve != valve)
+  is_needed =
+    @jobs.any(job => not job.is_cancelled and not @is_over(job) and job.closure.valves.has(valve))
+  if is_needed or strands_a_place(changed) {
+    expect remove_pipe_tagged(@utility.pam, valve) fails e and e.kind is :invalid
+  } else {
+    remove_pipe_tagged(@utility.pam, valve)
+    @town = changed
+  }
+}
+
+fn Day.change_kind(edit self, id: Int) {
+  kind: Kind = if not @is_street(id) {
+    :street
+  } else if @rng.below(2) == 0 {
+    :junction
+  } else {
+    :reservoir
+  }
+
+  var changed = copy @town
+  changed.places[id - 1].details.kind = kind
+  changed.network.reservoirs =
+    changed.places.filter(it => it.details.kind is :reservoir).map(it => it.id)
+  change = Server.network.edit_place(
+    id,
+    Edit.of(@town.places[id - 1].details, changed.places[id - 1].details),
+  )
+  if strands_a_place(changed) {
+    expect @utility.pam.send(change) fails e and e.kind is :invalid
+  } else {
+    _ = @utility.pam.send(change)
+    @town = changed
+  }
+}
+
+fn strands_a_place(town: Mains) -> Bool {
+  town.places.any(place => plain_model.is_dry(town.network, [], place.id, Moment.epoch()))
+}
+
+fn Day.follow(edit self, street: Int, is_followed: Bool) {
+  @rita.send(Server.following.set(street, is_followed))
+  @followed = @followed.filter(id => id != street and @is_street(id))
+  if is_followed { @followed.push(street) }
+}
