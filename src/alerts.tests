@@ -105,3 +105,20 @@ test "a follower is told when their street comes back on the board with a shutof
     expect lines.has("Tue 2 Mar, 08:00 to 14:00")
   })
 }
+
+test "each follower gets one mail, which has all of the periods that are left" {
+  play(() => {
+    utility = utility_with_follower()
+    joined("bo").send(Server.following.set(church, true))
+    joined("cy").send(Server.following.set(village.aloe, true))
+    _ = utility.published(tuesday_job("Over", ["V3", "V4"], 5, 7))
+    _ = utility.published(tuesday_job("Leak", ["V3", "V4"], 8, 14))
+    village.wait_until_tuesday(10)
+
+    since = checkpoint()
+    lines = mail_after(() => _ = utility.published(tuesday_job("Meter", ["V3", "V4"], 16, 18)))
+    expect lines[1..5] == ["Now, until 14:00", "- Leak", "Tue 2 Mar, 16:00 to 18:00", "- Meter"]
+    expect since.outgoing_calls("MAIL bo@example.com").size == 1
+    expect since.outgoing_calls("MAIL cy@example.com").is_empty()
+  })
+}
