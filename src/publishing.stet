@@ -50,7 +50,19 @@ spec fn Preview.is_complete(self, db: State) -> Bool {
 
 // This is a mutation because it records that the supervisor has looked.
 export mutation preview(user: User, edit db: State, edit tx: Tx, id: Text) -> Preview {
+  claim if succeeds { (old db).draft(id)?.plan == result.plan }
   claim if succeeds { result.is_true(old db) and result.is_complete(old db) }
+
+  // All that it saves is that this supervisor has looked.
+  claim if succeeds { db.drafts.differs_only_at((old db).drafts, id) }
+  claim if succeeds {
+    (old db).draft(id) is some(was)
+      and db.draft(id) is some(saved)
+      and identical(saved, Job { ..was, previewed_by: saved.previewed_by })
+      and every by: Text {
+        saved.previewed_by.has(by) == (was.previewed_by.has(by) or by == tx.user_id)
+      }
+  }
 
   var draft = publishable(db, user, id, tx.now)
   shown = preview_of(db, user, draft.plan)
