@@ -6,7 +6,7 @@ import ../share/plan { PlanForm }
 import ./main { play }
 import ./network { Feed }
 import ./publishing { Utility }
-import ./village { aloe, daisy, tuesday_job, wait_until_tuesday }
+import ./village { add_street, aloe, daisy, tuesday_job, wait_until_tuesday }
 
 with scenarios, test_tabs
 
@@ -106,5 +106,18 @@ test "a search tells two streets of one name apart by their suburb" {
     expect tab.texts(css("[role=option]")) == ["Church Street", "Church Street Hillside"]
     tab.type("Find your street", "church, hill")
     expect tab.texts(css("[role=option]")) == ["Church Street Hillside"]
+  })
+}
+
+test "a resident who types 5th Avenue and presses Enter isn't taken to 15th Avenue" {
+  play(() => {
+    utility = Utility()
+    add_street(utility.pam, "5th Avenue", Feed { from: aloe, valve: "V6" })
+    add_street(utility.pam, "15th Avenue", Feed { from: aloe, valve: "V7" })
+    _ = utility.published(tuesday_job("Tap", ["V6"], 6, 8))
+    tab = open_tab("/")
+    tab.type("Find your street", "5th Avenue")
+    tab.press("enter")
+    expect tab.texts(css(".verdict")) == ["The water goes off on Tue 2 Mar, 06:00."]
   })
 }
