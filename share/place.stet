@@ -15,10 +15,14 @@ pub table Kind | label: Str {
 pub data PlaceDetails { name: PlaceName, suburb: Suburb = "", kind: Kind = :street }
 
 // Two suburbs can each have a Church Street, so this is the name that tells places apart.
+pub fn full_name(name: Str, suburb: Str) -> Text {
+  if suburb.is_empty() { name } else { "{name}, {suburb}" }
+}
+
 pub fn PlaceDetails.full_name(self) -> Text {
   claim @is_street_named(result) == (@kind is :street)
 
-  if @suburb.is_empty() { @name } else { "{@name}, {@suburb}" }
+  full_name(@name, @suburb)
 }
 
 pub spec fn PlaceDetails.is_street_named(self, full_name: Text) -> Bool {

@@ -3,10 +3,12 @@ import icons { Icon }
 import router
 import text_search
 import widgets/combobox
+import ../../share/place
 import ../../share/sast
 import ../../src/board { CalledOff, Street }
 import ../../src/following
 import ./layout { Layout }
+import ./search
 import ./street_screen { Verdict }
 import ./timeline { Timeline }
 
@@ -48,7 +50,7 @@ fn headline(affected: [Street], now: Moment) -> Text {
 
 view StreetSearch(streets: [Street]) {
   var typed = ""
-  live matches = streets.filter(street => is_match(street, @typed))
+  live matches = search.best_matches(streets, @typed, street => place.full_name(street.name, street.suburb))
 
   <combobox.Combobox
     aria-label="Find your street"
@@ -56,7 +58,7 @@ view StreetSearch(streets: [Street]) {
     mode={:auto_highlight}
     no_options="We don't have a street by that name."
     text={@typed}
-    options={@matches[..min(@matches.size, 50)]}
+    options={@matches}
     on.input={@typed = value}
     on.pick={router.push("/streets/{value.id}")}
   >
@@ -64,12 +66,6 @@ view StreetSearch(streets: [Street]) {
       <span>"{street.name} "<span class="muted">{street.suburb}</span></span>
     }
   </combobox.Combobox>
-}
-
-fn is_match(street: Street, typed: Str) -> Bool {
-  typed.replace(",", " ")
-    .words()
-    .all(word => text_search.contains("{street.name} {street.suburb}", word))
 }
 
 view FollowedStreets(streets: [Street], now: Moment) {

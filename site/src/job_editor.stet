@@ -1,7 +1,6 @@
 // Where a planner drafts a job, and sees what it would cut off as they pick its valves.
 import editing { Draft }
 import router
-import text_search
 import widgets/combobox
 import ../../share/forecast { Closure }
 import ../../share/mains { Mains }
@@ -16,6 +15,7 @@ import ./job_diagram { JobDiagram }
 import ./job_effects { JobEffects }
 import ./layout { Field, Layout }
 import ./other_jobs { OtherJobs }
+import ./search
 
 // `like` is the id of a job to copy.
 view NewJobScreen(like: Text? = none) at "/new-job" in Layout {
@@ -160,14 +160,14 @@ view ValvePicker(mains: Mains, chosen: [Text], on.change: List<Text>) {
     label: "{pipe.valve}: {mains.describe(pipe)}",
   })
 
-  live matches = @options.filter(option => text_search.contains(option.label, @typed))
+  live matches = search.best_matches(@options, @typed, option => option.label)
 
   <div class="stack" style.gap="0.375rem">
     <label for="valves">"Valves to close"</label>
     <combobox.MultiSelect
       id="valves"
       chosen={chosen.map(tag => combobox.Option { value: tag, label: tag })}
-      options={@matches[..min(@matches.size, 50)]}
+      options={@matches}
       on.search={@typed = value}
       on.change={on.change(value.map(option => option.value))}
     />

@@ -1,12 +1,12 @@
 // The forms with which a planner enters the network.
 import calls
 import editing { Draft }
-import text_search
 import widgets/combobox
 import ../../share/mains { Mains, ValveTag }
 import ../../share/place { Kind, Place, PlaceDetails }
 import ../../src/network { Feed }
 import ./layout { Field }
+import ./search
 
 // `beside` is the place that's offered as the new one's feed. `on.add` is given the new one's id.
 pub view NewPlaceForm(mains: Mains, beside: Place?, on.add: Int, on.close) {
@@ -97,7 +97,7 @@ pub view PlaceEditor(place: Place, on.close) {
 
 view PlacePicker(label: Str, name: HtmlName, mains: Mains, initial: Place?) {
   var typed = ""
-  live matches = mains.places.map(option_for).filter(it => text_search.contains(it.label, @typed))
+  live matches = search.best_matches(mains.places.map(option_for), @typed, it => it.label)
 
   <div>
     <label>
@@ -106,7 +106,7 @@ view PlacePicker(label: Str, name: HtmlName, mains: Mains, initial: Place?) {
         name={name}
         aria-label={label}
         required
-        options={@matches[..min(@matches.size, 50)]}
+        options={@matches}
         initial={initial.map(option_for)}
         on.search={@typed = value}
       />
