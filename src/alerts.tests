@@ -5,7 +5,7 @@ import ../share/plan { PlanForm }
 import ./account { joined }
 import ./following
 import ./main { play }
-import ./network
+import ./network { Feed }
 import ./people
 import ./publishing { Utility, look }
 import ./village { church, dam, tuesday_job }
@@ -120,5 +120,19 @@ test "each follower gets one mail, which has all of the periods that are left" {
     expect lines[1..5] == ["Now, until 14:00", "- Leak", "Tue 2 Mar, 16:00 to 18:00", "- Meter"]
     expect since.outgoing_calls("MAIL bo@example.com").size == 1
     expect since.outgoing_calls("MAIL cy@example.com").is_empty()
+  })
+}
+
+test "someone who follows two streets of one name is told which has lost its shutoff" {
+  play(() => {
+    utility = utility_with_follower()
+    namesake = PlaceDetails { name: "Church Street", suburb: "Hillside" }
+    id = utility.pam.send(Server.network.add_place(namesake, Feed { from: dam, valve: "V6" }))
+    account.signed_in("rita").send(Server.following.set(id, true))
+    _ = utility.published(tuesday_job("Leak", ["V3", "V4"], 8, 14))
+    tap = utility.published(tuesday_job("Tap", ["V6"], 8, 14))
+    wait(1m)
+    expect mail_after(() => utility.call_off(tap))[0]
+      == "No shutoffs are planned for Church Street, Hillside any more."
   })
 }
