@@ -10,6 +10,7 @@ import server/saved_state { Tx }
 import ../share/forecast
 import ../share/forecast { Forecast, covers, is_cut_off }
 import ../share/period { Period }
+import ../share/place { full_name }
 import ../share/sast
 import ../share/supply
 import ./board
@@ -183,7 +184,7 @@ pub fn letter_for(db: State, user_id: Str, street: Int, now: Moment) -> Text? {
 }
 
 fn letter(report: StreetReport, now: Moment) -> Text {
-  name = report.street.name
+  name = full_name(report.street.name, report.street.suburb)
   if report.outages.is_empty() { return "No shutoffs are planned for {name} any more." }
 
   var text: Text = "{name} will be without water at these times:"

@@ -149,6 +149,6 @@ fn check_not_needed(db: State, user: User, now: Moment, valve: Str) {
 // A mutation that fails saves nothing, so this can be asked once the change has been made.
 fn check_all_supplied(db: State) {
   if db.stranded_place() is some(place) {
-    fail calls.invalid("That would leave {place.details.name} with no route to a reservoir.")
+    fail calls.invalid("That would leave {place.details.full_name()} with no route to a reservoir.")
   }
 }

@@ -3,7 +3,7 @@ import icons { Icon }
 import router
 import text_search
 import widgets/combobox
-import ../../share/place
+import ../../share/place { full_name }
 import ../../share/sast
 import ../../src/board { CalledOff, Street }
 import ../../src/following
@@ -50,7 +50,7 @@ fn headline(affected: [Street], now: Moment) -> Text {
 
 view StreetSearch(streets: [Street]) {
   var typed = ""
-  live matches = search.best_matches(streets, @typed, street => place.full_name(street.name, street.suburb))
+  live matches = search.best_matches(streets, @typed, street => full_name(street.name, street.suburb))
 
   <combobox.Combobox
     aria-label="Find your street"
@@ -74,7 +74,7 @@ view FollowedStreets(streets: [Street], now: Moment) {
     <div class="followed">
       for street in streets {
         <div>
-          <h3><a href="/streets/{street.id}">{street.name}</a></h3>
+          <h3><a href="/streets/{street.id}">{full_name(street.name, street.suburb)}</a></h3>
           <Verdict street={street} now={now}/>
         </div>
       }

@@ -15,7 +15,7 @@ pub view PlacePanel(mains: Mains, place: Place, may_plan: Bool) {
   var is_editing = false
 
   fn remove() {
-    question = "Remove {place.details.name} and its pipes?"
+    question = "Remove {place.details.full_name()} and its pipes?"
     if await dialog.confirm(
       question,
       detail: board_warning,
@@ -71,7 +71,7 @@ pub view ValvePanel(mains: Mains, pipe: Pipe, dry: Set<Int>, may_plan: Bool) {
     if @streets.is_empty() {
       <p>"Closing it alone leaves every street with water."</p>
     } else {
-      <p>"Closing it alone cuts off {@streets.map(street => street.details.name).join(", ")}."</p>
+      <p>"Closing it alone cuts off {@streets.map(street => street.details.full_name()).join("; ")}."</p>
     }
     if may_plan {
       <div class="row">

@@ -1,6 +1,7 @@
 // One street's dry periods, and the reasons for them.
 import icons { Icon }
 import widgets/dialog
+import ../../share/place { full_name }
 import ../../share/sast
 import ../../src/account
 import ../../src/following
@@ -15,7 +16,7 @@ view StreetScreen(id: Int) at "/streets/{id}" in Layout {
   live followed = await Server.following.mine()
   live street = @report.street
 
-  <title>{@street.name}</title>
+  <title>{full_name(@street.name, @street.suburb)}</title>
   <div class="stack report">
     <a href="/">"← All streets"</a>
     <hgroup><h1>{@street.name}</h1><p>{@street.suburb}</p></hgroup>
