@@ -104,3 +104,11 @@ test "a new place is drawn beside its feed, and no two places share a spot" {
       and e.message == "There's another place at that spot."
   })
 }
+
+test "a street can't be entered again with two spaces in its name" {
+  play(() => {
+    feed = Feed { from: dam, valve: "V9" }
+    expect add_street(planner_with_village(), "Church  Street", feed) fails e
+      and e.message == "Church Street is already on the diagram."
+  })
+}
