@@ -112,3 +112,17 @@ test "a street can't be entered again with two spaces in its name" {
       and e.message == "Church Street is already on the diagram."
   })
 }
+
+test "a name is taken just when it reads the same as another" {
+  var db = State {}
+  saved = PlaceDetails { name: "Main Road", suburb: "Sea Point" }
+  db.places.insert(1, SavedPlace { details: saved, spot: Spot { column: 0, row: 0 } })
+
+  gap = each(" ", "  ", "\t", "\n", "\u{a0}", " \u{200b} ")
+  unseen = each("", "\u{200b}", "\u{ad}", "\u{200e}")
+  typed = PlaceDetails { name: "Main{gap}Ro{unseen}ad {unseen}", suburb: "{unseen} Sea{gap}Point" }
+
+  expect checked_details(db, 2, typed) fails e and e.kind is :invalid
+  _ = checked_details(db, 1, typed)
+  _ = checked_details(db, 2, PlaceDetails { ..typed, name: "Main{unseen}road" })
+}
