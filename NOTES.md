@@ -41,7 +41,7 @@
 - A supervisor can cancel a draft, which residents never hear of. A published job that's cancelled is listed as called off, with the reason, until its period ends.
 - Any planner can edit or delete any draft that hasn't been cancelled.
 - A place is a street, a reservoir or a junction. Only streets are on the board, and a street is dry or supplied as a whole.
-- No two places have the same name and suburb, ignoring case.
+- No two places have the same name and suburb, ignoring case, extra spaces and invisible characters.
 - Wherever a place is named, so is its suburb, if it has one.
 - A search offers up to 50 streets, places or valves that have each typed word. One whose name or tag is just what was typed comes first.
 - A valve's tag is up to 8 letters, digits or dashes, and is kept in capitals. To change one, add the pipe again and remove the old one.

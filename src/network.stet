@@ -3,7 +3,7 @@ import calls { Edit, Seen }
 import unicode
 import server/backend { Tx, User }
 import ../share/mains { Mains, ValveTag }
-import ../share/place { PlaceDetails, PlaceName, Spot }
+import ../share/place { PlaceDetails, PlaceName, Spot, full_name }
 import ../share/supply { Pipe }
 import ./access
 import ./state { PipeEnds, SavedPlace, State }
@@ -73,15 +73,25 @@ fn checked_details(db: State, id: Int, typed: PlaceDetails) -> PlaceDetails {
   name =
     PlaceName.of(unicode.trim(typed.name)) else fail calls.invalid("Enter a name.", field: "name")
   details = PlaceDetails { name, suburb: unicode.trim(typed.suburb), kind: typed.kind }
-  name_key = unicode.name_key(details.full_name())
+  wanted = name_key(details)
   for row in db.places.all() {
-    other = row.value().details.full_name()
-    if row.key() != id and unicode.name_key(other) == name_key {
-      fail calls.invalid("{other} is already on the diagram.", field: "name")
+    other = row.value().details
+    if row.key() != id and name_key(other) == wanted {
+      fail calls.invalid("{other.full_name()} is already on the diagram.", field: "name")
     }
   }
 
   details
+}
+
+fn name_key(details: PlaceDetails) -> Text {
+  unicode.name_key(full_name(as_drawn(details.name), as_drawn(details.suburb)))
+}
+
+// A page draws any gap as one space, and pasted text may have characters that aren't drawn at all.
+fn as_drawn(text: Str) -> Text {
+  visible = unicode.split_where(text, unicode.is_default_ignorable).join("")
+  unicode.words(visible).join(" ")
 }
 
 // ## Pipes
