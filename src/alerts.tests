@@ -1,5 +1,5 @@
 import calls { Edit }
-import server/scenarios { checkpoint, kill, last_as_reply, start, wait }
+import server/scenarios { checkpoint, kill, last_as_reply, set_peer, start, wait }
 import ../share/place { PlaceDetails }
 import ../share/plan { PlanForm }
 import ./account { joined }
@@ -134,5 +134,20 @@ test "someone who follows two streets of one name is told which has lost its shu
     wait(1m)
     expect mail_after(() => utility.call_off(tap))[0]
       == "No shutoffs are planned for Church Street, Hillside any more."
+  })
+}
+
+test "an alert that meets the relay's sending limit is sent once that's lifted" {
+  play(() => {
+    utility = utility_with_follower()
+    set_peer("smtp", :status(550))
+    _ = utility.published(tuesday_job("Leak", ["V3", "V4"], 8, 14))
+    wait(1h)
+    lines = mail_after(() => {
+      set_peer("smtp", :ok)
+      wait(30m)
+    })
+
+    expect lines.has("Tue 2 Mar, 08:00 to 14:00")
   })
 }
