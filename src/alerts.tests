@@ -1,5 +1,5 @@
 import calls { Edit }
-import server/scenarios { checkpoint, kill, last_as_reply, set_peer, start, wait }
+import server/scenarios { PeerResponse, checkpoint, kill, last_as_reply, set_peer, start, wait }
 import ../share/place { PlaceDetails }
 import ../share/plan { PlanForm }
 import ./account { joined }
@@ -149,5 +149,41 @@ test "an alert that meets the relay's sending limit is sent once that's lifted" 
     })
 
     expect lines.has("Tue 2 Mar, 08:00 to 14:00")
+  })
+}
+
+const relay_faults: List<PeerResponse> = [
+  :down, :drop, :stall, :status(421), :status(451), :status(552), :status(553), :status(554),
+]
+
+test "however the relay fails, the alert arrives once it's mended, even after a restart" {
+  set_time_limit(2m)
+  play(() => {
+    utility = utility_with_follower()
+    set_peer("smtp", relay_faults[each(0..relay_faults.size)])
+    _ = utility.published(tuesday_job("Leak", ["V3", "V4"], 8, 14))
+    wait(20m)
+    kill()
+    lines = mail_after(() => {
+      set_peer("smtp", :ok)
+      start([])
+      wait(30m)
+    })
+
+    expect lines.has("Tue 2 Mar, 08:00 to 14:00")
+  })
+}
+
+test "an address that's always refused is tried for three days, and then left alone" {
+  set_time_limit(2m)
+  play(() => {
+    (utility, since) = (utility_with_follower(), checkpoint())
+    set_peer("smtp", :status(550))
+    _ = utility.published(tuesday_job("Leak", ["V3", "V4"], 8, 14))
+    wait(71h)
+    expect not since.was_logged("gave up")
+    wait(2h)
+    expect since.was_logged("gave up")
+    expect not since.was_logged("rita@")
   })
 }
