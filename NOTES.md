@@ -46,5 +46,6 @@
 - A search offers up to 50 streets, places or valves that have each typed word. One whose name or tag is just what was typed comes first.
 - A valve's tag is up to 8 letters, digits or dashes, and is kept in capitals. To change one, add the pipe again and remove the old one.
 - A resident follows up to 10 streets. They're emailed whenever the coming dry periods of one of those change, whether by a job or by a change to the network.
+- An alert that the mail relay doesn't take, for whatever reason, is tried again for three days.
 - Nobody is mailed when a street leaves the board, by being removed or made a junction or a reservoir. If it's made a street again, its followers still follow it, unless they've changed their list meanwhile, and are mailed if it has dry periods.
 - An admin can load a sample town, with four drafts, while the network is empty.

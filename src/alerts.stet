@@ -171,7 +171,14 @@ fn send(mailer: Mailer, site_url: Href, alert: Alert) {
     text: "{text}\n\nFor the latest times, or to stop following it:\n{link}\n",
   }
 
-  with mail.Transport = mailer.relay { jobs.require_sent(mail.try_send("", message)) }
+  with mail.Transport = mailer.relay {
+    verdict = mail.try_send("", message)
+
+    // A sending limit or a full mailbox can be worded as a refusal for good, at which
+    // `require_sent` would give up. A plain failure is tried again for three days.
+    if verdict is :give_up(refusal, _) { fail refusal }
+    jobs.require_sent(verdict)
+  }
 }
 
 // This is none if the street has been removed since, or they no longer follow it.
