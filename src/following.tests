@@ -1,10 +1,12 @@
+import calls { Edit }
 import test_tabs { css, open_tab }
 import server/scenarios { anonymous }
+import ../share/place { PlaceDetails }
 import ./account { join_by_form, joined }
 import ./main { play }
 import ./network { Feed, removal_of }
 import ./publishing { Utility }
-import ./village { add_street, daisy, dam, planner_with_village, tuesday_job }
+import ./village { add_street, aloe, daisy, dam, planner_with_village, tuesday_job }
 
 with scenarios
 
@@ -41,5 +43,19 @@ test "a resident can follow ten streets, and one that's removed no longer counts
       and e.message == "You can follow up to 10 streets."
     pam.send(Server.network.remove_place(removal_of(pam, daisy)))
     rita.send(Server.following.set(12, true))
+  })
+}
+
+test "following another street doesn't drop one that's off the board for a while" {
+  play(() => {
+    (pam, rita) = (planner_with_village(), joined("rita"))
+    street = PlaceDetails { name: "Daisy Close" }
+    junction = PlaceDetails { ..street, kind: :junction }
+    rita.send(Server.following.set(daisy, true))
+    _ = pam.send(Server.network.edit_place(daisy, Edit.of(street, junction)))
+    rita.send(Server.following.set(aloe, true))
+    expect rita.send(Server.following.mine()) == [aloe]
+    _ = pam.send(Server.network.edit_place(daisy, Edit.of(junction, street)))
+    expect rita.send(Server.following.mine()) == [daisy, aloe]
   })
 }
