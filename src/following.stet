@@ -26,7 +26,7 @@ export mutation set(user: User, edit db: State, street: Int, is_followed: Bool) 
   claim is_followed or succeeds  // They can always stop the mail.
   claim if succeeds {
     every other: Int {
-      if other != street and db.places.row(other)?.details.kind == :street {
+      if other != street and db.places.row(other) is not none {
         db.follows(user.id, other) == (old db).follows(user.id, other)
       }
     }

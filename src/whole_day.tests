@@ -231,6 +231,6 @@ fn strands_a_place(town: Mains) -> Bool {
 
 fn Day.follow(edit self, street: Int, is_followed: Bool) {
   @rita.send(Server.following.set(street, is_followed))
-  @followed = @followed.filter(id => id != street and @is_street(id))
+  @followed = @followed.filter(id => id != street)
   if is_followed { @followed.push(street) }
 }
