@@ -101,9 +101,9 @@ pub fn open_draft(db: State, user: User, id: Str, action: Action) -> Job {
 
 // ## Residents
 
-// A street that has since been removed is left out.
-pub fn followed_streets(db: State, user: User) -> List<Int> {
+// A street that has since been removed is left out, but not one that's now another kind of place.
+pub fn followed_places(db: State, user: User) -> List<Int> {
   stored = db.following.get(user.id) else return []
   own = stored.read(private_rows.read_as(user.id)) else panic("a row is saved under its owner's id")
-  own.streets.filter(id => db.street(id) is not none)
+  own.streets.filter(id => db.places.has(id))
 }

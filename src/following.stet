@@ -18,7 +18,7 @@ export query mine(user: User?, db: State) -> List<Int> by anyone {
         and db.places.row(id)?.details.kind == :street)
   }
 
-  access.followed_streets(db, user else return [])
+  access.followed_places(db, user else return []).filter(id => db.street(id) is not none)
 }
 
 export mutation set(user: User, edit db: State, street: Int, is_followed: Bool) {
@@ -32,10 +32,10 @@ export mutation set(user: User, edit db: State, street: Int, is_followed: Bool) 
     }
   }
 
-  var streets = access.followed_streets(db, user).filter(id => id != street)
+  var streets = access.followed_places(db, user).filter(id => id != street)
   if is_followed {
     if db.street(street) is none { fail calls.not_found("We don't have that street.") }
-    if streets.size >= most_streets {
+    if streets.count(id => db.street(id) is not none) >= most_streets {
       fail calls.invalid("You can follow up to {most_streets} streets.")
     }
 

@@ -22,7 +22,7 @@ import ./state { database }
 // resident can read the list of streets that they follow.
 claim never uses private_rows.read_as except [
   access.read_draft,
-  access.followed_streets,
+  access.followed_places,
   state.State.rules,
 ]
 
