@@ -1,5 +1,5 @@
 import test_tabs { css }
-import server/scenarios
+import server/scenarios { wait }
 import ./main { play }
 import ./publishing { Utility }
 import ./village { tuesday_job, wait_until_tuesday }
@@ -39,5 +39,19 @@ test "an empty list says so, and offers a planner a new job" {
   play(() => {
     tab = Utility().pam.open_tab("/jobs")
     expect tab.is_visible("No jobs have been drafted yet.") and tab.is_visible("New job")
+  })
+}
+
+test "a draft isn't blamed for the overlap of a published job that has its title" {
+  play(() => {
+    utility = Utility()
+    _ = utility.published(tuesday_job("Hydrant", ["V4"], 11, 16))
+    _ = utility.drafted(tuesday_job("Hydrant", ["V4"], 20, 22))
+    tab = utility.sam.open_tab("/jobs/{utility.drafted(tuesday_job("Leak", ["V3"], 8, 14))}")
+    expect tab.texts(css(".effects li")) == ["Church Street", "Daisy Close"]
+    expect tab.texts(css(".clashes li")) == []
+    tab.visit("/jobs")
+    wait(1s)
+    expect tab.texts(css("tbody td:nth-child(6)"))[0] == "Overlap with a published job"
   })
 }
