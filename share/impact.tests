@@ -91,7 +91,7 @@ pub fn listed_blame(found: [Impact], name: Str, moment: Moment) -> Blame? {
 }
 
 // Each of eight places hangs off an earlier one, and a few more pipes make loops.
-fn random_town(edit rng: random.Rng) -> Mains {
+pub fn random_town(edit rng: random.Rng) -> Mains {
   var town = Mains { places: [], network: Network { reservoirs: [], pipes: [] } }
   for id in 0..8 {
     kind: Kind = match if id == 0 { 0 } else { rng.below(8) } {
@@ -112,7 +112,7 @@ fn random_town(edit rng: random.Rng) -> Mains {
   town
 }
 
-fn random_closure(edit rng: random.Rng, pipes: [Pipe]) -> Closure {
+pub fn random_closure(edit rng: random.Rng, pipes: [Pipe]) -> Closure {
   var valves = List<Text>()
   for _ in 0..=rng.below(3) { valves.push(pipes[rng.below(pipes.size)].valve) }
   start = rng.below(4)
