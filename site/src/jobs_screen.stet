@@ -12,7 +12,7 @@ import ../../src/board
 import ../../src/jobs { ShownJob }
 import ../../src/network
 import ./layout { Layout }
-import ./other_jobs { OtherJobs }
+import ./other_jobs { Effects, OtherJobs }
 
 // What a job cuts off is only worked out while it's current, and `streets` is none after that.
 data JobRow {
@@ -90,10 +90,9 @@ fn row_for(job: ShownJob, all: [ShownJob], mains: Mains) -> JobRow {
 
   if not job.status.is_current() { return row }
 
-  others = OtherJobs(all, job.id)
-  impacts = impact.impacts(mains, closure, others.published)
+  Effects { impacts, clashes } = OtherJobs(all, job.id).effects(mains, closure)
   row.streets = impact.count_streets(impacts)
-  if not others.clashes(mains, closure).is_empty() {
+  if not clashes.is_empty() {
     row.warning = "Overlap with a draft"
   } else if impacts.any(found => not found.overlaps.is_empty()) {
     row.warning = "Overlap with a published job"

@@ -3,6 +3,7 @@ import ../../share/forecast { Closure }
 import ../../share/impact
 import ../../share/impact { Impact }
 import ../../share/mains { Mains }
+import ../../share/period { Period }
 import ../../share/plan { Plan }
 import ../../src/jobs { ShownJob }
 
@@ -18,9 +19,23 @@ pub fn OtherJobs.new(all: [ShownJob], own_id: Str) -> OtherJobs {
   }
 }
 
-// What else a job would cut off if the other drafts were published too. The drafts go first, since
-// those are then the first to be let off when a published job is reason enough.
-pub fn OtherJobs.clashes(self, mains: Mains, own: Closure) -> List<Impact> {
-  impact.impacts(mains, own, @drafts + @published)
-    .filter(found => @drafts.any(draft => found.overlaps.has(draft.title)))
+// `impacts` is what a job cuts off given the published jobs, and `clashes` is what else it would if
+// the other drafts were published too.
+pub data Effects { impacts: List<Impact>, clashes: List<Impact> }
+
+pub fn OtherJobs.effects(self, mains: Mains, own: Closure) -> Effects {
+  impacts = impact.impacts(mains, own, @published)
+
+  // The drafts go first, so that they're let off when a published job is reason enough.
+  with_drafts = impact.impacts(mains, own, @drafts + @published)
+  Effects { impacts, clashes: with_drafts.filter_map(found => beyond(found, impacts)) }
+}
+
+// Keeps just the streets that aren't already known to be dry for all of the period.
+fn beyond(found: Impact, known: [Impact]) -> Impact? {
+  Period { start, end } = found.period
+  throughout = known.filter(it => it.period.start <= start and end <= it.period.end)
+  listed = Set.of(throughout.flat_map(it => it.streets))
+  streets = found.streets.filter(street => not listed.has(street))
+  if streets.is_empty() { none } else { Impact { ..found, streets } }
 }

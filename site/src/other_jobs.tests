@@ -13,7 +13,8 @@ test "a street has a clash just when it takes a draft for the job to dry it" (se
   for _ in 0..rng.below(4) { published.push(random_closure(edit rng, town.network.pipes)) }
   for _ in 0..rng.below(4) { drafts.push(random_closure(edit rng, town.network.pipes)) }
 
-  found = OtherJobs { published: repairs(published), drafts: repairs(drafts) }.clashes(town, own)
+  others = OtherJobs { published: repairs(published), drafts: repairs(drafts) }
+  found = others.effects(town, own).clashes
   for street in town.streets() {
     name = street.details.full_name()
     clashing = List.filled_by(8, hour => Moment.epoch() + 1h * hour).filter(moment => {
