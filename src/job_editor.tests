@@ -1,4 +1,4 @@
-import test_tabs { css, open_blank_tab }
+import test_tabs { BrowserTab, css, open_blank_tab }
 import server/scenarios { wait }
 import ./account { sign_in_by_form }
 import ./drafting { plan_of }
@@ -72,5 +72,50 @@ test "a published job can be copied but not edited, and a supervisor can do neit
       == List.filled(2, plan_of(utility.pam, id))
     expect utility.sam.open_tab("/new-job")
       .is_visible("Only a planner can change the network or a draft.")
+  })
+}
+
+fn fill_in(tab: BrowserTab) {
+  tab.type("The work, as residents will read it", "New hydrant")
+  tab.type("End time", "19:00")
+  tab.press_in("Valve V5", "enter")
+}
+
+test "a job that isn't saved yet outlasts a look at another screen, or a reload" {
+  play(() => {
+    utility = Utility()
+    id = utility.drafted(tuesday_job("Leak", ["V1"], 8, 14))
+    addresses: List<Text> = ["/new-job", "/new-job?like={id}", "/jobs/{id}/edit"]
+    tab = utility.pam.open_tab(addresses[each(0..3)])
+    fill_in(tab)
+    if each(true, false) {
+      tab.click("Network")
+      tab.back()
+    } else {
+      tab.reload()
+    }
+
+    expect tab.texts(css(".shut text")).has("V5") and tab.value("End time") == "19:00"
+    tab.click("Save draft")
+    expect tab.texts(css("h1")) == ["New hydrant"] and tab.texts(css(".valves .badge")).has("V5")
+  })
+}
+
+test "a job that was saved, cancelled or left at sign-out doesn't come back in the form" {
+  play(() => {
+    tab = Utility().pam.open_tab("/new-job")
+    fill_in(tab)
+    ending = each("Save draft", "Cancel", "Your account")
+    tab.click(ending)
+    if ending == "Your account" {
+      tab.set_allowed(:dialogs, true)
+      tab.click("Sign out")
+      tab.visit("/sign-in")
+      sign_in_by_form(tab, "pam", "a-password")
+    }
+
+    tab.visit("/new-job")
+    expect tab.texts(css(".shut text")) == [] and tab.value("End time") == "16:00"
+    expect not tab.screen().contains("New hydrant")
   })
 }
