@@ -40,6 +40,7 @@
 - A supervisor also has to look again if another job or a change to the network has altered what their preview showed.
 - A supervisor can cancel a draft, which residents never hear of. A published job that's cancelled is listed as called off, with the reason, until its period ends.
 - Any planner can edit or delete any draft that hasn't been cancelled.
+- A job that a planner is writing is kept on their device until they save it, cancel or sign out.
 - A place is a street, a reservoir or a junction. Only streets are on the board, and a street is dry or supplied as a whole.
 - No two places have the same name and suburb, ignoring case, extra spaces and invisible characters.
 - Wherever a place is named, so is its suburb, if it has one.

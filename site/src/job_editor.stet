@@ -1,4 +1,5 @@
 // Where a planner drafts a job, and sees what it would cut off as they pick its valves.
+import drafts
 import editing { Draft }
 import router
 import widgets/combobox
@@ -36,6 +37,7 @@ view NewJobScreen(like: Text? = none) at "/new-job" in Layout {
       router.push("/jobs/{id}")
     }
   >
+    <drafts.Autosave name="new job {like else ""}"/>
     <PlanFields
       draft={edit @draft}
       mains={@mains}
@@ -74,6 +76,7 @@ view EditJobScreen(id: Text) at "/jobs/{id}/edit" in Layout {
       router.push("/jobs/{id}")
     }
   >
+    <drafts.Autosave name="job"/>
     <PlanFields
       draft={edit @draft}
       mains={@mains}
@@ -124,7 +127,7 @@ view PlanFields(
       </label>
       <div class="row">
         <button class="primary">"Save draft"</button>
-        <button type="button" on.click={on.cancel()}>"Cancel"</button>
+        <button type="button" on.click={form.reset(); on.cancel()}>"Cancel"</button>
       </div>
     </div>
     <div class="stack">
