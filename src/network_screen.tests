@@ -84,3 +84,13 @@ test "a planner moves a place with the arrow keys, and by dragging it" {
     expect pam.send(Server.network.mains()).places[4].spot == Spot { column: 2, row: 1 }
   })
 }
+
+test "a press on the diagram doesn't throw away a new place that's half typed" {
+  play(() => {
+    tab = planner_with_village().open_tab("/network")
+    tab.click("Add a place")
+    tab.type("Name", "Erica Way")
+    tab.press_in("Daisy Close", "enter")
+    expect tab.count(css("aside form")) == 1
+  })
+}
