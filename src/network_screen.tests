@@ -94,3 +94,39 @@ test "a press on the diagram doesn't throw away a new place that's half typed" {
     expect tab.count(css("aside form")) == 1
   })
 }
+
+test "nothing takes the place of a form that has typing in it, unless the planner agrees" {
+  set_time_limit(2m)
+  play(() => {
+    tab = planner_with_village().open_tab("/network")
+    tab.press_in("Daisy Close", "enter")
+    opener = each("Add a place", "Add a pipe", "Edit")
+    field = if opener == "Edit" { "Name" } else { "Valve tag" }
+    tab.press_in(opener, "enter")
+    tab.type(field, "Erica")
+
+    other_form = if opener == "Add a pipe" { "Add a place" } else { "Add a pipe" }
+    rivals: List<Text> = ["Aloe Street", "Valve V1", css("td button", text: "V4"), other_form]
+    for rival in rivals {
+      tab.press_in(rival, "enter")
+      tab.click("Keep it")
+      expect tab.value(field) == "Erica"
+    }
+
+    tab.press_in("Valve V1", "enter")
+    tab.click("Discard it")
+    expect tab.texts(css("aside h2")) == ["Valve V1"]
+  })
+}
+
+test "a form that hasn't been touched gives way without a question" {
+  play(() => {
+    tab = planner_with_village().open_tab("/network")
+    for opener in ["Add a place", "Add a pipe", "Edit"] {
+      tab.press_in("Daisy Close", "enter")
+      tab.press_in(opener, "enter")
+      tab.press_in("Valve V1", "enter")
+      expect tab.texts(css("aside h2")) == ["Valve V1"]
+    }
+  })
+}
