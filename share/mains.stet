@@ -16,7 +16,8 @@ pub fn Mains.pipes_at(self, id: Int) -> List<Pipe> {
 }
 
 pub fn Mains.name_of(self, id: Int) -> Text {
-  @places.first_where(place => place.id == id)?.details.full_name() else panic("a pipe's ends exist")
+  @places.first_where(place => place.id == id)?.details.full_name()
+    else panic("a pipe's ends exist")
 }
 
 pub fn Mains.describe(self, pipe: Pipe) -> Text { "{@name_of(pipe.from)} to {@name_of(pipe.to)}" }

@@ -50,7 +50,8 @@ fn headline(affected: [Street], now: Moment) -> Text {
 
 view StreetSearch(streets: [Street]) {
   var typed = ""
-  live matches = search.best_matches(streets, @typed, street => full_name(street.name, street.suburb))
+  live matches =
+    search.best_matches(streets, @typed, street => full_name(street.name, street.suburb))
 
   <combobox.Combobox
     aria-label="Find your street"

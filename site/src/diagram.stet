@@ -41,7 +41,7 @@ pub view Pressable(label: Str, is_on: Bool, children: view(), on.press, ...g) {
     aria-label={label}
     aria-pressed={is_on}
     on.click={on.press()}
-    on.keydown.enter={on.press()}
+    on.keydown.enter.prevent={on.press()}
     on.keydown.space.prevent={on.press()}
     ...
   >

@@ -127,7 +127,15 @@ view PlanFields(
       </label>
       <div class="row">
         <button class="primary">"Save draft"</button>
-        <button type="button" on.click={form.reset(); on.cancel()}>"Cancel"</button>
+        <button
+          type="button"
+          on.click={
+            form.reset()
+            on.cancel()
+          }
+        >
+          "Cancel"
+        </button>
       </div>
     </div>
     <div class="stack">

@@ -1,4 +1,5 @@
-// The forms with which a planner enters the network.
+// The forms with which a planner enters the network. Only one is shown at a time, so they share an
+// id.
 import calls
 import editing { Draft }
 import widgets/combobox
@@ -24,7 +25,7 @@ pub view NewPlaceForm(mains: Mains, beside: Place?, on.add: Int, on.close) {
   }
 
   // allow(unchecked-edit): The suburb, the feed and the tag are only suggestions.
-  <form class="card" on.submit={await add(form)}>
+  <form id="network-form" class="card" on.submit={await add(form)}>
     <h2>"New place"</h2>
     <label>
       "Kind"
@@ -50,6 +51,7 @@ pub view NewPlaceForm(mains: Mains, beside: Place?, on.add: Int, on.close) {
 pub view NewPipeForm(mains: Mains, from: Place?, on.close) {
   // allow(unchecked-edit): The first end and the tag are only suggestions.
   <form
+    id="network-form"
     class="card"
     on.submit={
       await Server.network.add_pipe(form)
@@ -71,6 +73,7 @@ pub view PlaceEditor(place: Place, on.close) {
   var draft = Draft.of(place.details)
 
   <form
+    id="network-form"
     class="card"
     edits={edit @draft}
     key={place.id}

@@ -71,7 +71,9 @@ pub view ValvePanel(mains: Mains, pipe: Pipe, dry: Set<Int>, may_plan: Bool) {
     if @streets.is_empty() {
       <p>"Closing it alone leaves every street with water."</p>
     } else {
-      <p>"Closing it alone cuts off {@streets.map(street => street.details.full_name()).join("; ")}."</p>
+      <p>
+        "Closing it alone cuts off {@streets.map(street => street.details.full_name()).join("; ")}."
+      </p>
     }
     if may_plan {
       <div class="row">

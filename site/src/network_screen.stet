@@ -1,5 +1,7 @@
 // The diagram of the whole network, where staff look into it and planners change it.
+import form_state
 import icons { Icon }
+import widgets/dialog
 import ../../share/mains { Mains }
 import ../../share/place { Place }
 import ../../src/account
@@ -36,17 +38,26 @@ view NetworkScreen() at "/network" in Layout {
   live closed: List<Text> = if @picked_pipe is some(pipe) { [pipe.valve] } else { [] }
   live dry = @mains.dry_places(@closed)
 
-  fn pick(chosen: Picked) {
+  fn show(chosen: Picked) {
     @picked = chosen
     @adding = :nothing
+  }
+
+  fn pick(chosen: Picked) {
+    is_shown = @adding is :nothing and @picked == chosen
+    if not is_shown and await may_close_form() { show(chosen) }
+  }
+
+  fn begin(addition: Adding) {
+    if @adding != addition and await may_close_form() { @adding = addition }
   }
 
   <title>"Network"</title>
   <header>
     <hgroup><h1>"Network"</h1><p>{census(@mains)}</p></hgroup>
     if @may_plan {
-      <button disabled={@mains.places.size < 2} on.click={@adding = :pipe}>"Add a pipe"</button>
-      <button class="primary" on.click={@adding = :place}>
+      <button disabled={@mains.places.size < 2} on.click={await begin(:pipe)}>"Add a pipe"</button>
+      <button class="primary" on.click={await begin(:place)}>
         <Icon name={icons.plus}/>"Add a place"
       </button>
     }
@@ -58,7 +69,11 @@ view NetworkScreen() at "/network" in Layout {
       <Diagram mains={@mains} closed={@closed} dry={@dry}>
         view valve(course) {
           tag = course.pipe.valve
-          <Pressable label="Valve {tag}" is_on={@closed.has(tag)} on.press={pick(:valve(tag))}>
+          <Pressable
+            label="Valve {tag}"
+            is_on={@closed.has(tag)}
+            on.press={await pick(:valve(tag))}
+          >
             <ValveMark course={course} state={if @closed.has(tag) { :shut } else { :open }}/>
           </Pressable>
         }
@@ -71,7 +86,7 @@ view NetworkScreen() at "/network" in Layout {
             <Pressable
               label={shown.details.full_name()}
               is_on={@picked == :place(shown.id)}
-              on.press={pick(:place(shown.id))}
+              on.press={await pick(:place(shown.id))}
             >
               <PlaceBox place={shown} water={if @dry.has(shown.id) { :cut_off } else { :flowing }}/>
             </Pressable>
@@ -84,7 +99,7 @@ view NetworkScreen() at "/network" in Layout {
         <NewPlaceForm
           mains={@mains}
           beside={@picked_place}
-          on.add={pick(:place(value))}
+          on.add={show(:place(value))}
           on.close={@adding = :nothing}
         />
       } else if @adding is :pipe {
@@ -103,11 +118,21 @@ view NetworkScreen() at "/network" in Layout {
     <PipeTable
       mains={@saved}
       on.pick={
-        pick(:valve(value))
+        await pick(:valve(value))
         Window.focus("details")
       }
     />
   </section>
+}
+
+fn may_close_form() -> Bool {
+  if not form_state.is_dirty("network-form") { return true }
+  await dialog.confirm(
+    "Discard what you've typed?",
+    accept: "Discard it",
+    decline: "Keep it",
+    is_destructive: true,
+  )
 }
 
 fn census(mains: Mains) -> Text {
