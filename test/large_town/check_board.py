@@ -114,7 +114,7 @@ def wait_for(port):
     sys.exit("The server didn't start.")
 
 
-def main():
+def with_server(check):
     random.seed(1)
     port = int(os.environ["PORT"])
     with tempfile.TemporaryDirectory() as folder:
@@ -126,10 +126,11 @@ def main():
         server = subprocess.Popen(sys.argv[1], env=os.environ | settings, stderr=subprocess.DEVNULL)
         try:
             wait_for(port)
-            check_board(port)
+            check(port)
         finally:
             server.terminate()
             server.wait()
 
 
-main()
+if __name__ == "__main__":
+    with_server(check_board)

@@ -1,0 +1,51 @@
+"""Fails if a screen freezes the browser in a large, busy town."""
+import signal
+import sys
+import time
+
+from check_board import ADMIN, Client, enter_network, publish_job, with_server
+from chromium import open_tab
+
+JOBS = 120
+
+# This is the page's own processor time, so a busy machine doesn't add to it.
+MOST_SECONDS = 5
+
+
+def is_following_changes(message):
+    return message.get("params", {}).get("request", {}).get("url", "").endswith("/_calls/live")
+
+
+def check_screen(admin, path, last_to_fill):
+    """Opens a screen, and waits until the element that `last_to_fill` selects has some text."""
+    url = f"http://127.0.0.1:{admin.port}{path}"
+    with open_tab() as tab:
+        for cookie in admin.cookie.split("; "):
+            name, value = cookie.split("=", 1)
+            tab.call("Network.setCookie", url=url, name=name, value=value, secure=True)
+        tab.call("Network.enable")
+        tab.call("Performance.enable", timeDomain="threadTicks")
+        tab.call("Page.navigate", url=url)
+        tab.wait_for(is_following_changes)  # The page's script has then taken over.
+        while not tab.evaluate(f"document.querySelector('{last_to_fill}')?.textContent"):
+            time.sleep(0.1)
+        metrics = tab.call("Performance.getMetrics")["metrics"]
+
+    [seconds] = [metric["value"] for metric in metrics if metric["name"] == "TaskDuration"]
+    print(f"{path} kept the page busy for {seconds:.2f} s.")
+    assert seconds < MOST_SECONDS
+
+
+def check_screens(port):
+    admin = Client(port)
+    admin.call("account/sign_in", **ADMIN)
+    _, pipes = enter_network(admin)
+    for _ in range(JOBS):
+        publish_job(admin, pipes)
+
+    check_screen(admin, "/jobs", "tbody td:nth-child(5)")
+
+
+signal.signal(signal.SIGALRM, lambda *_: sys.exit("A screen never finished."))
+signal.alarm(300)
+with_server(check_screens)
