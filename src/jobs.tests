@@ -1,6 +1,7 @@
 import test_tabs { css }
 import server/scenarios { wait }
 import ./main { play }
+import ./network
 import ./publishing { Utility }
 import ./village { tuesday_job, wait_until_tuesday }
 
@@ -19,6 +20,7 @@ test "the list shows where each job stands, and what the current ones cut off" {
     wait_until_tuesday(9)
 
     tab = utility.sam.open_tab("/jobs")
+    wait(1s)  // for the worker
     expect tab.texts(css(".stats dd")) == ["2", "1", "1"]
     expect tab.texts(css("tbody .row-link"))
       == ["Reline", "Tap", "Leak", "Hydrant", "Flush", "Survey", "Meter"]
@@ -53,5 +55,24 @@ test "a draft isn't blamed for the overlap of a published job that has its title
     tab.visit("/jobs")
     wait(1s)
     expect tab.texts(css("tbody td:nth-child(6)"))[0] == "Overlap with a published job"
+  })
+}
+
+test "the list says that it's still checking a job, and checks again after a change" {
+  play(() => {
+    utility = Utility()
+    _ = utility.drafted(tuesday_job("Leak", ["V3"], 8, 14))
+    tab = utility.sam.open_tab("/jobs")
+    wait(1s)
+    expect tab.texts(css("tbody td"))[4..6] == ["0", ""]
+
+    _ = utility.published(tuesday_job("Hydrant", ["V4"], 11, 16))
+    while tab.count(css("tbody .badge", text: "Published")) == 0 { wait(1ms) }
+    expect tab.texts(css("tbody td"))[4..6] == ["", "Checking…"]
+    wait(1s)
+    expect tab.texts(css("tbody td"))[4..6] == ["2", "Overlap with a published job"]
+    utility.pam.send(Server.network.add_pipe(village.dam, village.church, "V6"))
+    wait(3s)
+    expect tab.texts(css("tbody td"))[4..6] == ["0", ""]
   })
 }

@@ -1,5 +1,5 @@
 import test_tabs { css }
-import server/scenarios
+import server/scenarios { wait }
 import ./account { signed_in }
 import ./main { play }
 
@@ -12,6 +12,7 @@ test "an admin loads the sample town, but never over a network" with scenarios, 
     expect tab.count(css(".place")) == 18 and tab.count(css(".valve")) == 20
     expect tab.texts(css(".reservoir .name")) == ["Koppie Reservoir", "Vlei Reservoir"]
     tab.click("Jobs")
+    wait(1s)  // for the worker
     expect tab.texts(css("tbody td:nth-child(5)")) == ["1", "0", "1", "2"]
     expect admin.send(Server.sample.load()) fails e and e.message.contains("network is empty")
   })

@@ -1,6 +1,7 @@
 // Every job, with those that need attention first.
 import fields
 import icons { Icon }
+import worker
 import extra/data_table { DataTable, FilterOption }
 import ../../share/impact
 import ../../share/mains { Mains }
@@ -32,7 +33,17 @@ view JobsScreen() at "/jobs" in Layout {
   live mains = await Server.network.mains()
   live now = await Server.board.minute()
   live me = await Server.account.me()
-  live rows = @all.map(job => row_for(job, @all, @mains))
+  var summaries = Map<Text, Summary>()
+  live rows = @all.map(job => row_for(job, @summaries.get(job.id)))
+
+  // Weighing every job against all the others takes seconds in a large, busy town.
+  task summarise {
+    restart on @all, @mains
+
+    (listed, town) = (copy @all, copy @mains)
+    @summaries = Map()
+    @summaries = await worker.run(() => summaries_of(listed, town)) else summaries_of(listed, town)
+  }
 
   <title>"Jobs"</title>
   <header>
@@ -78,25 +89,37 @@ view JobTable(rows: List<JobRow>, now: Moment) {
   </DataTable>
 }
 
-fn row_for(job: ShownJob, all: [ShownJob], mains: Mains) -> JobRow {
-  closure = job.plan.closure
-  var row = JobRow {
+fn row_for(job: ShownJob, summary: Summary?) -> JobRow {
+  JobRow {
     id: job.id,
     title: job.plan.title,
     status: job.status,
-    period: closure.period,
-    valves: closure.valves.join(", "),
+    period: job.plan.closure.period,
+    valves: job.plan.closure.valves.join(", "),
+    streets: summary?.streets,
+    warning: summary?.warning else if job.status.is_current() { "Checking…" } else { "" },
+  }
+}
+
+data Summary { streets: Int, warning: Text }
+
+// By id, for the jobs that are current.
+fn summaries_of(all: [ShownJob], mains: Mains) -> Map<Text, Summary> {
+  current = all.filter(job => job.status.is_current())
+  Map.of(
+    current,
+    job => (job.id, summary_of(OtherJobs(all, job.id).effects(mains, job.plan.closure))),
+  )
+}
+
+fn summary_of(effects: Effects) -> Summary {
+  warning = if not effects.clashes.is_empty() {
+    "Overlap with a draft"
+  } else if effects.impacts.any(found => not found.overlaps.is_empty()) {
+    "Overlap with a published job"
+  } else {
+    ""
   }
 
-  if not job.status.is_current() { return row }
-
-  Effects { impacts, clashes } = OtherJobs(all, job.id).effects(mains, closure)
-  row.streets = impact.count_streets(impacts)
-  if not clashes.is_empty() {
-    row.warning = "Overlap with a draft"
-  } else if impacts.any(found => not found.overlaps.is_empty()) {
-    row.warning = "Overlap with a published job"
-  }
-
-  row
+  Summary { streets: impact.count_streets(effects.impacts), warning }
 }
