@@ -1,7 +1,10 @@
 # Notes
 
 ## Open questions
-- **Should a change to the network need a supervisor?** The brief gives the network to planners, and says that a street is listed exactly when it's cut off. So a new or removed pipe changes the public board at once, with no preview.
+- **Should a change to the network need a supervisor?** The brief gives the network to planners, and says that a street is listed exactly when it's cut off. So a new or removed pipe changes the public board at once, with no preview. One slip can thus take a real warning down: a pipe that isn't laid yet, a street marked as a reservoir, or a twin pipe that's added to retag a valve which a published job closes. The alternative is to hold any change that alters a coming dry period for a supervisor.
+- **Should followers be mailed when their street leaves the board?** They aren't, even if it had a shutoff coming, and its page then says that there's no such street. The alternative is a last mail that says so.
+- **Should a preview list streets that are dry anyway?** It leaves out one that other published jobs already cut off, unless this job would by itself. So it can say that no street goes dry, and yet this job keeps one dry once another is cancelled. The board is right throughout.
+- **May a removed valve's tag be used again?** It may. A job that's over or cancelled then shows the new pipe as its own, and a copy of it closes that one. The alternative is to retire any tag that a job has used.
 - **Can a published job be changed?** The brief doesn't say. Here it can't. A supervisor cancels it, and a planner copies it to a new draft. For work that overruns, publish a second job that starts when the first ends.
 - **Does water flow both ways in every pipe?** It's taken to. Pressure, height, pumps and one-way valves aren't modelled.
 
@@ -38,14 +41,15 @@
 - A job closes at least one valve. When it's saved, its end is in the future, and its start is at most a week ago.
 - A job can be published after it has begun, as for a burst main. It can't be cancelled once it's over.
 - A supervisor also has to look again if another job or a change to the network has altered what their preview showed.
+- A job whose preview is over 2 MB can't be published, and has to be split. That takes about 60,000 streets, counting each once for every period that it's dry.
 - A supervisor can cancel a draft, which residents never hear of. A published job that's cancelled is listed as called off, with the reason, until its period ends.
 - Any planner can edit or delete any draft that hasn't been cancelled.
 - A job that a planner is writing is kept on their device until they save it, cancel or sign out.
 - A place is a street, a reservoir or a junction. Only streets are on the board, and a street is dry or supplied as a whole.
 - No two places have the same name and suburb, ignoring case, extra spaces and invisible characters.
-- Wherever a place is named, so is its suburb, if it has one.
+- Wherever a street is named, so is its suburb, if it has one.
 - A search offers up to 50 streets, places or valves that have each typed word. One whose name or tag is just what was typed comes first.
-- A valve's tag is up to 8 letters, digits or dashes, and is kept in capitals. To change one, add the pipe again and remove the old one.
+- A valve's tag is up to 8 letters, digits or dashes, and is kept in capitals. To change one, wait until no job is still to close it, and then add the pipe again and remove the old one.
 - A resident follows up to 10 streets. They're emailed whenever the coming dry periods of one of those change, whether by a job or by a change to the network.
 - An alert that the mail relay doesn't take, for whatever reason, is tried again for three days.
 - Nobody is mailed when a street leaves the board, by being removed or made a junction or a reservoir. If it's made a street again, its followers still follow it, and are mailed if it has dry periods. It doesn't count towards their 10 meanwhile, so they may then have more.
