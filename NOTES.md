@@ -1,12 +1,7 @@
 # Notes
 
 ## Open questions
-- **Should a change to the network need a supervisor?** The brief gives the network to planners, and says that a street is listed exactly when it's cut off. So a new or removed pipe changes the public board at once, with no preview. One slip can thus take a real warning down: a pipe that isn't laid yet, a street marked as a reservoir, or a twin pipe that's added to retag a valve which a published job closes. The alternative is to hold any change that alters a coming dry period for a supervisor.
-- **Should followers be mailed when their street leaves the board?** They aren't, even if it had a shutoff coming, and its page then says that there's no such street. The alternative is a last mail that says so.
-- **Should a preview list streets that are dry anyway?** It leaves out one that other published jobs already cut off, unless this job would by itself. So it can say that no street goes dry, and yet this job keeps one dry once another is cancelled. The board is right throughout.
-- **May a removed valve's tag be used again?** It may. A job that's over or cancelled then shows the new pipe as its own, and a copy of it closes that one. The alternative is to retire any tag that a job has used.
-- **Can a published job be changed?** The brief doesn't say. Here it can't. A supervisor cancels it, and a planner copies it to a new draft. For work that overruns, publish a second job that starts when the first ends.
-- **Does water flow both ways in every pipe?** It's taken to. Pressure, height, pumps and one-way valves aren't modelled.
+There are none.
 
 ## Rules that must always hold
 
@@ -14,7 +9,7 @@
 - Anyone, signed in or not, can read the outage board and look up a street.
 - A resident can also follow streets. Nobody else can see or change which ones.
 - Only planners, supervisors and admins see pipes, valves and drafts.
-- Only a planner changes the network, or writes, edits or deletes a draft.
+- Only a planner changes the network, or writes, edits or deletes a draft. They need no supervisor for that.
 - Only a supervisor previews, publishes or cancels a job.
 - An admin can do all that planners and supervisors can. Only an admin sees the list of accounts, invites people and gives out roles.
 
@@ -22,6 +17,7 @@
 - My street is listed as dry exactly when the published jobs, taken together, cut it off from every reservoir.
 - Nothing that I can see, and no mail that I get, depends on a draft.
 - A job that has been cancelled no longer makes my street dry.
+- Nothing that I can see, and no mail that I get, depends on a change to the network that's still to be confirmed.
 
 ### Publishing
 - A supervisor can only publish a job that they've previewed themselves since it was last edited.
@@ -33,12 +29,15 @@
 - Every pipe joins two different places that exist, and has a valve with a tag of its own.
 - With all valves open, every place has a route to a reservoir. So a street is only ever dry because of a job.
 - Every valve that a draft or a published job is still to close exists. So such a pipe can't be removed, and a job with a missing valve can't be saved, previewed or published.
+- No change to the network alters a street's coming dry periods unless the planner or admin who makes it has confirmed just those alterations, however the request reaches the server.
 
 ## Other rules
 - Every time is typed and shown in South African Standard Time, to the minute, whatever a device is set to.
 - A period includes its start but not its end. A job that ends at noon doesn't overlap one that starts then.
 - Dry periods that touch are shown as one, and a period leaves the board when it ends.
 - A job closes at least one valve. When it's saved, its end is in the future, and its start is at most a week ago.
+- A published job can't be changed, for now. A supervisor cancels it, and a planner copies it to a new draft. For work that overruns, publish a second job that starts when the first ends.
+- A preview leaves out a street that's dry anyway, unless the job would cut it off by itself.
 - A job can be published after it has begun, as for a burst main. It can't be cancelled once it's over.
 - A supervisor also has to look again if another job or a change to the network has altered what their preview showed.
 - A job whose preview is over 2 MB can't be published, and has to be split. That takes about 60,000 streets, counting each once for every period that it's dry.
@@ -46,10 +45,16 @@
 - Any planner can edit or delete any draft that hasn't been cancelled.
 - A job that a planner is writing is kept on their device until they save it, cancel or sign out.
 - A place is a street, a reservoir or a junction. Only streets are on the board, and a street is dry or supplied as a whole.
+- Water flows both ways in every pipe. Pressure, height, pumps and one-way valves aren't modelled.
 - No two places have the same name and suburb, ignoring case, extra spaces and invisible characters.
 - Wherever a street is named, so is its suburb, if it has one.
 - A search offers up to 50 streets, places or valves that have each typed word. One whose name or tag is just what was typed comes first.
 - A valve's tag is up to 8 letters, digits or dashes, and is kept in capitals. To change one, wait until no job is still to close it, and then add the pipe again and remove the old one.
+- A removed valve's tag may be used again. A job that's over or cancelled then shows the new pipe as its own, and a copy of it closes that one.
+- Adding or removing a pipe or a place, or changing a place's kind, brings a warning first if any street would gain or lose dry time from now on. A street has none while it's off the board, and drafts and cancelled jobs don't count. Any other change is saved with no warning, and one that's refused gets none either.
+- The warning counts those streets, and lists each with its coming dry periods as they are and as they would be. Those that lose any dry time come first, and then it's alphabetical. One that would leave the board is marked, and goes by the name that it has there.
+- Going back from a warning saves nothing, and keeps what was typed.
+- A confirmation is for one change and one list. If the list has been altered since, even in a street's name, nothing is saved and the planner is shown the new one. If that's empty, the change is saved. Time that has passed meanwhile is left out of the comparison, even a whole period.
 - A resident follows up to 10 streets. They're emailed whenever the coming dry periods of one of those change, whether by a job or by a change to the network.
 - An alert that the mail relay doesn't take, for whatever reason, is tried again for three days.
 - Nobody is mailed when a street leaves the board, by being removed or made a junction or a reservoir. If it's made a street again, its followers still follow it, and are mailed if it has dry periods. It doesn't count towards their 10 meanwhile, so they may then have more.
