@@ -9,3 +9,10 @@ pub fn Period.overlaps(self, other: Period) -> Bool { @start < other.end and oth
 pub fn Period.is_over(self, now: Moment) -> Bool { @end <= now }
 
 pub fn Period.length(self) -> Duration { @end - @start }
+
+// Leaves out the time that has passed, so a period that's under way starts now.
+pub fn rest_of(periods: [Period], now: Moment) -> List<Period> {
+  periods
+    .filter(period => not period.is_over(now))
+    .map(period => Period { start: max(period.start, now), end: period.end })
+}

@@ -9,7 +9,7 @@ import server/mail
 import server/saved_state { Tx }
 import ../share/forecast
 import ../share/forecast { Forecast, covers, is_cut_off }
-import ../share/period { Period }
+import ../share/period { Period, rest_of }
 import ../share/place { full_name }
 import ../share/sast
 import ../share/supply
@@ -117,27 +117,24 @@ fn is_news(
 
   if after.street(id) is none { return false }
 
-  // A place that wasn't a street had no periods on the board, however dry it was.
-  told: List<Period> = if before.street(id) is none {
-    []
-  } else {
-    still_to_come(old_board, id, now)
-  }
-
-  coming = still_to_come(new_board, id, now)
+  told = coming_periods(before, old_board, now, id)
+  coming = coming_periods(after, new_board, now, id)
   proof periods_are_settled_by_their_moments(told, coming)
   told != coming
 }
 
-fn still_to_come(ahead: Forecast, street: Int, now: Moment) -> List<Period> {
-  claim every moment: Moment {
-    covers(result, moment) == (moment >= now and forecast.is_dry_in(ahead.phases, street, moment))
+// What the board says of a place from now on. That's nothing unless it's a street, however dry it
+// is.
+pub fn coming_periods(db: State, ahead: Forecast, now: Moment, id: Int) -> List<Period> {
+  claim if board.is_exact_from(ahead, db, now) {
+    every moment: Moment {
+      covers(result, moment) == (moment >= now and is_listed_as_dry(db, id, moment))
+    }
   }
 
   claim board.is_in_order(result)
 
-  periods = ahead.dry_periods(street).filter(period => not period.is_over(now))
-  periods.map(period => Period { start: max(period.start, now), end: period.end })
+  if db.street(id) is none { [] } else { rest_of(ahead.dry_periods(id), now) }
 }
 
 fn followers(db: State, street: Int) -> List<Text> {

@@ -1,0 +1,25 @@
+// What a change to the network would do to one street's coming dry periods.
+import ./period { Period }
+import ./place { full_name }
+
+// It has no id, since a street that's being added doesn't have one until it's saved.
+pub data Alteration {
+  name: Text,
+  suburb: Text,
+  before: List<Period>,
+  after: List<Period>,
+  leaves_board: Bool,
+}
+
+// Whether some moment that's listed as dry no longer would be. Periods that touch are always
+// joined, so one that's kept lies within a single period.
+pub fn Alteration.loses_dry_time(self) -> Bool {
+  @before.any(was => not @after.any(kept => kept.start <= was.start and was.end <= kept.end))
+}
+
+// A false all-clear does most harm, so the streets that lose dry time come first.
+pub fn losses_first(streets: [Alteration]) -> List<Alteration> {
+  sorted = streets.sorted_by(street => full_name(street.name, street.suburb).lower_ascii())
+  sorted.filter(street => street.loses_dry_time())
+    + sorted.filter(street => not street.loses_dry_time())
+}
