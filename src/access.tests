@@ -3,11 +3,12 @@ import server/access_test { Customer }
 import server/scenarios { TestClient, anonymous }
 import server/two_worlds
 import ../share/place { PlaceDetails }
+import ../share/supply { Pipe }
 import ./account { joined, signed_in }
 import ./drafting
 import ./following
 import ./main { play }
-import ./network { Feed }
+import ./network { Change, Feed }
 import ./people { invited }
 import ./publishing { Utility }
 import ./village { add_street, tuesday_job }
@@ -74,6 +75,7 @@ fn try_staff_calls(resident: TestClient, id: Str) {
   typed = tuesday_job("Guess", ["V5"], 8, 12)
   for outsider in [copy resident, anonymous()] {
     _ = outsider.post_call(Server.drafting.add(typed))
+    _ = outsider.post_call(Server.network.warning(:remove_place(village.aloe)))
     _ = outsider.post_call(Server.drafting.change(id, Edit.of(typed, typed)))
   }
 }
@@ -120,7 +122,21 @@ fn plan_some_work(admin: TestClient, name: Str) -> Int {
       Feed { from: dam, valve: "V{dam}" },
     )
   )
+  try_each_change(admin, dam, street)
   id = admin.send(Server.drafting.add(tuesday_job("{name} leak", ["V{dam}"], 8, 12)))
   drafting.rewrite(admin, id, tuesday_job("{name} leak", ["V{dam}"], 8, 14))
   street
+}
+
+fn try_each_change(admin: TestClient, dam: Int, street: Int) {
+  admin.send(Server.network.add_pipe(dam, street, "W{dam}"))
+  spring = PlaceDetails { name: "Spring", kind: :reservoir }
+  changes: List<Change> = [
+    :add_place(spring, none),
+    :edit_place(street, spring),
+    :remove_place(street),
+    :add_pipe(dam, street, "X1"),
+    :remove_pipe(Pipe { valve: "W{dam}", from: dam, to: street }),
+  ]
+  for change in changes { _ = admin.send(Server.network.warning(change)) }
 }

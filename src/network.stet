@@ -1,14 +1,60 @@
 // How planners enter the places, and the pipes that join them.
 import calls { Edit, Seen }
 import unicode
-import server/backend { Tx, User }
+import server/backend { Now, Tx, User }
+import ../share/alteration { Alteration }
 import ../share/mains { Mains, ValveTag }
 import ../share/place { PlaceDetails, PlaceName, Spot, full_name }
 import ../share/supply { Pipe }
 import ./access
+import ./alterations
 import ./state { PipeEnds, SavedPlace, State }
 
 export query mains(user: User, db: State) -> Mains { access.mains(db, user) }
+
+// ## Changes that can alter the board
+
+pub type Change =
+  | add_place(details: PlaceDetails, feed: Feed?)
+  | edit_place(id: Int, details: PlaceDetails)
+  | remove_place(id: Int)
+  | add_pipe(from: Int, to: Int, valve: ValveTag)
+  | remove_pipe(pipe: Pipe)
+
+// What a change would do to the board from the moment `at` onwards.
+pub data Warning { change: Change, at: Moment, streets: List<Alteration> }
+
+export query warning(user: User, db: State, now: Now, change: Change) -> Warning {
+  var changed = copy db
+
+  // allow(lost-edit): The change is only being tried.
+  apply(edit changed, user, now, change)
+  Warning { change, at: now, streets: alterations.between(db, changed, now) }
+}
+
+fn apply(edit db: State, user: User, now: Moment, change: Change) {
+  access.permit(user, :plan)
+  match change {
+    :add_place(details, feed) => insert_place(edit db, user, details, feed)
+    :edit_place(id, details) => {
+      spot = access.place_to_change(db, user, id).spot
+      db.places.put(id, SavedPlace { details: checked_details(db, id, details), spot })
+    }
+    :remove_place(id) => {
+      pipes = access.mains(db, user).pipes_at(id)
+      lift_pipes(edit db, user, now, pipes)
+      db.places.remove(id)
+    }
+    :add_pipe(from, to, valve) => {
+      _ = access.place_to_change(db, user, from)
+      _ = access.place_to_change(db, user, to)
+      lay_pipe(edit db, from, to, valve)
+    }
+    :remove_pipe(pipe) => lift_pipes(edit db, user, now, [pipe])
+  }
+
+  check_all_supplied(db)
+}
 
 // ## Places
 
@@ -16,8 +62,18 @@ export query mains(user: User, db: State) -> Mains { access.mains(db, user) }
 pub data Feed { from: Int, valve: ValveTag }
 
 // Only a reservoir can do without a feed. Returns the new place's id.
-export mutation add_place(user: User, edit db: State, details: PlaceDetails, feed: Feed?) -> Int {
-  access.permit(user, :plan)
+export mutation add_place(
+  user: User,
+  edit db: State,
+  edit tx: Tx,
+  details: PlaceDetails,
+  feed: Feed?,
+) -> Int {
+  apply(edit db, user, tx.now, :add_place(details, feed))
+  db.last_place_id
+}
+
+fn insert_place(edit db: State, user: User, details: PlaceDetails, feed: Feed?) {
   id = db.last_place_id + 1
   beside = match feed {
     some(pipe) => access.place_to_change(db, user, pipe.from).spot
@@ -28,21 +84,18 @@ export mutation add_place(user: User, edit db: State, details: PlaceDetails, fee
   db.places.insert(id, SavedPlace { details: checked_details(db, id, details), spot })
   db.last_place_id = id
   if feed is some(pipe) { lay_pipe(edit db, pipe.from, id, pipe.valve) }
-  check_all_supplied(db)
-  id
 }
 
 export mutation edit_place(
   user: User,
   edit db: State,
+  edit tx: Tx,
   id: Int,
   change: Edit<PlaceDetails>,
 ) -> PlaceDetails {
   place = access.place_to_change(db, user, id)
-  details = checked_details(db, id, change.over(place.details))
-  db.places.put(id, SavedPlace { details, spot: place.spot })
-  check_all_supplied(db)
-  details
+  apply(edit db, user, tx.now, :edit_place(id, change.over(place.details)))
+  access.place_to_change(db, user, id).details
 }
 
 export mutation move_place(user: User, edit db: State, id: Int, spot: Spot) {
@@ -61,9 +114,7 @@ export mutation remove_place(user: User, edit db: State, edit tx: Tx, seen: Seen
   place = access.place_to_change(db, user, seen.value.id)
   pipes = access.mains(db, user).pipes_at(place.id)
   seen.check_unchanged(Removal { id: place.id, details: place.details, pipes })
-  lift_pipes(edit db, user, tx.now, pipes)
-  db.places.remove(place.id)
-  check_all_supplied(db)
+  apply(edit db, user, tx.now, :remove_place(place.id))
 }
 
 fn taken_spots(db: State) -> Set<Spot> { Set.of(db.places.all().values().map(place => place.spot)) }
@@ -96,10 +147,15 @@ fn as_drawn(text: Str) -> Text {
 
 // ## Pipes
 
-export mutation add_pipe(user: User, edit db: State, from: Int, to: Int, valve: ValveTag) {
-  _ = access.place_to_change(db, user, from)
-  _ = access.place_to_change(db, user, to)
-  lay_pipe(edit db, from, to, valve)
+export mutation add_pipe(
+  user: User,
+  edit db: State,
+  edit tx: Tx,
+  from: Int,
+  to: Int,
+  valve: ValveTag,
+) {
+  apply(edit db, user, tx.now, :add_pipe(from, to, valve))
 }
 
 export mutation remove_pipe(user: User, edit db: State, edit tx: Tx, seen: Seen<Pipe>) {
@@ -107,8 +163,7 @@ export mutation remove_pipe(user: User, edit db: State, edit tx: Tx, seen: Seen<
   valve = seen.value.valve
   ends = db.pipes.get(valve) else fail calls.not_found("That pipe has already been removed.")
   seen.check_unchanged(Pipe { valve, from: ends.from, to: ends.to })
-  lift_pipes(edit db, user, tx.now, [seen.value])
-  check_all_supplied(db)
+  apply(edit db, user, tx.now, :remove_pipe(seen.value))
 }
 
 fn lay_pipe(edit db: State, from: Int, to: Int, typed: ValveTag) {

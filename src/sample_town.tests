@@ -1,0 +1,38 @@
+// The sample town, for scenes. It's loaded on Monday 1 March.
+import ../share/supply { Pipe }
+import ./account { signed_in }
+import ./jobs
+import ./people { invited }
+import ./publishing { Utility, confirm, look }
+import ./sample
+
+pub const aloe = 7
+pub const fynbos = 8
+pub const meul = 12
+pub const hospital = 13
+pub const biko = 14
+pub const plaatje = 17
+
+pub const v5 = Pipe { valve: "V5", from: aloe, to: fynbos }
+pub const v17 = Pipe { valve: "V17", from: biko, to: hospital }
+
+pub const hydrant = "Fit a hydrant in Fynbos Close"
+pub const river = "Replace the main at the river"
+pub const leak = "Repair a leak in Sisulu Street"
+
+pub fn town_with(published: [Str]) -> Utility {
+  signed_in("admin").send(Server.sample.load())
+  town = Utility { pam: invited("pam", :planner).0, sam: invited("sam", :supervisor).0 }
+  for title in published { publish(town, title) }
+  town
+}
+
+pub fn job_id(town: Utility, title: Str) -> Text {
+  town.sam.send(Server.jobs.list()).first_where(job => job.plan.title == title)?.id
+    else panic("there's no such job")
+}
+
+pub fn publish(town: Utility, title: Str) {
+  id = job_id(town, title)
+  confirm(town.sam, id, look(town.sam, id))
+}
