@@ -5,7 +5,7 @@ import ../share/plan { PlanForm }
 import ./account { joined }
 import ./following
 import ./main { play }
-import ./network { Feed }
+import ./network { Feed, confirm_change }
 import ./people
 import ./publishing { Utility, look }
 import ./village { church, dam, tuesday_job }
@@ -65,7 +65,7 @@ test "a new pipe that saves a street is news too, unless the resident has stoppe
     (utility, is_following) = (utility_with_follower(), each(true, false))
     _ = mail_after(() => _ = utility.published(tuesday_job("Leak", ["V3", "V4"], 8, 14)))
     account.signed_in("rita").send(Server.following.set(church, is_following))
-    lines = mail_after(() => utility.pam.send(Server.network.add_pipe(dam, church, "V6")))
+    lines = mail_after(() => confirm_change(utility.pam, :add_pipe(dam, church, "V6")))
     expect lines.has("No shutoffs are planned for Church Street any more.") == is_following
   })
 }
@@ -98,9 +98,7 @@ test "a follower is told when their street comes back on the board with a shutof
       _ = utility.published(tuesday_job("Leak", ["V3", "V4"], 8, 14))
     }) == []
 
-    lines = mail_after(
-      () => _ = utility.pam.send(Server.network.edit_place(church, Edit.of(junction, street)))
-    )
+    lines = mail_after(() => confirm_change(utility.pam, :edit_place(church, street)))
     expect account.signed_in("rita").send(Server.following.mine()) == [church]
     expect lines.has("Tue 2 Mar, 08:00 to 14:00")
   })

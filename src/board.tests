@@ -1,8 +1,9 @@
 import server/scenarios { anonymous, kill, start }
 import ../share/sast
+import ../share/supply { Pipe }
 import ./jobs
 import ./main { play }
-import ./network { Feed, remove_pipe_tagged }
+import ./network { Feed, confirm_change }
 import ./publishing { Utility, look }
 import ./village { add_street, church, daisy, dam, tuesday_job, wait_until_tuesday }
 
@@ -34,10 +35,10 @@ test "the board follows the network as it changes" {
   play(() => {
     utility = Utility()
     _ = utility.published(tuesday_job("Leak", ["V5"], 8, 14))
-    utility.pam.send(Server.network.add_pipe(dam, daisy, "V6"))
+    confirm_change(utility.pam, :add_pipe(dam, daisy, "V6"))
     expect listed() == []
     add_street(utility.pam, "Erica Way", Feed { from: daisy, valve: "V7" })
-    remove_pipe_tagged(utility.pam, "V6")
+    confirm_change(utility.pam, :remove_pipe(Pipe { valve: "V6", from: dam, to: daisy }))
     expect listed() == ["Daisy Close 08:00-14:00", "Erica Way 08:00-14:00"]
   })
 }

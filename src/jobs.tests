@@ -71,7 +71,7 @@ test "the list says that it's still checking a job, and checks again after a cha
     expect tab.texts(css("tbody td"))[4..6] == ["", "Checking…"]
     wait(1s)
     expect tab.texts(css("tbody td"))[4..6] == ["2", "Overlap with a published job"]
-    utility.pam.send(Server.network.add_pipe(village.dam, village.church, "V6"))
+    network.confirm_change(utility.pam, :add_pipe(village.dam, village.church, "V6"))
     wait(3s)
     expect tab.texts(css("tbody td"))[4..6] == ["0", ""]
   })

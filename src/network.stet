@@ -2,6 +2,7 @@
 import calls { Edit, Seen }
 import unicode
 import server/backend { Now, Tx, User }
+import ../share/alteration
 import ../share/alteration { Alteration }
 import ../share/mains { Mains, ValveTag }
 import ../share/place { PlaceDetails, PlaceName, Spot, full_name }
@@ -21,7 +22,8 @@ pub type Change =
   | add_pipe(from: Int, to: Int, valve: ValveTag)
   | remove_pipe(pipe: Pipe)
 
-// What a change would do to the board from the moment `at` onwards.
+// What a change would do to the board from the moment `at` onwards. A planner confirms the change
+// by sending this back with it.
 pub data Warning { change: Change, at: Moment, streets: List<Alteration> }
 
 export query warning(user: User, db: State, now: Now, change: Change) -> Warning {
@@ -30,6 +32,26 @@ export query warning(user: User, db: State, now: Now, change: Change) -> Warning
   // allow(lost-edit): The change is only being tried.
   apply(edit changed, user, now, change)
   Warning { change, at: now, streets: alterations.between(db, changed, now) }
+}
+
+// A mutation that fails saves nothing, so the change is made first, and then compared.
+fn save(edit db: State, user: User, now: Moment, change: Change, confirmed: Warning?) {
+  before = copy db
+  apply(edit db, user, now, change)
+
+  // This spares a rename the work of two forecasts.
+  if change is :edit_place(id, details) and before.places.get(id)?.details.kind == details.kind {
+    return
+  }
+
+  altered = alterations.between(before, db, now)
+  is_confirmed = confirmed is some(seen)
+    and seen.change == change
+    and seen.streets.filter_map(street => street.still_to_come(now)) == altered
+  if not altered.is_empty() and not is_confirmed {
+    fail calls.invalid("That would alter coming shutoffs in a way that you haven't confirmed.")
+      .with_code(alteration.unconfirmed)
+  }
 }
 
 fn apply(edit db: State, user: User, now: Moment, change: Change) {
@@ -68,8 +90,9 @@ export mutation add_place(
   edit tx: Tx,
   details: PlaceDetails,
   feed: Feed?,
+  confirmed: Warning? = none,
 ) -> Int {
-  apply(edit db, user, tx.now, :add_place(details, feed))
+  save(edit db, user, tx.now, :add_place(details, feed), confirmed)
   db.last_place_id
 }
 
@@ -92,9 +115,10 @@ export mutation edit_place(
   edit tx: Tx,
   id: Int,
   change: Edit<PlaceDetails>,
+  confirmed: Warning? = none,
 ) -> PlaceDetails {
   place = access.place_to_change(db, user, id)
-  apply(edit db, user, tx.now, :edit_place(id, change.over(place.details)))
+  save(edit db, user, tx.now, :edit_place(id, change.over(place.details)), confirmed)
   access.place_to_change(db, user, id).details
 }
 
@@ -110,11 +134,17 @@ export mutation move_place(user: User, edit db: State, id: Int, spot: Spot) {
 // A place, and the pipes that go when it does.
 pub data Removal { id: Int, details: PlaceDetails, pipes: List<Pipe> }
 
-export mutation remove_place(user: User, edit db: State, edit tx: Tx, seen: Seen<Removal>) {
+export mutation remove_place(
+  user: User,
+  edit db: State,
+  edit tx: Tx,
+  seen: Seen<Removal>,
+  confirmed: Warning? = none,
+) {
   place = access.place_to_change(db, user, seen.value.id)
   pipes = access.mains(db, user).pipes_at(place.id)
   seen.check_unchanged(Removal { id: place.id, details: place.details, pipes })
-  apply(edit db, user, tx.now, :remove_place(place.id))
+  save(edit db, user, tx.now, :remove_place(place.id), confirmed)
 }
 
 fn taken_spots(db: State) -> Set<Spot> { Set.of(db.places.all().values().map(place => place.spot)) }
@@ -154,16 +184,23 @@ export mutation add_pipe(
   from: Int,
   to: Int,
   valve: ValveTag,
+  confirmed: Warning? = none,
 ) {
-  apply(edit db, user, tx.now, :add_pipe(from, to, valve))
+  save(edit db, user, tx.now, :add_pipe(from, to, valve), confirmed)
 }
 
-export mutation remove_pipe(user: User, edit db: State, edit tx: Tx, seen: Seen<Pipe>) {
+export mutation remove_pipe(
+  user: User,
+  edit db: State,
+  edit tx: Tx,
+  seen: Seen<Pipe>,
+  confirmed: Warning? = none,
+) {
   access.permit(user, :plan)
   valve = seen.value.valve
   ends = db.pipes.get(valve) else fail calls.not_found("That pipe has already been removed.")
   seen.check_unchanged(Pipe { valve, from: ends.from, to: ends.to })
-  apply(edit db, user, tx.now, :remove_pipe(seen.value))
+  save(edit db, user, tx.now, :remove_pipe(seen.value), confirmed)
 }
 
 fn lay_pipe(edit db: State, from: Int, to: Int, typed: ValveTag) {

@@ -1,12 +1,13 @@
 import tasks
 import server/scenarios { TestClient, move_clock }
 import ../share/plan { PlanForm }
+import ../share/supply { Pipe }
 import ./account { joined }
 import ./drafting { plan_of, rewrite }
 import ./main { play }
-import ./network { remove_pipe_tagged }
+import ./network { confirm_change, remove_pipe_tagged }
 import ./people { invited }
-import ./village { planner_with_village, tuesday_job, wait_until_tuesday }
+import ./village { baobab, church, planner_with_village, tuesday_job, wait_until_tuesday }
 
 with scenarios
 
@@ -82,7 +83,7 @@ test "a preview is out of date once another job or a removed pipe changes what i
     if each(true, false) {
       _ = utility.published(tuesday_job("Hydrant", ["V4"], 10, 14))
     } else {
-      remove_pipe_tagged(utility.pam, "V4")
+      confirm_change(utility.pam, :remove_pipe(Pipe { valve: "V4", from: baobab, to: church }))
     }
 
     expect confirm(utility.sam, id, seen) fails e and e.message.contains("cuts off has changed")

@@ -1,15 +1,22 @@
-// What the server tells a planner before a change to the network alters the board.
-import server/scenarios { anonymous }
+// What the server tells a planner before a change to the network alters the board, and what it
+// takes as their confirmation.
+import calls { Seen }
+import tasks
+import server/scenarios { TestClient, anonymous, checkpoint, wait }
 import ../share/alteration { losses_first }
 import ../share/period { Period }
-import ../share/place { PlaceDetails }
+import ../share/place { PlaceDetails, Spot }
 import ../share/sast
-import ./account { joined }
+import ./account { joined, signed_in }
 import ./board
+import ./following
 import ./main { play }
-import ./network { Change, Feed, Warning }
-import ./publishing { Utility }
-import ./sample_town { aloe, biko, fynbos, hydrant, leak, publish, river, town_with, v17, v5 }
+import ./network { Change, Feed, Warning, confirm_change, send_change, warning_of }
+import ./publishing { Utility, look }
+import ./sample_town {
+  aloe, biko, fynbos, hydrant, job_id, leak, meul, plaatje, publish, river, town_with, v17, v5,
+}
+import ./village { tuesday_job, wait_until_tuesday }
 
 with scenarios
 
@@ -17,12 +24,8 @@ const add_x1 = Change.add_pipe(aloe, fynbos, "X1")
 const erica_way = PlaceDetails { name: "Erica Way", suburb: "Protea Heights" }
 const fynbos_close = PlaceDetails { name: "Fynbos Close", suburb: "Protea Heights" }
 
-fn warning_of(town: Utility, change: Change) -> Warning {
-  town.pam.send(Server.network.warning(change))
-}
-
 fn listed(town: Utility, change: Change) -> List<Text> {
-  losses_first(warning_of(town, change).streets).map(street => {
+  losses_first(warning_of(town.pam, change).streets).map(street => {
     after = if street.leaves_board { "off the board" } else { times(street.after) }
     "{street.name}, {street.suburb}: {times(street.before)} > {after}"
   })
@@ -93,6 +96,169 @@ test "a change that's refused gets no warning" {
   play(() => {
     town = town_with([hydrant])
     needed = "V5 is needed for the job “{hydrant}”."
-    expect warning_of(town, :remove_pipe(v5)) fails e and e.message == needed
+    expect warning_of(town.pam, :remove_pipe(v5)) fails e and e.message == needed
+    expect send_change(town.pam, :remove_pipe(v5), none) fails e and e.message == needed
+  })
+}
+
+// ## Confirming
+
+fn expect_held(planner: TestClient, change: Change, confirmed: Warning?) {
+  (mains, shown) = (planner.send(Server.network.mains()), anonymous().send(Server.board.streets()))
+  expect send_change(planner, change, confirmed) fails e and e.code == "unconfirmed"
+  expect planner.send(Server.network.mains()) == mains
+  expect anonymous().send(Server.board.streets()) == shown
+}
+
+pub fn has_valve(town: Utility, valve: Str) -> Bool {
+  town.pam.send(Server.network.mains()).network.pipes.any(pipe => pipe.valve == valve)
+}
+
+// Rita follows Fynbos Close.
+pub fn hydrant_with_follower() -> Utility {
+  town = town_with([hydrant])
+  joined("rita").send(Server.following.set(fynbos, true))
+  town
+}
+
+pub fn mails_after(action: fn()) -> Int {
+  since = checkpoint()
+  action()
+  wait(1m)
+  since.outgoing_calls("MAIL rita@example.com").size
+}
+
+test "a request without the true list saves nothing and mails nobody, even from an admin" {
+  play(() => {
+    town = hydrant_with_follower()
+    planner = if each(true, false) { signed_in("admin") } else { copy town.pam }
+    seen = warning_of(planner, add_x1)
+    expect mails_after(() => {
+      expect_held(planner, add_x1, none)
+      expect_held(planner, add_x1, Warning { ..seen, streets: [] })
+      expect_held(planner, add_x1, Warning { ..seen, at: seen.at + 100h, streets: [] })
+      expect_held(planner, add_x1, Warning { ..seen, streets: seen.streets + seen.streets })
+    }) == 0
+
+    expect mails_after(() => send_change(planner, add_x1, seen)) == 1
+    expect has_valve(town, "X1")
+    expect anonymous().send(Server.board.street(fynbos)).outages.is_empty()
+  })
+}
+
+test "a confirmation is no good for another change that has the same list" {
+  play(() => {
+    pam = town_with([hydrant]).pam
+    other = each(Change.add_pipe(aloe, fynbos, "X2"), Change.add_pipe(meul, fynbos, "X1"))
+    expect warning_of(pam, other).streets == warning_of(pam, add_x1).streets
+    expect_held(pam, other, warning_of(pam, add_x1))
+  })
+}
+
+test "a change that alters no coming dry period is saved at once" {
+  play(() => {
+    pam = town_with([hydrant]).pam
+    send_change(
+      pam,
+      :edit_place(fynbos, PlaceDetails { ..fynbos_close, name: "Fynbos Lane" }),
+      none,
+    )
+    pam.send(Server.network.move_place(fynbos, Spot { column: 4, row: -1 }))
+    send_change(pam, :add_pipe(meul, plaatje, "X1"), none)
+    send_change(pam, :add_place(erica_way, Feed { from: aloe, valve: "X2" }), none)
+    send_change(pam, :remove_place(meul), none)
+    expect pam.send(Server.network.mains()).name_of(fynbos) == "Fynbos Lane, Protea Heights"
+  })
+}
+
+test "a draft holds up no change" {
+  play(() => {
+    town = town_with([])
+    send_change(town.pam, add_x1, none)
+    expect has_valve(town, "X1")
+  })
+}
+
+test "a street with a shutoff to come only joins or leaves the board once that's confirmed" {
+  play(() => {
+    pam = hydrant_with_follower().pam
+
+    // The new street's id is the next after the sample's, so the try that was held used none up.
+    changes: List<Change> = [
+      :add_place(erica_way, Feed { from: fynbos, valve: "X1" }),
+      :remove_place(19),
+      :edit_place(fynbos, PlaceDetails { ..fynbos_close, kind: :junction }),
+    ]
+    for change in changes {
+      expect_held(pam, change, none)
+      expect mails_after(() => confirm_change(pam, change)) == 0
+    }
+
+    expect anonymous().send(Server.board.streets()).size == 13
+  })
+}
+
+test "a list that a job or another change has altered has to be confirmed afresh" {
+  play(() => {
+    town = town_with([river])
+    seen = warning_of(town.pam, :remove_pipe(v17))
+    if each(true, false) {
+      publish(town, leak)
+    } else {
+      send_change(town.pam, :add_place(erica_way, Feed { from: meul, valve: "X1" }), none)
+    }
+
+    expect_held(town.pam, :remove_pipe(v17), seen)
+    confirm_change(town.pam, :remove_pipe(v17))
+    expect not has_valve(town, "V17")
+  })
+}
+
+test "a change is saved if its list is now empty, or has outlasted other changes" {
+  play(() => {
+    town = town_with([hydrant])
+    seen = warning_of(town.pam, :add_place(erica_way, Feed { from: fynbos, valve: "X1" }))
+    if each(true, false) {
+      town.call_off(job_id(town, hydrant))
+    } else {
+      publish(town, leak)
+      village.add_street(town.pam, "Gazania Road", Feed { from: aloe, valve: "X2" })
+    }
+
+    send_change(town.pam, seen.change, seen)
+    expect has_valve(town, "X1")
+  })
+}
+
+test "the clock can move into a listed period, within it or past it without another look" {
+  play(() => {
+    town = town_with([hydrant])
+    _ = town.published(tuesday_job("Meter", ["V5"], 16, 18))
+    (warned, confirmed) = each((10, 10), (8, 10), (10, 14))
+    wait_until_tuesday(warned)
+    seen = warning_of(town.pam, add_x1)
+    wait(1h * (confirmed - warned) + 5m)
+    expect_held(town.pam, add_x1, none)
+    send_change(town.pam, add_x1, seen)
+    expect has_valve(town, "X1")
+  })
+}
+
+test "of a removal and a job that alter each other's lists at once, one needs another look" {
+  set_time_limit(2m)
+  play(() => {
+    simulate(only: [], () => {
+      town = town_with([river])
+      (id, seen) = (job_id(town, leak), warning_of(town.pam, :remove_pipe(v17)))
+      preview = look(town.sam, id)
+      replies = tasks.map_index(2, i => if i == 0 {
+        town.pam.post_call(Server.network.remove_pipe(Seen.of(v17), seen))
+      } else {
+        town.sam.post_call(Server.publishing.publish(id, Seen.of(preview)))
+      })
+
+      expect replies.count(reply => reply.status() == 200) == 1
+      expect has_valve(town, "V17") == (replies[1].status() == 200)
+    })
   })
 }

@@ -14,7 +14,7 @@ import ./account { joined }
 import ./board
 import ./following
 import ./main { play }
-import ./network { remove_pipe_tagged }
+import ./network { Change, remove_pipe_tagged, send_change, warning_of }
 import ./publishing { Utility, confirm, look }
 import ./village { aloe, church, daisy, tuesday_job, wait_until_tuesday }
 
@@ -92,13 +92,15 @@ fn Day.dry_hours(self, id: Int) -> List<Int> {
   )
 }
 
+fn Day.hours_in(self, periods: [Period]) -> List<Int> {
+  @hours_left().filter(hour => periods.any(it => it.start <= @half_past(hour) < it.end))
+}
+
 fn Day.check_board(self) {
   streets = anonymous().send(Server.board.streets())
   expect streets.map(it => it.id) == @town.places.map(it => it.id).filter(id => @is_street(id))
   for street in streets {
-    listed =
-      @hours_left().filter(hour => street.dry.any(it => it.start <= @half_past(hour) < it.end))
-    expect listed == @dry_hours(street.id)
+    expect @hours_in(street.dry) == @dry_hours(street.id)
     expect street.dry.all(period => period.end > Clock.now())
   }
 
@@ -182,8 +184,9 @@ fn Day.cancel(edit self) {
 
 fn Day.add_pipe(edit self, to: Int) {
   pipe = Pipe { valve: @town.unused_tag(), from: 1 + @rng.below(to - 1), to }
-  @utility.pam.send(Server.network.add_pipe(pipe.from, to, pipe.valve))
-  @town.network.pipes.push(pipe)
+  var changed = copy @town
+  changed.network.pipes.push(pipe)
+  @change_network(:add_pipe(pipe.from, to, pipe.valve), changed)
 }
 
 fn Day.remove_pipe(edit self) {
@@ -193,10 +196,10 @@ fn Day.remove_pipe(edit self) {
   is_needed =
     @jobs.any(job => not job.is_cancelled and not @is_over(job) and job.closure.valves.has(valve))
   if is_needed or strands_a_place(changed) {
-    expect remove_pipe_tagged(@utility.pam, valve) fails e and e.kind is :invalid
+    expect remove_pipe_tagged(@utility.pam, valve) fails e and e.kind is :invalid and e.code is none
   } else {
-    remove_pipe_tagged(@utility.pam, valve)
-    @town = changed
+    pipe = @town.network.pipes.first_where(it => it.valve == valve) else panic("it's in the town")
+    @change_network(:remove_pipe(pipe), changed)
   }
 }
 
@@ -213,15 +216,33 @@ fn Day.change_kind(edit self, id: Int) {
   changed.places[id - 1].details.kind = kind
   changed.network.reservoirs =
     changed.places.filter(it => it.details.kind is :reservoir).map(it => it.id)
-  change = Server.network.edit_place(
-    id,
-    Edit.of(@town.places[id - 1].details, changed.places[id - 1].details),
-  )
+  change = Change.edit_place(id, changed.places[id - 1].details)
   if strands_a_place(changed) {
-    expect @utility.pam.send(change) fails e and e.kind is :invalid
+    expect send_change(@utility.pam, change, none) fails e and e.kind is :invalid and e.code is none
   } else {
-    _ = @utility.pam.send(change)
-    @town = changed
+    @change_network(change, changed)
+  }
+}
+
+// The warning has to list just what the model says is altered, and only then is the change held.
+fn Day.change_network(edit self, change: Change, take changed: Mains) {
+  told = @town.places.map(place => @dry_hours(place.id))
+  @town = changed
+  altered = @town.places.filter(place => told[place.id - 1] != @dry_hours(place.id))
+
+  seen = warning_of(@utility.pam, change)
+  expect seen.streets.map(
+    it => (it.name, @hours_in(it.before), @hours_in(it.after), it.leaves_board)
+  )
+    == altered.map(
+      it => (Text(it.details.name), told[it.id - 1], @dry_hours(it.id), not @is_street(it.id))
+    )
+  if altered.is_empty() {
+    send_change(@utility.pam, change, none)
+  } else {
+    expect send_change(@utility.pam, change, none) fails e and e.code == "unconfirmed"
+    wait(5s)
+    send_change(@utility.pam, change, seen)
   }
 }
 

@@ -54,7 +54,7 @@ pub view NewPipeForm(mains: Mains, from: Place?, on.close) {
     id="network-form"
     class="card"
     on.submit={
-      await Server.network.add_pipe(form)
+      await Server.network.add_pipe(form, confirmed: none)
       on.close()
     }
   >
@@ -78,7 +78,7 @@ pub view PlaceEditor(place: Place, on.close) {
     edits={edit @draft}
     key={place.id}
     on.submit={
-      await Server.network.edit_place(place.id, form)
+      await Server.network.edit_place(place.id, form, confirmed: none)
       on.close()
     }
   >
