@@ -6,6 +6,7 @@ import ../share/period { Period }
 import ../share/place { GridLine, Kind, PlaceDetails, PlaceName, Spot, Suburb }
 import ../share/plan { Plan }
 import ../share/sast
+import ./alterations
 import ./job { Job, Stamp }
 import ./state { PipeEnds, SavedPlace, State }
 
@@ -14,7 +15,15 @@ export mutation load(_: Staff, edit db: State, edit tx: Tx) {
     fail calls.invalid("The sample town can only be loaded while the network is empty.")
   }
 
+  before = copy db
   add_network(edit db)
+
+  // A job that has lost its valves is current again if the clock is set back, and the sample may
+  // have the same tags.
+  if not alterations.between(before, db, tx.now).is_empty() {
+    fail calls.invalid("A published job would cut off streets in the sample town. Cancel it first.")
+  }
+
   plans = SampleJob.all.map(job => job.plan(tx.now))
   if plans.any(plan => db.missing_valve(plan) is not none) {
     panic("a sample job closes only the sample's valves")

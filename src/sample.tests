@@ -1,7 +1,10 @@
 import test_tabs { css }
-import server/scenarios { wait }
+import server/scenarios { move_clock, wait }
 import ./account { signed_in }
 import ./main { play }
+import ./network { send_change }
+import ./publishing { Utility }
+import ./village { daisy, dam, tuesday_job, wait_until_tuesday }
 
 test "an admin loads the sample town, but never over a network" with scenarios, test_tabs {
   play(() => {
@@ -15,6 +18,19 @@ test "an admin loads the sample town, but never over a network" with scenarios, 
     wait(1s)  // for the worker
     expect tab.texts(css("tbody td:nth-child(5)")) == ["1", "0", "1", "2"]
     expect admin.send(Server.sample.load()) fails e and e.message.contains("network is empty")
+  })
+}
+
+test "the sample town isn't loaded if an old job would cut its streets off" with scenarios {
+  play(() => {
+    (utility, admin) = (Utility(), signed_in("admin"))
+    id = utility.published(tuesday_job("Leak", ["V5"], 8, 12))
+    wait_until_tuesday(12)
+    for place in reverse dam..=daisy { send_change(utility.pam, :remove_place(place), none) }
+    move_clock(-2h)
+    expect admin.send(Server.sample.load()) fails e and e.message.contains("Cancel it first.")
+    utility.call_off(id)
+    admin.send(Server.sample.load())
   })
 }
 
