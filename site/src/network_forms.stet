@@ -1,12 +1,14 @@
 // The forms with which a planner enters the network. Only one is shown at a time, so they share an
 // id.
-import calls
+import calls { Edit }
 import editing { Draft }
+import form_state
 import widgets/combobox
 import ../../share/mains { Mains, ValveTag }
 import ../../share/place { Kind, Place, PlaceDetails }
 import ../../src/network { Feed }
 import ./layout { Field }
+import ./network_warning { save_or_warn }
 import ./search
 
 // `beside` is the place that's offered as the new one's feed. `on.add` is given the new one's id.
@@ -20,8 +22,13 @@ pub view NewPlaceForm(mains: Mains, beside: Place?, on.add: Int, on.close) {
       none
     }
 
-    added = await Server.network.add_place(details, feed)
-    await on.add(added)
+    var added: Int? = none
+    _ = await save_or_warn(
+      "Add {details.full_name()}?",
+      :add_place(details, feed),
+      confirmed => added = await Server.network.add_place(details, feed, confirmed),
+    )
+    if added is some(id) { await on.add(id) }
   }
 
   // allow(unchecked-edit): The suburb, the feed and the tag are only suggestions.
@@ -48,18 +55,20 @@ pub view NewPlaceForm(mains: Mains, beside: Place?, on.add: Int, on.close) {
   </form>
 }
 
-pub view NewPipeForm(mains: Mains, from: Place?, on.close) {
+pub view NewPipeForm(mains: Mains, start: Place?, on.close) {
+  fn add(from: Int, to: Int, valve: ValveTag) {
+    is_saved = await save_or_warn(
+      "Add {valve.trim().upper_ascii()} and its pipe?",
+      :add_pipe(from, to, valve),
+      confirmed => await Server.network.add_pipe(from, to, valve, confirmed),
+    )
+    if is_saved { on.close() }
+  }
+
   // allow(unchecked-edit): The first end and the tag are only suggestions.
-  <form
-    id="network-form"
-    class="card"
-    on.submit={
-      await Server.network.add_pipe(form, confirmed: none)
-      on.close()
-    }
-  >
+  <form id="network-form" class="card" on.submit={await add(form)}>
     <h2>"New pipe"</h2>
-    <PlacePicker label="From" name="from" mains={mains} initial={from}/>
+    <PlacePicker label="From" name="from" mains={mains} initial={start}/>
     <PlacePicker label="To" name="to" mains={mains} initial={none}/>
     <Field label="Valve tag" name="valve" value={mains.unused_tag()} required/>
     <footer>
@@ -72,15 +81,22 @@ pub view NewPipeForm(mains: Mains, from: Place?, on.close) {
 pub view PlaceEditor(place: Place, on.close) {
   var draft = Draft.of(place.details)
 
+  fn save(change: Edit<PlaceDetails>) {
+    (id, typed) = (place.id, form_state.typed(change))
+    is_saved = await save_or_warn(
+      "Make {place.details.full_name()} a {typed.kind.name}?",
+      :edit_place(id, typed),
+      confirmed => _ = await Server.network.edit_place(id, change, confirmed),
+    )
+    if is_saved { on.close() }
+  }
+
   <form
     id="network-form"
     class="card"
     edits={edit @draft}
     key={place.id}
-    on.submit={
-      await Server.network.edit_place(place.id, form, confirmed: none)
-      on.close()
-    }
+    on.submit={await save(form)}
   >
     <h2>"Edit place"</h2>
     <label>

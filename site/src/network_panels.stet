@@ -6,8 +6,9 @@ import ../../share/place { Place }
 import ../../share/supply { Pipe }
 import ../../src/network { Removal }
 import ./network_forms { PlaceEditor }
+import ./network_warning { save_or_warn }
 
-const board_warning = "The outage board is worked out again at once."
+const board_warning = "If that would alter a coming shutoff, you'll be warned first."
 
 pub view PlacePanel(mains: Mains, place: Place, may_plan: Bool) {
   live pipes = mains.pipes_at(place.id)
@@ -22,7 +23,12 @@ pub view PlacePanel(mains: Mains, place: Place, may_plan: Bool) {
       accept: "Remove",
       is_destructive: true,
     ) {
-      await Server.network.remove_place(@decision.seen)
+      seen = @decision.seen
+      _ = await save_or_warn(
+        question,
+        :remove_place(seen.value.id),
+        confirmed => await Server.network.remove_place(seen, confirmed),
+      )
     }
   }
 
@@ -62,7 +68,12 @@ pub view ValvePanel(mains: Mains, pipe: Pipe, dry: Set<Int>, may_plan: Bool) {
       accept: "Remove",
       is_destructive: true,
     ) {
-      await Server.network.remove_pipe(@decision.seen)
+      seen = @decision.seen
+      _ = await save_or_warn(
+        question,
+        :remove_pipe(seen.value),
+        confirmed => await Server.network.remove_pipe(seen, confirmed),
+      )
     }
   }
 

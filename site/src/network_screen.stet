@@ -12,6 +12,7 @@ import ./layout { Layout }
 import ./movable { Movable }
 import ./network_forms { NewPipeForm, NewPlaceForm }
 import ./network_panels { PlacePanel, ValvePanel }
+import ./network_warning { NetworkWarning }
 import ./pipe_table { PipeTable }
 
 type Picked = nothing | place(id: Int) | valve(tag: Text)
@@ -103,7 +104,7 @@ view NetworkScreen() at "/network" in Layout {
           on.close={@adding = :nothing}
         />
       } else if @adding is :pipe {
-        <NewPipeForm mains={@mains} from={@picked_place} on.close={@adding = :nothing}/>
+        <NewPipeForm mains={@mains} start={@picked_place} on.close={@adding = :nothing}/>
       } else if @picked_place is some(place) {
         <PlacePanel key={place.id} mains={@mains} place={place} may_plan={@may_plan}/>
       } else if @picked_pipe is some(pipe) {
@@ -123,6 +124,7 @@ view NetworkScreen() at "/network" in Layout {
       }
     />
   </section>
+  <NetworkWarning/>
 }
 
 fn may_close_form() -> Bool {
