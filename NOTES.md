@@ -54,7 +54,7 @@ There are none.
 - Adding or removing a pipe or a place, or changing a place's kind, brings a warning first if any street would gain or lose dry time from now on. A street has none while it's off the board, and drafts and cancelled jobs don't count. Any other change is saved with no warning, and one that's refused gets none either.
 - The warning counts those streets, and lists each with its coming dry periods as they are and as they would be. Those that lose any dry time come first, and then it's alphabetical. One that would leave the board is marked, and goes by the name that it has there.
 - Going back from a warning saves nothing, and keeps what was typed.
-- A confirmation is for one change and one list. If the list has been altered since, even in a street's name, nothing is saved and the planner is shown the new one. If that's empty, the change is saved. Time that has passed meanwhile is left out of the comparison, even a whole period.
+- A confirmation is for one change and one list. If the list has been altered since, even in a street's name, nothing is saved and the planner is shown the new one. If that's empty, the change is saved. The clock alone never forces another look, even if a listed period begins or ends meanwhile.
 - A resident follows up to 10 streets. They're emailed whenever the coming dry periods of one of those change, whether by a job or by a change to the network.
 - An alert that the mail relay doesn't take, for whatever reason, is tried again for three days.
 - Nobody is mailed when a street leaves the board, by being removed or made a junction or a reservoir. If it's made a street again, its followers still follow it, and are mailed if it has dry periods. It doesn't count towards their 10 meanwhile, so they may then have more.

@@ -1,5 +1,5 @@
 // What a change to the network would do to one street's coming dry periods.
-import ./period { Period, rest_of }
+import ./period { Period }
 import ./place { full_name }
 
 // The code with which the server refuses a change until the planner has confirmed what it alters.
@@ -12,12 +12,6 @@ pub data Alteration {
   before: List<Period>,
   after: List<Period>,
   leaves_board: Bool,
-}
-
-// This is none once the time that it alters has passed.
-pub fn Alteration.still_to_come(self, now: Moment) -> Alteration? {
-  rest = Alteration { ..self, before: rest_of(@before, now), after: rest_of(@after, now) }
-  if rest.before == rest.after { none } else { rest }
 }
 
 // Whether some moment that's listed as dry no longer would be. Periods that touch are always

@@ -1,5 +1,8 @@
 // How planners enter the places, and the pipes that join them.
 import calls { Edit, Seen }
+import codec
+import json { Json }
+import sha256
 import unicode
 import server/backend { Now, Tx, User }
 import ../share/alteration
@@ -22,20 +25,35 @@ pub type Change =
   | add_pipe(from: Int, to: Int, valve: ValveTag)
   | remove_pipe(pipe: Pipe)
 
-// What a change would do to the board from the moment `at` onwards. A planner confirms the change
-// by sending this back with it.
-pub data Warning { change: Change, at: Moment, streets: List<Alteration> }
+// What a change would do to the board. To go ahead, a planner sends `confirmation` with the change.
+pub data Warning { streets: List<Alteration>, confirmation: Confirmation }
+
+// This stands for one change, and its list from the moment `at` onwards. The list itself can be too
+// large to send back.
+pub data Confirmation { at: Moment, digest: Text }
+
+data Digested is Json { change: Change, streets: List<Alteration> }
+
+fn digest_of(change: Change, streets: [Alteration]) -> Text {
+  codec.hex(sha256.sha256(json.encode(Digested { change, streets })))
+}
+
+fn warning_from(before: State, after: State, at: Moment, change: Change) -> Warning {
+  streets = alterations.between(before, after, at)
+  digest = digest_of(change, streets)
+  Warning { streets, confirmation: Confirmation { at, digest } }
+}
 
 export query warning(user: User, db: State, now: Now, change: Change) -> Warning {
   var changed = copy db
 
   // allow(lost-edit): The change is only being tried.
   apply(edit changed, user, now, change)
-  Warning { change, at: now, streets: alterations.between(db, changed, now) }
+  warning_from(db, changed, now, change)
 }
 
 // A mutation that fails saves nothing, so the change is made first, and then compared.
-fn save(edit db: State, user: User, now: Moment, change: Change, confirmed: Warning?) {
+fn save(edit db: State, user: User, now: Moment, change: Change, confirmed: Confirmation?) {
   before = copy db
   apply(edit db, user, now, change)
 
@@ -44,11 +62,14 @@ fn save(edit db: State, user: User, now: Moment, change: Change, confirmed: Warn
     return
   }
 
-  altered = alterations.between(before, db, now)
-  is_confirmed = confirmed is some(seen)
-    and seen.change == change
-    and seen.streets.filter_map(street => street.still_to_come(now)) == altered
-  if not altered.is_empty() and not is_confirmed {
+  // The list is worked out again from when they looked, so the clock alone can't make it differ.
+  if confirmed is some(seen)
+      and seen.at <= now
+      and seen == warning_from(before, db, seen.at, change).confirmation {
+    return
+  }
+
+  if not alterations.between(before, db, now).is_empty() {
     fail calls.invalid("That would alter coming shutoffs in a way that you haven't confirmed.")
       .with_code(alteration.unconfirmed)
   }
@@ -90,7 +111,7 @@ export mutation add_place(
   edit tx: Tx,
   details: PlaceDetails,
   feed: Feed?,
-  confirmed: Warning? = none,
+  confirmed: Confirmation? = none,
 ) -> Int {
   save(edit db, user, tx.now, :add_place(details, feed), confirmed)
   db.last_place_id
@@ -115,7 +136,7 @@ export mutation edit_place(
   edit tx: Tx,
   id: Int,
   change: Edit<PlaceDetails>,
-  confirmed: Warning? = none,
+  confirmed: Confirmation? = none,
 ) -> PlaceDetails {
   place = access.place_to_change(db, user, id)
   save(edit db, user, tx.now, :edit_place(id, change.over(place.details)), confirmed)
@@ -139,7 +160,7 @@ export mutation remove_place(
   edit db: State,
   edit tx: Tx,
   seen: Seen<Removal>,
-  confirmed: Warning? = none,
+  confirmed: Confirmation? = none,
 ) {
   place = access.place_to_change(db, user, seen.value.id)
   pipes = access.mains(db, user).pipes_at(place.id)
@@ -184,7 +205,7 @@ export mutation add_pipe(
   from: Int,
   to: Int,
   valve: ValveTag,
-  confirmed: Warning? = none,
+  confirmed: Confirmation? = none,
 ) {
   save(edit db, user, tx.now, :add_pipe(from, to, valve), confirmed)
 }
@@ -194,7 +215,7 @@ export mutation remove_pipe(
   edit db: State,
   edit tx: Tx,
   seen: Seen<Pipe>,
-  confirmed: Warning? = none,
+  confirmed: Confirmation? = none,
 ) {
   access.permit(user, :plan)
   valve = seen.value.valve

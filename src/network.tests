@@ -16,8 +16,14 @@ pub fn confirm_change(planner: TestClient, change: Change) {
   send_change(planner, change, warning_of(planner, change))
 }
 
+// A warning that the server never gave, with a confirmation to match.
+pub fn made_up(change: Change, at: Moment, streets: List<Alteration>) -> Warning {
+  Warning { streets, confirmation: Confirmation { at, digest: digest_of(change, streets) } }
+}
+
 // Calls whichever mutation makes the change.
-pub fn send_change(planner: TestClient, change: Change, confirmed: Warning?) {
+pub fn send_change(planner: TestClient, change: Change, seen: Warning?) {
+  confirmed = seen?.confirmation
   match change {
     :add_place(details, feed) =>
       _ = planner.send(Server.network.add_place(details, feed, confirmed))

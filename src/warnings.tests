@@ -11,7 +11,7 @@ import ./account { joined, signed_in }
 import ./board
 import ./following
 import ./main { play }
-import ./network { Change, Feed, Warning, confirm_change, send_change, warning_of }
+import ./network { Change, Feed, Warning, confirm_change, made_up, send_change, warning_of }
 import ./publishing { Utility, look }
 import ./sample_town {
   aloe, biko, fynbos, hydrant, job_id, leak, meul, plaatje, publish, river, town_with, v17, v5,
@@ -133,11 +133,12 @@ test "a request without the true list saves nothing and mails nobody, even from 
     town = hydrant_with_follower()
     planner = if each(true, false) { signed_in("admin") } else { copy town.pam }
     seen = warning_of(planner, add_x1)
+    at = seen.confirmation.at
     expect mails_after(() => {
       expect_held(planner, add_x1, none)
-      expect_held(planner, add_x1, Warning { ..seen, streets: [] })
-      expect_held(planner, add_x1, Warning { ..seen, at: seen.at + 100h, streets: [] })
-      expect_held(planner, add_x1, Warning { ..seen, streets: seen.streets + seen.streets })
+      expect_held(planner, add_x1, made_up(add_x1, at, []))
+      expect_held(planner, add_x1, made_up(add_x1, at + 100h, []))
+      expect_held(planner, add_x1, made_up(add_x1, at, seen.streets + seen.streets))
     }) == 0
 
     expect mails_after(() => send_change(planner, add_x1, seen)) == 1
@@ -217,7 +218,8 @@ test "a list that a job or another change has altered has to be confirmed afresh
 test "a change is saved if its list is now empty, or has outlasted other changes" {
   play(() => {
     town = town_with([hydrant])
-    seen = warning_of(town.pam, :add_place(erica_way, Feed { from: fynbos, valve: "X1" }))
+    change = Change.add_place(erica_way, Feed { from: fynbos, valve: "X1" })
+    seen = warning_of(town.pam, change)
     if each(true, false) {
       town.call_off(job_id(town, hydrant))
     } else {
@@ -225,7 +227,7 @@ test "a change is saved if its list is now empty, or has outlasted other changes
       village.add_street(town.pam, "Gazania Road", Feed { from: aloe, valve: "X2" })
     }
 
-    send_change(town.pam, seen.change, seen)
+    send_change(town.pam, change, seen)
     expect has_valve(town, "X1")
   })
 }
@@ -252,7 +254,7 @@ test "of a removal and a job that alter each other's lists at once, one needs an
       (id, seen) = (job_id(town, leak), warning_of(town.pam, :remove_pipe(v17)))
       preview = look(town.sam, id)
       replies = tasks.map_index(2, i => if i == 0 {
-        town.pam.post_call(Server.network.remove_pipe(Seen.of(v17), seen))
+        town.pam.post_call(Server.network.remove_pipe(Seen.of(v17), seen.confirmation))
       } else {
         town.sam.post_call(Server.publishing.publish(id, Seen.of(preview)))
       })

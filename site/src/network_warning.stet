@@ -8,7 +8,7 @@ import ../../share/alteration { Alteration }
 import ../../share/period { Period }
 import ../../share/place { full_name }
 import ../../share/sast
-import ../../src/network { Change, Warning }
+import ../../src/network { Change, Confirmation, Warning }
 
 data Question { title: Text, warning: Warning, is_repeated: Bool, answer: Bool? = none }
 
@@ -17,8 +17,8 @@ var can_ask = false
 
 // `send` calls the mutation that makes the change. If the server holds that back, the planner is
 // asked, under this title. Returns false if they go back.
-pub fn save_or_warn(title: Str, change: Change, send: fn(Warning?) fails CallError) -> Bool {
-  var confirmed: Warning? = none
+pub fn save_or_warn(title: Str, change: Change, send: fn(Confirmation?) fails CallError) -> Bool {
+  var confirmed: Confirmation? = none
   loop {
     await send(confirmed) catch refusal {
       if refusal.code != alteration.unconfirmed { fail refusal }
@@ -30,7 +30,7 @@ pub fn save_or_warn(title: Str, change: Change, send: fn(Warning?) fails CallErr
           return false
         }
 
-        confirmed = warning
+        confirmed = warning.confirmation
       }
 
       continue
@@ -104,8 +104,8 @@ view StreetTable(warning: Warning) {
     view cell(row, field) {
       street = @streets.get(row.position) else return
       match field {
-        "before" => <Periods periods={street.before} now={warning.at}/>
-        "after" => <Periods periods={street.after} now={warning.at}/>
+        "before" => <Periods periods={street.before} now={warning.confirmation.at}/>
+        "after" => <Periods periods={street.after} now={warning.confirmation.at}/>
         else => {
           <div>
             <div>{row.street}</div>

@@ -64,12 +64,16 @@ def publish_job(admin, pipes):
     """Returns the job's valves, and the hours for which they're closed."""
     valves, start = random.sample(sorted(pipes), 4), random.randrange(HOURS - 24)
     hours = range(start, start + random.randint(1, 24))
+    publish_closure(admin, valves, hours)
+    return valves, hours
+
+
+def publish_closure(admin, valves, hours):
     typed = {"title": "Repair", "valves": valves}
     for name, moment in [("start", at_hour(hours.start)), ("end", at_hour(hours.stop))]:
         typed[f"{name}_date"], typed[f"{name}_time"] = f"{moment:%Y-%m-%d}", f"{moment:%H:%M}"
     job = admin.call("drafting/add", typed=typed)
     admin.call("publishing/publish", id=job, seen=admin.call("publishing/preview", id=job))
-    return valves, hours
 
 
 def supplied(reservoirs, pipes, closed):

@@ -1,4 +1,5 @@
 """Fails if a screen freezes the browser in a large, busy town."""
+import contextlib
 import signal
 import sys
 import time
@@ -16,8 +17,8 @@ def is_following_changes(message):
     return message.get("params", {}).get("request", {}).get("url", "").endswith("/_calls/live")
 
 
-def check_screen(admin, path, last_to_fill):
-    """Opens a screen, and waits until the element that `last_to_fill` selects has some text."""
+@contextlib.contextmanager
+def open_screen(admin, path):
     url = f"http://127.0.0.1:{admin.port}{path}"
     with open_tab() as tab:
         for cookie in admin.cookie.split("; "):
@@ -27,11 +28,27 @@ def check_screen(admin, path, last_to_fill):
         tab.call("Performance.enable", timeDomain="threadTicks")
         tab.call("Page.navigate", url=url)
         tab.wait_for(is_following_changes)  # The page's script has then taken over.
-        while not tab.evaluate(f"document.querySelector('{last_to_fill}')?.textContent"):
-            time.sleep(0.1)
-        metrics = tab.call("Performance.getMetrics")["metrics"]
+        yield tab
 
+
+def wait_for_text(tab, selector):
+    while not (text := tab.evaluate(f"document.querySelector('{selector}')?.textContent")):
+        time.sleep(0.1)
+    return text
+
+
+def busy_seconds(tab):
+    metrics = tab.call("Performance.getMetrics")["metrics"]
     [seconds] = [metric["value"] for metric in metrics if metric["name"] == "TaskDuration"]
+    return seconds
+
+
+def check_screen(admin, path, last_to_fill):
+    """Opens a screen, and waits until the element that `last_to_fill` selects has some text."""
+    with open_screen(admin, path) as tab:
+        wait_for_text(tab, last_to_fill)
+        seconds = busy_seconds(tab)
+
     print(f"{path} kept the page busy for {seconds:.2f} s.")
     assert seconds < MOST_SECONDS
 
@@ -53,6 +70,7 @@ def check_screens(port):
     check_screen(admin, "/jobs", "tbody td:nth-child(5)")
 
 
-signal.signal(signal.SIGALRM, lambda *_: sys.exit("A screen never finished."))
-signal.alarm(300)
-with_server(check_screens)
+if __name__ == "__main__":
+    signal.signal(signal.SIGALRM, lambda *_: sys.exit("A screen never finished."))
+    signal.alarm(300)
+    with_server(check_screens)
