@@ -126,10 +126,11 @@ fn is_news(
 // What the board says of a place from now on. That's nothing unless it's a street, however dry it
 // is.
 pub fn coming_periods(db: State, ahead: Forecast, now: Moment, id: Int) -> List<Period> {
-  claim if board.is_exact_from(ahead, db, now) {
-    every moment: Moment {
-      covers(result, moment) == (moment >= now and is_listed_as_dry(db, id, moment))
-    }
+  claim every moment: Moment {
+    covers(result, moment)
+      == (moment >= now
+        and db.places.row(id)?.details.kind == :street
+        and forecast.is_dry_in(ahead.phases, id, moment))
   }
 
   claim board.is_in_order(result)

@@ -11,7 +11,9 @@ import ../share/mains { Mains, ValveTag }
 import ../share/place { PlaceDetails, PlaceName, Spot, full_name }
 import ../share/supply { Pipe }
 import ./access
+import ./alerts
 import ./alterations
+import ./alterations { alters_nothing, are_exact }
 import ./state { PipeEnds, SavedPlace, State }
 
 export query mains(user: User, db: State) -> Mains { access.mains(db, user) }
@@ -38,7 +40,29 @@ fn digest_of(change: Change, streets: [Alteration]) -> Text {
   codec.hex(sha256.sha256(json.encode(Digested { change, streets })))
 }
 
+// It was made from this change, and from just what that alters.
+spec fn Confirmation.is_for(self, change: Change, before: State, after: State) -> Bool {
+  any streets: List<Alteration> {
+    are_exact(streets, before, after, @at) and @digest == digest_of(change, streets)
+  }
+}
+
+spec fn is_no_surprise(
+  before: State,
+  after: State,
+  now: Moment,
+  change: Change,
+  confirmed: Confirmation?,
+) -> Bool {
+  alerts.have_same_board_rows(before, after)
+    or alters_nothing(before, after, now)
+    or (confirmed is some(seen) and seen.at <= now and seen.is_for(change, before, after))
+}
+
 fn warning_from(before: State, after: State, at: Moment, change: Change) -> Warning {
+  claim are_exact(result.streets, before, after, at)
+  claim result.confirmation.at == at and result.confirmation.is_for(change, before, after)
+
   streets = alterations.between(before, after, at)
   digest = digest_of(change, streets)
   Warning { streets, confirmation: Confirmation { at, digest } }
@@ -54,28 +78,45 @@ export query warning(user: User, db: State, now: Now, change: Change) -> Warning
 
 // A mutation that fails saves nothing, so the change is made first, and then compared.
 fn save(edit db: State, user: User, now: Moment, change: Change, confirmed: Confirmation?) {
+  claim if succeeds { is_no_surprise(old db, db, now, change, confirmed) }
+
   before = copy db
   apply(edit db, user, now, change)
 
   // This spares a rename the work of two forecasts.
-  if change is :edit_place(id, details) and before.places.get(id)?.details.kind == details.kind {
-    return
-  }
+  if not is_rename(before, change) { check_confirmed(before, db, now, change, confirmed) }
+}
+
+fn is_rename(db: State, change: Change) -> Bool {
+  change is :edit_place(id, details) and db.places.get(id)?.details.kind == details.kind
+}
+
+fn check_confirmed(
+  before: State,
+  after: State,
+  now: Moment,
+  change: Change,
+  confirmed: Confirmation?,
+) {
+  claim if succeeds { is_no_surprise(before, after, now, change, confirmed) }
+  claim if fails { not alters_nothing(before, after, now) }
 
   // The list is worked out again from when they looked, so the clock alone can't make it differ.
   if confirmed is some(seen)
       and seen.at <= now
-      and seen == warning_from(before, db, seen.at, change).confirmation {
+      and seen == warning_from(before, after, seen.at, change).confirmation {
     return
   }
 
-  if not alterations.between(before, db, now).is_empty() {
+  if not alterations.between(before, after, now).is_empty() {
     fail calls.invalid("That would alter coming shutoffs in a way that you haven't confirmed.")
       .with_code(alteration.unconfirmed)
   }
 }
 
 fn apply(edit db: State, user: User, now: Moment, change: Change) {
+  claim if succeeds and is_rename(old db, change) { alerts.have_same_board_rows(old db, db) }
+
   access.permit(user, :plan)
   match change {
     :add_place(details, feed) => insert_place(edit db, user, details, feed)
@@ -113,6 +154,10 @@ export mutation add_place(
   feed: Feed?,
   confirmed: Confirmation? = none,
 ) -> Int {
+  claim if succeeds {
+    is_no_surprise(old db, db, tx.now, :add_place(details, feed), confirmed)
+  }
+
   save(edit db, user, tx.now, :add_place(details, feed), confirmed)
   db.last_place_id
 }
@@ -138,12 +183,20 @@ export mutation edit_place(
   change: Edit<PlaceDetails>,
   confirmed: Confirmation? = none,
 ) -> PlaceDetails {
+  claim if succeeds {
+    any typed: PlaceDetails {
+      is_no_surprise(old db, db, tx.now, :edit_place(id, typed), confirmed)
+    }
+  }
+
   place = access.place_to_change(db, user, id)
   save(edit db, user, tx.now, :edit_place(id, change.over(place.details)), confirmed)
   access.place_to_change(db, user, id).details
 }
 
 export mutation move_place(user: User, edit db: State, id: Int, spot: Spot) {
+  claim if succeeds { alerts.have_same_board_rows(old db, db) }
+
   place = access.place_to_change(db, user, id)
   if spot != place.spot and taken_spots(db).has(spot) {
     fail calls.invalid("There's another place at that spot.")
@@ -162,6 +215,10 @@ export mutation remove_place(
   seen: Seen<Removal>,
   confirmed: Confirmation? = none,
 ) {
+  claim if succeeds {
+    is_no_surprise(old db, db, tx.now, :remove_place(seen.value.id), confirmed)
+  }
+
   place = access.place_to_change(db, user, seen.value.id)
   pipes = access.mains(db, user).pipes_at(place.id)
   seen.check_unchanged(Removal { id: place.id, details: place.details, pipes })
@@ -172,6 +229,8 @@ fn taken_spots(db: State) -> Set<Spot> { Set.of(db.places.all().values().map(pla
 
 // Trims what was typed, and refuses a name that a resident couldn't tell from another place's.
 fn checked_details(db: State, id: Int, typed: PlaceDetails) -> PlaceDetails {
+  claim if succeeds { result.kind == typed.kind }
+
   name =
     PlaceName.of(unicode.trim(typed.name)) else fail calls.invalid("Enter a name.", field: "name")
   details = PlaceDetails { name, suburb: unicode.trim(typed.suburb), kind: typed.kind }
@@ -207,6 +266,10 @@ export mutation add_pipe(
   valve: ValveTag,
   confirmed: Confirmation? = none,
 ) {
+  claim if succeeds {
+    is_no_surprise(old db, db, tx.now, :add_pipe(from, to, valve), confirmed)
+  }
+
   save(edit db, user, tx.now, :add_pipe(from, to, valve), confirmed)
 }
 
@@ -217,6 +280,10 @@ export mutation remove_pipe(
   seen: Seen<Pipe>,
   confirmed: Confirmation? = none,
 ) {
+  claim if succeeds {
+    is_no_surprise(old db, db, tx.now, :remove_pipe(seen.value), confirmed)
+  }
+
   access.permit(user, :plan)
   valve = seen.value.valve
   ends = db.pipes.get(valve) else fail calls.not_found("That pipe has already been removed.")

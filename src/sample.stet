@@ -11,6 +11,8 @@ import ./job { Job, Stamp }
 import ./state { PipeEnds, SavedPlace, State }
 
 export mutation load(_: Staff, edit db: State, edit tx: Tx) {
+  claim if succeeds { alterations.alters_nothing(old db, db, old tx.now) }
+
   if db.places.size() > 0 {
     fail calls.invalid("The sample town can only be loaded while the network is empty.")
   }

@@ -6,7 +6,7 @@ import server/store
 import ../job { Job }
 
 // There's only one way to list some moments as periods that are in order and apart.
-proof fn periods_are_settled_by_their_moments(a: [Period], b: [Period]) {
+pub proof fn periods_are_settled_by_their_moments(a: [Period], b: [Period]) {
   require board.is_in_order(a) and board.is_in_order(b)
   claim (a == b) == every moment: Moment { covers(a, moment) == covers(b, moment) }
 
