@@ -58,4 +58,4 @@ There are none.
 - A resident follows up to 10 streets. They're emailed whenever the coming dry periods of one of those change, whether by a job or by a change to the network.
 - An alert that the mail relay doesn't take, for whatever reason, is tried again for three days.
 - Nobody is mailed when a street leaves the board, by being removed or made a junction or a reservoir. If it's made a street again, its followers still follow it, and are mailed if it has dry periods. It doesn't count towards their 10 meanwhile, so they may then have more.
-- An admin can load a sample town, with four drafts, while the network is empty.
+- An admin can load a sample town, with four drafts, while the network is empty. That's refused if a published job would cut any of its streets off, as an old one can once the clock is set back.
