@@ -11,7 +11,7 @@ import ./job { Job, Stamp }
 import ./state { PipeEnds, SavedPlace, State }
 
 export mutation load(_: Staff, edit db: State, edit tx: Tx) {
-  claim if succeeds { alterations.alters_nothing(old db, db, old tx.now) }
+  claim if succeeds { alterations.alters_nothing(old db, db, tx.now) }
 
   if db.places.size() > 0 {
     fail calls.invalid("The sample town can only be loaded while the network is empty.")
@@ -19,19 +19,24 @@ export mutation load(_: Staff, edit db: State, edit tx: Tx) {
 
   before = copy db
   add_network(edit db)
-
-  // A job that has lost its valves is current again if the clock is set back, and the sample may
-  // have the same tags.
-  if not alterations.between(before, db, tx.now).is_empty() {
-    fail calls.invalid("A published job would cut off streets in the sample town. Cancel it first.")
-  }
-
   plans = SampleJob.all.map(job => job.plan(tx.now))
   if plans.any(plan => db.missing_valve(plan) is not none) {
     panic("a sample job closes only the sample's valves")
   }
 
   add_drafts(edit db, edit tx, plans)
+  prove has_gained_sound_drafts(old db, db)
+  check_nothing_altered(before, db, tx.now)
+}
+
+// A job that has lost its valves is current again if the clock is set back, and the sample may have
+// the same tags.
+fn check_nothing_altered(before: State, after: State, now: Moment) {
+  claim succeeds == alterations.alters_nothing(before, after, now)
+
+  if not alterations.between(before, after, now).is_empty() {
+    fail calls.invalid("A published job would cut off streets in the sample town. Cancel it first.")
+  }
 }
 
 fn add_drafts(edit db: State, edit tx: Tx, plans: [Plan]) {
