@@ -1,4 +1,4 @@
-import calls { Edit }
+import calls { Edit, Seen }
 import server/access_test { Customer }
 import server/scenarios { TestClient, anonymous }
 import server/two_worlds
@@ -73,8 +73,10 @@ test "nobody else can tell which street a resident follows" with scenarios {
 // `two_worlds` can't make up these calls' arguments by itself.
 fn try_staff_calls(resident: TestClient, id: Str) {
   typed = tuesday_job("Guess", ["V5"], 8, 12)
+  pipe = Pipe { valve: "V3", from: village.aloe, to: village.church }
   for outsider in [copy resident, anonymous()] {
     _ = outsider.post_call(Server.drafting.add(typed))
+    _ = outsider.post_call(Server.network.remove_pipe(Seen.of(pipe)))
     _ = outsider.post_call(Server.network.warning(:remove_place(village.aloe)))
     _ = outsider.post_call(Server.drafting.change(id, Edit.of(typed, typed)))
   }
@@ -130,11 +132,15 @@ fn plan_some_work(admin: TestClient, name: Str) -> Int {
 
 fn try_each_change(admin: TestClient, dam: Int, street: Int) {
   admin.send(Server.network.add_pipe(dam, street, "W{dam}"))
+  tank = PlaceDetails { name: "Tank {dam}", kind: :reservoir }
+  confirmed = admin.send(Server.network.warning(:add_place(tank, none))).confirmation
+  tank_id = admin.send(Server.network.add_place(tank, none, confirmed))
+
   spring = PlaceDetails { name: "Spring", kind: :reservoir }
   changes: List<Change> = [
     :add_place(spring, none),
     :edit_place(street, spring),
-    :remove_place(street),
+    :remove_place(tank_id),
     :add_pipe(dam, street, "X1"),
     :remove_pipe(Pipe { valve: "W{dam}", from: dam, to: street }),
   ]
