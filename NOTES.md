@@ -1,34 +1,37 @@
 # Notes
 
 ## Open questions
-There are none.
+- Does an amendment whose own end has passed still wait, while its job goes on? For now it does: it can't be published, but it holds its valves and is among the drafts to review until it's given new dates or discarded.
 
 ## Rules that must always hold
 
 ### Who may see and do what
 - Anyone, signed in or not, can read the outage board and look up a street.
 - A resident can also follow streets. Nobody else can see or change which ones.
-- Only planners, supervisors and admins see pipes, valves and drafts.
+- Only planners, supervisors and admins see pipes, valves, drafts and amendments that are waiting.
 - Only a planner changes the network, or writes, edits or deletes a draft. They need no supervisor for that.
-- Only a supervisor previews, publishes or cancels a job.
+- Only a planner writes or edits an amendment. A planner or a supervisor can discard it.
+- Only a supervisor previews, publishes, finishes or cancels a job, or previews or publishes an amendment.
 - An admin can do all that planners and supervisors can. Only an admin sees the list of accounts, invites people and gives out roles.
 
 ### What residents are told
 - My street is listed as dry exactly when the published jobs, taken together, cut it off from every reservoir.
-- Nothing that I can see, and no mail that I get, depends on a draft.
+- Nothing that I can see, and no mail that I get, depends on a draft, or on an amendment that hasn't been published.
 - A job that has been cancelled no longer makes my street dry.
 - Nothing that I can see, and no mail that I get, depends on a change to the network that's still to be confirmed.
 
 ### Publishing
 - A supervisor can only publish a job that they've previewed themselves since it was last edited.
-- What's published is just what was previewed, and it's never edited or deleted afterwards.
-- A job whose end has passed can't be published.
-- A cancelled job stays cancelled.
+- What's published is just what was previewed, and it's never deleted.
+- A published plan only changes by an amendment or an early finish that the supervisor has previewed themselves, and that alters just the coming dry periods that they were shown.
+- No published version of a job is lost.
+- A job or an amendment whose end has passed can't be published, and nor can an amendment to a job that's over or cancelled.
+- A cancelled job stays cancelled, and one that was finished early stays finished.
 
 ### The network
 - Every pipe joins two different places that exist, and has a valve with a tag of its own.
 - With all valves open, every place has a route to a reservoir. So a street is only ever dry because of a job.
-- Every valve that a draft or a published job is still to close exists. So such a pipe can't be removed, and a job with a missing valve can't be saved, previewed or published.
+- Every valve that a draft or a published job is still to close exists, and so does every valve of an amendment that's waiting. So such a pipe can't be removed, and a job or an amendment with a missing valve can't be saved, previewed or published.
 - No change to the network alters a street's coming dry periods unless the planner or admin who makes it has confirmed just those alterations, however the request reaches the server.
 
 ## Other rules
@@ -36,7 +39,14 @@ There are none.
 - A period includes its start but not its end. A job that ends at noon doesn't overlap one that starts then.
 - Dry periods that touch are shown as one, and a period leaves the board when it ends.
 - A job closes at least one valve. When it's saved, its end is in the future, and its start is at most a week ago.
-- A published job can't be changed, for now. A supervisor cancels it, and a planner copies it to a new draft. For work that overruns, publish a second job that starts when the first ends.
+- A published job that's neither over nor cancelled can have one amendment waiting, with a reason of up to 200 characters. That has to change the title, advice, period or valves, and putting the valves in another order isn't a change. It's checked as a draft is, except that the published start may be kept at any age.
+- A second amendment is refused. A planner who was writing one is shown what the other has saved, and can then edit that.
+- A waiting amendment is marked in the list of jobs, and counts as a draft there and in other jobs' warnings of an overlap.
+- An amendment lapses when its job ends, is finished or is cancelled. It's then no longer shown, and holds no valves.
+- The preview of an amendment or an early finish lists streets as a warning about the network does. The supervisor has to look again if the amendment has been edited since, even in its reason, if the job has been amended, or if the list has been altered, even to nothing. The clock alone never forces another look.
+- Only a job that's under way can be finished early. Its period then ends at the start of that minute, or at that instant if it's the job's first minute. The history keeps the period that was planned.
+- Where a street's page names an amended job, it gives the latest reason, and the previous period if the latest amendment changed that.
+- Staff see each published version in a job's history, with its reason, and who drafted and published it, and when.
 - A preview leaves out a street that's dry anyway, unless the job would cut it off by itself.
 - A job can be published after it has begun, as for a burst main. It can't be cancelled once it's over.
 - A supervisor also has to look again if another job or a change to the network has altered what their preview showed.
@@ -56,6 +66,7 @@ There are none.
 - Going back from a warning saves nothing, and keeps what was typed.
 - A confirmation is for one change and one list. If the list has been altered since, even in a street's name, nothing is saved and the planner is shown the new one. If that's empty, the change is saved. The clock alone never forces another look, even if a listed period begins or ends meanwhile.
 - A resident follows up to 10 streets. They're emailed whenever the coming dry periods of one of those change, whether by a job or by a change to the network.
+- An alert's subject names the street and its suburb. If an amendment, a cancellation or an early finish caused it, the text names that job, by its title after the change, and gives the reason or says that it finished early.
 - An alert that the mail relay doesn't take, for whatever reason, is tried again for three days.
 - Nobody is mailed when a street leaves the board, by being removed or made a junction or a reservoir. If it's made a street again, its followers still follow it, and are mailed if it has dry periods. It doesn't count towards their 10 meanwhile, so they may then have more.
 - An admin can load a sample town, with four drafts, while the network is empty. That's refused if a published job would cut any of its streets off, as an old one can once the clock is set back.
