@@ -35,4 +35,9 @@ pub fn Plan.as_form(self) -> PlanForm {
   }
 }
 
+// The order of the valves makes no difference.
+pub fn Plan.has_same_valves(self, other: Plan) -> Bool {
+  Set.of(@closure.valves) == Set.of(other.closure.valves)
+}
+
 pub fn Plan.overlaps(self, other: Plan) -> Bool { @closure.period.overlaps(other.closure.period) }

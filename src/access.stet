@@ -5,13 +5,13 @@ import server/backend { User }
 import server/private_rows { Private }
 import ../share/mains { Mains }
 import ../share/place { Place }
-import ./job { Job }
+import ./job { Amendment, Job }
 import ./roles
 import ./roles { Role }
 import ./state { State }
 
 // To `see_works` is to see the pipes, the valves and the drafts. To `plan` is to change those, and
-// to `decide` is to preview, publish or cancel a job.
+// to `decide` is to preview, publish or cancel a job. An amendment counts as a draft.
 pub type Action = see_works | plan | decide | manage_people
 
 table role_may(role: Role, action: Action) -> Bool {
@@ -62,8 +62,8 @@ pub fn place_to_change(db: State, user: User, id: Int) -> Place {
 
 // ## Jobs
 
-// This is the only way for an export to look inside a draft, as main.stet claims.
-pub fn read_draft(user: User, stored: Private<Job>) -> Job? {
+// This is the only way for an export to look inside a draft or an amendment, as main.stet claims.
+pub fn read_draft<T: Copy>(user: User, stored: Private<T>) -> T? {
   claim if result is not none { user.role >= Role.planner.rank }
 
   if may(user, :see_works) { stored.read(private_rows.read_as(state.drafts_owner)) } else { none }
@@ -97,6 +97,28 @@ pub fn open_draft(db: State, user: User, id: Str, action: Action) -> Job {
   if found.cancelled is not none { fail calls.invalid("That job has already been cancelled.") }
   if db.notices.has(id) { fail calls.invalid("That job has already been published.") }
   found
+}
+
+// A published job that can still be changed.
+pub fn open_notice(db: State, user: User, id: Str, now: Moment, action: Action) -> Job {
+  found = job(db, user, id, action)
+  if found.cancelled is not none { fail calls.invalid("That job has already been cancelled.") }
+  if not db.notices.has(id) { fail calls.invalid("That job hasn't been published.") }
+  if not found.is_current(now) { fail calls.invalid("That job is already over.") }
+  found
+}
+
+// ## Amendments
+
+// This is none once the amendment has lapsed.
+pub fn waiting_amendment(db: State, user: User, id: Str, now: Moment) -> Amendment? {
+  if db.has_lapsed(id, now) { none } else { read_draft(user, try db.amendments.get(id)) }
+}
+
+// Anyone who can see an amendment may discard it.
+pub fn amendment_to_discard(db: State, user: User, id: Str, now: Moment) -> Amendment {
+  permit(user, :see_works)
+  waiting_amendment(db, user, id, now) else fail calls.invalid("That job has no amendment waiting.")
 }
 
 // ## Residents

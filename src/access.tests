@@ -2,9 +2,12 @@ import calls { Edit, Seen }
 import server/access_test { Customer }
 import server/scenarios { TestClient, anonymous }
 import server/two_worlds
+import ../share/forecast { shut }
 import ../share/place { PlaceDetails }
+import ../share/plan { Plan }
 import ../share/supply { Pipe }
 import ./account { joined, signed_in }
+import ./amending { AmendmentForm, Proposal, amend, throw_away }
 import ./drafting
 import ./following
 import ./main { play }
@@ -57,6 +60,25 @@ test "a resident can't tell that there's a draft, or that one was cancelled" wit
   })
 }
 
+test "a resident can't tell that there's an amendment, or that one was discarded" with scenarios {
+  set_time_limit(5m)
+  two_worlds.run(play, worlds => {
+    (utility, rita) = (Utility(), joined("rita"))
+    rita.send(Server.following.set(village.daisy, true))
+    id = utility.published(tuesday_job("Leak", ["V5"], 8, 12))
+    blank = utility.pam.send(Server.amending.to_edit(id))
+    secret = AmendmentForm { plan: tuesday_job("Secret", ["V3"], 9, 18), reason: "Secret" }
+    _ = worlds.secretly(owner: utility.pam, outsiders: [rita, anonymous()], () => {
+      amend(utility.pam, id, tuesday_job("Dropped", ["V5"], 14, 18))
+      throw_away(utility.sam, id)
+      utility.pam.post_call(Server.amending.save(id, Edit.of(blank, secret)))
+    })
+
+    _ = utility.published(tuesday_job("Hydrant", ["V2", "V4"], 10, 14))
+    try_staff_calls(rita, id)
+  })
+}
+
 test "nobody else can tell which street a resident follows" with scenarios {
   set_time_limit(5m)
   two_worlds.run(play, worlds => {
@@ -74,11 +96,15 @@ test "nobody else can tell which street a resident follows" with scenarios {
 fn try_staff_calls(resident: TestClient, id: Str) {
   typed = tuesday_job("Guess", ["V5"], 8, 12)
   pipe = Pipe { valve: "V3", from: village.aloe, to: village.church }
+  amendment = AmendmentForm { plan: typed, reason: "Guess" }
+  plan = Plan { title: "Guess", advice: "", closure: shut(["V5"], 8, 12) }
   for outsider in [copy resident, anonymous()] {
     _ = outsider.post_call(Server.drafting.add(typed))
     _ = outsider.post_call(Server.network.remove_pipe(Seen.of(pipe)))
     _ = outsider.post_call(Server.network.warning(:remove_place(village.aloe)))
     _ = outsider.post_call(Server.drafting.change(id, Edit.of(typed, typed)))
+    _ = outsider.post_call(Server.amending.save(id, Edit.of(amendment, amendment)))
+    _ = outsider.post_call(Server.amending.discard(id, Seen.of(Proposal { plan, reason: "Guess" })))
   }
 }
 
@@ -86,6 +112,7 @@ fn try_staff_calls(resident: TestClient, id: Str) {
 const not_for_supervisors = """
   /_calls/* except /_calls/account/* /_calls/reset/* /_calls/session /_calls/sign_out
   /_calls/board/* /_calls/following/* /_calls/network/mains /_calls/jobs/* /_calls/publishing/*
+  /_calls/amending/discard
   """
 
 // This is called for each of two users, on one server. If the test can't make an export work, it
@@ -102,7 +129,7 @@ fn set_up_users(name: Str) -> Customer {
     staff: [copy admin, copy planner, copy supervisor],  // They may see every user's data.
     staff_only: [
       "/_calls/people/*", "/_calls/network/*", "/_calls/sample/*", "/_calls/drafting/*",
-      "/_calls/jobs/*", "/_calls/publishing/*",
+      "/_calls/jobs/*", "/_calls/publishing/*", "/_calls/amending/*",
     ],
     refused: [
       (signed_out, "/_calls/account/my_name"),

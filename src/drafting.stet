@@ -58,7 +58,13 @@ export mutation delete(user: User, edit db: State, id: Text, seen: Seen<Plan>) {
   db.drafts.remove(id)
 }
 
-fn checked_plan(db: State, typed: PlanForm, now: Moment) -> Plan {
+// An amendment passes its job's `published_start`, which it may keep however long ago that was.
+pub fn checked_plan(
+  db: State,
+  typed: PlanForm,
+  now: Moment,
+  published_start: Moment? = none,
+) -> Plan {
   claim if succeeds {
     not result.closure.valves.is_empty()
       and every valve in result.closure.valves { db.pipes.row(valve) is not none }
@@ -75,7 +81,7 @@ fn checked_plan(db: State, typed: PlanForm, now: Moment) -> Plan {
   if end <= now { fail calls.invalid("That period has already passed.") }
 
   // Emergency work is entered after it has begun, but a start that's long past is a typing mistake.
-  if start < now - 168h {
+  if start < now - 168h and published_start != start {
     fail calls.invalid("A job can't start more than a week ago.")
   }
 

@@ -1,4 +1,4 @@
-// A job as it's saved.
+// A job and its amendments, as they're saved.
 import ../share/plan { Plan }
 
 pub type Reason = Text
@@ -21,4 +21,13 @@ pub data Job {
 // Whether its valves are still to be closed, or are closed now.
 pub fn Job.is_current(self, now: Moment) -> Bool {
   @cancelled is none and not @plan.closure.period.is_over(now)
+}
+
+// A new plan for a published job, which is a draft until a supervisor publishes it.
+pub data Amendment {
+  plan: Plan,
+  reason: Reason,
+  drafted: Stamp,
+  edited: Stamp? = none,
+  previewed_by: List<Text> = [],  // the supervisors who have seen it as it is now
 }

@@ -1,6 +1,6 @@
 // How a job may change. `State.rules` asks these about every row that a change touches. `before` is
 // none for a row that's being added, and `after` for one that's being removed.
-import ./job { Job }
+import ./job { Amendment, Job }
 import ./roles { Role }
 
 // Whoever is making the change. The roles are spelled out again here, and not taken from
@@ -34,4 +34,13 @@ pub fn is_as_previewed(actor: Actor, draft: Job?, notice: Job?) -> Bool {
 pub fn is_cancelled_fairly(actor: Actor, before: Job?, after: Job?) -> Bool {
   if before is some(earlier) and earlier.cancelled is not none { return after == before }
   actor.may_decide() or not (after is some(job) and job.cancelled is not none)
+}
+
+// A supervisor can discard an amendment, but can't change what it says.
+pub fn is_drafted_fairly(actor: Actor, before: Amendment?, after: Amendment?) -> Bool {
+  actor.may_plan() or (actor.may_decide() and (after is none or say_the_same(before, after)))
+}
+
+fn say_the_same(before: Amendment?, after: Amendment?) -> Bool {
+  before?.plan == after?.plan and before?.reason == after?.reason
 }

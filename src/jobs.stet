@@ -4,6 +4,7 @@ import ../share/plan { Plan }
 import ../share/status { Status }
 import ./access
 import ./account
+import ./amending { Proposal }
 import ./job { Job, Stamp }
 import ./state { State }
 
@@ -16,23 +17,26 @@ pub data ShownJob {
   status: Status,
   cancelled_because: Text?,
   history: List<Step>,
+  amendment: Proposal?,  // one that's waiting
 }
 
 export query list(user: User, db: State, now: Now) -> List<ShownJob> {
-  access.jobs(db, user).map(((id, job)) => shown(db, id, job, now))
+  access.jobs(db, user).map(((id, job)) => shown(db, user, id, job, now))
 }
 
 export query one(user: User, db: State, now: Now, id: Text) -> ShownJob {
-  shown(db, id, access.job(db, user, id, :see_works), now)
+  shown(db, user, id, access.job(db, user, id, :see_works), now)
 }
 
-fn shown(db: State, id: Str, job: Job, now: Moment) -> ShownJob {
+fn shown(db: State, user: User, id: Str, job: Job, now: Moment) -> ShownJob {
+  waiting = access.waiting_amendment(db, user, id, now)
   ShownJob {
     id,
     plan: job.plan,
     status: status_of(job, now),
     cancelled_because: job.cancelled?.reason,
     history: history_of(db, job),
+    amendment: waiting.map(it => Proposal { plan: it.plan, reason: it.reason }),
   }
 }
 

@@ -334,6 +334,13 @@ fn check_not_needed(db: State, user: User, now: Moment, valve: Str) {
       fail calls.invalid("{valve} is needed for the job “{job.plan.title}”.")
     }
   }
+
+  for id in db.amendments.all().keys() {
+    amendment = access.waiting_amendment(db, user, id, now) else continue
+    if amendment.plan.closure.valves.has(valve) {
+      fail calls.invalid("{valve} is needed for an amendment to the job “{amendment.plan.title}”.")
+    }
+  }
 }
 
 // A mutation that fails saves nothing, so this can be asked once the change has been made.

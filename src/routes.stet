@@ -4,6 +4,7 @@ import server/http
 import ./account
 import ./account_mail
 import ./alerts
+import ./amending
 import ./board
 import ./drafting
 import ./following
@@ -25,6 +26,7 @@ pub fn config() -> http.Config {
 // A file's add_routes serves its queries and mutations.
 pub fn add(edit router: backend.Router) {
   account.add_routes(edit router)
+  amending.add_routes(edit router)
   board.add_routes(edit router)
   drafting.add_routes(edit router)
   following.add_routes(edit router)

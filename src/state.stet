@@ -10,8 +10,10 @@ import ../share/place { PlaceDetails, Spot }
 import ../share/plan { Plan }
 import ../share/supply { Network, Pipe }
 import ./alerts
-import ./job { Job }
-import ./job_rules { Actor, has_true_previews, is_as_previewed, is_cancelled_fairly }
+import ./job { Amendment, Job }
+import ./job_rules {
+  Actor, has_true_previews, is_as_previewed, is_cancelled_fairly, is_drafted_fairly,
+}
 import ./roles { Role }
 
 // A form shows the message that follows each `where`.
@@ -50,6 +52,9 @@ pub type State {
   pub drafts: store.Table<Text, Private<Job>> = store.Table(),
   pub notices: store.Table<Text, Job> = store.Table(),
 
+  // By the job's id. These haven't been published, and may have lapsed.
+  pub amendments: store.Table<Text, Private<Amendment>> = store.Table(),
+
   // By user id. These are private, since they say where someone lives.
   pub following: store.Table<Text, Private<Following>, store.InMemory, FollowingIndexes> =
     store.Table(),
@@ -69,6 +74,15 @@ pub fn State.add_draft(edit self, id: Str, take job: Job) {
 
 pub fn State.put_draft(edit self, id: Str, take job: Job) {
   @drafts.put(id, Private(drafts_owner, job))
+}
+
+pub fn State.put_amendment(edit self, id: Str, take amendment: Amendment) {
+  @amendments.put(id, Private(drafts_owner, amendment))
+}
+
+// Whether it's too late for an amendment to the job that has this id.
+pub fn State.has_lapsed(self, id: Str, now: Moment) -> Bool {
+  @notices.get(id) is some(job) and not job.is_current(now)
 }
 
 pub spec fn State.follows(self, user_id: Str, street: Int) -> Bool {
@@ -153,7 +167,7 @@ pub State is saved_state.Stored {
   // nothing is saved.
   fn rules(before: State, after: State, edit tx: saved_state.Tx) {
     // A new table won't compile until it's listed here.
-    State { names, places, pipes, drafts, notices, following, last_place_id: _ } = after
+    State { names, places, pipes, drafts, notices, amendments, following, last_place_id: _ } = after
     actor = Actor { id: tx.user_id, rank: tx.role }
     reader = private_rows.read_as(drafts_owner)
 
@@ -185,6 +199,16 @@ pub State is saved_state.Stored {
     kept_previews =
       tx.keeps_rule("a preview is a supervisor's own, and an edit undoes it", previews)
     proved require kept_previews
+
+    amending = amendments.all_changes(before.amendments, (_, old_row, new_row) => {
+      is_drafted_fairly(actor, opened(old_row, reader), opened(new_row, reader))
+    })
+
+    kept_amending = tx.keeps_rule(
+      "only a planner writes or edits an amendment, and only staff discard it",
+      amending,
+    )
+    proved require kept_amending
 
     publishing = notices.all_changes(before.notices, (id, old_job, new_job) => {
       old_job is not none
@@ -231,6 +255,9 @@ pub State is saved_state.Stored {
         before.notices,
         (_, old_job, new_job) => gains_only_real_valves(after, tx.now, old_job, new_job),
       )
+      and amendments.all_changes(before.amendments, (_, old_row, new_row) => {
+        amends_with_real_valves(after, opened(old_row, reader), opened(new_row, reader))
+      })
 
     kept_real_valves =
       tx.keeps_rule("a job is only saved or published with valves that exist", real_valves)
@@ -269,4 +296,4 @@ pub State is saved_state.Stored {
   }
 }
 
-fn opened(row: Private<Job>?, reader: private_rows.Reader) -> Job? { (try row).read(reader) }
+fn opened<T: Copy>(row: Private<T>?, reader: private_rows.Reader) -> T? { (try row).read(reader) }

@@ -176,3 +176,45 @@ test "a valve isn't removed or retagged while a job is still to close it" {
     if is_retagged { db.pipes.put("V3", PipeEnds { from: 1, to: 2 }) }
   }) == (is_cancelled or end == 0)
 }
+
+// ## Amendments
+
+fn amendment_until(hour: Int) -> Amendment {
+  Amendment { plan: job_until(hour).plan, reason: "Rain", drafted: by_pam }
+}
+
+// The published job has this amendment waiting.
+fn state_with(amendment: Amendment) -> State {
+  var sample = sample_state()
+  sample.put_amendment("published", amendment)
+  sample
+}
+
+test "only a planner writes or edits an amendment, and only staff discard it" {
+  (role, waiting) = (each(Role.resident, Role.planner, Role.supervisor), amendment_until(18))
+  expect is_allowed("pam", role, db => db.put_amendment("published", waiting)) == (role is :planner)
+  edited = each(amendment_until(20), Amendment { ..waiting, reason: "Snow" })
+  expect is_allowed_from(
+    state_with(waiting),
+    "pam",
+    role,
+    db => db.put_amendment("published", edited),
+  ) == (role is :planner)
+  expect is_allowed_from(state_with(waiting), "pam", role, db => db.amendments.remove("published"))
+    == (role is not :resident)
+}
+
+test "an amendment's valves exist, and stay until it lapses" {
+  amendment = Amendment { ..amendment_until(18), plan: closing("V2", job_until(18)).plan }
+  expect not is_allowed("pam", :planner, db => db.put_amendment("published", amendment))
+
+  (end, is_cancelled) = (each(0, 1), each(false, true))
+  var before = state_with(amendment)
+  before.pipes.insert("V2", PipeEnds { from: 1, to: 2 })
+  before.notices.put(
+    "published",
+    if is_cancelled { cancelled(job_until(end)) } else { job_until(end) },
+  )
+  expect is_allowed_from(before, "pam", :planner, db => db.pipes.remove("V2"))
+    == (is_cancelled or end == 0)
+}
