@@ -1,4 +1,4 @@
-// What a change to the network would do to one street's coming dry periods.
+// What a change to the network or to a job would do to one street's coming dry periods.
 import ./forecast { covers }
 import ./period { Period }
 import ./place { full_name }

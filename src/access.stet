@@ -115,9 +115,8 @@ pub fn waiting_amendment(db: State, user: User, id: Str, now: Moment) -> Amendme
   if db.has_lapsed(id, now) { none } else { read_draft(user, try db.amendments.get(id)) }
 }
 
-// Anyone who can see an amendment may discard it.
-pub fn amendment_to_discard(db: State, user: User, id: Str, now: Moment) -> Amendment {
-  permit(user, :see_works)
+pub fn amendment(db: State, user: User, id: Str, now: Moment, action: Action) -> Amendment {
+  permit(user, action)
   waiting_amendment(db, user, id, now) else fail calls.invalid("That job has no amendment waiting.")
 }
 

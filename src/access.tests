@@ -13,7 +13,9 @@ import ./following
 import ./main { play }
 import ./network { Change, Feed }
 import ./people { invited }
-import ./publishing { Utility }
+import ./publishing { Standing, Utility }
+import ./revising
+import ./revising { Revision }
 import ./village { add_street, tuesday_job }
 
 // This fails if a resident can see or change what's another's, or use what's only for staff. It
@@ -103,6 +105,13 @@ fn try_staff_calls(resident: TestClient, id: Str) {
     _ = outsider.post_call(Server.network.remove_pipe(Seen.of(pipe)))
     _ = outsider.post_call(Server.network.warning(:remove_place(village.aloe)))
     _ = outsider.post_call(Server.drafting.change(id, Edit.of(typed, typed)))
+    _ = outsider.post_call(
+      Server.publishing.cancel(id, Seen.of(Standing { plan, is_published: true }), "Guess")
+    )
+    for revision in Revision.all {
+      _ = outsider.post_call(Server.revising.preview(id, revision))
+    }
+
     _ = outsider.post_call(Server.amending.save(id, Edit.of(amendment, amendment)))
     _ = outsider.post_call(Server.amending.discard(id, Seen.of(Proposal { plan, reason: "Guess" })))
   }
@@ -112,7 +121,7 @@ fn try_staff_calls(resident: TestClient, id: Str) {
 const not_for_supervisors = """
   /_calls/* except /_calls/account/* /_calls/reset/* /_calls/session /_calls/sign_out
   /_calls/board/* /_calls/following/* /_calls/network/mains /_calls/jobs/* /_calls/publishing/*
-  /_calls/amending/discard
+  /_calls/amending/discard /_calls/revising/*
   """
 
 // This is called for each of two users, on one server. If the test can't make an export work, it
@@ -129,11 +138,11 @@ fn set_up_users(name: Str) -> Customer {
     staff: [copy admin, copy planner, copy supervisor],  // They may see every user's data.
     staff_only: [
       "/_calls/people/*", "/_calls/network/*", "/_calls/sample/*", "/_calls/drafting/*",
-      "/_calls/jobs/*", "/_calls/publishing/*", "/_calls/amending/*",
+      "/_calls/jobs/*", "/_calls/publishing/*", "/_calls/amending/*", "/_calls/revising/*",
     ],
     refused: [
       (signed_out, "/_calls/account/my_name"),
-      (planner, "/_calls/people/* /_calls/sample/* /_calls/publishing/*"),
+      (planner, "/_calls/people/* /_calls/sample/* /_calls/publishing/* /_calls/revising/*"),
       (supervisor, not_for_supervisors),
     ],
     leavers: [(leaver, admin.new_call(Server.people.set_disabled(leaver_id, true)))],
@@ -154,7 +163,16 @@ fn plan_some_work(admin: TestClient, name: Str) -> Int {
   try_each_change(admin, dam, street)
   id = admin.send(Server.drafting.add(tuesday_job("{name} leak", ["V{dam}"], 8, 12)))
   drafting.rewrite(admin, id, tuesday_job("{name} leak", ["V{dam}"], 8, 14))
+  decide_on_jobs(admin, "V{dam}")
   street
+}
+
+fn decide_on_jobs(admin: TestClient, valve: Text) {
+  utility = Utility { pam: admin, sam: admin }
+  utility.call_off(utility.published(tuesday_job("Flush", [valve], 8, 12)))
+  id = utility.published(tuesday_job("Meter", [valve], 8, 12))
+  amend(admin, id, tuesday_job("Meter", [valve], 8, 14))
+  revising.revise(admin, id, :amend)
 }
 
 fn try_each_change(admin: TestClient, dam: Int, street: Int) {

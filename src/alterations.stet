@@ -1,4 +1,4 @@
-// Finds the streets whose coming dry periods a change to the network alters.
+// Finds the streets whose coming dry periods a change to the network or to a job alters.
 import ../share/alteration { Alteration }
 import ../share/forecast { Forecast, covers }
 import ../share/period { Period }

@@ -69,8 +69,9 @@ fn differ(one: Plan, other: Plan) -> Bool {
 // What an amendment says.
 pub data Proposal { plan: Plan, reason: Text }
 
+// Anyone who can see an amendment may discard it.
 export mutation discard(user: User, edit db: State, edit tx: Tx, id: Text, seen: Seen<Proposal>) {
-  waiting = access.amendment_to_discard(db, user, id, tx.now)
+  waiting = access.amendment(db, user, id, tx.now, :see_works)
   seen.check_unchanged(Proposal { plan: waiting.plan, reason: waiting.reason })
   db.amendments.remove(id)
 }

@@ -44,9 +44,10 @@ export mutation change(
   if plan != draft.plan {
     // Nobody has previewed the new plan, so `previewed_by` starts again from empty.
     db.put_draft(id, Job {
+      ..draft,
       plan,
-      drafted: draft.drafted,
       edited: Stamp { by: tx.user_id, at: tx.now },
+      previewed_by: [],
     })
   }
 

@@ -9,6 +9,15 @@ pub data Stamp { by: Text, at: Moment }
 
 pub data Cancellation { stamp: Stamp, reason: Reason }
 
+// An amendment that was published, and the plan whose place it took.
+pub data Amended {
+  replaced: Plan,
+  reason: Reason,
+  drafted: Stamp,
+  edited: Stamp?,
+  published: Stamp,
+}
+
 pub data Job {
   plan: Plan,
   drafted: Stamp,
@@ -16,12 +25,16 @@ pub data Job {
   previewed_by: List<Text> = [],  // the supervisors who have seen the plan as it is now
   published: Stamp? = none,
   cancelled: Cancellation? = none,
+  amended: List<Amended> = [],  // oldest first
 }
 
 // Whether its valves are still to be closed, or are closed now.
 pub fn Job.is_current(self, now: Moment) -> Bool {
   @cancelled is none and not @plan.closure.period.is_over(now)
 }
+
+// Each plan that a published job has had, oldest first.
+pub fn Job.versions(self) -> List<Plan> { @amended.map(it => it.replaced) + [@plan] }
 
 // A new plan for a published job, which is a draft until a supervisor publishes it.
 pub data Amendment {
@@ -30,4 +43,10 @@ pub data Amendment {
   drafted: Stamp,
   edited: Stamp? = none,
   previewed_by: List<Text> = [],  // the supervisors who have seen it as it is now
+}
+
+pub fn Job.amended_by(self, amendment: Amendment, published: Stamp) -> Job {
+  Amendment { plan, reason, drafted, edited, .. } = amendment
+  record = Amended { replaced: @plan, reason, drafted, edited, published }
+  Job { ..self, plan, amended: @amended + [record] }
 }

@@ -44,3 +44,42 @@ pub fn is_drafted_fairly(actor: Actor, before: Amendment?, after: Amendment?) ->
 fn say_the_same(before: Amendment?, after: Amendment?) -> Bool {
   before?.plan == after?.plan and before?.reason == after?.reason
 }
+
+// As for a draft, but an edit of the reason undoes a preview too.
+pub fn has_true_amendment_previews(actor: Actor, before: Amendment?, after: Amendment?) -> Bool {
+  amendment = after else return true
+  earlier = before else return amendment.previewed_by.is_empty()
+  if not say_the_same(before, after) { return amendment.previewed_by.is_empty() }
+  amendment.previewed_by.all(
+    id => earlier.previewed_by.has(id) or (id == actor.id and actor.may_decide())
+  )
+}
+
+// The job hadn't ended, and now has the plan and the reason that this supervisor has previewed.
+pub fn is_amended_as_previewed(
+  actor: Actor,
+  now: Moment,
+  waiting: Amendment?,
+  before: Job,
+  after: Job,
+) -> Bool {
+  actor.may_decide()
+    and before.is_current(now)
+    and waiting is some(previewed)
+    and previewed.previewed_by.has(actor.id)
+    and after.plan == previewed.plan
+    and after.amended.size == before.amended.size + 1
+    and after.amended.last()?.reason == previewed.reason
+}
+
+// Every version that was published is still there, with its reason and its stamps.
+pub fn keeps_history(before: Job, after: Job) -> Bool {
+  (before.drafted, before.edited, before.published)
+      == (after.drafted, after.edited, after.published)
+    and begins_with(after.amended, before.amended)
+    and begins_with(after.versions(), before.versions())
+}
+
+fn begins_with<T: Equal>(all: [T], first: [T]) -> Bool {
+  first.size <= all.size and all[..first.size] == first
+}

@@ -13,6 +13,7 @@ import ./network
 import ./people
 import ./publishing
 import ./reset
+import ./revising
 import ./sample
 import ./state { database }
 
@@ -35,6 +36,7 @@ pub fn add(edit router: backend.Router) {
   people.add_routes(edit router)
   publishing.add_routes(edit router)
   reset.add_routes(edit router)
+  revising.add_routes(edit router)
   sample.add_routes(edit router)
   backend.add_sign_out(edit router, database)
   router.background(() => account_mail.send_codes(database))

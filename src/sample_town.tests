@@ -11,6 +11,7 @@ pub const fynbos = 8
 pub const meul = 12
 pub const hospital = 13
 pub const biko = 14
+pub const sisulu = 16
 pub const plaatje = 17
 
 pub const v5 = Pipe { valve: "V5", from: aloe, to: fynbos }

@@ -11,6 +11,7 @@ import ../share/plan { Plan }
 import ../share/supply { Network, Pipe }
 import ./alerts
 import ./job { Amendment, Job }
+import ./job_rules
 import ./job_rules {
   Actor, has_true_previews, is_as_previewed, is_cancelled_fairly, is_drafted_fairly,
 }
@@ -195,6 +196,13 @@ pub State is saved_state.Stored {
     previews = drafts.all_changes(before.drafts, (_, old_row, new_row) => {
       has_true_previews(actor, opened(old_row, reader), opened(new_row, reader))
     })
+      and amendments.all_changes(before.amendments, (_, old_row, new_row) => {
+        job_rules.has_true_amendment_previews(
+          actor,
+          opened(old_row, reader),
+          opened(new_row, reader),
+        )
+      })
 
     kept_previews =
       tx.keeps_rule("a preview is a supervisor's own, and an edit undoes it", previews)
@@ -227,12 +235,26 @@ pub State is saved_state.Stored {
     kept_in_time = tx.keeps_rule("a job whose end has passed isn't published", in_time)
     proved require kept_in_time
 
-    fixed = notices.all_changes(
-      before.notices,
-      (_, old_job, new_job) => old_job is none or new_job?.plan == old_job?.plan,
-    )
-    kept_fixed = tx.keeps_rule("a published job is never edited or deleted", fixed)
-    proved require kept_fixed
+    revising = notices.all_changes(before.notices, (id, old_job, new_job) => {
+      was = old_job else return true
+      job = new_job else return false
+      waiting = opened(before.amendments.get(id), reader)
+      (job.plan == was.plan and job.amended == was.amended)
+        or (job_rules.is_amended_as_previewed(actor, tx.now, waiting, was, job)
+          and not amendments.has(id))
+    })
+
+    kept_revising =
+      tx.keeps_rule("a published job only changes as its supervisor previewed", revising)
+    proved require kept_revising
+
+    history = notices.all_changes(before.notices, (_, old_job, new_job) => {
+      was = old_job else return true
+      new_job is some(job) and job_rules.keeps_history(was, job)
+    })
+
+    kept_history = tx.keeps_rule("no published version is lost", history)
+    proved require kept_history
 
     cancelling = notices.all_changes(
       before.notices,

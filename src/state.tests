@@ -129,7 +129,7 @@ test "a supervisor publishes just what they previewed, unless it's over or cance
   expect not is_allowed("sam", :supervisor, db => db.notices.put(id, job_until(12)))
 }
 
-test "a published job is never edited or deleted" {
+test "a published job is never just edited, or deleted" {
   expect not is_allowed("ann", :admin, db => db.notices.put("published", job_until(18)))
   expect not is_allowed("ann", :admin, db => db.notices.remove("published"))
 }
@@ -217,4 +217,70 @@ test "an amendment's valves exist, and stay until it lapses" {
   )
   expect is_allowed_from(before, "pam", :planner, db => db.pipes.remove("V2"))
     == (is_cancelled or end == 0)
+}
+
+fn seen_by_sam(amendment: Amendment) -> Amendment {
+  Amendment { ..amendment, previewed_by: ["sam"] }
+}
+
+test "a preview of an amendment is a supervisor's own, and any edit undoes it" {
+  (waiting, seen) = (amendment_until(18), seen_by_sam(amendment_until(18)))
+  (user_id, role) = (each("sam", "sue"), each(Role.planner, Role.supervisor))
+  expect is_allowed_from(
+    state_with(waiting),
+    user_id,
+    role,
+    db => db.put_amendment("published", seen),
+  ) == (user_id == "sam" and role is :supervisor)
+  expect not is_allowed("sam", :admin, db => db.put_amendment("published", seen))
+  edited = each(seen_by_sam(amendment_until(20)), Amendment { ..seen, reason: "Snow" })
+  expect not is_allowed_from(
+    state_with(seen),
+    "sam",
+    :admin,
+    db => db.put_amendment("published", edited),
+  )
+}
+
+// Whether Sam may turn the published job into `job`, while this amendment is waiting.
+fn may_amend(role: Role, published: Job, waiting: Amendment, job: Job) -> Bool {
+  var before = state_with(waiting)
+  before.notices.put("published", published)
+  is_allowed_from(before, "sam", role, db => {
+    db.amendments.remove("published")
+    db.notices.put("published", job)
+  })
+}
+
+test "a published job only takes an amendment that its supervisor previewed, in time" {
+  (published, seen) = (job_until(12), seen_by_sam(amendment_until(18)))
+  job = published.amended_by(seen, by_pam)
+  expect may_amend(:supervisor, published, seen, job)
+  expect not may_amend(:planner, published, seen, job)
+  other = each(amendment_until(18), seen_by_sam(amendment_until(20)), Amendment {
+    ..seen,
+    reason: "Snow",
+  })
+
+  expect not may_amend(:supervisor, published, other, job)
+
+  closed = each(job_until(0), cancelled(published))
+  expect not may_amend(:supervisor, closed, seen, closed.amended_by(seen, by_pam))
+  past = seen_by_sam(amendment_until(0))
+  expect not may_amend(:supervisor, published, past, published.amended_by(past, by_pam))
+}
+
+test "no published version is lost" {
+  (published, seen) =
+    (job_until(10).amended_by(amendment_until(12), by_pam), seen_by_sam(amendment_until(18)))
+  var job = published.amended_by(seen, by_pam)
+  expect may_amend(:supervisor, published, seen, job)
+  match each(0..4) {
+    0 => job.amended[0].replaced = seen.plan
+    1 => job.amended[1].replaced = seen.plan
+    2 => job.amended[0].reason = "Snow"
+    else => job.drafted.by = "sam"
+  }
+
+  expect not may_amend(:supervisor, published, seen, job)
 }

@@ -31,7 +31,7 @@ fn listed(town: Utility, change: Change) -> List<Text> {
   })
 }
 
-fn times(periods: [Period]) -> Text {
+pub fn times(periods: [Period]) -> Text {
   if periods.is_empty() { return "none" }
   periods.map(it => "{sast.clock_text(it.start)}-{sast.clock_text(it.end)}").join(" ")
 }

@@ -1,0 +1,280 @@
+import calls { Edit }
+import tasks
+import time { Date }
+import server/scenarios { TestClient, anonymous, move_clock, wait }
+import ../share/alteration { losses_first }
+import ../share/plan { PlanForm, Title }
+import ../share/sast
+import ../share/supply { Pipe }
+import ./account { joined, signed_in }
+import ./amending { AmendmentForm, amend, throw_away, waiting_for }
+import ./board
+import ./drafting { plan_of }
+import ./jobs
+import ./main { play }
+import ./network { confirm_change, remove_pipe_tagged }
+import ./people { invited }
+import ./publishing { Utility }
+import ./sample_town { aloe, fynbos, hydrant, job_id, leak, publish, river, sisulu, town_with }
+import ./village { tuesday_job, wait_until_tuesday }
+import ./warnings { times }
+
+with scenarios
+
+pub fn look_at(client: TestClient, id: Str, revision: Revision) -> Preview {
+  client.send(Server.revising.begin_preview(id, revision))
+  client.send(Server.revising.preview(id, revision))
+}
+
+pub fn go_ahead(client: TestClient, id: Str, seen: Preview) {
+  client.send(Server.revising.confirm(id, :amend, seen.confirmation))
+}
+
+pub fn revise(client: TestClient, id: Str, revision: Revision) {
+  go_ahead(client, id, look_at(client, id, revision))
+}
+
+pub fn wednesday_job(title: Title, valves: List<Text>, start: Int, end: Int) -> PlanForm {
+  wednesday = Date { year: 2027, month: 3, day: 3 }
+  PlanForm { ..tuesday_job(title, valves, start, end), start_date: wednesday, end_date: wednesday }
+}
+
+fn listed(seen: Preview) -> List<Text> {
+  losses_first(seen.shown.streets).map(it => "{it.name}: {times(it.before)} > {times(it.after)}")
+}
+
+fn the_six(change: Str) -> List<Text> {
+  [
+    "Biko Street", "Hospital Road", "Makeba Crescent", "Meul Street", "Plaatje Road",
+    "Tambo Avenue",
+  ].map(name => "{name}: {change}")
+}
+
+fn dry_times(street: Int) -> Text {
+  times(anonymous().send(Server.board.street(street)).street.dry)
+}
+
+const not_previewed = "You haven't previewed this since it was last edited. Take another look."
+const list_changed = "What this would alter has changed since you previewed it. Take another look."
+
+test "a job that's postponed stays the same job, and isn't called off" {
+  play(() => {
+    town = town_with([hydrant])
+    (id, typed) = (job_id(town, hydrant), wednesday_job(hydrant, ["V5"], 9, 13))
+    amend(town.pam, id, typed)
+    seen = look_at(town.sam, id, :amend)
+    [street] = seen.shown.streets else panic("one street should be listed")
+    expect street.name == "Fynbos Close"
+    expect (street.before + street.after).map(it => sast.period_text(it, Clock.now()))
+      == ["Tue 2 Mar, 09:00 to 13:00", "Wed 3 Mar, 09:00 to 13:00"]
+    expect anonymous().send(Server.board.street(fynbos)).street.dry == street.before
+
+    go_ahead(town.sam, id, seen)
+    expect anonymous().send(Server.board.street(fynbos)).street.dry == street.after
+    expect plan_of(town.sam, id).as_form() == typed and town.sam.send(Server.jobs.list()).size == 4
+    expect anonymous().send(Server.board.called_off()).is_empty()
+    expect go_ahead(town.sam, id, seen) fails e
+      and e.message == "That job has no amendment waiting."
+  })
+}
+
+test "the new plan counts in place of the old, together with the other published jobs" {
+  play(() => {
+    town = town_with([river, leak])
+    id = job_id(town, river)
+    amend(town.pam, id, wednesday_job(river, ["V12"], 6, 12))
+    expect listed(look_at(town.sam, id, :amend)) == the_six("12:00-16:00 > none")
+    revise(signed_in("admin"), id, :amend)
+    expect dry_times(sisulu) == "12:00-18:00"
+  })
+}
+
+test "another job, or an edit of the reason, needs another look from the same supervisor" {
+  play(() => {
+    (town, (sue, _)) = (town_with([river]), invited("sue", :supervisor))
+    (id, typed) = (job_id(town, river), wednesday_job(river, ["V12"], 8, 20))
+    amend(town.pam, id, typed)
+    first = look_at(town.sam, id, :amend)
+    expect listed(first) == [] and listed(look_at(sue, id, :amend)) == []
+    publish(town, leak)
+    expect go_ahead(town.sam, id, first) fails e and e.message == list_changed
+
+    second = look_at(town.sam, id, :amend)
+    expect listed(second) == the_six("12:00-16:00 > 12:00-18:00")
+    expect go_ahead(sue, id, second) fails e and e.message == list_changed
+    amend(town.pam, id, typed, reason: "The river is high")
+    expect go_ahead(town.sam, id, second) fails e and e.message == not_previewed
+
+    third = look_at(town.sam, id, :amend)
+    expect go_ahead(town.sam, id, second) fails e and e.message == list_changed
+    expect go_ahead(sue, id, third) fails e and e.message == not_previewed
+    amend(town.pam, id, typed, reason: "The river is high")  // This changes nothing.
+    go_ahead(town.sam, id, third)
+  })
+}
+
+test "an amendment that's changed back, or drafted again, still needs another look" {
+  play(() => {
+    town = town_with([hydrant])
+    (id, typed) = (job_id(town, hydrant), wednesday_job(hydrant, ["V5"], 9, 13))
+    amend(town.pam, id, typed)
+    seen = look_at(town.sam, id, :amend)
+    if each(true, false) {
+      amend(town.pam, id, typed, reason: "Rain")
+    } else {
+      throw_away(town.pam, id)
+    }
+
+    amend(town.pam, id, typed)
+    expect go_ahead(town.sam, id, seen) fails e and e.message == not_previewed
+  })
+}
+
+test "a list that the network has emptied needs another look, and one that it leaves doesn't" {
+  play(() => {
+    town = town_with([hydrant])
+    id = job_id(town, hydrant)
+    amend(town.pam, id, wednesday_job(hydrant, ["V5"], 9, 13))
+    seen = look_at(town.sam, id, :amend)
+    confirm_change(town.pam, :add_pipe(aloe, fynbos, "X1"))
+    expect go_ahead(town.sam, id, seen) fails e and e.message == list_changed
+    confirm_change(town.pam, :remove_pipe(Pipe { valve: "X1", from: aloe, to: fynbos }))
+    publish(town, leak)
+    go_ahead(town.sam, id, seen)
+  })
+}
+
+test "the clock alone never forces another look, but a confirmation can't skip the time before it" {
+  play(() => {
+    utility = Utility()
+    id = utility.published(tuesday_job("Leak", ["V5"], 8, 18))
+    amend(utility.pam, id, tuesday_job("Leak", ["V5"], 12, 18))
+    (looked, confirmed) = each((7, 9), (9, 10), (9, 13), (7, 6))
+    wait_until_tuesday(looked)
+    seen = look_at(utility.sam, id, :amend)
+    move_clock(1h * (confirmed - looked))
+    go_ahead(utility.sam, id, seen)
+
+    amend(utility.pam, id, tuesday_job("Leak", ["V5"], 14, 18))
+    move_clock(1h * (15 - confirmed))
+    empty = look_at(utility.sam, id, :amend)
+    move_clock(-2h)
+    expect go_ahead(utility.sam, id, empty) fails e and e.message == list_changed
+  })
+}
+
+test "both plans hold their valves, until the amendment frees the old ones" {
+  play(() => {
+    town = town_with([leak])
+    id = job_id(town, leak)
+    blank = town.pam.send(Server.amending.to_edit(id))
+    typed = PlanForm { ..blank.plan, valves: ["V14", "V16", "V18"] }
+    amend(town.pam, id, typed)
+    for valve in ["V15", "V18"] {
+      expect remove_pipe_tagged(town.pam, valve) fails e and e.message.contains("{valve} is needed")
+    }
+
+    second = Edit.of(blank, AmendmentForm {
+      plan: PlanForm { ..blank.plan, title: "Burst" },
+      reason: "Rain",
+    })
+
+    expect town.pam.send(Server.amending.save(id, second)) fails e and e.code == "changed_elsewhere"
+    expect listed(look_at(town.sam, id, :amend)) == ["Tambo Avenue: none > 12:00-18:00"]
+    revise(town.sam, id, :amend)
+
+    // It would now put the old valves back, though its planner didn't mean to.
+    expect town.pam.send(Server.amending.save(id, second)) fails e and e.code == "changed_elsewhere"
+    remove_pipe_tagged(town.pam, "V15")
+  })
+}
+
+test "a job that has run for eight days can be lengthened, until it ends" {
+  play(() => {
+    town = town_with([])
+    typed = PlanForm {
+      ..tuesday_job("Main", ["V5"], 8, 9),
+      end_date: Date { year: 2027, month: 3, day: 10 },
+    }
+
+    id = town.published(typed)
+    wait_until_tuesday(8)
+    wait(192h)
+    (pam, sam) = (signed_in("pam"), signed_in("sam"))
+    amend(pam, id, PlanForm { ..typed, end_time: tuesday_job("Main", [], 8, 12).end_time })
+    seen = look_at(sam, id, :amend)
+    if each(true, false) {
+      go_ahead(sam, id, seen)
+      dry = anonymous().send(Server.board.street(fynbos)).street.dry
+      expect dry.map(it => it.end - anonymous().send(Server.board.minute())) == [4h]
+    } else {
+      wait(1h)
+      expect go_ahead(sam, id, seen) fails e and e.message == "That job is already over."
+      expect waiting_for(sam, id) is none
+    }
+  })
+}
+
+test "an amendment can't be published after its own end, a cancellation or the loss of a valve" {
+  play(() => {
+    utility = Utility()
+    id = utility.published(tuesday_job("Leak", ["V5"], 8, 12))
+    amend(utility.pam, id, tuesday_job("Leak", ["V4"], 8, 10))
+    seen = look_at(utility.sam, id, :amend)
+    refusal = match each(0..3) {
+      0 => {
+        wait_until_tuesday(10)
+        "That amendment's period has already passed. Ask a planner for new dates."
+      }
+      1 => {
+        utility.call_off(id)
+        "That job has already been cancelled."
+      }
+      else => {
+        wait_until_tuesday(12)
+        remove_pipe_tagged(utility.pam, "V4")
+        move_clock(-3h)
+        "V4 isn't in the network any more. Ask a planner to edit the amendment."
+      }
+    }
+
+    expect go_ahead(utility.sam, id, seen) fails e and e.message == refusal
+    expect look_at(utility.sam, id, :amend) fails e and e.message == refusal
+  })
+}
+
+test "when an edit races the publishing of an amendment, just one of them wins" {
+  play(() => {
+    simulate(only: [], () => {
+      utility = Utility()
+      id = utility.published(tuesday_job("Leak", ["V5"], 8, 12))
+      amend(utility.pam, id, tuesday_job("Leak", ["V5"], 8, 14))
+      (was, seen) =
+        (utility.pam.send(Server.amending.to_edit(id)), look_at(utility.sam, id, :amend))
+      editing = Edit.of(was, AmendmentForm { ..was, reason: "Rain" })
+      replies = tasks.map_index(2, i => if i == 0 {
+        utility.sam.post_call(Server.revising.confirm(id, :amend, seen.confirmation))
+      } else {
+        utility.pam.post_call(Server.amending.save(id, editing))
+      })
+
+      expect replies.count(reply => reply.status() == 200) == 1
+      expect dry_times(village.daisy)
+        == if replies[0].status() == 200 { "08:00-14:00" } else { "08:00-12:00" }
+    })
+  })
+}
+
+test "only a supervisor previews or publishes an amendment" {
+  play(() => {
+    utility = Utility()
+    id = utility.published(tuesday_job("Leak", ["V5"], 8, 12))
+    amend(utility.pam, id, tuesday_job("Leak", ["V5"], 8, 14))
+    seen = look_at(utility.sam, id, :amend)
+    for other in [copy utility.pam, joined("rita")] {
+      expect look_at(other, id, :amend) fails e and e.kind is :forbidden
+      expect other.send(Server.revising.preview(id, :amend)) fails e and e.kind is :forbidden
+      expect go_ahead(other, id, seen) fails e and e.kind is :forbidden
+    }
+  })
+}
