@@ -11,7 +11,7 @@ import ./roles { Role }
 import ./state { State }
 
 // To `see_works` is to see the pipes, the valves and the drafts. To `plan` is to change those, and
-// to `decide` is to preview, publish or cancel a job. An amendment counts as a draft.
+// to `decide` is to preview, publish, finish or cancel a job. An amendment counts as a draft.
 pub type Action = see_works | plan | decide | manage_people
 
 table role_may(role: Role, action: Action) -> Bool {
@@ -26,7 +26,7 @@ pub fn may(user: User, action: Action) -> Bool { role_may(roles.with_rank(user.r
 table refusal(action: Action) -> Str {
   :see_works     => "Only the utility's planners and supervisors can see this."
   :plan          => "Only a planner can change the network or a draft."
-  :decide        => "Only a supervisor can preview, publish or cancel a job."
+  :decide        => "Only a supervisor can preview, publish, finish or cancel a job."
   :manage_people => "Only an admin can manage accounts."
 }
 
@@ -104,7 +104,7 @@ pub fn open_notice(db: State, user: User, id: Str, now: Moment, action: Action) 
   found = job(db, user, id, action)
   if found.cancelled is not none { fail calls.invalid("That job has already been cancelled.") }
   if not db.notices.has(id) { fail calls.invalid("That job hasn't been published.") }
-  if not found.is_current(now) { fail calls.invalid("That job is already over.") }
+  if not found.can_change(now) { fail calls.invalid("That job is already over.") }
   found
 }
 

@@ -4,7 +4,8 @@ import server/scenarios { TestClient, anonymous }
 import server/two_worlds
 import ../share/forecast { shut }
 import ../share/place { PlaceDetails }
-import ../share/plan { Plan }
+import ../share/plan { Plan, PlanForm }
+import ../share/sast
 import ../share/supply { Pipe }
 import ./account { joined, signed_in }
 import ./amending { AmendmentForm, Proposal, amend, throw_away }
@@ -173,6 +174,10 @@ fn decide_on_jobs(admin: TestClient, valve: Text) {
   id = utility.published(tuesday_job("Meter", [valve], 8, 12))
   amend(admin, id, tuesday_job("Meter", [valve], 8, 14))
   revising.revise(admin, id, :amend)
+
+  typed = tuesday_job("Burst", [valve], 8, 12)
+  begun = utility.published(PlanForm { ..typed, start_date: sast.date(Clock.now()) })
+  revising.revise(admin, begun, :finish)
 }
 
 fn try_each_change(admin: TestClient, dam: Int, street: Int) {

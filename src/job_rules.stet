@@ -1,5 +1,6 @@
 // How a job may change. `State.rules` asks these about every row that a change touches. `before` is
 // none for a row that's being added, and `after` for one that's being removed.
+import ../share/plan { Plan }
 import ./job { Amendment, Job }
 import ./roles { Role }
 
@@ -64,12 +65,34 @@ pub fn is_amended_as_previewed(
   after: Job,
 ) -> Bool {
   actor.may_decide()
-    and before.is_current(now)
+    and before.can_change(now)
+    and after.finished is none
     and waiting is some(previewed)
     and previewed.previewed_by.has(actor.id)
     and after.plan == previewed.plan
     and after.amended.size == before.amended.size + 1
     and after.amended.last()?.reason == previewed.reason
+}
+
+// The job was under way with the plan that this supervisor has previewed, and has now ended.
+pub fn is_finished_as_previewed(
+  actor: Actor,
+  now: Moment,
+  previewed: Plan?,
+  before: Job,
+  after: Job,
+) -> Bool {
+  (was, plan) = (before.plan, after.plan)
+  actor.may_decide()
+    and before.can_change(now)
+    and was.closure.period.start <= now
+    and previewed == was
+    and after.finished is not none
+    and after.cancelled is none
+    and after.amended == before.amended
+    and (plan.title, plan.advice, plan.closure.valves)
+      == (was.title, was.advice, was.closure.valves)
+    and plan.closure.period.end <= now
 }
 
 // Every version that was published is still there, with its reason and its stamps.

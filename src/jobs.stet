@@ -47,7 +47,7 @@ fn status_of(job: Job, now: Moment) -> Status {
     return if period.is_over(now) { :expired } else { :draft }
   }
 
-  if period.is_over(now) {
+  if not job.can_change(now) {
     :finished
   } else if period.contains(now) {
     :under_way

@@ -133,7 +133,7 @@ export mutation cancel(
 ) {
   var saved = access.job(db, user, id, :decide)
   if saved.cancelled is not none { fail calls.invalid("That job has already been cancelled.") }
-  if not saved.is_current(tx.now) { fail calls.invalid("That job's period has already passed.") }
+  if not saved.can_change(tx.now) { fail calls.invalid("That job's period has already passed.") }
 
   is_published = db.notices.has(id)
   seen.check_unchanged(Standing { plan: saved.plan, is_published })

@@ -11,11 +11,11 @@ import ./alterations
 import ./amending { Proposal }
 import ./job { Amendment, Job, Stamp }
 import ./network { Confirmation }
-import ./state { State }
+import ./state { FinishPreview, State }
 
-pub type Revision = amend
+pub type Revision = amend | finish
 
-// All that a supervisor decides on.
+// All that a supervisor decides on. There's no amendment if the job is to be finished.
 pub data Shown { published: Plan, amendment: Proposal?, streets: List<Alteration> }
 
 // To go ahead, the supervisor sends back `confirmation`.
@@ -31,9 +31,12 @@ export mutation begin_preview(
   revision: Revision,
 ) {
   pending = pending_for(db, user, id, revision, tx.now)
-  var amendment = pending.amendment
-  if not amendment.previewed_by.has(tx.user_id) { amendment.previewed_by.push(tx.user_id) }
-  db.put_amendment(id, amendment)
+  if has_previewed(db, tx.user_id, id, pending) { return }
+  match pending.amendment {
+    some(it) =>
+      db.put_amendment(id, Amendment { ..it, previewed_by: it.previewed_by + [tx.user_id] })
+    none => db.finish_previews.put((id, tx.user_id), FinishPreview { plan: pending.job.plan })
+  }
 }
 
 export query preview(user: User, db: State, now: Now, id: Text, revision: Revision) -> Preview {
@@ -52,7 +55,7 @@ export mutation confirm(
   seen: Confirmation,
 ) {
   pending = pending_for(db, user, id, revision, tx.now)
-  if not pending.amendment.previewed_by.has(tx.user_id) {
+  if not has_previewed(db, tx.user_id, id, pending) {
     fail calls.invalid("You haven't previewed this since it was last edited. Take another look.")
   }
 
@@ -68,13 +71,15 @@ export mutation confirm(
   db.amendments.remove(id)
 }
 
-// A revision that could be made now.
-data Pending { job: Job, amendment: Amendment }
+// A revision that could be made now. With no amendment, it's to finish the job.
+data Pending { job: Job, amendment: Amendment? }
 
 fn pending_for(db: State, user: User, id: Str, revision: Revision, now: Moment) -> Pending {
   job = access.open_notice(db, user, id, now, :decide)
   match revision {
     :amend => Pending { job, amendment: publishable(db, user, id, now) }
+    :finish if job.plan.closure.period.contains(now) => Pending { job, amendment: none }
+    :finish => fail calls.invalid("That job hasn't begun. It can be amended or cancelled.")
   }
 }
 
@@ -94,7 +99,16 @@ fn publishable(db: State, user: User, id: Str, now: Moment) -> Amendment {
   amendment
 }
 
-fn Pending.outcome(self, stamp: Stamp) -> Job { @job.amended_by(@amendment, stamp) }
+fn has_previewed(db: State, supervisor: Str, id: Str, pending: Pending) -> Bool {
+  match pending.amendment {
+    some(it) => it.previewed_by.has(supervisor)
+    none => db.finish_previews.get((id, supervisor))?.plan == pending.job.plan
+  }
+}
+
+fn Pending.outcome(self, stamp: Stamp) -> Job {
+  if @amendment is some(it) { @job.amended_by(it, stamp) } else { @job.finished_by(stamp) }
+}
 
 fn shown_from(db: State, id: Str, pending: Pending, stamp: Stamp) -> Shown {
   var changed = copy db
@@ -103,7 +117,7 @@ fn shown_from(db: State, id: Str, pending: Pending, stamp: Stamp) -> Shown {
   changed.notices.put(id, pending.outcome(stamp))
   Shown {
     published: pending.job.plan,
-    amendment: Proposal { plan: pending.amendment.plan, reason: pending.amendment.reason },
+    amendment: pending.amendment.map(it => Proposal { plan: it.plan, reason: it.reason }),
     streets: alterations.between(db, changed, stamp.at),
   }
 }

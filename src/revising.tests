@@ -15,7 +15,9 @@ import ./main { play }
 import ./network { confirm_change, remove_pipe_tagged }
 import ./people { invited }
 import ./publishing { Utility }
-import ./sample_town { aloe, fynbos, hydrant, job_id, leak, publish, river, sisulu, town_with }
+import ./sample_town {
+  aloe, biko, fynbos, hydrant, job_id, leak, publish, river, sisulu, town_with,
+}
 import ./village { tuesday_job, wait_until_tuesday }
 import ./warnings { times }
 
@@ -27,7 +29,8 @@ pub fn look_at(client: TestClient, id: Str, revision: Revision) -> Preview {
 }
 
 pub fn go_ahead(client: TestClient, id: Str, seen: Preview) {
-  client.send(Server.revising.confirm(id, :amend, seen.confirmation))
+  revision: Revision = if seen.shown.amendment is none { :finish } else { :amend }
+  client.send(Server.revising.confirm(id, revision, seen.confirmation))
 }
 
 pub fn revise(client: TestClient, id: Str, revision: Revision) {
@@ -276,5 +279,80 @@ test "only a supervisor previews or publishes an amendment" {
       expect other.send(Server.revising.preview(id, :amend)) fails e and e.kind is :forbidden
       expect go_ahead(other, id, seen) fails e and e.kind is :forbidden
     }
+  })
+}
+
+// ## Finishing early
+
+pub fn wait_until_wednesday(hour: Int) {
+  wait_until_tuesday(23)
+  wait(1h * (hour + 1))
+}
+
+test "a job that's finished early gives back just the water that no other job holds" {
+  play(() => {
+    town = town_with([river, leak])
+    id = job_id(town, river)
+    wait_until_wednesday(7)
+    expect look_at(town.sam, id, :finish) fails e and e.message.contains("hasn't begun")
+    wait(7h)
+    expect look_at(town.pam, id, :finish) fails e and e.kind is :forbidden
+    seen = look_at(town.sam, id, :finish)
+    expect listed(seen) == the_six("14:00-16:00 > none")
+    expect go_ahead(town.pam, id, seen) fails e and e.kind is :forbidden
+    expect go_ahead(invited("sue", :supervisor).0, id, seen) fails e and e.message == not_previewed
+
+    wait(5m + 20s)
+    go_ahead(town.sam, id, seen)
+    job = town.sam.send(Server.jobs.one(id))
+    expect job.status is :finished and times([job.plan.closure.period]) == "08:00-14:05"
+    expect anonymous().send(Server.board.called_off()).is_empty()
+    dry = anonymous().send(Server.board.streets()).filter(street => not street.dry.is_empty())
+    expect dry.map(street => "{street.name} {times(street.dry)}") == ["Sisulu Street 12:00-18:00"]
+  })
+}
+
+test "a job can be finished in its first minute, and that can't be undone, even by the clock" {
+  play(() => {
+    (utility, typed) = (Utility(), tuesday_job("Leak", ["V5"], 8, 12))
+    id = utility.published(typed)
+    amend(utility.pam, id, tuesday_job("Leak", ["V4"], 8, 14))
+    amendment = look_at(utility.sam, id, :amend)
+    wait_until_tuesday(8)
+    revise(utility.sam, id, :finish)
+    expect dry_times(village.daisy) == "none"
+    remove_pipe_tagged(utility.pam, "V4")
+
+    move_clock(each(0s, -1h))
+    expect utility.sam.send(Server.jobs.one(id)).status is :finished
+    over = "That job is already over."
+    expect go_ahead(utility.sam, id, amendment) fails e and e.message == over
+    expect amend(utility.pam, id, typed) fails e and e.message == over
+    expect look_at(utility.sam, id, :finish) fails e and e.message == over
+    expect utility.call_off(id) fails e and e.message.contains("has already passed")
+  })
+}
+
+test "finishing needs another look once another job or an amendment has altered what was shown" {
+  play(() => {
+    town = town_with([river])
+    id = job_id(town, river)
+    wait_until_wednesday(14)
+    seen = look_at(town.sam, id, :finish)
+    amend(town.pam, id, wednesday_job("Bridge", ["V12"], 8, 16))
+    match each(0..3) {
+      0 => {
+        publish(town, leak)
+        expect go_ahead(town.sam, id, seen) fails e and e.message == list_changed
+      }
+      1 => {
+        revise(town.sam, id, :amend)
+        expect go_ahead(town.sam, id, seen) fails e and e.message == not_previewed
+      }
+      else => return go_ahead(town.sam, id, seen)
+    }
+
+    revise(town.sam, id, :finish)
+    expect dry_times(biko) == "none"
   })
 }

@@ -25,6 +25,9 @@ pub data SavedPlace { details: PlaceDetails, spot: Spot }
 
 pub data PipeEnds { from: Int, to: Int } where from != to
 
+// A job's plan when a supervisor last previewed finishing it.
+pub data FinishPreview { plan: Plan }
+
 pub data Following { streets: List<Int> }
 
 pub data FollowingIndexes { street: store.Index<Int> }
@@ -56,6 +59,9 @@ pub type State {
   // By the job's id. These haven't been published, and may have lapsed.
   pub amendments: store.Table<Text, Private<Amendment>> = store.Table(),
 
+  // By the ids of a job and a supervisor.
+  pub finish_previews: store.Table<(Text, Text), FinishPreview> = store.Table(),
+
   // By user id. These are private, since they say where someone lives.
   pub following: store.Table<Text, Private<Following>, store.InMemory, FollowingIndexes> =
     store.Table(),
@@ -83,7 +89,7 @@ pub fn State.put_amendment(edit self, id: Str, take amendment: Amendment) {
 
 // Whether it's too late for an amendment to the job that has this id.
 pub fn State.has_lapsed(self, id: Str, now: Moment) -> Bool {
-  @notices.get(id) is some(job) and not job.is_current(now)
+  @notices.get(id) is some(job) and not job.can_change(now)
 }
 
 pub spec fn State.follows(self, user_id: Str, street: Int) -> Bool {
@@ -168,7 +174,18 @@ pub State is saved_state.Stored {
   // nothing is saved.
   fn rules(before: State, after: State, edit tx: saved_state.Tx) {
     // A new table won't compile until it's listed here.
-    State { names, places, pipes, drafts, notices, amendments, following, last_place_id: _ } = after
+    State {
+      names,
+      places,
+      pipes,
+      drafts,
+      notices,
+      amendments,
+      finish_previews,
+      following,
+      last_place_id: _,
+    } = after
+
     actor = Actor { id: tx.user_id, rank: tx.role }
     reader = private_rows.read_as(drafts_owner)
 
@@ -203,6 +220,9 @@ pub State is saved_state.Stored {
           opened(new_row, reader),
         )
       })
+      and finish_previews.all_changes(before.finish_previews, ((_, by), _, _) => {
+        by == actor.id and actor.may_decide()
+      })
 
     kept_previews =
       tx.keeps_rule("a preview is a supervisor's own, and an edit undoes it", previews)
@@ -227,11 +247,14 @@ pub State is saved_state.Stored {
     kept_publishing = tx.keeps_rule("a supervisor publishes just what they previewed", publishing)
     proved require kept_publishing
 
-    in_time = notices.all_new_values(
-      before.notices,
-      job => job.plan.closure.period.end,
-      end => tx.now < end,
-    )
+    in_time = notices.all_changes(before.notices, (_, old_job, new_job) => {
+      job = new_job else return true
+      end = job.plan.closure.period.end
+      tx.now < end
+        or (old_job is some(was)
+          and (was.plan.closure.period.end == end or job.finished is not none))
+    })
+
     kept_in_time = tx.keeps_rule("a job whose end has passed isn't published", in_time)
     proved require kept_in_time
 
@@ -239,7 +262,9 @@ pub State is saved_state.Stored {
       was = old_job else return true
       job = new_job else return false
       waiting = opened(before.amendments.get(id), reader)
-      (job.plan == was.plan and job.amended == was.amended)
+      previewed = before.finish_previews.get((id, actor.id))?.plan
+      (job.plan == was.plan and job.amended == was.amended and job.finished == was.finished)
+        or job_rules.is_finished_as_previewed(actor, tx.now, previewed, was, job)
         or (job_rules.is_amended_as_previewed(actor, tx.now, waiting, was, job)
           and not amendments.has(id))
     })
@@ -255,6 +280,10 @@ pub State is saved_state.Stored {
 
     kept_history = tx.keeps_rule("no published version is lost", history)
     proved require kept_history
+
+    final = notices.all_old_rows(before.notices, job => job.finished is none)
+    kept_final = tx.keeps_rule("a job that was finished early never changes again", final)
+    proved require kept_final
 
     cancelling = notices.all_changes(
       before.notices,

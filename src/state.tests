@@ -284,3 +284,45 @@ test "no published version is lost" {
 
   expect not may_amend(:supervisor, published, seen, job)
 }
+
+// ## Finishing early
+
+// Whether Sam may turn the published job into `job`, having previewed finishing this plan.
+fn may_finish(role: Role, published: Job, previewed: Plan?, job: Job) -> Bool {
+  var before = sample_state()
+  before.notices.put("published", published)
+  if previewed is some(plan) {
+    before.finish_previews.put(("published", "sam"), FinishPreview { plan })
+  }
+
+  is_allowed_from(before, "sam", role, db => db.notices.put("published", job))
+}
+
+test "a preview of finishing is a supervisor's own" {
+  (user_id, role, plan) =
+    (each("sam", "sue"), each(Role.planner, Role.supervisor), job_until(12).plan)
+  expect is_allowed(
+    user_id,
+    role,
+    db => db.finish_previews.put(("published", "sam"), FinishPreview { plan }),
+  ) == (user_id == "sam" and role is :supervisor)
+}
+
+test "a job is only finished early while it's under way, as its supervisor previewed" {
+  published = job_until(12)
+  job = published.finished_by(by_pam)
+  expect may_finish(:supervisor, published, published.plan, job)
+  expect not may_finish(:planner, published, published.plan, job)
+  expect not may_finish(:supervisor, published, each(none, some(job_until(18).plan)), job)
+
+  later = published.finished_by(Stamp { by: "sam", at: by_pam.at + 1h })
+  expect not may_finish(:supervisor, published, published.plan, each(later, closing("V1", job)))
+  coming = Job { ..published, plan: Plan { ..published.plan, closure: shut(["V1"], 1, 12) } }
+  other = each(coming, job_until(0), cancelled(published))
+  expect not may_finish(:supervisor, other, other.plan, other.finished_by(by_pam))
+}
+
+test "a job that was finished early never changes again" {
+  finished = job_until(12).finished_by(by_pam)
+  expect not may_finish(:admin, finished, finished.plan, each(job_until(12), cancelled(finished)))
+}
