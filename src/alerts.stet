@@ -4,6 +4,7 @@ part proofs/alerts
 import error
 import json { Json }
 import smtp
+import unicode
 import server/jobs
 import server/mail
 import server/saved_state { Tx }
@@ -13,13 +14,15 @@ import ../share/period { Period, rest_of }
 import ../share/place { full_name }
 import ../share/sast
 import ../share/supply
+import ./alert_cause
+import ./alert_cause { Cause }
 import ./board
 import ./board { StreetReport, published_closures }
 import ./mail_settings { Mailer }
 import ./state { State, database }
 
 // The periods are looked up when the mail is sent, so one that's held up isn't out of date.
-data Alert { user_id: Text, street: Int }
+data Alert { user_id: Text, street: Int, cause: Cause? = none }
 Alert is Json { is_saved = true }
 
 data Alerts {}
@@ -45,7 +48,9 @@ spec fn has_news(before: State, after: State, now: Moment, id: Int) -> Bool {
 }
 
 spec fn Alert.is_due(self, before: State, after: State, now: Moment) -> Bool {
-  after.follows(@user_id, @street) and has_news(before, after, now, @street)
+  after.follows(@user_id, @street)
+    and has_news(before, after, now, @street)
+    and @cause == alert_cause.between(before.notices, after.notices)
 }
 
 // ## Queueing
@@ -75,18 +80,21 @@ fn due_for_change(before: State, after: State, now: Moment) -> List<Alert> {
   }
 
   streets = streets_with_news(before, after, now)
+  cause = alert_cause.between(before.notices, after.notices)
   var due = List<Alert>()
   for done, street in streets {
     invariant every alert: Alert {
       due.has(alert)
-        == (streets[..done].has(alert.street) and after.follows(alert.user_id, alert.street))
+        == (streets[..done].has(alert.street)
+          and after.follows(alert.user_id, alert.street)
+          and alert.cause == cause)
     }
 
     invariant every i in 0..due.size {
       every j in 0..i { due[j] != due[i] }
     }
 
-    due.append(followers(after, street).map(user_id => Alert { user_id, street }))
+    due.append(followers(after, street).map(user_id => Alert { user_id, street, cause }))
   }
 
   due
@@ -157,7 +165,8 @@ pub fn send_queued() {
 
 fn send(mailer: Mailer, site_url: Href, alert: Alert) {
   member = database.members().get(alert.user_id) else return
-  text = letter_for(database.state(), alert.user_id, alert.street, Clock.now()) else return
+  Letter { subject, text } =
+    letter_for(database.state(), alert.user_id, alert.street, alert.cause, Clock.now()) else return
   if member.disabled { return }
   address =
     smtp.Address.parse_international(member.name) else fail jobs.give_up(error.other("bad address"))
@@ -165,7 +174,7 @@ fn send(mailer: Mailer, site_url: Href, alert: Alert) {
   message = smtp.Mail {
     sender: smtp.Mailbox { name: "Water Shutoff Notices", address: mailer.sender },
     to: [smtp.Mailbox { name: "", address }],
-    subject: "Your street's water shutoffs have changed",
+    subject,
     text: "{text}\n\nFor the latest times, or to stop following it:\n{link}\n",
   }
 
@@ -179,17 +188,33 @@ fn send(mailer: Mailer, site_url: Href, alert: Alert) {
   }
 }
 
+pub data Letter { subject: Text, text: Text }
+
 // This is none if the street has been removed since, or they no longer follow it.
-pub fn letter_for(db: State, user_id: Str, street: Int, now: Moment) -> Text? {
+pub fn letter_for(db: State, user_id: Str, street: Int, cause: Cause?, now: Moment) -> Letter? {
   claim (result is not none)
     == (db.follows(user_id, street) and db.places.row(street)?.details.kind == :street)
 
   if not followers(db, street).has(user_id) { return none }
-  letter(try board.report(db, now, street), now)
+  letter(try board.report(db, now, street), cause, now)
 }
 
-fn letter(report: StreetReport, now: Moment) -> Text {
+fn letter(report: StreetReport, cause: Cause?, now: Moment) -> Letter {
   name = full_name(report.street.name, report.street.suburb)
+  var text = periods_text(name, report, now)
+  if cause is some(it) { text.add("\n\n{it.sentence()}") }
+  Letter { subject: "Water shutoffs have changed for {on_one_line(name)}", text }
+}
+
+// A pasted name may have a tab or a line break, and a mail with one in its subject can't be sent.
+fn on_one_line(name: Str) -> Text {
+  unicode
+    .split_where(name, char => "{char}".has_controls())
+    .filter(part => not part.is_empty())
+    .join(" ")
+}
+
+fn periods_text(name: Str, report: StreetReport, now: Moment) -> Text {
   if report.outages.is_empty() { return "No shutoffs are planned for {name} any more." }
 
   var text: Text = "{name} will be without water at these times:"

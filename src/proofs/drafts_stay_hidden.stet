@@ -3,6 +3,7 @@ import server/backend { Now, User }
 import server/private_rows { Private }
 import server/store
 import ../account
+import ../alert_cause { Cause }
 import ../alerts
 import ../board
 import ../following
@@ -87,13 +88,14 @@ pub fn drafts_change_no_letter(
   take other_drafts: store.Table<Text, Private<Job>>,
   user_id: Str,
   street: Int,
+  cause: Cause?,
   now: Moment,
 ) -> Bool fails nothing {
   claim result
 
-  letter = alerts.letter_for(db, user_id, street, now)
+  letter = alerts.letter_for(db, user_id, street, cause, now)
   db.drafts = other_drafts
-  letter == alerts.letter_for(db, user_id, street, now)
+  letter == alerts.letter_for(db, user_id, street, cause, now)
 }
 
 // A refusal could give a draft away too, so those are compared as well.

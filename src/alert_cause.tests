@@ -1,0 +1,137 @@
+import calls
+import server/scenarios { OutgoingCall, checkpoint, kill, set_peer, start, wait }
+import ../share/place { PlaceDetails }
+import ../share/plan { PlanForm }
+import ./account { joined }
+import ./amending { amend }
+import ./board
+import ./drafting { plan_of }
+import ./following
+import ./main { play }
+import ./network { confirm_change }
+import ./publishing { Standing, Utility }
+import ./revising { go_ahead, look_at, revise, wait_until_wednesday, wednesday_job }
+import ./sample_town { biko, fynbos, hydrant, job_id, leak, publish, river, sisulu, town_with }
+
+with scenarios
+
+// Rita follows these streets.
+fn town_followed(published: [Str], streets: [Int]) -> Utility {
+  (town, rita) = (town_with(published), joined("rita"))
+  for street in streets { rita.send(Server.following.set(street, true)) }
+  town
+}
+
+// The subject and the text of each mail that Rita gets for an action, without its last two lines.
+fn mails_after(action: fn()) -> List<List<Text>> {
+  since = checkpoint()
+  action()
+  wait(1m)
+  since.outgoing_calls("MAIL rita@example.com").map(mail => {
+    lines = mail.body.lines().filter(line => not line.is_blank()).map(line => Text(line))
+    [mail.header("subject")] + lines[..lines.size - 2]
+  })
+}
+
+const about_fynbos = "Water shutoffs have changed for Fynbos Close, Protea Heights"
+
+test "a follower hears of an amendment once, when it's published, and reads its reason" {
+  play(() => {
+    town = town_followed([hydrant], [fynbos])
+    id = job_id(town, hydrant)
+    expect mails_after(() => {
+      amend(town.pam, id, wednesday_job(hydrant, ["V5"], 9, 13))
+      _ = look_at(town.sam, id, :amend)
+    }) == []
+
+    expect mails_after(() => revise(town.sam, id, :amend)) == [
+      [
+        about_fynbos,
+        "Fynbos Close, Protea Heights will be without water at these times:",
+        "Wed 3 Mar, 09:00 to 13:00",
+        "- {hydrant}",
+        "The job “{hydrant}” has been changed. Reason: The parts are late",
+      ],
+    ]
+
+    // The next alert has another cause, so it doesn't give that reason again.
+    expect mails_after(() => confirm_change(town.pam, :add_pipe(biko, fynbos, "X1")))
+      == [[about_fynbos, "No shutoffs are planned for Fynbos Close, Protea Heights any more."]]
+  })
+}
+
+test "a cancellation's mail has its reason, and nothing of the amendment that was waiting" {
+  play(() => {
+    town = town_followed([hydrant], [fynbos])
+    id = job_id(town, hydrant)
+    amend(town.pam, id, wednesday_job("Secret", ["V5"], 9, 13))
+    plan = plan_of(town.sam, id)
+    seen = calls.Seen.of(Standing { plan, is_published: true })
+    expect mails_after(() => town.sam.send(Server.publishing.cancel(id, seen, "No longer needed")))
+      == [
+        [
+          about_fynbos,
+          "No shutoffs are planned for Fynbos Close, Protea Heights any more.",
+          "The job “{hydrant}” has been called off. Reason: No longer needed",
+        ],
+      ]
+    expect town.sam.send(Server.board.called_off()).map(it => it.period) == [plan.closure.period]
+  })
+}
+
+test "an early finish mails only the followers of the streets that it gives water" {
+  play(() => {
+    town = town_followed([river, leak], [biko, sisulu])
+    wait_until_wednesday(14)
+    expect mails_after(() => revise(town.sam, job_id(town, river), :finish)) == [
+      [
+        "Water shutoffs have changed for Biko Street, Masakhane",
+        "No shutoffs are planned for Biko Street, Masakhane any more.",
+        "The job “{river}” has finished early.",
+      ],
+    ]
+  })
+}
+
+test "a change of wording alone mails nobody" {
+  play(() => {
+    town = town_followed([leak], [sisulu])
+    id = job_id(town, leak)
+    amend(town.pam, id, wednesday_job("Burst", ["V14", "V15"], 12, 18))
+    expect mails_after(() => revise(town.sam, id, :amend)) == []
+  })
+}
+
+test "alerts that are held up each keep their own cause, through a restart" {
+  play(() => {
+    town = town_followed([hydrant], [fynbos])
+    id = job_id(town, hydrant)
+    set_peer("smtp", :down)
+    for (end, reason) in [(13, "Rain"), (14, "Snow")] {
+      amend(town.pam, id, wednesday_job(hydrant, ["V5"], 9, end), reason: reason)
+      revise(town.sam, id, :amend)
+    }
+
+    amend(town.pam, id, wednesday_job("Secret", ["V5"], 9, 15), reason: "Secret")
+    kill()
+    mails = mails_after(() => {
+      set_peer("smtp", :ok)
+      start([])
+      wait(30m)
+    })
+
+    expect mails.map(mail => mail[2..].join(" ")).sorted() == ["Rain", "Snow"].map(reason => {
+      "Wed 3 Mar, 09:00 to 14:00 - {hydrant} The job “{hydrant}” has been changed. Reason: {reason}"
+    })
+  })
+}
+
+test "a street is named in the subject, whatever characters its name has" {
+  play(() => {
+    town = town_followed([], [fynbos])
+    details = PlaceDetails { name: "Fynbos\r\nBcc: x\u{7f}y", suburb: "Môre\tster" }
+    confirm_change(town.pam, :edit_place(fynbos, details))
+    expect mails_after(() => publish(town, hydrant)).map(mail => mail[0])
+      == ["Water shutoffs have changed for Fynbos Bcc: x y, Môre ster"]
+  })
+}
