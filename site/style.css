@@ -28,6 +28,7 @@ main.flow { max-width: 86rem }
 
 .facts { --gap: 0.25rem }
 .facts h2:not(:first-child) { margin-top: 1rem }
+.version { margin-top: 0.5rem; padding-inline-start: 0.75rem; border-inline-start: 3px solid var(--water) }
 .date-and-time { display: grid; gap: 0.75rem; grid-template-columns: 5fr 4fr }
 
 /* Only the list scrolls, so the count and the buttons stay in sight however long it is. */

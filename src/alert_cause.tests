@@ -1,7 +1,6 @@
 import calls
 import server/scenarios { OutgoingCall, checkpoint, kill, set_peer, start, wait }
 import ../share/place { PlaceDetails }
-import ../share/plan { PlanForm }
 import ./account { joined }
 import ./amending { amend }
 import ./board

@@ -81,7 +81,22 @@ export query streets(_user: User?, db: State, now: Now) -> List<Street> by anyon
 }
 
 // A published job, as residents read it.
-pub data Notice { title: Text, advice: Text }
+pub data Notice { title: Text, advice: Text, changed: Changed? }
+
+// A job's latest amendment. `previous` is the period that it replaced, if that was different.
+pub data Changed { reason: Text, previous: Period? }
+
+fn notice_of(job: Job) -> Notice {
+  changed = job.amended.last().map(latest => {
+    was = latest.replaced.closure.period
+    Changed {
+      reason: latest.reason,
+      previous: if was != job.plan.closure.period { was } else { none },
+    }
+  })
+
+  Notice { title: job.plan.title, advice: job.plan.advice, changed }
+}
 
 // One of a street's dry periods, and the jobs that are the reason for it.
 pub data Outage { period: Period, notices: List<Notice> }
@@ -167,10 +182,10 @@ export query called_off(_user: User?, db: State, now: Now) -> List<CalledOff> by
 // Pages go by this, since a device's own clock may be wrong.
 export query minute(_user: User?, now: Now) -> Moment by anyone { now.round_down(1m) }
 
-fn current_plans(db: State, now: Moment) -> List<Plan> {
-  claim are_current(result, db, now)
+fn current_jobs(db: State, now: Moment) -> List<Job> {
+  claim are_current(result.map(job => job.plan), db, now)
 
-  db.notices.all().values().filter(job => job.is_current(now)).map(job => job.plan)
+  db.notices.all().values().filter(job => job.is_current(now))
 }
 
 pub fn forecast_from(db: State, now: Moment) -> Forecast {
@@ -178,7 +193,7 @@ pub fn forecast_from(db: State, now: Moment) -> Forecast {
   claim stays_dry_until(result, now)
   claim has_steady_phases(result, db, now)
 
-  plans = current_plans(db, now)
+  plans = current_jobs(db, now).map(job => job.plan)
   closures = plans.map(plan => plan.closure)
   proof current_plans_are_enough(db, db.network(), now, plans, closures)
   proof no_valve_has_opened(db.network(), closures, now)

@@ -71,7 +71,8 @@ fn explained(db: State, now: Moment, id: Int, ahead: Forecast, dry: [Period]) ->
       and outage.names_each_sole_reason(db, now, id)
   }
 
-  (network, plans) = (db.network(), current_plans(db, now))
+  (network, jobs) = (db.network(), current_jobs(db, now))
+  plans = jobs.map(job => job.plan)
   closures = plans.map(plan => plan.closure)
   proof current_plans_are_enough(db, network, now, plans, closures)
   var outages = List<Outage>()
@@ -91,7 +92,7 @@ fn explained(db: State, now: Moment, id: Int, ahead: Forecast, dry: [Period]) ->
 
     moments = sample_moments(ahead, period, now)
     found = causes.at_any(network, closures, id, moments)
-    notices = found.map(i => Notice { title: plans[i].title, advice: plans[i].advice })
+    notices = found.map(i => notice_of(jobs[i]))
     outage = Outage { period, notices }
     proof samples_explain_all(network, closures, found, id, moments, ahead, period, now)
     proof positions_give_reasons(db, network, now, id, plans, closures, found, outage)

@@ -8,8 +8,9 @@ import ./amending { Proposal }
 import ./job { Job, Stamp }
 import ./state { State }
 
-// One line of a job's history, such as "Published", by whom and when.
-pub data Step { key what: Text, who: Text, at: Moment }
+// One line of a job's history, such as "Published", by whom and when. Once the job has been
+// amended or finished early, each step that published a version has its plan, and any reason.
+pub data Step { what: Text, who: Text, at: Moment, plan: Plan? = none, reason: Text? = none }
 
 pub data ShownJob {
   key id: Text,
@@ -57,15 +58,28 @@ fn status_of(job: Job, now: Moment) -> Status {
 }
 
 fn history_of(db: State, job: Job) -> List<Step> {
-  stamps: List<(Text, Stamp?)> = [
-    ("Drafted", job.drafted),
-    ("Last edited", job.edited),
-    ("Published", job.published),
-    ("Cancelled", job.cancelled?.stamp),
+  versions = job.versions()
+  first: Plan? = if versions == [job.plan] { none } else { versions[0] }
+  var steps: List<Step?> = [
+    step(db, "Drafted", job.drafted),
+    step(db, "Last edited", job.edited),
+    step(db, "Published", job.published, plan: first),
   ]
 
-  stamps.filter_map(((what, stamp)) => {
-    Stamp { by, at } = try stamp
-    Step { what, who: account.name_of(db, by), at }
-  })
+  for i, it in job.amended {
+    steps.append([
+      step(db, "Amendment drafted", it.drafted),
+      step(db, "Amendment last edited", it.edited),
+      step(db, "Amendment published", it.published, plan: versions[i + 1], reason: it.reason),
+    ])
+  }
+
+  steps.push(step(db, "Finished early", job.finished?.stamp))
+  steps.push(step(db, "Cancelled", job.cancelled?.stamp))
+  steps.filter_map(it => it)
+}
+
+fn step(db: State, what: Str, stamp: Stamp?, plan: Plan? = none, reason: Text? = none) -> Step? {
+  Stamp { by, at } = try stamp
+  Step { what, who: account.name_of(db, by), at, plan, reason }
 }

@@ -1,5 +1,6 @@
 // One job: what it closes, who goes dry, and what has happened to it.
 import ../../share/mains { Mains }
+import ../../share/plan { Plan }
 import ../../share/sast
 import ../../src/account
 import ../../src/board
@@ -69,14 +70,25 @@ view JobFacts(job: ShownJob, mains: Mains, now: Moment) {
     }
     <h2>"History"</h2>
     <ul class="list history">
-      for step in job.history {
+      for i, step in job.history key i {
         <li>
           <div>
             <span>"{step.what} by {step.who}"</span><small>{sast.moment_text(step.at, now)}</small>
+            if step.plan is some(plan) { <Version plan={plan} reason={step.reason} now={now}/> }
           </div>
         </li>
       }
     </ul>
     if job.cancelled_because is some(reason) { <p class="advice">"“{reason}”"</p> }
   </aside>
+}
+
+view Version(plan: Plan, reason: Text?, now: Moment) {
+  <div class="version">
+    <p><strong>{plan.title}</strong></p>
+    <p>{sast.period_text(plan.closure.period, now)}</p>
+    <p>"Closes {plan.closure.valves.join(", ")}"</p>
+    if not plan.advice.is_blank() { <p class="advice">"Advice: {plan.advice}"</p> }
+    if reason is some(why) { <p class="advice">"Reason: {why}"</p> }
+  </div>
 }

@@ -15,3 +15,5 @@ article { --gap: 0.5rem }
 .verdict :global(svg) { flex: none; width: 1.5rem; height: 1.5rem }
 .soon { background: var(--dry-soft) }
 .off { background: var(--dry); color: var(--background) }
+
+.changed { margin-top: 0.5rem; padding-inline-start: 0.75rem; border-inline-start: 3px solid var(--dry) }

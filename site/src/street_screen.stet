@@ -5,7 +5,7 @@ import ../../share/place { full_name }
 import ../../share/sast
 import ../../src/account
 import ../../src/following
-import ../../src/board { Outage, Street }
+import ../../src/board { Changed, Outage, Street }
 import ./layout { Layout }
 import ./sign_in { SignInForm }
 
@@ -64,11 +64,23 @@ view OutageCard(outage: Outage, now: Moment) {
       for i, notice in outage.notices key i {
         <li>
           <Icon name={icons.wrench}/>
-          <div><span>{notice.title}</span><small class="advice">{notice.advice}</small></div>
+          <div>
+            <span>{notice.title}</span><small class="advice">{notice.advice}</small>
+            if notice.changed is some(changed) { <ChangeNote changed={changed} now={now}/> }
+          </div>
         </li>
       }
     </ul>
   </article>
+}
+
+view ChangeNote(changed: Changed, now: Moment) {
+  <div class="changed">
+    <p class="advice"><strong>"This job was changed: "</strong>{changed.reason}</p>
+    if changed.previous is some(period) {
+      <p>"It was planned for {sast.period_text(period, now)}."</p>
+    }
+  </div>
 }
 
 view Follow(id: Int, is_followed: Bool, is_signed_in: Bool) {
