@@ -2,6 +2,7 @@
 import calls
 import router
 import widgets/dialog
+import ../../src/amending { Proposal }
 import ../../src/drafting
 import ../../src/jobs { ShownJob }
 import ../../src/publishing { Preview, Standing }
@@ -26,6 +27,23 @@ pub view PlannerActions(job: ShownJob) {
     <button class="ghost" on.click={await delete()}>"Delete"</button>
     <a class="button" href="/jobs/{job.id}/edit">"Edit"</a>
   }
+  if job.status is :published | :under_way {
+    <a class="button" href="/jobs/{job.id}/amend">
+      if job.amendment is none { "Amend" } else { "Edit the amendment" }
+    </a>
+  }
+}
+
+pub view DiscardButton(id: Str, amendment: Proposal) {
+  live decision = calls.deciding_on(amendment)
+
+  fn discard() {
+    if await dialog.confirm("Discard this amendment?", accept: "Discard it", is_destructive: true) {
+      await Server.amending.discard(id, @decision.seen)
+    }
+  }
+
+  <button class="ghost end" on.click={await discard()}>"Discard"</button>
 }
 
 pub view SupervisorActions(job: ShownJob, now: Moment) {

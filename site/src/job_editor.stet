@@ -1,4 +1,4 @@
-// Where a planner drafts a job, and sees what it would cut off as they pick its valves.
+// Where a planner drafts a job or an amendment, and sees what it would cut off as they pick its valves.
 import drafts
 import editing { Draft }
 import router
@@ -8,6 +8,7 @@ import ../../share/mains { Mains }
 import ../../share/period { Period }
 import ../../share/plan { PlanForm }
 import ../../share/sast
+import ../../src/amending
 import ../../src/board
 import ../../src/drafting
 import ../../src/jobs
@@ -87,11 +88,49 @@ view EditJobScreen(id: Text) at "/jobs/{id}/edit" in Layout {
   </form>
 }
 
+view AmendJobScreen(id: Text) at "/jobs/{id}/amend" in Layout {
+  live saved = await Server.amending.to_edit(id)
+  live all = await Server.jobs.list()
+  live mains = await Server.network.mains()
+  live now = await Server.board.minute()
+  live heading = if @saved.reason.is_empty() { "Amend a published job" } else { "Edit the waiting amendment" }
+  var draft = Draft.of(@saved)
+
+  <title>{@heading}</title>
+  <hgroup>
+    <h1>{@heading}</h1><p>"The published plan stands until a supervisor publishes this."</p>
+  </hgroup>
+  <form
+    class="full-width"
+    edits={edit @draft}
+    key={id}
+    on.submit={
+      await Server.amending.save(id, form)
+      router.push("/jobs/{id}")
+    }
+  >
+    <drafts.Autosave name="amendment"/>
+    <PlanFields
+      draft={edit @draft.plan}
+      mains={@mains}
+      others={OtherJobs(@all, id)}
+      now={@now}
+      save_label="Save amendment"
+      on.cancel={router.push("/jobs/{id}")}
+    >
+      <Field label="The reason, as residents will read it" value={edit @draft.reason} required/>
+    </PlanFields>
+  </form>
+}
+
+// `children` are any further fields.
 view PlanFields(
   edit draft: Draft<PlanForm>,
   mains: Mains,
   others: OtherJobs,
   now: Moment,
+  save_label: Str = "Save draft",
+  children: view() = view() {},
   on.cancel,
 ) {
   live valves = @draft.valves.value() else []
@@ -125,8 +164,9 @@ view PlanFields(
           placeholder="Such as where the water tanker will be"
         ></textarea>
       </label>
+      children()
       <div class="row">
-        <button class="primary">"Save draft"</button>
+        <button class="primary">{save_label}</button>
         <button
           type="button"
           on.click={

@@ -3,14 +3,16 @@ import ../../share/mains { Mains }
 import ../../share/plan { Plan }
 import ../../share/sast
 import ../../src/account
+import ../../src/amending { Proposal }
 import ../../src/board
 import ../../src/jobs { ShownJob }
 import ../../src/network
-import ./job_actions { PlannerActions, SupervisorActions }
+import ./job_actions { DiscardButton, PlannerActions, SupervisorActions }
 import ./job_diagram { JobDiagram }
 import ./job_effects { JobEffects }
 import ./layout { Layout }
 import ./other_jobs { OtherJobs }
+import ./plan_changes { PlanChanges }
 
 view JobScreen(id: Text) at "/jobs/{id}" in Layout {
   live job = await Server.jobs.one(id)
@@ -38,6 +40,7 @@ view JobScreen(id: Text) at "/jobs/{id}" in Layout {
       <SupervisorActions job={@job} now={@now}/>
     }
   </header>
+  if @job.amendment is some(amendment) { <WaitingAmendment job={@job} amendment={amendment} now={@now}/> }
   <div class="with-aside">
     <div class="stack">
       if not @job.status.is_current() {
@@ -49,6 +52,22 @@ view JobScreen(id: Text) at "/jobs/{id}" in Layout {
       <JobEffects mains={@mains} own={@closure} others={@others} now={@now}/>
     </div>
     <JobFacts job={@job} mains={@mains} now={@now}/>
+  </div>
+}
+
+view WaitingAmendment(job: ShownJob, amendment: Proposal, now: Moment) {
+  <div class="card stack amendment">
+    <div class="row">
+      <hgroup>
+        <h2>"Amendment waiting"</h2>
+        <p>"Residents haven't been told. The rest of this screen is about the published plan."</p>
+      </hgroup>
+      <DiscardButton id={job.id} amendment={amendment}/>
+    </div>
+    if amendment.plan.closure.period.is_over(now) {
+      <p class="alert warning">"Its period has passed, so it needs new dates to be published."</p>
+    }
+    <PlanChanges published={job.plan} amendment={amendment} now={now}/>
   </div>
 }
 

@@ -20,6 +20,7 @@ data JobRow {
   id: Text,
   title: Text,
   status: Status,
+  has_amendment: Bool,
   period: Period,
   valves: Text,
   streets: Int? = none,
@@ -55,7 +56,7 @@ view JobsScreen() at "/jobs" in Layout {
     }
   </header>
   <dl class="stats">
-    <div><dt>"Drafts to review"</dt><dd>"{@all.count(job => job.status is :draft)}"</dd></div>
+    <div><dt>"Drafts to review"</dt><dd>"{@all.count(job => job.status is :draft or job.amendment is not none)}"</dd></div>
     <div><dt>"Under way"</dt><dd>"{@all.count(job => job.status is :under_way)}"</dd></div>
     <div>
       <dt>"Published, still to start"</dt><dd>"{@all.count(job => job.status is :published)}"</dd>
@@ -80,7 +81,12 @@ view JobTable(rows: List<JobRow>, now: Moment) {
     view cell(row, field) {
       match field {
         "title" => <a class="row-link" href="/jobs/{row.id}">{row.title}</a>
-        "status" => <span class="badge {row.status.tone}">{row.status.label}</span>
+        "status" => {
+          <div class="row" style.gap="0.25rem">
+            <span class="badge {row.status.tone}">{row.status.label}</span>
+            if row.has_amendment { <span class="badge warning">"Amendment waiting"</span> }
+          </div>
+        }
         "period.start" => "{sast.period_text(row.period, now)}"
         "warning" => <span class="overlap-text">{row.warning}</span>
         else => "{@table.cell_text(row, field)}"
@@ -94,6 +100,7 @@ fn row_for(job: ShownJob, summary: Summary?) -> JobRow {
     id: job.id,
     title: job.plan.title,
     status: job.status,
+    has_amendment: job.amendment is not none,
     period: job.plan.closure.period,
     valves: job.plan.closure.valves.join(", "),
     streets: summary?.streets,
