@@ -32,9 +32,9 @@ main.flow { max-width: 86rem }
 .date-and-time { display: grid; gap: 0.75rem; grid-template-columns: 5fr 4fr }
 
 /* Only the list scrolls, so the count and the buttons stay in sight however long it is. */
-dialog.network-warning[open] { width: 52rem; display: flex; flex-direction: column; gap: 0.75rem }
-dialog.network-warning > * { flex: none; margin: 0 }
-dialog.network-warning > .affected-streets { flex: auto; min-height: 6rem; overflow: auto }
+dialog:is(.network-warning, .revision)[open] { width: 52rem; display: flex; flex-direction: column; gap: 0.75rem }
+dialog:is(.network-warning, .revision) > *, dialog.revision > .details > * { flex: none; margin: 0 }
+dialog.network-warning > .affected-streets, dialog.revision > .details { flex: auto; min-height: 6rem; overflow: auto }
 
 .advice { white-space: pre-line; overflow-wrap: anywhere }
 .overlap-text { color: var(--overlap) }

@@ -6,7 +6,10 @@ import ../../src/amending { Proposal }
 import ../../src/drafting
 import ../../src/jobs { ShownJob }
 import ../../src/publishing { Preview, Standing }
+import ../../src/revising
+import ../../src/revising { Revision }
 import ./decision_dialogs { CancelDialog, PreviewDialog }
+import ./revision_dialog { RevisionDialog }
 
 pub view PlannerActions(job: ShownJob) {
   live decision = calls.deciding_on(job.plan)
@@ -60,6 +63,8 @@ pub view SupervisorActions(job: ShownJob, now: Moment) {
   <button on.click={@is_cancelling = true}>"Cancel job"</button>
   if job.status is :draft {
     <button class="primary" on.click={await look()}>"Preview and publish"</button>
+  } else {
+    <RevisionActions job={job} now={now}/>
   }
   if @preview is some(preview) {
     <PreviewDialog
@@ -72,5 +77,30 @@ pub view SupervisorActions(job: ShownJob, now: Moment) {
   }
   if @is_cancelling {
     <CancelDialog id={job.id} seen={@decision.seen} on.close={@is_cancelling = false}/>
+  }
+}
+
+view RevisionActions(job: ShownJob, now: Moment) {
+  var preview: revising.Preview? = none
+
+  fn look(revision: Revision) {
+    @preview = none
+    await Server.revising.begin_preview(job.id, revision)
+    @preview = await Server.revising.preview(job.id, revision)
+  }
+
+  if job.status is :under_way {
+    <button on.click={await look(:finish)}>"Finish early"</button>
+  }
+  if job.amendment is some(amendment) and not amendment.plan.closure.period.is_over(now) {
+    <button class="primary" on.click={await look(:amend)}>"Preview the amendment"</button>
+  }
+  if @preview is some(preview) {
+    <RevisionDialog
+      job={job}
+      preview={preview}
+      on.look_again={await look(value)}
+      on.close={@preview = none}
+    />
   }
 }

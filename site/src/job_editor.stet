@@ -1,4 +1,5 @@
-// Where a planner drafts a job or an amendment, and sees what it would cut off as they pick its valves.
+// Where a planner drafts a job or an amendment, and sees what it would cut off as they pick its
+// valves.
 import drafts
 import editing { Draft }
 import router
@@ -93,7 +94,12 @@ view AmendJobScreen(id: Text) at "/jobs/{id}/amend" in Layout {
   live all = await Server.jobs.list()
   live mains = await Server.network.mains()
   live now = await Server.board.minute()
-  live heading = if @saved.reason.is_empty() { "Amend a published job" } else { "Edit the waiting amendment" }
+  live heading = if @saved.reason.is_empty() {
+    "Amend a published job"
+  } else {
+    "Edit the waiting amendment"
+  }
+
   var draft = Draft.of(@saved)
 
   <title>{@heading}</title>

@@ -40,7 +40,9 @@ view JobScreen(id: Text) at "/jobs/{id}" in Layout {
       <SupervisorActions job={@job} now={@now}/>
     }
   </header>
-  if @job.amendment is some(amendment) { <WaitingAmendment job={@job} amendment={amendment} now={@now}/> }
+  if @job.amendment is some(amendment) {
+    <WaitingAmendment job={@job} amendment={amendment} now={@now}/>
+  }
   <div class="with-aside">
     <div class="stack">
       if not @job.status.is_current() {

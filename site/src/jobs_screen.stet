@@ -56,7 +56,10 @@ view JobsScreen() at "/jobs" in Layout {
     }
   </header>
   <dl class="stats">
-    <div><dt>"Drafts to review"</dt><dd>"{@all.count(job => job.status is :draft or job.amendment is not none)}"</dd></div>
+    <div>
+      <dt>"Drafts to review"</dt>
+      <dd>"{@all.count(job => job.status is :draft or job.amendment is not none)}"</dd>
+    </div>
     <div><dt>"Under way"</dt><dd>"{@all.count(job => job.status is :under_way)}"</dd></div>
     <div>
       <dt>"Published, still to start"</dt><dd>"{@all.count(job => job.status is :published)}"</dd>

@@ -1,14 +1,9 @@
 // Warns a planner before a change to the network alters any street's coming dry periods.
 import calls { CallError }
-import fields
-import extra/data_table
 import widgets/dialog
 import ../../share/alteration
-import ../../share/alteration { Alteration }
-import ../../share/period { Period }
-import ../../share/place { full_name }
-import ../../share/sast
 import ../../src/network { Change, Confirmation, Warning }
+import ./altered_streets { StreetTable, summary }
 
 data Question { title: Text, warning: Warning, is_repeated: Bool, answer: Bool? = none }
 
@@ -69,62 +64,11 @@ pub view NetworkWarning() {
           "Nothing was saved, because this list has changed since you looked."
         </p>
       }
-      <StreetTable warning={asked.warning}/>
+      <StreetTable altered={asked.warning.streets} now={asked.warning.confirmation.at}/>
       <div class="row">
         <button class="end" autofocus on.click={reply(false)}>"Go back"</button>
         <button class="danger" on.click={reply(true)}>"Confirm the change"</button>
       </div>
     </dialog.AlertDialog>
   }
-}
-
-fn summary(streets: [Alteration]) -> Text {
-  "This would alter the coming dry periods of {streets.size.with_noun("street", "streets")}."
-}
-
-data StreetRow { position: Int, street: Text }
-StreetRow is fields.Fields
-
-view StreetTable(warning: Warning) {
-  live streets = alteration.losses_first(warning.streets)
-  live rows = List.filled_by(@streets.size, position => StreetRow {
-    position,
-    street: full_name(@streets[position].name, @streets[position].suburb),
-  })
-
-  live columns = [
-    data_table.column("street", "Street", sortable: false, cell_class: "wrap"),
-    data_table.column("before", "Dry as things are", sortable: false, has_data: false),
-    data_table.column("after", "Dry after the change", sortable: false, has_data: false),
-  ]
-  live table = data_table.table(@rows, row => "{row.position}", @columns)
-
-  <data_table.Search table={@table}/>
-  <data_table.Table table={@table} label="Affected streets" class="affected-streets">
-    view cell(row, field) {
-      street = @streets.get(row.position) else return
-      match field {
-        "before" => <Periods periods={street.before} now={warning.confirmation.at}/>
-        "after" => <Periods periods={street.after} now={warning.confirmation.at}/>
-        else => {
-          <div>
-            <div>{row.street}</div>
-            if street.leaves_board {
-              <span class="badge danger">"Leaves the board"</span>
-            } else if street.loses_dry_time() {
-              <span class="badge warning">"Loses dry time"</span>
-            }
-          </div>
-        }
-      }
-    }
-  </data_table.Table>
-  <data_table.Footer table={@table}/>
-}
-
-view Periods(periods: [Period], now: Moment) {
-  <div>
-    if periods.is_empty() { "None" }
-    for period in periods key period.start { <div>{sast.remaining_text(period, now)}</div> }
-  </div>
 }

@@ -15,7 +15,9 @@ view PeopleScreen() at "/people" in Layout {
   <header>
     <hgroup>
       <h1>"People"</h1>
-      <p>"Planners keep the network and draft jobs. Supervisors publish and cancel them."</p>
+      <p>
+        "Planners keep the network and draft jobs. Supervisors publish, finish and cancel them."
+      </p>
     </hgroup>
   </header>
   <div class="with-aside">
