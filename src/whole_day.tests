@@ -3,24 +3,34 @@
 import calls { Edit }
 import random
 import server/scenarios { TestClient, anonymous, checkpoint, kill, start, wait }
+import ../share/alteration { Alteration }
 import ../share/forecast { Closure }
 import ../share/impact { listed_blame }
 import ../share/mains { Mains }
 import ../share/period { Period }
 import ../share/place { Kind, PlaceDetails }
 import ../share/plain_model
+import ../share/plan { PlanForm, Title }
 import ../share/supply { Pipe }
 import ./account { joined }
+import ./amending { amend }
 import ./board
 import ./following
 import ./main { play }
 import ./network { Change, remove_pipe_tagged, send_change, warning_of }
 import ./publishing { Utility, confirm, look }
+import ./revising { Revision, go_ahead, look_at }
 import ./village { aloe, church, daisy, tuesday_job, wait_until_tuesday }
 
 const last_hour = 8
 
-data PlainJob { id: Text, closure: Closure, is_published: Bool = false, is_cancelled: Bool = false }
+data PlainJob {
+  id: Text,
+  closure: Closure,
+  is_published: Bool = false,
+  is_cancelled: Bool = false,
+  amendment: Closure? = none,
+}
 
 data Day {
   utility: Utility,
@@ -50,7 +60,7 @@ test "the board, the previews and the mail agree with a plain model all day" (se
 
     for street in [aloe, church, daisy] { day.follow(street, true) }
 
-    for _ in 0..30 {
+    for _ in 0..45 {
       (since, told) = (checkpoint(), day.town.places.map(place => day.dry_hours(place.id)))
       day.take_step()
       wait(20s)
@@ -79,6 +89,8 @@ fn Day.half_past(self, hour: Int) -> Moment { @midnight + 1h * hour + 30m }
 fn Day.is_street(self, id: Int) -> Bool { @town.places[id - 1].details.kind is :street }
 
 fn Day.is_over(self, job: PlainJob) -> Bool { job.closure.period.end < @half_past(@hour) }
+
+fn Day.is_current(self, job: PlainJob) -> Bool { not job.is_cancelled and not @is_over(job) }
 
 fn Day.in_force(self) -> List<Closure> {
   @jobs.filter(job => job.is_published and not job.is_cancelled).map(job => job.closure)
@@ -116,7 +128,7 @@ fn Day.check_board(self) {
 
 fn Day.take_step(edit self) {
   place = 2 + @rng.below(4)  // The dam is left alone.
-  match @rng.below(12) {
+  match @rng.below(18) {
     0..=3 => {
       @draft()
       @publish_newest()
@@ -135,6 +147,9 @@ fn Day.take_step(edit self) {
       @hour += 1
       wait_until_tuesday(@hour)
     }
+    11..=13 => @draft_amendment()
+    14 | 15 => @revise(:amend)
+    16 => @revise(:finish)
     else => {
       kill()
       start([])
@@ -148,14 +163,18 @@ fn Day.some_valve(edit self) -> Text {
 }
 
 // It may have begun already.
-fn Day.draft(edit self) {
+fn Day.some_work(edit self, title: Title) -> (PlanForm, Closure) {
   var valves: List<Text> = [@some_valve()]
   if @rng.below(3) == 0 { valves.push(@some_valve()) }
   to = @hour + 1 + @rng.below(last_hour - @hour)
   from = @rng.below(to)
-  id = @utility.drafted(tuesday_job("Repair", valves, from, to))
   period = Period { start: @midnight + 1h * from, end: @midnight + 1h * to }
-  @jobs.push(PlainJob { id, closure: Closure { valves, period } })
+  (tuesday_job(title, valves, from, to), Closure { valves, period })
+}
+
+fn Day.draft(edit self) {
+  (typed, closure) = @some_work("Repair")
+  @jobs.push(PlainJob { id: @utility.drafted(typed), closure })
 }
 
 fn Day.publish_newest(edit self) {
@@ -182,6 +201,47 @@ fn Day.cancel(edit self) {
   @jobs[at].is_cancelled = true
 }
 
+fn Day.draft_amendment(edit self) {
+  if @jobs.is_empty() { return }
+  at = @rng.below(@jobs.size)
+
+  // A new title makes sure that something changes.
+  (typed, closure) = @some_work(Title.of("Repair {@rng.below(1 << 40)}") else panic("it's short"))
+  if @jobs[at].is_published and @is_current(@jobs[at]) {
+    amend(@utility.pam, @jobs[at].id, typed)
+    @jobs[at].amendment = closure
+  } else {
+    expect amend(@utility.pam, @jobs[at].id, typed) fails e and e.kind is :invalid
+  }
+}
+
+// Tries each job in turn, until the model says that one can be amended or finished.
+fn Day.revise(edit self, revision: Revision) {
+  for at in 0..@jobs.size {
+    job = copy @jobs[at]
+    if @revised_closure(job, revision) is some(closure) {
+      told = @town.places.map(place => @dry_hours(place.id))
+      @jobs[at] = PlainJob { ..job, closure, amendment: none }
+      seen = look_at(@utility.sam, job.id, revision)
+      @check_list(seen.shown.streets, told)
+      wait(5s)
+      return go_ahead(@utility.sam, job.id, seen)
+    }
+
+    expect look_at(@utility.sam, job.id, revision) fails e and e.kind is :invalid
+  }
+}
+
+fn Day.revised_closure(self, job: PlainJob, revision: Revision) -> Closure? {
+  if not job.is_published or not @is_current(job) { return none }
+  (now, start) = (Clock.now(), job.closure.period.start)
+  match revision {
+    :amend if job.amendment is some(closure) and now < closure.period.end => closure
+    :finish if start < now => Closure { ..job.closure, period: Period { start, end: now } }
+    else => none
+  }
+}
+
 fn Day.add_pipe(edit self, to: Int) {
   pipe = Pipe { valve: @town.unused_tag(), from: 1 + @rng.below(to - 1), to }
   var changed = copy @town
@@ -193,8 +253,9 @@ fn Day.remove_pipe(edit self) {
   valve = @some_valve()
   var changed = copy @town
   changed.network.pipes.retain(pipe => pipe.valve != valve)
-  is_needed =
-    @jobs.any(job => not job.is_cancelled and not @is_over(job) and job.closure.valves.has(valve))
+  is_needed = @jobs.any(
+    job => @is_current(job) and (job.closure.valves + (job.amendment?.valves else [])).has(valve)
+  )
   if is_needed or strands_a_place(changed) {
     expect remove_pipe_tagged(@utility.pam, valve) fails e and e.kind is :invalid and e.code is none
   } else {
@@ -228,22 +289,24 @@ fn Day.change_kind(edit self, id: Int) {
 fn Day.change_network(edit self, change: Change, take changed: Mains) {
   told = @town.places.map(place => @dry_hours(place.id))
   @town = changed
-  altered = @town.places.filter(place => told[place.id - 1] != @dry_hours(place.id))
-
   seen = warning_of(@utility.pam, change)
-  expect seen.streets.map(
-    it => (it.name, @hours_in(it.before), @hours_in(it.after), it.leaves_board)
-  )
-    == altered.map(
-      it => (Text(it.details.name), told[it.id - 1], @dry_hours(it.id), not @is_street(it.id))
-    )
-  if altered.is_empty() {
+  @check_list(seen.streets, told)
+  if seen.streets.is_empty() {
     send_change(@utility.pam, change, none)
   } else {
     expect send_change(@utility.pam, change, none) fails e and e.code == "unconfirmed"
     wait(5s)
     send_change(@utility.pam, change, seen)
   }
+}
+
+// `told` has each place's dry hours before the change.
+fn Day.check_list(self, streets: [Alteration], told: [List<Int>]) {
+  altered = @town.places.filter(place => told[place.id - 1] != @dry_hours(place.id))
+  expect streets.map(it => (it.name, @hours_in(it.before), @hours_in(it.after), it.leaves_board))
+    == altered.map(
+      it => (Text(it.details.name), told[it.id - 1], @dry_hours(it.id), not @is_street(it.id))
+    )
 }
 
 fn strands_a_place(town: Mains) -> Bool {

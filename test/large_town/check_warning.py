@@ -69,6 +69,7 @@ def check_warning(port):
         assert street["dry"][0]["start"] < was["dry"][0]["start"]
 
 
-signal.signal(signal.SIGALRM, lambda *_: sys.exit("The warning was never confirmed."))
-signal.alarm(300)
-with_server(check_warning)
+if __name__ == "__main__":
+    signal.signal(signal.SIGALRM, lambda *_: sys.exit("The warning was never confirmed."))
+    signal.alarm(300)
+    with_server(check_warning)
