@@ -87,6 +87,8 @@ pub data Notice { title: Text, advice: Text, changed: Changed? }
 pub data Changed { reason: Text, previous: Period? }
 
 fn notice_of(job: Job) -> Notice {
+  claim result.tells_of(job)
+
   changed = job.amended.last().map(latest => {
     was = latest.replaced.closure.period
     Changed {
@@ -123,6 +125,10 @@ export query street(_user: User?, db: State, now: Now, id: Int) -> StreetReport 
         and outage.names_only_reasons(db, now, id)
         and outage.names_each_sole_reason(db, now, id)
     }
+  }
+
+  claim if succeeds {
+    every outage in result.outages { outage.tells_of_changes(db) }
   }
 
   claim succeeds == (db.places.row(id)?.details.kind == :street)

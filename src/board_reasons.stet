@@ -55,6 +55,23 @@ spec fn Outage.names_each_sole_reason(self, db: State, now: Moment, id: Int) -> 
   }
 }
 
+// Each is said to have changed just as a published job with that title and advice last did.
+spec fn Outage.tells_of_changes(self, db: State) -> Bool {
+  every notice in @notices {
+    any (_, job) in db.notices.entries() { job.cancelled is none and notice.tells_of(job) }
+  }
+}
+
+spec fn Notice.tells_of(self, job: Job) -> Bool {
+  @title == job.plan.title and @advice == job.plan.advice and match job.amended.last() {
+    none => @changed is none
+    some(latest) => @changed is some(changed)
+      and changed.reason == latest.reason
+      and (changed.previous else job.plan.closure.period) == latest.replaced.closure.period
+      and changed.previous != job.plan.closure.period
+  }
+}
+
 // ## Working it out
 
 // Names the jobs that keep a street dry for what's left of each of its periods.
@@ -65,6 +82,7 @@ fn explained(db: State, now: Moment, id: Int, ahead: Forecast, dry: [Period]) ->
   }
 
   claim result.map(outage => outage.period) == dry
+  claim every outage in result { outage.tells_of_changes(db) }
   claim every outage in result {
     outage.names_enough(db, now, id)
       and outage.names_only_reasons(db, now, id)
@@ -78,6 +96,7 @@ fn explained(db: State, now: Moment, id: Int, ahead: Forecast, dry: [Period]) ->
   var outages = List<Outage>()
   for done, period in dry {
     invariant outages.map(outage => outage.period) == dry[..done]
+    invariant every outage in outages { outage.tells_of_changes(db) }
     invariant every outage in outages {
       outage.names_enough(db, now, id)
         and outage.names_only_reasons(db, now, id)

@@ -305,9 +305,7 @@ fn lay_pipe(edit db: State, from: Int, to: Int, typed: ValveTag) {
 }
 
 fn lift_pipes(edit db: State, user: User, now: Moment, pipes: [Pipe]) {
-  claim if succeeds {
-    identical(db.drafts, (old db).drafts) and identical(db.notices, (old db).notices)
-  }
+  claim if succeeds { identical(db, State { ..old db, pipes: db.pipes }) }
 
   claim if succeeds {
     every valve: Text {
@@ -316,7 +314,7 @@ fn lift_pipes(edit db: State, user: User, now: Moment, pipes: [Pipe]) {
   }
 
   for pipe in pipes {
-    invariant identical(db.drafts, (old db).drafts) and identical(db.notices, (old db).notices)
+    invariant identical(db, State { ..old db, pipes: db.pipes })
     invariant every valve: Text {
       db.pipes.row(valve) == (old db).pipes.row(valve) or not (old db).needs_valve(now, valve)
     }

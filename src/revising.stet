@@ -1,4 +1,6 @@
 // How supervisors change a published job, once they've seen what that does to the board.
+part proofs/revising
+
 import calls
 import codec
 import json { Json }
@@ -7,7 +9,9 @@ import server/backend { Now, Tx, User }
 import ../share/alteration { Alteration }
 import ../share/plan { Plan }
 import ./access
+import ./alerts { is_listed_as_dry }
 import ./alterations
+import ./alterations { are_exact }
 import ./amending { Proposal }
 import ./job { Amendment, Job, Stamp }
 import ./network { Confirmation }
@@ -20,6 +24,24 @@ pub data Shown { published: Plan, amendment: Proposal?, streets: List<Alteration
 
 // To go ahead, the supervisor sends back `confirmation`.
 pub data Preview { shown: Shown, confirmation: Confirmation }
+
+// The plans are the job's and its amendment's, and the list is just what would be altered from `at`
+// on, if the board were as in `foreseen`.
+spec fn Shown.is_true(
+  self,
+  db: State,
+  id: Text,
+  revision: Revision,
+  foreseen: State,
+  at: Moment,
+) -> Bool {
+  db.notices.row(id)?.plan == @published
+    and (@amendment is none) == (revision is :finish)
+    and (if @amendment is some(it) {
+      db.amendment(id)?.plan == it.plan and db.amendment(id)?.reason == it.reason
+    })
+    and are_exact(@streets, db, foreseen, at)
+}
 
 // Records that the supervisor is looking. This doesn't return the preview, since a mutation's reply
 // is saved for a day, and a large town's list has many megabytes.
@@ -40,8 +62,12 @@ export mutation begin_preview(
 }
 
 export query preview(user: User, db: State, now: Now, id: Text, revision: Revision) -> Preview {
-  shown =
-    shown_from(db, id, pending_for(db, user, id, revision, now), Stamp { by: user.id, at: now })
+  claim if succeeds {
+    result.confirmation.digest == digest_of(user.id, id, result.shown)
+  }
+
+  pending = pending_for(db, user, id, revision, now)
+  shown = pending.shown(db, tried(db, id, pending, Stamp { by: user.id, at: now }), now)
   digest = digest_of(user.id, id, shown)
   Preview { shown, confirmation: Confirmation { at: now, digest } }
 }
@@ -54,13 +80,37 @@ export mutation confirm(
   revision: Revision,
   seen: Confirmation,
 ) {
+  // From now on, the board is just as it was foreseen in a true preview that has this digest.
+  claim if succeeds {
+    any shown: Shown, foreseen: State {
+      seen.digest == digest_of(user.id, id, shown)
+        and shown.is_true(old db, id, revision, foreseen, min(seen.at, tx.now))
+        and every street: Int, moment: Moment {
+          if moment >= tx.now {
+            is_listed_as_dry(db, street, moment) == is_listed_as_dry(foreseen, street, moment)
+          }
+        }
+    }
+  }
+
+  // No other job is touched, and this one isn't called off.
+  claim if succeeds {
+    db.notices.differs_only_at((old db).notices, id)
+      and db.notices.row(id) is some(job)
+      and job.cancelled is none
+      and job.is_current(tx.now) == (revision is :amend)
+  }
+
   pending = pending_for(db, user, id, revision, tx.now)
   if not has_previewed(db, tx.user_id, id, pending) {
     fail calls.invalid("You haven't previewed this since it was last edited. Take another look.")
   }
 
   // The list is worked out again from when they looked, so the clock alone can't make it differ.
-  shown = shown_from(db, id, pending, Stamp { by: user.id, at: min(seen.at, tx.now) })
+  at = min(seen.at, tx.now)
+  foreseen = tried(db, id, pending, Stamp { by: user.id, at })
+  shown = pending.shown(db, foreseen, at)
+  prove shown.is_true(db, id, revision, foreseen, at)
   if seen.digest != digest_of(user.id, id, shown) {
     fail calls.invalid(
       "What this would alter has changed since you previewed it. Take another look."
@@ -69,6 +119,7 @@ export mutation confirm(
 
   db.notices.put(id, pending.outcome(Stamp { by: tx.user_id, at: tx.now }))
   db.amendments.remove(id)
+  proof same_coming_closures_alter_nothing(foreseen, db, tx.now)
 }
 
 // A revision that could be made now. With no amendment, it's to finish the job.
@@ -110,15 +161,18 @@ fn Pending.outcome(self, stamp: Stamp) -> Job {
   if @amendment is some(it) { @job.amended_by(it, stamp) } else { @job.finished_by(stamp) }
 }
 
-fn shown_from(db: State, id: Str, pending: Pending, stamp: Stamp) -> Shown {
+// The state as it would be if the revision were made at this moment.
+fn tried(db: State, id: Str, pending: Pending, stamp: Stamp) -> State {
   var changed = copy db
-
-  // allow(lost-edit): The revision is only being tried.
   changed.notices.put(id, pending.outcome(stamp))
+  changed
+}
+
+fn Pending.shown(self, db: State, foreseen: State, at: Moment) -> Shown {
   Shown {
-    published: pending.job.plan,
-    amendment: pending.amendment.map(it => Proposal { plan: it.plan, reason: it.reason }),
-    streets: alterations.between(db, changed, stamp.at),
+    published: @job.plan,
+    amendment: @amendment.map(it => Proposal { plan: it.plan, reason: it.reason }),
+    streets: alterations.between(db, foreseen, at),
   }
 }
 

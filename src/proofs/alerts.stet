@@ -1,9 +1,7 @@
 // The lemmas about when the board has changed.
 part of alerts
 
-import server/private_rows { Private }
-import server/store
-import ../job { Job }
+import ./drafts_stay_hidden { Unpublished }
 
 // There's only one way to list some moments as periods that are in order and apart.
 pub proof fn periods_are_settled_by_their_moments(a: [Period], b: [Period]) {
@@ -64,33 +62,31 @@ pub proof fn same_rows_give_same_board(before: State, after: State) {
   }
 }
 
-// The same alerts are queued for a change, whatever the drafts were before it and after it.
+// The same alerts are queued for a change, whatever was unpublished before it and after it.
 pub fn drafts_change_no_alert(
   edit before: State,
   edit after: State,
-  take drafts_before: store.Table<Text, Private<Job>>,
-  take drafts_after: store.Table<Text, Private<Job>>,
+  drafts_before: Unpublished,
+  drafts_after: Unpublished,
   now: Moment,
 ) -> ProofOnly<Bool> fails nothing {
   claim result
 
   due = due_for_change(before, after, now)
-  (before.drafts, after.drafts) = (drafts_before, drafts_after)
+  drafts_before.put_in(edit before)
+  drafts_after.put_in(edit after)
   due_otherwise = due_for_change(before, after, now)
   proof_only(every alert: Alert { due.has(alert) == due_otherwise.has(alert) })
 }
 
-pub fn editing_drafts_alerts_nobody(
-  before: State,
-  take drafts: store.Table<Text, Private<Job>>,
-  now: Moment,
-) -> Bool fails nothing {
+pub fn editing_drafts_alerts_nobody(before: State, drafts: Unpublished, now: Moment) -> Bool
+    fails nothing {
   claim result
 
   var after = copy before
 
   // allow(lost-edit): This copy is only made to compare with.
-  after.drafts = drafts
+  drafts.put_in(edit after)
   due = due_for_change(before, after, now)
   prove every alert: Alert { not due.has(alert) }
   due.is_empty()

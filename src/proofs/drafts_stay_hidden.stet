@@ -1,4 +1,5 @@
-// The proof that residents never see the effect of a draft. Nothing calls these functions.
+// The proof that residents never see the effect of a draft, or of an amendment that hasn't been
+// published. Nothing calls these functions.
 import server/backend { Now, User }
 import server/private_rows { Private }
 import server/store
@@ -7,13 +8,25 @@ import ../alert_cause { Cause }
 import ../alerts
 import ../board
 import ../following
-import ../job { Job }
-import ../state { State }
+import ../job { Amendment, Job }
+import ../state { FinishPreview, State }
 
-// Swapping all of the drafts for any others makes no difference to anything that the board says.
+pub data Unpublished {
+  drafts: store.Table<Text, Private<Job>>,
+  amendments: store.Table<Text, Private<Amendment>>,
+  finish_previews: store.Table<(Text, Text), FinishPreview>,
+}
+
+pub fn Unpublished.put_in(self, edit db: State) {
+  db.drafts = copy @drafts
+  db.amendments = copy @amendments
+  db.finish_previews = copy @finish_previews
+}
+
+// Swapping all of those for any others makes no difference to anything that the board says.
 pub fn drafts_change_nothing(
   edit db: State,
-  take other_drafts: store.Table<Text, Private<Job>>,
+  other: Unpublished,
   user: User?,
   now: Now,
   id: Int,
@@ -24,7 +37,7 @@ pub fn drafts_change_nothing(
   street = outcome(() => board.street(user, db, now, id))
   called_off = outcome(() => board.called_off(user, db, now))
 
-  db.drafts = other_drafts
+  other.put_in(edit db)
   streets_after = outcome(() => board.streets(user, db, now))
   street_after = outcome(() => board.street(user, db, now, id))
   called_off_after = outcome(() => board.called_off(user, db, now))
@@ -39,7 +52,7 @@ pub fn drafts_change_nothing(
 // Nor to what a resident is told about their own account and streets.
 pub fn drafts_change_no_account(
   edit db: State,
-  take other_drafts: store.Table<Text, Private<Job>>,
+  other: Unpublished,
   visitor: User?,
   user: User,
 ) -> ProofOnly<Bool> fails nothing {
@@ -49,7 +62,7 @@ pub fn drafts_change_no_account(
   me = outcome(() => account.me(visitor, db))
   name = outcome(() => account.my_name(user, db))
 
-  db.drafts = other_drafts
+  other.put_in(edit db)
   mine_after = outcome(() => following.mine(visitor, db))
   me_after = outcome(() => account.me(visitor, db))
   name_after = outcome(() => account.my_name(user, db))
@@ -62,30 +75,30 @@ pub fn drafts_change_no_account(
 // Nor to whether they may follow a street, or to what's saved when they do.
 pub fn drafts_change_no_following(
   edit db: State,
-  take other_drafts: store.Table<Text, Private<Job>>,
+  other: Unpublished,
   user: User,
   street: Int,
   is_followed: Bool,
 ) -> ProofOnly<Bool> fails nothing {
   claim result
 
-  var other = copy db
+  var other_db = copy db
 
   // allow(lost-edit): This copy is only made to compare with.
-  other.drafts = other_drafts
+  other.put_in(edit other_db)
   reply = outcome(() => following.set(user, edit db, street, is_followed))
-  other_reply = outcome(() => following.set(user, edit other, street, is_followed))
+  other_reply = outcome(() => following.set(user, edit other_db, street, is_followed))
 
   proof_only(
     identical(reply, other_reply)
-      and every id: Text { identical(db.following.row(id), other.following.row(id)) }
+      and every id: Text { identical(db.following.row(id), other_db.following.row(id)) }
   )
 }
 
 // Nor to what a mail says. proofs/alerts.stet shows the same of who is mailed.
 pub fn drafts_change_no_letter(
   edit db: State,
-  take other_drafts: store.Table<Text, Private<Job>>,
+  other: Unpublished,
   user_id: Str,
   street: Int,
   cause: Cause?,
@@ -94,7 +107,7 @@ pub fn drafts_change_no_letter(
   claim result
 
   letter = alerts.letter_for(db, user_id, street, cause, now)
-  db.drafts = other_drafts
+  other.put_in(edit db)
   letter == alerts.letter_for(db, user_id, street, cause, now)
 }
 
