@@ -148,7 +148,7 @@ test "an amendment holds its valves until it's discarded, or lapses with its job
   play(() => {
     utility = Utility()
     id = utility.published(tuesday_job("Leak", ["V5"], 8, 12))
-    amend(utility.pam, id, tuesday_job("Leak", ["V4"], 8, each(10, 18)))
+    amend(utility.pam, id, tuesday_job("Burst", ["V4"], 8, each(10, 18)))
     wait_until_tuesday(11)
     expect remove_pipe_tagged(utility.pam, "V4") fails e
       and e.message == "V4 is needed for an amendment to the job “Leak”."

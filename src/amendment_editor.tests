@@ -48,6 +48,7 @@ test "a planner amends a job, sees that beside the published plan, and edits it"
     tab.click("Save amendment")
     expect tab.texts(css(".field-error")) == ["Give a reason of up to 200 characters."]
     tab.type(reason, "Rain")
+    tab.reload()
     tab.click("Save amendment")
     expect tab.is_visible("Reason: Rain")
   })

@@ -336,7 +336,8 @@ fn check_not_needed(db: State, user: User, now: Moment, valve: Str) {
   for id in db.amendments.all().keys() {
     amendment = access.waiting_amendment(db, user, id, now) else continue
     if amendment.plan.closure.valves.has(valve) {
-      fail calls.invalid("{valve} is needed for an amendment to the job “{amendment.plan.title}”.")
+      title = access.job(db, user, id, :plan).plan.title
+      fail calls.invalid("{valve} is needed for an amendment to the job “{title}”.")
     }
   }
 }
