@@ -43,8 +43,8 @@
 - A second amendment is refused. A planner who was writing one is shown what the other has saved, and can then edit that.
 - A waiting amendment is marked in the list of jobs, and counts as a draft there and in other jobs' warnings of an overlap.
 - An amendment lapses when its job ends, is finished or is cancelled. It's then no longer shown, and holds no valves.
-- The preview of an amendment or an early finish lists streets as a warning about the network does. The supervisor has to look again if the amendment has been edited since, even in its reason, if the job has been amended, or if the list has been altered, even to nothing. The clock alone never forces another look.
-- Only a job that's under way can be finished early. Its period then ends at the start of that minute, or at that instant if it's the job's first minute. The history keeps the period that was planned.
+- The preview of an amendment or an early finish lists streets as a warning about the network does. The supervisor has to look again if the amendment has been edited since, even in its reason, if the published plan has changed, or if the list has been altered, even to nothing. The clock alone never forces another look.
+- Only a job that's under way can be finished early. Its period then ends at the start of that minute, or at that instant if it's the job's first minute. The history keeps the period that was planned. If the clock is then set back, the board counts it up to that end, as it does any job that has ended.
 - Where a street's page names an amended job, it gives the latest reason, and the previous period if the latest amendment changed that.
 - Staff see each published version in a job's history, with its reason, and who drafted and published it, and when.
 - A preview leaves out a street that's dry anyway, unless the job would cut it off by itself.
@@ -53,7 +53,7 @@
 - A job whose preview is over 2 MB can't be published, and has to be split. That takes about 60,000 streets, counting each once for every period that it's dry.
 - A supervisor can cancel a draft, which residents never hear of. A published job that's cancelled is listed as called off, with the reason, until its period ends.
 - Any planner can edit or delete any draft that hasn't been cancelled.
-- A job that a planner is writing is kept on their device until they save it, cancel or sign out.
+- A job or an amendment that a planner is writing is kept on their device until they save it, cancel or sign out.
 - A place is a street, a reservoir or a junction. Only streets are on the board, and a street is dry or supplied as a whole.
 - Water flows both ways in every pipe. Pressure, height, pumps and one-way valves aren't modelled.
 - No two places have the same name and suburb, ignoring case, extra spaces and invisible characters.
