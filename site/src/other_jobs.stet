@@ -7,22 +7,16 @@ import ../../share/period { Period }
 import ../../share/plan { Plan }
 import ../../src/jobs { ShownJob }
 
-// `amended` is `published` with each waiting amendment in its job's place, or empty if there's
-// none.
+// `amended` is `published` with each waiting amendment in its job's place.
 pub data OtherJobs { published: List<Plan>, drafts: List<Plan>, amended: List<Plan> = [] }
 
 pub fn OtherJobs.new(all: [ShownJob], own_id: Str) -> OtherJobs {
   others = all.filter(job => job.id != own_id)
   published = others.filter(job => job.status is :published | :under_way | :finished)
-  has_amendments = published.any(job => job.amendment is not none)
   OtherJobs {
     published: published.map(job => job.plan),
     drafts: others.filter(job => job.status is :draft).map(job => job.plan),
-    amended: if has_amendments {
-      published.map(job => job.amendment?.plan else job.plan)
-    } else {
-      []
-    },
+    amended: published.map(job => job.amendment?.plan else job.plan),
   }
 }
 
@@ -36,7 +30,9 @@ pub fn OtherJobs.effects(self, mains: Mains, own: Closure) -> Effects {
   // The drafts go first, so that they're let off when a published job is reason enough.
   with_drafts = impact.impacts(mains, own, @drafts + @published)
   clashes = with_drafts.filter_map(found => beyond(found, impacts))
-  if @amended.is_empty() { return Effects { impacts, clashes } }
+  if @amended.all(plan => not plan.closure.period.overlaps(own.period) or @published.has(plan)) {
+    return Effects { impacts, clashes }
+  }
 
   // An amendment can take a clash away, but only once it's published, so both lists count.
   with_amendments = impact.impacts(mains, own, @drafts + @amended)

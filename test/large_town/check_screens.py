@@ -60,13 +60,17 @@ def check_screens(port):
     for _ in range(JOBS):
         publish_job(admin, pipes)
 
-    job = admin.call("jobs/list")[0]["id"]
+    job, other = [it["id"] for it in admin.call("jobs/list")[:2]]
+    was = admin.call("amending/to_edit", id=other)
+    now = {"plan": was["plan"] | {"valves": ["V1"]}, "reason": "The leak is elsewhere"}
+    admin.call("amending/save", id=other, typed={"was": was, "now": now})
     street = next(street for street in admin.call("board/streets") if street["dry"])["id"]
     check_screen(admin, "/", ".street")
     check_screen(admin, f"/streets/{street}", "article")
     check_screen(admin, "/network", ".place")
     check_screen(admin, f"/jobs/{job}", ".effects")
     check_screen(admin, f"/new-job?like={job}", ".effects")
+    check_screen(admin, f"/jobs/{other}/amend", ".effects")
     check_screen(admin, "/jobs", "tbody td:nth-child(5)")
 
 
