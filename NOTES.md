@@ -1,7 +1,8 @@
 # Notes
 
 ## Open questions
-- Does an amendment whose own end has passed still wait, while its job goes on? For now it does: it can't be published, but it holds its valves and is among the drafts to review until it's given new dates or discarded.
+- Should staff have a reference for a draft? For now a job gets its reference when it's published, and so does a draft that was already saved. If drafts took numbers from the same count, the gaps would tell residents about them.
+- Which saved job is the "oldest"? For now it's the one that was published first, as for new jobs, whenever it was drafted.
 
 ## Rules that must always hold
 
@@ -28,6 +29,10 @@
 - A job or an amendment whose end has passed can't be published, and nor can an amendment to a job that's over or cancelled.
 - A cancelled job stays cancelled, and one that was finished early stays finished.
 
+### References
+- No two jobs ever share a reference, and a job's reference never changes.
+- The reference that a resident reads is the one that staff see for that job.
+
 ### The network
 - Every pipe joins two different places that exist, and has a valve with a tag of its own.
 - With all valves open, every place has a route to a reservoir. So a street is only ever dry because of a job.
@@ -43,6 +48,7 @@
 - A second amendment is refused. A planner who was writing one is shown what the other has saved, and can then edit that.
 - A waiting amendment is marked in the list of jobs, and counts as a draft there and in other jobs' warnings of an overlap.
 - An amendment lapses when its job ends, is finished or is cancelled. It's then no longer shown, and holds no valves.
+- An amendment whose own end has passed still waits while its job goes on. It can't be published, but it holds its valves and is among the drafts to review until it's given new dates or discarded.
 - The preview of an amendment or an early finish lists streets as a warning about the network does. The supervisor has to look again if the amendment has been edited since, even in its reason, if the published plan has changed, or if the list has been altered, even to nothing. The clock alone never forces another look.
 - Only a job that's under way can be finished early. Its period then ends at the start of that minute, or at that instant if it's the job's first minute. The history keeps the period that was planned. If the clock is then set back, the board counts it up to that end, as it does any job that has ended.
 - Where a street's page names an amended job, it gives the latest reason, and the previous period if the latest amendment changed that.
@@ -52,6 +58,10 @@
 - A supervisor also has to look again if another job or a change to the network has altered what their preview showed.
 - A job whose preview is over 2 MB can't be published, and has to be split. That takes about 60,000 streets, counting each once for every period that it's dry.
 - A supervisor can cancel a draft, which residents never hear of. A published job that's cancelled is listed as called off, with the reason, until its period ends.
+- References count up from J1001 with no gaps, in the order that jobs are published. Nobody chooses one, and a copy of a job gets its own. A draft has none, even if it's cancelled or expires.
+- Published jobs that were saved without a reference get theirs when the server starts, including those that are over or called off. Nobody is mailed about that.
+- Wherever a job is named to residents, its reference follows its title: on a street's page, among the jobs that were called off, and in a mail's text, but not its subject.
+- Staff see a job's reference in the list of jobs and on its screen. The list's search finds it in capitals or not, with or without the J.
 - Any planner can edit or delete any draft that hasn't been cancelled.
 - A job or an amendment that a planner is writing is kept on their device until they save it, cancel or sign out.
 - A place is a street, a reservoir or a junction. Only streets are on the board, and a street is dry or supplied as a whole.
