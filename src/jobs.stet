@@ -1,6 +1,7 @@
 // Jobs as staff read them.
 import server/backend { Now, User }
 import ../share/plan { Plan }
+import ../share/reference { Reference }
 import ../share/status { Status }
 import ./access
 import ./account
@@ -14,6 +15,7 @@ pub data Step { what: Text, who: Text, at: Moment, plan: Plan? = none, reason: T
 
 pub data ShownJob {
   key id: Text,
+  reference: Reference?,  // none until it's published
   plan: Plan,
   status: Status,
   cancelled_because: Text?,
@@ -33,6 +35,7 @@ fn shown(db: State, user: User, id: Str, job: Job, now: Moment) -> ShownJob {
   waiting = access.waiting_amendment(db, user, id, now)
   ShownJob {
     id,
+    reference: db.references.get(id),
     plan: job.plan,
     status: status_of(job, now),
     cancelled_because: job.cancelled?.reason,

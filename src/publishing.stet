@@ -109,6 +109,7 @@ export mutation publish(user: User, edit db: State, edit tx: Tx, id: Text, seen:
 
   db.drafts.remove(id)
   db.notices.insert(id, Job { ..draft, published: Stamp { by: tx.user_id, at: tx.now } })
+  db.give_reference(id)
   proof board.published_closures_are_the_notices(old db)
   proof board.published_closures_are_the_notices(db)
   proof new_cut_offs_are_its_doing(

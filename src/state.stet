@@ -1,5 +1,6 @@
 // What the server saves, and the rules that it follows. Rows are held in memory, and each change is
 // synced to a log on disk before the reply is sent.
+part references
 part valve_rules
 
 import server/members
@@ -8,6 +9,7 @@ import server/saved_state
 import server/store
 import ../share/place { PlaceDetails, Spot }
 import ../share/plan { Plan }
+import ../share/reference { Reference }
 import ../share/supply { Network, Pipe }
 import ./alerts
 import ./job { Amendment, Job }
@@ -55,6 +57,9 @@ pub type State {
   // A job moves from the first of these to the second when it's published, and keeps its id.
   pub drafts: store.Table<Text, Private<Job>> = store.Table(),
   pub notices: store.Table<Text, Job> = store.Table(),
+
+  // By the id of a published job.
+  pub references: store.Table<Text, Reference> = store.Table(),
 
   // By the job's id. These haven't been published, and may have lapsed.
   pub amendments: store.Table<Text, Private<Amendment>> = store.Table(),
@@ -180,6 +185,7 @@ pub State is saved_state.Stored {
       pipes,
       drafts,
       notices,
+      references,
       amendments,
       finish_previews,
       following,
@@ -296,6 +302,22 @@ pub State is saved_state.Stored {
     kept_cancelling =
       tx.keeps_rule("only a supervisor cancels a job, and it stays cancelled", cancelling)
     proved require kept_cancelling
+
+    fixed = references.all_old_rows(before.references, _ => false)
+    kept_fixed = tx.keeps_rule("a job's reference never changes", fixed)
+    proved require kept_fixed
+
+    numbering = notices.all_changes(before.notices, (id, was, _) => {
+      was is not none or references.has(id)
+    })
+      and references.all_changes(before.references, (id, _, given) => {
+        reference = given else return true
+        notices.has(id) and before.next_reference() <= reference.number < after.next_reference()
+      })
+
+    kept_numbering =
+      tx.keeps_rule("a job gets the next reference when it's published, and no sooner", numbering)
+    proved require kept_numbering
 
     // A job whose valve was missing would close nothing, so the board would say that all is well.
     // That takes two rules, since it can come of saving a job or of removing a pipe.

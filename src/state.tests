@@ -35,6 +35,8 @@ fn sample_state() -> State {
   sample.add_draft("dropped", cancelled(previewed(job_until(12))))
   sample.notices.insert("published", job_until(12))
   sample.notices.insert("called off", cancelled(job_until(12)))
+  sample.give_reference("published")
+  sample.give_reference("called off")
   sample
 }
 
@@ -108,6 +110,7 @@ test "a preview is a supervisor's own, and an edit undoes it" {
 fn force_publish(edit db: State, id: Str, take job: Job) {
   db.drafts.remove(id)
   db.notices.put(id, job)
+  db.give_reference(id)
 }
 
 test "a supervisor publishes just what they previewed, unless it's over or cancelled" {
@@ -126,7 +129,10 @@ test "a supervisor publishes just what they previewed, unless it's over or cance
   expect not is_allowed("sam", :supervisor, db => force_publish(edit db, "expired", job_until(0)))
   id = each("new", "draft", "dropped")
   expect not is_allowed("sam", :supervisor, db => force_publish(edit db, id, job_until(12)))
-  expect not is_allowed("sam", :supervisor, db => db.notices.put(id, job_until(12)))
+  expect not is_allowed("sam", :supervisor, db => {
+    db.notices.put(id, job_until(12))
+    db.give_reference(id)
+  })
 }
 
 test "a published job is never just edited, or deleted" {
@@ -175,6 +181,25 @@ test "a valve isn't removed or retagged while a job is still to close it" {
     db.pipes.remove("V2")
     if is_retagged { db.pipes.put("V3", PipeEnds { from: 1, to: 2 }) }
   }) == (is_cancelled or end == 0)
+}
+
+// ## References
+
+test "a job's reference never changes" {
+  (id, other) = (each("published", "called off"), Reference { number: 1003 })
+  expect not is_allowed("ann", :admin, db => db.references.put(id, other))
+  expect not is_allowed("ann", :admin, db => db.references.remove(id))
+}
+
+test "a job gets the next reference when it's published, and no sooner" {
+  number: Int? = each(none, some(1001), some(1002), some(1003), some(1004))
+  expect is_allowed("sam", :supervisor, db => {
+    db.drafts.remove("previewed")
+    db.notices.put("previewed", job_until(12))
+    if number is some(it) { db.references.put("previewed", Reference { number: it }) }
+  }) == (number == 1003)
+
+  expect not is_allowed("ann", :admin, db => db.give_reference("draft"))
 }
 
 // ## Amendments

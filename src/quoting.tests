@@ -1,0 +1,95 @@
+// The references that residents quote, from publishing a job to reading about it.
+//
+//     Dam ──V1── Aloe Street ───V3── Biko Street
+//      └────V2── Church Street ──V4──────┘
+import calls { Seen }
+import tasks
+import server/scenarios { kill, start }
+import ../share/place { PlaceDetails }
+import ./drafting { plan_of }
+import ./jobs
+import ./main { play }
+import ./network { Feed }
+import ./people { invited }
+import ./publishing { Utility, confirm, look }
+import ./village { add_street, tuesday_job }
+
+with scenarios
+
+pub const aloe = 2
+const church = 3
+pub const biko = 4
+
+pub const hydrant = tuesday_job("Hydrant", ["V1", "V3"], 9, 13)
+pub const leak = tuesday_job("Leak", ["V4"], 12, 15)
+
+fn ring() -> Utility {
+  pam = invited("pam", :planner).0
+  dam = pam.send(Server.network.add_place(PlaceDetails { name: "Dam", kind: :reservoir }, none))
+  add_street(pam, "Aloe Street", Feed { from: dam, valve: "V1" })
+  add_street(pam, "Church Street", Feed { from: dam, valve: "V2" })
+  add_street(pam, "Biko Street", Feed { from: aloe, valve: "V3" })
+  pam.send(Server.network.add_pipe(biko, church, "V4"))
+  Utility { pam, sam: invited("sam", :supervisor).0 }
+}
+
+pub fn reference_of(utility: Utility, id: Str) -> Text {
+  utility.sam.send(Server.jobs.one(id)).reference?.text() else "none"
+}
+
+fn published_copy(utility: Utility, id: Text) -> Text {
+  utility.published(utility.pam.send(Server.drafting.suggestion(id)) else panic("there's a job"))
+}
+
+test "a cancelled job keeps its reference, a copy gets its own, and a restart changes none" {
+  play(() => {
+    utility = ring()
+    (first, second) = (utility.published(hydrant), utility.published(leak))
+    utility.call_off(second)
+    ids = [first, second, published_copy(utility, second)]
+    expect ids.map(id => reference_of(utility, id)) == ["J1001", "J1002", "J1003"]
+    kill()
+    start([])
+    expect ids.map(id => reference_of(utility, id)) == ["J1001", "J1002", "J1003"]
+    expect reference_of(utility, utility.published(leak)) == "J1004"
+  })
+}
+
+test "drafts leave no gaps, and jobs are numbered in the order that they're published" {
+  play(() => {
+    utility = ring()
+    (slow, dropped, deleted) = (utility.drafted(leak), utility.drafted(leak), utility.drafted(leak))
+    utility.call_off(dropped, is_published: false)
+    utility.pam.send(Server.drafting.delete(deleted, Seen.of(plan_of(utility.pam, deleted))))
+    _ = look(utility.sam, slow)
+    expect reference_of(utility, utility.published(hydrant)) == "J1001"
+    expect [slow, dropped].map(id => reference_of(utility, id)) == ["none", "none"]
+    confirm(utility.sam, slow, look(utility.sam, slow))
+    expect reference_of(utility, slow) == "J1002"
+  })
+}
+
+test "jobs that are published at once, each twice over, get one reference each" {
+  play(() => {
+    simulate(only: [], () => {
+      utility = ring()
+      ids = [9, 10, 11].map(hour => utility.drafted(tuesday_job("Leak", ["V4"], hour, hour + 1)))
+      calls = ids.map(id => Server.publishing.publish(id, Seen.of(look(utility.sam, id))))
+      replies = tasks.map_index(6, i => utility.sam.post_call(calls[i % 3]))
+      expect replies.count(reply => reply.status() == 200) == 3
+      expect ids.map(id => reference_of(utility, id)).sorted() == ["J1001", "J1002", "J1003"]
+    })
+  })
+}
+
+test "a crash as a job is published neither wastes a reference nor leaves the job without one" {
+  play(() => {
+    utility = ring()
+    id = utility.drafted(hydrant)
+    publishing = Server.publishing.publish(id, Seen.of(look(utility.sam, id)))
+    _ = simulate(() => utility.sam.post_call(publishing))
+    is_published = utility.sam.send(Server.jobs.one(id)).status is :published
+    expect [reference_of(utility, id), reference_of(utility, utility.published(leak))]
+      == if is_published { ["J1001", "J1002"] } else { ["none", "J1001"] }
+  })
+}
