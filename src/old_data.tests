@@ -1,0 +1,86 @@
+// Starts the server on what the release before references saved. That release wrote the files in
+// test/old_data in scenes of its own, with the network of quoting.tests, where Rita follows Aloe
+// Street.
+import server/scenarios {
+  TestClient, anonymous, as_user, checkpoint, kill, start, wait, write_file,
+}
+import ./account
+import ./jobs
+import ./main { play }
+import ./publishing { Utility }
+import ./quoting { hydrant, reference_of }
+import ./sample_town { publish }
+import ./village { wait_until_tuesday }
+
+with scenarios
+
+// On Monday, Hydrant and then Leak were published, and Hydrant was cancelled.
+const quiet_0: [u8] = embed "../test/old_data/quiet/state.0"
+const quiet_1: [u8] = embed "../test/old_data/quiet/state.1"
+
+// On Monday, "Drafted first", "Waiting" and "Dropped" were drafted, and the last was cancelled.
+// Then "Over", "Drafted first" and three jobs called "Repair" were published. On Tuesday, the first
+// Repair was finished early at 09:00. At 11:00 the mail relay went down, and the second was
+// finished early. The third was amended to "Big repair" and to "Bigger repair", and then cancelled.
+const busy_0: [u8] = embed "../test/old_data/busy/state.0"
+const busy_1: [u8] = embed "../test/old_data/busy/state.1"
+
+// Stops the server, and swaps its data for this.
+fn restore(first: [u8], second: [u8]) {
+  kill()
+  write_file("data/state.0", first)
+  write_file("data/state.1", second)
+}
+
+fn staff() -> Utility { Utility { pam: returning("pam"), sam: returning("sam") } }
+
+// A client of the same name would repeat idempotency keys that the saved data has as used.
+fn returning(name: Str) -> TestClient {
+  signing_in = Server.account.sign_in("{name}@example.com", "a-password")
+  as_user("{name}-again").with_login(anonymous().post_call(signing_in))
+}
+
+fn listed(utility: Utility) -> List<Text> {
+  utility.sam.send(Server.jobs.list())
+    .map(job => "{job.reference?.text() else "none"} {job.plan.title}: {job.status.label}")
+    .sorted()
+}
+
+test "jobs that were already saved get references, and nobody is mailed about it" {
+  play(() => {
+    wait(5m)
+    restore(quiet_0, quiet_1)
+    since = checkpoint()
+    start([])
+    utility = staff()
+    expect listed(utility) == ["J1001 Hydrant: Cancelled", "J1002 Leak: Published"]
+    wait(10m)
+    expect since.outgoing_calls("MAIL").is_empty()
+
+    expect reference_of(utility, utility.published(hydrant)) == "J1003"
+    wait(1m)
+    expect since.outgoing_calls("MAIL rita@example.com").size == 1
+  })
+}
+
+test "saved jobs are numbered as they were published, and a saved draft waits for its turn" {
+  play(() => {
+    wait_until_tuesday(12)
+    restore(busy_0, busy_1)
+    start([])
+    published: List<Text> = [
+      "J1001 Over: Finished",
+      "J1002 Drafted first: Published",
+      "J1003 Repair: Finished",
+      "J1004 Repair: Finished",
+      "J1005 Bigger repair: Cancelled",
+    ]
+
+    utility = staff()
+    expect listed(utility) == published + ["none Dropped: Cancelled", "none Waiting: Draft"]
+    publish(utility, "Waiting")
+    kill()
+    start([])
+    expect listed(utility) == published + ["J1006 Waiting: Published", "none Dropped: Cancelled"]
+  })
+}
