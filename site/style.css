@@ -37,6 +37,7 @@ dialog:is(.network-warning, .revision) > *, dialog.revision > .details > * { fle
 dialog.network-warning > .affected-streets, dialog.revision > .details { flex: auto; min-height: 6rem; overflow: auto }
 
 .advice { white-space: pre-line; overflow-wrap: anywhere }
+.reference { color: var(--muted-foreground); font-weight: 400; white-space: nowrap }
 .overlap-text { color: var(--overlap) }
 .person { flex-wrap: wrap }
 .person > .row { --gap: 0.25rem }

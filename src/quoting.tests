@@ -4,7 +4,8 @@
 //      └────V2── Church Street ──V4──────┘
 import calls { Seen }
 import tasks
-import server/scenarios { kill, start }
+import test_tabs { css }
+import server/scenarios { becomes_true, kill, start, wait }
 import ../share/place { PlaceDetails }
 import ./drafting { plan_of }
 import ./jobs
@@ -14,7 +15,7 @@ import ./people { invited }
 import ./publishing { Utility, confirm, look }
 import ./village { add_street, tuesday_job }
 
-with scenarios
+with scenarios, test_tabs
 
 pub const aloe = 2
 const church = 3
@@ -91,5 +92,34 @@ test "a crash as a job is published neither wastes a reference nor leaves the jo
     is_published = utility.sam.send(Server.jobs.one(id)).status is :published
     expect [reference_of(utility, id), reference_of(utility, utility.published(leak))]
       == if is_published { ["J1001", "J1002"] } else { ["none", "J1001"] }
+  })
+}
+
+// ## What staff see
+
+test "a job's screen and its row in the list gain its reference when it's published" {
+  play(() => {
+    utility = ring()
+    id = utility.drafted(hydrant)
+    (screen, list) = (utility.sam.open_tab("/jobs/{id}"), utility.pam.open_tab("/jobs"))
+    expect screen.texts(css("h1")) + list.texts(css("tbody td:first-child"))
+      == ["Hydrant", "Hydrant"]
+    confirm(utility.sam, id, look(utility.sam, id))
+    expect becomes_true(5s, () => screen.texts(css("h1")) == ["Hydrant J1001"])
+    expect becomes_true(5s, () => list.texts(css("tbody td:first-child")) == ["Hydrant J1001"])
+  })
+}
+
+test "the list's search finds a job by its reference, in capitals or not, with or without the J" {
+  play(() => {
+    utility = ring()
+    _ = (utility.published(hydrant), utility.published(leak), utility.drafted(leak))
+    tab = utility.pam.open_tab("/jobs")
+    for typed in ["j1002", "1002", "J1002", "J1003"] {
+      tab.type(css("input[type=search]"), typed)
+      wait(1s)
+      expect tab.texts(css("tbody td:has(.row-link)"))
+        == if typed == "J1003" { [] } else { ["Leak J1002"] }
+    }
   })
 }

@@ -27,7 +27,10 @@ view JobScreen(id: Text) at "/jobs/{id}" in Layout {
   <title>{@job.plan.title}</title>
   <header>
     <hgroup>
-      <h1>{@job.plan.title}</h1>
+      <h1>
+        {@job.plan.title}
+        if @job.reference is some(it) { " " <span class="reference">{it.text()}</span> }
+      </h1>
       <p class="row">
         <span class="badge {@job.status.tone}">{@job.status.label}</span>
         <span>

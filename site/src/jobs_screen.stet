@@ -19,6 +19,7 @@ import ./other_jobs { Effects, OtherJobs }
 data JobRow {
   id: Text,
   title: Text,
+  reference: Text?,
   status: Status,
   has_amendment: Bool,
   period: Period,
@@ -71,7 +72,7 @@ view JobsScreen() at "/jobs" in Layout {
 view JobTable(rows: List<JobRow>, now: Moment) {
   live statuses = Status.all.map(status => FilterOption { value: status.name, label: status.label })
   live columns = [
-    data_table.column("title", "Job", cell_class: "wrap"),
+    data_table.column("title", "Job", cell_class: "wrap", also_shows: ["reference"]),
     data_table.column("status", "Status", options: @statuses),
     data_table.column("period.start", "When"),
     data_table.column("valves", "Valves", cell_class: "wrap"),
@@ -83,7 +84,10 @@ view JobTable(rows: List<JobRow>, now: Moment) {
   <DataTable table={@table} label="Jobs" empty="No jobs have been drafted yet.">
     view cell(row, field) {
       match field {
-        "title" => <a class="row-link" href="/jobs/{row.id}">{row.title}</a>
+        "title" => {
+          <a class="row-link" href="/jobs/{row.id}">{row.title}</a>
+          if row.reference is some(reference) { " " <span class="reference">{reference}</span> }
+        }
         "status" => {
           <div class="row" style.gap="0.25rem">
             <span class="badge {row.status.tone}">{row.status.label}</span>
@@ -102,6 +106,7 @@ fn row_for(job: ShownJob, summary: Summary?) -> JobRow {
   JobRow {
     id: job.id,
     title: job.plan.title,
+    reference: job.reference?.text(),
     status: job.status,
     has_amendment: job.amendment is not none,
     period: job.plan.closure.period,
