@@ -11,6 +11,7 @@ import ../share/forecast
 import ../share/forecast { Closure, Forecast, covers, is_cut_off }
 import ../share/period { Period }
 import ../share/plan { Plan }
+import ../share/reference { Reference }
 import ../share/supply { Network }
 import ./job { Job }
 import ./state { SavedPlace, State }
@@ -81,13 +82,13 @@ export query streets(_user: User?, db: State, now: Now) -> List<Street> by anyon
 }
 
 // A published job, as residents read it.
-pub data Notice { title: Text, advice: Text, changed: Changed? }
+pub data Notice { reference: Reference, title: Text, advice: Text, changed: Changed? }
 
 // A job's latest amendment. `previous` is the period that it replaced, if that was different.
 pub data Changed { reason: Text, previous: Period? }
 
-fn notice_of(job: Job) -> Notice {
-  claim result.tells_of(job)
+fn notice_of(db: State, job_id: Str, job: Job) -> Notice {
+  claim result.tells_of(db, job_id, job)
 
   changed = job.amended.last().map(latest => {
     was = latest.replaced.closure.period
@@ -97,7 +98,12 @@ fn notice_of(job: Job) -> Notice {
     }
   })
 
-  Notice { title: job.plan.title, advice: job.plan.advice, changed }
+  Notice {
+    reference: db.reference_of(job_id),
+    title: job.plan.title,
+    advice: job.plan.advice,
+    changed,
+  }
 }
 
 // One of a street's dry periods, and the jobs that are the reason for it.
@@ -144,14 +150,15 @@ pub fn report(db: State, now: Moment, id: Int) -> StreetReport? {
   StreetReport { street: listed, outages }
 }
 
-pub data CalledOff { title: Text, period: Period, reason: Text }
+pub data CalledOff { reference: Reference, title: Text, period: Period, reason: Text }
 
 spec fn is_called_off(job: Job, now: Moment) -> Bool {
   job.cancelled is not none and now < job.plan.closure.period.end
 }
 
-spec fn CalledOff.tells_of(self, job: Job) -> Bool {
-  @title == job.plan.title
+spec fn CalledOff.tells_of(self, db: State, job_id: Str, job: Job) -> Bool {
+  db.references.row(job_id) == @reference
+    and @title == job.plan.title
     and @period == job.plan.closure.period
     and job.cancelled is some(cancellation)
     and @reason == cancellation.reason
@@ -160,12 +167,14 @@ spec fn CalledOff.tells_of(self, job: Job) -> Bool {
 // The published jobs that have been cancelled, for as long as someone might still expect them.
 export query called_off(_user: User?, db: State, now: Now) -> List<CalledOff> by anyone {
   claim succeeds and every listed in result {
-    any (_, job) in db.notices.entries() { is_called_off(job, now) and listed.tells_of(job) }
+    any (id, job) in db.notices.entries() {
+      is_called_off(job, now) and listed.tells_of(db, id, job)
+    }
   }
 
-  claim succeeds and every (_, job) in db.notices.entries() {
+  claim succeeds and every (id, job) in db.notices.entries() {
     if is_called_off(job, now) {
-      any listed in result { listed.tells_of(job) }
+      any listed in result { listed.tells_of(db, id, job) }
     }
   }
 
@@ -175,10 +184,15 @@ export query called_off(_user: User?, db: State, now: Now) -> List<CalledOff> by
     and every i in 1..result.size { result[i - 1].period.start <= result[i].period.start }
 
   var found = List<CalledOff>()
-  for (_, job) in db.notices.all().to_list() {
+  for (id, job) in db.notices.all().to_list() {
     period = job.plan.closure.period
     if job.cancelled is some(cancellation) and not period.is_over(now) {
-      found.push(CalledOff { title: job.plan.title, period, reason: cancellation.reason })
+      found.push(CalledOff {
+        reference: db.reference_of(id),
+        title: job.plan.title,
+        period,
+        reason: cancellation.reason,
+      })
     }
   }
 
@@ -188,10 +202,11 @@ export query called_off(_user: User?, db: State, now: Now) -> List<CalledOff> by
 // Pages go by this, since a device's own clock may be wrong.
 export query minute(_user: User?, now: Now) -> Moment by anyone { now.round_down(1m) }
 
-fn current_jobs(db: State, now: Moment) -> List<Job> {
-  claim are_current(result.map(job => job.plan), db, now)
+// Each comes with its id.
+fn current_jobs(db: State, now: Moment) -> List<(Text, Job)> {
+  claim are_current(result.map(((_, job)) => job.plan), db, now)
 
-  db.notices.all().values().filter(job => job.is_current(now))
+  db.notices.all().to_list().filter(((_, job)) => job.is_current(now))
 }
 
 pub fn forecast_from(db: State, now: Moment) -> Forecast {
@@ -199,7 +214,7 @@ pub fn forecast_from(db: State, now: Moment) -> Forecast {
   claim stays_dry_until(result, now)
   claim has_steady_phases(result, db, now)
 
-  plans = current_jobs(db, now).map(job => job.plan)
+  plans = current_jobs(db, now).map(((_, job)) => job.plan)
   closures = plans.map(plan => plan.closure)
   proof current_plans_are_enough(db, db.network(), now, plans, closures)
   proof no_valve_has_opened(db.network(), closures, now)

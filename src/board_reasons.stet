@@ -4,6 +4,12 @@ part of board
 // ## What it means to name the right jobs
 // These definitions never run.
 
+spec fn Notice.names(self, db: State, job_id: Str, job: Job) -> Bool {
+  db.references.row(job_id) == @reference
+    and @title == job.plan.title
+    and @advice == job.plan.advice
+}
+
 spec fn is_named(notices: [Notice], plan: Plan) -> Bool {
   any notice in notices { notice.title == plan.title and notice.advice == plan.advice }
 }
@@ -55,15 +61,18 @@ spec fn Outage.names_each_sole_reason(self, db: State, now: Moment, id: Int) -> 
   }
 }
 
-// Each is said to have changed just as a published job with that title and advice last did.
+// Each is said to have changed just as a published job with that reference, title and advice last
+// did.
 spec fn Outage.tells_of_changes(self, db: State) -> Bool {
   every notice in @notices {
-    any (_, job) in db.notices.entries() { job.cancelled is none and notice.tells_of(job) }
+    any (job_id, job) in db.notices.entries() {
+      job.cancelled is none and notice.tells_of(db, job_id, job)
+    }
   }
 }
 
-spec fn Notice.tells_of(self, job: Job) -> Bool {
-  @title == job.plan.title and @advice == job.plan.advice and match job.amended.last() {
+spec fn Notice.tells_of(self, db: State, job_id: Str, job: Job) -> Bool {
+  @names(db, job_id, job) and match job.amended.last() {
     none => @changed is none
     some(latest) => @changed is some(changed)
       and changed.reason == latest.reason
@@ -90,7 +99,7 @@ fn explained(db: State, now: Moment, id: Int, ahead: Forecast, dry: [Period]) ->
   }
 
   (network, jobs) = (db.network(), current_jobs(db, now))
-  plans = jobs.map(job => job.plan)
+  plans = jobs.map(((_, job)) => job.plan)
   closures = plans.map(plan => plan.closure)
   proof current_plans_are_enough(db, network, now, plans, closures)
   var outages = List<Outage>()
@@ -111,7 +120,7 @@ fn explained(db: State, now: Moment, id: Int, ahead: Forecast, dry: [Period]) ->
 
     moments = sample_moments(ahead, period, now)
     found = causes.at_any(network, closures, id, moments)
-    notices = found.map(i => notice_of(jobs[i]))
+    notices = found.map(i => notice_of(db, jobs[i].0, jobs[i].1))
     outage = Outage { period, notices }
     proof samples_explain_all(network, closures, found, id, moments, ahead, period, now)
     proof positions_give_reasons(db, network, now, id, plans, closures, found, outage)

@@ -62,7 +62,7 @@ test "a resident looks up their street, and reads when it's dry and why" {
     expect tab.texts(css("article h2"))
       == ["Tue 2 Mar, 06:00 to 08:00", "Tue 2 Mar, 11:00 to 14:00"]
     expect tab.texts(css("article .badge")) == ["2 h", "3 h"]
-    expect tab.texts(css("article li span")) == ["Tap", "Leak", "Hydrant"]
+    expect tab.texts(css("article li span")) == ["Tap (J1003)", "Leak (J1001)", "Hydrant (J1002)"]
     tab.visit("/streets/{aloe}")
     expect tab.is_visible("No shutoffs are planned.")
     tab.close()

@@ -1,6 +1,7 @@
 // Starts the server on what the release before references saved. That release wrote the files in
 // test/old_data in scenes of its own, with the network of quoting.tests, where Rita follows Aloe
 // Street.
+import test_tabs
 import server/scenarios {
   TestClient, anonymous, as_user, checkpoint, kill, start, wait, write_file,
 }
@@ -8,11 +9,11 @@ import ./account
 import ./jobs
 import ./main { play }
 import ./publishing { Utility }
-import ./quoting { hydrant, reference_of }
+import ./quoting { called_off, hydrant, reference_of }
 import ./sample_town { publish }
 import ./village { wait_until_tuesday }
 
-with scenarios
+with scenarios, test_tabs
 
 // On Monday, Hydrant and then Leak were published, and Hydrant was cancelled.
 const quiet_0: [u8] = embed "../test/old_data/quiet/state.0"
@@ -54,6 +55,7 @@ test "jobs that were already saved get references, and nobody is mailed about it
     start([])
     utility = staff()
     expect listed(utility) == ["J1001 Hydrant: Cancelled", "J1002 Leak: Published"]
+    expect called_off() == ["Hydrant (J1001)"]
     wait(10m)
     expect since.outgoing_calls("MAIL").is_empty()
 

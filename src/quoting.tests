@@ -4,7 +4,7 @@
 //      └────V2── Church Street ──V4──────┘
 import calls { Seen }
 import tasks
-import test_tabs { css }
+import test_tabs { css, open_tab }
 import server/scenarios { becomes_true, kill, start, wait }
 import ../share/place { PlaceDetails }
 import ./drafting { plan_of }
@@ -17,12 +17,12 @@ import ./village { add_street, tuesday_job }
 
 with scenarios, test_tabs
 
-pub const aloe = 2
+const aloe = 2
 const church = 3
-pub const biko = 4
+const biko = 4
 
 pub const hydrant = tuesday_job("Hydrant", ["V1", "V3"], 9, 13)
-pub const leak = tuesday_job("Leak", ["V4"], 12, 15)
+const leak = tuesday_job("Leak", ["V4"], 12, 15)
 
 fn ring() -> Utility {
   pam = invited("pam", :planner).0
@@ -38,6 +38,20 @@ pub fn reference_of(utility: Utility, id: Str) -> Text {
   utility.sam.send(Server.jobs.one(id)).reference?.text() else "none"
 }
 
+// The dry periods on a street's page, each followed by the jobs that it names.
+fn page_of(street: Int) -> List<Text> {
+  public_texts("/streets/{street}", "article h2, article li span")
+}
+
+pub fn called_off() -> List<Text> { public_texts("/", ".called-off span") }
+
+fn public_texts(address: Str, selector: Str) -> List<Text> {
+  tab = open_tab(address)
+  texts = tab.texts(css(selector))
+  tab.close()
+  texts
+}
+
 fn published_copy(utility: Utility, id: Text) -> Text {
   utility.published(utility.pam.send(Server.drafting.suggestion(id)) else panic("there's a job"))
 }
@@ -47,11 +61,14 @@ test "a cancelled job keeps its reference, a copy gets its own, and a restart ch
     utility = ring()
     (first, second) = (utility.published(hydrant), utility.published(leak))
     utility.call_off(second)
+    expect called_off() == ["Leak (J1002)"]
     ids = [first, second, published_copy(utility, second)]
     expect ids.map(id => reference_of(utility, id)) == ["J1001", "J1002", "J1003"]
     kill()
     start([])
     expect ids.map(id => reference_of(utility, id)) == ["J1001", "J1002", "J1003"]
+    expect page_of(biko) == ["Tue 2 Mar, 12:00 to 13:00", "Hydrant (J1001)", "Leak (J1003)"]
+    expect called_off() == ["Leak (J1002)"]
     expect reference_of(utility, utility.published(leak)) == "J1004"
   })
 }
@@ -121,5 +138,27 @@ test "the list's search finds a job by its reference, in capitals or not, with o
       expect tab.texts(css("tbody td:has(.row-link)"))
         == if typed == "J1003" { [] } else { ["Leak J1002"] }
     }
+  })
+}
+
+// ## What residents read
+
+test "a street's page gives the reference of each job in an overlap" {
+  play(() => {
+    utility = ring()
+    _ = (utility.published(hydrant), utility.published(leak))
+    expect page_of(biko) == ["Tue 2 Mar, 12:00 to 13:00", "Hydrant (J1001)", "Leak (J1002)"]
+  })
+}
+
+test "two jobs that are alike in all else are told apart by their references" {
+  play(() => {
+    (utility, period) = (ring(), "Tue 2 Mar, 09:00 to 13:00")
+    first = utility.published(hydrant)
+    _ = published_copy(utility, first)
+    expect page_of(aloe) == [period, "Hydrant (J1001)", "Hydrant (J1002)"]
+    utility.call_off(first)
+    expect page_of(aloe) == [period, "Hydrant (J1002)"]
+    expect called_off() == ["Hydrant (J1001)"]
   })
 }

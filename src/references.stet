@@ -4,6 +4,10 @@ part of state
 
 const first_reference = 1001
 
+pub fn State.reference_of(self, notice_id: Str) -> Reference {
+  @references.get(notice_id) else panic("every published job has a reference")
+}
+
 // No row is ever removed, so this is above every number that has been given.
 fn State.next_reference(self) -> Int { first_reference + @references.size() }
 

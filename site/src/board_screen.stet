@@ -90,7 +90,7 @@ view CalledOffList(jobs: [CalledOff], now: Moment) {
       for i, job in jobs key i {
         <li>
           <div>
-            <span>{job.title}</span>
+            <span>"{job.title} ({job.reference.text()})"</span>
             <small>"Was {sast.period_text(job.period, now)}. {job.reason}"</small>
           </div>
         </li>

@@ -65,7 +65,8 @@ view OutageCard(outage: Outage, now: Moment) {
         <li>
           <Icon name={icons.wrench}/>
           <div>
-            <span>{notice.title}</span><small class="advice">{notice.advice}</small>
+            <span>"{notice.title} ({notice.reference.text()})"</span>
+            <small class="advice">{notice.advice}</small>
             if notice.changed is some(changed) { <ChangeNote changed={changed} now={now}/> }
           </div>
         </li>
