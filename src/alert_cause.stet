@@ -1,16 +1,18 @@
 // What happened to a published job, for the alerts that it causes.
-import server/store
+import ../share/reference { Reference }
 import ./job { Job }
+import ./state { State }
 
 pub type Event = amended(reason: Text) | cancelled(reason: Text) | finished
 
-// `title` is the job's, after the event.
-pub data Cause { title: Text, event: Event }
+// `title` is the job's, after the event. The release before references queued alerts without one.
+pub data Cause { title: Text, event: Event, reference: Reference? = none }
 
-// This is given the published jobs alone. No mutation changes more than one of them.
-pub fn between(before: store.Table<Text, Job>, after: store.Table<Text, Job>) -> Cause? {
-  causes = after.all().to_list().filter_map(((id, job)) => {
-    Cause { title: job.plan.title, event: try event_between(try before.get(id), job) }
+// No mutation changes more than one published job.
+pub fn between(before: State, after: State) -> Cause? {
+  causes = after.notices.all().to_list().filter_map(((id, job)) => {
+    event = try event_between(try before.notices.get(id), job)
+    Cause { title: job.plan.title, event, reference: after.reference_of(id) }
   })
 
   causes.first()
@@ -24,9 +26,10 @@ fn event_between(was: Job, job: Job) -> Event? {
 }
 
 pub fn Cause.sentence(self) -> Text {
+  name: Text = if @reference is some(it) { "“{@title}” ({it.text()})" } else { "“{@title}”" }
   match @event {
-    :amended(reason) => "The job “{@title}” has been changed. Reason: {reason}"
-    :cancelled(reason) => "The job “{@title}” has been called off. Reason: {reason}"
-    :finished => "The job “{@title}” has finished early."
+    :amended(reason) => "The job {name} has been changed. Reason: {reason}"
+    :cancelled(reason) => "The job {name} has been called off. Reason: {reason}"
+    :finished => "The job {name} has finished early."
   }
 }

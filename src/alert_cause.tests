@@ -22,7 +22,7 @@ fn town_followed(published: [Str], streets: [Int]) -> Utility {
 }
 
 // The subject and the text of each mail that Rita gets for an action, without its last two lines.
-fn mails_after(action: fn()) -> List<List<Text>> {
+pub fn mails_after(action: fn()) -> List<List<Text>> {
   since = checkpoint()
   action()
   wait(1m)
@@ -48,8 +48,8 @@ test "a follower hears of an amendment once, when it's published, and reads its 
         about_fynbos,
         "Fynbos Close, Protea Heights will be without water at these times:",
         "Wed 3 Mar, 09:00 to 13:00",
-        "- {hydrant}",
-        "The job “{hydrant}” has been changed. Reason: The parts are late",
+        "- {hydrant} (J1001)",
+        "The job “{hydrant}” (J1001) has been changed. Reason: The parts are late",
       ],
     ]
 
@@ -71,7 +71,7 @@ test "a cancellation's mail has its reason, and nothing of the amendment that wa
         [
           about_fynbos,
           "No shutoffs are planned for Fynbos Close, Protea Heights any more.",
-          "The job “{hydrant}” has been called off. Reason: No longer needed",
+          "The job “{hydrant}” (J1001) has been called off. Reason: No longer needed",
         ],
       ]
     expect town.sam.send(Server.board.called_off()).map(it => it.period) == [plan.closure.period]
@@ -86,7 +86,7 @@ test "an early finish mails only the followers of the streets that it gives wate
       [
         "Water shutoffs have changed for Biko Street, Masakhane",
         "No shutoffs are planned for Biko Street, Masakhane any more.",
-        "The job “{river}” has finished early.",
+        "The job “{river}” (J1001) has finished early.",
       ],
     ]
   })
@@ -120,7 +120,8 @@ test "alerts that are held up each keep their own cause, through a restart" {
     })
 
     expect mails.map(mail => mail[2..].join(" ")).sorted() == ["Rain", "Snow"].map(reason => {
-      "Wed 3 Mar, 09:00 to 14:00 - {hydrant} The job “{hydrant}” has been changed. Reason: {reason}"
+      "Wed 3 Mar, 09:00 to 14:00 - {hydrant} (J1001) "
+        + "The job “{hydrant}” (J1001) has been changed. Reason: {reason}"
     })
   })
 }

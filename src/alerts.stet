@@ -50,7 +50,7 @@ spec fn has_news(before: State, after: State, now: Moment, id: Int) -> Bool {
 spec fn Alert.is_due(self, before: State, after: State, now: Moment) -> Bool {
   after.follows(@user_id, @street)
     and has_news(before, after, now, @street)
-    and @cause == alert_cause.between(before.notices, after.notices)
+    and @cause == alert_cause.between(before, after)
 }
 
 // ## Queueing
@@ -80,7 +80,7 @@ fn due_for_change(before: State, after: State, now: Moment) -> List<Alert> {
   }
 
   streets = streets_with_news(before, after, now)
-  cause = alert_cause.between(before.notices, after.notices)
+  cause = alert_cause.between(before, after)
   var due = List<Alert>()
   for done, street in streets {
     invariant every alert: Alert {
@@ -160,6 +160,8 @@ fn followers(db: State, street: Int) -> List<Text> {
 // Sends the alerts until the server stops. account_mail.stet logs what's wrong with the settings.
 pub fn send_queued() {
   (mailer, site_url) = (mail_settings.mailer(), mail_settings.site_url()) catch _ { return }
+
+  // allow(mass-assignment): Only the server writes an alert, so its reference is the job's own.
   Alerts {}.run_calls(database, :one_peer, job => send(mailer, site_url, job.value))
 }
 
@@ -221,7 +223,7 @@ fn periods_text(name: Str, report: StreetReport, now: Moment) -> Text {
   for outage in report.outages {
     text.add("\n\n{sast.remaining_text(outage.period, now)}")
     for notice in outage.notices {
-      text.add("\n- {notice.title}")
+      text.add("\n- {notice.title} ({notice.reference.text()})")
       if not notice.advice.is_blank() { text.add(": {notice.advice}") }
     }
   }

@@ -38,8 +38,8 @@ test "a follower is mailed when an overlap dries their street, and when that's c
     expect mail_after(() => _ = utility.published(tuesday_job("Hydrant", ["V4"], 11, 16))) == [
       "Church Street will be without water at these times:",
       "Tue 2 Mar, 11:00 to 14:00",
-      "- Leak: Fill a bucket.",
-      "- Hydrant",
+      "- Leak (J1001): Fill a bucket.",
+      "- Hydrant (J1002)",
       "For the latest times, or to stop following it:",
       "https://app.example/streets/4",
     ]
@@ -115,7 +115,8 @@ test "each follower gets one mail, which has all of the periods that are left" {
 
     since = checkpoint()
     lines = mail_after(() => _ = utility.published(tuesday_job("Meter", ["V3", "V4"], 16, 18)))
-    expect lines[1..5] == ["Now, until 14:00", "- Leak", "Tue 2 Mar, 16:00 to 18:00", "- Meter"]
+    expect lines[1..5]
+      == ["Now, until 14:00", "- Leak (J1002)", "Tue 2 Mar, 16:00 to 18:00", "- Meter (J1003)"]
     expect since.outgoing_calls("MAIL bo@example.com").size == 1
     expect since.outgoing_calls("MAIL cy@example.com").is_empty()
   })

@@ -7,12 +7,17 @@ import tasks
 import test_tabs { css, open_tab }
 import server/scenarios { becomes_true, kill, start, wait }
 import ../share/place { PlaceDetails }
+import ./account { joined }
+import ./alert_cause { mails_after }
+import ./amending { amend }
 import ./drafting { plan_of }
+import ./following
 import ./jobs
 import ./main { play }
 import ./network { Feed }
 import ./people { invited }
 import ./publishing { Utility, confirm, look }
+import ./revising { revise, wait_until_wednesday, wednesday_job }
 import ./village { add_street, tuesday_job }
 
 with scenarios, test_tabs
@@ -160,5 +165,52 @@ test "two jobs that are alike in all else are told apart by their references" {
     utility.call_off(first)
     expect page_of(aloe) == [period, "Hydrant (J1002)"]
     expect called_off() == ["Hydrant (J1001)"]
+  })
+}
+
+const about_aloe = "Water shutoffs have changed for Aloe Street"
+const aloe_is_dry = "Aloe Street will be without water at these times:"
+
+test "the street's page, the mail's text, the list and the job's screen give the same reference" {
+  play(() => {
+    utility = ring()
+    joined("rita").send(Server.following.set(aloe, true))
+    id = utility.drafted(hydrant)
+    expect mails_after(() => confirm(utility.sam, id, look(utility.sam, id)))
+      == [[about_aloe, aloe_is_dry, "Tue 2 Mar, 09:00 to 13:00", "- Hydrant (J1001)"]]
+    expect page_of(aloe) == ["Tue 2 Mar, 09:00 to 13:00", "Hydrant (J1001)"]
+    tab = utility.sam.open_tab("/jobs")
+    expect tab.texts(css("tbody td:first-child")) == ["Hydrant J1001"]
+    tab.click("Hydrant")
+    expect tab.texts(css("h1")) == ["Hydrant J1001"]
+  })
+}
+
+test "a job keeps its reference when it's renamed and moved, and when it's finished early" {
+  play(() => {
+    utility = ring()
+    id = utility.published(hydrant)
+    joined("rita").send(Server.following.set(aloe, true))
+    amend(utility.pam, id, wednesday_job("Two hydrants", ["V1", "V3"], 9, 13), reason: "Rain")
+    expect mails_after(() => revise(utility.sam, id, :amend)) == [
+      [
+        about_aloe,
+        aloe_is_dry,
+        "Wed 3 Mar, 09:00 to 13:00",
+        "- Two hydrants (J1001)",
+        "The job “Two hydrants” (J1001) has been changed. Reason: Rain",
+      ],
+    ]
+    expect page_of(aloe) == ["Wed 3 Mar, 09:00 to 13:00", "Two hydrants (J1001)"]
+
+    wait_until_wednesday(10)
+    expect mails_after(() => revise(utility.sam, id, :finish)) == [
+      [
+        about_aloe,
+        "No shutoffs are planned for Aloe Street any more.",
+        "The job “Two hydrants” (J1001) has finished early.",
+      ],
+    ]
+    expect reference_of(utility, id) == "J1001"
   })
 }
