@@ -61,6 +61,7 @@
 - References count up from J1001 with no gaps, in the order that jobs are published. Nobody chooses one, and a copy of a job gets its own. A draft has none, even if it's cancelled or expires.
 - Published jobs that were saved without a reference get theirs when the server starts, including those that are over or called off. Nobody is mailed about that.
 - Wherever a job is named to residents, its reference follows its title: on a street's page, among the jobs that were called off, and in a mail's text, but not its subject.
+- An alert that was queued before there were references gives one too, unless two jobs with that title had the same thing happen at the same instant.
 - Staff see a job's reference in the list of jobs and on its screen. The list's search finds it in capitals or not, with or without the J.
 - Any planner can edit or delete any draft that hasn't been cancelled.
 - A job or an amendment that a planner is writing is kept on their device until they save it, cancel or sign out.

@@ -25,6 +25,37 @@ fn event_between(was: Job, job: Job) -> Event? {
   none
 }
 
+// An alert with no reference doesn't say which job it's about, but it was queued at the instant of
+// the event. If that fits two jobs it stays as it is, since no reference is better than a wrong
+// one.
+pub fn Cause.with_reference(self, db: State, queued_at: Moment) -> Cause {
+  if @reference is not none { return self }
+  fitting = db.notices.all().to_list().filter(((_, job)) => history_of(job).has((queued_at, self)))
+  [(id, _)] = fitting else return self
+  Cause { ..self, reference: db.reference_of(id) }
+}
+
+// Each event in the job's life and when it happened, as a cause that has no reference.
+fn history_of(job: Job) -> List<(Moment, Cause)> {
+  (versions, title) = (job.versions(), job.plan.title)
+  var history = List<(Moment, Cause)>()
+  for i, it in job.amended {
+    history.push(
+      (it.published.at, Cause { title: versions[i + 1].title, event: :amended(it.reason) })
+    )
+  }
+
+  if job.finished is some(it) {
+    history.push((it.stamp.at, Cause { title, event: :finished }))
+  }
+
+  if job.cancelled is some(it) {
+    history.push((it.stamp.at, Cause { title, event: :cancelled(it.reason) }))
+  }
+
+  history
+}
+
 pub fn Cause.sentence(self) -> Text {
   name: Text = if @reference is some(it) { "“{@title}” ({it.text()})" } else { "“{@title}”" }
   match @event {

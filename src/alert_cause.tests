@@ -1,11 +1,14 @@
 import calls
 import server/scenarios { OutgoingCall, checkpoint, kill, set_peer, start, wait }
+import ../share/forecast { shut }
 import ../share/place { PlaceDetails }
+import ../share/plan { Plan }
 import ./account { joined }
 import ./amending { amend }
 import ./board
 import ./drafting { plan_of }
 import ./following
+import ./job { Stamp }
 import ./main { play }
 import ./network { confirm_change }
 import ./publishing { Standing, Utility }
@@ -134,4 +137,16 @@ test "a street is named in the subject, whatever characters its name has" {
     expect mails_after(() => publish(town, hydrant)).map(mail => mail[0])
       == ["Water shutoffs have changed for Fynbos Bcc: x y, Môre ster"]
   })
+}
+
+test "an old alert that fits two jobs is given neither's reference" {
+  stamp = Stamp { by: "sam", at: Moment.epoch() + 9h }
+  plan = Plan { title: "Leak", advice: "", closure: shut(["V1"], 8, 12) }
+  var db = State {}
+  cause = Cause { title: "Leak", event: :finished }
+  for (id, name) in [("one", "“Leak” (J1001)"), ("other", "“Leak”")] {
+    db.notices.insert(id, Job { plan, drafted: stamp }.finished_by(stamp))
+    db.give_reference(id)
+    expect cause.with_reference(db, stamp.at).sentence() == "The job {name} has finished early."
+  }
 }

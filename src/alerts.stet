@@ -162,13 +162,14 @@ pub fn send_queued() {
   (mailer, site_url) = (mail_settings.mailer(), mail_settings.site_url()) catch _ { return }
 
   // allow(mass-assignment): Only the server writes an alert, so its reference is the job's own.
-  Alerts {}.run_calls(database, :one_peer, job => send(mailer, site_url, job.value))
+  Alerts {}.run_calls(database, :one_peer, job => send(mailer, site_url, job.value, job.added_at))
 }
 
-fn send(mailer: Mailer, site_url: Href, alert: Alert) {
+fn send(mailer: Mailer, site_url: Href, alert: Alert, queued_at: Moment) {
   member = database.members().get(alert.user_id) else return
-  Letter { subject, text } =
-    letter_for(database.state(), alert.user_id, alert.street, alert.cause, Clock.now()) else return
+  db = database.state()
+  cause = alert.cause?.with_reference(db, queued_at)
+  Letter { subject, text } = letter_for(db, alert.user_id, alert.street, cause, Clock.now()) else return
   if member.disabled { return }
   address =
     smtp.Address.parse_international(member.name) else fail jobs.give_up(error.other("bad address"))

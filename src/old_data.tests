@@ -6,6 +6,7 @@ import server/scenarios {
   TestClient, anonymous, as_user, checkpoint, kill, start, wait, write_file,
 }
 import ./account
+import ./alert_cause { mails_after }
 import ./jobs
 import ./main { play }
 import ./publishing { Utility }
@@ -84,5 +85,23 @@ test "saved jobs are numbered as they were published, and a saved draft waits fo
     kill()
     start([])
     expect listed(utility) == published + ["J1006 Waiting: Published", "none Dropped: Cancelled"]
+  })
+}
+
+test "alerts that the last release couldn't send go out with the right job's reference" {
+  play(() => {
+    wait_until_tuesday(12)
+    restore(busy_0, busy_1)
+    mails = mails_after(() => {
+      start([])
+      wait(30m)
+    })
+
+    expect mails.map(mail => mail[2..].join(" ")).sorted() == [
+      "The job “Big repair” (J1005) has been changed. Reason: Rain",
+      "The job “Bigger repair” (J1005) has been called off. Reason: The parts are late.",
+      "The job “Bigger repair” (J1005) has been changed. Reason: Rain",
+      "The job “Repair” (J1004) has finished early.",
+    ]
   })
 }
