@@ -16,6 +16,7 @@ import ./account { joined }
 import ./amending { amend }
 import ./board
 import ./following
+import ./jobs
 import ./main { play }
 import ./network { Change, remove_pipe_tagged, send_change, warning_of }
 import ./publishing { Utility, confirm, look }
@@ -30,6 +31,7 @@ data PlainJob {
   is_published: Bool = false,
   is_cancelled: Bool = false,
   amendment: Closure? = none,
+  reference: Text = "",
 }
 
 data Day {
@@ -65,6 +67,7 @@ test "the board, the previews and the mail agree with a plain model all day" (se
       day.take_step()
       wait(20s)
       day.check_board()
+      day.check_references()
 
       news = day.followed.filter(
         id => day.is_street(id)
@@ -119,9 +122,27 @@ fn Day.check_board(self) {
   called_off = @jobs.filter(job => job.is_published and job.is_cancelled and not @is_over(job))
   expect anonymous()
       .send(Server.board.called_off())
-      .map(it => (it.period.start, it.period.end))
+      .map(it => (it.reference.text(), it.period.start, it.period.end))
       .sorted()
-    == called_off.map(it => (it.closure.period.start, it.closure.period.end)).sorted()
+    == called_off.map(it => (it.reference, it.closure.period.start, it.closure.period.end)).sorted()
+}
+
+fn Day.check_references(self) {
+  for_staff = @utility.sam.send(Server.jobs.list())
+  expect for_staff.map(it => (it.id, it.reference?.text() else "")).sorted()
+    == @jobs.map(it => (it.id, it.reference)).sorted()
+
+  // The jobs that have the references on a street's page keep it dry for just the hours listed.
+  for id in @followed.filter(id => @is_street(id)) {
+    outages = anonymous().send(Server.board.street(id)).outages
+    named = outages.flat_map(outage => outage.notices.map(it => it.reference.text()))
+    found = @jobs.filter(job => named.has(job.reference))
+    expect found.all(job => @is_current(job))
+    closures = found.map(job => job.closure)
+    expect @hours_left()
+        .filter(hour => plain_model.is_dry(@town.network, closures, id, @half_past(hour)))
+      == @dry_hours(id)
+  }
 }
 
 // ## The steps
@@ -190,7 +211,8 @@ fn Day.publish_newest(edit self) {
   }
 
   confirm(@utility.sam, job.id, seen)
-  @jobs.push(PlainJob { ..job, is_published: true })
+  reference: Text = "J{1001 + @jobs.count(it => it.is_published)}"
+  @jobs.push(PlainJob { ..job, is_published: true, reference })
 }
 
 fn Day.cancel(edit self) {

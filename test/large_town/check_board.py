@@ -108,6 +108,9 @@ def check_board(port):
         for street in board:
             assert is_listed(street, hour) == (street["id"] not in wet), (street, hour)
 
+    numbers = [job["reference"]["number"] for job in admin.call("jobs/list")]
+    assert numbers == list(range(1001, 1001 + JOBS))
+
 
 def wait_for(port):
     for _ in range(300):
