@@ -10,6 +10,16 @@ pub data Cause { title: Text, event: Event, reference: Reference? = none }
 
 // No mutation changes more than one published job.
 pub fn between(before: State, after: State) -> Cause? {
+  // The title and the reference are those of one job, which this change has altered.
+  claim if result is some(cause) {
+    any (id, job) in after.notices.entries() {
+      before.notices.row(id) != job
+        and cause.title == job.plan.title
+        and cause.reference is not none
+        and cause.reference == after.references.row(id)
+    }
+  }
+
   causes = after.notices.all().to_list().filter_map(((id, job)) => {
     event = try event_between(try before.notices.get(id), job)
     Cause { title: job.plan.title, event, reference: after.reference_of(id) }

@@ -169,7 +169,8 @@ fn send(mailer: Mailer, site_url: Href, alert: Alert, queued_at: Moment) {
   member = database.members().get(alert.user_id) else return
   db = database.state()
   cause = alert.cause?.with_reference(db, queued_at)
-  Letter { subject, text } = letter_for(db, alert.user_id, alert.street, cause, Clock.now()) else return
+  Letter { subject, text } =
+    letter_for(db, alert.user_id, alert.street, cause, Clock.now()) else return
   if member.disabled { return }
   address =
     smtp.Address.parse_international(member.name) else fail jobs.give_up(error.other("bad address"))

@@ -205,6 +205,7 @@ export query minute(_user: User?, now: Now) -> Moment by anyone { now.round_down
 // Each comes with its id.
 fn current_jobs(db: State, now: Moment) -> List<(Text, Job)> {
   claim are_current(result.map(((_, job)) => job.plan), db, now)
+  claim are_current_rows(result, db, now)
 
   db.notices.all().to_list().filter(((_, job)) => job.is_current(now))
 }

@@ -10,13 +10,13 @@ spec fn Notice.names(self, db: State, job_id: Str, job: Job) -> Bool {
     and @advice == job.plan.advice
 }
 
-spec fn is_named(notices: [Notice], plan: Plan) -> Bool {
-  any notice in notices { notice.title == plan.title and notice.advice == plan.advice }
+spec fn is_named(db: State, notices: [Notice], job_id: Str, job: Job) -> Bool {
+  any notice in notices { notice.names(db, job_id, job) }
 }
 
 spec fn named_closures(db: State, notices: [Notice]) -> [Closure] {
   db.notices.entries()
-    .filter(((_, job)) => job.cancelled is none and is_named(notices, job.plan))
+    .filter(((job_id, job)) => job.cancelled is none and is_named(db, notices, job_id, job))
     .map(((_, job)) => job.plan.closure)
 }
 
@@ -36,26 +36,23 @@ spec fn Outage.names_enough(self, db: State, now: Moment, id: Int) -> Bool {
 // Each is a published job that helps to cut the street off, at some time in the rest of the period.
 spec fn Outage.names_only_reasons(self, db: State, now: Moment, id: Int) -> Bool {
   every notice in @notices {
-    any (_, job) in db.notices.entries() {
-      job.cancelled is none
-        and job.plan.title == notice.title
-        and job.plan.advice == notice.advice
-        and any moment: Moment {
-          is_left_of(@period, now, moment)
-            and is_a_reason(db.network(), published_closures(db), job.plan.closure, id, moment)
-        }
+    any (job_id, job) in db.notices.entries() {
+      job.cancelled is none and notice.names(db, job_id, job) and any moment: Moment {
+        is_left_of(@period, now, moment)
+          and is_a_reason(db.network(), published_closures(db), job.plan.closure, id, moment)
+      }
     }
   }
 }
 
 // No job is left out that would cut the street off by itself then.
 spec fn Outage.names_each_sole_reason(self, db: State, now: Moment, id: Int) -> Bool {
-  every (_, job) in db.notices.entries() {
+  every (job_id, job) in db.notices.entries() {
     every moment: Moment {
       if job.cancelled is none
           and is_left_of(@period, now, moment)
           and is_cut_off(db.network(), [job.plan.closure], id, moment) {
-        is_named(@notices, job.plan)
+        is_named(db, @notices, job_id, job)
       }
     }
   }
@@ -123,7 +120,7 @@ fn explained(db: State, now: Moment, id: Int, ahead: Forecast, dry: [Period]) ->
     notices = found.map(i => notice_of(db, jobs[i].0, jobs[i].1))
     outage = Outage { period, notices }
     proof samples_explain_all(network, closures, found, id, moments, ahead, period, now)
-    proof positions_give_reasons(db, network, now, id, plans, closures, found, outage)
+    proof positions_give_reasons(db, network, now, id, jobs, plans, closures, found, outage)
     outages.push(outage)
   }
 

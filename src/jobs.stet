@@ -23,11 +23,20 @@ pub data ShownJob {
   amendment: Proposal?,  // one that's waiting
 }
 
+// The board's claims tie what residents are sent to the same row.
+spec fn ShownJob.has_own_reference(self, db: State) -> Bool { @reference == db.references.row(@id) }
+
 export query list(user: User, db: State, now: Now) -> List<ShownJob> {
+  claim if succeeds {
+    every job in result { job.has_own_reference(db) }
+  }
+
   access.jobs(db, user).map(((id, job)) => shown(db, user, id, job, now))
 }
 
 export query one(user: User, db: State, now: Now, id: Text) -> ShownJob {
+  claim if succeeds { result.id == id and result.has_own_reference(db) }
+
   shown(db, user, id, access.job(db, user, id, :see_works), now)
 }
 

@@ -4,6 +4,22 @@ part of state
 
 const first_reference = 1001
 
+// No two jobs share a reference, and none has one that's still to be given.
+spec fn State.has_distinct_references(self) -> Bool {
+  every id: Text {
+    if @references.row(id) is some(given) {
+      given.number < @next_reference()
+        and every other: Text { other == id or @references.row(other) != given }
+    }
+  }
+}
+
+// That's so of a new server, and of the data from before there were references.
+pub proof fn references_begin_distinct(db: State) {
+  require every id: Text { db.references.row(id) is none }
+  claim db.has_distinct_references()
+}
+
 pub fn State.reference_of(self, notice_id: Str) -> Reference {
   @references.get(notice_id) else panic("every published job has a reference")
 }
@@ -17,8 +33,20 @@ pub fn State.give_reference(edit self, id: Str) {
 
 // For the jobs that were published before there were references, in the order that they were.
 pub fn State.give_missing_references(edit self) {
+  claim every id: Text {
+    if @notices.row(id) is not none { @references.row(id) is not none }
+  }
+
   missing = @notices.all().to_list().filter(((id, _)) => not @references.has(id))
-  for (id, _) in missing.sorted_by(((_, job)) => published_at(job)) { @give_reference(id) }
+  oldest_first = missing.sorted_by(((_, job)) => published_at(job))
+  for done, (id, _) in oldest_first {
+    invariant every (given, _) in oldest_first[..done] { @references.row(given) is not none }
+    invariant every other: Text {
+      (old self).references.row(other) is none or @references.row(other) is not none
+    }
+
+    @give_reference(id)
+  }
 }
 
 fn published_at(job: Job) -> Moment { job.published?.at else panic("a notice has been published") }

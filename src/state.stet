@@ -319,6 +319,10 @@ pub State is saved_state.Stored {
       tx.keeps_rule("a job gets the next reference when it's published, and no sooner", numbering)
     proved require kept_numbering
 
+    if not tx.skips_proof {
+      proved require if before.has_distinct_references() { after.has_distinct_references() }
+    }
+
     // A job whose valve was missing would close nothing, so the board would say that all is well.
     // That takes two rules, since it can come of saving a job or of removing a pipe.
     real_valves = drafts.all_changes(before.drafts, (_, old_row, new_row) => {

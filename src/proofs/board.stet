@@ -73,6 +73,13 @@ spec fn are_current(plans: [Plan], db: State, now: Moment) -> Bool {
     }
 }
 
+spec fn are_current_rows(jobs: [(Text, Job)], db: State, now: Moment) -> Bool {
+  (every row in jobs { row.1.is_current(now) and db.notices.entries().has(row) })
+    and every row in db.notices.entries() {
+      if row.1.is_current(now) { jobs.has(row) }
+    }
+}
+
 proof fn current_plans_are_enough(
   db: State,
   network: Network,

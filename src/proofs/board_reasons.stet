@@ -63,12 +63,14 @@ proof fn positions_give_reasons(
   network: Network,
   now: Moment,
   id: Int,
+  jobs: [(Text, Job)],
   plans: [Plan],
   closures: [Closure],
   found: [Int],
   outage: Outage,
 ) {
   require identical(network, db.network())
+  require are_current_rows(jobs, db, now) and plans == jobs.map(((_, job)) => job.plan)
   require are_current(plans, db, now) and closures == plans.map(plan => plan.closure)
   require every i in found {
     0 <= i < closures.size and any moment: Moment {
@@ -78,8 +80,7 @@ proof fn positions_give_reasons(
   }
 
   require outage.notices.size == found.size and every at in 0..found.size {
-    outage.notices[at].title == plans[found[at]].title
-      and outage.notices[at].advice == plans[found[at]].advice
+    outage.notices[at].names(db, jobs[found[at]].0, jobs[found[at]].1)
   }
 
   require every moment: Moment {
@@ -94,10 +95,10 @@ proof fn positions_give_reasons(
 
   current_plans_are_enough(db, network, now, plans, closures)
   causes.is_a_reason_among_more(network, closures, published_closures(db), id)
-  prove every i in found { is_named(outage.notices, plans[i]) }
+  prove every i in found { is_named(db, outage.notices, jobs[i].0, jobs[i].1) }
   spec named = causes.Group { closures: named_closures(db, outage.notices) }
-  prove every (_, job) in db.notices.entries() {
-    if job.cancelled is none and is_named(outage.notices, job.plan) {
+  prove every (job_id, job) in db.notices.entries() {
+    if job.cancelled is none and is_named(db, outage.notices, job_id, job) {
       named.closures.has(job.plan.closure)
     }
   }
