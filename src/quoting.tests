@@ -5,7 +5,7 @@
 import calls { Seen }
 import tasks
 import test_tabs { css, open_tab }
-import server/scenarios { becomes_true, kill, start, wait }
+import server/scenarios { becomes_true, kill, set_disk_fault, start, wait }
 import ../share/place { PlaceDetails }
 import ./account { joined }
 import ./alert_cause { mails_after }
@@ -114,6 +114,16 @@ test "a crash as a job is published neither wastes a reference nor leaves the jo
     is_published = utility.sam.send(Server.jobs.one(id)).status is :published
     expect [reference_of(utility, id), reference_of(utility, utility.published(leak))]
       == if is_published { ["J1001", "J1002"] } else { ["none", "J1001"] }
+  })
+}
+
+test "a start that has no references to give still works on a full disk" {
+  play(() => {
+    _ = ring().published(hydrant)
+    kill()
+    set_disk_fault(:full)
+    start([])
+    expect page_of(aloe) == ["Tue 2 Mar, 09:00 to 13:00", "Hydrant (J1001)"]
   })
 }
 
