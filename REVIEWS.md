@@ -1,5 +1,47 @@
 # Reviews
 
+## 2027-01-08, of commit 8075a75
+
+This looked where the review below didn't: phones, the diagram, copies, accounts and many residents at once. It found four more bugs, all in the page. I saw no wrong dry period on the board, and no leak of a draft. The code hasn't changed since that review, so its two bugs still stand.
+
+### Bugs
+
+**1. On a phone, residents can't read why a job was called off.**
+- Input: publish a one-day job, and cancel it with the reason "The parts are late. The work will now be done on Friday 15 January, at the same times." Open the board in Chromium, 390 pixels wide.
+- Right answer: the whole reason. NOTES.md says that the job is "listed as called off, with the reason", and the supervisor is told that "residents will read your reason".
+- What it did: it showed one line, "Was Mon 11 Jan, 08:00 to 14:00. The parts are late. The w…". There's nothing to press or scroll, and no other public screen has the reason. For an overnight job, even "The parts are late." is cut to "The parts are…". At 1,400 pixels both are whole. The list of people cuts a long email address's line in the same way, and its buttons run off the edge.
+
+**2. A new job that began as a copy is lost if the original is deleted.**
+- Input: in the network of src/village.tests, draft "Leak", which closes V5 and has some advice. Pam presses "Copy to a new draft", changes the title and the end time, and presses V3 and V4. Before she saves, Piet deletes "Leak".
+- Right answer: her form stays, and she can save it. The ticket says that a copy is another job, and NOTES.md that one which a planner is writing "is kept on their device until they save it, cancel or sign out".
+- What it did: within three seconds her form gave way to "That job has been deleted." Under that are her title and end time, with only a Discard button. The valves that she chose, the dates and the advice are gone, and neither a reload nor "New job" brings them back.
+
+**3. The diagram draws a valve between two streets that it doesn't join, and puts one valve under another.**
+- Input: add Dam, and Main Road from it by V1. Add Street 1 to Street 14 in order, each piped from Main Road, by V2 to V15. Move nothing, and open "New job".
+- Right answer: each valve is seen on its own pipe, and pressing it closes that valve. SPEC.md has the app diagram the network, and README.md has planners draft jobs by pressing its valves.
+- What it did: Street 12's pipe runs straight behind Street 1 and Street 4, so the four look like a chain, with V13 between Street 1 and Street 4. No pipe joins those two, and closing V13 dries only Street 12. V5 covers half of V15, and a click on the middle of V15 closed V5, which dries Street 4 and not Street 14. The list of streets under the diagram is right for what was closed, and places can be dragged apart.
+
+**4. The list of jobs counts a waiting amendment as a draft to review, but can't find it.**
+- Input: have three drafts and 42 published jobs, and save an amendment to one of the last to start. As a supervisor, open Jobs, and filter Status by Draft.
+- Right answer: four rows. NOTES.md says that a waiting amendment "counts as a draft there", and the screen says "Drafts to review: 4".
+- What it did: it listed the three drafts. Searching for "draft" gives the same three, and "Amendment waiting", which the row shows, finds nothing. With no filter the job isn't on the first page, so the supervisor has to read through the published jobs for its badge.
+
+### For the owner to decide
+I saw each of these. The first two follow from NOTES.md, but could hurt someone.
+- **An extension for a job that's overrunning vanishes when the planned end comes.** A supervisor was reading the preview of four more hours as the job ended. The dialog closed without a word, the job said "Finished", and its history had no trace of the amendment. The board no longer had the streets as dry, and nobody was mailed.
+- **Cancelling a job can leave a shutoff that no supervisor was shown.** With a job on V1 and V2 published, jobs on V3 and on V4 for the same hours each had an empty preview. Once the first was cancelled, the other two kept Church Street dry. The board was right, but its follower got no mail, and the only job that they'd been mailed about was now called off.
+- **A third draft hides the clash of two others.** A draft on V3 warned that one on V4 would dry two streets with it. Once a third draft closed both valves for those hours, the warning went, and its screen said only "No street goes dry because of this job."
+- **Joining from "Follow this street" doesn't follow it.** After the code is entered, the street's page comes back with the same button, and nothing says to press it again.
+- **Open street pages keep the server busy.** With 1,000 streets and 120 jobs, 100 idle pages on different streets took over 2 of this machine's 8 cores, and 300 took 6. Both saw a new job within 3 seconds. With 800, about a tenth of their refreshes got a 503, and the last saw it after 45 seconds. A script played the pages, by the requests that Chromium makes.
+- **Going back to older data gives a reference out again.** Started on a copy from before J1002 was published, the server gave J1002 to another job. The ticket says that one is never used again, and README.md doesn't warn of this for backups.
+
+### What I tried
+All of it was on the built server, with a mail relay of my own, and with Chromium for the page.
+- **Screens:** the main ones at a phone's width, both preview dialogs upright and on their side, a job's screen in dark mode, long unbroken titles, dragging a place, Enter in the valve picker, a six-digit year, and addresses that aren't a street's.
+- **Accounts:** a planner who is demoted or disabled with a draft on screen, a session that ends in the middle of a form, Back after signing out, a double click on "Make supervisor", joining with an address that's invited or taken, and the cache headers of signed-in pages.
+- **Mail:** followers whose addresses have an apostrophe, a plus, capitals or an accented domain, and a SITE_URL that ends in a slash.
+- **Not tried:** out/backup and the Dockerfile. `stet release` passed, but this machine lacks Stet's extra tools, so the release wasn't verified and out/backup wasn't made.
+
 ## 2027-01-08, of commit 40ffca8
 
 Two bugs, neither of them grave. I saw no wrong dry period, no leak of a draft, and no reference that was shared or changed.
