@@ -1,6 +1,7 @@
 // A valve that a planner has typed is never left out of the job without a word.
+import random
 import test_tabs { BrowserTab, css }
-import server/scenarios
+import server/scenarios { TestClient }
 import ./amending { waiting_for }
 import ./jobs
 import ./main { play }
@@ -52,5 +53,78 @@ test "an amendment isn't saved until text that's no valve has been cleared" {
     tab.type(field, "")
     tab.click("Save amendment")
     expect waiting_for(utility.pam, id)?.plan.closure.valves == ["V5"]
+  })
+}
+
+// ## Any order of steps
+
+// What the planner has asked for so far.
+data Wanted { valves: List<Text>, text: Text = "" }
+
+const tags: List<Text> = ["V1", "V2", "V3", "V4"]
+const texts: List<Text> = ["V4", "v2", "V5", "V99", "baobab", "V1, V2", " ", ""]
+
+fn Wanted.take_step(edit self, tab: BrowserTab, edit rng: random.Rng) {
+  tag = tags[rng.below(tags.size)]
+  match rng.below(7) {
+    0 | 1 => {
+      @text = texts[rng.below(texts.size)]
+      tab.type(field, @text)
+    }
+    2 if not @valves.has(tag) => {
+      tab.type(field, tag)
+      tab.press("enter")
+      @valves.push(tag)
+      @text = ""
+    }
+    2 | 3 => {
+      tab.press_in("Valve {tag}", "enter")
+      if @valves.has(tag) { return @valves.retain(it => it != tag) }
+      @valves.push(tag)
+      if @text.upper_ascii() == tag { @text = "" }
+    }
+    4 => tab.type("Advice for residents", "Fill {rng.below(9)} buckets")
+    5 => tab.reload()
+    else => {
+      tab.click("Board")
+      tab.back()
+    }
+  }
+}
+
+// The valves of each draft or amendment that has been given the title "Hydrant".
+fn saved_valves(planner: TestClient) -> List<List<Text>> {
+  planner.send(Server.jobs.list())
+    .map(job => job.amendment?.plan else job.plan)
+    .filter(plan => plan.title == "Hydrant")
+    .map(plan => plan.closure.valves)
+}
+
+test "whatever a planner does in any form, what's saved has each valve that they asked for" (
+  seed: u32,
+) {
+  set_time_limit(5m)
+  play(() => {
+    (utility, leak) = (Utility(), tuesday_job("Leak", ["V5"], 8, 14))
+    var rng = random.new(seed), wanted = Wanted { valves: ["V5"] }
+    address = match rng.below(3) {
+      0 => "/new-job?like={utility.drafted(leak)}"
+      1 => "/jobs/{utility.drafted(leak)}/edit"
+      else => "/jobs/{utility.published(leak)}/amend"
+    }
+
+    tab = utility.pam.open_tab(address)
+    tab.type(title, "Hydrant")
+    if address.ends_with("amend") { tab.type(reason, "Rain") }
+    for _ in 0..6 { wanted.take_step(tab, edit rng) }
+    tab.click(css("form .primary"))
+    if not wanted.text.is_blank() {
+      expect saved_valves(utility.pam) == [] and tab.value(field) == wanted.text
+      expect messages(tab).map(it => it.starts_with("“{wanted.text}”")) == [true]
+      tab.type(field, "")
+      tab.click(css("form .primary"))
+    }
+
+    expect saved_valves(utility.pam) == [wanted.valves]
   })
 }
