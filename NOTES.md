@@ -21,6 +21,9 @@
 - A job that has been cancelled no longer makes my street dry.
 - Nothing that I can see, and no mail that I get, depends on a change to the network that's still to be confirmed.
 
+### Writing a job
+- A valve that a planner typed or saved is never dropped without someone being shown it.
+
 ### Publishing
 - A supervisor can only publish a job that they've previewed themselves since it was last edited.
 - What's published is just what was previewed, and it's never deleted.
@@ -44,6 +47,7 @@
 - A period includes its start but not its end. A job that ends at noon doesn't overlap one that starts then.
 - Dry periods that touch are shown as one, and a period leaves the board when it ends.
 - A job closes at least one valve. When it's saved, its end is in the future, and its start is at most a week ago.
+- A job or an amendment can't be saved while "Valves to close" has text that hasn't been picked, other than spaces. Pressing the valve that has that tag picks it too. The text is kept with the rest of the form.
 - A published job that's neither over nor cancelled can have one amendment waiting, with a reason of up to 200 characters. That has to change the title, advice, period or valves, and putting the valves in another order isn't a change. It's checked as a draft is, except that the published start may be kept at any age.
 - A second amendment is refused. A planner who was writing one is shown what the other has saved, and can then edit that.
 - A waiting amendment is marked in the list of jobs, and counts as a draft there and in other jobs' warnings of an overlap.

@@ -62,7 +62,7 @@ test "an amendment isn't saved until text that's no valve has been cleared" {
 data Wanted { valves: List<Text>, text: Text = "" }
 
 const tags: List<Text> = ["V1", "V2", "V3", "V4"]
-const texts: List<Text> = ["V4", "v2", "V5", "V99", "baobab", "V1, V2", " ", ""]
+const texts: List<Text> = ["V4", "v2", "V5", "V99", " baobab road ", "V1, V2", " ", ""]
 
 fn Wanted.take_step(edit self, tab: BrowserTab, edit rng: random.Rng) {
   tag = tags[rng.below(tags.size)]
@@ -100,14 +100,13 @@ fn saved_valves(planner: TestClient) -> List<List<Text>> {
     .map(plan => plan.closure.valves)
 }
 
-test "whatever a planner does in any form, what's saved has each valve that they asked for" (
-  seed: u32,
-) {
+test "whatever a planner does in any form, what's saved has each valve that they asked for" {
   set_time_limit(5m)
   play(() => {
     (utility, leak) = (Utility(), tuesday_job("Leak", ["V5"], 8, 14))
+    seed = u32(each(0..18))
     var rng = random.new(seed), wanted = Wanted { valves: ["V5"] }
-    address = match rng.below(3) {
+    address = match seed % 3 {
       0 => "/new-job?like={utility.drafted(leak)}"
       1 => "/jobs/{utility.drafted(leak)}/edit"
       else => "/jobs/{utility.published(leak)}/amend"

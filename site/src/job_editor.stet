@@ -3,7 +3,6 @@
 import drafts
 import editing { Draft }
 import router
-import widgets/combobox
 import ../../share/forecast { Closure }
 import ../../share/mains { Mains }
 import ../../share/period { Period }
@@ -18,7 +17,7 @@ import ./job_diagram { JobDiagram }
 import ./job_effects { JobEffects }
 import ./layout { Field, Layout }
 import ./other_jobs { OtherJobs }
-import ./search
+import ./valve_picker { ValvePicker, is_tag }
 
 // `like` is the id of a job to copy.
 view NewJobScreen(like: Text? = none) at "/new-job" in Layout {
@@ -143,9 +142,11 @@ view PlanFields(
   live closure = period_of(@draft).map(period => Closure { valves: @valves, period })
 
   fn toggle(tag: Text) {
-    @draft.valves.set(
-      if @valves.has(tag) { @valves.filter(it => it != tag) } else { @valves + [tag] }
-    )
+    if @valves.has(tag) { return @draft.valves.set(@valves.filter(it => it != tag)) }
+    @draft.valves.set(@valves + [tag])
+
+    // Pressing the valve whose tag was typed is a way of picking it.
+    if is_tag(@draft.unpicked.text(), tag) { @draft.unpicked.set("") }
   }
 
   <div class="with-aside aside-first">
@@ -162,7 +163,7 @@ view PlanFields(
           "That's {sast.length_text(own.period.length())}, in South African time."
         </p>
       }
-      <ValvePicker mains={mains} chosen={@valves} on.change={@draft.valves.set(value)}/>
+      <ValvePicker mains={mains} valves={edit @draft.valves} unpicked={edit @draft.unpicked}/>
       <label>
         "Advice for residents"
         <textarea
@@ -208,25 +209,4 @@ fn period_of(draft: Draft<PlanForm>) -> Period? {
   start = sast.moment(try draft.start_date.value(), try draft.start_time.value())
   end = sast.moment(try draft.end_date.value(), try draft.end_time.value())
   if start < end { Period { start, end } } else { none }
-}
-
-view ValvePicker(mains: Mains, chosen: [Text], on.change: List<Text>) {
-  var typed = ""
-  live options = mains.network.pipes.map(pipe => combobox.Option {
-    value: pipe.valve,
-    label: "{pipe.valve}: {mains.describe(pipe)}",
-  })
-
-  live matches = search.best_matches(@options, @typed, option => option.label)
-
-  <div class="stack" style.gap="0.375rem">
-    <label for="valves">"Valves to close"</label>
-    <combobox.MultiSelect
-      id="valves"
-      chosen={chosen.map(tag => combobox.Option { value: tag, label: tag })}
-      options={@matches}
-      on.search={@typed = value}
-      on.change={on.change(value.map(option => option.value))}
-    />
-  </div>
 }
