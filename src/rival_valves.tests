@@ -1,4 +1,5 @@
 // A valve that one planner has saved is never dropped by another who hasn't been shown it.
+import random
 import test_tabs { BrowserTab, css }
 import server/scenarios { TestClient, wait }
 import ./amending { amend }
@@ -53,5 +54,52 @@ test "a planner reads the valves that another has saved, before choosing whose t
     expect Set.of(tab.texts(css(".shut text"))) == Set.of(valves)
     rivals.pam_saves()
     expect rivals.saved() == valves and tab.address() == "/jobs/{rivals.id}"
+  })
+}
+
+// ## Any order of steps
+
+const tags: List<Text> = ["V1", "V2", "V3", "V4", "V5"]
+
+// The diagram is left out, since it has every tag.
+fn Rivals.tags_in_form(self) -> List<Text> {
+  tags.filter(tag => @tab.has_text(css("form .card"), tag))
+}
+
+test "however two planners' saves interleave, neither drops a saved valve that they weren't shown" {
+  set_time_limit(5m)
+  play(() => {
+    seed = u32(each(0..10))
+    rivals = Rivals(is_amendment: seed % 2 == 0)
+    tab = rivals.tab
+    var rng = random.new(seed)
+
+    // The valves that Pam has been shown since Piet last saved.
+    var shown = List<Text>()
+    tab.type("Advice for residents", "Fill a bucket")
+    for round in 0..8 {
+      if rng.below(3) > 0 { tab.press_in("Valve {tags[rng.below(4)]}", "enter") }
+      if round == 0 or rng.below(4) == 0 {
+        // He may save while her own save is on its way.
+        if round == 0 and rng.below(2) == 0 {
+          tab.set_network(:late_request(2s))
+          rivals.pam_saves()
+        }
+
+        rivals.piet_saves(rng.sample(tags, 2))
+        shown = []
+        wait(3s)
+        if rng.below(3) == 0 { tab.reload() }
+      }
+
+      shown += rivals.tags_in_form()
+      answer = if rng.below(4) == 0 { "Use theirs" } else { "Keep mine" }
+      if tab.count(css("button", text: answer)) > 0 { tab.click(answer) }
+      before = rivals.saved()
+      wait(1s)
+      rivals.pam_saves()
+      expect before.filter(tag => not rivals.saved().has(tag) and not shown.has(tag)) == []
+      if tab.address() == "/jobs/{rivals.id}" { return }
+    }
   })
 }
