@@ -50,6 +50,7 @@
 - A job or an amendment can't be saved while "Valves to close" has text that hasn't been picked, other than spaces. Pressing the valve that has that tag picks it too. The text is kept with the rest of the form.
 - A published job that's neither over nor cancelled can have one amendment waiting, with a reason of up to 200 characters. That has to change the title, advice, period or valves, and putting the valves in another order isn't a change. It's checked as a draft is, except that the published start may be kept at any age.
 - A second amendment is refused. A planner who was writing one is shown what the other has saved, and can then edit that.
+- A form that edits a draft or amends a job also gives the valves as they're saved just then, by tag. If two planners have both changed them, the later one chooses whose to keep.
 - A waiting amendment is marked in the list of jobs, and counts as a draft there and in other jobs' warnings of an overlap.
 - An amendment lapses when its job ends, is finished or is cancelled. It's then no longer shown, and holds no valves.
 - An amendment whose own end has passed still waits while its job goes on. It can't be published, but it holds its valves and is among the drafts to review until it's given new dates or discarded.

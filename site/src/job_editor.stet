@@ -17,7 +17,7 @@ import ./job_diagram { JobDiagram }
 import ./job_effects { JobEffects }
 import ./layout { Field, Layout }
 import ./other_jobs { OtherJobs }
-import ./valve_picker { ValvePicker, is_tag }
+import ./valve_picker { SavedValves, ValvePicker, is_tag }
 
 // `like` is the id of a job to copy.
 view NewJobScreen(like: Text? = none) at "/new-job" in Layout {
@@ -41,6 +41,7 @@ view NewJobScreen(like: Text? = none) at "/new-job" in Layout {
     <drafts.Autosave name="new job {like else ""}"/>
     <PlanFields
       draft={edit @draft}
+      saved={none}
       mains={@mains}
       others={OtherJobs(@all, "")}
       now={@now}
@@ -80,6 +81,7 @@ view EditJobScreen(id: Text) at "/jobs/{id}/edit" in Layout {
     <drafts.Autosave name="job"/>
     <PlanFields
       draft={edit @draft}
+      saved={SavedValves { plan_name: "The saved draft", tags: @saved.valves }}
       mains={@mains}
       others={OtherJobs(@all, id)}
       now={@now}
@@ -93,12 +95,9 @@ view AmendJobScreen(id: Text) at "/jobs/{id}/amend" in Layout {
   live all = await Server.jobs.list()
   live mains = await Server.network.mains()
   live now = await Server.board.minute()
-  live heading = if @saved.reason.is_empty() {
-    "Amend a published job"
-  } else {
-    "Edit the waiting amendment"
-  }
-
+  live is_waiting = not @saved.reason.is_empty()
+  live heading = if @is_waiting { "Edit the waiting amendment" } else { "Amend a published job" }
+  live plan_name = if @is_waiting { "The saved amendment" } else { "The published plan" }
   var draft = Draft.of(@saved)
 
   <title>{@heading}</title>
@@ -117,6 +116,7 @@ view AmendJobScreen(id: Text) at "/jobs/{id}/amend" in Layout {
     <drafts.Autosave name="amendment"/>
     <PlanFields
       draft={edit @draft.plan}
+      saved={SavedValves { plan_name: @plan_name, tags: @saved.plan.valves }}
       mains={@mains}
       others={OtherJobs(@all, id)}
       now={@now}
@@ -131,6 +131,7 @@ view AmendJobScreen(id: Text) at "/jobs/{id}/amend" in Layout {
 // `children` are any further fields.
 view PlanFields(
   edit draft: Draft<PlanForm>,
+  saved: SavedValves?,
   mains: Mains,
   others: OtherJobs,
   now: Moment,
@@ -163,7 +164,7 @@ view PlanFields(
           "That's {sast.length_text(own.period.length())}, in South African time."
         </p>
       }
-      <ValvePicker mains={mains} valves={edit @draft.valves} unpicked={edit @draft.unpicked}/>
+      <ValvePicker mains={mains} valves={edit @draft.valves} unpicked={edit @draft.unpicked} saved={saved}/>
       <label>
         "Advice for residents"
         <textarea

@@ -6,7 +6,10 @@ import ../../share/mains { Mains }
 import ../../share/plan { Unpicked }
 import ./search
 
-pub view ValvePicker(mains: Mains, edit valves: Draft<List<Text>>, edit unpicked: Draft<Unpicked>) {
+// The valves that saving the form would replace, and what to call the plan that has them.
+pub data SavedValves { plan_name: Text, tags: List<Text> }
+
+pub view ValvePicker(mains: Mains, edit valves: Draft<List<Text>>, edit unpicked: Draft<Unpicked>, saved: SavedValves?) {
   live chosen = @valves.value() else []
   live typed = Text(@unpicked.text())
   live options = mains.network.pipes.map(pipe => combobox.Option {
@@ -26,7 +29,9 @@ pub view ValvePicker(mains: Mains, edit valves: Draft<List<Text>>, edit unpicked
     _ = await field.dispatch_event(Event("input", bubbles: true))
   }
 
-  <div class="stack" style.gap="0.375rem">
+  // If another planner has changed the valves too, the form asks whose to keep after this. It can't
+  // quote a list, so theirs are given here.
+  <div class="stack" style.gap="0.375rem" tabindex="-1" form-part={edit @valves}>
     <label for="valves">"Valves to close"</label>
     <combobox.MultiSelect
       id="valves"
@@ -37,7 +42,16 @@ pub view ValvePicker(mains: Mains, edit valves: Draft<List<Text>>, edit unpicked
       on.search={editing.enter(edit @unpicked, value)}
       on.change={@valves.set(value.map(option => option.value))}
     />
+    if saved is some(it) {
+      <p>"{it.plan_name} closes {in_words(it.tags)}."</p>
+    }
   </div>
+}
+
+// Such as "V1, V2 and V3".
+fn in_words(tags: [Text]) -> Text {
+  if tags.size < 2 { return tags.join("") }
+  "{tags[..tags.size - 1].join(", ")} and {tags[tags.size - 1]}"
 }
 
 pub fn is_tag(typed: Str, tag: Str) -> Bool { typed.trim().upper_ascii() == tag }
