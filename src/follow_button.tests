@@ -1,0 +1,76 @@
+// What comes of pressing "Follow this street" before signing in.
+import test_tabs { BrowserTab, css, open_tab }
+import server/scenarios { TestClient, checkpoint, wait }
+import ./account { join_by_form, joined, sign_in_by_form, signed_in }
+import ./following
+import ./main { play }
+import ./network { Feed }
+import ./publishing { Utility }
+import ./village { add_street, aloe, daisy, dam, planner_with_village, tuesday_job }
+
+with scenarios, test_tabs
+
+const follow = "Follow this street"
+
+fn pressed_as_visitor() -> BrowserTab {
+  tab = open_tab("/streets/{daisy}")
+  tab.click(follow)
+  tab
+}
+
+fn streets_of(resident: TestClient) -> List<Int> { resident.send(Server.following.mine()) }
+
+test "a visitor who joins or signs in from the button follows the street, until they stop" {
+  play(() => {
+    (utility, tab) = (Utility(), pressed_as_visitor())
+    if each(true, false) {
+      join_by_form(tab, "rita")
+    } else {
+      _ = joined("rita")
+      sign_in_by_form(tab, "rita", "a-password")
+    }
+
+    expect tab.is_visible("Stop following") and tab.is_visible("You now follow this street.")
+    since = checkpoint()
+    _ = utility.published(tuesday_job("Leak", ["V5"], 8, 14))
+    wait(1m)
+    expect since.outgoing_calls("MAIL rita@example.com").size == 1
+
+    tab.click("Stop following")
+    tab.reload()
+    expect tab.is_visible(follow) and streets_of(signed_in("rita")) == []
+  })
+}
+
+test "a resident who already follows ten other streets is told so, and keeps them" {
+  play(() => {
+    (pam, rita) = (planner_with_village(), joined("rita"))
+    for id in 6..=15 {
+      add_street(pam, "Street {id}", Feed { from: dam, valve: "V{id}" })
+      rita.send(Server.following.set(id, true))
+    }
+
+    ten = streets_of(rita)
+    tab = pressed_as_visitor()
+    sign_in_by_form(tab, "rita", "a-password")
+    expect tab.has_text(css("[role=alert]"), "You can follow up to 10 streets.")
+    expect tab.is_visible(follow) and streets_of(rita) == ten
+
+    // Making room later doesn't bring the request back.
+    rita.send(Server.following.set(6, false))
+    tab.reload()
+    expect streets_of(rita) == ten[1..]
+  })
+}
+
+test "a visitor who closes the dialog follows nothing, and nor does the next to sign in" {
+  play(() => {
+    (_, rita) = (planner_with_village(), joined("rita"))
+    tab = pressed_as_visitor()
+    tab.press("escape")
+    tab.click("Sign in or join")
+    sign_in_by_form(tab, "rita", "a-password")
+    tab.visit("/streets/{daisy}")
+    expect tab.is_visible(follow) and streets_of(rita) == []
+  })
+}
