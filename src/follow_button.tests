@@ -74,3 +74,77 @@ test "a visitor who closes the dialog follows nothing, and nor does the next to 
     expect tab.is_visible(follow) and streets_of(rita) == []
   })
 }
+
+// ## Any order of steps
+
+// What a visitor may do once the button has opened its dialog.
+type Detour =
+  | close
+  | press_again
+  | wrong_password
+  | ask_for_code
+  | reload
+  | open_link
+  | leave_and_return
+  | forget_password
+
+fn is_asking(tab: BrowserTab) -> Bool { tab.count(css("dialog[open]")) > 0 }
+
+fn take_detour(tab: BrowserTab, detour: Detour) {
+  match detour {
+    :reload => tab.reload()
+    :open_link => tab.visit("/streets/{daisy}?follow=true#follow")
+    :leave_and_return => {
+      tab.visit("/streets/{aloe}")
+      tab.back()
+    }
+    :press_again => if not is_asking(tab) { tab.click(follow) }
+    _ if not is_asking(tab) => {}
+    :close => tab.press("escape")
+    :wrong_password => sign_in_by_form(tab, "nobody", "a-wrong-one")
+    :ask_for_code => {
+      tab.click("Create an account")
+      for field in ["Name", "Password"] { tab.type(field, "a-stranger") }
+      tab.type("Email", "stranger@example.com")
+      tab.click("Join")
+      tab.click("Back")
+    }
+    :forget_password => {
+      tab.click("Forgot your password?")
+      tab.back()
+    }
+  }
+}
+
+type Detours = List<Detour> where it.size <= 4
+
+test "a street is followed just when someone signs in from its button's open dialog" (
+  detours: Detours,
+  is_in_other_tab: Bool,
+) {
+  set_time_limit(2m)
+  play(() => {
+    (_, rita, bo) = (planner_with_village(), joined("rita"), joined("bo"))
+    tab = pressed_as_visitor()
+    for detour in detours {
+      take_detour(tab, detour)
+      wait(1s)
+    }
+
+    has_asked = is_asking(tab) and not is_in_other_tab
+    used = if is_in_other_tab { open_tab("/") } else { tab }
+    if not has_asked { used.click("Sign in or join") }
+    sign_in_by_form(used, "rita", "a-password")
+    wait(1s)
+    tab.visit("/streets/{daisy}")
+    expect streets_of(rita) == if has_asked { [daisy] } else { [] }
+
+    // Nothing is left over for the next person at the device.
+    tab.click("Your account")
+    tab.click("Sign out")
+    tab.visit("/sign-in")
+    sign_in_by_form(tab, "bo", "a-password")
+    tab.visit("/streets/{daisy}")
+    expect streets_of(bo) == []
+  })
+}
