@@ -9,6 +9,7 @@
 ### Who may see and do what
 - Anyone, signed in or not, can read the outage board and look up a street.
 - A resident can also follow streets. Nobody else can see or change which ones.
+- I follow a street only because I asked to. Opening a link never does that for me.
 - Only planners, supervisors and admins see pipes, valves, drafts and amendments that are waiting.
 - Only a planner changes the network, or writes, edits or deletes a draft. They need no supervisor for that.
 - Only a planner writes or edits an amendment. A planner or a supervisor can discard it.
@@ -82,6 +83,7 @@
 - Going back from a warning saves nothing, and keeps what was typed.
 - A confirmation is for one change and one list. If the list has been altered since, even in a street's name, nothing is saved and the planner is shown the new one. If that's empty, the change is saved. The clock alone never forces another look, even if a listed period begins or ends meanwhile.
 - A resident follows up to 10 streets. They're emailed whenever the coming dry periods of one of those change, whether by a job or by a change to the network.
+- A visitor who joins or signs in from the dialog that "Follow this street" opens then follows it, or is told why not. Closing the dialog, reloading, or leaving it to reset a password drops the request.
 - An alert's subject names the street and its suburb. If an amendment, a cancellation or an early finish caused it, the text names that job, by its title after the change, and gives the reason or says that it finished early.
 - An alert that the mail relay doesn't take, for whatever reason, is tried again for three days.
 - Nobody is mailed when a street leaves the board, by being removed or made a junction or a reservoir. If it's made a street again, its followers still follow it, and are mailed if it has dry periods. It doesn't count towards their 10 meanwhile, so they may then have more.

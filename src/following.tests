@@ -16,7 +16,6 @@ test "a visitor joins to follow their street, which is then first on their board
     tab = open_tab("/streets/{daisy}")
     tab.click("Follow this street")
     join_by_form(tab, "rita")
-    tab.click("Follow this street")
     tab.visit("/")
     expect tab.texts(css(".followed h3")) == ["Daisy Close"]
     expect tab.texts(css(".followed p")) == ["The water goes off on Tue 2 Mar, 06:00."]

@@ -18,16 +18,22 @@ view SignInScreen() at "/sign-in" in Layout {
   <SignInForm/>
 }
 
-pub view SignInForm() {
+// `on.signed_in` is called just before the page is loaded afresh.
+pub view SignInForm(on.signed_in) {
   var is_joining = false
 
   <div class="card stack sign-in">
     <h1>"Welcome"</h1>
     <p class="muted">"Sign in to follow your street, or to plan work on the mains."</p>
     if @is_joining {
-      <JoinForm/>
+      <JoinForm on.joined={on.signed_in()}/>
     } else {
-      <form on.submit={await Server.account.sign_in(form)}>
+      <form
+        on.submit={
+          await Server.account.sign_in(form)
+          on.signed_in()
+        }
+      >
         <Field label="Email" name="email" type="email" required autocomplete="username"/>
         <Field
           label="Password"
@@ -50,7 +56,7 @@ pub view SignInForm() {
 }
 
 // The server first answers by mailing a code. The form is then sent again with that.
-view JoinForm() {
+view JoinForm(on.joined) {
   var needs_code = false
 
   action join(name: account.UserName, email: Text, password: Text, code: Text?) {
@@ -64,7 +70,7 @@ view JoinForm() {
       fail error
     }
 
-    if code is none { @needs_code = true }
+    if code is none { @needs_code = true } else { on.joined() }
   }
 
   <form on.submit={join(form)}>

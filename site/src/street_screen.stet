@@ -6,6 +6,7 @@ import ../../share/sast
 import ../../src/account
 import ../../src/following
 import ../../src/board { Changed, Outage, Street }
+import ./follow_later { follow_on_next_page }
 import ./layout { Layout }
 import ./sign_in { SignInForm }
 
@@ -112,7 +113,7 @@ view Follow(id: Int, is_followed: Bool, is_signed_in: Bool) {
   </div>
   if @is_signing_in {
     <dialog.Dialog class="sign-in-dialog" aria-label="Sign in" on.close={@is_signing_in = false}>
-      <SignInForm/>
+      <SignInForm on.signed_in={follow_on_next_page(id)}/>
     </dialog.Dialog>
   }
 }
