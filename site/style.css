@@ -36,11 +36,15 @@ dialog:is(.network-warning, .revision)[open] { width: 52rem; display: flex; flex
 dialog:is(.network-warning, .revision) > *, dialog.revision > .details > * { flex: none; margin: 0 }
 dialog.network-warning > .affected-streets, dialog.revision > .details { flex: auto; min-height: 6rem; overflow: auto }
 
+/* What people write may be long, or have no spaces. The look would cut a list's lines short. */
+hgroup, .list, .followed, .timeline, .impact { overflow-wrap: anywhere }
+:where(.list > li > div, .list > li > div > *) { white-space: normal; overflow: visible }
 .advice { white-space: pre-line; overflow-wrap: anywhere }
 .reference { color: var(--muted-foreground); font-weight: 400; white-space: nowrap }
 .overlap-text { color: var(--overlap) }
 .person { flex-wrap: wrap }
-.person > .row { --gap: 0.25rem }
+.person > div { flex: 1 1 14rem }
+.person > .row { --gap: 0.25rem; flex: 0 1 auto; flex-wrap: wrap }
 dialog.preview { width: 40rem }
 .full-width { max-width: none }
 .short-form { max-width: 28rem }
