@@ -12,8 +12,8 @@ pub type Advice = Text where it.char_count() <= 500, "Keep the advice to 500 cha
 // Residents read the title and the advice once the job is published.
 pub data Plan { title: Title, advice: Advice, closure: Closure }
 
-// What's typed in the field for valves, and hasn't been picked. It may be a valve that the crew will
-// close, so a form can hold some, but can't be saved with any.
+// What's typed in the field for valves, and hasn't been picked. It may be a valve that the crew
+// will close, so a form can hold some, but can't be saved with any.
 pub type Unpicked = Text where it.is_blank(), "Pick a valve, or clear the text."
 
 pub data PlanForm {

@@ -164,7 +164,12 @@ view PlanFields(
           "That's {sast.length_text(own.period.length())}, in South African time."
         </p>
       }
-      <ValvePicker mains={mains} valves={edit @draft.valves} unpicked={edit @draft.unpicked} saved={saved}/>
+      <ValvePicker
+        mains={mains}
+        valves={edit @draft.valves}
+        unpicked={edit @draft.unpicked}
+        saved={saved}
+      />
       <label>
         "Advice for residents"
         <textarea

@@ -9,7 +9,12 @@ import ./search
 // The valves that saving the form would replace, and what to call the plan that has them.
 pub data SavedValves { plan_name: Text, tags: List<Text> }
 
-pub view ValvePicker(mains: Mains, edit valves: Draft<List<Text>>, edit unpicked: Draft<Unpicked>, saved: SavedValves?) {
+pub view ValvePicker(
+  mains: Mains,
+  edit valves: Draft<List<Text>>,
+  edit unpicked: Draft<Unpicked>,
+  saved: SavedValves?,
+) {
   live chosen = @valves.value() else []
   live typed = Text(@unpicked.text())
   live options = mains.network.pipes.map(pipe => combobox.Option {
