@@ -55,7 +55,7 @@
 - A waiting amendment is marked in the list of jobs, and counts as a draft there and in other jobs' warnings of an overlap.
 - An amendment lapses when its job ends, is finished or is cancelled. It's then no longer shown, and holds no valves.
 - An amendment whose own end has passed still waits while its job goes on. It can't be published, but it holds its valves and is among the drafts to review until it's given new dates or discarded.
-- The preview of an amendment or an early finish lists streets as a warning about the network does. The supervisor has to look again if the amendment has been edited since, even in its reason, if the published plan has changed, or if the list has been altered, even to nothing. The clock alone never forces another look.
+- The preview of an amendment or an early finish lists streets as a warning about the network does. The supervisor has to look again if the amendment has been edited since, even in its reason, if the published plan has changed, or if the list has been altered, even to nothing. Passing time never forces another look.
 - Only a job that's under way can be finished early. Its period then ends at the start of that minute, or at that instant if it's the job's first minute. The history keeps the period that was planned. If the clock is then set back, the board counts it up to that end, as it does any job that has ended.
 - Where a street's page names an amended job, it gives the latest reason, and the previous period if the latest amendment changed that.
 - Staff see each published version in a job's history, with its reason, and who drafted and published it, and when.
@@ -81,7 +81,8 @@
 - Adding or removing a pipe or a place, or changing a place's kind, brings a warning first if any street would gain or lose dry time from now on. A street has none while it's off the board, and drafts and cancelled jobs don't count. Any other change is saved with no warning, and one that's refused gets none either.
 - The warning counts those streets, and lists each with its coming dry periods as they are and as they would be. Those that lose any dry time come first, and then it's alphabetical. One that would leave the board is marked, and goes by the name that it has there.
 - Going back from a warning saves nothing, and keeps what was typed.
-- A confirmation is for one change and one list. If the list has been altered since, even in a street's name, nothing is saved and the planner is shown the new one. If that's empty, the change is saved. The clock alone never forces another look, even if a listed period begins or ends meanwhile.
+- A confirmation is for one change and one list. If the list has been altered since, even in a street's name, nothing is saved and the planner is shown the new one. If that's empty, the change is saved. Passing time never forces another look, even if a listed period begins or ends meanwhile.
+- If the clock has gone back since a warning or a preview of an amendment or an early finish, it can be confirmed just when its list would still read the same. A period that's under way reads "Now, until …" whenever it began. So it takes another look if the list gains a street or a period, or if a period that had begun is now still to come.
 - A resident follows up to 10 streets. They're emailed whenever the coming dry periods of one of those change, whether by a job or by a change to the network.
 - A visitor who joins or signs in from the dialog that "Follow this street" opens then follows it, or is told why not. Closing the dialog, reloading, or leaving it to reset a password drops the request.
 - An alert's subject names the street and its suburb. If an amendment, a cancellation or an early finish caused it, the text names that job, by its title after the change, and gives the reason or says that it finished early.

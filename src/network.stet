@@ -13,7 +13,7 @@ import ../share/supply { Pipe }
 import ./access
 import ./alerts
 import ./alterations
-import ./alterations { alters_nothing, are_exact }
+import ./alterations { Reading, alters_nothing, are_exact, as_read }
 import ./state { PipeEnds, SavedPlace, State }
 
 export query mains(user: User, db: State) -> Mains { access.mains(db, user) }
@@ -34,16 +34,16 @@ pub data Warning { streets: List<Alteration>, confirmation: Confirmation }
 // large to send back.
 pub data Confirmation { at: Moment, digest: Text }
 
-data Digested is Json { change: Change, streets: List<Alteration> }
+data Digested is Json { change: Change, streets: List<Reading> }
 
-fn digest_of(change: Change, streets: [Alteration]) -> Text {
-  codec.hex(sha256.sha256(json.encode(Digested { change, streets })))
+fn digest_of(change: Change, streets: [Alteration], at: Moment) -> Text {
+  codec.hex(sha256.sha256(json.encode(Digested { change, streets: as_read(streets, at) })))
 }
 
-// It was made from this change, and from just what that alters.
-spec fn Confirmation.is_for(self, change: Change, before: State, after: State) -> Bool {
+// It was made from this change, and from just what that alters from `at` on.
+spec fn Confirmation.is_for(self, change: Change, before: State, after: State, at: Moment) -> Bool {
   any streets: List<Alteration> {
-    are_exact(streets, before, after, @at) and @digest == digest_of(change, streets)
+    are_exact(streets, before, after, at) and @digest == digest_of(change, streets, at)
   }
 }
 
@@ -56,15 +56,15 @@ spec fn is_no_surprise(
 ) -> Bool {
   alerts.have_same_board_rows(before, after)
     or alters_nothing(before, after, now)
-    or (confirmed is some(seen) and seen.at <= now and seen.is_for(change, before, after))
+    or (confirmed is some(seen) and seen.is_for(change, before, after, min(seen.at, now)))
 }
 
 fn warning_from(before: State, after: State, at: Moment, change: Change) -> Warning {
   claim are_exact(result.streets, before, after, at)
-  claim result.confirmation.at == at and result.confirmation.is_for(change, before, after)
+  claim result.confirmation.at == at and result.confirmation.is_for(change, before, after, at)
 
   streets = alterations.between(before, after, at)
-  digest = digest_of(change, streets)
+  digest = digest_of(change, streets, at)
   Warning { streets, confirmation: Confirmation { at, digest } }
 }
 
@@ -101,10 +101,11 @@ fn check_confirmed(
   claim if succeeds { is_no_surprise(before, after, now, change, confirmed) }
   claim if fails { not alters_nothing(before, after, now) }
 
-  // The list is worked out again from when they looked, so the clock alone can't make it differ.
+  // The list is worked out again from when they looked, so passing time can't make it differ. If
+  // the clock has gone back, it has to cover the time that they weren't shown too.
   if confirmed is some(seen)
-      and seen.at <= now
-      and seen == warning_from(before, after, seen.at, change).confirmation {
+      and seen.digest
+        == warning_from(before, after, min(seen.at, now), change).confirmation.digest {
     return
   }
 

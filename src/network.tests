@@ -18,7 +18,7 @@ pub fn confirm_change(planner: TestClient, change: Change) {
 
 // A warning that the server never gave, with a confirmation to match.
 pub fn made_up(change: Change, at: Moment, streets: List<Alteration>) -> Warning {
-  Warning { streets, confirmation: Confirmation { at, digest: digest_of(change, streets) } }
+  Warning { streets, confirmation: Confirmation { at, digest: digest_of(change, streets, at) } }
 }
 
 // Calls whichever mutation makes the change.

@@ -11,7 +11,7 @@ import ../share/plan { Plan }
 import ./access
 import ./alerts { is_listed_as_dry }
 import ./alterations
-import ./alterations { are_exact }
+import ./alterations { Reading, are_exact, as_read }
 import ./amending { Proposal }
 import ./job { Amendment, Job, Stamp }
 import ./network { Confirmation }
@@ -63,12 +63,12 @@ export mutation begin_preview(
 
 export query preview(user: User, db: State, now: Now, id: Text, revision: Revision) -> Preview {
   claim if succeeds {
-    result.confirmation.digest == digest_of(user.id, id, result.shown)
+    result.confirmation.digest == digest_of(user.id, id, result.shown, result.confirmation.at)
   }
 
   pending = pending_for(db, user, id, revision, now)
   shown = pending.shown(db, tried(db, id, pending, Stamp { by: user.id, at: now }), now)
-  digest = digest_of(user.id, id, shown)
+  digest = digest_of(user.id, id, shown, now)
   Preview { shown, confirmation: Confirmation { at: now, digest } }
 }
 
@@ -83,7 +83,7 @@ export mutation confirm(
   // From now on, the board is just as it was foreseen in a true preview that has this digest.
   claim if succeeds {
     any shown: Shown, foreseen: State {
-      seen.digest == digest_of(user.id, id, shown)
+      seen.digest == digest_of(user.id, id, shown, min(seen.at, tx.now))
         and shown.is_true(old db, id, revision, foreseen, min(seen.at, tx.now))
         and every street: Int, moment: Moment {
           if moment >= tx.now {
@@ -106,12 +106,13 @@ export mutation confirm(
     fail calls.invalid("You haven't previewed this since it was last edited. Take another look.")
   }
 
-  // The list is worked out again from when they looked, so the clock alone can't make it differ.
+  // The list is worked out again from when they looked, so passing time can't make it differ. If
+  // the clock has gone back, it has to cover the time that they weren't shown too.
   at = min(seen.at, tx.now)
   foreseen = tried(db, id, pending, Stamp { by: user.id, at })
   shown = pending.shown(db, foreseen, at)
   prove shown.is_true(db, id, revision, foreseen, at)
-  if seen.digest != digest_of(user.id, id, shown) {
+  if seen.digest != digest_of(user.id, id, shown, at) {
     fail calls.invalid(
       "What this would alter has changed since you previewed it. Take another look."
     )
@@ -176,9 +177,17 @@ fn Pending.shown(self, db: State, foreseen: State, at: Moment) -> Shown {
   }
 }
 
-data Digested is Json { supervisor: Text, job: Text, shown: Shown }
+data Digested is Json {
+  supervisor: Text,
+  job: Text,
+  published: Plan,
+  amendment: Proposal?,
+  streets: List<Reading>,
+}
 
 // One supervisor's digest is no use to another, who may only have seen an older list.
-fn digest_of(supervisor: Str, job: Str, shown: Shown) -> Text {
-  codec.hex(sha256.sha256(json.encode(Digested { supervisor, job, shown })))
+fn digest_of(supervisor: Str, job: Str, shown: Shown, at: Moment) -> Text {
+  Shown { published, amendment, streets } = shown
+  digested = Digested { supervisor, job, published, amendment, streets: as_read(streets, at) }
+  codec.hex(sha256.sha256(json.encode(digested)))
 }
