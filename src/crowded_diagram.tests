@@ -1,0 +1,36 @@
+// The diagram of a main that feeds 14 streets, none of which has been moved.
+import test_tabs { css }
+import server/scenarios
+import ../share/place { PlaceDetails }
+import ./main { play }
+import ./network { Feed }
+import ./people { invited }
+import ./village { add_street }
+
+with scenarios, test_tabs
+
+test "each valve is clear of the others and of every place, and a click on it closes it" {
+  set_time_limit(2m)
+  play(() => {
+    (pam, _) = invited("pam", :planner)
+    dam = pam.send(Server.network.add_place(PlaceDetails { name: "Dam", kind: :reservoir }, none))
+    add_street(pam, "Main Road", Feed { from: dam, valve: "V1" })
+    for i in 1..=14 {
+      add_street(pam, "Street {i}", Feed { from: dam + 1, valve: "V{i + 1}" })
+    }
+
+    tab = pam.open_tab("/new-job")
+    (valves, places) = (tab.bounding_boxes(css(".valve")), tab.bounding_boxes(css(".place")))
+    expect valves.size == 15
+    for valve in valves {
+      expect (valves + places).count(other => other.overlaps(valve)) == 1
+    }
+
+    for i in 1..=15 {
+      tab.click("Valve V{i}")
+      expect tab.texts(css(".shut text")) == ["V{i}"]
+      if i > 1 { expect tab.texts(css(".effects li")) == ["Street {i - 1}"] }
+      tab.press_in("Valve V{i}", "enter")
+    }
+  })
+}
