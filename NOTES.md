@@ -72,6 +72,7 @@
 - Any planner can edit or delete any draft that hasn't been cancelled.
 - A job or an amendment that a planner is writing is kept on their device until they save it, cancel or sign out.
 - A place is a street, a reservoir or a junction. Only streets are on the board, and a street is dry or supplied as a whole.
+- On the diagram, a valve lies on its own pipe, clear of places, other valves and other pipes. A pipe touches only the two places that it joins, and no place is moved to make room. README.md says how crowded it can get.
 - Water flows both ways in every pipe. Pressure, height, pumps and one-way valves aren't modelled.
 - No two places have the same name and suburb, ignoring case, extra spaces and invisible characters.
 - Wherever a street is named, so is its suburb, if it has one.

@@ -1,5 +1,5 @@
-// The diagram of a main that feeds 14 streets, none of which has been moved.
-import test_tabs { css }
+// Crowded diagrams, as a browser draws them.
+import test_tabs { BrowserTab, css }
 import server/scenarios
 import ../share/place { PlaceDetails }
 import ./main { play }
@@ -9,7 +9,15 @@ import ./village { add_street }
 
 with scenarios, test_tabs
 
-test "each valve is clear of the others and of every place, and a click on it closes it" {
+fn expect_clear(tab: BrowserTab, valve_count: Int) {
+  (valves, places) = (tab.bounding_boxes(css(".valve")), tab.bounding_boxes(css(".place")))
+  expect valves.size == valve_count
+  for valve in valves {
+    expect (valves + places).count(other => other.overlaps(valve)) == 1
+  }
+}
+
+test "with 14 streets off a main, each valve is clear, and a click on it closes it" {
   set_time_limit(2m)
   play(() => {
     (pam, _) = invited("pam", :planner)
@@ -20,12 +28,7 @@ test "each valve is clear of the others and of every place, and a click on it cl
     }
 
     tab = pam.open_tab("/new-job")
-    (valves, places) = (tab.bounding_boxes(css(".valve")), tab.bounding_boxes(css(".place")))
-    expect valves.size == 15
-    for valve in valves {
-      expect (valves + places).count(other => other.overlaps(valve)) == 1
-    }
-
+    expect_clear(tab, 15)
     for i in 1..=15 {
       tab.click("Valve V{i}")
       expect tab.texts(css(".shut text")) == ["V{i}"]

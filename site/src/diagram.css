@@ -10,8 +10,8 @@ svg {
 }
 text { fill: var(--foreground); font-size: 13px }
 
-.pipe { fill: none; stroke: var(--water); stroke-width: 5; stroke-linejoin: round }
-.pipe.still { stroke: var(--muted-foreground); stroke-width: 3; stroke-dasharray: 4 4 }
+.pipe { fill: none; stroke: var(--water); stroke-linejoin: round }
+.pipe.still { stroke: var(--muted-foreground); stroke-dasharray: 4 4 }
 
 .place { --edge: var(--water); --inside: var(--card) }
 .place rect { fill: var(--inside); stroke: var(--edge); stroke-width: 1.5; transition: fill 0.2s }
@@ -30,6 +30,7 @@ text { fill: var(--foreground); font-size: 13px }
 .valve { --edge: var(--water); --inside: var(--card); --symbol: var(--primary-text) }
 .valve circle { fill: var(--inside); stroke: var(--edge); stroke-width: 1.5 }
 .valve path { fill: var(--symbol) }
+.valve .room { fill: transparent }
 .valve text { font-size: 12px; font-weight: 500 }
 .shut { --edge: var(--dry); --inside: var(--dry); --symbol: var(--background) }
 .shut-elsewhere { --edge: var(--foreground); --inside: var(--foreground); --symbol: var(--background) }

@@ -3,8 +3,9 @@
 import extra/zoomable { Zoomable }
 import ../../share/mains { Mains }
 import ../../share/place { Place }
+import ./courses { Course, courses_of }
 import ./geometry
-import ./geometry { Course, place_height, place_width }
+import ./geometry { place_height, place_width, tag_start, tag_width }
 
 // A pipe is drawn empty if its valve is in `closed`, or if it leads to a place that's in `dry`.
 pub view Diagram(
@@ -15,20 +16,25 @@ pub view Diagram(
   place: view(Place),
 ) {
   live frame = geometry.frame_round(mains.places.map(it => it.spot))
-  live courses = geometry.courses(mains)
+  live drawn = courses_of(mains)
 
-  <Zoomable label="Network diagram" class="diagram" most={max(4.0, @frame.width / 250.0)}>
+  <Zoomable
+    label="Network diagram"
+    class="diagram"
+    most={max(4.0, max(@frame.width, @frame.height) / 250.0)}
+  >
     <svg viewBox="{@frame.left} {@frame.top} {@frame.width} {@frame.height}">
-      for course in @courses key course.pipe.valve {
-        (start, middle, end) = (course.start, course.valve, course.end)
+      for course in @drawn key course.pipe.valve {
+        is_still = closed.has(course.pipe.valve) or dry.has(course.pipe.from)
         <polyline
           class="pipe"
-          class.still={closed.has(course.pipe.valve) or dry.has(course.pipe.from)}
-          points="{start.x},{start.y} {middle.x},{middle.y} {end.x},{end.y}"
+          class.still={is_still}
+          stroke-width={if is_still { 0.6 * course.width } else { course.width }}
+          points={course.points.map(point => "{point.x},{point.y}").join(" ")}
         />
       }
       for shown in mains.places { place(shown) }
-      for course in @courses key course.pipe.valve { valve(course) }
+      for course in @drawn key course.pipe.valve { valve(course) }
     </svg>
   </Zoomable>
 }
@@ -56,15 +62,34 @@ pub table ValveState | label: Str              | class: Literal {
 }
 
 pub view ValveMark(course: Course, state: ValveState = :open, ...g) {
-  <g class="valve {state.class}" transform="translate({course.valve.x} {course.valve.y})" ...>
+  live tag = course.pipe.valve
+  live room = course.mark()
+
+  <g
+    class="valve {state.class}"
+    transform="translate({course.valve.x} {course.valve.y}) scale({course.scale})"
+    ...
+  >
+    // This takes a click that falls between the valve and its tag.
+    <path
+      class="room"
+      d="M{@room.left},{@room.top} h{@room.width} v{@room.height} h{-@room.width} Z"
+    />
     <circle r="14"/>
-    if course.is_upright() {
+    if course.is_upright {
       <path d="M-6,-8 L6,8 H-6 L6,-8 Z"/>
-      <text x="19" y="4">{course.pipe.valve}</text>
+      <text x={tag_start} y="4" textLength={tag_width(@tag)} lengthAdjust="spacingAndGlyphs">
+        {@tag}
+      </text>
     } else {
       <path d="M-8,-6 L8,6 V-6 L-8,6 Z"/>
-      <text y={if course.pipe.valve.size > 5 { -28 } else { -19 }} text-anchor="middle">
-        {course.pipe.valve}
+      <text
+        y="-19"
+        text-anchor="middle"
+        textLength={tag_width(@tag)}
+        lengthAdjust="spacingAndGlyphs"
+      >
+        {@tag}
       </text>
     }
   </g>

@@ -1,27 +1,30 @@
 import random
-import ../../share/place { Place, PlaceDetails }
+import ../../share/place { Place, PlaceDetails, Spot }
 import ../../share/supply { Network }
+import ./geometry { frame_round, place_width }
 
-// The valves of these pipes, between places 0, 1 and 2, which are in a row.
-fn valves_of(ends: List<(Int, Int)>) -> List<(F64, F64)> {
-  places = [0, 1, 2].map(id => Place {
-    id,
-    details: PlaceDetails { name: "A" },
-    spot: Spot { column: id, row: 0 },
-  })
-
-  pipes = ends.map(((from, to)) => Pipe { valve: "V", from, to })
-  courses(Mains { places, network: Network { reservoirs: [], pipes } })
-    .map(it => (it.valve.x.round(), it.valve.y.round()))
+// These pipes, between places 0, 1 and 2, which are in a row.
+fn in_a_row(ends: List<(Int, Int)>) -> Mains {
+  town(
+    [0, 1, 2].map(column => Spot { column, row: 0 }),
+    List.filled_by(ends.size, i => Pipe { valve: "V{i}", from: ends[i].0, to: ends[i].1 }),
+  )
 }
 
-test "a valve is halfway along its pipe" {
-  expect valves_of([(0, 1), (2, 1)]) == [(88.0, 0.0), (264.0, 0.0)]
+test "a valve is halfway between neighbours in a row" {
+  expect courses_of(in_a_row([(0, 1), (2, 1)])).map(it => (it.valve.x, it.valve.y))
+    == [(88.0, 0.0), (264.0, 0.0)]
 }
 
 test "no valve is hidden behind another, or behind a place" {
-  expect valves_of([(0, 1), (0, 1), (1, 0)]) == [(88.0, 0.0), (88.0, -38.0), (88.0, 38.0)]
-  expect valves_of([(0, 2)]) == [(176.0, -38.0)]
+  expect faults(in_a_row([(0, 1), (0, 1), (1, 0)])) == []
+  expect faults(in_a_row([(0, 2)])) == []
+}
+
+test "a place can be drawn on another, while the server is refusing that move" {
+  spot = Spot { column: 0, row: 0 }
+  pipes: List<Pipe> = [Pipe { valve: "V1", from: 0, to: 1 }, Pipe { valve: "V2", from: 1, to: 0 }]
+  expect courses_of(town([spot, spot], pipes)).size == 2
 }
 
 // ## What any diagram has to be like
@@ -64,35 +67,45 @@ fn Area.is_crossed(self, start: Point, end: Point) -> Bool {
 }
 
 fn legs_of(course: Course) -> List<(Point, Point)> {
-  [(course.start, course.valve), (course.valve, course.end)]
+  List.filled_by(course.points.size - 1, i => (course.points[i], course.points[i + 1]))
 }
 
-fn valve_area(course: Course) -> Area { around(course.valve, 14.0, 14.0) }
-
-fn width_of(_course: Course) -> F64 { 5.0 }
+// With its tag.
+fn valve_area(course: Course) -> Area {
+  (mark, scale) = (course.mark(), course.scale)
+  (left, top) = (course.valve.x + scale * mark.left, course.valve.y + scale * mark.top)
+  Area { left, top, right: left + scale * mark.width, bottom: top + scale * mark.height }
+}
 
 fn passes_through(course: Course, area: Area) -> Bool {
-  legs_of(course).any(((start, end)) => area.grown(width_of(course) / 2.0).is_crossed(start, end))
+  legs_of(course).any(((start, end)) => area.grown(course.width / 2.0).is_crossed(start, end))
 }
 
 // Pipes may cross, but one that bent on another, or ran along it, would seem to join it.
 fn bends_on(course: Course, other: Course, places: [Area]) -> Bool {
   legs_of(course).any(((_, bend)) => {
-    dot = around(bend, width_of(course) / 2.0, width_of(course) / 2.0)
+    dot = around(bend, course.width / 2.0, course.width / 2.0)
     passes_through(other, dot) and not places.any(place => place.overlaps(dot))
   })
 }
 
 // All that would mislead someone who was looking at the diagram.
 fn faults(mains: Mains) -> List<Text> {
-  drawn = courses(mains)
+  drawn = courses_of(mains)
   places = mains.places.map(it => around(centre_of(it.spot), place_width / 2.0, place_height / 2.0))
+  Frame { left, top, width, height } = frame_round(mains.places.map(it => it.spot))
+  inside =
+    Area { left, top, right: left + width, bottom: top + height }.grown(-full_pipe_width / 2.0)
   var found = List<Text>()
   for course in drawn {
     (tag, valve, legs) = (course.pipe.valve, valve_area(course), legs_of(course))
     ends = [legs[0].0, legs[legs.size - 1].1].map(end => around(end, 0.1, 0.1))
     if not passes_through(course, around(course.valve, 0.1, 0.1)) {
       found.push("{tag} is off its pipe")
+    }
+
+    if not course.points.all(point => inside.overlaps(span(point, point))) {
+      found.push("{tag}'s pipe leaves the diagram")
     }
 
     for id, place in places {
@@ -142,6 +155,17 @@ test "nothing misleads, however many streets are off one main" {
   expect faults(one_main(each(0..=40))) == []
 }
 
+test "with 14 streets off a main, every valve is full size, and no pipe crosses another" {
+  drawn = courses_of(one_main(14))
+  main = around(centre_of(Spot { column: 1, row: 0 }), place_width / 2.0, place_height / 2.0)
+  for course in drawn {
+    expect course.scale == 1.0 and course.width > 4.0
+    legs =
+      legs_of(course).map(((start, end)) => span(start, end)).filter(leg => not leg.overlaps(main))
+    expect drawn.all(other => other == course or not legs.any(leg => passes_through(other, leg)))
+  }
+}
+
 test "nothing misleads, wherever places are put and however they're joined" (seed: u32) {
   var rng = random.new(seed)
   size = 2 + rng.below(6)
@@ -154,4 +178,12 @@ test "nothing misleads, wherever places are put and however they're joined" (see
   })
 
   expect faults(town(spots, pipes)) == []
+}
+
+test "nothing misleads at the corners of the grid" {
+  corners = [(-1_000, -1_000), (1_000, 1_000), (-1_000, 1_000), (1_000, -1_000)].map(
+    ((column, row)) => Spot { column, row }
+  )
+  pipes = [1, 2, 3].map(to => Pipe { valve: "V{to}", from: 0, to })
+  expect faults(town(corners, pipes)) == []
 }
