@@ -5,7 +5,7 @@ import ../share/place { PlaceDetails }
 import ./main { play }
 import ./network { Feed }
 import ./people { invited }
-import ./village { add_street }
+import ./village { add_street, daisy, planner_with_village }
 
 with scenarios, test_tabs
 
@@ -35,5 +35,17 @@ test "with 14 streets off a main, each valve is clear, and a click on it closes 
       if i > 1 { expect tab.texts(css(".effects li")) == ["Street {i - 1}"] }
       tab.press_in("Valve V{i}", "enter")
     }
+  })
+}
+
+test "the longest tags and the widest names leave each valve clear" {
+  play(() => {
+    pam = planner_with_village()
+    for i in 0..6 {
+      details = PlaceDetails { name: "{i}{"W".repeat(59)}", suburb: "W".repeat(60) }
+      _ = pam.send(Server.network.add_place(details, Feed { from: daisy, valve: "WWWWWWW{i}" }))
+    }
+
+    expect_clear(pam.open_tab("/network"), 11)
   })
 }

@@ -105,7 +105,11 @@ pub table Water | label: Str                   | class: Literal {
 pub view PlaceBox(place: Place, water: Water = :flowing, ...g) {
   live centre = geometry.centre_of(place.spot)
   live details = place.details
-  live caption = if @details.kind is :street { @details.suburb } else { Text(@details.kind.label) }
+  live name = shortened(@details.name, 17)
+  live caption = shortened(
+    if @details.kind is :street { @details.suburb } else { Text(@details.kind.label) },
+    20,
+  )
 
   <g
     class="place {@details.kind.name} {water.class}"
@@ -119,10 +123,22 @@ pub view PlaceBox(place: Place, water: Water = :flowing, ...g) {
       height={place_height}
       rx={if @details.kind is :junction { 23 } else { 8 }}
     />
-    <text class="name" y={if @caption.is_empty() { 5 } else { -2 }}>
-      {shortened(@details.name, 17)}
+    <text
+      class="name"
+      y={if @caption.is_empty() { 5 } else { -2 }}
+      textLength={squeezed_width(@name, 13.0)}
+      lengthAdjust="spacingAndGlyphs"
+    >
+      {@name}
     </text>
-    <text class="caption" y="14">{shortened(@caption, 20)}</text>
+    <text
+      class="caption"
+      y="14"
+      textLength={squeezed_width(@caption, 11.0)}
+      lengthAdjust="spacingAndGlyphs"
+    >
+      {@caption}
+    </text>
   </g>
 }
 
@@ -137,4 +153,19 @@ pub view Legend() {
 
 fn shortened(text: Str, length: Size) -> Text {
   if text.char_count() <= length { text } else { "{text.first_bytes(length)}…" }
+}
+
+// Text that's likely to be wider than its place, as in capitals, is squeezed to keep it off the
+// valves on either side.
+fn squeezed_width(text: Str, font_size: F64) -> F64? {
+  var width = 0.0
+  for letter in text.chars { width += font_size * letter_width(letter) }
+  if width > place_width { place_width - 8.0 } else { none }
+}
+
+// Roughly, as a share of the font's size.
+table letter_width(letter: Char) -> F64 {
+  'M' or 'W' or 'm' or 'w' => 0.95
+  'A'..='Z'                => 0.72
+  else                     => 0.55
 }
