@@ -1,8 +1,7 @@
 # Notes
 
 ## Open questions
-- Should staff have a reference for a draft? For now a job gets its reference when it's published, and so does a draft that was already saved. If drafts took numbers from the same count, the gaps would tell residents about them.
-- Which saved job is the "oldest"? For now it's the one that was published first, as for new jobs, whenever it was drafted.
+- Should it take another look if the clock goes back to before the start of a listed period, and the list gains nothing else? For now it does, since "Now, until 14:00" would then read as a period that's still to come.
 
 ## Rules that must always hold
 
@@ -65,7 +64,7 @@
 - A job whose preview is over 2 MB can't be published, and has to be split. That takes about 60,000 streets, counting each once for every period that it's dry.
 - A supervisor can cancel a draft, which residents never hear of. A published job that's cancelled is listed as called off, with the reason, until its period ends.
 - References count up from J1001 with no gaps, in the order that jobs are published. Nobody chooses one, and a copy of a job gets its own. A draft has none, even if it's cancelled or expires.
-- Published jobs that were saved without a reference get theirs when the server starts, including those that are over or called off. Nobody is mailed about that.
+- Published jobs that were saved without a reference get theirs when the server starts, in the order that they were first published, including those that are over or called off. Nobody is mailed about that.
 - Wherever a job is named to residents, its reference follows its title: on a street's page, among the jobs that were called off, and in a mail's text, but not its subject.
 - An alert that was queued before there were references gives one too, unless two jobs with that title had the same thing happen at the same instant.
 - Staff see a job's reference in the list of jobs and on its screen. The list's search finds it in capitals or not, with or without the J.
@@ -75,6 +74,7 @@
 - On the diagram, a valve lies on its own pipe, clear of places, other valves and other pipes. A pipe touches only the two places that it joins, and no place is moved to make room. README.md says how crowded it can get.
 - Water flows both ways in every pipe. Pressure, height, pumps and one-way valves aren't modelled.
 - No two places have the same name and suburb, ignoring case, extra spaces and invisible characters.
+- All that residents are told of a job is shown in full on a phone, however long it is. So are the addresses and buttons in the list of people.
 - Wherever a street is named, so is its suburb, if it has one.
 - A search offers up to 50 streets, places or valves that have each typed word. One whose name or tag is just what was typed comes first.
 - A valve's tag is up to 8 letters, digits or dashes, and is kept in capitals. To change one, wait until no job is still to close it, and then add the pipe again and remove the old one.
