@@ -56,6 +56,7 @@ export mutation save(
     }
   }
 
+  prove db.missing_valve(plan) is none  // `State.rules` asks this of a new plan.
   AmendmentForm { plan: plan.as_form(), reason }
 }
 
