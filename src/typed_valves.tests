@@ -1,10 +1,12 @@
 // A valve that a planner has typed is never left out of the job without a word.
 import random
 import test_tabs { BrowserTab, css }
-import server/scenarios { TestClient }
+import server/scenarios { TestClient, wait }
 import ./amending { waiting_for }
+import ./drafting { rewrite }
 import ./jobs
 import ./main { play }
+import ./people { invited }
 import ./publishing { Utility }
 import ./village { tuesday_job }
 
@@ -53,6 +55,26 @@ test "an amendment isn't saved until text that's no valve has been cleared" {
     tab.type(field, "")
     tab.click("Save amendment")
     expect waiting_for(utility.pam, id)?.plan.closure.valves == ["V5"]
+  })
+}
+
+test "the text outlasts another planner's save, but not Cancel" {
+  play(() => {
+    utility = Utility()
+    id = utility.drafted(tuesday_job("Leak", ["V5"], 8, 14))
+    tab = utility.pam.open_tab("/jobs/{id}/edit")
+    tab.type(field, "V4")
+    rewrite(invited("piet", :planner).0, id, tuesday_job("Leak", ["V3"], 8, 16))
+    wait(3s)
+    for _ in 0..2 {
+      tab.click("Save draft")
+      wait(1s)
+    }
+
+    expect tab.value(field) == "V4" and messages(tab).any(it => it.contains("hasn't been chosen"))
+    tab.click("Cancel")
+    tab.click("Edit")
+    expect tab.value(field) == ""
   })
 }
 
