@@ -7,17 +7,18 @@ import ../share/place { PlaceDetails }
 import ../share/plan { Plan, PlanForm }
 import ../share/sast
 import ../share/supply { Pipe }
-import ./account { joined, signed_in }
 import ./amending { AmendmentForm, Proposal, amend, throw_away }
 import ./drafting
 import ./following
+import ./helpers/accounts { invited, joined, signed_in }
+import ./helpers/days { tuesday_job }
+import ./helpers/village { add_street }
 import ./main { play }
 import ./network { Change, Feed }
-import ./people { invited }
 import ./publishing { Standing, Utility }
 import ./revising
 import ./revising { Revision }
-import ./village { add_street, tuesday_job }
+import ./people
 
 // This fails if a resident can see or change what's another's, or use what's only for staff. It
 // finds each export by itself.

@@ -1,19 +1,22 @@
 import calls
-import server/scenarios { OutgoingCall, checkpoint, kill, set_peer, start, wait }
+import server/scenarios { checkpoint, kill, set_peer, start, wait }
 import ../share/forecast { shut }
 import ../share/place { PlaceDetails }
 import ../share/plan { Plan }
-import ./account { joined }
 import ./amending { amend }
 import ./board
 import ./drafting { plan_of }
 import ./following
+import ./helpers/accounts { joined }
+import ./helpers/days { wait_until_wednesday, wednesday_job }
+import ./helpers/sample_town {
+  biko, fynbos, hydrant, job_id, leak, publish, river, sisulu, town_with,
+}
 import ./job { Stamp }
 import ./main { play }
 import ./network { confirm_change }
 import ./publishing { Standing, Utility }
-import ./revising { go_ahead, look_at, revise, wait_until_wednesday, wednesday_job }
-import ./sample_town { biko, fynbos, hydrant, job_id, leak, publish, river, sisulu, town_with }
+import ./revising { look_at, revise }
 
 with scenarios
 

@@ -2,13 +2,14 @@ import calls { Edit }
 import server/scenarios { PeerResponse, checkpoint, kill, last_as_reply, set_peer, start, wait }
 import ../share/place { PlaceDetails }
 import ../share/plan { PlanForm }
-import ./account { joined }
 import ./following
+import ./helpers/accounts { invited, joined, signed_in }
+import ./helpers/days { tuesday_job, wait_until_tuesday }
+import ./helpers/village { church, dam }
 import ./main { play }
 import ./network { Feed, confirm_change }
 import ./people
 import ./publishing { Utility, look }
-import ./village { church, dam, tuesday_job }
 
 with scenarios
 
@@ -64,7 +65,7 @@ test "a new pipe that saves a street is news too, unless the resident has stoppe
   play(() => {
     (utility, is_following) = (utility_with_follower(), each(true, false))
     _ = mail_after(() => _ = utility.published(tuesday_job("Leak", ["V3", "V4"], 8, 14)))
-    account.signed_in("rita").send(Server.following.set(church, is_following))
+    signed_in("rita").send(Server.following.set(church, is_following))
     lines = mail_after(() => confirm_change(utility.pam, :add_pipe(dam, church, "V6")))
     expect lines.has("No shutoffs are planned for Church Street any more.") == is_following
   })
@@ -74,16 +75,16 @@ test "a job that only changes what's already past isn't news" {
   play(() => {
     utility = utility_with_follower()
     _ = utility.published(tuesday_job("Leak", ["V3", "V4"], 8, 14))
-    village.wait_until_tuesday(10)
+    wait_until_tuesday(10)
     expect mail_after(() => _ = utility.published(tuesday_job("Burst", ["V1", "V2"], 6, 12))) == []
   })
 }
 
 test "an account that has been disabled gets no mail" {
   play(() => {
-    (utility, (rita, id)) = (Utility(), people.invited("rita"))
+    (utility, (rita, id)) = (Utility(), invited("rita"))
     rita.send(Server.following.set(church, true))
-    account.signed_in("admin").send(Server.people.set_disabled(id, true))
+    signed_in("admin").send(Server.people.set_disabled(id, true))
     expect mail_after(() => _ = utility.published(tuesday_job("Leak", ["V3", "V4"], 8, 14))) == []
   })
 }
@@ -99,7 +100,7 @@ test "a follower is told when their street comes back on the board with a shutof
     }) == []
 
     lines = mail_after(() => confirm_change(utility.pam, :edit_place(church, street)))
-    expect account.signed_in("rita").send(Server.following.mine()) == [church]
+    expect signed_in("rita").send(Server.following.mine()) == [church]
     expect lines.has("Tue 2 Mar, 08:00 to 14:00")
   })
 }
@@ -111,7 +112,7 @@ test "each follower gets one mail, which has all of the periods that are left" {
     joined("cy").send(Server.following.set(village.aloe, true))
     _ = utility.published(tuesday_job("Over", ["V3", "V4"], 5, 7))
     _ = utility.published(tuesday_job("Leak", ["V3", "V4"], 8, 14))
-    village.wait_until_tuesday(10)
+    wait_until_tuesday(10)
 
     since = checkpoint()
     lines = mail_after(() => _ = utility.published(tuesday_job("Meter", ["V3", "V4"], 16, 18)))
@@ -127,7 +128,7 @@ test "someone who follows two streets of one name is told which has lost its shu
     utility = utility_with_follower()
     namesake = PlaceDetails { name: "Church Street", suburb: "Hillside" }
     id = utility.pam.send(Server.network.add_place(namesake, Feed { from: dam, valve: "V6" }))
-    account.signed_in("rita").send(Server.following.set(id, true))
+    signed_in("rita").send(Server.following.set(id, true))
     _ = utility.published(tuesday_job("Leak", ["V3", "V4"], 8, 14))
     tap = utility.published(tuesday_job("Tap", ["V6"], 8, 14))
     wait(1m)

@@ -2,12 +2,12 @@
 import test_tabs { css }
 import server/scenarios { anonymous, wait }
 import ../share/plan { PlanForm }
-import ./account { signed_in }
 import ./amending { amend }
+import ./helpers/accounts { invited, signed_in }
+import ./helpers/days { wait_until_wednesday, wednesday_job }
+import ./helpers/sample_town { fynbos, hydrant, job_id, leak, sisulu, town_with }
 import ./main { play }
-import ./people { invited }
-import ./revising { revise, wait_until_wednesday, wednesday_job }
-import ./sample_town { fynbos, hydrant, job_id, leak, sisulu, town_with }
+import ./revising { revise }
 
 with scenarios, test_tabs
 

@@ -1,14 +1,14 @@
 import tasks
 import time { Date }
 import server/scenarios { TestClient, anonymous, wait }
-import ./account { joined, signed_in }
 import ./board
+import ./helpers/accounts { invited, joined, signed_in }
+import ./helpers/days { tuesday_job, wait_until_tuesday }
+import ./helpers/village { daisy }
 import ./jobs
 import ./main { play }
 import ./network { remove_pipe_tagged }
-import ./people { invited }
 import ./publishing { Utility }
-import ./village { daisy, tuesday_job, wait_until_tuesday }
 
 with scenarios
 

@@ -1,10 +1,10 @@
 import test_tabs { BrowserTab, css }
 import server/scenarios { becomes_true, wait }
 import ./amending { amend, waiting_for }
+import ./helpers/accounts { invited }
+import ./helpers/days { tuesday_job, wait_until_tuesday }
 import ./main { play }
-import ./people { invited }
 import ./publishing { Utility }
-import ./village { tuesday_job, wait_until_tuesday }
 
 with scenarios, test_tabs
 

@@ -1,11 +1,12 @@
 import server/scenarios { anonymous, kill, start }
 import ../share/sast
 import ../share/supply { Pipe }
+import ./helpers/days { tuesday_job, wait_until_tuesday }
+import ./helpers/village { add_street, church, daisy, dam }
 import ./jobs
 import ./main { play }
 import ./network { Feed, confirm_change }
 import ./publishing { Utility, look }
-import ./village { add_street, church, daisy, dam, tuesday_job, wait_until_tuesday }
 
 with scenarios
 

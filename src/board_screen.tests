@@ -3,10 +3,11 @@ import time { Date }
 import server/scenarios { becomes_true }
 import ../share/place { PlaceDetails }
 import ../share/plan { PlanForm }
+import ./helpers/days { tuesday_job, wait_until_tuesday }
+import ./helpers/village { add_street, aloe, daisy }
 import ./main { play }
 import ./network { Feed }
 import ./publishing { Utility }
-import ./village { add_street, aloe, daisy, tuesday_job, wait_until_tuesday }
 
 with scenarios, test_tabs
 

@@ -2,17 +2,17 @@
 import random
 import server/scenarios { anonymous, move_clock, wait }
 import ../share/alteration { Alteration }
+import ../share/plan { PlanForm }
 import ../share/sast
 import ./amending { amend }
 import ./board
+import ./helpers/days { clock_times, tuesday_job, wait_until_tuesday }
+import ./helpers/village { daisy, dam }
 import ./jobs
 import ./main { play }
 import ./network { Change, send_change, warning_of }
 import ./publishing { Utility }
 import ./revising { Revision, go_ahead, look_at }
-import ./village { daisy, dam, tuesday_job, wait_until_tuesday }
-import ./warnings { times }
-import ../share/plan { PlanForm }
 
 with scenarios
 
@@ -26,7 +26,7 @@ test "a job is finished early, though the clock has gone back since the preview"
     move_clock(-1s)
     go_ahead(utility.sam, id, seen)
     job = utility.sam.send(Server.jobs.one(id))
-    expect job.status is :finished and times([job.plan.closure.period]) == "08:00-10:00"
+    expect job.status is :finished and clock_times([job.plan.closure.period]) == "08:00-10:00"
     expect anonymous().send(Server.board.street(daisy)).street.dry == []
   })
 }

@@ -2,10 +2,10 @@
 import test_tabs { BrowserTab, css }
 import server/scenarios
 import ../share/place { PlaceDetails }
+import ./helpers/accounts { invited }
+import ./helpers/village { add_street, daisy, planner_with_village }
 import ./main { play }
 import ./network { Feed }
-import ./people { invited }
-import ./village { add_street, daisy, planner_with_village }
 
 with scenarios, test_tabs
 

@@ -1,12 +1,12 @@
 import test_tabs
 import time { Date }
 import server/scenarios { TestClient, kill, start }
-import ./account { joined }
+import ./helpers/accounts { invited, joined }
+import ./helpers/days { tuesday_job, wait_until_tuesday }
+import ./helpers/village { daisy, planner_with_village }
 import ./jobs
 import ./main { play }
 import ./network { removal_of, remove_pipe_tagged }
-import ./people { invited }
-import ./village { daisy, planner_with_village, tuesday_job }
 
 with scenarios
 
@@ -42,7 +42,7 @@ test "a draft needs valves that exist, and a period that hasn't passed" {
       and e.message == "V9 isn't in the network any more."
     expect pam.send(Server.drafting.add(tuesday_job("Leak", ["V5"], 8, 8))) fails e
       and e.message == "A job has to end after it starts."
-    village.wait_until_tuesday(12)
+    wait_until_tuesday(12)
     expect pam.send(Server.drafting.add(tuesday_job("Leak", ["V5"], 8, 12))) fails e
       and e.message == "That period has already passed."
   })
@@ -99,7 +99,7 @@ test "a pipe stays until the jobs that close its valve are over" {
     expect remove_pipe_tagged(pam, "V4") fails e and e.message == "V4 is needed for the job “Leak”."
     expect pam.send(Server.network.remove_place(removal_of(pam, daisy))) fails e
       and e.message == "V5 is needed for the job “Leak”."
-    village.wait_until_tuesday(12)
+    wait_until_tuesday(12)
     remove_pipe_tagged(pam, "V4")
   })
 }

@@ -1,12 +1,13 @@
 // What comes of pressing "Follow this street" before signing in.
 import test_tabs { BrowserTab, css, open_tab }
 import server/scenarios { TestClient, checkpoint, wait }
-import ./account { join_by_form, joined, sign_in_by_form, signed_in }
 import ./following
+import ./helpers/accounts { join_by_form, joined, sign_in_by_form, signed_in }
+import ./helpers/days { tuesday_job }
+import ./helpers/village { add_street, aloe, daisy, dam, planner_with_village }
 import ./main { play }
 import ./network { Feed }
 import ./publishing { Utility }
-import ./village { add_street, aloe, daisy, dam, planner_with_village, tuesday_job }
 
 with scenarios, test_tabs
 

@@ -2,11 +2,12 @@ import calls { Edit }
 import test_tabs { css, open_tab }
 import server/scenarios { anonymous }
 import ../share/place { PlaceDetails }
-import ./account { join_by_form, joined }
+import ./helpers/accounts { join_by_form, joined }
+import ./helpers/days { tuesday_job }
+import ./helpers/village { add_street, aloe, daisy, dam, planner_with_village }
 import ./main { play }
 import ./network { Feed, removal_of }
 import ./publishing { Utility }
-import ./village { add_street, aloe, daisy, dam, planner_with_village, tuesday_job }
 
 with scenarios
 

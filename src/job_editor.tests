@@ -1,11 +1,11 @@
 import test_tabs { BrowserTab, css, open_blank_tab }
 import server/scenarios { wait }
-import ./account { sign_in_by_form }
 import ./drafting { plan_of }
+import ./helpers/accounts { sign_in_by_form }
+import ./helpers/days { tuesday_job }
 import ./jobs
 import ./main { play }
 import ./publishing { Utility }
-import ./village { tuesday_job }
 
 with scenarios, test_tabs
 

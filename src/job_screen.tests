@@ -1,10 +1,10 @@
 import test_tabs { css }
 import server/scenarios { becomes_true, wait }
 import ./drafting { rewrite }
+import ./helpers/days { tuesday_job }
 import ./jobs
 import ./main { play }
 import ./publishing { Utility }
-import ./village { tuesday_job }
 
 with scenarios, test_tabs
 

@@ -1,9 +1,10 @@
 import test_tabs { css }
 import server/scenarios { wait }
+import ./helpers/days { tuesday_job, wait_until_tuesday }
 import ./main { play }
 import ./network
 import ./publishing { Utility }
-import ./village { tuesday_job, wait_until_tuesday }
+import ./helpers/village
 
 with scenarios, test_tabs
 

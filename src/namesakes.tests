@@ -3,11 +3,11 @@ import test_tabs { css }
 import server/scenarios { checkpoint, wait }
 import ../share/place { PlaceDetails }
 import ./following
+import ./helpers/accounts { invited }
+import ./helpers/days { tuesday_job }
 import ./main { play }
 import ./network { Feed }
-import ./people { invited }
 import ./publishing { Utility }
-import ./village { tuesday_job }
 
 with scenarios, test_tabs
 

@@ -1,10 +1,9 @@
 import tasks
 import server/scenarios { TestClient, anonymous, kill, start }
-import ./account { joined }
 import ./board
+import ./helpers/accounts { invited, joined }
+import ./helpers/village { add_street, aloe, baobab, church, daisy, dam, planner_with_village }
 import ./main { play }
-import ./people { invited }
-import ./village { add_street, aloe, baobab, church, daisy, dam, planner_with_village }
 
 with scenarios
 

@@ -1,10 +1,10 @@
 import test_tabs { css }
 import server/scenarios
 import ../share/place { Spot }
+import ./helpers/accounts { invited }
+import ./helpers/village { planner_with_village }
 import ./main { play }
 import ./network
-import ./people { invited }
-import ./village { planner_with_village }
 
 with scenarios, test_tabs
 

@@ -3,10 +3,10 @@ import test_tabs { BrowserTab, css }
 import server/scenarios { anonymous, wait }
 import ../share/place { PlaceDetails }
 import ./board
+import ./helpers/days { tuesday_job, wait_until_tuesday }
+import ./helpers/sample_town { biko, fynbos, hydrant, job_id, leak, publish, river, town_with }
 import ./main { play }
 import ./network { send_change }
-import ./sample_town { biko, fynbos, hydrant, job_id, leak, publish, river, town_with }
-import ./village { tuesday_job, wait_until_tuesday }
 import ./warnings { has_valve, hydrant_with_follower, mails_after }
 
 with scenarios, test_tabs

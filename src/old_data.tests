@@ -7,12 +7,12 @@ import server/scenarios {
 }
 import ./account
 import ./alert_cause { mails_after }
+import ./helpers/days { wait_until_tuesday }
+import ./helpers/sample_town { publish }
 import ./jobs
 import ./main { play }
 import ./publishing { Utility }
 import ./quoting { called_off, hydrant, reference_of }
-import ./sample_town { publish }
-import ./village { wait_until_tuesday }
 
 with scenarios, test_tabs
 

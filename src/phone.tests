@@ -4,16 +4,17 @@ import test_tabs { BrowserTab, css, open_tab }
 import server/scenarios
 import ../share/place { PlaceDetails }
 import ../share/plan { PlanForm }
-import ./account { joined, signed_in }
 import ./amending { amend }
 import ./drafting { plan_of }
+import ./following
+import ./helpers/accounts { joined, signed_in }
+import ./helpers/days { tuesday_job }
+import ./helpers/village { daisy, dam }
 import ./main { play }
 import ./network { Feed }
+import ./people
 import ./publishing { Standing, Utility }
 import ./revising { revise }
-import ./village { daisy, dam, tuesday_job }
-import ./following
-import ./people
 
 with scenarios, test_tabs
 

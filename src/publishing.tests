@@ -2,12 +2,12 @@ import tasks
 import server/scenarios { TestClient, move_clock }
 import ../share/plan { PlanForm }
 import ../share/supply { Pipe }
-import ./account { joined }
 import ./drafting { plan_of, rewrite }
+import ./helpers/accounts { invited, joined }
+import ./helpers/days { tuesday_job, wait_until_tuesday }
+import ./helpers/village { baobab, church, planner_with_village }
 import ./main { play }
 import ./network { confirm_change, remove_pipe_tagged }
-import ./people { invited }
-import ./village { baobab, church, planner_with_village, tuesday_job, wait_until_tuesday }
 
 with scenarios
 

@@ -7,18 +7,18 @@ import tasks
 import test_tabs { css, open_tab }
 import server/scenarios { becomes_true, kill, set_disk_fault, start, wait }
 import ../share/place { PlaceDetails }
-import ./account { joined }
 import ./alert_cause { mails_after }
 import ./amending { amend }
 import ./drafting { plan_of }
 import ./following
+import ./helpers/accounts { invited, joined }
+import ./helpers/days { tuesday_job, wait_until_wednesday, wednesday_job }
+import ./helpers/village { add_street }
 import ./jobs
 import ./main { play }
 import ./network { Feed }
-import ./people { invited }
 import ./publishing { Utility, confirm, look }
-import ./revising { revise, wait_until_wednesday, wednesday_job }
-import ./village { add_street, tuesday_job }
+import ./revising { revise }
 
 with scenarios, test_tabs
 

@@ -3,23 +3,24 @@ import tasks
 import time { Date }
 import server/scenarios { TestClient, anonymous, move_clock, wait }
 import ../share/alteration { losses_first }
-import ../share/plan { PlanForm, Title }
+import ../share/plan { PlanForm }
 import ../share/sast
 import ../share/supply { Pipe }
-import ./account { joined, signed_in }
 import ./amending { AmendmentForm, amend, throw_away, waiting_for }
 import ./board
 import ./drafting { plan_of }
+import ./helpers/accounts { invited, joined, signed_in }
+import ./helpers/days {
+  clock_times, tuesday_job, wait_until_tuesday, wait_until_wednesday, wednesday_job,
+}
+import ./helpers/sample_town {
+  aloe, biko, fynbos, hydrant, job_id, leak, publish, river, sisulu, town_with,
+}
 import ./jobs
 import ./main { play }
 import ./network { confirm_change, remove_pipe_tagged }
-import ./people { invited }
 import ./publishing { Utility }
-import ./sample_town {
-  aloe, biko, fynbos, hydrant, job_id, leak, publish, river, sisulu, town_with,
-}
-import ./village { tuesday_job, wait_until_tuesday }
-import ./warnings { times }
+import ./helpers/village
 
 with scenarios
 
@@ -37,13 +38,9 @@ pub fn revise(client: TestClient, id: Str, revision: Revision) {
   go_ahead(client, id, look_at(client, id, revision))
 }
 
-pub fn wednesday_job(title: Title, valves: List<Text>, start: Int, end: Int) -> PlanForm {
-  wednesday = Date { year: 2027, month: 3, day: 3 }
-  PlanForm { ..tuesday_job(title, valves, start, end), start_date: wednesday, end_date: wednesday }
-}
-
 fn listed(seen: Preview) -> List<Text> {
-  losses_first(seen.shown.streets).map(it => "{it.name}: {times(it.before)} > {times(it.after)}")
+  losses_first(seen.shown.streets)
+    .map(it => "{it.name}: {clock_times(it.before)} > {clock_times(it.after)}")
 }
 
 fn the_six(change: Str) -> List<Text> {
@@ -54,7 +51,7 @@ fn the_six(change: Str) -> List<Text> {
 }
 
 fn dry_times(street: Int) -> Text {
-  times(anonymous().send(Server.board.street(street)).street.dry)
+  clock_times(anonymous().send(Server.board.street(street)).street.dry)
 }
 
 const not_previewed = "You haven't previewed this since it was last edited. Take another look."
@@ -284,11 +281,6 @@ test "only a supervisor previews or publishes an amendment" {
 
 // ## Finishing early
 
-pub fn wait_until_wednesday(hour: Int) {
-  wait_until_tuesday(23)
-  wait(1h * (hour + 1))
-}
-
 test "a job that's finished early gives back just the water that no other job holds" {
   play(() => {
     town = town_with([river, leak])
@@ -305,10 +297,11 @@ test "a job that's finished early gives back just the water that no other job ho
     wait(5m + 20s)
     go_ahead(town.sam, id, seen)
     job = town.sam.send(Server.jobs.one(id))
-    expect job.status is :finished and times([job.plan.closure.period]) == "08:00-14:05"
+    expect job.status is :finished and clock_times([job.plan.closure.period]) == "08:00-14:05"
     expect anonymous().send(Server.board.called_off()).is_empty()
     dry = anonymous().send(Server.board.streets()).filter(street => not street.dry.is_empty())
-    expect dry.map(street => "{street.name} {times(street.dry)}") == ["Sisulu Street 12:00-18:00"]
+    expect dry.map(street => "{street.name} {clock_times(street.dry)}")
+      == ["Sisulu Street 12:00-18:00"]
   })
 }
 

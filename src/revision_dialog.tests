@@ -2,12 +2,11 @@ import test_tabs { BrowserTab, css }
 import server/scenarios { becomes_true, wait }
 import ./amending { amend }
 import ./amendment_editor { plan_changes }
+import ./helpers/days { tuesday_job, wait_until_tuesday, wait_until_wednesday, wednesday_job }
+import ./helpers/sample_town { job_id, leak, publish, river, town_with }
 import ./jobs
 import ./main { play }
 import ./publishing { Utility }
-import ./revising { wait_until_wednesday, wednesday_job }
-import ./sample_town { job_id, leak, publish, river, town_with }
-import ./village { tuesday_job, wait_until_tuesday }
 
 with scenarios, test_tabs
 

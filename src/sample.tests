@@ -1,10 +1,11 @@
 import test_tabs { css }
 import server/scenarios { move_clock, wait }
-import ./account { signed_in }
+import ./helpers/accounts { signed_in }
+import ./helpers/days { tuesday_job, wait_until_tuesday }
+import ./helpers/village { daisy, dam }
 import ./main { play }
 import ./network { send_change }
 import ./publishing { Utility }
-import ./village { daisy, dam, tuesday_job, wait_until_tuesday }
 
 test "an admin loads the sample town, but never over a network" with scenarios, test_tabs {
   play(() => {

@@ -2,9 +2,9 @@
 import test_tabs { BrowserTab, css }
 import server/scenarios { TestClient }
 import ../share/place { PlaceDetails }
+import ./helpers/village { dam, planner_with_village }
 import ./main { play }
 import ./network { Feed }
-import ./village { dam, planner_with_village }
 
 with scenarios, test_tabs
 

@@ -4,11 +4,11 @@ import test_tabs { BrowserTab, css }
 import server/scenarios { TestClient, wait }
 import ./amending { waiting_for }
 import ./drafting { rewrite }
+import ./helpers/accounts { invited }
+import ./helpers/days { tuesday_job }
 import ./jobs
 import ./main { play }
-import ./people { invited }
 import ./publishing { Utility }
-import ./village { tuesday_job }
 
 with scenarios, test_tabs
 

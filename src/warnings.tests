@@ -4,19 +4,18 @@ import calls { Seen }
 import tasks
 import server/scenarios { TestClient, anonymous, checkpoint, wait }
 import ../share/alteration { losses_first }
-import ../share/period { Period }
 import ../share/place { PlaceDetails, Spot }
-import ../share/sast
-import ./account { joined, signed_in }
 import ./board
 import ./following
+import ./helpers/accounts { joined, signed_in }
+import ./helpers/days { clock_times, tuesday_job, wait_until_tuesday }
+import ./helpers/sample_town {
+  aloe, biko, fynbos, hydrant, job_id, leak, meul, plaatje, publish, river, town_with, v17, v5,
+}
 import ./main { play }
 import ./network { Change, Feed, Warning, confirm_change, made_up, send_change, warning_of }
 import ./publishing { Utility, look }
-import ./sample_town {
-  aloe, biko, fynbos, hydrant, job_id, leak, meul, plaatje, publish, river, town_with, v17, v5,
-}
-import ./village { tuesday_job, wait_until_tuesday }
+import ./helpers/village
 
 with scenarios
 
@@ -26,14 +25,9 @@ const fynbos_close = PlaceDetails { name: "Fynbos Close", suburb: "Protea Height
 
 fn listed(town: Utility, change: Change) -> List<Text> {
   losses_first(warning_of(town.pam, change).streets).map(street => {
-    after = if street.leaves_board { "off the board" } else { times(street.after) }
-    "{street.name}, {street.suburb}: {times(street.before)} > {after}"
+    after = if street.leaves_board { "off the board" } else { clock_times(street.after) }
+    "{street.name}, {street.suburb}: {clock_times(street.before)} > {after}"
   })
-}
-
-pub fn times(periods: [Period]) -> Text {
-  if periods.is_empty() { return "none" }
-  periods.map(it => "{sast.clock_text(it.start)}-{sast.clock_text(it.end)}").join(" ")
 }
 
 test "a planner is warned of a pipe that takes a shutoff down, and looking saves nothing" {

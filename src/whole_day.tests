@@ -1,6 +1,5 @@
 // Plays a random day in the village, and after each step compares all that the server tells people
 // with a plain model.
-import calls { Edit }
 import random
 import server/scenarios { TestClient, anonymous, checkpoint, kill, start, wait }
 import ../share/alteration { Alteration }
@@ -8,20 +7,21 @@ import ../share/forecast { Closure }
 import ../share/impact { listed_blame }
 import ../share/mains { Mains }
 import ../share/period { Period }
-import ../share/place { Kind, PlaceDetails }
+import ../share/place { Kind }
 import ../share/plain_model
 import ../share/plan { PlanForm, Title }
 import ../share/supply { Pipe }
-import ./account { joined }
 import ./amending { amend }
 import ./board
 import ./following
+import ./helpers/accounts { joined }
+import ./helpers/days { tuesday_job, wait_until_tuesday }
+import ./helpers/village { aloe, church, daisy }
 import ./jobs
 import ./main { play }
 import ./network { Change, remove_pipe_tagged, send_change, warning_of }
 import ./publishing { Utility, confirm, look }
 import ./revising { Revision, go_ahead, look_at }
-import ./village { aloe, church, daisy, tuesday_job, wait_until_tuesday }
 
 const last_hour = 8
 

@@ -1,14 +1,12 @@
-// The small network that most scenes use, and the people who look after it.
+// The small network that most scenes use.
 //
 //     Dam ──V1── Aloe Street ──V3── Church Street ──V5── Daisy Close
 //      └────V2── Baobab Road ──V4──────┘
-import time { Date, TimeOfDay }
-import server/scenarios { TestClient, wait }
-import ../share/place { PlaceDetails, PlaceName }
-import ../share/plan { PlanForm, Title }
-import ./network
-import ./network { Feed }
-import ./people { invited }
+import server/scenarios { TestClient }
+import ../../share/place { PlaceDetails, PlaceName }
+import ../network
+import ../network { Feed }
+import ./accounts { invited }
 
 pub const dam = 1
 pub const aloe = 2
@@ -31,21 +29,3 @@ pub fn planner_with_village() -> TestClient {
 pub fn add_street(planner: TestClient, name: PlaceName, feed: Feed) {
   _ = planner.send(Server.network.add_place(PlaceDetails { name }, feed))
 }
-
-// A scene starts on the Monday before this, at 11:00 in South Africa.
-const tuesday = Date { year: 2027, month: 3, day: 2 }
-
-fn o_clock(hour: Int) -> TimeOfDay { TimeOfDay.of(hour, 0, 0) else panic("that isn't an hour") }
-
-pub fn tuesday_job(title: Title, valves: List<Text>, start: Int, end: Int) -> PlanForm {
-  PlanForm {
-    title,
-    valves,
-    start_date: tuesday,
-    start_time: o_clock(start),
-    end_date: tuesday,
-    end_time: o_clock(end),
-  }
-}
-
-pub fn wait_until_tuesday(hour: Int) { wait(tuesday.at(o_clock(hour)) - 2h - Clock.now()) }

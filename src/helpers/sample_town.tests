@@ -1,10 +1,9 @@
 // The sample town, for scenes. It's loaded on Monday 1 March.
-import ../share/supply { Pipe }
-import ./account { signed_in }
-import ./jobs
-import ./people { invited }
-import ./publishing { Utility, confirm, look }
-import ./sample
+import ../../share/supply { Pipe }
+import ../jobs
+import ../publishing { Utility, confirm, look }
+import ../sample
+import ./accounts { invited, signed_in }
 
 pub const aloe = 7
 pub const fynbos = 8
