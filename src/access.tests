@@ -7,18 +7,20 @@ import ../share/place { PlaceDetails }
 import ../share/plan { Plan, PlanForm }
 import ../share/sast
 import ../share/supply { Pipe }
-import ./amending { AmendmentForm, Proposal, amend, throw_away }
+import ./amending { AmendmentForm, Proposal }
 import ./drafting
 import ./following
 import ./helpers/accounts { invited, joined, signed_in }
 import ./helpers/days { tuesday_job }
+import ./helpers/job_calls { amend, discard_amendment, revise, rewrite }
+import ./helpers/utility { Utility }
 import ./helpers/village { add_street }
 import ./main { play }
 import ./network { Change, Feed }
-import ./publishing { Standing, Utility }
+import ./people
+import ./publishing { Standing }
 import ./revising
 import ./revising { Revision }
-import ./people
 
 // This fails if a resident can see or change what's another's, or use what's only for staff. It
 // finds each export by itself.
@@ -74,7 +76,7 @@ test "a resident can't tell that there's an amendment, or that one was discarded
     secret = AmendmentForm { plan: tuesday_job("Secret", ["V3"], 9, 18), reason: "Secret" }
     _ = worlds.secretly(owner: utility.pam, outsiders: [rita, anonymous()], () => {
       amend(utility.pam, id, tuesday_job("Dropped", ["V5"], 14, 18))
-      throw_away(utility.sam, id)
+      discard_amendment(utility.sam, id)
       utility.pam.post_call(Server.amending.save(id, Edit.of(blank, secret)))
     })
 
@@ -164,7 +166,7 @@ fn plan_some_work(admin: TestClient, name: Str) -> Int {
   )
   try_each_change(admin, dam, street)
   id = admin.send(Server.drafting.add(tuesday_job("{name} leak", ["V{dam}"], 8, 12)))
-  drafting.rewrite(admin, id, tuesday_job("{name} leak", ["V{dam}"], 8, 14))
+  rewrite(admin, id, tuesday_job("{name} leak", ["V{dam}"], 8, 14))
   decide_on_jobs(admin, "V{dam}")
   street
 }
@@ -174,11 +176,11 @@ fn decide_on_jobs(admin: TestClient, valve: Text) {
   utility.call_off(utility.published(tuesday_job("Flush", [valve], 8, 12)))
   id = utility.published(tuesday_job("Meter", [valve], 8, 12))
   amend(admin, id, tuesday_job("Meter", [valve], 8, 14))
-  revising.revise(admin, id, :amend)
+  revise(admin, id, :amend)
 
   typed = tuesday_job("Burst", [valve], 8, 12)
   begun = utility.published(PlanForm { ..typed, start_date: sast.date(Clock.now()) })
-  revising.revise(admin, begun, :finish)
+  revise(admin, begun, :finish)
 }
 
 fn try_each_change(admin: TestClient, dam: Int, street: Int) {

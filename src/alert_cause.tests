@@ -3,20 +3,18 @@ import server/scenarios { checkpoint, kill, set_peer, start, wait }
 import ../share/forecast { shut }
 import ../share/place { PlaceDetails }
 import ../share/plan { Plan }
-import ./amending { amend }
 import ./board
-import ./drafting { plan_of }
 import ./following
 import ./helpers/accounts { joined }
 import ./helpers/days { wait_until_wednesday, wednesday_job }
+import ./helpers/job_calls { amend, plan_of, preview_revision, revise }
+import ./helpers/network_calls { confirm_change }
 import ./helpers/sample_town {
-  biko, fynbos, hydrant, job_id, leak, publish, river, sisulu, town_with,
+  biko, fynbos, hydrant, job_id, leak, publish_titled, river, sisulu, town_with,
 }
+import ./helpers/utility { Utility }
 import ./job { Stamp }
 import ./main { play }
-import ./network { confirm_change }
-import ./publishing { Standing, Utility }
-import ./revising { look_at, revise }
 
 with scenarios
 
@@ -46,7 +44,7 @@ test "a follower hears of an amendment once, when it's published, and reads its 
     id = job_id(town, hydrant)
     expect mails_after(() => {
       amend(town.pam, id, wednesday_job(hydrant, ["V5"], 9, 13))
-      _ = look_at(town.sam, id, :amend)
+      _ = preview_revision(town.sam, id, :amend)
     }) == []
 
     expect mails_after(() => revise(town.sam, id, :amend)) == [
@@ -71,15 +69,13 @@ test "a cancellation's mail has its reason, and nothing of the amendment that wa
     id = job_id(town, hydrant)
     amend(town.pam, id, wednesday_job("Secret", ["V5"], 9, 13))
     plan = plan_of(town.sam, id)
-    seen = calls.Seen.of(Standing { plan, is_published: true })
-    expect mails_after(() => town.sam.send(Server.publishing.cancel(id, seen, "No longer needed")))
-      == [
-        [
-          about_fynbos,
-          "No shutoffs are planned for Fynbos Close, Protea Heights any more.",
-          "The job “{hydrant}” (J1001) has been called off. Reason: No longer needed",
-        ],
-      ]
+    expect mails_after(() => town.call_off(id, reason: "No longer needed")) == [
+      [
+        about_fynbos,
+        "No shutoffs are planned for Fynbos Close, Protea Heights any more.",
+        "The job “{hydrant}” (J1001) has been called off. Reason: No longer needed",
+      ],
+    ]
     expect town.sam.send(Server.board.called_off()).map(it => it.period) == [plan.closure.period]
   })
 }
@@ -137,7 +133,7 @@ test "a street is named in the subject, whatever characters its name has" {
     town = town_followed([], [fynbos])
     details = PlaceDetails { name: "Fynbos\r\nBcc: x\u{7f}y", suburb: "Môre\tster" }
     confirm_change(town.pam, :edit_place(fynbos, details))
-    expect mails_after(() => publish(town, hydrant)).map(mail => mail[0])
+    expect mails_after(() => publish_titled(town, hydrant)).map(mail => mail[0])
       == ["Water shutoffs have changed for Fynbos Bcc: x y, Môre ster"]
   })
 }

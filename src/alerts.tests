@@ -5,11 +5,13 @@ import ../share/plan { PlanForm }
 import ./following
 import ./helpers/accounts { invited, joined, signed_in }
 import ./helpers/days { tuesday_job, wait_until_tuesday }
+import ./helpers/job_calls { preview_draft }
+import ./helpers/network_calls { confirm_change }
+import ./helpers/utility { Utility }
 import ./helpers/village { church, dam }
 import ./main { play }
-import ./network { Feed, confirm_change }
+import ./network { Feed }
 import ./people
-import ./publishing { Utility, look }
 
 with scenarios
 
@@ -54,7 +56,7 @@ test "nobody is mailed about a draft, or a job that leaves their street's period
     utility = utility_with_follower()
     expect mail_after(() => {
       draft = utility.drafted(tuesday_job("Leak", ["V3", "V4"], 8, 14))
-      _ = look(utility.sam, draft)
+      _ = preview_draft(utility.sam, draft)
       _ = utility.published(tuesday_job("Tap", ["V5"], 8, 14))
       utility.call_off(draft, is_published: false)
     }) == []

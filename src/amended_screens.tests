@@ -2,12 +2,11 @@
 import test_tabs { css }
 import server/scenarios { anonymous, wait }
 import ../share/plan { PlanForm }
-import ./amending { amend }
 import ./helpers/accounts { invited, signed_in }
 import ./helpers/days { wait_until_wednesday, wednesday_job }
+import ./helpers/job_calls { amend, revise }
 import ./helpers/sample_town { fynbos, hydrant, job_id, leak, sisulu, town_with }
 import ./main { play }
-import ./revising { revise }
 
 with scenarios, test_tabs
 

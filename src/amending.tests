@@ -1,31 +1,17 @@
 import tasks
 import time { Date }
-import server/scenarios { TestClient, anonymous, wait }
+import server/scenarios { anonymous, wait }
 import ./board
 import ./helpers/accounts { invited, joined, signed_in }
 import ./helpers/days { tuesday_job, wait_until_tuesday }
+import ./helpers/job_calls { amend, discard_amendment, waiting_for }
+import ./helpers/network_calls { remove_pipe_tagged }
+import ./helpers/utility { Utility }
 import ./helpers/village { daisy }
 import ./jobs
 import ./main { play }
-import ./network { remove_pipe_tagged }
-import ./publishing { Utility }
 
 with scenarios
-
-// Drafts an amendment, or edits the one that's waiting.
-pub fn amend(planner: TestClient, id: Str, plan: PlanForm, reason: Str = "The parts are late") {
-  was = planner.send(Server.amending.to_edit(id))
-  _ = planner.send(Server.amending.save(id, Edit.of(was, AmendmentForm { plan, reason })))
-}
-
-pub fn waiting_for(staff: TestClient, id: Str) -> Proposal? {
-  staff.send(Server.jobs.one(id)).amendment
-}
-
-pub fn throw_away(staff: TestClient, id: Str) {
-  seen = waiting_for(staff, id) else panic("there's no amendment")
-  staff.send(Server.amending.discard(id, Seen.of(seen)))
-}
 
 const leak = tuesday_job("Leak", ["V4", "V5"], 8, 12)
 const later = tuesday_job("Leak", ["V3", "V5"], 14, 18)
@@ -139,7 +125,7 @@ test "only a planner amends, and only staff discard an amendment that they've se
     amend(signed_in("admin"), id, later, reason: "Rain")
     expect utility.sam.send(Server.amending.discard(id, seen)) fails e
       and e.code == "changed_elsewhere"
-    throw_away(signed_in(each("pam", "sam", "admin")), id)
+    discard_amendment(signed_in(each("pam", "sam", "admin")), id)
     expect waiting_for(utility.pam, id) is none
   })
 }
@@ -153,7 +139,7 @@ test "an amendment holds its valves until it's discarded, or lapses with its job
     expect remove_pipe_tagged(utility.pam, "V4") fails e
       and e.message == "V4 is needed for an amendment to the job “Leak”."
     match each(0..3) {
-      0 => throw_away(utility.pam, id)
+      0 => discard_amendment(utility.pam, id)
       1 => utility.call_off(id)
       else => wait_until_tuesday(12)
     }

@@ -1,10 +1,10 @@
 import test_tabs { BrowserTab, css }
 import server/scenarios { becomes_true, wait }
-import ./amending { amend, waiting_for }
 import ./helpers/accounts { invited }
 import ./helpers/days { tuesday_job, wait_until_tuesday }
+import ./helpers/job_calls { amend, waiting_for }
+import ./helpers/utility { Utility }
 import ./main { play }
-import ./publishing { Utility }
 
 with scenarios, test_tabs
 

@@ -2,11 +2,14 @@ import server/scenarios { anonymous, kill, start }
 import ../share/sast
 import ../share/supply { Pipe }
 import ./helpers/days { tuesday_job, wait_until_tuesday }
+import ./helpers/job_calls { preview_draft }
+import ./helpers/network_calls { confirm_change }
+import ./helpers/utility { Utility }
 import ./helpers/village { add_street, church, daisy, dam }
 import ./jobs
 import ./main { play }
-import ./network { Feed, confirm_change }
-import ./publishing { Utility, look }
+import ./network { Feed }
+import ./publishing
 
 with scenarios
 
@@ -100,7 +103,7 @@ test "a job is either a draft or on the board, even if the server crashes as it'
   play(() => {
     utility = Utility()
     id = utility.drafted(tuesday_job("Leak", ["V5"], 8, 14))
-    publishing = Server.publishing.publish(id, calls.Seen.of(look(utility.sam, id)))
+    publishing = Server.publishing.publish(id, calls.Seen.of(preview_draft(utility.sam, id)))
     _ = simulate(() => utility.sam.post_call(publishing))
     [job] = utility.sam.send(Server.jobs.list()) else panic("there should be one job")
     expect listed().size == if job.status is :published { 1 } else { 0 }

@@ -4,10 +4,10 @@ import server/scenarios { becomes_true }
 import ../share/place { PlaceDetails }
 import ../share/plan { PlanForm }
 import ./helpers/days { tuesday_job, wait_until_tuesday }
+import ./helpers/utility { Utility }
 import ./helpers/village { add_street, aloe, daisy }
 import ./main { play }
 import ./network { Feed }
-import ./publishing { Utility }
 
 with scenarios, test_tabs
 

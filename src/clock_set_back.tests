@@ -4,15 +4,16 @@ import server/scenarios { anonymous, move_clock, wait }
 import ../share/alteration { Alteration }
 import ../share/plan { PlanForm }
 import ../share/sast
-import ./amending { amend }
 import ./board
 import ./helpers/days { clock_times, tuesday_job, wait_until_tuesday }
+import ./helpers/job_calls { amend, confirm_revision, preview_revision }
+import ./helpers/network_calls { send_change, warning_of }
+import ./helpers/utility { Utility }
 import ./helpers/village { daisy, dam }
 import ./jobs
 import ./main { play }
-import ./network { Change, send_change, warning_of }
-import ./publishing { Utility }
-import ./revising { Revision, go_ahead, look_at }
+import ./network { Change }
+import ./revising { Revision }
 
 with scenarios
 
@@ -22,9 +23,9 @@ test "a job is finished early, though the clock has gone back since the preview"
     id = utility.published(tuesday_job("Leak", ["V5"], 8, 14))
     wait_until_tuesday(10)
     wait(30s)
-    seen = look_at(utility.sam, id, :finish)
+    seen = preview_revision(utility.sam, id, :finish)
     move_clock(-1s)
-    go_ahead(utility.sam, id, seen)
+    confirm_revision(utility.sam, id, seen)
     job = utility.sam.send(Server.jobs.one(id))
     expect job.status is :finished and clock_times([job.plan.closure.period]) == "08:00-10:00"
     expect anonymous().send(Server.board.street(daisy)).street.dry == []
@@ -80,14 +81,15 @@ test "a confirmation holds after the clock goes back just when its list would re
       }
     } else {
       revision: Revision = if deciding is :finish { :finish } else { :amend }
-      seen = look_at(utility.sam, id, revision)
+      seen = preview_revision(utility.sam, id, revision)
       move_clock(-step_back)
-      again = look_at(utility.sam, id, revision)
+      again = preview_revision(utility.sam, id, revision)
       if as_shown(again.shown.streets, again.confirmation.at)
           == as_shown(seen.shown.streets, seen.confirmation.at) {
-        go_ahead(utility.sam, id, seen)
+        confirm_revision(utility.sam, id, seen)
       } else {
-        expect go_ahead(utility.sam, id, seen) fails e and e.message.contains("has changed since")
+        expect confirm_revision(utility.sam, id, seen) fails e
+          and e.message.contains("has changed since")
       }
     }
   })

@@ -1,23 +1,16 @@
 import test_tabs
 import time { Date }
-import server/scenarios { TestClient, kill, start }
+import server/scenarios { kill, start }
 import ./helpers/accounts { invited, joined }
 import ./helpers/days { tuesday_job, wait_until_tuesday }
+import ./helpers/job_calls { plan_of, rewrite }
+import ./helpers/network_calls { removal_of, remove_pipe_tagged }
 import ./helpers/village { daisy, planner_with_village }
 import ./jobs
 import ./main { play }
-import ./network { removal_of, remove_pipe_tagged }
+import ./network
 
 with scenarios
-
-pub fn plan_of(staff: TestClient, id: Str) -> Plan {
-  staff.send(Server.jobs.list()).first_where(job => job.id == id)?.plan
-    else panic("it isn't listed")
-}
-
-pub fn rewrite(planner: TestClient, id: Str, typed: PlanForm) {
-  _ = planner.send(Server.drafting.change(id, Edit.of(plan_of(planner, id).as_form(), typed)))
-}
 
 test "a draft is saved once, even if it's sent again after the server is killed" {
   play(() => {

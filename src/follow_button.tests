@@ -4,10 +4,10 @@ import server/scenarios { TestClient, checkpoint, wait }
 import ./following
 import ./helpers/accounts { join_by_form, joined, sign_in_by_form, signed_in }
 import ./helpers/days { tuesday_job }
+import ./helpers/utility { Utility }
 import ./helpers/village { add_street, aloe, daisy, dam, planner_with_village }
 import ./main { play }
 import ./network { Feed }
-import ./publishing { Utility }
 
 with scenarios, test_tabs
 

@@ -4,10 +4,11 @@ import server/scenarios { anonymous }
 import ../share/place { PlaceDetails }
 import ./helpers/accounts { join_by_form, joined }
 import ./helpers/days { tuesday_job }
+import ./helpers/network_calls { removal_of }
+import ./helpers/utility { Utility }
 import ./helpers/village { add_street, aloe, daisy, dam, planner_with_village }
 import ./main { play }
-import ./network { Feed, removal_of }
-import ./publishing { Utility }
+import ./network { Feed }
 
 with scenarios
 

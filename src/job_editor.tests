@@ -1,11 +1,11 @@
 import test_tabs { BrowserTab, css, open_blank_tab }
 import server/scenarios { wait }
-import ./drafting { plan_of }
 import ./helpers/accounts { sign_in_by_form }
 import ./helpers/days { tuesday_job }
+import ./helpers/job_calls { plan_of }
+import ./helpers/utility { Utility }
 import ./jobs
 import ./main { play }
-import ./publishing { Utility }
 
 with scenarios, test_tabs
 

@@ -1,10 +1,10 @@
 import test_tabs { css }
 import server/scenarios { becomes_true, wait }
-import ./drafting { rewrite }
 import ./helpers/days { tuesday_job }
+import ./helpers/job_calls { rewrite }
+import ./helpers/utility { Utility }
 import ./jobs
 import ./main { play }
-import ./publishing { Utility }
 
 with scenarios, test_tabs
 

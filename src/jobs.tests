@@ -1,10 +1,10 @@
 import test_tabs { css }
 import server/scenarios { wait }
 import ./helpers/days { tuesday_job, wait_until_tuesday }
-import ./main { play }
-import ./network
-import ./publishing { Utility }
+import ./helpers/network_calls { confirm_change }
+import ./helpers/utility { Utility }
 import ./helpers/village
+import ./main { play }
 
 with scenarios, test_tabs
 
@@ -72,7 +72,7 @@ test "the list says that it's still checking a job, and checks again after a cha
     expect tab.texts(css("tbody td"))[4..6] == ["", "Checking…"]
     wait(1s)
     expect tab.texts(css("tbody td"))[4..6] == ["2", "Overlap with a published job"]
-    network.confirm_change(utility.pam, :add_pipe(village.dam, village.church, "V6"))
+    confirm_change(utility.pam, :add_pipe(village.dam, village.church, "V6"))
     wait(3s)
     expect tab.texts(css("tbody td"))[4..6] == ["0", ""]
   })

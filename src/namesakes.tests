@@ -5,9 +5,9 @@ import ../share/place { PlaceDetails }
 import ./following
 import ./helpers/accounts { invited }
 import ./helpers/days { tuesday_job }
+import ./helpers/utility { Utility }
 import ./main { play }
 import ./network { Feed }
-import ./publishing { Utility }
 
 with scenarios, test_tabs
 

@@ -4,10 +4,12 @@ import server/scenarios { anonymous, wait }
 import ../share/place { PlaceDetails }
 import ./board
 import ./helpers/days { tuesday_job, wait_until_tuesday }
-import ./helpers/sample_town { biko, fynbos, hydrant, job_id, leak, publish, river, town_with }
+import ./helpers/network_calls { send_change }
+import ./helpers/sample_town {
+  biko, fynbos, hydrant, job_id, leak, publish_titled, river, town_with,
+}
 import ./main { play }
-import ./network { send_change }
-import ./warnings { has_valve, hydrant_with_follower, mails_after }
+import ./warnings { hydrant_with_follower, mails_after }
 
 with scenarios, test_tabs
 
@@ -39,7 +41,7 @@ test "a planner goes back from a warning with nothing lost, and then confirms it
     }) == 0
 
     expect not is_warning(tab) and tab.value("Valve tag") == "X1"
-    expect not has_valve(town, "X1") and anonymous().send(Server.board.streets()) == shown
+    expect not town.has_valve("X1") and anonymous().send(Server.board.streets()) == shown
 
     expect mails_after(() => {
       tab.click("Add pipe")
@@ -47,8 +49,7 @@ test "a planner goes back from a warning with nothing lost, and then confirms it
       tab.click("Confirm the change")
     }) == 1
 
-    expect has_valve(town, "X1")
-      and anonymous().send(Server.board.street(fynbos)).outages.is_empty()
+    expect town.has_valve("X1") and anonymous().send(Server.board.street(fynbos)).outages.is_empty()
     expect not is_warning(tab) and tab.count(css("aside form")) == 0
   })
 }
@@ -89,7 +90,7 @@ test "a job that's published while a warning is open brings a new list" {
     tab.press_in("Valve V17", "enter")
     tab.click("Remove pipe")
     tab.click("Remove")
-    publish(town, leak)
+    publish_titled(town, leak)
     wait(5s)
     expect rows(tab) == [
       "Hospital Road, Central | None | Wed 3 Mar, 08:00 to 16:00",
@@ -97,7 +98,7 @@ test "a job that's published while a warning is open brings a new list" {
     ]
 
     tab.click("Confirm the change")
-    expect has_valve(town, "V17")
+    expect town.has_valve("V17")
     expect tab.is_visible("Nothing was saved, because this list has changed since you looked.")
     earlier = "Wed 3 Mar, 12:00 to 16:00 | Wed 3 Mar, 08:00 to 16:00"
     later = "Wed 3 Mar, 12:00 to 16:00 | Wed 3 Mar, 12:00 to 18:00"
@@ -111,7 +112,7 @@ test "a job that's published while a warning is open brings a new list" {
     ]
 
     tab.click("Confirm the change")
-    expect not has_valve(town, "V17") and not is_warning(tab)
+    expect not town.has_valve("V17") and not is_warning(tab)
   })
 }
 
@@ -147,7 +148,7 @@ test "there's no second look once time has passed, or the list has emptied" {
     expect rows(tab) == ["Fynbos Close, Protea Heights Loses dry time | Now, until 13:00 | None"]
     if each(true, false) { wait(5m) } else { town.call_off(job_id(town, hydrant)) }
     tab.click("Confirm the change")
-    expect has_valve(town, "X1") and not is_warning(tab)
+    expect town.has_valve("X1") and not is_warning(tab)
   })
 }
 
@@ -171,7 +172,7 @@ test "a double click on one list doesn't confirm the next" {
     send_change(town.pam, :edit_place(fynbos, PlaceDetails { name: "Fynbos Lane" }), none)
     wait(5s)
     tab.double_click("Confirm the change")
-    expect is_warning(tab) and not has_valve(town, "X1")
+    expect is_warning(tab) and not town.has_valve("X1")
   })
 }
 
@@ -183,7 +184,7 @@ test "leaving the screen counts as going back" {
     try_adding_x1(tab)
     tab.back()
     tab.click("Network")
-    expect not is_warning(tab) and not has_valve(town, "X1")
+    expect not is_warning(tab) and not town.has_valve("X1")
     try_adding_x1(tab)
     expect is_warning(tab)
   })

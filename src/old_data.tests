@@ -8,11 +8,11 @@ import server/scenarios {
 import ./account
 import ./alert_cause { mails_after }
 import ./helpers/days { wait_until_tuesday }
-import ./helpers/sample_town { publish }
+import ./helpers/sample_town { publish_titled }
+import ./helpers/utility { Utility }
 import ./jobs
 import ./main { play }
-import ./publishing { Utility }
-import ./quoting { called_off, hydrant, reference_of }
+import ./quoting { called_off, hydrant }
 
 with scenarios, test_tabs
 
@@ -60,7 +60,7 @@ test "jobs that were already saved get references, and nobody is mailed about it
     wait(10m)
     expect since.outgoing_calls("MAIL").is_empty()
 
-    expect reference_of(utility, utility.published(hydrant)) == "J1003"
+    expect utility.reference_of(utility.published(hydrant)) == "J1003"
     wait(1m)
     expect since.outgoing_calls("MAIL rita@example.com").size == 1
   })
@@ -81,7 +81,7 @@ test "saved jobs are numbered as they were published, and a saved draft waits fo
 
     utility = staff()
     expect listed(utility) == published + ["none Dropped: Cancelled", "none Waiting: Draft"]
-    publish(utility, "Waiting")
+    publish_titled(utility, "Waiting")
     kill()
     start([])
     expect listed(utility) == published + ["J1006 Waiting: Published", "none Dropped: Cancelled"]

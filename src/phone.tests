@@ -1,29 +1,21 @@
 // On a phone, nothing that people have to read is cut short, or off the edge.
-import calls { Seen }
 import test_tabs { BrowserTab, css, open_tab }
 import server/scenarios
 import ../share/place { PlaceDetails }
 import ../share/plan { PlanForm }
-import ./amending { amend }
-import ./drafting { plan_of }
 import ./following
 import ./helpers/accounts { joined, signed_in }
 import ./helpers/days { tuesday_job }
+import ./helpers/job_calls { amend, revise }
+import ./helpers/utility { Utility }
 import ./helpers/village { daisy, dam }
 import ./main { play }
 import ./network { Feed }
 import ./people
-import ./publishing { Standing, Utility }
-import ./revising { revise }
 
 with scenarios, test_tabs
 
 const width = 390
-
-fn call_off(utility: Utility, id: Str, reason: Str) {
-  seen = Seen.of(Standing { plan: plan_of(utility.sam, id), is_published: true })
-  utility.sam.send(Server.publishing.cancel(id, seen, reason))
-}
 
 test "all of the reason that a job was called off can be read" {
   play(() => {
@@ -34,7 +26,7 @@ test "all of the reason that a job was called off can be read" {
       "x".repeat(200),
     )
     utility = Utility()
-    call_off(utility, utility.published(tuesday_job("Leak", ["V5"], 8, 14)), reason)
+    utility.call_off(utility.published(tuesday_job("Leak", ["V5"], 8, 14)), reason: reason)
     tab = open_tab("/")
     tab.resize(width, 800)
     expect tab.texts(css(".called-off small")) == ["Was Tue 2 Mar, 08:00 to 14:00. {reason}"]
@@ -74,7 +66,7 @@ test "all that's said of a job can be read, on the board, a street's page and it
     (id, cancelled) = (utility.published(typed), utility.published(typed))
     amend(utility.pam, id, PlanForm { ..tuesday_job(title, ["V6"], 9, 15), advice }, reason: reason)
     revise(utility.sam, id, :amend)
-    call_off(utility, cancelled, reason)
+    utility.call_off(cancelled, reason: reason)
 
     expect_whole(rita.open_tab("/"), [details.full_name(), "{title} (J1002)", reason])
     expect_whole(rita.open_tab("/streets/{street}"), [

@@ -1,41 +1,17 @@
 import tasks
-import server/scenarios { TestClient, move_clock }
+import server/scenarios { move_clock }
 import ../share/plan { PlanForm }
 import ../share/supply { Pipe }
-import ./drafting { plan_of, rewrite }
 import ./helpers/accounts { invited, joined }
 import ./helpers/days { tuesday_job, wait_until_tuesday }
-import ./helpers/village { baobab, church, planner_with_village }
+import ./helpers/job_calls { plan_of, preview_draft, publish_draft, rewrite }
+import ./helpers/network_calls { confirm_change, remove_pipe_tagged }
+import ./helpers/utility { Utility }
+import ./helpers/village { baobab, church }
 import ./main { play }
-import ./network { confirm_change, remove_pipe_tagged }
+import ./drafting
 
 with scenarios
-
-// Pam is the village's planner, and Sam is its supervisor.
-pub data Utility { pam: TestClient, sam: TestClient }
-
-pub fn Utility.new() -> Utility {
-  Utility { pam: planner_with_village(), sam: invited("sam", :supervisor).0 }
-}
-
-pub fn Utility.drafted(self, typed: PlanForm) -> Text { @pam.send(Server.drafting.add(typed)) }
-
-pub fn Utility.published(self, typed: PlanForm) -> Text {
-  id = @drafted(typed)
-  confirm(@sam, id, look(@sam, id))
-  id
-}
-
-pub fn Utility.call_off(self, id: Str, is_published: Bool = true) {
-  seen = Seen.of(Standing { plan: plan_of(@sam, id), is_published })
-  @sam.send(Server.publishing.cancel(id, seen, "The parts are late."))
-}
-
-pub fn look(client: TestClient, id: Str) -> Preview { client.send(Server.publishing.preview(id)) }
-
-pub fn confirm(client: TestClient, id: Str, seen: Preview) {
-  client.send(Server.publishing.publish(id, Seen.of(seen)))
-}
 
 const look_again = "You haven't previewed this job since it was last edited. Take another look."
 
@@ -43,12 +19,12 @@ test "a job that's edited after its preview needs another look, even if it's cha
   play(() => {
     utility = Utility()
     id = utility.drafted(tuesday_job("Leak", ["V5"], 8, 12))
-    seen = look(utility.sam, id)
+    seen = preview_draft(utility.sam, id)
     rewrite(utility.pam, id, tuesday_job("Leak", ["V5"], 8, 18))
-    expect confirm(utility.sam, id, seen) fails e and e.message == look_again
+    expect publish_draft(utility.sam, id, seen) fails e and e.message == look_again
     rewrite(utility.pam, id, tuesday_job("Leak", ["V5"], 8, 12))
-    expect confirm(utility.sam, id, seen) fails e and e.message == look_again
-    confirm(utility.sam, id, look(utility.sam, id))
+    expect publish_draft(utility.sam, id, seen) fails e and e.message == look_again
+    publish_draft(utility.sam, id, preview_draft(utility.sam, id))
   })
 }
 
@@ -56,9 +32,9 @@ test "saving a draft unchanged doesn't spoil its preview" {
   play(() => {
     utility = Utility()
     id = utility.drafted(tuesday_job("Leak", ["V5"], 8, 12))
-    seen = look(utility.sam, id)
+    seen = preview_draft(utility.sam, id)
     rewrite(utility.pam, id, tuesday_job("Leak", ["V5"], 8, 12))
-    confirm(utility.sam, id, seen)
+    publish_draft(utility.sam, id, seen)
   })
 }
 
@@ -66,11 +42,12 @@ test "a fresh look doesn't count for another supervisor, or for an older tab" {
   play(() => {
     utility = Utility()
     id = utility.drafted(tuesday_job("Leak", ["V5"], 8, 12))
-    older = look(utility.sam, id)
+    older = preview_draft(utility.sam, id)
     rewrite(utility.pam, id, tuesday_job("Burst", ["V5"], 8, 12))
-    fresh = look(utility.sam, id)
-    expect confirm(utility.sam, id, older) fails e and e.message == look_again
-    expect confirm(invited("sue", :supervisor).0, id, fresh) fails e and e.message == look_again
+    fresh = preview_draft(utility.sam, id)
+    expect publish_draft(utility.sam, id, older) fails e and e.message == look_again
+    expect publish_draft(invited("sue", :supervisor).0, id, fresh) fails e
+      and e.message == look_again
   })
 }
 
@@ -78,7 +55,7 @@ test "a preview is out of date once another job or a removed pipe changes what i
   play(() => {
     utility = Utility()
     id = utility.drafted(tuesday_job("Leak", ["V3"], 8, 12))
-    seen = look(utility.sam, id)
+    seen = preview_draft(utility.sam, id)
     expect seen.impacts.is_empty()
     if each(true, false) {
       _ = utility.published(tuesday_job("Hydrant", ["V4"], 10, 14))
@@ -86,8 +63,9 @@ test "a preview is out of date once another job or a removed pipe changes what i
       confirm_change(utility.pam, :remove_pipe(Pipe { valve: "V4", from: baobab, to: church }))
     }
 
-    expect confirm(utility.sam, id, seen) fails e and e.message.contains("cuts off has changed")
-    expect look(utility.sam, id).impacts[0].streets == ["Church Street", "Daisy Close"]
+    expect publish_draft(utility.sam, id, seen) fails e
+      and e.message.contains("cuts off has changed")
+    expect preview_draft(utility.sam, id).impacts[0].streets == ["Church Street", "Daisy Close"]
   })
 }
 
@@ -96,7 +74,8 @@ test "a preview doesn't count other drafts, or jobs that were cancelled" {
     utility = Utility()
     utility.call_off(utility.published(tuesday_job("Hydrant", ["V4"], 10, 14)))
     _ = utility.drafted(tuesday_job("Meter", ["V4"], 10, 14))
-    expect look(utility.sam, utility.drafted(tuesday_job("Leak", ["V3"], 8, 12))).impacts.is_empty()
+    expect preview_draft(utility.sam, utility.drafted(tuesday_job("Leak", ["V3"], 8, 12))).impacts
+      .is_empty()
   })
 }
 
@@ -105,7 +84,7 @@ test "when an edit races a publish, just one of them wins" {
     simulate(only: [], () => {
       (utility, typed) = (Utility(), tuesday_job("Leak", ["V5"], 8, 12))
       id = utility.drafted(typed)
-      publishing = Server.publishing.publish(id, Seen.of(look(utility.sam, id)))
+      publishing = Server.publishing.publish(id, Seen.of(preview_draft(utility.sam, id)))
       editing =
         Server.drafting.change(id, calls.Edit.of(typed, PlanForm { ..typed, title: "Burst" }))
       replies = tasks.map_index(2, i => if i == 0 {
@@ -124,9 +103,9 @@ test "a job that's published or cancelled can't be edited, deleted or published"
   play(() => {
     (utility, typed) = (Utility(), tuesday_job("Leak", ["V5"], 8, 12))
     id = utility.drafted(typed)
-    (seen, fate) = (look(utility.sam, id), each("published", "cancelled"))
+    (seen, fate) = (preview_draft(utility.sam, id), each("published", "cancelled"))
     if fate == "published" {
-      confirm(utility.sam, id, seen)
+      publish_draft(utility.sam, id, seen)
     } else {
       utility.call_off(id, is_published: false)
     }
@@ -135,7 +114,7 @@ test "a job that's published or cancelled can't be edited, deleted or published"
     expect rewrite(utility.pam, id, typed) fails e and e.message == refusal
     expect utility.pam.send(Server.drafting.delete(id, Seen.of(seen.plan))) fails e
       and e.message == refusal
-    expect confirm(utility.sam, id, seen) fails e and e.message == refusal
+    expect publish_draft(utility.sam, id, seen) fails e and e.message == refusal
   })
 }
 
@@ -153,11 +132,12 @@ test "a job can be published once it has begun, but not published or cancelled o
   play(() => {
     utility = Utility()
     late = utility.drafted(tuesday_job("Leak", ["V5"], 8, 12))
-    seen = look(utility.sam, late)
+    seen = preview_draft(utility.sam, late)
     wait_until_tuesday(9)
     burst = utility.published(tuesday_job("Burst", ["V5"], 8, 12))
     wait_until_tuesday(12)
-    expect confirm(utility.sam, late, seen) fails e and e.message.contains("has already passed")
+    expect publish_draft(utility.sam, late, seen) fails e
+      and e.message.contains("has already passed")
     expect utility.call_off(burst) fails e and e.message.contains("has already passed")
   })
 }
@@ -178,11 +158,11 @@ test "an expired draft that has lost its valve can't be published when the clock
   play(() => {
     utility = Utility()
     id = utility.drafted(tuesday_job("Leak", ["V4"], 8, 12))
-    seen = look(utility.sam, id)
+    seen = preview_draft(utility.sam, id)
     wait_until_tuesday(12)
     remove_pipe_tagged(utility.pam, "V4")
     move_clock(-2h)
-    expect confirm(utility.sam, id, seen) fails e
+    expect publish_draft(utility.sam, id, seen) fails e
       and e.message == "V4 isn't in the network any more. Ask a planner to edit the job."
   })
 }
@@ -191,15 +171,15 @@ test "only a supervisor previews, publishes or cancels" {
   play(() => {
     utility = Utility()
     id = utility.drafted(tuesday_job("Leak", ["V5"], 8, 12))
-    seen = look(utility.sam, id)
+    seen = preview_draft(utility.sam, id)
     cancelling = Server.publishing.cancel(
       id,
       Seen.of(Standing { plan: seen.plan, is_published: false }),
       "No.",
     )
     for other in [copy utility.pam, joined("rita")] {
-      expect look(other, id) fails e and e.kind is :forbidden
-      expect confirm(other, id, seen) fails e and e.kind is :forbidden
+      expect preview_draft(other, id) fails e and e.kind is :forbidden
+      expect publish_draft(other, id, seen) fails e and e.kind is :forbidden
       expect other.send(cancelling) fails e and e.kind is :forbidden
     }
   })

@@ -8,17 +8,17 @@ import test_tabs { css, open_tab }
 import server/scenarios { becomes_true, kill, set_disk_fault, start, wait }
 import ../share/place { PlaceDetails }
 import ./alert_cause { mails_after }
-import ./amending { amend }
-import ./drafting { plan_of }
 import ./following
 import ./helpers/accounts { invited, joined }
 import ./helpers/days { tuesday_job, wait_until_wednesday, wednesday_job }
+import ./helpers/job_calls { amend, plan_of, preview_draft, revise }
+import ./helpers/utility { Utility }
 import ./helpers/village { add_street }
 import ./jobs
 import ./main { play }
 import ./network { Feed }
-import ./publishing { Utility, confirm, look }
-import ./revising { revise }
+import ./drafting
+import ./publishing
 
 with scenarios, test_tabs
 
@@ -37,10 +37,6 @@ fn ring() -> Utility {
   add_street(pam, "Biko Street", Feed { from: aloe, valve: "V3" })
   pam.send(Server.network.add_pipe(biko, church, "V4"))
   Utility { pam, sam: invited("sam", :supervisor).0 }
-}
-
-pub fn reference_of(utility: Utility, id: Str) -> Text {
-  utility.sam.send(Server.jobs.one(id)).reference?.text() else "none"
 }
 
 // The dry periods on a street's page, each followed by the jobs that it names.
@@ -68,13 +64,13 @@ test "a cancelled job keeps its reference, a copy gets its own, and a restart ch
     utility.call_off(second)
     expect called_off() == ["Leak (J1002)"]
     ids = [first, second, published_copy(utility, second)]
-    expect ids.map(id => reference_of(utility, id)) == ["J1001", "J1002", "J1003"]
+    expect ids.map(id => utility.reference_of(id)) == ["J1001", "J1002", "J1003"]
     kill()
     start([])
-    expect ids.map(id => reference_of(utility, id)) == ["J1001", "J1002", "J1003"]
+    expect ids.map(id => utility.reference_of(id)) == ["J1001", "J1002", "J1003"]
     expect page_of(biko) == ["Tue 2 Mar, 12:00 to 13:00", "Hydrant (J1001)", "Leak (J1003)"]
     expect called_off() == ["Leak (J1002)"]
-    expect reference_of(utility, utility.published(leak)) == "J1004"
+    expect utility.reference_of(utility.published(leak)) == "J1004"
   })
 }
 
@@ -84,11 +80,11 @@ test "drafts leave no gaps, and jobs are numbered in the order that they're publ
     (slow, dropped, deleted) = (utility.drafted(leak), utility.drafted(leak), utility.drafted(leak))
     utility.call_off(dropped, is_published: false)
     utility.pam.send(Server.drafting.delete(deleted, Seen.of(plan_of(utility.pam, deleted))))
-    _ = look(utility.sam, slow)
-    expect reference_of(utility, utility.published(hydrant)) == "J1001"
-    expect [slow, dropped].map(id => reference_of(utility, id)) == ["none", "none"]
-    confirm(utility.sam, slow, look(utility.sam, slow))
-    expect reference_of(utility, slow) == "J1002"
+    _ = preview_draft(utility.sam, slow)
+    expect utility.reference_of(utility.published(hydrant)) == "J1001"
+    expect [slow, dropped].map(id => utility.reference_of(id)) == ["none", "none"]
+    utility.publish(slow)
+    expect utility.reference_of(slow) == "J1002"
   })
 }
 
@@ -97,10 +93,10 @@ test "jobs that are published at once, each twice over, get one reference each" 
     simulate(only: [], () => {
       utility = ring()
       ids = [9, 10, 11].map(hour => utility.drafted(tuesday_job("Leak", ["V4"], hour, hour + 1)))
-      calls = ids.map(id => Server.publishing.publish(id, Seen.of(look(utility.sam, id))))
+      calls = ids.map(id => Server.publishing.publish(id, Seen.of(preview_draft(utility.sam, id))))
       replies = tasks.map_index(6, i => utility.sam.post_call(calls[i % 3]))
       expect replies.count(reply => reply.status() == 200) == 3
-      expect ids.map(id => reference_of(utility, id)).sorted() == ["J1001", "J1002", "J1003"]
+      expect ids.map(id => utility.reference_of(id)).sorted() == ["J1001", "J1002", "J1003"]
     })
   })
 }
@@ -109,10 +105,10 @@ test "a crash as a job is published neither wastes a reference nor leaves the jo
   play(() => {
     utility = ring()
     id = utility.drafted(hydrant)
-    publishing = Server.publishing.publish(id, Seen.of(look(utility.sam, id)))
+    publishing = Server.publishing.publish(id, Seen.of(preview_draft(utility.sam, id)))
     _ = simulate(() => utility.sam.post_call(publishing))
     is_published = utility.sam.send(Server.jobs.one(id)).status is :published
-    expect [reference_of(utility, id), reference_of(utility, utility.published(leak))]
+    expect [utility.reference_of(id), utility.reference_of(utility.published(leak))]
       == if is_published { ["J1001", "J1002"] } else { ["none", "J1001"] }
   })
 }
@@ -136,7 +132,7 @@ test "a job's screen and its row in the list gain its reference when it's publis
     (screen, list) = (utility.sam.open_tab("/jobs/{id}"), utility.pam.open_tab("/jobs"))
     expect screen.texts(css("h1")) + list.texts(css("tbody td:first-child"))
       == ["Hydrant", "Hydrant"]
-    confirm(utility.sam, id, look(utility.sam, id))
+    utility.publish(id)
     expect becomes_true(5s, () => screen.texts(css("h1")) == ["Hydrant J1001"])
     expect becomes_true(5s, () => list.texts(css("tbody td:first-child")) == ["Hydrant J1001"])
   })
@@ -186,7 +182,7 @@ test "the street's page, the mail's text, the list and the job's screen give the
     utility = ring()
     joined("rita").send(Server.following.set(aloe, true))
     id = utility.drafted(hydrant)
-    expect mails_after(() => confirm(utility.sam, id, look(utility.sam, id)))
+    expect mails_after(() => utility.publish(id))
       == [[about_aloe, aloe_is_dry, "Tue 2 Mar, 09:00 to 13:00", "- Hydrant (J1001)"]]
     expect page_of(aloe) == ["Tue 2 Mar, 09:00 to 13:00", "Hydrant (J1001)"]
     tab = utility.sam.open_tab("/jobs")
@@ -221,6 +217,6 @@ test "a job keeps its reference when it's renamed and moved, and when it's finis
         "The job “Two hydrants” (J1001) has finished early.",
       ],
     ]
-    expect reference_of(utility, id) == "J1001"
+    expect utility.reference_of(id) == "J1001"
   })
 }

@@ -1,42 +1,30 @@
 import calls { Edit }
 import tasks
 import time { Date }
-import server/scenarios { TestClient, anonymous, move_clock, wait }
+import server/scenarios { anonymous, move_clock, wait }
 import ../share/alteration { losses_first }
 import ../share/plan { PlanForm }
 import ../share/sast
 import ../share/supply { Pipe }
-import ./amending { AmendmentForm, amend, throw_away, waiting_for }
+import ./amending { AmendmentForm }
 import ./board
-import ./drafting { plan_of }
 import ./helpers/accounts { invited, joined, signed_in }
 import ./helpers/days {
   clock_times, tuesday_job, wait_until_tuesday, wait_until_wednesday, wednesday_job,
 }
-import ./helpers/sample_town {
-  aloe, biko, fynbos, hydrant, job_id, leak, publish, river, sisulu, town_with,
+import ./helpers/job_calls {
+  amend, confirm_revision, discard_amendment, plan_of, preview_revision, revise, waiting_for,
 }
+import ./helpers/network_calls { confirm_change, remove_pipe_tagged }
+import ./helpers/sample_town {
+  aloe, biko, fynbos, hydrant, job_id, leak, publish_titled, river, sisulu, town_with,
+}
+import ./helpers/utility { Utility }
+import ./helpers/village
 import ./jobs
 import ./main { play }
-import ./network { confirm_change, remove_pipe_tagged }
-import ./publishing { Utility }
-import ./helpers/village
 
 with scenarios
-
-pub fn look_at(client: TestClient, id: Str, revision: Revision) -> Preview {
-  client.send(Server.revising.begin_preview(id, revision))
-  client.send(Server.revising.preview(id, revision))
-}
-
-pub fn go_ahead(client: TestClient, id: Str, seen: Preview) {
-  revision: Revision = if seen.shown.amendment is none { :finish } else { :amend }
-  client.send(Server.revising.confirm(id, revision, seen.confirmation))
-}
-
-pub fn revise(client: TestClient, id: Str, revision: Revision) {
-  go_ahead(client, id, look_at(client, id, revision))
-}
 
 fn listed(seen: Preview) -> List<Text> {
   losses_first(seen.shown.streets)
@@ -62,18 +50,18 @@ test "a job that's postponed stays the same job, and isn't called off" {
     town = town_with([hydrant])
     (id, typed) = (job_id(town, hydrant), wednesday_job(hydrant, ["V5"], 9, 13))
     amend(town.pam, id, typed)
-    seen = look_at(town.sam, id, :amend)
+    seen = preview_revision(town.sam, id, :amend)
     [street] = seen.shown.streets else panic("one street should be listed")
     expect street.name == "Fynbos Close"
     expect (street.before + street.after).map(it => sast.period_text(it, Clock.now()))
       == ["Tue 2 Mar, 09:00 to 13:00", "Wed 3 Mar, 09:00 to 13:00"]
     expect anonymous().send(Server.board.street(fynbos)).street.dry == street.before
 
-    go_ahead(town.sam, id, seen)
+    confirm_revision(town.sam, id, seen)
     expect anonymous().send(Server.board.street(fynbos)).street.dry == street.after
     expect plan_of(town.sam, id).as_form() == typed and town.sam.send(Server.jobs.list()).size == 4
     expect anonymous().send(Server.board.called_off()).is_empty()
-    expect go_ahead(town.sam, id, seen) fails e
+    expect confirm_revision(town.sam, id, seen) fails e
       and e.message == "That job has no amendment waiting."
   })
 }
@@ -83,7 +71,7 @@ test "the new plan counts in place of the old, together with the other published
     town = town_with([river, leak])
     id = job_id(town, river)
     amend(town.pam, id, wednesday_job(river, ["V12"], 6, 12))
-    expect listed(look_at(town.sam, id, :amend)) == the_six("12:00-16:00 > none")
+    expect listed(preview_revision(town.sam, id, :amend)) == the_six("12:00-16:00 > none")
     revise(signed_in("admin"), id, :amend)
     expect dry_times(sisulu) == "12:00-18:00"
   })
@@ -94,22 +82,22 @@ test "another job, or an edit of the reason, needs another look from the same su
     (town, (sue, _)) = (town_with([river]), invited("sue", :supervisor))
     (id, typed) = (job_id(town, river), wednesday_job(river, ["V12"], 8, 20))
     amend(town.pam, id, typed)
-    first = look_at(town.sam, id, :amend)
-    expect listed(first) == [] and listed(look_at(sue, id, :amend)) == []
-    publish(town, leak)
-    expect go_ahead(town.sam, id, first) fails e and e.message == list_changed
+    first = preview_revision(town.sam, id, :amend)
+    expect listed(first) == [] and listed(preview_revision(sue, id, :amend)) == []
+    publish_titled(town, leak)
+    expect confirm_revision(town.sam, id, first) fails e and e.message == list_changed
 
-    second = look_at(town.sam, id, :amend)
+    second = preview_revision(town.sam, id, :amend)
     expect listed(second) == the_six("12:00-16:00 > 12:00-18:00")
-    expect go_ahead(sue, id, second) fails e and e.message == list_changed
+    expect confirm_revision(sue, id, second) fails e and e.message == list_changed
     amend(town.pam, id, typed, reason: "The river is high")
-    expect go_ahead(town.sam, id, second) fails e and e.message == not_previewed
+    expect confirm_revision(town.sam, id, second) fails e and e.message == not_previewed
 
-    third = look_at(town.sam, id, :amend)
-    expect go_ahead(town.sam, id, second) fails e and e.message == list_changed
-    expect go_ahead(sue, id, third) fails e and e.message == not_previewed
+    third = preview_revision(town.sam, id, :amend)
+    expect confirm_revision(town.sam, id, second) fails e and e.message == list_changed
+    expect confirm_revision(sue, id, third) fails e and e.message == not_previewed
     amend(town.pam, id, typed, reason: "The river is high")  // This changes nothing.
-    go_ahead(town.sam, id, third)
+    confirm_revision(town.sam, id, third)
   })
 }
 
@@ -118,15 +106,15 @@ test "an amendment that's changed back, or drafted again, still needs another lo
     town = town_with([hydrant])
     (id, typed) = (job_id(town, hydrant), wednesday_job(hydrant, ["V5"], 9, 13))
     amend(town.pam, id, typed)
-    seen = look_at(town.sam, id, :amend)
+    seen = preview_revision(town.sam, id, :amend)
     if each(true, false) {
       amend(town.pam, id, typed, reason: "Rain")
     } else {
-      throw_away(town.pam, id)
+      discard_amendment(town.pam, id)
     }
 
     amend(town.pam, id, typed)
-    expect go_ahead(town.sam, id, seen) fails e and e.message == not_previewed
+    expect confirm_revision(town.sam, id, seen) fails e and e.message == not_previewed
   })
 }
 
@@ -135,12 +123,12 @@ test "a list that the network has emptied needs another look, and one that it le
     town = town_with([hydrant])
     id = job_id(town, hydrant)
     amend(town.pam, id, wednesday_job(hydrant, ["V5"], 9, 13))
-    seen = look_at(town.sam, id, :amend)
+    seen = preview_revision(town.sam, id, :amend)
     confirm_change(town.pam, :add_pipe(aloe, fynbos, "X1"))
-    expect go_ahead(town.sam, id, seen) fails e and e.message == list_changed
+    expect confirm_revision(town.sam, id, seen) fails e and e.message == list_changed
     confirm_change(town.pam, :remove_pipe(Pipe { valve: "X1", from: aloe, to: fynbos }))
-    publish(town, leak)
-    go_ahead(town.sam, id, seen)
+    publish_titled(town, leak)
+    confirm_revision(town.sam, id, seen)
   })
 }
 
@@ -151,15 +139,15 @@ test "the clock alone never forces another look, but a confirmation can't skip t
     amend(utility.pam, id, tuesday_job("Leak", ["V5"], 12, 18))
     (looked, confirmed) = each((7, 9), (9, 10), (9, 13), (7, 6))
     wait_until_tuesday(looked)
-    seen = look_at(utility.sam, id, :amend)
+    seen = preview_revision(utility.sam, id, :amend)
     move_clock(1h * (confirmed - looked))
-    go_ahead(utility.sam, id, seen)
+    confirm_revision(utility.sam, id, seen)
 
     amend(utility.pam, id, tuesday_job("Leak", ["V5"], 14, 18))
     move_clock(1h * (15 - confirmed))
-    empty = look_at(utility.sam, id, :amend)
+    empty = preview_revision(utility.sam, id, :amend)
     move_clock(-2h)
-    expect go_ahead(utility.sam, id, empty) fails e and e.message == list_changed
+    expect confirm_revision(utility.sam, id, empty) fails e and e.message == list_changed
   })
 }
 
@@ -180,7 +168,7 @@ test "both plans hold their valves, until the amendment frees the old ones" {
     })
 
     expect town.pam.send(Server.amending.save(id, second)) fails e and e.code == "changed_elsewhere"
-    expect listed(look_at(town.sam, id, :amend)) == ["Tambo Avenue: none > 12:00-18:00"]
+    expect listed(preview_revision(town.sam, id, :amend)) == ["Tambo Avenue: none > 12:00-18:00"]
     revise(town.sam, id, :amend)
 
     // It would now put the old valves back, though its planner didn't mean to.
@@ -202,14 +190,14 @@ test "a job that has run for eight days can be lengthened, until it ends" {
     wait(192h)
     (pam, sam) = (signed_in("pam"), signed_in("sam"))
     amend(pam, id, PlanForm { ..typed, end_time: tuesday_job("Main", [], 8, 12).end_time })
-    seen = look_at(sam, id, :amend)
+    seen = preview_revision(sam, id, :amend)
     if each(true, false) {
-      go_ahead(sam, id, seen)
+      confirm_revision(sam, id, seen)
       dry = anonymous().send(Server.board.street(fynbos)).street.dry
       expect dry.map(it => it.end - anonymous().send(Server.board.minute())) == [4h]
     } else {
       wait(1h)
-      expect go_ahead(sam, id, seen) fails e and e.message == "That job is already over."
+      expect confirm_revision(sam, id, seen) fails e and e.message == "That job is already over."
       expect waiting_for(sam, id) is none
     }
   })
@@ -220,7 +208,7 @@ test "an amendment can't be published after its own end, a cancellation or the l
     utility = Utility()
     id = utility.published(tuesday_job("Leak", ["V5"], 8, 12))
     amend(utility.pam, id, tuesday_job("Leak", ["V4"], 8, 10))
-    seen = look_at(utility.sam, id, :amend)
+    seen = preview_revision(utility.sam, id, :amend)
     refusal = match each(0..3) {
       0 => {
         wait_until_tuesday(10)
@@ -238,8 +226,8 @@ test "an amendment can't be published after its own end, a cancellation or the l
       }
     }
 
-    expect go_ahead(utility.sam, id, seen) fails e and e.message == refusal
-    expect look_at(utility.sam, id, :amend) fails e and e.message == refusal
+    expect confirm_revision(utility.sam, id, seen) fails e and e.message == refusal
+    expect preview_revision(utility.sam, id, :amend) fails e and e.message == refusal
   })
 }
 
@@ -250,7 +238,7 @@ test "when an edit races the publishing of an amendment, just one of them wins" 
       id = utility.published(tuesday_job("Leak", ["V5"], 8, 12))
       amend(utility.pam, id, tuesday_job("Leak", ["V5"], 8, 14))
       (was, seen) =
-        (utility.pam.send(Server.amending.to_edit(id)), look_at(utility.sam, id, :amend))
+        (utility.pam.send(Server.amending.to_edit(id)), preview_revision(utility.sam, id, :amend))
       editing = Edit.of(was, AmendmentForm { ..was, reason: "Rain" })
       replies = tasks.map_index(2, i => if i == 0 {
         utility.sam.post_call(Server.revising.confirm(id, :amend, seen.confirmation))
@@ -270,11 +258,11 @@ test "only a supervisor previews or publishes an amendment" {
     utility = Utility()
     id = utility.published(tuesday_job("Leak", ["V5"], 8, 12))
     amend(utility.pam, id, tuesday_job("Leak", ["V5"], 8, 14))
-    seen = look_at(utility.sam, id, :amend)
+    seen = preview_revision(utility.sam, id, :amend)
     for other in [copy utility.pam, joined("rita")] {
-      expect look_at(other, id, :amend) fails e and e.kind is :forbidden
+      expect preview_revision(other, id, :amend) fails e and e.kind is :forbidden
       expect other.send(Server.revising.preview(id, :amend)) fails e and e.kind is :forbidden
-      expect go_ahead(other, id, seen) fails e and e.kind is :forbidden
+      expect confirm_revision(other, id, seen) fails e and e.kind is :forbidden
     }
   })
 }
@@ -286,16 +274,17 @@ test "a job that's finished early gives back just the water that no other job ho
     town = town_with([river, leak])
     id = job_id(town, river)
     wait_until_wednesday(7)
-    expect look_at(town.sam, id, :finish) fails e and e.message.contains("hasn't begun")
+    expect preview_revision(town.sam, id, :finish) fails e and e.message.contains("hasn't begun")
     wait(7h)
-    expect look_at(town.pam, id, :finish) fails e and e.kind is :forbidden
-    seen = look_at(town.sam, id, :finish)
+    expect preview_revision(town.pam, id, :finish) fails e and e.kind is :forbidden
+    seen = preview_revision(town.sam, id, :finish)
     expect listed(seen) == the_six("14:00-16:00 > none")
-    expect go_ahead(town.pam, id, seen) fails e and e.kind is :forbidden
-    expect go_ahead(invited("sue", :supervisor).0, id, seen) fails e and e.message == not_previewed
+    expect confirm_revision(town.pam, id, seen) fails e and e.kind is :forbidden
+    expect confirm_revision(invited("sue", :supervisor).0, id, seen) fails e
+      and e.message == not_previewed
 
     wait(5m + 20s)
-    go_ahead(town.sam, id, seen)
+    confirm_revision(town.sam, id, seen)
     job = town.sam.send(Server.jobs.one(id))
     expect job.status is :finished and clock_times([job.plan.closure.period]) == "08:00-14:05"
     expect anonymous().send(Server.board.called_off()).is_empty()
@@ -310,7 +299,7 @@ test "a job can be finished in its first minute, and that can't be undone, even 
     (utility, typed) = (Utility(), tuesday_job("Leak", ["V5"], 8, 12))
     id = utility.published(typed)
     amend(utility.pam, id, tuesday_job("Leak", ["V4"], 8, 14))
-    amendment = look_at(utility.sam, id, :amend)
+    amendment = preview_revision(utility.sam, id, :amend)
     wait_until_tuesday(8)
     revise(utility.sam, id, :finish)
     expect dry_times(village.daisy) == "none"
@@ -319,9 +308,9 @@ test "a job can be finished in its first minute, and that can't be undone, even 
     move_clock(each(0s, -1h))
     expect utility.sam.send(Server.jobs.one(id)).status is :finished
     over = "That job is already over."
-    expect go_ahead(utility.sam, id, amendment) fails e and e.message == over
+    expect confirm_revision(utility.sam, id, amendment) fails e and e.message == over
     expect amend(utility.pam, id, typed) fails e and e.message == over
-    expect look_at(utility.sam, id, :finish) fails e and e.message == over
+    expect preview_revision(utility.sam, id, :finish) fails e and e.message == over
     expect utility.call_off(id) fails e and e.message.contains("has already passed")
   })
 }
@@ -331,18 +320,18 @@ test "finishing needs another look once another job or an amendment has altered 
     town = town_with([river])
     id = job_id(town, river)
     wait_until_wednesday(14)
-    seen = look_at(town.sam, id, :finish)
+    seen = preview_revision(town.sam, id, :finish)
     amend(town.pam, id, wednesday_job("Bridge", ["V12"], 8, 16))
     match each(0..3) {
       0 => {
-        publish(town, leak)
-        expect go_ahead(town.sam, id, seen) fails e and e.message == list_changed
+        publish_titled(town, leak)
+        expect confirm_revision(town.sam, id, seen) fails e and e.message == list_changed
       }
       1 => {
         revise(town.sam, id, :amend)
-        expect go_ahead(town.sam, id, seen) fails e and e.message == not_previewed
+        expect confirm_revision(town.sam, id, seen) fails e and e.message == not_previewed
       }
-      else => return go_ahead(town.sam, id, seen)
+      else => return confirm_revision(town.sam, id, seen)
     }
 
     revise(town.sam, id, :finish)

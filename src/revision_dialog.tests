@@ -1,12 +1,12 @@
 import test_tabs { BrowserTab, css }
 import server/scenarios { becomes_true, wait }
-import ./amending { amend }
 import ./amendment_editor { plan_changes }
 import ./helpers/days { tuesday_job, wait_until_tuesday, wait_until_wednesday, wednesday_job }
-import ./helpers/sample_town { job_id, leak, publish, river, town_with }
+import ./helpers/job_calls { amend }
+import ./helpers/sample_town { job_id, leak, publish_titled, river, town_with }
+import ./helpers/utility { Utility }
 import ./jobs
 import ./main { play }
-import ./publishing { Utility }
 
 with scenarios, test_tabs
 
@@ -47,7 +47,7 @@ test "another job or an edit stops the supervisor until they look again" {
     tab = town.sam.open_tab("/jobs/{id}")
     tab.click("Preview the amendment")
     expect tab.is_visible("This alters no street's coming dry periods.")
-    publish(town, leak)
+    publish_titled(town, leak)
     wait(1s)
     tab.click("Publish")
     expect tab.has_text(css("dialog"), "has changed since you previewed it")

@@ -2,13 +2,12 @@
 import random
 import test_tabs { BrowserTab, css }
 import server/scenarios { TestClient, wait }
-import ./amending { amend }
-import ./drafting { rewrite }
 import ./helpers/accounts { invited }
 import ./helpers/days { tuesday_job }
+import ./helpers/job_calls { amend, rewrite }
+import ./helpers/utility { Utility }
 import ./jobs
 import ./main { play }
-import ./publishing { Utility }
 
 with scenarios, test_tabs
 

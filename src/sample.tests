@@ -2,10 +2,10 @@ import test_tabs { css }
 import server/scenarios { move_clock, wait }
 import ./helpers/accounts { signed_in }
 import ./helpers/days { tuesday_job, wait_until_tuesday }
+import ./helpers/network_calls { send_change }
+import ./helpers/utility { Utility }
 import ./helpers/village { daisy, dam }
 import ./main { play }
-import ./network { send_change }
-import ./publishing { Utility }
 
 test "an admin loads the sample town, but never over a network" with scenarios, test_tabs {
   play(() => {

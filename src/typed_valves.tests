@@ -2,13 +2,12 @@
 import random
 import test_tabs { BrowserTab, css }
 import server/scenarios { TestClient, wait }
-import ./amending { waiting_for }
-import ./drafting { rewrite }
 import ./helpers/accounts { invited }
 import ./helpers/days { tuesday_job }
+import ./helpers/job_calls { rewrite, waiting_for }
+import ./helpers/utility { Utility }
 import ./jobs
 import ./main { play }
-import ./publishing { Utility }
 
 with scenarios, test_tabs
 

@@ -9,13 +9,17 @@ import ./board
 import ./following
 import ./helpers/accounts { joined, signed_in }
 import ./helpers/days { clock_times, tuesday_job, wait_until_tuesday }
+import ./helpers/job_calls { preview_draft }
+import ./helpers/network_calls { confirm_change, send_change, warning_of }
 import ./helpers/sample_town {
-  aloe, biko, fynbos, hydrant, job_id, leak, meul, plaatje, publish, river, town_with, v17, v5,
+  aloe, biko, fynbos, hydrant, job_id, leak, meul, plaatje, publish_titled, river, town_with, v17,
+  v5,
 }
-import ./main { play }
-import ./network { Change, Feed, Warning, confirm_change, made_up, send_change, warning_of }
-import ./publishing { Utility, look }
+import ./helpers/utility { Utility }
 import ./helpers/village
+import ./main { play }
+import ./network { Change, Feed, Warning, made_up }
+import ./publishing
 
 with scenarios
 
@@ -63,7 +67,7 @@ test "a warning lists periods that are gained or lengthened" {
     expect listed(town, :remove_pipe(v17))
       == ["Hospital Road, Central: none > 08:00-16:00", "Meul Street, Central: none > 08:00-16:00"]
 
-    publish(town, leak)
+    publish_titled(town, leak)
     expect listed(town, :remove_pipe(v17)) == [
       "Biko Street, Masakhane: 12:00-16:00 > 12:00-18:00",
       "Hospital Road, Central: 12:00-16:00 > 08:00-16:00",
@@ -104,10 +108,6 @@ fn expect_held(planner: TestClient, change: Change, confirmed: Warning?) {
   expect anonymous().send(Server.board.streets()) == shown
 }
 
-pub fn has_valve(town: Utility, valve: Str) -> Bool {
-  town.pam.send(Server.network.mains()).network.pipes.any(pipe => pipe.valve == valve)
-}
-
 // Rita follows Fynbos Close.
 pub fn hydrant_with_follower() -> Utility {
   town = town_with([hydrant])
@@ -136,7 +136,7 @@ test "a request without the true list saves nothing and mails nobody, even from 
     }) == 0
 
     expect mails_after(() => send_change(planner, add_x1, seen)) == 1
-    expect has_valve(town, "X1")
+    expect town.has_valve("X1")
     expect anonymous().send(Server.board.street(fynbos)).outages.is_empty()
   })
 }
@@ -170,7 +170,7 @@ test "a draft holds up no change" {
   play(() => {
     town = town_with([])
     send_change(town.pam, add_x1, none)
-    expect has_valve(town, "X1")
+    expect town.has_valve("X1")
   })
 }
 
@@ -198,14 +198,14 @@ test "a list that a job or another change has altered has to be confirmed afresh
     town = town_with([river])
     seen = warning_of(town.pam, :remove_pipe(v17))
     if each(true, false) {
-      publish(town, leak)
+      publish_titled(town, leak)
     } else {
       send_change(town.pam, :add_place(erica_way, Feed { from: meul, valve: "X1" }), none)
     }
 
     expect_held(town.pam, :remove_pipe(v17), seen)
     confirm_change(town.pam, :remove_pipe(v17))
-    expect not has_valve(town, "V17")
+    expect not town.has_valve("V17")
   })
 }
 
@@ -217,12 +217,12 @@ test "a change is saved if its list is now empty, or has outlasted other changes
     if each(true, false) {
       town.call_off(job_id(town, hydrant))
     } else {
-      publish(town, leak)
+      publish_titled(town, leak)
       village.add_street(town.pam, "Gazania Road", Feed { from: aloe, valve: "X2" })
     }
 
     send_change(town.pam, change, seen)
-    expect has_valve(town, "X1")
+    expect town.has_valve("X1")
   })
 }
 
@@ -236,7 +236,7 @@ test "the clock can move into a listed period, within it or past it without anot
     wait(1h * (confirmed - warned) + 5m)
     expect_held(town.pam, add_x1, none)
     send_change(town.pam, add_x1, seen)
-    expect has_valve(town, "X1")
+    expect town.has_valve("X1")
   })
 }
 
@@ -246,7 +246,7 @@ test "of a removal and a job that alter each other's lists at once, one needs an
     simulate(only: [], () => {
       town = town_with([river])
       (id, seen) = (job_id(town, leak), warning_of(town.pam, :remove_pipe(v17)))
-      preview = look(town.sam, id)
+      preview = preview_draft(town.sam, id)
       replies = tasks.map_index(2, i => if i == 0 {
         town.pam.post_call(Server.network.remove_pipe(Seen.of(v17), seen.confirmation))
       } else {
@@ -254,7 +254,7 @@ test "of a removal and a job that alter each other's lists at once, one needs an
       })
 
       expect replies.count(reply => reply.status() == 200) == 1
-      expect has_valve(town, "V17") == (replies[1].status() == 200)
+      expect town.has_valve("V17") == (replies[1].status() == 200)
     })
   })
 }

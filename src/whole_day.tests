@@ -11,17 +11,20 @@ import ../share/place { Kind }
 import ../share/plain_model
 import ../share/plan { PlanForm, Title }
 import ../share/supply { Pipe }
-import ./amending { amend }
 import ./board
 import ./following
 import ./helpers/accounts { joined }
 import ./helpers/days { tuesday_job, wait_until_tuesday }
+import ./helpers/job_calls {
+  amend, confirm_revision, preview_draft, preview_revision, publish_draft,
+}
+import ./helpers/network_calls { remove_pipe_tagged, send_change, warning_of }
+import ./helpers/utility { Utility }
 import ./helpers/village { aloe, church, daisy }
 import ./jobs
 import ./main { play }
-import ./network { Change, remove_pipe_tagged, send_change, warning_of }
-import ./publishing { Utility, confirm, look }
-import ./revising { Revision, go_ahead, look_at }
+import ./network { Change }
+import ./revising { Revision }
 
 const last_hour = 8
 
@@ -200,7 +203,7 @@ fn Day.draft(edit self) {
 
 fn Day.publish_newest(edit self) {
   job = @jobs.pop() else panic("there's a draft")
-  seen = look(@utility.sam, job.id)
+  seen = preview_draft(@utility.sam, job.id)
   for place in @town.places {
     for hour in 0..=last_hour {
       moment = @half_past(hour)
@@ -210,7 +213,7 @@ fn Day.publish_newest(edit self) {
     }
   }
 
-  confirm(@utility.sam, job.id, seen)
+  publish_draft(@utility.sam, job.id, seen)
   reference: Text = "J{1001 + @jobs.count(it => it.is_published)}"
   @jobs.push(PlainJob { ..job, is_published: true, reference })
 }
@@ -244,13 +247,13 @@ fn Day.revise(edit self, revision: Revision) {
     if @revised_closure(job, revision) is some(closure) {
       told = @town.places.map(place => @dry_hours(place.id))
       @jobs[at] = PlainJob { ..job, closure, amendment: none }
-      seen = look_at(@utility.sam, job.id, revision)
+      seen = preview_revision(@utility.sam, job.id, revision)
       @check_list(seen.shown.streets, told)
       wait(5s)
-      return go_ahead(@utility.sam, job.id, seen)
+      return confirm_revision(@utility.sam, job.id, seen)
     }
 
-    expect look_at(@utility.sam, job.id, revision) fails e and e.kind is :invalid
+    expect preview_revision(@utility.sam, job.id, revision) fails e and e.kind is :invalid
   }
 }
 

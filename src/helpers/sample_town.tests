@@ -1,9 +1,9 @@
 // The sample town, for scenes. It's loaded on Monday 1 March.
 import ../../share/supply { Pipe }
 import ../jobs
-import ../publishing { Utility, confirm, look }
 import ../sample
 import ./accounts { invited, signed_in }
+import ./utility { Utility }
 
 pub const aloe = 7
 pub const fynbos = 8
@@ -23,7 +23,7 @@ pub const leak = "Repair a leak in Sisulu Street"
 pub fn town_with(published: [Str]) -> Utility {
   signed_in("admin").send(Server.sample.load())
   town = Utility { pam: invited("pam", :planner).0, sam: invited("sam", :supervisor).0 }
-  for title in published { publish(town, title) }
+  for title in published { publish_titled(town, title) }
   town
 }
 
@@ -32,7 +32,4 @@ pub fn job_id(town: Utility, title: Str) -> Text {
     else panic("there's no such job")
 }
 
-pub fn publish(town: Utility, title: Str) {
-  id = job_id(town, title)
-  confirm(town.sam, id, look(town.sam, id))
-}
+pub fn publish_titled(town: Utility, title: Str) { town.publish(job_id(town, title)) }
