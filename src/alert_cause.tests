@@ -1,40 +1,21 @@
 import calls
-import server/scenarios { checkpoint, kill, set_peer, start, wait }
+import server/scenarios { kill, set_peer, start, wait }
 import ../share/forecast { shut }
 import ../share/place { PlaceDetails }
 import ../share/plan { Plan }
 import ./board
 import ./following
-import ./helpers/accounts { joined }
 import ./helpers/days { wait_until_wednesday, wednesday_job }
 import ./helpers/job_calls { amend, plan_of, preview_revision, revise }
+import ./helpers/mails { mails_after }
 import ./helpers/network_calls { confirm_change }
 import ./helpers/sample_town {
-  biko, fynbos, hydrant, job_id, leak, publish_titled, river, sisulu, town_with,
+  biko, fynbos, hydrant, job_id, leak, publish_titled, river, sisulu, town_followed,
 }
-import ./helpers/utility { Utility }
 import ./job { Stamp }
 import ./main { play }
 
 with scenarios
-
-// Rita follows these streets.
-fn town_followed(published: [Str], streets: [Int]) -> Utility {
-  (town, rita) = (town_with(published), joined("rita"))
-  for street in streets { rita.send(Server.following.set(street, true)) }
-  town
-}
-
-// The subject and the text of each mail that Rita gets for an action, without its last two lines.
-pub fn mails_after(action: fn()) -> List<List<Text>> {
-  since = checkpoint()
-  action()
-  wait(1m)
-  since.outgoing_calls("MAIL rita@example.com").map(mail => {
-    lines = mail.body.lines().filter(line => not line.is_blank()).map(line => Text(line))
-    [mail.header("subject")] + lines[..lines.size - 2]
-  })
-}
 
 const about_fynbos = "Water shutoffs have changed for Fynbos Close, Protea Heights"
 

@@ -1,11 +1,12 @@
 import calls { Edit }
-import server/scenarios { PeerResponse, checkpoint, kill, last_as_reply, set_peer, start, wait }
+import server/scenarios { PeerResponse, checkpoint, kill, set_peer, start, wait }
 import ../share/place { PlaceDetails }
 import ../share/plan { PlanForm }
 import ./following
 import ./helpers/accounts { invited, joined, signed_in }
 import ./helpers/days { tuesday_job, wait_until_tuesday }
 import ./helpers/job_calls { preview_draft }
+import ./helpers/mails { sole_body_after }
 import ./helpers/network_calls { confirm_change }
 import ./helpers/utility { Utility }
 import ./helpers/village { church, dam }
@@ -22,23 +23,12 @@ fn utility_with_follower() -> Utility {
   utility
 }
 
-// The lines of the one mail that Rita gets for an action, or else none at all.
-fn mail_after(action: fn()) -> List<Text> {
-  since = checkpoint()
-  action()
-  wait(1m)
-  sent = since.outgoing_calls("MAIL rita@example.com")
-  expect sent.size <= 1
-  if sent.is_empty() { return [] }
-  last_as_reply(sent).body.lines().filter(line => not line.is_blank()).map(line => Text(line))
-}
-
 test "a follower is mailed when an overlap dries their street, and when that's called off" {
   play(() => {
     utility = utility_with_follower()
     leak =
       utility.published(PlanForm { ..tuesday_job("Leak", ["V3"], 8, 14), advice: "Fill a bucket." })
-    expect mail_after(() => _ = utility.published(tuesday_job("Hydrant", ["V4"], 11, 16))) == [
+    expect sole_body_after(() => _ = utility.published(tuesday_job("Hydrant", ["V4"], 11, 16))) == [
       "Church Street will be without water at these times:",
       "Tue 2 Mar, 11:00 to 14:00",
       "- Leak (J1001): Fill a bucket.",
@@ -46,7 +36,7 @@ test "a follower is mailed when an overlap dries their street, and when that's c
       "For the latest times, or to stop following it:",
       "https://app.example/streets/4",
     ]
-    expect mail_after(() => utility.call_off(leak))[0]
+    expect sole_body_after(() => utility.call_off(leak))[0]
       == "No shutoffs are planned for Church Street any more."
   })
 }
@@ -54,7 +44,7 @@ test "a follower is mailed when an overlap dries their street, and when that's c
 test "nobody is mailed about a draft, or a job that leaves their street's periods as they were" {
   play(() => {
     utility = utility_with_follower()
-    expect mail_after(() => {
+    expect sole_body_after(() => {
       draft = utility.drafted(tuesday_job("Leak", ["V3", "V4"], 8, 14))
       _ = preview_draft(utility.sam, draft)
       _ = utility.published(tuesday_job("Tap", ["V5"], 8, 14))
@@ -66,9 +56,9 @@ test "nobody is mailed about a draft, or a job that leaves their street's period
 test "a new pipe that saves a street is news too, unless the resident has stopped following it" {
   play(() => {
     (utility, is_following) = (utility_with_follower(), each(true, false))
-    _ = mail_after(() => _ = utility.published(tuesday_job("Leak", ["V3", "V4"], 8, 14)))
+    _ = sole_body_after(() => _ = utility.published(tuesday_job("Leak", ["V3", "V4"], 8, 14)))
     signed_in("rita").send(Server.following.set(church, is_following))
-    lines = mail_after(() => confirm_change(utility.pam, :add_pipe(dam, church, "V6")))
+    lines = sole_body_after(() => confirm_change(utility.pam, :add_pipe(dam, church, "V6")))
     expect lines.has("No shutoffs are planned for Church Street any more.") == is_following
   })
 }
@@ -78,7 +68,8 @@ test "a job that only changes what's already past isn't news" {
     utility = utility_with_follower()
     _ = utility.published(tuesday_job("Leak", ["V3", "V4"], 8, 14))
     wait_until_tuesday(10)
-    expect mail_after(() => _ = utility.published(tuesday_job("Burst", ["V1", "V2"], 6, 12))) == []
+    expect sole_body_after(() => _ = utility.published(tuesday_job("Burst", ["V1", "V2"], 6, 12)))
+      == []
   })
 }
 
@@ -87,7 +78,8 @@ test "an account that has been disabled gets no mail" {
     (utility, (rita, id)) = (Utility(), invited("rita"))
     rita.send(Server.following.set(church, true))
     signed_in("admin").send(Server.people.set_disabled(id, true))
-    expect mail_after(() => _ = utility.published(tuesday_job("Leak", ["V3", "V4"], 8, 14))) == []
+    expect sole_body_after(() => _ = utility.published(tuesday_job("Leak", ["V3", "V4"], 8, 14)))
+      == []
   })
 }
 
@@ -96,12 +88,12 @@ test "a follower is told when their street comes back on the board with a shutof
     utility = utility_with_follower()
     street = PlaceDetails { name: "Church Street" }
     junction = PlaceDetails { ..street, kind: :junction }
-    expect mail_after(() => {
+    expect sole_body_after(() => {
       _ = utility.pam.send(Server.network.edit_place(church, Edit.of(street, junction)))
       _ = utility.published(tuesday_job("Leak", ["V3", "V4"], 8, 14))
     }) == []
 
-    lines = mail_after(() => confirm_change(utility.pam, :edit_place(church, street)))
+    lines = sole_body_after(() => confirm_change(utility.pam, :edit_place(church, street)))
     expect signed_in("rita").send(Server.following.mine()) == [church]
     expect lines.has("Tue 2 Mar, 08:00 to 14:00")
   })
@@ -117,7 +109,7 @@ test "each follower gets one mail, which has all of the periods that are left" {
     wait_until_tuesday(10)
 
     since = checkpoint()
-    lines = mail_after(() => _ = utility.published(tuesday_job("Meter", ["V3", "V4"], 16, 18)))
+    lines = sole_body_after(() => _ = utility.published(tuesday_job("Meter", ["V3", "V4"], 16, 18)))
     expect lines[1..5]
       == ["Now, until 14:00", "- Leak (J1002)", "Tue 2 Mar, 16:00 to 18:00", "- Meter (J1003)"]
     expect since.outgoing_calls("MAIL bo@example.com").size == 1
@@ -134,7 +126,7 @@ test "someone who follows two streets of one name is told which has lost its shu
     _ = utility.published(tuesday_job("Leak", ["V3", "V4"], 8, 14))
     tap = utility.published(tuesday_job("Tap", ["V6"], 8, 14))
     wait(1m)
-    expect mail_after(() => utility.call_off(tap))[0]
+    expect sole_body_after(() => utility.call_off(tap))[0]
       == "No shutoffs are planned for Church Street, Hillside any more."
   })
 }
@@ -145,7 +137,7 @@ test "an alert that meets the relay's sending limit is sent once that's lifted" 
     set_peer("smtp", :status(550))
     _ = utility.published(tuesday_job("Leak", ["V3", "V4"], 8, 14))
     wait(1h)
-    lines = mail_after(() => {
+    lines = sole_body_after(() => {
       set_peer("smtp", :ok)
       wait(30m)
     })
@@ -166,7 +158,7 @@ test "however the relay fails, the alert arrives once it's mended, even after a 
     _ = utility.published(tuesday_job("Leak", ["V3", "V4"], 8, 14))
     wait(20m)
     kill()
-    lines = mail_after(() => {
+    lines = sole_body_after(() => {
       set_peer("smtp", :ok)
       start([])
       wait(30m)

@@ -1,18 +1,15 @@
-import test_tabs { BrowserTab, css }
+import test_tabs { css }
 import server/scenarios { becomes_true, wait }
 import ./helpers/accounts { invited }
 import ./helpers/days { tuesday_job, wait_until_tuesday }
 import ./helpers/job_calls { amend, waiting_for }
+import ./helpers/screens { plan_changes }
 import ./helpers/utility { Utility }
 import ./main { play }
 
 with scenarios, test_tabs
 
 const reason = "The reason, as residents will read it"
-
-pub fn plan_changes(tab: BrowserTab, within: Str) -> List<Text> {
-  tab.texts(css("{within} .plan-changes tbody td")).chunks(3).map(cells => cells.join(" | "))
-}
 
 test "a planner amends a job, sees that beside the published plan, and edits it" {
   play(() => {

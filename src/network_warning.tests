@@ -4,12 +4,13 @@ import server/scenarios { anonymous, wait }
 import ../share/place { PlaceDetails }
 import ./board
 import ./helpers/days { tuesday_job, wait_until_tuesday }
+import ./helpers/mails { mails_after }
 import ./helpers/network_calls { send_change }
 import ./helpers/sample_town {
-  biko, fynbos, hydrant, job_id, leak, publish_titled, river, town_with,
+  biko, fynbos, hydrant, job_id, leak, publish_titled, river, town_followed, town_with,
 }
+import ./helpers/screens { listed_streets }
 import ./main { play }
-import ./warnings { hydrant_with_follower, mails_after }
 
 with scenarios, test_tabs
 
@@ -23,22 +24,18 @@ fn try_adding_x1(tab: BrowserTab) {
 
 fn is_warning(tab: BrowserTab) -> Bool { tab.count(css("dialog.network-warning")) == 1 }
 
-fn rows(tab: BrowserTab) -> List<Text> {
-  tab.texts(css("dialog tbody td")).chunks(3).map(cells => cells.join(" | "))
-}
-
 test "a planner goes back from a warning with nothing lost, and then confirms it" {
   play(() => {
-    town = hydrant_with_follower()
+    town = town_followed([hydrant], [fynbos])
     (tab, shown) = (town.pam.open_tab("/network"), anonymous().send(Server.board.streets()))
     expect mails_after(() => {
       try_adding_x1(tab)
       expect tab.is_visible("This would alter the coming dry periods of 1 street.")
-      expect rows(tab)
+      expect listed_streets(tab)
         == ["Fynbos Close, Protea Heights Loses dry time | Tue 2 Mar, 09:00 to 13:00 | None"]
       expect tab.is_focused("Go back")
       if each(true, false) { tab.click("Go back") } else { tab.press("escape") }
-    }) == 0
+    }) == []
 
     expect not is_warning(tab) and tab.value("Valve tag") == "X1"
     expect not town.has_valve("X1") and anonymous().send(Server.board.streets()) == shown
@@ -47,7 +44,7 @@ test "a planner goes back from a warning with nothing lost, and then confirms it
       tab.click("Add pipe")
       tab.set_network(:lost_reply(1))
       tab.click("Confirm the change")
-    }) == 1
+    }).size == 1
 
     expect town.has_valve("X1") and anonymous().send(Server.board.street(fynbos)).outages.is_empty()
     expect not is_warning(tab) and tab.count(css("aside form")) == 0
@@ -63,7 +60,7 @@ test "a change of kind lists the streets that it spares, and marks one that leav
     tab.click("Save")
     lost = "Wed 3 Mar, 12:00 to 16:00 | None"
     expect tab.is_visible("This would alter the coming dry periods of 6 streets.")
-    expect rows(tab) == [
+    expect listed_streets(tab) == [
       "Biko Street, Masakhane Leaves the board | {lost}",
       "Hospital Road, Central Loses dry time | {lost}",
       "Makeba Crescent, Masakhane Loses dry time | {lost}",
@@ -92,7 +89,7 @@ test "a job that's published while a warning is open brings a new list" {
     tab.click("Remove")
     publish_titled(town, leak)
     wait(5s)
-    expect rows(tab) == [
+    expect listed_streets(tab) == [
       "Hospital Road, Central | None | Wed 3 Mar, 08:00 to 16:00",
       "Meul Street, Central | None | Wed 3 Mar, 08:00 to 16:00",
     ]
@@ -102,7 +99,7 @@ test "a job that's published while a warning is open brings a new list" {
     expect tab.is_visible("Nothing was saved, because this list has changed since you looked.")
     earlier = "Wed 3 Mar, 12:00 to 16:00 | Wed 3 Mar, 08:00 to 16:00"
     later = "Wed 3 Mar, 12:00 to 16:00 | Wed 3 Mar, 12:00 to 18:00"
-    expect rows(tab) == [
+    expect listed_streets(tab) == [
       "Biko Street, Masakhane | {later}",
       "Hospital Road, Central | {earlier}",
       "Makeba Crescent, Masakhane | {later}",
@@ -123,7 +120,7 @@ test "adding a street that would be dry, or removing it, brings a warning" {
     tab.click("Add a place")
     tab.type("Name", "Erica Way")
     tab.click("Add place")
-    expect rows(tab) == ["Erica Way, Protea Heights | None | Tue 2 Mar, 09:00 to 13:00"]
+    expect listed_streets(tab) == ["Erica Way, Protea Heights | None | Tue 2 Mar, 09:00 to 13:00"]
     tab.click("Go back")
     expect tab.value("Name") == "Erica Way"
     tab.click("Add place")
@@ -132,7 +129,7 @@ test "adding a street that would be dry, or removing it, brings a warning" {
 
     tab.click("Remove place")
     tab.click("Remove")
-    expect rows(tab)
+    expect listed_streets(tab)
       == ["Erica Way, Protea Heights Leaves the board | Tue 2 Mar, 09:00 to 13:00 | None"]
     tab.click("Confirm the change")
     expect tab.is_visible("2 reservoirs, 14 streets and 20 pipes")
@@ -145,7 +142,8 @@ test "there's no second look once time has passed, or the list has emptied" {
     wait_until_tuesday(10)
     tab = town.pam.open_tab("/network")
     try_adding_x1(tab)
-    expect rows(tab) == ["Fynbos Close, Protea Heights Loses dry time | Now, until 13:00 | None"]
+    expect listed_streets(tab)
+      == ["Fynbos Close, Protea Heights Loses dry time | Now, until 13:00 | None"]
     if each(true, false) { wait(5m) } else { town.call_off(job_id(town, hydrant)) }
     tab.click("Confirm the change")
     expect town.has_valve("X1") and not is_warning(tab)
@@ -201,11 +199,12 @@ test "a street that loses dry time is listed first, and a search doesn't narrow 
     tab.click("Remove")
     (morning, afternoon) = ("Tue 2 Mar, 08:00 to 10:00", "Tue 2 Mar, 14:00 to 16:00")
     gaining = "Makeba Crescent, Masakhane | {afternoon} | {morning} {afternoon}"
-    expect rows(tab) == ["Plaatje Road, Masakhane Leaves the board | {afternoon} | None", gaining]
+    expect listed_streets(tab)
+      == ["Plaatje Road, Masakhane Leaves the board | {afternoon} | None", gaining]
 
     tab.type(css("dialog input"), "makeba")
     wait(1s)
-    expect rows(tab) == [gaining]
+    expect listed_streets(tab) == [gaining]
     tab.click("Confirm the change")
     expect tab.is_visible("2 reservoirs, 13 streets and 18 pipes")
     expect not tab.screen().contains("makeba")
@@ -230,6 +229,7 @@ test "confirming a change of kind doesn't undo an edit that was made meanwhile" 
     tab.click("Save")
     expect tab.has_text(css("aside form"), "This changed while you were editing.")
     tab.click("Save")
-    expect rows(tab) == ["Fynbos Lane Leaves the board | Tue 2 Mar, 09:00 to 13:00 | None"]
+    expect listed_streets(tab)
+      == ["Fynbos Lane Leaves the board | Tue 2 Mar, 09:00 to 13:00 | None"]
   })
 }

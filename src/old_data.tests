@@ -1,18 +1,20 @@
 // Starts the server on what the release before references saved. That release wrote the files in
-// test/old_data in scenes of its own, with the network of quoting.tests, where Rita follows Aloe
-// Street.
+// test/old_data in scenes of its own. They have this network, and Rita follows Aloe Street.
+//
+//     Dam ──V1── Aloe Street ───V3── Biko Street
+//      └────V2── Church Street ──V4──────┘
 import test_tabs
 import server/scenarios {
   TestClient, anonymous, as_user, checkpoint, kill, start, wait, write_file,
 }
 import ./account
-import ./alert_cause { mails_after }
-import ./helpers/days { wait_until_tuesday }
+import ./helpers/days { tuesday_job, wait_until_tuesday }
+import ./helpers/mails { mails_after }
 import ./helpers/sample_town { publish_titled }
+import ./helpers/screens { called_off }
 import ./helpers/utility { Utility }
 import ./jobs
 import ./main { play }
-import ./quoting { called_off, hydrant }
 
 with scenarios, test_tabs
 
@@ -60,6 +62,7 @@ test "jobs that were already saved get references, and nobody is mailed about it
     wait(10m)
     expect since.outgoing_calls("MAIL").is_empty()
 
+    hydrant = tuesday_job("Hydrant", ["V1", "V3"], 9, 13)
     expect utility.reference_of(utility.published(hydrant)) == "J1003"
     wait(1m)
     expect since.outgoing_calls("MAIL rita@example.com").size == 1

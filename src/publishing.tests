@@ -2,6 +2,7 @@ import tasks
 import server/scenarios { move_clock }
 import ../share/plan { PlanForm }
 import ../share/supply { Pipe }
+import ./drafting
 import ./helpers/accounts { invited, joined }
 import ./helpers/days { tuesday_job, wait_until_tuesday }
 import ./helpers/job_calls { plan_of, preview_draft, publish_draft, rewrite }
@@ -9,7 +10,6 @@ import ./helpers/network_calls { confirm_change, remove_pipe_tagged }
 import ./helpers/utility { Utility }
 import ./helpers/village { baobab, church }
 import ./main { play }
-import ./drafting
 
 with scenarios
 

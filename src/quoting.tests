@@ -1,57 +1,26 @@
 // The references that residents quote, from publishing a job to reading about it.
-//
-//     Dam ──V1── Aloe Street ───V3── Biko Street
-//      └────V2── Church Street ──V4──────┘
 import calls { Seen }
 import tasks
-import test_tabs { css, open_tab }
+import test_tabs { css }
 import server/scenarios { becomes_true, kill, set_disk_fault, start, wait }
-import ../share/place { PlaceDetails }
-import ./alert_cause { mails_after }
+import ./drafting
 import ./following
-import ./helpers/accounts { invited, joined }
+import ./helpers/accounts { joined }
 import ./helpers/days { tuesday_job, wait_until_wednesday, wednesday_job }
 import ./helpers/job_calls { amend, plan_of, preview_draft, revise }
+import ./helpers/mails { mails_after }
+import ./helpers/screens { called_off, page_of }
 import ./helpers/utility { Utility }
-import ./helpers/village { add_street }
+import ./helpers/village { aloe, church }
 import ./jobs
 import ./main { play }
-import ./network { Feed }
-import ./drafting
 import ./publishing
 
 with scenarios, test_tabs
 
-const aloe = 2
-const church = 3
-const biko = 4
-
-pub const hydrant = tuesday_job("Hydrant", ["V1", "V3"], 9, 13)
+// The first cuts off Aloe Street, and the two together cut off Church Street.
+const hydrant = tuesday_job("Hydrant", ["V1", "V3"], 9, 13)
 const leak = tuesday_job("Leak", ["V4"], 12, 15)
-
-fn ring() -> Utility {
-  pam = invited("pam", :planner).0
-  dam = pam.send(Server.network.add_place(PlaceDetails { name: "Dam", kind: :reservoir }, none))
-  add_street(pam, "Aloe Street", Feed { from: dam, valve: "V1" })
-  add_street(pam, "Church Street", Feed { from: dam, valve: "V2" })
-  add_street(pam, "Biko Street", Feed { from: aloe, valve: "V3" })
-  pam.send(Server.network.add_pipe(biko, church, "V4"))
-  Utility { pam, sam: invited("sam", :supervisor).0 }
-}
-
-// The dry periods on a street's page, each followed by the jobs that it names.
-fn page_of(street: Int) -> List<Text> {
-  public_texts("/streets/{street}", "article h2, article li span")
-}
-
-pub fn called_off() -> List<Text> { public_texts("/", ".called-off span") }
-
-fn public_texts(address: Str, selector: Str) -> List<Text> {
-  tab = open_tab(address)
-  texts = tab.texts(css(selector))
-  tab.close()
-  texts
-}
 
 fn published_copy(utility: Utility, id: Text) -> Text {
   utility.published(utility.pam.send(Server.drafting.suggestion(id)) else panic("there's a job"))
@@ -59,7 +28,7 @@ fn published_copy(utility: Utility, id: Text) -> Text {
 
 test "a cancelled job keeps its reference, a copy gets its own, and a restart changes none" {
   play(() => {
-    utility = ring()
+    utility = Utility()
     (first, second) = (utility.published(hydrant), utility.published(leak))
     utility.call_off(second)
     expect called_off() == ["Leak (J1002)"]
@@ -68,7 +37,7 @@ test "a cancelled job keeps its reference, a copy gets its own, and a restart ch
     kill()
     start([])
     expect ids.map(id => utility.reference_of(id)) == ["J1001", "J1002", "J1003"]
-    expect page_of(biko) == ["Tue 2 Mar, 12:00 to 13:00", "Hydrant (J1001)", "Leak (J1003)"]
+    expect page_of(church) == ["Tue 2 Mar, 12:00 to 13:00", "Hydrant (J1001)", "Leak (J1003)"]
     expect called_off() == ["Leak (J1002)"]
     expect utility.reference_of(utility.published(leak)) == "J1004"
   })
@@ -76,7 +45,7 @@ test "a cancelled job keeps its reference, a copy gets its own, and a restart ch
 
 test "drafts leave no gaps, and jobs are numbered in the order that they're published" {
   play(() => {
-    utility = ring()
+    utility = Utility()
     (slow, dropped, deleted) = (utility.drafted(leak), utility.drafted(leak), utility.drafted(leak))
     utility.call_off(dropped, is_published: false)
     utility.pam.send(Server.drafting.delete(deleted, Seen.of(plan_of(utility.pam, deleted))))
@@ -91,7 +60,7 @@ test "drafts leave no gaps, and jobs are numbered in the order that they're publ
 test "jobs that are published at once, each twice over, get one reference each" {
   play(() => {
     simulate(only: [], () => {
-      utility = ring()
+      utility = Utility()
       ids = [9, 10, 11].map(hour => utility.drafted(tuesday_job("Leak", ["V4"], hour, hour + 1)))
       calls = ids.map(id => Server.publishing.publish(id, Seen.of(preview_draft(utility.sam, id))))
       replies = tasks.map_index(6, i => utility.sam.post_call(calls[i % 3]))
@@ -103,7 +72,7 @@ test "jobs that are published at once, each twice over, get one reference each" 
 
 test "a crash as a job is published neither wastes a reference nor leaves the job without one" {
   play(() => {
-    utility = ring()
+    utility = Utility()
     id = utility.drafted(hydrant)
     publishing = Server.publishing.publish(id, Seen.of(preview_draft(utility.sam, id)))
     _ = simulate(() => utility.sam.post_call(publishing))
@@ -115,7 +84,7 @@ test "a crash as a job is published neither wastes a reference nor leaves the jo
 
 test "a start that has no references to give still works on a full disk" {
   play(() => {
-    _ = ring().published(hydrant)
+    _ = Utility().published(hydrant)
     kill()
     set_disk_fault(:full)
     start([])
@@ -127,7 +96,7 @@ test "a start that has no references to give still works on a full disk" {
 
 test "a job's screen and its row in the list gain its reference when it's published" {
   play(() => {
-    utility = ring()
+    utility = Utility()
     id = utility.drafted(hydrant)
     (screen, list) = (utility.sam.open_tab("/jobs/{id}"), utility.pam.open_tab("/jobs"))
     expect screen.texts(css("h1")) + list.texts(css("tbody td:first-child"))
@@ -140,7 +109,7 @@ test "a job's screen and its row in the list gain its reference when it's publis
 
 test "the list's search finds a job by its reference, in capitals or not, with or without the J" {
   play(() => {
-    utility = ring()
+    utility = Utility()
     _ = (utility.published(hydrant), utility.published(leak), utility.drafted(leak))
     tab = utility.pam.open_tab("/jobs")
     for typed in ["j1002", "1002", "J1002", "J1003"] {
@@ -156,15 +125,15 @@ test "the list's search finds a job by its reference, in capitals or not, with o
 
 test "a street's page gives the reference of each job in an overlap" {
   play(() => {
-    utility = ring()
+    utility = Utility()
     _ = (utility.published(hydrant), utility.published(leak))
-    expect page_of(biko) == ["Tue 2 Mar, 12:00 to 13:00", "Hydrant (J1001)", "Leak (J1002)"]
+    expect page_of(church) == ["Tue 2 Mar, 12:00 to 13:00", "Hydrant (J1001)", "Leak (J1002)"]
   })
 }
 
 test "two jobs that are alike in all else are told apart by their references" {
   play(() => {
-    (utility, period) = (ring(), "Tue 2 Mar, 09:00 to 13:00")
+    (utility, period) = (Utility(), "Tue 2 Mar, 09:00 to 13:00")
     first = utility.published(hydrant)
     _ = published_copy(utility, first)
     expect page_of(aloe) == [period, "Hydrant (J1001)", "Hydrant (J1002)"]
@@ -179,7 +148,7 @@ const aloe_is_dry = "Aloe Street will be without water at these times:"
 
 test "the street's page, the mail's text, the list and the job's screen give the same reference" {
   play(() => {
-    utility = ring()
+    utility = Utility()
     joined("rita").send(Server.following.set(aloe, true))
     id = utility.drafted(hydrant)
     expect mails_after(() => utility.publish(id))
@@ -194,7 +163,7 @@ test "the street's page, the mail's text, the list and the job's screen give the
 
 test "a job keeps its reference when it's renamed and moved, and when it's finished early" {
   play(() => {
-    utility = ring()
+    utility = Utility()
     id = utility.published(hydrant)
     joined("rita").send(Server.following.set(aloe, true))
     amend(utility.pam, id, wednesday_job("Two hydrants", ["V1", "V3"], 9, 13), reason: "Rain")

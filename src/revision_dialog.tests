@@ -1,18 +1,14 @@
-import test_tabs { BrowserTab, css }
+import test_tabs { css }
 import server/scenarios { becomes_true, wait }
-import ./amendment_editor { plan_changes }
 import ./helpers/days { tuesday_job, wait_until_tuesday, wait_until_wednesday, wednesday_job }
 import ./helpers/job_calls { amend }
 import ./helpers/sample_town { job_id, leak, publish_titled, river, town_with }
+import ./helpers/screens { listed_streets, plan_changes }
 import ./helpers/utility { Utility }
 import ./jobs
 import ./main { play }
 
 with scenarios, test_tabs
-
-fn rows(tab: BrowserTab) -> List<Text> {
-  tab.texts(css("dialog .affected-streets tbody td")).chunks(3).map(cells => cells.join(" | "))
-}
 
 test "a supervisor sees what an amendment changes, with losses first, and publishes it" {
   play(() => {
@@ -26,7 +22,7 @@ test "a supervisor sees what an amendment changes, with losses first, and publis
     expect tab.has_text(css("dialog"), "Reason: The parts are late")
     expect plan_changes(tab, "dialog")
       == ["Period | Tue 2 Mar, 08:00 to 14:00 | Tue 2 Mar, 10:00 to 14:00", "Valves | V5 | V3, V4"]
-    expect rows(tab) == [
+    expect listed_streets(tab) == [
       "Daisy Close Loses dry time | Tue 2 Mar, 08:00 to 14:00 | Tue 2 Mar, 10:00 to 14:00",
       "Church Street | None | Tue 2 Mar, 10:00 to 14:00",
     ]
@@ -53,7 +49,7 @@ test "another job or an edit stops the supervisor until they look again" {
     expect tab.has_text(css("dialog"), "has changed since you previewed it")
     tab.click("Look again")
     expect tab.is_visible("This would alter the coming dry periods of 6 streets.")
-    expect rows(tab)[0]
+    expect listed_streets(tab)[0]
       == "Biko Street, Masakhane | Wed 3 Mar, 12:00 to 16:00 | Wed 3 Mar, 12:00 to 18:00"
 
     amend(town.pam, id, typed, reason: "The river is high")
@@ -77,13 +73,14 @@ test "a supervisor finishes a job early, once they've seen who gets water back" 
     tab.click("Finish early")
     tab.type(css("dialog input"), "makeba")
     tab.press_in(css("dialog input"), "enter")
-    expect becomes_true(2s, () => rows(tab).size == 1)
+    expect becomes_true(2s, () => listed_streets(tab).size == 1)
     tab.click("Not now")
     expect town.sam.send(Server.jobs.one(id)).status is :under_way
     wait(1s)
     tab.click("Finish early")
-    expect rows(tab).size == 6
-    expect rows(tab)[0] == "Biko Street, Masakhane Loses dry time | Now, until 16:00 | None"
+    expect listed_streets(tab).size == 6
+    expect listed_streets(tab)[0]
+      == "Biko Street, Masakhane Loses dry time | Now, until 16:00 | None"
 
     wait(5m)
     tab.click("Finish it")

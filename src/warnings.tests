@@ -2,7 +2,7 @@
 // takes as their confirmation.
 import calls { Seen }
 import tasks
-import server/scenarios { TestClient, anonymous, checkpoint, wait }
+import server/scenarios { TestClient, anonymous, wait }
 import ../share/alteration { losses_first }
 import ../share/place { PlaceDetails, Spot }
 import ./board
@@ -10,10 +10,11 @@ import ./following
 import ./helpers/accounts { joined, signed_in }
 import ./helpers/days { clock_times, tuesday_job, wait_until_tuesday }
 import ./helpers/job_calls { preview_draft }
+import ./helpers/mails { mails_after }
 import ./helpers/network_calls { confirm_change, send_change, warning_of }
 import ./helpers/sample_town {
-  aloe, biko, fynbos, hydrant, job_id, leak, meul, plaatje, publish_titled, river, town_with, v17,
-  v5,
+  aloe, biko, fynbos, hydrant, job_id, leak, meul, plaatje, publish_titled, river, town_followed,
+  town_with, v17, v5,
 }
 import ./helpers/utility { Utility }
 import ./helpers/village
@@ -108,23 +109,9 @@ fn expect_held(planner: TestClient, change: Change, confirmed: Warning?) {
   expect anonymous().send(Server.board.streets()) == shown
 }
 
-// Rita follows Fynbos Close.
-pub fn hydrant_with_follower() -> Utility {
-  town = town_with([hydrant])
-  joined("rita").send(Server.following.set(fynbos, true))
-  town
-}
-
-pub fn mails_after(action: fn()) -> Int {
-  since = checkpoint()
-  action()
-  wait(1m)
-  since.outgoing_calls("MAIL rita@example.com").size
-}
-
 test "a request without the true list saves nothing and mails nobody, even from an admin" {
   play(() => {
-    town = hydrant_with_follower()
+    town = town_followed([hydrant], [fynbos])
     planner = if each(true, false) { signed_in("admin") } else { copy town.pam }
     seen = warning_of(planner, add_x1)
     at = seen.confirmation.at
@@ -133,9 +120,9 @@ test "a request without the true list saves nothing and mails nobody, even from 
       expect_held(planner, add_x1, made_up(add_x1, at, []))
       expect_held(planner, add_x1, made_up(add_x1, at + 100h, []))
       expect_held(planner, add_x1, made_up(add_x1, at, seen.streets + seen.streets))
-    }) == 0
+    }) == []
 
-    expect mails_after(() => send_change(planner, add_x1, seen)) == 1
+    expect mails_after(() => send_change(planner, add_x1, seen)).size == 1
     expect town.has_valve("X1")
     expect anonymous().send(Server.board.street(fynbos)).outages.is_empty()
   })
@@ -176,7 +163,7 @@ test "a draft holds up no change" {
 
 test "a street with a shutoff to come only joins or leaves the board once that's confirmed" {
   play(() => {
-    pam = hydrant_with_follower().pam
+    pam = town_followed([hydrant], [fynbos]).pam
 
     // The new street's id is the next after the sample's, so the try that was held used none up.
     changes: List<Change> = [
@@ -186,7 +173,7 @@ test "a street with a shutoff to come only joins or leaves the board once that's
     ]
     for change in changes {
       expect_held(pam, change, none)
-      expect mails_after(() => confirm_change(pam, change)) == 0
+      expect mails_after(() => confirm_change(pam, change)) == []
     }
 
     expect anonymous().send(Server.board.streets()).size == 13

@@ -1,8 +1,9 @@
 // The sample town, for scenes. It's loaded on Monday 1 March.
 import ../../share/supply { Pipe }
+import ../following
 import ../jobs
 import ../sample
-import ./accounts { invited, signed_in }
+import ./accounts { invited, joined, signed_in }
 import ./utility { Utility }
 
 pub const aloe = 7
@@ -24,6 +25,13 @@ pub fn town_with(published: [Str]) -> Utility {
   signed_in("admin").send(Server.sample.load())
   town = Utility { pam: invited("pam", :planner).0, sam: invited("sam", :supervisor).0 }
   for title in published { publish_titled(town, title) }
+  town
+}
+
+// Rita follows these streets.
+pub fn town_followed(published: [Str], streets: [Int]) -> Utility {
+  (town, rita) = (town_with(published), joined("rita"))
+  for street in streets { rita.send(Server.following.set(street, true)) }
   town
 }
 
