@@ -1,12 +1,10 @@
 """Fails unless a supervisor can amend and finish a job that dries a whole town."""
 import datetime
-import signal
-import sys
 import time
 
-from check_board import ADMIN, SAST, Client, with_server
-from check_screens import JOBS, MOST_SECONDS, busy_seconds, open_screen, wait_for_text
-from check_warning import SUBURB, enter_town, is_in_sight, name_of, press
+from screens import MOST_SECONDS, busy_seconds, is_in_sight, open_screen, press, wait_for_text
+from server import give_up_after, with_server
+from towns import BUSY_JOBS, LONG_SUBURB, SAST, enter_chain, long_name
 
 
 def bring_forward(admin, job):
@@ -24,7 +22,7 @@ def revise(admin, job, look, go_ahead, step):
         began = busy_seconds(tab)
         press(tab, look)
         assert "of 1,000 streets" in wait_for_text(tab, ".revision hgroup p")
-        assert wait_for_text(tab, ".affected-streets td").startswith(f"{name_of(0)}, {SUBURB}")
+        assert wait_for_text(tab, ".affected-streets td").startswith(f"{long_name(0)}, {LONG_SUBURB}")
         assert is_in_sight(tab, ".revision h2") and is_in_sight(tab, ".revision button.primary")
         assert admin.call("board/streets") == shown
 
@@ -38,22 +36,19 @@ def revise(admin, job, look, go_ahead, step):
     assert seconds < MOST_SECONDS
 
 
-def check_revision(port):
-    admin = Client(port)
-    admin.call("account/sign_in", **ADMIN)
-    enter_town(admin)
+def check_revision(admin):
+    enter_chain(admin)
     shown = admin.call("board/streets")
     [job] = [it["id"] for it in admin.call("jobs/list") if it["plan"]["closure"]["valves"] == ["A"]]
 
     bring_forward(admin, job)
     revise(admin, job, "Preview the amendment", "Publish", "Amendment published")
     for was, street in zip(shown, admin.call("board/streets"), strict=True):
-        assert len(street["dry"]) == JOBS and street["dry"][0]["start"] < was["dry"][0]["start"]
+        assert len(street["dry"]) == BUSY_JOBS and street["dry"][0]["start"] < was["dry"][0]["start"]
 
     revise(admin, job, "Finish early", "Finish it", "Finished early")
     assert admin.call("board/streets") == shown
 
 
-signal.signal(signal.SIGALRM, lambda *_: sys.exit("The job was never revised."))
-signal.alarm(300)
+give_up_after(300, "The job was never revised.")
 with_server(check_revision)
