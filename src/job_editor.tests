@@ -3,11 +3,14 @@ import server/scenarios { wait }
 import ./helpers/accounts { sign_in_by_form }
 import ./helpers/days { tuesday_job }
 import ./helpers/job_calls { plan_of }
+import ./helpers/network_calls { remove_pipe_tagged }
 import ./helpers/utility { Utility }
 import ./jobs
 import ./main { play }
 
 with scenarios, test_tabs
+
+const title = "The work, as residents will read it"
 
 test "a planner sees what a job cuts off as they pick its valves, and it's saved once" {
   play(() => {
@@ -19,7 +22,7 @@ test "a planner sees what a job cuts off as they pick its valves, and it's saved
     tab.visit("/new-job")
     sign_in_by_form(tab, "pam", "a-password")
 
-    tab.type("The work, as residents will read it", "New hydrant")
+    tab.type(title, "New hydrant")
     tab.click("Save draft")
     expect tab.is_visible("Choose at least one valve to close.")
 
@@ -37,6 +40,21 @@ test "a planner sees what a job cuts off as they pick its valves, and it's saved
     expect tab.is_visible("Wed 3 Mar, 08:00 to 16:00 (8 h)")
     [saved] = utility.pam.send(Server.jobs.list()) else panic("there should be one job")
     expect saved.plan.closure.valves == ["V4", "V3"]
+  })
+}
+
+test "a job has no diagram until it ends after its start" {
+  play(() => {
+    tab = Utility().pam.open_tab("/new-job")
+    tab.press_in("Valve V5", "enter")
+    tab.type("End time", "08:00")
+    expect tab.is_visible("Give the job an end that's after its start, to see what it cuts off.")
+    expect tab.count(css(".diagram")) == 0
+
+    tab.type("End time", "09:30")
+    expect tab.is_visible("That's 1 h 30 min, in South African time.")
+    expect tab.texts(css(".effects h3, .effects li"))
+      == ["Wed 3 Mar, 08:00 to 09:30", "Daisy Close"]
   })
 }
 
@@ -75,8 +93,26 @@ test "a published job can be copied but not edited, and a supervisor can do neit
   })
 }
 
+test "a copy of a job isn't saved if one of its valves has since been removed" {
+  play(() => {
+    utility = Utility()
+    id = utility.published(tuesday_job("Leak", ["V4", "V5"], 8, 14))
+    utility.call_off(id)
+    remove_pipe_tagged(utility.pam, "V4")
+    tab = utility.pam.open_tab("/jobs/{id}")
+    expect tab.has_text(css("main .alert"), "This job isn't on the board.")
+    expect tab.texts(css(".valves .badge, .valves div"))
+      == ["V4", "Since removed", "V5", "Church Street to Daisy Close"]
+
+    tab.click("Copy to a new draft")
+    tab.click("Save draft")
+    expect tab.is_visible("V4 isn't in the network any more.")
+    expect utility.pam.send(Server.jobs.list()).size == 1
+  })
+}
+
 fn fill_in(tab: BrowserTab) {
-  tab.type("The work, as residents will read it", "New hydrant")
+  tab.type(title, "New hydrant")
   tab.type("End time", "19:00")
   tab.press_in("Valve V5", "enter")
 }
@@ -98,6 +134,34 @@ test "a job that isn't saved yet outlasts a look at another screen, or a reload"
     expect tab.texts(css(".shut text")).has("V5") and tab.value("End time") == "19:00"
     tab.click("Save draft")
     expect tab.texts(css("h1")) == ["New hydrant"] and tab.texts(css(".valves .badge")).has("V5")
+  })
+}
+
+test "each form keeps its own typing" {
+  play(() => {
+    utility = Utility()
+    leak = utility.published(tuesday_job("Leak", ["V5"], 8, 14))
+    meter = utility.drafted(tuesday_job("Meter", ["V1"], 8, 14))
+    other = utility.drafted(tuesday_job("Other", ["V1"], 8, 14))
+    forms: List<(Text, Text)> = [
+      ("/new-job", "One"),
+      ("/jobs/{meter}/edit", "Two"),
+      ("/jobs/{leak}/amend", "Three"),
+    ]
+    tab = utility.pam.open_tab("/jobs")
+    for (address, typed) in forms {
+      tab.visit(address)
+      tab.type(title, typed)
+    }
+
+    tab.reload()
+    for (address, typed) in forms {
+      tab.visit(address)
+      expect tab.value(title) == typed
+    }
+
+    tab.visit("/jobs/{other}/edit")
+    expect tab.value(title) == "Other"
   })
 }
 

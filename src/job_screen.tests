@@ -1,8 +1,13 @@
 import test_tabs { css }
 import server/scenarios { becomes_true, wait }
-import ./helpers/days { tuesday_job }
+import ./following
+import ./helpers/accounts { joined }
+import ./helpers/days { tuesday_job, wait_until_tuesday }
 import ./helpers/job_calls { rewrite }
+import ./helpers/mails { mails_after }
+import ./helpers/screens { called_off, page_of }
 import ./helpers/utility { Utility }
+import ./helpers/village { daisy }
 import ./jobs
 import ./main { play }
 
@@ -73,6 +78,21 @@ test "an edit made during a preview stops the supervisor until they look again" 
   })
 }
 
+test "a job that has begun says so in its preview, and dries its street once it's published" {
+  play(() => {
+    utility = Utility()
+    id = utility.drafted(tuesday_job("Leak", ["V5"], 8, 14))
+    wait_until_tuesday(10)
+    tab = utility.sam.open_tab("/jobs/{id}")
+    tab.click("Preview and publish")
+    expect tab.is_visible("Closes V5 on Tue 2 Mar, 08:00 to 14:00. It has already begun.")
+    tab.click("Publish")
+    tab.visit("/streets/{daisy}")
+    expect tab.is_visible("The water is off until Tue 2 Mar, 14:00.")
+    expect page_of(daisy) == ["Now, until 14:00", "Leak (J1001)"]
+  })
+}
+
 test "a slow Publish that an edit overtakes is refused, and the supervisor is told why" {
   play(() => {
     utility = Utility()
@@ -97,5 +117,22 @@ test "a supervisor cancels a job, giving a reason" {
     expect tab.texts(css(".history span"))
       == ["Drafted by pam", "Published by sam", "Cancelled by sam"]
     expect tab.is_visible("“Rain is forecast.”") and not tab.is_visible("Cancel job")
+  })
+}
+
+test "residents hear nothing of a draft that's cancelled" {
+  play(() => {
+    utility = Utility()
+    id = utility.drafted(tuesday_job("Leak", ["V5"], 8, 14))
+    joined("rita").send(Server.following.set(daisy, true))
+    tab = utility.sam.open_tab("/jobs/{id}")
+    expect mails_after(() => {
+      tab.click("Cancel job")
+      expect tab.has_text(css("dialog"), "Only staff will read your reason.")
+      tab.type("Reason", "Rain is forecast.")
+      tab.click("Cancel it")
+    }) == []
+
+    expect tab.is_visible("Cancelled") and called_off() == [] and utility.reference_of(id) == "none"
   })
 }

@@ -1,6 +1,6 @@
 // The warning as a planner sees it.
 import test_tabs { BrowserTab, css }
-import server/scenarios { anonymous, wait }
+import server/scenarios { anonymous, move_clock, wait }
 import ../share/place { PlaceDetails }
 import ./board
 import ./helpers/days { tuesday_job, wait_until_tuesday }
@@ -10,14 +10,20 @@ import ./helpers/sample_town {
   biko, fynbos, hydrant, job_id, leak, publish_titled, river, town_followed, town_with,
 }
 import ./helpers/screens { listed_streets }
+import ./helpers/utility { Utility }
+import ./helpers/village { daisy }
 import ./main { play }
 
 with scenarios, test_tabs
 
-fn try_adding_x1(tab: BrowserTab) {
+fn try_adding_x1(
+  tab: BrowserTab,
+  from: Str = "Aloe Street, Protea Heights",
+  to: Str = "Fynbos Close, Protea Heights",
+) {
   tab.click("Add a pipe")
-  tab.type("From", "Aloe Street, Protea Heights")
-  tab.type("To", "Fynbos Close, Protea Heights")
+  tab.type("From", from)
+  tab.type("To", to)
   tab.type("Valve tag", "X1")
   tab.click("Add pipe")
 }
@@ -147,6 +153,28 @@ test "there's no second look once time has passed, or the list has emptied" {
     if each(true, false) { wait(5m) } else { town.call_off(job_id(town, hydrant)) }
     tab.click("Confirm the change")
     expect town.has_valve("X1") and not is_warning(tab)
+  })
+}
+
+test "it takes another look if the clock goes back to before a period that had begun" {
+  play(() => {
+    utility = Utility()
+    _ = utility.published(tuesday_job("Leak", ["V5"], 8, 14))
+    wait_until_tuesday(8)
+    wait(5m)
+    tab = utility.pam.open_tab("/network")
+    try_adding_x1(tab, from: "Dam", to: "Daisy Close")
+    expect listed_streets(tab) == ["Daisy Close Loses dry time | Now, until 14:00 | None"]
+
+    move_clock(-10m)
+    tab.click("Confirm the change")
+    expect not utility.has_valve("X1")
+    expect tab.is_visible("Nothing was saved, because this list has changed since you looked.")
+    expect listed_streets(tab) == ["Daisy Close Loses dry time | Tue 2 Mar, 08:00 to 14:00 | None"]
+
+    wait(1s)
+    tab.click("Confirm the change")
+    expect utility.has_valve("X1") and anonymous().send(Server.board.street(daisy)).street.dry == []
   })
 }
 

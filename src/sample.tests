@@ -1,8 +1,9 @@
-import test_tabs { css }
+import test_tabs { css, open_tab }
 import server/scenarios { move_clock, wait }
-import ./helpers/accounts { signed_in }
+import ./helpers/accounts { sign_in_by_form, signed_in }
 import ./helpers/days { tuesday_job, wait_until_tuesday }
 import ./helpers/network_calls { send_change }
+import ./helpers/sample_town { leak, river }
 import ./helpers/utility { Utility }
 import ./helpers/village { daisy, dam }
 import ./main { play }
@@ -19,6 +20,34 @@ test "an admin loads the sample town, but never over a network" with scenarios, 
     wait(1s)  // for the worker
     expect tab.texts(css("tbody td:nth-child(5)")) == ["1", "0", "1", "2"]
     expect admin.send(Server.sample.load()) fails e and e.message.contains("network is empty")
+  })
+}
+
+test "the example in README.md runs as it's shown" with scenarios, test_tabs {
+  play(() => {
+    tab = open_tab("/")
+    tab.click("Sign in or join")
+    sign_in_by_form(tab, "admin", "a-password")
+    tab.click("Network")
+    tab.click("Load a sample town")
+    for (title, previewed) in [
+      (river, "No street goes dry because of this job."),
+      (leak, "6 streets cut off only by the overlap with “{river}”"),
+    ] {
+      tab.click("Jobs")
+      tab.click(title)
+      tab.click("Preview and publish")
+      expect tab.has_text(css("dialog"), previewed)
+      tab.click("Publish")
+      wait(1s)
+    }
+
+    tab.click("Board")
+    expect tab.texts(css(".street b")).size == 7
+    tab.type("Find your street", "Biko")
+    tab.press("enter")
+    expect tab.texts(css("h1, article h2, article li span"))
+      == ["Biko Street", "Wed 3 Mar, 12:00 to 16:00", "{river} (J1001)", "{leak} (J1002)"]
   })
 }
 

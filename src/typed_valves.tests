@@ -57,6 +57,26 @@ test "an amendment isn't saved until text that's no valve has been cleared" {
   })
 }
 
+test "the tag of a valve that's chosen already has to be cleared too, and the valve stays" {
+  play(() => {
+    utility = Utility()
+    id = utility.published(tuesday_job("Leak", ["V5", "V3", "V4"], 8, 14))
+    tab = utility.pam.open_tab("/jobs/{id}")
+    tab.click("Amend")
+    expect tab.is_visible("The published plan closes V5, V3 and V4.")
+    tab.type("End time", "16:00")
+    tab.type(reason, "Rain")
+    tab.type(field, "v5")
+    tab.click("Save amendment")
+    expect waiting_for(utility.pam, id) is none
+    expect messages(tab) == ["“v5” is chosen already. Clear the text."]
+
+    tab.type(field, "")
+    tab.click("Save amendment")
+    expect waiting_for(utility.pam, id)?.plan.closure.valves == ["V5", "V3", "V4"]
+  })
+}
+
 test "the text outlasts another planner's save, but not Cancel" {
   play(() => {
     utility = Utility()
