@@ -4,22 +4,6 @@ part of state
 
 const first_reference = 1001
 
-// No two jobs share a reference, and none has one that's still to be given.
-spec fn State.has_distinct_references(self) -> Bool {
-  every id: Text {
-    if @references.row(id) is some(given) {
-      given.number < @next_reference()
-        and every other: Text { other == id or @references.row(other) != given }
-    }
-  }
-}
-
-// That's so of a new server, and of the data from before there were references.
-pub proof fn references_begin_distinct(db: State) {
-  require every id: Text { db.references.row(id) is none }
-  claim db.has_distinct_references()
-}
-
 pub fn State.reference_of(self, notice_id: Str) -> Reference {
   @references.get(notice_id) else panic("every published job has a reference")
 }

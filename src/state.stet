@@ -1,7 +1,12 @@
 // What the server saves, and the rules that it follows. Rows are held in memory, and each change is
 // synced to a log on disk before the reply is sent.
 part references
-part valve_rules
+part rules/jobs
+part rules/network
+part rules/people
+part rules/previews
+part rules/references
+part rules/revisions
 
 import server/members
 import server/private_rows { Private }
@@ -13,11 +18,8 @@ import ../share/reference { Reference }
 import ../share/supply { Network, Pipe }
 import ./alerts
 import ./job { Amendment, Job }
-import ./job_rules
-import ./job_rules {
-  Actor, has_true_previews, is_as_previewed, is_cancelled_fairly, is_drafted_fairly,
-}
 import ./roles { Role }
+import ./rules/actor { Actor }
 
 // A form shows the message that follows each `where`.
 pub type UserName = Text
@@ -90,6 +92,14 @@ pub fn State.put_draft(edit self, id: Str, take job: Job) {
 
 pub fn State.put_amendment(edit self, id: Str, take amendment: Amendment) {
   @amendments.put(id, Private(drafts_owner, amendment))
+}
+
+pub spec fn State.draft(self, id: Str) -> Job? {
+  opened(@drafts.row(id), private_rows.read_as(drafts_owner))
+}
+
+pub spec fn State.amendment(self, id: Str) -> Amendment? {
+  opened(@amendments.row(id), private_rows.read_as(drafts_owner))
 }
 
 // Whether it's too late for an amendment to the job that has this id.
@@ -176,183 +186,31 @@ pub State is saved_state.Stored {
   }
 
   // This runs after every change, whichever mutation, job or sign-up made it. If a rule is broken,
-  // nothing is saved.
+  // nothing is saved. Each of these groups has a file in rules/, with all of its helpers.
   fn rules(before: State, after: State, edit tx: saved_state.Tx) {
-    // A new table won't compile until it's listed here.
+    // A new table won't compile until it's listed here, so that it isn't left without a rule.
     State {
-      names,
-      places,
-      pipes,
-      drafts,
-      notices,
-      references,
-      amendments,
-      finish_previews,
-      following,
+      names: _,
+      places: _,
+      pipes: _,
+      drafts: _,
+      notices: _,
+      references: _,
+      amendments: _,
+      finish_previews: _,
+      following: _,
       last_place_id: _,
     } = after
 
     actor = Actor { id: tx.user_id, rank: tx.role }
     reader = private_rows.read_as(drafts_owner)
 
-    own_name = names.all_changes(before.names, (id, _, _) => id == actor.id or actor.is_admin())
-    tx.guard_rule("only an admin can set someone else's name", own_name)
-
-    own_streets = following.all_changes(before.following, (id, _, _) => id == actor.id)
-    tx.guard_rule("nobody changes which streets someone else follows", own_streets)
-
-    network = places.all_changes(before.places, (_, _, _) => actor.may_plan())
-      and pipes.all_changes(before.pipes, (_, _, _) => actor.may_plan())
-    kept_network = tx.keeps_rule("only a planner changes the network", network)
-    proved require kept_network
-
-    drafting = drafts.all_changes(before.drafts, (id, old_row, new_row) => {
-      is_published = new_row is none and notices.has(id)
-      actor.may_plan()
-        or is_published
-        or opened(old_row, reader)?.plan == opened(new_row, reader)?.plan
-    })
-
-    kept_drafting = tx.keeps_rule("only a planner writes, edits or deletes a draft", drafting)
-    proved require kept_drafting
-
-    previews = drafts.all_changes(before.drafts, (_, old_row, new_row) => {
-      has_true_previews(actor, opened(old_row, reader), opened(new_row, reader))
-    })
-      and amendments.all_changes(before.amendments, (_, old_row, new_row) => {
-        job_rules.has_true_amendment_previews(
-          actor,
-          opened(old_row, reader),
-          opened(new_row, reader),
-        )
-      })
-      and finish_previews.all_changes(before.finish_previews, ((_, by), _, _) => {
-        by == actor.id and actor.may_decide()
-      })
-
-    kept_previews =
-      tx.keeps_rule("a preview is a supervisor's own, and an edit undoes it", previews)
-    proved require kept_previews
-
-    amending = amendments.all_changes(before.amendments, (_, old_row, new_row) => {
-      is_drafted_fairly(actor, opened(old_row, reader), opened(new_row, reader))
-    })
-
-    kept_amending = tx.keeps_rule(
-      "only a planner writes or edits an amendment, and only staff discard it",
-      amending,
-    )
-    proved require kept_amending
-
-    publishing = notices.all_changes(before.notices, (id, old_job, new_job) => {
-      old_job is not none
-        or (is_as_previewed(actor, opened(before.drafts.get(id), reader), new_job)
-          and not drafts.has(id))
-    })
-
-    kept_publishing = tx.keeps_rule("a supervisor publishes just what they previewed", publishing)
-    proved require kept_publishing
-
-    in_time = notices.all_changes(before.notices, (_, old_job, new_job) => {
-      job = new_job else return true
-      end = job.plan.closure.period.end
-      tx.now < end
-        or (old_job is some(was)
-          and (was.plan.closure.period.end == end or job.finished is not none))
-    })
-
-    kept_in_time = tx.keeps_rule("a job whose end has passed isn't published", in_time)
-    proved require kept_in_time
-
-    revising = notices.all_changes(before.notices, (id, old_job, new_job) => {
-      was = old_job else return true
-      job = new_job else return false
-      waiting = opened(before.amendments.get(id), reader)
-      previewed = before.finish_previews.get((id, actor.id))?.plan
-      (job.plan == was.plan and job.amended == was.amended and job.finished == was.finished)
-        or job_rules.is_finished_as_previewed(actor, tx.now, previewed, was, job)
-        or (job_rules.is_amended_as_previewed(actor, tx.now, waiting, was, job)
-          and not amendments.has(id))
-    })
-
-    kept_revising =
-      tx.keeps_rule("a published job only changes as its supervisor previewed", revising)
-    proved require kept_revising
-
-    history = notices.all_changes(before.notices, (_, old_job, new_job) => {
-      was = old_job else return true
-      new_job is some(job) and job_rules.keeps_history(was, job)
-    })
-
-    kept_history = tx.keeps_rule("no published version is lost", history)
-    proved require kept_history
-
-    final = notices.all_old_rows(before.notices, job => job.finished is none)
-    kept_final = tx.keeps_rule("a job that was finished early never changes again", final)
-    proved require kept_final
-
-    cancelling = notices.all_changes(
-      before.notices,
-      (_, old_job, new_job) => is_cancelled_fairly(actor, old_job, new_job),
-    )
-      and drafts.all_changes(before.drafts, (_, old_row, new_row) => {
-        is_cancelled_fairly(actor, opened(old_row, reader), opened(new_row, reader))
-      })
-
-    kept_cancelling =
-      tx.keeps_rule("only a supervisor cancels a job, and it stays cancelled", cancelling)
-    proved require kept_cancelling
-
-    fixed = references.all_old_rows(before.references, _ => false)
-    kept_fixed = tx.keeps_rule("a job's reference never changes", fixed)
-    proved require kept_fixed
-
-    numbering = notices.all_changes(before.notices, (id, was, _) => {
-      was is not none or references.has(id)
-    })
-      and references.all_changes(before.references, (id, _, given) => {
-        reference = given else return true
-        notices.has(id) and before.next_reference() <= reference.number < after.next_reference()
-      })
-
-    kept_numbering =
-      tx.keeps_rule("a job gets the next reference when it's published, and no sooner", numbering)
-    proved require kept_numbering
-
-    if not tx.skips_proof {
-      proved require if before.has_distinct_references() { after.has_distinct_references() }
-    }
-
-    // A job whose valve was missing would close nothing, so the board would say that all is well.
-    // That takes two rules, since it can come of saving a job or of removing a pipe.
-    real_valves = drafts.all_changes(before.drafts, (_, old_row, new_row) => {
-      gains_only_real_valves(after, tx.now, opened(old_row, reader), opened(new_row, reader))
-    })
-      and notices.all_changes(
-        before.notices,
-        (_, old_job, new_job) => gains_only_real_valves(after, tx.now, old_job, new_job),
-      )
-      and amendments.all_changes(before.amendments, (_, old_row, new_row) => {
-        amends_with_real_valves(after, opened(old_row, reader), opened(new_row, reader))
-      })
-
-    kept_real_valves =
-      tx.keeps_rule("a job is only saved or published with valves that exist", real_valves)
-    proved require kept_real_valves
-
-    spared = pipes.all_changes(
-      before.pipes,
-      (valve, _, ends) => ends is not none or not is_needed(after, reader, tx.now, valve),
-    )
-    kept_spared = tx.keeps_rule("a valve stays while a job is still to close it", spared)
-    proved require kept_spared
-
-    // Between them, the two leave no way for a current job to lose a valve.
-    if not tx.skips_proof {
-      proved require if before.has_every_needed_valve(tx.now) {
-        after.has_every_needed_valve(tx.now)
-      }
-    }
+    keep_people_rules(before, after, actor, edit tx)
+    keep_job_rules(before, after, actor, reader, edit tx)
+    keep_preview_rule(before, after, actor, reader, edit tx)
+    keep_revision_rules(before, after, actor, reader, edit tx)
+    keep_reference_rules(before, after, edit tx)
+    keep_network_rules(before, after, actor, reader, edit tx)
   }
 
   // These are tested after every change too, and on the rows that a new release starts with.
@@ -373,4 +231,5 @@ pub State is saved_state.Stored {
   }
 }
 
+// A row is none before it's added, and after it's removed.
 fn opened<T: Copy>(row: Private<T>?, reader: private_rows.Reader) -> T? { (try row).read(reader) }

@@ -1,5 +1,49 @@
-// What `State.rules` asks, to see that no current job is left with a valve that doesn't exist.
+// The rules about who changes the network, and about the valves that jobs are still to close.
 part of state
+
+fn keep_network_rules(
+  before: State,
+  after: State,
+  actor: Actor,
+  reader: private_rows.Reader,
+  edit tx: saved_state.Tx,
+) {
+  State { places, pipes, drafts, notices, amendments, .. } = after
+
+  network = places.all_changes(before.places, (_, _, _) => actor.may_plan())
+    and pipes.all_changes(before.pipes, (_, _, _) => actor.may_plan())
+  kept_network = tx.keeps_rule("only a planner changes the network", network)
+  proved require kept_network
+
+  // A job whose valve was missing would close nothing, so the board would say that all is well.
+  // That takes two rules, since it can come of saving a job or of removing a pipe.
+  real_valves = drafts.all_changes(before.drafts, (_, old_row, new_row) => {
+    gains_only_real_valves(after, tx.now, opened(old_row, reader), opened(new_row, reader))
+  })
+    and notices.all_changes(
+      before.notices,
+      (_, old_job, new_job) => gains_only_real_valves(after, tx.now, old_job, new_job),
+    )
+    and amendments.all_changes(before.amendments, (_, old_row, new_row) => {
+      amends_with_real_valves(after, opened(old_row, reader), opened(new_row, reader))
+    })
+
+  kept_real_valves =
+    tx.keeps_rule("a job is only saved or published with valves that exist", real_valves)
+  proved require kept_real_valves
+
+  spared = pipes.all_changes(
+    before.pipes,
+    (valve, _, ends) => ends is not none or not is_needed(after, reader, tx.now, valve),
+  )
+  kept_spared = tx.keeps_rule("a valve stays while a job is still to close it", spared)
+  proved require kept_spared
+
+  // Between them, the two leave no way for a current job to lose a valve.
+  if not tx.skips_proof {
+    proved require if before.has_every_needed_valve(tx.now) { after.has_every_needed_valve(tx.now) }
+  }
+}
 
 // A job that was already current with this plan isn't tested again.
 fn gains_only_real_valves(db: State, now: Moment, before: Job?, after: Job?) -> Bool {
@@ -35,14 +79,6 @@ fn holds(db: State, id: Str, saved: Amendment?, now: Moment, valve: Str) -> Bool
   saved is some(amendment)
     and not db.has_lapsed(id, now)
     and amendment.plan.closure.valves.has(valve)
-}
-
-pub spec fn State.amendment(self, id: Str) -> Amendment? {
-  opened(@amendments.row(id), private_rows.read_as(drafts_owner))
-}
-
-pub spec fn State.draft(self, id: Str) -> Job? {
-  opened(@drafts.row(id), private_rows.read_as(drafts_owner))
 }
 
 // A draft, a published job or a waiting amendment is still to close this valve, or has it closed
