@@ -4,7 +4,6 @@ import ../share/forecast { shut }
 import ../share/place { PlaceDetails }
 import ../share/plan { Plan }
 import ./board
-import ./following
 import ./helpers/days { wait_until_wednesday, wednesday_job }
 import ./helpers/job_calls { amend, plan_of, preview_revision, revise }
 import ./helpers/mails { mails_after }

@@ -8,16 +8,13 @@ import unicode
 import server/jobs
 import server/mail
 import server/saved_state { Tx }
-import ../share/forecast
-import ../share/forecast { Forecast, covers, is_cut_off }
-import ../share/period { Period, rest_of }
 import ../share/place { full_name }
 import ../share/sast
-import ../share/supply
 import ./alert_cause
 import ./alert_cause { Cause }
+import ./alterations
 import ./board
-import ./board { StreetReport, published_closures }
+import ./board { StreetReport }
 import ./mail_settings { Mailer }
 import ./state { State, database }
 
@@ -35,16 +32,9 @@ Alerts is jobs.Queue {
 // ## Who is to be told
 // These definitions never run.
 
-pub spec fn is_listed_as_dry(db: State, id: Int, moment: Moment) -> Bool {
-  db.places.row(id)?.details.kind == :street
-    and is_cut_off(db.network(), published_closures(db), id, moment)
-}
-
 // The street is on the board, which says something else than it did about some moment to come.
 spec fn has_news(before: State, after: State, now: Moment, id: Int) -> Bool {
-  after.places.row(id)?.details.kind == :street and any moment: Moment {
-    moment >= now and is_listed_as_dry(before, id, moment) != is_listed_as_dry(after, id, moment)
-  }
+  after.places.row(id)?.details.kind == :street and alterations.is_altered(before, after, now, id)
 }
 
 spec fn Alert.is_due(self, before: State, after: State, now: Moment) -> Bool {
@@ -79,7 +69,7 @@ fn due_for_change(before: State, after: State, now: Moment) -> List<Alert> {
     every j in 0..i { result[j] != result[i] }
   }
 
-  streets = streets_with_news(before, after, now)
+  streets = alterations.ids_on_board(before, after, now)
   cause = alert_cause.between(before, after)
   var due = List<Alert>()
   for done, street in streets {
@@ -98,52 +88,6 @@ fn due_for_change(before: State, after: State, now: Moment) -> List<Alert> {
   }
 
   due
-}
-
-fn streets_with_news(before: State, after: State, now: Moment) -> List<Int> {
-  claim every id: Int { result.has(id) == has_news(before, after, now, id) }
-  claim every i in 0..result.size {
-    every j in 0..i { result[j] != result[i] }
-  }
-
-  (old_board, new_board) = (board.forecast_from(before, now), board.forecast_from(after, now))
-  after.places.all().keys().filter(id => is_news(before, old_board, after, new_board, now, id))
-}
-
-fn is_news(
-  before: State,
-  old_board: Forecast,
-  after: State,
-  new_board: Forecast,
-  now: Moment,
-  id: Int,
-) -> Bool {
-  claim if board.is_exact_from(old_board, before, now)
-      and board.is_exact_from(new_board, after, now) {
-    result == has_news(before, after, now, id)
-  }
-
-  if after.street(id) is none { return false }
-
-  told = coming_periods(before, old_board, now, id)
-  coming = coming_periods(after, new_board, now, id)
-  proof periods_are_settled_by_their_moments(told, coming)
-  told != coming
-}
-
-// What the board says of a place from now on. That's nothing unless it's a street, however dry it
-// is.
-pub fn coming_periods(db: State, ahead: Forecast, now: Moment, id: Int) -> List<Period> {
-  claim every moment: Moment {
-    covers(result, moment)
-      == (moment >= now
-        and db.places.row(id)?.details.kind == :street
-        and forecast.is_dry_in(ahead.phases, id, moment))
-  }
-
-  claim board.is_in_order(result)
-
-  if db.street(id) is none { [] } else { rest_of(ahead.dry_periods(id), now) }
 }
 
 fn followers(db: State, street: Int) -> List<Text> {

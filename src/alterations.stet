@@ -2,15 +2,14 @@
 import ../share/alteration { Alteration }
 import ../share/forecast { Forecast, covers }
 import ../share/period { Period }
-import ./alerts
-import ./alerts { coming_periods, is_listed_as_dry }
 import ./board
+import ./board { coming_periods, is_listed_as_dry }
 import ./state { State }
 
 // ## What's altered
 // These definitions never run.
 
-spec fn is_altered(before: State, after: State, now: Moment, id: Int) -> Bool {
+pub spec fn is_altered(before: State, after: State, now: Moment, id: Int) -> Bool {
   any moment: Moment {
     moment >= now and is_listed_as_dry(before, id, moment) != is_listed_as_dry(after, id, moment)
   }
@@ -62,6 +61,24 @@ pub fn between(before: State, after: State, now: Moment) -> List<Alteration> {
     .filter_map(id => alteration_of(before, old_board, after, new_board, now, id))
 }
 
+// The ids of the streets that are altered, apart from any that leave the board.
+pub fn ids_on_board(before: State, after: State, now: Moment) -> List<Int> {
+  claim every id: Int {
+    result.has(id)
+      == (after.places.row(id)?.details.kind == :street and is_altered(before, after, now, id))
+  }
+
+  claim every i in 0..result.size {
+    every j in 0..i { result[j] != result[i] }
+  }
+
+  (old_board, new_board) = (board.forecast_from(before, now), board.forecast_from(after, now))
+  after.places.all().keys().filter(id => {
+    after.street(id) is not none
+      and alteration_of(before, old_board, after, new_board, now, id) is not none
+  })
+}
+
 fn places_in_either(before: State, after: State) -> List<Int> {
   claim every id: Int {
     result.has(id) == (before.places.row(id) is not none or after.places.row(id) is not none)
@@ -86,7 +103,7 @@ fn alteration_of(
 
   told = coming_periods(before, old_board, now, id)
   coming = coming_periods(after, new_board, now, id)
-  proof alerts.periods_are_settled_by_their_moments(told, coming)
+  proof board.periods_are_settled_by_their_moments(told, coming)
   if told == coming { return none }
 
   // A street that leaves the board goes by the name that it had there.

@@ -1,6 +1,7 @@
 // The public outage board, which anyone may read. It says nothing of pipes or valves.
 part board_reasons
 part proofs/board
+part proofs/board_changes
 part proofs/board_reasons
 
 import calls
@@ -9,7 +10,7 @@ import ../share/causes
 import ../share/causes { is_a_reason }
 import ../share/forecast
 import ../share/forecast { Closure, Forecast, covers, is_cut_off }
-import ../share/period { Period }
+import ../share/period { Period, rest_of }
 import ../share/plan { Plan }
 import ../share/reference { Reference }
 import ../share/supply { Network }
@@ -25,6 +26,20 @@ pub spec fn published_closures(db: State) -> [Closure] {
   db.notices.entries()
     .filter(((_, job)) => job.cancelled is none)
     .map(((_, job)) => job.plan.closure)
+}
+
+pub spec fn is_listed_as_dry(db: State, id: Int, moment: Moment) -> Bool {
+  db.places.row(id)?.details.kind == :street
+    and is_cut_off(db.network(), published_closures(db), id, moment)
+}
+
+// These rows are all that the board's dry periods depend on.
+pub spec fn have_same_board_rows(before: State, after: State) -> Bool {
+  (every id: Text { before.notices.row(id) == after.notices.row(id) })
+    and (every valve: Text { before.pipes.row(valve) == after.pipes.row(valve) })
+    and every id: Int {
+      before.places.row(id)?.details.kind == after.places.row(id)?.details.kind
+    }
 }
 
 // From now on, the street is listed as dry exactly when those closures cut it off.
@@ -229,6 +244,21 @@ pub spec fn is_exact_from(ahead: Forecast, db: State, now: Moment) -> Bool {
         == is_cut_off(db.network(), published_closures(db), id, moment)
     }
   }
+}
+
+// What the board says of a place from now on. That's nothing unless it's a street, however dry it
+// is.
+pub fn coming_periods(db: State, ahead: Forecast, now: Moment, id: Int) -> List<Period> {
+  claim every moment: Moment {
+    covers(result, moment)
+      == (moment >= now
+        and db.places.row(id)?.details.kind == :street
+        and forecast.is_dry_in(ahead.phases, id, moment))
+  }
+
+  claim is_in_order(result)
+
+  if db.street(id) is none { [] } else { rest_of(ahead.dry_periods(id), now) }
 }
 
 fn listing(id: Int, place: SavedPlace, ahead: Forecast) -> Street {

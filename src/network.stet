@@ -11,9 +11,9 @@ import ../share/mains { Mains, ValveTag }
 import ../share/place { PlaceDetails, PlaceName, Spot, full_name }
 import ../share/supply { Pipe }
 import ./access
-import ./alerts
 import ./alterations
 import ./alterations { Reading, alters_nothing, are_exact, as_read }
+import ./board
 import ./state { PipeEnds, SavedPlace, State }
 
 export query mains(user: User, db: State) -> Mains { access.mains(db, user) }
@@ -54,7 +54,7 @@ spec fn is_no_surprise(
   change: Change,
   confirmed: Confirmation?,
 ) -> Bool {
-  alerts.have_same_board_rows(before, after)
+  board.have_same_board_rows(before, after)
     or alters_nothing(before, after, now)
     or (confirmed is some(seen) and seen.is_for(change, before, after, min(seen.at, now)))
 }
@@ -116,7 +116,7 @@ fn check_confirmed(
 }
 
 fn apply(edit db: State, user: User, now: Moment, change: Change) {
-  claim if succeeds and is_rename(old db, change) { alerts.have_same_board_rows(old db, db) }
+  claim if succeeds and is_rename(old db, change) { board.have_same_board_rows(old db, db) }
 
   access.permit(user, :plan)
   match change {
@@ -196,7 +196,7 @@ export mutation edit_place(
 }
 
 export mutation move_place(user: User, edit db: State, id: Int, spot: Spot) {
-  claim if succeeds { alerts.have_same_board_rows(old db, db) }
+  claim if succeeds { board.have_same_board_rows(old db, db) }
 
   place = access.place_to_change(db, user, id)
   if spot != place.spot and taken_spots(db).has(spot) {

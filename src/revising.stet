@@ -9,10 +9,10 @@ import server/backend { Now, Tx, User }
 import ../share/alteration { Alteration }
 import ../share/plan { Plan }
 import ./access
-import ./alerts { is_listed_as_dry }
 import ./alterations
 import ./alterations { Reading, are_exact, as_read }
 import ./amending { Proposal }
+import ./board { is_listed_as_dry }
 import ./job { Amendment, Job, Stamp }
 import ./network { Confirmation }
 import ./state { FinishPreview, State }

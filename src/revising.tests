@@ -9,10 +9,16 @@ import ../share/supply { Pipe }
 import ./amending { AmendmentForm }
 import ./board
 import ./helpers/accounts { invited, joined, signed_in }
-import ./helpers/days { clock_times, tuesday_job, wait_until_tuesday, wait_until_wednesday, wednesday_job }
-import ./helpers/job_calls { amend, confirm_revision, discard_amendment, plan_of, preview_revision, revise, waiting_for }
+import ./helpers/days {
+  clock_times, tuesday_job, wait_until_tuesday, wait_until_wednesday, wednesday_job,
+}
+import ./helpers/job_calls {
+  amend, confirm_revision, discard_amendment, plan_of, preview_revision, revise, waiting_for,
+}
 import ./helpers/network_calls { confirm_change, remove_pipe_tagged }
-import ./helpers/sample_town { aloe, biko, fynbos, hydrant, job_id, leak, publish_titled, river, sisulu, town_with }
+import ./helpers/sample_town {
+  aloe, biko, fynbos, hydrant, job_id, leak, publish_titled, river, sisulu, town_with,
+}
 import ./helpers/utility { Utility }
 import ./helpers/village
 import ./jobs

@@ -17,6 +17,7 @@ import ../share/plan { Plan }
 import ../share/reference { Reference }
 import ../share/supply { Network, Pipe }
 import ./alerts
+import ./board
 import ./job { Amendment, Job }
 import ./roles { Role }
 import ./rules/actor { Actor }
@@ -179,7 +180,7 @@ pub State is saved_state.Stored {
 
     if not tx.skips_proof {
       // Every mutation has to prove that this shortcut misses none of its edits.
-      proved require if is_board_spared { alerts.have_same_board_rows(before, after) }
+      proved require if is_board_spared { board.have_same_board_rows(before, after) }
     }
 
     if not is_board_spared { alerts.queue_for_change(before, after, edit tx) }

@@ -6,7 +6,6 @@ import server/scenarios { TestClient, anonymous, wait }
 import ../share/alteration { losses_first }
 import ../share/place { PlaceDetails, Spot }
 import ./board
-import ./following
 import ./helpers/accounts { joined, signed_in }
 import ./helpers/days { clock_times, tuesday_job, wait_until_tuesday }
 import ./helpers/job_calls { preview_draft }

@@ -15,7 +15,9 @@ import ./board
 import ./following
 import ./helpers/accounts { joined }
 import ./helpers/days { tuesday_job, wait_until_tuesday }
-import ./helpers/job_calls { amend, confirm_revision, preview_draft, preview_revision, publish_draft }
+import ./helpers/job_calls {
+  amend, confirm_revision, preview_draft, preview_revision, publish_draft,
+}
 import ./helpers/network_calls { remove_pipe_tagged, send_change, warning_of }
 import ./helpers/utility { Utility }
 import ./helpers/village { aloe, church, daisy }
