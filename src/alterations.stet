@@ -116,42 +116,3 @@ fn alteration_of(
     leaves_board: after.street(id) is none,
   }
 }
-
-// ## As it's read
-// A list that's made at another time has other starts for the periods that are under way. Each of
-// those reads "Now, until …", so it's this form of a list that someone confirms.
-
-pub data Reading {
-  name: Text,
-  suburb: Text,
-  before: List<ReadPeriod>,
-  after: List<ReadPeriod>,
-  leaves_board: Bool,
-}
-
-// There's no start if it has begun.
-pub data ReadPeriod { start: Moment?, end: Moment }
-
-pub fn as_read(streets: [Alteration], at: Moment) -> List<Reading> {
-  streets.map(street => {
-    Alteration { name, suburb, before, after, leaves_board } = street
-    Reading {
-      name,
-      suburb,
-      before: before.map(period => period_as_read(period, at)),
-      after: after.map(period => period_as_read(period, at)),
-      leaves_board,
-    }
-  })
-}
-
-fn period_as_read(period: Period, at: Moment) -> ReadPeriod {
-  // Only the past is left out.
-  claim every moment: Moment {
-    if moment >= at {
-      period.contains(moment) == ((result.start else at) <= moment < result.end)
-    }
-  }
-
-  ReadPeriod { start: if period.start > at { period.start } else { none }, end: period.end }
-}

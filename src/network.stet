@@ -1,8 +1,6 @@
 // How planners enter the places, and the pipes that join them.
 import calls { Edit, Seen }
-import codec
 import json { Json }
-import sha256
 import unicode
 import server/backend { Now, Tx, User }
 import ../share/alteration
@@ -12,8 +10,9 @@ import ../share/place { PlaceDetails, PlaceName, Spot, full_name }
 import ../share/supply { Pipe }
 import ./access
 import ./alterations
-import ./alterations { Reading, alters_nothing, are_exact, as_read }
+import ./alterations { alters_nothing, are_exact }
 import ./board
+import ./confirmation { Confirmation, digest_of }
 import ./state { PipeEnds, SavedPlace, State }
 
 export query mains(user: User, db: State) -> Mains { access.mains(db, user) }
@@ -30,20 +29,20 @@ pub type Change =
 // What a change would do to the board. To go ahead, a planner sends `confirmation` with the change.
 pub data Warning { streets: List<Alteration>, confirmation: Confirmation }
 
-// This stands for one change, and its list from the moment `at` onwards. The list itself can be too
-// large to send back.
-pub data Confirmation { at: Moment, digest: Text }
-
-data Digested is Json { change: Change, streets: List<Reading> }
-
-fn digest_of(change: Change, streets: [Alteration], at: Moment) -> Text {
-  codec.hex(sha256.sha256(json.encode(Digested { change, streets: as_read(streets, at) })))
-}
+// What a confirmation stands for, beside its list.
+pub data Subject is Json { change: Change }
 
 // It was made from this change, and from just what that alters from `at` on.
-spec fn Confirmation.is_for(self, change: Change, before: State, after: State, at: Moment) -> Bool {
+spec fn confirms(
+  seen: Confirmation,
+  change: Change,
+  before: State,
+  after: State,
+  at: Moment,
+) -> Bool {
   any streets: List<Alteration> {
-    are_exact(streets, before, after, at) and @digest == digest_of(change, streets, at)
+    are_exact(streets, before, after, at)
+      and seen.digest == digest_of(Subject { change }, streets, at)
   }
 }
 
@@ -56,16 +55,16 @@ spec fn is_no_surprise(
 ) -> Bool {
   board.have_same_board_rows(before, after)
     or alters_nothing(before, after, now)
-    or (confirmed is some(seen) and seen.is_for(change, before, after, min(seen.at, now)))
+    or (confirmed is some(seen) and confirms(seen, change, before, after, min(seen.at, now)))
 }
 
 fn warning_from(before: State, after: State, at: Moment, change: Change) -> Warning {
   claim are_exact(result.streets, before, after, at)
-  claim result.confirmation.at == at and result.confirmation.is_for(change, before, after, at)
+  claim result.confirmation.at == at and confirms(result.confirmation, change, before, after, at)
 
   streets = alterations.between(before, after, at)
-  digest = digest_of(change, streets, at)
-  Warning { streets, confirmation: Confirmation { at, digest } }
+  confirmation = Confirmation(Subject { change }, streets, at)
+  Warning { streets, confirmation }
 }
 
 export query warning(user: User, db: State, now: Now, change: Change) -> Warning {
@@ -101,12 +100,9 @@ fn check_confirmed(
   claim if succeeds { is_no_surprise(before, after, now, change, confirmed) }
   claim if fails { not alters_nothing(before, after, now) }
 
-  // The list is worked out again from when they looked, so passing time can't make it differ. If
-  // the clock has gone back, it has to cover the time that they weren't shown too.
-  if confirmed is some(seen)
-      and seen.digest
-        == warning_from(before, after, min(seen.at, now), change).confirmation.digest {
-    return
+  if confirmed is some(seen) {
+    again = warning_from(before, after, seen.check_from(now), change)
+    if seen.digest == again.confirmation.digest { return }
   }
 
   if not alterations.between(before, after, now).is_empty() {

@@ -1,5 +1,6 @@
 import tasks
 import server/scenarios { anonymous, kill, start }
+import ../share/forecast { hours }
 import ./board
 import ./helpers/accounts { invited, joined }
 import ./helpers/network_calls { removal_of, remove_pipe_tagged }
@@ -7,11 +8,6 @@ import ./helpers/village { add_street, aloe, baobab, church, daisy, dam, planner
 import ./main { play }
 
 with scenarios
-
-// A warning that the server never gave, with a confirmation to match.
-pub fn made_up(change: Change, at: Moment, streets: List<Alteration>) -> Warning {
-  Warning { streets, confirmation: Confirmation { at, digest: digest_of(change, streets, at) } }
-}
 
 test "the network outlasts a restart, and visitors see only its streets" {
   play(() => {
@@ -118,4 +114,17 @@ test "a name is taken just when it reads the same as another" {
   expect checked_details(db, 2, typed) fails e and e.kind is :invalid
   _ = checked_details(db, 1, typed)
   _ = checked_details(db, 2, PlaceDetails { ..typed, name: "Main{unseen}road" })
+}
+
+test "a digest is as the last release made it, so a warning that's open outlasts a deploy" {
+  street = Alteration {
+    name: "Daisy Close",
+    suburb: "",
+    before: [hours(8, 14)],
+    after: [hours(16, 18)],
+    leaves_board: false,
+  }
+
+  expect digest_of(Subject { change: :add_pipe(1, 5, "X1") }, [street], Moment.epoch() + 8h)
+    == "769f3a49c8bbfedb9b2b2740bea58abd3601f2cc76540def5e57fec400553790"
 }

@@ -2,19 +2,17 @@
 part proofs/revising
 
 import calls
-import codec
 import json { Json }
-import sha256
 import server/backend { Now, Tx, User }
 import ../share/alteration { Alteration }
 import ../share/plan { Plan }
 import ./access
 import ./alterations
-import ./alterations { Reading, are_exact, as_read }
+import ./alterations { are_exact }
 import ./amending { Proposal }
 import ./board { is_listed_as_dry }
+import ./confirmation { Confirmation, digest_of }
 import ./job { Amendment, Job, Stamp }
-import ./network { Confirmation }
 import ./state { FinishPreview, State }
 
 pub type Revision = amend | finish
@@ -23,7 +21,15 @@ pub type Revision = amend | finish
 pub data Shown { published: Plan, amendment: Proposal?, streets: List<Alteration> }
 
 // To go ahead, the supervisor sends back `confirmation`.
-pub data Preview { shown: Shown, confirmation: Confirmation }
+pub data RevisionPreview { shown: Shown, confirmation: Confirmation }
+
+// What a confirmation stands for, beside its list. One supervisor's is no use to another, who may
+// only have seen an older list.
+data Subject is Json { supervisor: Text, job: Text, published: Plan, amendment: Proposal? }
+
+fn Shown.subject(self, supervisor: Str, job: Str) -> Subject {
+  Subject { supervisor, job, published: @published, amendment: @amendment }
+}
 
 // The plans are the job's and its amendment's, and the list is just what would be altered from `at`
 // on, if the board were as in `foreseen`.
@@ -61,15 +67,22 @@ export mutation begin_preview(
   }
 }
 
-export query preview(user: User, db: State, now: Now, id: Text, revision: Revision) -> Preview {
+export query preview(
+  user: User,
+  db: State,
+  now: Now,
+  id: Text,
+  revision: Revision,
+) -> RevisionPreview {
   claim if succeeds {
-    result.confirmation.digest == digest_of(user.id, id, result.shown, result.confirmation.at)
+    result.confirmation.digest
+      == digest_of(result.shown.subject(user.id, id), result.shown.streets, result.confirmation.at)
   }
 
   pending = pending_for(db, user, id, revision, now)
   shown = pending.shown(db, tried(db, id, pending, Stamp { by: user.id, at: now }), now)
-  digest = digest_of(user.id, id, shown, now)
-  Preview { shown, confirmation: Confirmation { at: now, digest } }
+  confirmation = Confirmation(shown.subject(user.id, id), shown.streets, now)
+  RevisionPreview { shown, confirmation }
 }
 
 export mutation confirm(
@@ -83,7 +96,7 @@ export mutation confirm(
   // From now on, the board is just as it was foreseen in a true preview that has this digest.
   claim if succeeds {
     any shown: Shown, foreseen: State {
-      seen.digest == digest_of(user.id, id, shown, min(seen.at, tx.now))
+      seen.digest == digest_of(shown.subject(user.id, id), shown.streets, min(seen.at, tx.now))
         and shown.is_true(old db, id, revision, foreseen, min(seen.at, tx.now))
         and every street: Int, moment: Moment {
           if moment >= tx.now {
@@ -106,13 +119,11 @@ export mutation confirm(
     fail calls.invalid("You haven't previewed this since it was last edited. Take another look.")
   }
 
-  // The list is worked out again from when they looked, so passing time can't make it differ. If
-  // the clock has gone back, it has to cover the time that they weren't shown too.
-  at = min(seen.at, tx.now)
+  at = seen.check_from(tx.now)
   foreseen = tried(db, id, pending, Stamp { by: user.id, at })
   shown = pending.shown(db, foreseen, at)
   prove shown.is_true(db, id, revision, foreseen, at)
-  if seen.digest != digest_of(user.id, id, shown, at) {
+  if seen.digest != digest_of(shown.subject(user.id, id), shown.streets, at) {
     fail calls.invalid(
       "What this would alter has changed since you previewed it. Take another look."
     )
@@ -175,19 +186,4 @@ fn Pending.shown(self, db: State, foreseen: State, at: Moment) -> Shown {
     amendment: @amendment.map(it => Proposal { plan: it.plan, reason: it.reason }),
     streets: alterations.between(db, foreseen, at),
   }
-}
-
-data Digested is Json {
-  supervisor: Text,
-  job: Text,
-  published: Plan,
-  amendment: Proposal?,
-  streets: List<Reading>,
-}
-
-// One supervisor's digest is no use to another, who may only have seen an older list.
-fn digest_of(supervisor: Str, job: Str, shown: Shown, at: Moment) -> Text {
-  Shown { published, amendment, streets } = shown
-  digested = Digested { supervisor, job, published, amendment, streets: as_read(streets, at) }
-  codec.hex(sha256.sha256(json.encode(digested)))
 }

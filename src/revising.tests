@@ -3,6 +3,7 @@ import tasks
 import time { Date }
 import server/scenarios { anonymous, move_clock, wait }
 import ../share/alteration { losses_first }
+import ../share/forecast { shut }
 import ../share/plan { PlanForm }
 import ../share/sast
 import ../share/supply { Pipe }
@@ -26,7 +27,7 @@ import ./main { play }
 
 with scenarios
 
-fn listed(seen: Preview) -> List<Text> {
+fn listed(seen: RevisionPreview) -> List<Text> {
   losses_first(seen.shown.streets)
     .map(it => "{it.name}: {clock_times(it.before)} > {clock_times(it.after)}")
 }
@@ -265,6 +266,18 @@ test "only a supervisor previews or publishes an amendment" {
       expect confirm_revision(other, id, seen) fails e and e.kind is :forbidden
     }
   })
+}
+
+test "a digest is as the last release made it, so a preview that's open outlasts a deploy" {
+  plan = Plan { title: "Leak", advice: "", closure: shut(["V5"], 8, 14) }
+  amending = Shown { published: plan, amendment: Proposal { plan, reason: "Rain" }, streets: [] }
+  expect [amending, Shown { ..amending, amendment: none }].map(
+    shown => digest_of(shown.subject("sam", "leak"), shown.streets, Moment.epoch())
+  )
+    == [
+      "56c486e0a8979c06e53c4e76c37e33dd6304665cda41d4173cef6b69a0ff4624",
+      "c4907a65568fb68fb061befdf713940d1b3bd27f698980c7f7f6cb385a10c010",
+    ]
 }
 
 // ## Finishing early

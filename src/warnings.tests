@@ -3,9 +3,10 @@
 import calls { Seen }
 import tasks
 import server/scenarios { TestClient, anonymous, wait }
-import ../share/alteration { losses_first }
+import ../share/alteration { Alteration, losses_first }
 import ../share/place { PlaceDetails, Spot }
 import ./board
+import ./confirmation { Confirmation }
 import ./helpers/accounts { joined, signed_in }
 import ./helpers/days { clock_times, tuesday_job, wait_until_tuesday }
 import ./helpers/job_calls { preview_draft }
@@ -18,7 +19,7 @@ import ./helpers/sample_town {
 import ./helpers/utility { Utility }
 import ./helpers/village
 import ./main { play }
-import ./network { Change, Feed, Warning, made_up }
+import ./network { Change, Feed, Subject, Warning }
 import ./publishing
 
 with scenarios
@@ -100,6 +101,11 @@ test "a change that's refused gets no warning" {
 }
 
 // ## Confirming
+
+// A warning that the server never gave, with a confirmation to match.
+fn made_up(change: Change, at: Moment, streets: List<Alteration>) -> Warning {
+  Warning { streets, confirmation: Confirmation(Subject { change }, streets, at) }
+}
 
 fn expect_held(planner: TestClient, change: Change, confirmed: Warning?) {
   (mains, shown) = (planner.send(Server.network.mains()), anonymous().send(Server.board.streets()))

@@ -6,8 +6,7 @@ import ../../src/amending { Proposal }
 import ../../src/drafting
 import ../../src/jobs { ShownJob }
 import ../../src/publishing { Preview, Standing }
-import ../../src/revising
-import ../../src/revising { Revision }
+import ../../src/revising { Revision, RevisionPreview }
 import ./decision_dialogs { CancelDialog, PreviewDialog }
 import ./revision_dialog { RevisionDialog }
 
@@ -81,7 +80,7 @@ pub view SupervisorActions(job: ShownJob, now: Moment) {
 }
 
 view RevisionActions(job: ShownJob, now: Moment) {
-  var preview: revising.Preview? = none
+  var preview: RevisionPreview? = none
 
   fn look(revision: Revision) {
     @preview = none

@@ -2,7 +2,8 @@
 import calls { CallError }
 import widgets/dialog
 import ../../share/alteration
-import ../../src/network { Change, Confirmation, Warning }
+import ../../src/confirmation { Confirmation }
+import ../../src/network { Change, Warning }
 import ./altered_streets { StreetTable, summary }
 
 data Question { title: Text, warning: Warning, is_repeated: Bool, answer: Bool? = none }

@@ -2,12 +2,17 @@
 import widgets/dialog
 import widgets/toasts
 import ../../src/jobs { ShownJob }
-import ../../src/revising { Preview, Revision }
+import ../../src/revising { RevisionPreview, Revision }
 import ./altered_streets { StreetTable, summary }
 import ./plan_changes { PlanChanges }
 
 // The preview stays as it was when it was asked for, so nothing changes while it's being read.
-pub view RevisionDialog(job: ShownJob, preview: Preview, on.look_again: Revision, on.close) {
+pub view RevisionDialog(
+  job: ShownJob,
+  preview: RevisionPreview,
+  on.look_again: Revision,
+  on.close,
+) {
   live shown = preview.shown
   live revision: Revision = if @shown.amendment is none { :finish } else { :amend }
   live is_outdated =

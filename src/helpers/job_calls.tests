@@ -6,9 +6,8 @@ import ../../share/plan { Plan, PlanForm }
 import ../amending { AmendmentForm, Proposal }
 import ../drafting
 import ../jobs
-import ../publishing
-import ../revising
-import ../revising { Revision }
+import ../publishing { Preview }
+import ../revising { Revision, RevisionPreview }
 
 pub fn plan_of(staff: TestClient, id: Str) -> Plan {
   staff.send(Server.jobs.list()).first_where(job => job.id == id)?.plan
@@ -21,11 +20,11 @@ pub fn rewrite(planner: TestClient, id: Str, typed: PlanForm) {
   _ = planner.send(Server.drafting.change(id, Edit.of(plan_of(planner, id).as_form(), typed)))
 }
 
-pub fn preview_draft(client: TestClient, id: Str) -> publishing.Preview {
+pub fn preview_draft(client: TestClient, id: Str) -> Preview {
   client.send(Server.publishing.preview(id))
 }
 
-pub fn publish_draft(client: TestClient, id: Str, seen: publishing.Preview) {
+pub fn publish_draft(client: TestClient, id: Str, seen: Preview) {
   client.send(Server.publishing.publish(id, Seen.of(seen)))
 }
 
@@ -49,12 +48,12 @@ pub fn discard_amendment(staff: TestClient, id: Str) {
 // ## Revisions
 // A revision publishes a job's amendment, or finishes the job early.
 
-pub fn preview_revision(client: TestClient, id: Str, revision: Revision) -> revising.Preview {
+pub fn preview_revision(client: TestClient, id: Str, revision: Revision) -> RevisionPreview {
   client.send(Server.revising.begin_preview(id, revision))
   client.send(Server.revising.preview(id, revision))
 }
 
-pub fn confirm_revision(client: TestClient, id: Str, seen: revising.Preview) {
+pub fn confirm_revision(client: TestClient, id: Str, seen: RevisionPreview) {
   revision: Revision = if seen.shown.amendment is none { :finish } else { :amend }
   client.send(Server.revising.confirm(id, revision, seen.confirmation))
 }
