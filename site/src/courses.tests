@@ -16,6 +16,18 @@ test "a valve is halfway between neighbours in a row" {
     == [(88.0, 0.0), (264.0, 0.0)]
 }
 
+test "the pipes in the sketch in courses.stet go as it shows" {
+  spots = [(0, 0), (1, 0), (0, 1), (1, 1), (1, 2)].map(((column, row)) => Spot { column, row })
+  sketch = town(spots, [1, 2, 3, 4].map(to => Pipe { valve: "V{to}", from: 0, to }))
+  expect routes(sketch).map(route => route.way) == [:level, :plumb, :along, :around(0)]
+  expect courses_of(sketch).map(course => course.points.map(it => "{it.x},{it.y}").join(" ")) == [
+    "0,0 176,0",
+    "0,0 -26,0 -26,148 0,148",
+    "0,0 26,0 26,68 176,68 176,148 176,148",
+    "0,0 16,0 16,80 88,80 88,222 176,222 176,296 176,296",
+  ]
+}
+
 test "no valve is hidden behind another, or behind a place" {
   expect faults(in_a_row([(0, 1), (0, 1), (1, 0)])) == []
   expect faults(in_a_row([(0, 2)])) == []

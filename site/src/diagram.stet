@@ -5,7 +5,7 @@ import ../../share/mains { Mains }
 import ../../share/place { Place }
 import ./courses { Course, courses_of }
 import ./geometry
-import ./geometry { place_height, place_width, tag_start, tag_width }
+import ./geometry { place_height, place_width, tag_rise, tag_start, tag_width }
 
 // A pipe is drawn empty if its valve is in `closed`, or if it leads to a place that's in `dry`.
 pub view Diagram(
@@ -84,7 +84,7 @@ pub view ValveMark(course: Course, state: ValveState = :open, ...g) {
     } else {
       <path d="M-8,-6 L8,6 V-6 L-8,6 Z"/>
       <text
-        y="-19"
+        y={-tag_rise}
         text-anchor="middle"
         textLength={tag_width(@tag)}
         lengthAdjust="spacingAndGlyphs"

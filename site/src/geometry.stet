@@ -15,6 +15,10 @@ pub fn tag_width(tag: Str) -> F64 { min(7.5 * F64(tag.size), 46.0) }
 // How far a tag that's beside its valve begins from the valve's centre.
 pub const tag_start = 17.0
 
+// A tag that's above its valve stands this far above the valve's centre, and is no taller than this.
+pub const tag_rise = 19.0
+pub const tag_height = 13.0
+
 // The room round the outermost cells, for the pipes that run along their edges.
 const margin = 16.0
 
@@ -23,6 +27,12 @@ pub data Point { x: F64, y: F64 }
 pub fn centre_of(spot: Spot) -> Point {
   Point { x: F64(spot.column) * column_width, y: F64(spot.row) * row_height }
 }
+
+// The middle of the gutter that's to the right of this column.
+pub fn gutter_x(gutter: Int) -> F64 { (F64(gutter) + 0.5) * column_width }
+
+// The middle of the gutter that's below this row.
+pub fn gutter_y(gutter: Int) -> F64 { (F64(gutter) + 0.5) * row_height }
 
 pub data Frame { left: F64, top: F64, width: F64, height: F64 }
 

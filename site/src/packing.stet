@@ -1,4 +1,5 @@
-// Shares out the room in the gutters, so that no two pipes or valves are given the same.
+// Shares out the room in the gutters, so that no two pipes or valves are given the same. courses.stet
+// has a sketch of the stubs and the lanes.
 //
 // Along the middle of a gutter are its lanes. Between those and a row of places there are only
 // stubs, and the valves that are on them.
@@ -11,7 +12,7 @@ pub const full_pipe_width = 5.0
 const stub_spacing = 10.0
 
 // A stub that has a valve also has that one's tag, to its right.
-pub data Stub { key id: Int, tag_width: F64? }
+pub data Stub { tag_width: F64? }
 
 // `offset` is from the middle of the column. `scale` is under 1 if the stubs had to shrink to fit.
 pub data Slot { offset: F64, scale: F64 }
@@ -43,39 +44,31 @@ pub const lanes_reach = 12.0
 
 // The part of a pipe that runs along a gutter. It comes in at `start` from one side, which is the
 // top or the left if it `is_from_first_side`.
-pub data Run { key id: Int, start: F64, end: F64, is_from_first_side: Bool }
+pub data Run { start: F64, end: F64, is_from_first_side: Bool }
 
 // `offset` is from the middle of the gutter.
 pub data Lane { offset: F64, pipe_width: F64 }
 
-// Takes each gutter's runs, and gives their lanes by their ids.
-pub fn lanes_for(gutters: [List<Run>]) -> Map<Int, Lane> {
-  var found = Map<Int, Lane>()
-  for runs in gutters {
-    lanes = side_by_side(runs)
-    gaps = F64(lanes.size - 1)
-    spacing = 2.0 * lanes_reach / max(gaps, 2.0)
-    pipe_width = min(0.6 * spacing, full_pipe_width)
-    for i, lane in lanes {
-      offset = (F64(i) - gaps / 2.0) * spacing
-      for run in lane { found[run.id] = Lane { offset, pipe_width } }
-    }
-  }
-
-  found
+// Takes all the runs in one gutter, and gives their lanes in the same order.
+pub fn lanes_for(runs: [Run]) -> List<Lane> {
+  numbers = lane_numbers(runs)
+  gaps = F64(numbers.max() else return [])
+  spacing = 2.0 * lanes_reach / max(gaps, 2.0)
+  pipe_width = min(0.6 * spacing, full_pipe_width)
+  numbers.map(number => Lane { offset: (F64(number) - gaps / 2.0) * spacing, pipe_width })
 }
 
 // Each run goes in the first lane where it meets no other.
-fn side_by_side(runs: [Run]) -> List<List<Run>> {
-  var lanes = List<List<Run>>()
-  for run in runs.sorted_by(it => it.nesting()) {
-    match lanes.find_where(lane => not lane.any(other => other.meets(run))) {
-      some(free) => lanes[free].push(run)
-      none => lanes.push([run])
-    }
+fn lane_numbers(runs: [Run]) -> List<Int> {
+  var lanes = List<List<Run>>(), numbers = List.filled(runs.size, 0)
+  for i in List.filled_by(runs.size, at => at).sorted_by(at => runs[at].nesting()) {
+    free = lanes.find_where(lane => not lane.any(other => other.meets(runs[i]))) else lanes.size
+    if free == lanes.size { lanes.push([]) }
+    lanes[free].push(runs[i])
+    numbers[i] = free
   }
 
-  lanes
+  numbers
 }
 
 // Of two runs that go the same way, the one that joins later stays nearer its own side, so that

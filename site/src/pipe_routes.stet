@@ -1,11 +1,8 @@
-// Which way each pipe goes, on the diagram's grid.
-//
-// Between two rows or two columns of places there's a gutter, which has the number of the one above
-// it or to its left. A pipe leaves a place by a stub, up or down into a gutter, and stays in the
-// gutters until it takes another stub to its other place. So it never meets a place on the way.
+// Which way each pipe goes, on the diagram's grid. courses.stet has a sketch of the four ways.
 import ../../share/mains { Mains }
 import ../../share/place { Spot }
 import ../../share/supply { Pipe }
+import ./packing { Lane, Slot }
 
 pub type Way =
   | level                // straight along a row, with no stubs
@@ -13,11 +10,22 @@ pub type Way =
   | along                // by the one gutter that both its stubs reach
   | around(gutter: Int)  // from one stub's gutter to the other's, by this one between two columns
 
-// One end of a pipe, and the gutter that its stub reaches.
-pub data End { spot: Spot, gutter: Int }
+// One end of a pipe, and the gutter that its stub reaches. room.stet gives it a slot if it has a stub
+// of its own, and a lane if a run begins there.
+pub data End { spot: Spot, gutter: Int, slot: Slot? = none, lane: Lane? = none }
 
-// The valve is beside the `far` end, which is the one that has fewer pipes.
-pub data Route { pipe: Pipe, near: End, far: End, way: Way }
+// Whether its stub leaves by the bottom of its place.
+pub fn End.goes_down(self) -> Bool { @gutter == @spot.row }
+
+// The valve is beside the `far` end, which is the one that has fewer pipes. Only a route that goes
+// `around` is given an `upright_lane`.
+pub data Route { pipe: Pipe, near: End, far: End, way: Way, upright_lane: Lane? = none }
+
+pub type Side = near | far
+
+pub fn Side.opposite(self) -> Side { if self is :near { :far } else { :near } }
+
+pub fn Route.end(self, side: Side) -> edit End { if side is :near { @near } else { @far } }
 
 pub fn routes(mains: Mains) -> List<Route> {
   spots = Map.of(mains.places, place => (place.id, place.spot))
