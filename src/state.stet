@@ -212,6 +212,16 @@ pub State is saved_state.Stored {
     keep_revision_rules(before, after, actor, reader, edit tx)
     keep_reference_rules(before, after, edit tx)
     keep_network_rules(before, after, actor, reader, edit tx)
+
+    // Together, the rules leave no way for two jobs to share a reference, or for a current job to
+    // lose a valve. These lines have to stay here. The groups' `proved require` lines only pass on
+    // to each mutation's proof while this function has one of its own.
+    if not tx.skips_proof {
+      proved require if before.has_distinct_references() { after.has_distinct_references() }
+      proved require if before.has_every_needed_valve(tx.now) {
+        after.has_every_needed_valve(tx.now)
+      }
+    }
   }
 
   // These are tested after every change too, and on the rows that a new release starts with.

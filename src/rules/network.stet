@@ -38,11 +38,6 @@ fn keep_network_rules(
   )
   kept_spared = tx.keeps_rule("a valve stays while a job is still to close it", spared)
   proved require kept_spared
-
-  // Between them, the two leave no way for a current job to lose a valve.
-  if not tx.skips_proof {
-    proved require if before.has_every_needed_valve(tx.now) { after.has_every_needed_valve(tx.now) }
-  }
 }
 
 // A job that was already current with this plan isn't tested again.

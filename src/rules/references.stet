@@ -19,10 +19,6 @@ fn keep_reference_rules(before: State, after: State, edit tx: saved_state.Tx) {
   kept_numbering =
     tx.keeps_rule("a job gets the next reference when it's published, and no sooner", numbering)
   proved require kept_numbering
-
-  if not tx.skips_proof {
-    proved require if before.has_distinct_references() { after.has_distinct_references() }
-  }
 }
 
 // No two jobs share a reference, and none has one that's still to be given.
