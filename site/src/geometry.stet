@@ -15,7 +15,8 @@ pub fn tag_width(tag: Str) -> F64 { min(7.5 * F64(tag.size), 46.0) }
 // How far a tag that's beside its valve begins from the valve's centre.
 pub const tag_start = 17.0
 
-// A tag that's above its valve stands this far above the valve's centre, and is no taller than this.
+// A tag that's above its valve stands this far above the valve's centre, and is no taller than
+// this.
 pub const tag_rise = 19.0
 pub const tag_height = 13.0
 

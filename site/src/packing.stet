@@ -1,5 +1,5 @@
-// Shares out the room in the gutters, so that no two pipes or valves are given the same. courses.stet
-// has a sketch of the stubs and the lanes.
+// Shares out the room in the gutters, so that no two pipes or valves are given the same.
+// courses.stet has a sketch of the stubs and the lanes.
 //
 // Along the middle of a gutter are its lanes. Between those and a row of places there are only
 // stubs, and the valves that are on them.

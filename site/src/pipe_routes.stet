@@ -10,8 +10,8 @@ pub type Way =
   | along                // by the one gutter that both its stubs reach
   | around(gutter: Int)  // from one stub's gutter to the other's, by this one between two columns
 
-// One end of a pipe, and the gutter that its stub reaches. room.stet gives it a slot if it has a stub
-// of its own, and a lane if a run begins there.
+// One end of a pipe, and the gutter that its stub reaches. room.stet gives it a slot if it has a
+// stub of its own, and a lane if a run begins there.
 pub data End { spot: Spot, gutter: Int, slot: Slot? = none, lane: Lane? = none }
 
 // Whether its stub leaves by the bottom of its place.
@@ -23,9 +23,13 @@ pub data Route { pipe: Pipe, near: End, far: End, way: Way, upright_lane: Lane? 
 
 pub type Side = near | far
 
-pub fn Side.opposite(self) -> Side { if self is :near { :far } else { :near } }
+pub fn Side.opposite(self) -> Side {
+  if self is :near { :far } else { :near }
+}
 
-pub fn Route.end(self, side: Side) -> edit End { if side is :near { @near } else { @far } }
+pub fn Route.end(self, side: Side) -> edit End {
+  if side is :near { @near } else { @far }
+}
 
 pub fn routes(mains: Mains) -> List<Route> {
   spots = Map.of(mains.places, place => (place.id, place.spot))

@@ -93,8 +93,8 @@ fn level_run(route: Route, side: Side) -> Run? {
     :along if side is :near => stub_x(route.far)
 
     // Its lane in the other gutter isn't known yet, so it takes room up to the furthest.
-    :around(gutter) =>
-      gutter_x(gutter) + if gutter < end.spot.column { -lanes_reach } else { lanes_reach }
+    :around(gutter) => gutter_x(gutter)
+      + if gutter < end.spot.column { -lanes_reach } else { lanes_reach }
     else => return none
   }
 
