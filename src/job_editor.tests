@@ -165,6 +165,19 @@ test "each form keeps its own typing" {
   })
 }
 
+test "a copy and a blank job keep their typing apart, though they share a screen" {
+  play(() => {
+    utility = Utility()
+    id = utility.drafted(tuesday_job("Leak", ["V5"], 8, 14))
+    tab = utility.pam.open_tab("/new-job?like={id}")
+    tab.type(title, "Burst")
+    tab.visit("/new-job")
+    expect tab.value(title) == "" and tab.texts(css(".shut text")) == []
+    tab.back()
+    expect tab.value(title) == "Burst" and tab.texts(css(".shut text")) == ["V5"]
+  })
+}
+
 test "a job that was saved, cancelled or left at sign-out doesn't come back in the form" {
   play(() => {
     tab = Utility().pam.open_tab("/new-job")
