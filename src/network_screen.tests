@@ -1,8 +1,8 @@
 import test_tabs { css }
-import server/scenarios
+import server/scenarios { wait }
 import ../share/place { Spot }
 import ./helpers/accounts { invited }
-import ./helpers/village { planner_with_village }
+import ./helpers/village { daisy, dam, planner_with_village }
 import ./main { play }
 import ./network
 
@@ -46,6 +46,27 @@ test "picking a valve shows the streets that depend on it, and its pipe can't th
     tab.click("Remove pipe")
     tab.click("Remove")
     expect tab.has_text(css("body"), "That would leave Daisy Close with no route to a reservoir.")
+  })
+}
+
+test "a place isn't removed if it gains a pipe while the planner is being asked" {
+  play(() => {
+    pam = planner_with_village()
+    tab = pam.open_tab("/network")
+    tab.press_in("Daisy Close", "enter")
+    tab.click("Remove place")
+    expect tab.has_text(css("dialog"), "Remove Daisy Close and its pipes?")
+    expect tab.is_visible("If that would alter a coming shutoff, you'll be warned first.")
+    pam.send(Server.network.add_pipe(daisy, dam, "V6"))
+    wait(5s)
+    tab.click("Remove")
+    expect tab.is_visible("1 reservoir, 4 streets and 6 pipes")
+    expect tab.has_text(css("[role=alert]"), "this has changed since you opened it")
+
+    wait(5s)
+    tab.click("Remove place")
+    tab.click("Remove")
+    expect tab.is_visible("1 reservoir, 3 streets and 4 pipes")
   })
 }
 

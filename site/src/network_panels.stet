@@ -1,14 +1,13 @@
 // What's shown beside the diagram when a place or a valve has been picked.
-import calls
+import calls { CallError, Seen }
 import widgets/dialog
 import ../../share/mains { Mains }
 import ../../share/place { Place }
 import ../../share/supply { Pipe }
-import ../../src/network { Removal }
+import ../../src/confirmation { Confirmation }
+import ../../src/network { Change, Removal }
 import ./network_forms { PlaceEditor }
 import ./network_warning { save_or_warn }
-
-const board_warning = "If that would alter a coming shutoff, you'll be warned first."
 
 pub view PlacePanel(mains: Mains, place: Place, may_plan: Bool) {
   live pipes = mains.pipes_at(place.id)
@@ -16,20 +15,12 @@ pub view PlacePanel(mains: Mains, place: Place, may_plan: Bool) {
   var is_editing = false
 
   fn remove() {
-    question = "Remove {place.details.full_name()} and its pipes?"
-    if await dialog.confirm(
-      question,
-      detail: board_warning,
-      accept: "Remove",
-      is_destructive: true,
-    ) {
-      seen = @decision.seen
-      _ = await save_or_warn(
-        question,
-        :remove_place(seen.value.id),
-        confirmed => await Server.network.remove_place(seen, confirmed),
-      )
-    }
+    await ask_and_remove(
+      "Remove {place.details.full_name()} and its pipes?",
+      @decision,
+      removal => :remove_place(removal.id),
+      (seen, confirmed) => await Server.network.remove_place(seen, confirmed),
+    )
   }
 
   if @is_editing {
@@ -61,20 +52,12 @@ pub view ValvePanel(mains: Mains, pipe: Pipe, dry: Set<Int>, may_plan: Bool) {
   live decision = calls.deciding_on(pipe)
 
   fn remove() {
-    question = "Remove {pipe.valve} and its pipe?"
-    if await dialog.confirm(
-      question,
-      detail: board_warning,
-      accept: "Remove",
-      is_destructive: true,
-    ) {
-      seen = @decision.seen
-      _ = await save_or_warn(
-        question,
-        :remove_pipe(seen.value),
-        confirmed => await Server.network.remove_pipe(seen, confirmed),
-      )
-    }
+    await ask_and_remove(
+      "Remove {pipe.valve} and its pipe?",
+      @decision,
+      shown => :remove_pipe(shown),
+      (seen, confirmed) => await Server.network.remove_pipe(seen, confirmed),
+    )
   }
 
   <div class="card stack">
@@ -92,4 +75,22 @@ pub view ValvePanel(mains: Mains, pipe: Pipe, dry: Set<Int>, may_plan: Bool) {
       </div>
     }
   </div>
+}
+
+// `send` calls the mutation, and `change_for` says what that does, in case it brings a warning.
+fn ask_and_remove<T: Owned + Copy + Equal>(
+  question: Str,
+  decision: calls.deciding_on<T>,
+  change_for: fn(T) -> Change,
+  send: fn(Seen<T>, Confirmation?) fails CallError,
+) {
+  detail = "If that would alter a coming shutoff, you'll be warned first."
+  if await dialog.confirm(question, detail: detail, accept: "Remove", is_destructive: true) {
+    seen = decision.seen
+    _ = await save_or_warn(
+      question,
+      change_for(seen.value),
+      confirmed => await send(seen, confirmed),
+    )
+  }
 }
