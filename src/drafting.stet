@@ -41,6 +41,7 @@ export mutation change(
 ) -> PlanForm {
   draft = access.open_draft(db, user, id, :plan)
   plan = checked_plan(db, typed.over(draft.plan.as_form()), tx.now)
+  prove db.missing_valve(plan) is none  // `State.rules` asks this of a new plan.
   if plan != draft.plan {
     // Nobody has previewed the new plan, so `previewed_by` starts again from empty.
     db.put_draft(id, Job {
